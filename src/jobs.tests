@@ -1,0 +1,14 @@
+// Short ways to write jobs in tests.
+import ./kitchen { Job, Minutes, Needs }
+
+pub fn hands(minutes: Minutes) -> Job { Job { minutes, needs: Needs { hands: true } } }
+
+pub fn burner(minutes: Minutes) -> Job { Job { minutes, needs: Needs { burner: true } } }
+
+pub fn waiting(minutes: Minutes) -> Job { Job { minutes, needs: Needs {} } }
+
+pub fn oven(minutes: Minutes, degrees: Int) -> Job {
+  Job { minutes, needs: Needs { oven: :celsius(degrees) } }
+}
+
+pub fn unstated_oven(minutes: Minutes) -> Job { Job { minutes, needs: Needs { oven: :unstated } } }

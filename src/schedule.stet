@@ -1,0 +1,147 @@
+// Gives every step its time, working backward from dinner. Times are minutes from the serving time,
+// so -30 is half an hour before it.
+//
+// The rules of the plan are proved here, whatever order of preference the caller passes.
+import ./kitchen { Job }
+
+// A step's place in the plan. It takes the minutes from `start` up to, but not including, `end`.
+pub data Slot { dish: Size, step: Size, job: Job, start: Int, end: Int }
+
+// Returns whether two steps have to take turns.
+pub fn Slot.excludes(self, dish: Size, job: Job) -> Bool {
+  @dish == dish or @job.needs.clashes_with(job.needs)
+}
+
+spec fn is_running(slot: Slot, minute: Int) -> Bool { slot.start <= minute < slot.end }
+
+spec fn is_same_step(a: Slot, b: Slot) -> Bool { a.dish == b.dish and a.step == b.step }
+
+// The slot is for a step that was written, gives it all of its time, and is over by dinner.
+spec fn is_faithful(slot: Slot, dishes: [List<Job>]) -> Bool {
+  slot.dish < dishes.size
+    and slot.step < dishes[slot.dish].size
+    and slot.job == dishes[slot.dish][slot.step]
+    and slot.end - slot.start == slot.job.minutes
+    and slot.end <= 0
+}
+
+spec fn times_listed(slots: [Slot], dish: Int, step: Int) -> Int {
+  slots.count(slot => slot.dish == dish and slot.step == step)
+}
+
+// Returns the steps in the order that they start. `ranks` has a number for each step, and of the
+// steps that compete for a place near dinner, the one with the lowest number gets it.
+pub fn running_order(dishes: [List<Job>], ranks: [List<Int>]) -> List<Slot> {
+  // Every step appears exactly once, and nothing else does.
+  claim every slot in result { is_faithful(slot, dishes) }
+  claim every dish in 0..dishes.size {
+    every step in 0..dishes[dish].size { times_listed(result, dish, step) == 1 }
+  }
+
+  // The list is in order of time, and a dish's step is over before its later ones begin.
+  claim every i in 0..result.size {
+    every j in i..result.size { result[i].start <= result[j].start }
+  }
+
+  claim every a in result {
+    every b in result {
+      if a.dish == b.dish and a.step < b.step { a.end <= b.start }
+    }
+  }
+
+  // In no minute does the cook have two jobs, or the oven two temperatures.
+  claim every minute: Int {
+    every a in result {
+      every b in result {
+        if is_running(a, minute) and is_running(b, minute) and not is_same_step(a, b) {
+          not (a.job.needs.hands and b.job.needs.hands)
+            and if a.job.needs.oven is some(one) and b.job.needs.oven is some(other) {
+              one == other and one != :unstated
+            }
+        }
+      }
+    }
+  }
+
+  var slots = place_backward(dishes, ranks)
+  slots.sort_by(slot => (slot.start, slot.dish))
+  slots
+}
+
+fn place_backward(dishes: [List<Job>], ranks: [List<Int>]) -> List<Slot> {
+  var slots = List<Slot>(), steps_left: List<Size> = dishes.map(jobs => jobs.size)
+  while next_dish(steps_left, ranks) is some(dish) {
+    invariant steps_left.size == dishes.size
+    invariant every d in 0..dishes.size { steps_left[d] <= dishes[d].size }
+    invariant every slot in slots {
+      is_faithful(slot, dishes) and slot.step >= steps_left[slot.dish]
+    }
+
+    invariant every d in 0..dishes.size {
+      every s in 0..dishes[d].size {
+        times_listed(slots, d, s) == if s >= steps_left[d] { 1 } else { 0 }
+      }
+    }
+
+    invariant every a in slots {
+      every b in slots {
+        if a.dish == b.dish and a.step < b.step { a.end <= b.start }
+      }
+    }
+
+    invariant every a in slots {
+      every b in slots {
+        if a.job.needs.clashes_with(b.job.needs) and not is_same_step(a, b) {
+          a.end <= b.start or b.end <= a.start
+        }
+      }
+    }
+
+    step = steps_left[dish] - 1
+    job = dishes[dish][step]
+    end = latest_end(slots, dish, job)
+    slots.push(Slot { dish, step, job, start: end - job.minutes, end })
+    steps_left[dish] = step
+  }
+
+  slots
+}
+
+// Returns the dish whose last unplaced step has the lowest rank, or none once all are placed.
+fn next_dish(steps_left: [Size], ranks: [List<Int>]) -> Size? {
+  claim if result is some(dish) {
+    dish < steps_left.size and steps_left[dish] > 0
+  } else {
+    every left in steps_left { left == 0 }
+  }
+
+  var best: Size? = none, lowest = 0
+  for dish, left in steps_left {
+    invariant if best is some(found) {
+      found < steps_left.size and steps_left[found] > 0
+    } else {
+      every d in 0..dish { steps_left[d] == 0 }
+    }
+
+    if left > 0 and (best is none or ranks[dish][left - 1] < lowest) {
+      (best, lowest) = (dish, ranks[dish][left - 1])
+    }
+  }
+
+  best
+}
+
+// A step has to be over by dinner, and before any placed step that it takes turns with.
+fn latest_end(placed: [Slot], dish: Size, job: Job) -> Int {
+  claim result <= 0
+  claim every slot in placed {
+    if slot.excludes(dish, job) { result <= slot.start }
+  }
+
+  var end = 0
+  for slot in placed {
+    if slot.excludes(dish, job) { end = min(end, slot.start) }
+  }
+
+  end
+}

@@ -1,0 +1,30 @@
+import ./jobs { burner, hands, oven, unstated_oven, waiting }
+
+// Returns each slot's dish, step and start, when earlier dishes get the places nearest to dinner.
+fn starts(dishes: [List<Job>]) -> List<(Int, Int, Int)> {
+  ranks = dishes.map(dish => List.filled(dish.size, 0))
+  running_order(dishes, ranks).map(slot => (slot.dish, slot.step, slot.start))
+}
+
+test "one dish runs straight up to dinner" {
+  expect starts([[hands(5), oven(60, 180), waiting(10)]]) == [(0, 0, -75), (0, 1, -70), (0, 2, -10)]
+}
+
+test "hands-on jobs take turns, and burners don't" {
+  expect starts([[hands(5)], [hands(3)]]) == [(1, 0, -8), (0, 0, -5)]
+  expect starts([[burner(5)], [burner(3)], [hands(4)]]) == [(0, 0, -5), (2, 0, -4), (1, 0, -3)]
+}
+
+test "dishes share the oven only at one stated temperature" {
+  expect starts([[oven(30, 180)], [oven(20, 180)]]) == [(0, 0, -30), (1, 0, -20)]
+  expect starts([[oven(30, 180)], [oven(20, 200)]]) == [(1, 0, -50), (0, 0, -30)]
+  expect starts([[unstated_oven(30)], [unstated_oven(20)]]) == [(1, 0, -50), (0, 0, -30)]
+}
+
+test "the lowest rank is nearest to dinner" {
+  expect running_order([[hands(5)], [hands(3)]], [[2], [1]]).map(slot => slot.dish) == [0, 1]
+}
+
+test "there may be no dishes, or no steps" {
+  expect starts([]).is_empty() and starts([[], [hands(1)]]) == [(1, 0, -1)]
+}
