@@ -1,0 +1,125 @@
+// Finds the phrases in a sentence that say how long something takes.
+import ./amounts { amount_at, fraction_at }
+import ./kitchen { Minutes }
+import ./words { Word, skip, text_at }
+
+// The words from `first` up to `end`. `minutes` is none if they speak of a time but don't give one
+// that a plan can use, as in "a few minutes" or "20 minutes per pound".
+pub data TimePhrase { first: Size, end: Size, minutes: Minutes? }
+
+// A length of time that has been read up to the word at `end`. `unit` is its last, in seconds.
+data Length { seconds: F64, unit: F64, end: Size }
+
+const minute = 60.0
+const hour = 3600.0
+
+table seconds_in(unit: Str) -> F64? {
+  "s" or "sec" or "secs" or "second" or "seconds" => 1.0
+  "m" or "min" or "mins" or "minute" or "minutes" => minute
+  "h" or "hr" or "hrs" or "hour" or "hours" => hour
+  "day" or "days"                           => 24.0 * hour
+  "week" or "weeks"                         => 7.0 * 24.0 * hour
+  else                                      => none
+}
+
+pub fn find_times(words: [Word]) -> List<TimePhrase> {
+  var found = List<TimePhrase>(), at = 0
+  while at < words.size {
+    phrase = phrase_at(words, at) else {
+      at += 1
+      continue
+    }
+
+    // "Stirring every 5 minutes" and "turning after 10 minutes" fall within some other time.
+    if text_at(words, at - 1) is not "every" | "after" | "last" { found.push(phrase) }
+    at = phrase.end
+  }
+
+  found
+}
+
+fn phrase_at(words: [Word], first: Size) -> TimePhrase? {
+  if text_at(words, first) is "few" | "several"
+      and seconds_in(text_at(words, first + 1)) is not none {
+    return TimePhrase { first, end: first + 2, minutes: none }
+  }
+
+  length = try range_at(words, first)
+  per = skip(words, length.end, ["on"])
+  match (text_at(words, per), text_at(words, per + 1)) {
+    ("per" | "each" | "a", "side") => TimePhrase {
+      first,
+      end: per + 2,
+      minutes: whole_minutes(length.seconds * 2.0),
+    }
+    ("per", _) => TimePhrase { first, end: per + 1, minutes: none }
+    else => TimePhrase { first, end: length.end, minutes: whole_minutes(length.seconds) }
+  }
+}
+
+// Rounds up, so that a job of 30 seconds has its minute to itself.
+fn whole_minutes(seconds: F64) -> Minutes? {
+  Minutes.of((try seconds.round().to_int()).ceil_div(60))
+}
+
+// Reads a length, or a range such as "20-25 minutes" or "45 minutes to an hour". A range counts as
+// its longer end, so that dinner isn't late.
+fn range_at(words: [Word], at: Size) -> Length? {
+  low = length_at(words, at) else {
+    bare = try amount_at(words, at)
+
+    // Any other number before a time, such as the 180 in "at 180, 20 minutes", isn't part of it.
+    high = try length_at(words, skip(words, bare.end, ["to", "or"]))
+    return if bare.value * high.unit < high.seconds { high } else { none }
+  }
+
+  joins: List<Str> = if text_at(words, at - 1) == "between" { ["and"] } else { ["to", "or"] }
+  high = length_at(words, skip(words, low.end, joins)) else return low
+  Length { ..high, seconds: max(low.seconds, high.seconds) }
+}
+
+// Reads "10 minutes", "an hour and a half", "1 hour and 20 minutes" or "1h20".
+fn length_at(words: [Word], at: Size) -> Length? {
+  var length = try one_unit_at(words, at)
+  loop {
+    next = skip(words, length.end, ["and"])
+    if one_unit_at(words, next) is some(part) {
+      if part.unit >= length.unit { return length }
+      length = Length { ..part, seconds: length.seconds + part.seconds }
+    } else if next > length.end
+        and text_at(words, next) == "a"
+        and fraction_at(words, next) is some(part) {
+      return Length { ..length, seconds: length.seconds + part.value * length.unit, end: part.end }
+    } else if length.unit == hour
+        and text_at(words, length.end).to_int() is some(count)
+        and count < 60 {
+      return Length {
+        seconds: length.seconds + F64(count) * minute,
+        unit: minute,
+        end: length.end + 1,
+      }
+    } else {
+      return length
+    }
+  }
+}
+
+fn one_unit_at(words: [Word], at: Size) -> Length? {
+  if text_at(words, at) == "overnight" {
+    return Length { seconds: 8.0 * hour, unit: hour, end: at + 1 }
+  }
+
+  amount = try amount_at(words, at)
+  var unit_at = skip(words, amount.end, ["of"])
+  if amount.value < 1.0 { unit_at = skip(words, unit_at, ["a", "an"]) }
+  unit_at = skip(words, unit_at, ["more", "further", "extra", "full", "good"])
+  name = text_at(words, unit_at)
+  unit = try seconds_in(name)
+
+  // These aren't times: "a second egg", "an S shape".
+  if text_at(words, unit_at - 1) is "a" | "an" and (name == "second" or name.size == 1) {
+    return none
+  }
+
+  Length { seconds: amount.value * unit, unit, end: unit_at + 1 }
+}

@@ -1,0 +1,86 @@
+fn minutes_in(text: Str) -> List<Minutes?> {
+  find_times(words.split(text)).map(phrase => phrase.minutes)
+}
+
+test "the usual ways to write a time" {
+  (text, minutes) = each(
+    ("chop for five minutes", 5),
+    ("bake for an hour at 180", 60),
+    ("Twenty-five MINUTES", 25),
+    ("a hundred and twenty minutes", 120),
+    ("90min", 90),
+    ("a 10-minute rest", 10),
+    ("another minute", 1),
+    ("a further 5 minutes", 5),
+    ("5 more minutes", 5),
+    ("a couple of hours", 120),
+    ("half an hour", 30),
+    ("a quarter of an hour", 15),
+    ("three quarters of an hour", 45),
+    ("an hour and a half", 90),
+    ("two and a half hours", 150),
+    ("1½ hours", 90),
+    ("1 1/2 hours", 90),
+    ("1.1 hours", 66),
+    ("1,5 hours", 90),
+    (".5 hours", 30),
+    ("1:30 hours", 90),
+    ("1h20", 80),
+    ("1 hour and 20 minutes", 80),
+    ("1,000 minutes", 1000),
+    ("overnight", 480),
+    ("2 days", 2880),
+    ("30 seconds", 1),
+    ("2 minutes 10 seconds", 3),
+    ("3 minutes on each side", 6),
+    ("at 180 20 minutes", 20),
+  )
+
+  expect minutes_in(text) == [minutes]
+}
+
+test "a range counts as its longer end" {
+  (text, minutes) = each(
+    ("20-25 minutes", 25),
+    ("two or three minutes", 3),
+    ("45 minutes to an hour", 60),
+    ("between 45 minutes and an hour", 60),
+    ("1 hour - 1 hour 15 minutes", 75),
+    ("2 hours or overnight", 480),
+  )
+
+  expect minutes_in(text) == [minutes]
+}
+
+test "a time that a plan can't use isn't guessed" {
+  text = each(
+    "a few minutes",
+    "20 minutes per pound",
+    "0 minutes",
+    "1/0 hours",
+    "0/0 hours",
+    "99999999999999999999999 hours",
+  )
+
+  expect minutes_in(text) == [none]
+}
+
+test "other numbers aren't times" {
+  text = each("", "until golden", "add 2 eggs at 180", "add a second egg", "make an S shape")
+  expect minutes_in(text).is_empty()
+}
+
+test "a time within another time isn't counted" {
+  aside =
+    each("stirring every 5-10 minutes", "turning after 20 mins", "bare for the last 5 minutes")
+  expect minutes_in("bake 40 minutes, {aside}") == [40]
+}
+
+test "each time in a sentence is found" {
+  expect minutes_in("chop for 5 minutes and simmer for an hour") == [5, 60]
+}
+
+test "hours and minutes in figures read back" (hours: u8, minutes: u8) {
+  total = Int(hours) * 60 + minutes
+  expect minutes_in("for {hours} hours {minutes} minutes") == [Minutes.of(total)]
+}
