@@ -1,0 +1,55 @@
+// Finds the oven temperature in a step.
+import ./kitchen { Temperature }
+import ./words { Word, skip, text_at }
+
+// No home oven reaches 300°C, so from there up a number with no scale is in Fahrenheit.
+const lowest_bare_fahrenheit = 300
+
+// A smaller number with no scale is something else, as in "bake in 2 to 3 batches".
+const lowest_bare_celsius = 50
+
+// Returns the first temperature, since "200C (400F)" says one thing twice. If the step goes on to
+// change the oven, there's no one temperature that another dish could share, so it's `unstated`.
+pub fn find_temperature(words: [Word]) -> Temperature? {
+  var first: Temperature? = none, is_changing = false
+  for at, word in words {
+    if first is not none
+        and word.text is "then" | "reduce" | "reducing" | "lower" | "lowering" | "raise" | "raising"
+          | "increase" | "increasing" | "down" | "up" {
+      is_changing = true
+    }
+
+    if temperature_at(words, at) is some(found) and not is_of_food(words, at) {
+      if is_changing and first != found { return :unstated }
+      first = first else found
+    }
+  }
+
+  first
+}
+
+// "Until the middle reads 75C" isn't about the oven.
+fn is_of_food(words: [Word], at: Size) -> Bool {
+  text_at(words, at - 1) is "until" | "reads" | "reaches" | "registers" | "is"
+}
+
+fn temperature_at(words: [Word], at: Size) -> Temperature? {
+  if text_at(words, at) == "gas" {
+    return :gas_mark(try text_at(words, skip(words, at + 1, ["mark"])).to_int())
+  }
+
+  number = try text_at(words, at).to_int()
+  scale_at = skip(words, at + 1, ["°", "º", "degrees", "degree", "deg"])
+  match text_at(words, scale_at) {
+    "c" | "℃" | "celsius" | "centigrade" if number >= lowest_bare_celsius => return :celsius(number)
+    "f" | "℉" | "fahrenheit" => return :fahrenheit(number)
+    "minutes" | "minute" | "mins" | "min" | "seconds" | "g" | "ml" | "%" => return none
+    else => {}
+  }
+
+  is_temperature = scale_at > at + 1
+    or text_at(words, at - 1) is "at" | "to" | "@" | "oven"
+    or text_at(words, at + 1) is "oven" | "fan"
+  if not is_temperature or number < lowest_bare_celsius { return none }
+  if number >= lowest_bare_fahrenheit { :fahrenheit(number) } else { :celsius(number) }
+}

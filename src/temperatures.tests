@@ -1,0 +1,23 @@
+fn temperature_in(text: Str) -> Temperature? { find_temperature(words.split(text)) }
+
+test "the usual ways to write 180 Celsius" {
+  text =
+    each("at 180", "180C", "180 °C", "180 degrees", "a 180 oven", "to 180", "180C (350F) gas 4")
+  expect temperature_in(text) == :celsius(180)
+}
+
+test "other scales" {
+  expect temperature_in("at 350") == :fahrenheit(350)
+  expect temperature_in("at 250°F") == :fahrenheit(250)
+  expect temperature_in("at gas mark 4") == :gas_mark(4)
+}
+
+test "other numbers aren't the oven's" {
+  text = each("60 to 90 minutes", "2 to 3 trays", "200 g flour", "2 c milk", "until it reads 75C")
+  expect temperature_in(text) is none
+}
+
+test "a step that changes the oven has no one temperature" {
+  expect temperature_in("bake at 220, reducing to 180 halfway") == :unstated
+  expect temperature_in("heat to 200, then bake at 200") == :celsius(200)
+}
