@@ -1,0 +1,104 @@
+import ./times { find_times }
+
+const hands = Needs { hands: true }
+const burner = Needs { burner: true }
+const watched_pan = Needs { hands: true, burner: true }
+
+fn oven(degrees: Int) -> Needs { Needs { oven: :celsius(degrees) } }
+
+// Returns what the last of a dish's steps needs. The steps are separated by "|".
+fn needs_of(steps: Str) -> Needs {
+  var reader = NeedsReader.new(), needs = Needs {}
+  for step in steps.split('|') {
+    sentence = words.split(step)
+    needs = reader.read(sentence, find_times(sentence).first()?.first else sentence.size)
+  }
+
+  needs
+}
+
+test "hands" {
+  step = each(
+    "chop for five minutes",
+    "Carve the roast for 5 minutes",
+    "Shred roast chicken for 5 minutes",
+    "Mix flour, salt and the rest of the milk for 2 minutes",
+    "Take out of the oven and slice for 3 minutes",
+    "Spatchcock the bird for ten minutes",
+    "Add baking powder",
+    "For ten minutes, knead",
+  )
+
+  expect needs_of(step) == hands
+}
+
+test "a burner" {
+  step = each(
+    "Boil potatoes and carrots for 10 minutes",
+    "Stir in the stock and simmer for 20 minutes, stirring occasionally",
+    "Let it simmer for an hour in a Dutch oven",
+    "Bring to the boil, 5 minutes",
+    "Keep simmering for 5 minutes",
+    "Heat the oil to 180 for 5 minutes",
+    "Roast for an hour at 200|Cook the pasta for 10 minutes",
+    "Preheat the oven to 200|Add onions and cook for 5 minutes",
+  )
+
+  expect needs_of(step) == burner
+}
+
+test "hands and a burner" {
+  step = each(
+    "Stir-fry for 3 minutes",
+    "Gently sauté for 3 minutes",
+    "Deep fry at 180 for 4 minutes",
+    "Simmer for 18 minutes, stirring",
+    "Whisk over a low heat for 5 minutes",
+    "Fry for 2 minutes|then 3 minutes on the other side",
+  )
+
+  expect needs_of(step) == watched_pan
+}
+
+test "the oven" {
+  step = each(
+    "bake for an hour at 180",
+    "Season and roast at 180C for 20 minutes",
+    "Put in the oven at 180 and leave for 20 minutes",
+    "Braise in the oven for 2 hours at 180",
+    "Cook at 180 for 20 minutes",
+    "20 minutes at 180",
+    "Bake at 180 until crisp and brown, about 30 minutes",
+    "Roast at 180 and leave for an hour",
+  )
+
+  expect needs_of(step) == oven(180)
+}
+
+test "the oven stays at the dish's last temperature" {
+  step = each(
+    "Bake for 20 minutes",
+    "Continue baking for 20 minutes",
+    "Uncover and cook for 10 minutes",
+    "Give it five more minutes",
+  )
+
+  expect needs_of("Bake for 10 minutes at 220|Lower to 160|{step}") == oven(160)
+  expect needs_of("Preheat the oven to 200|Fry at 170 for 2 minutes|Bake for an hour") == oven(200)
+}
+
+test "a temperature isn't guessed" {
+  steps = each("Bake for 20 minutes", "Bake for an hour at 180|Grill for 3 minutes")
+  expect needs_of(steps) == Needs { oven: :unstated }
+}
+
+test "waiting" {
+  step = each(
+    "Let the roast rest for 10 minutes",
+    "Remove from the oven and leave to cool for an hour",
+    "Cover and chill overnight",
+    "Set aside for 5 minutes",
+  )
+
+  expect needs_of(step) == Needs {}
+}

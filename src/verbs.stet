@@ -1,0 +1,109 @@
+// Finds the cooking verbs in a step.
+import ./words { Word, text_at }
+
+pub type Action =
+  | work  // with the hands
+  | fry   // on a burner, with the cook standing over it
+  | boil  // on a burner, by itself
+  | bake
+  | grill  // in the oven, but not at the oven's temperature
+  | heat   // on a burner or in the oven
+  | wait
+
+pub data Verb { action: Action, at: Size }
+
+const vocabulary: List<(Action, Text)> = [
+  (
+    :work,
+    """
+      arrange assemble baste beat blend blitz brush carve chop coat combine core cream crush cube cut
+      debone decorate dice drain dress fill flip fold form garnish grate grind juice knead layer mash
+      massage mince mix pat peel pick pipe plate pound prep prepare puree purée rinse roll rub scrub
+      season serve shape shell shred sift skewer slice spread stir strain stretch stuff toss trim wash
+      whip whisk wrap zest
+      """,
+  ),
+  (
+    :fry,
+    """
+      brown caramelise caramelize char deglaze fry griddle melt saute sauté scramble sear soften sweat
+      toast
+      """,
+  ),
+  (:boil, "blanch boil braise bubble parboil poach simmer steam stew"),
+  (:bake, "bake roast"),
+  (:grill, "broil grill"),
+  (:heat, "cook heat preheat reduce reheat warm"),
+  (
+    :wait,
+    """
+      allow brine chill cool defrost ferment freeze infuse leave let marinade marinate microwave proof
+      prove refrigerate rest rise set sit soak stand steep thaw wait
+      """,
+  ),
+]
+
+const actions: Map<Text, Action> = index_vocabulary()
+
+fn index_vocabulary() -> Map<Text, Action> {
+  var index = Map<Text, Action>()
+  for (action, verbs) in vocabulary {
+    for verb in verbs.words() { index[verb] = action }
+  }
+
+  index
+}
+
+// Returns the verbs before the word at `time_at`, or else the first one after it. The time belongs
+// to the last of them, as it does to "simmer" in "stir and simmer for ten minutes".
+pub fn verbs_up_to(words: [Word], time_at: Size) -> List<Verb> {
+  var found = List<Verb>(), is_describing = false
+  for at, word in words {
+    if at >= time_at and not found.is_empty() { break }
+
+    // There's no verb in "until crisp and brown".
+    if word.text is "until" | "then" | ";" { is_describing = word.text == "until" }
+    if not is_describing and verb_at(words, at, found.last()) is some(action) {
+      found.push(Verb { action, at })
+    }
+  }
+
+  found
+}
+
+// Many cooking words are also nouns and adjectives, as in "carve the roast" and "add brown rice",
+// so one counts as a verb only where a verb would stand.
+fn verb_at(words: [Word], at: Size, earlier: Verb?) -> Action? {
+  word = text_at(words, at)
+  before = text_at(words, at - 1)
+  if before is "keep" | "continue" | "finish" | "start" and word.strip_suffix("ing") is some(stem) {
+    return action_of_stem(stem)
+  }
+
+  action = try actions.get(word)
+  if before is "the" | "a" {
+    return if word is "boil" | "simmer" { action } else { none }
+  }
+
+  // In "let it simmer" and "leave to simmer", the second verb says what happens.
+  if earlier is some(verb) and text_at(words, verb.at) is "let" | "leave" | "allow" {
+    return action
+  }
+
+  is_only_verb = earlier is none and text_at(words, at + 1) == "for"
+  if is_only_verb or opens_clause(before) { action } else { none }
+}
+
+fn opens_clause(before: Str) -> Bool {
+  before.ends_with("ly")
+    or before is "" | "," | ";" | ":" | "(" | "&" | "and" | "then" | "now" | "next" | "first"
+      | "meanwhile"
+    or before is "stir" | "deep" | "shallow" | "pan" | "dry" | "slow" | "blind" | "hard" | "oven"
+}
+
+// The stems of "roasting", "baking" and "chopping" are "roast", "bak" and "chopp".
+fn action_of_stem(stem: Str) -> Action? {
+  if actions.get(stem) is some(action) { return action }
+  if actions.get("{stem}e") is some(action) { return action }
+  try actions.get(try stem.slice(0, stem.size - 1))
+}
