@@ -1,0 +1,36 @@
+// Returns a line's steps, separated by "|".
+fn split(line: Str) -> Text {
+  sentences(line, Span { start: 0, end: line.size })
+    .flat_map(sentence => steps(line, sentence))
+    .map(step => "{step.of(line)}")
+    .join("|")
+}
+
+test "each sentence is a step" {
+  expect split("Chop.  Fry it! serve (hot.) Eat") == "Chop.|Fry it!|serve (hot.)|Eat"
+  expect split("Bake at 180.Rest 5 min. Carve.") == "Bake at 180.|Rest 5 min.|Carve."
+  expect split("chop 5 min. bake 20 min.") == "chop 5 min.|bake 20 min."
+}
+
+test "not every period ends a sentence" {
+  line = each("Add 1.5 tsp. salt, e.g. rock.", "Bake approx. 20 min. at 180.", "Dinner at 7 P.M.")
+  expect split(line) == line
+}
+
+test "a sentence with several times is several steps" {
+  expected = each(
+    "Chop for 5 minutes,|then simmer for an hour.",
+    "Bake 20 minutes, covered, at 220|and then 40 minutes at 180.",
+    "Fry for 2 minutes;|rest for 3 minutes",
+    "Simmer for 10 minutes, stirring,|add the peas and boil for 2 minutes",
+    "Fry for a few minutes|and boil for 2 minutes,|cool for 1 hour",
+    "bake for 20 minutes at 180|rest for 5 minutes",
+  )
+
+  expect split(expected.replace("|", " ")) == expected
+}
+
+test "a sentence with one time stays whole" {
+  line = "Bring to the boil, then simmer for 20 minutes, stirring every 5 minutes."
+  expect split(line) == line
+}

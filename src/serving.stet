@@ -1,0 +1,94 @@
+// Reads the serving time, and tells the time of day some minutes before it.
+import ./times { find_times }
+import ./words { Word, skip, text_at }
+
+const minutes_in_day = 24 * 60
+
+pub type MinuteOfDay = Int where 0 <= it < minutes_in_day
+
+// The plan tells the time the way that the cook wrote it.
+pub data ServingTime { minute: MinuteOfDay, uses_am_pm: Bool }
+
+// Returns whether a sentence is meant to give the serving time, even if it's unfinished or wrong.
+pub fn is_about_serving(sentence: [Word]) -> Bool {
+  if not find_times(sentence).is_empty() { return false }
+  read(sentence) is not none
+    or (text_at(sentence, 0) is "dinner" | "supper" | "lunch" | "brunch" | "breakfast" | "serve"
+        | "serving" | "eat"
+      and (sentence.size == 1 or sentence.any(word => word.text is "at" | ":" | "time")))
+}
+
+pub fn read(sentence: [Word]) -> ServingTime? {
+  for at, word in sentence {
+    if word.text is "noon" | "midday" { return ServingTime { minute: 12 * 60, uses_am_pm: true } }
+    if word.text == "midnight" { return ServingTime { minute: 0, uses_am_pm: true } }
+    if clock_at(sentence, at) is some(time) { return time }
+  }
+
+  none
+}
+
+fn clock_at(sentence: [Word], at: Size) -> ServingTime? {
+  written = text_at(sentence, at).replace(".", ":")
+  (hours, minutes) = written.cut(':')
+  hour = try hours.to_int()
+  minute = if minutes is some(digits) {
+    if digits.size == 2 { try digits.to_int() } else { return none }
+  } else {
+    0
+  }
+
+  if hour > 23 or minute > 59 { return none }
+
+  is_pm = if half_of_day(sentence, at + 1) is some(stated) {
+    if hour == 0 or (hour > 12 and not stated) { return none }
+    stated
+  } else {
+    // A bare number is a time in "dinner at 7", but not in "dinner for 7" or "at 7 30".
+    is_bare_hour =
+      text_at(sentence, at - 1) is "at" | "@" and text_at(sentence, at + 1).to_int() is none
+    if minutes is none and not is_bare_hour { return none }
+    if hour > 12 or hours.starts_with("0") {
+      return ServingTime { minute: hour * 60 + minute, uses_am_pm: false }
+    }
+
+    not is_morning_meal(sentence, hour)
+  }
+
+  ServingTime { minute: (hour % 12 + if is_pm { 12 } else { 0 }) * 60 + minute, uses_am_pm: true }
+}
+
+// Returns true for "pm" or "p.m.", and false for "am" or "a.m.".
+fn half_of_day(sentence: [Word], at: Size) -> Bool? {
+  match (text_at(sentence, at), text_at(sentence, skip(sentence, at + 1, ["."]))) {
+    ("pm", _) | ("p", "m") => true
+    ("am", _) | ("a", "m") => false
+    else => none
+  }
+}
+
+// With no am or pm, the meal decides. With no meal either, 7:30 is in the evening and 11:30 isn't.
+fn is_morning_meal(sentence: [Word], hour: Int) -> Bool {
+  for word in sentence {
+    match word.text {
+      "breakfast" => return 4 <= hour <= 11
+      "brunch" | "lunch" => return 9 <= hour <= 11
+      "dinner" | "supper" => return false
+      else => {}
+    }
+  }
+
+  10 <= hour <= 11
+}
+
+// `offset` is in minutes from the serving time, as a slot's start is.
+pub fn ServingTime.clock(self, offset: Int) -> Text {
+  minute_of_day = (@minute + offset).floor_mod(minutes_in_day)
+  (hour, minute) = (minute_of_day / 60, (minute_of_day % 60).zero_pad(2))
+  if not @uses_am_pm { return "{hour.zero_pad(2)}:{minute}" }
+  "{(hour + 11) % 12 + 1}:{minute}{if hour < 12 { "am" } else { "pm" }}"
+}
+
+pub fn ServingTime.days_before(self, offset: Int) -> Int {
+  -(@minute + offset).floor_div(minutes_in_day)
+}
