@@ -11,8 +11,10 @@ pub fn Span.of(self, text: Str) -> Str { text[@start..@end] }
 // Returns the part from `start` to `end` without the spaces around it, or none if it's blank.
 pub fn trimmed(text: Str, start: Size, end: Size) -> Span? {
   part = text[start..end]
-  if part.is_blank() { return none }
-  Span { start: end - part.trim_start().size, end: start + part.trim_end().size }
+  size = unicode.trim(part).size
+  if size == 0 { return none }
+  (spaces, _) = unicode.split_prefix_where(part, char => char.is_space())
+  Span { start: start + spaces.size, end: start + spaces.size + size }
 }
 
 // Returns the sentences in one line of `text`.

@@ -1,0 +1,125 @@
+// Reads the cook's page: a serving time at the top, and then each dish's title and steps.
+import ./kitchen { Job }
+import ./needs { NeedsReader }
+import ./sentences { Span, trimmed }
+import ./serving { ServingTime }
+import ./times { find_times }
+import ./verbs { verbs_up_to }
+import ./words
+
+pub table Flag   | message: Str {
+  no_time        | "no time found"
+  no_temperature | "no single oven temperature"
+}
+
+// `span` is where the step is on the page, and `time_span` is where its time is.
+pub data Step { text: Text, span: Span, time_span: Span?, job: Job }
+
+pub data Dish { name: Text, title_span: Span?, steps: List<Step> = [] }
+
+pub data Page { serving: ServingTime? = none, serving_span: Span? = none, dishes: List<Dish> = [] }
+
+pub fn Step.flags(self) -> List<Flag> {
+  claim result.has(:no_time) == (@time_span is none)
+
+  var flags = List<Flag>()
+  if @time_span is none { flags.push(:no_time) }
+  if @job.needs.oven is some(:unstated) { flags.push(:no_temperature) }
+  flags
+}
+
+pub fn read(text: Str) -> Page {
+  var page = Page {}, needs_reader = NeedsReader.new(), starts_paragraph = true, line_start = 0
+  for written in text.split('\n') {
+    start = line_start
+    line_start += written.size + 1
+    var line = trimmed(text, start, start + written.size) else {
+      starts_paragraph = true
+      continue
+    }
+
+    if page.serving_span is none and page.dishes.is_empty() {
+      first = sentences.sentences(text, line)[0]
+      sentence = words.split(first.of(text))
+      if serving.is_about_serving(sentence) {
+        (page.serving, page.serving_span) = (serving.read(sentence), first)
+        line = trimmed(text, first.end, line.end) else continue
+      }
+    }
+
+    may_be_title = replace(edit starts_paragraph, false) or line.of(text).starts_with("#")
+    if may_be_title and title_in(text, line) is some(title) {
+      name = title.of(text).trim_chars(ascii_set("#: \t"))
+      page.dishes.push(Dish { name, title_span: title })
+      needs_reader = NeedsReader.new()
+      line = trimmed(text, title.end, line.end) else continue
+    }
+
+    if page.dishes.is_empty() {
+      page.dishes.push(Dish { name: "First dish", title_span: none })
+    }
+
+    line = trimmed(text, line.start + bullet_size(line.of(text)), line.end) else continue
+    edit dish = page.dishes[page.dishes.size - 1]
+    for sentence in sentences.sentences(text, line) {
+      for span in sentences.steps(text, sentence) {
+        dish.steps.push(read_step(text, span, edit needs_reader))
+      }
+    }
+  }
+
+  page
+}
+
+// A title is the whole line, or the part before a colon, as in "Rice: boil for 12 minutes."
+fn title_in(text: Str, line: Span) -> Span? {
+  written = line.of(text)
+  if written.starts_with("#") { return line }
+  if bullet_size(written) > 0 { return none }
+
+  if written.cut_text(": ") is (label, some(_)) {
+    is_step_label = label.bytes.any(byte => byte.is_digit())
+      or label.lower_ascii()[..] is "meanwhile" | "then" | "next" | "finally" | "note" | "tip"
+    if is_step_label or not is_title(label) { return none }
+    return Span { start: line.start, end: line.start + label.size + 1 }
+  }
+
+  if is_title(written) { line } else { none }
+}
+
+// "Roast chicken" and "Ten-minute noodles" are titles. "Roast it." and "Roast for an hour" aren't.
+fn is_title(written: Str) -> Bool {
+  all = words.split(written)
+  if all.any(word => word.text is "." | "!" | "?") { return false }
+  time = find_times(all).first() else return true
+  words.text_at(all, time.first - 1) != "for"
+    and verbs_up_to(all[..time.first], time.first).is_empty()
+    and time.end < all.size
+    and words.text_at(all, time.end) is not "at" | "in" | "on"
+}
+
+// Returns the size of a list's "-" or "1." at the start of a line, or 0 if there's none.
+fn bullet_size(line: Str) -> Size {
+  (first, _) = line.cut(' ')
+  is_number = (first.strip_suffix(".") else first.strip_suffix(")"))?.parse_digits(10) is not none
+  if is_number or first is "-" | "*" | "•" { first.size } else { 0 }
+}
+
+// A step with no time still gets a minute, so that it takes its turn for the hands or the oven.
+fn read_step(text: Str, span: Span, edit needs_reader: NeedsReader) -> Step {
+  written = span.of(text)
+  all = words.split(written)
+  phrase = find_times(all).first()
+  needs = needs_reader.read(all, phrase?.first else all.size)
+
+  if phrase is some(time) and time.minutes is some(minutes) {
+    time_span = Span {
+      start: span.start + all[time.first].start,
+      end: span.start + all[time.end - 1].end,
+    }
+
+    return Step { text: written, span, time_span, job: Job { minutes, needs } }
+  }
+
+  Step { text: written, span, time_span: none, job: Job { minutes: 1, needs } }
+}

@@ -1,0 +1,102 @@
+import unicode
+import ./jobs { burner, hands, oven, unstated_oven }
+
+// Returns the dishes as "Name=step|step".
+fn outline(text: Str) -> List<Text> {
+  read(text).dishes.map(dish => "{dish.name}={dish.steps.map(step => step.text).join("|")}")
+}
+
+test "a page has a serving time, dishes and steps" {
+  text = "Dinner at 19:00\nPie\nChop for five minutes. Bake for an hour at 180.\n\nPeas\nBoil 3 min"
+  page = read(text)
+  expect page.serving?.minute == 19 * 60
+  expect page.dishes.map(dish => dish.name) == ["Pie", "Peas"]
+  expect page.dishes[0].steps.map(step => step.job) == [hands(5), oven(60, 180)]
+  expect page.dishes[1].steps.map(step => step.job) == [burner(3)]
+  expect page.dishes[0].steps[1].time_span?.of(text) == "an hour"
+}
+
+test "a title follows a blank line, or starts with #" {
+  expect outline("Roast chicken\n\nCarve.\n\nTen-minute noodles\nSlurp\n# Rice\nBoil")
+    == ["Roast chicken=Carve.", "Ten-minute noodles=Slurp", "Rice=Boil"]
+  expect outline("Rice: boil for 12 minutes.\r\n\r\nPeas:\r\nShell\r\n")
+    == ["Rice=boil for 12 minutes.", "Peas=Shell"]
+}
+
+test "a step after a blank line stays in its dish" {
+  step = each(
+    "Season.",
+    "roast for an hour",
+    "Spatchcock for ten minutes first",
+    "boil 5 minutes more",
+    "20 minutes at 180",
+    "Step 2: carve",
+    "Meanwhile: chop",
+  )
+
+  expect outline("Hen\nPluck.\n\n{step}") == ["Hen=Pluck.|{step}"]
+}
+
+test "a line of Unicode spaces is blank" {
+  expect outline("A\nChop\u{a0}\n\u{2028}\nB") == ["A=Chop", "B="]
+}
+
+test "a list's bullets aren't steps" {
+  expect outline("Tea\n\n1. Boil\n2) Pour\n- Wait\n-\n1.5 cups") == ["Tea=Boil|Pour|Wait|1.5 cups"]
+}
+
+test "steps before any title are a dish too" {
+  expect outline("Dinner at 7. Chop.\nFry") == ["First dish=Chop.|Fry"]
+  expect read("Chop.\nServe at 7").serving is none
+}
+
+test "a step with no time is flagged, and gets one minute" {
+  steps = read("Season. Boil for a few minutes. Chop for a minute.").dishes[0].steps
+  expect steps.map(step => step.flags()) == [[:no_time], [:no_time], []]
+  expect steps.map(step => step.job) == [hands(1), burner(1), hands(1)]
+}
+
+test "one dish's temperature isn't another's" {
+  step = read("A\nBake for 5 minutes at 180.\n\nB\nBake for 5 minutes.").dishes[1].steps[0]
+  expect step.job == unstated_oven(5) and step.flags() == [:no_temperature]
+}
+
+// Every word on the page has to be in the serving time, a title or a step, once and in order.
+fn expect_nothing_lost(text: Str) {
+  page = read(text)
+  var spans = List<Span>()
+  if page.serving_span is some(span) { spans.push(span) }
+  for dish in page.dishes {
+    if dish.title_span is some(span) { spans.push(span) }
+    for step in dish.steps {
+      expect step.text == text[step.span.start..step.span.end]
+      expect find_times(words.split(step.text)).size <= 1
+      spans.push(step.span)
+    }
+  }
+
+  spans.push(Span { start: text.size, end: text.size })
+  var end = 0
+  for span in spans {
+    expect end <= span.start
+    for line in text[end..span.start].split('\n') {
+      between = unicode.trim(line)
+      expect between.is_empty()
+        or between.trim_chars(ascii_set("0123456789")) is "." | ")" | "-" | "*" | "•"
+    }
+
+    end = span.end
+  }
+}
+
+const pieces: List<Text> = [
+  "\n", "\n\n", " ", ".", ". ", ", ", "; ", ": ", "#", "- ", "1. ", "Dinner at 7 ", "Pie ", "chop ",
+  "bake ", "for ", "5 ", "an ", "minutes ", "hour ", "and ", "then ", "a ", "half ", "at 180", "é",
+  "every ", "per ", "side ", "to ", "few ", "overnight ", "½", "(", ")", "\r", "\t", "between ",
+]
+
+test "no word is lost from a page of cooking words" (choices: List<u8>) {
+  expect_nothing_lost(choices.map(choice => pieces[choice % pieces.size]).join(""))
+}
+
+test "no word is lost from any text" (text: Text) { expect_nothing_lost(text) }
