@@ -1,0 +1,97 @@
+import random
+import ./jobs { burner, hands, oven, unstated_oven, waiting }
+import ./kitchen { Minutes, Needs }
+import ./schedule { running_order }
+
+fn minutes_needed(dishes: [List<Job>], effort: Size = default_effort) -> Int {
+  -(running_order(dishes, choose_ranks(dishes, effort)).first()?.start else 0)
+}
+
+test "hands-on work fills another dish's waiting" {
+  expect minutes_needed([[hands(20)], [hands(5), oven(60, 180), hands(5)]]) == 70
+}
+
+test "the oven's steps are grouped by temperature" {
+  expect minutes_needed([[oven(30, 180)], [oven(20, 220)], [oven(25, 180)]]) == 50
+}
+
+test "between plans of one length, dishes wait as little as they can" {
+  dishes: List<List<Job>> = [[hands(20)], [hands(2)], [waiting(90)]]
+  slots = running_order(dishes, choose_ranks(dishes))
+  expect slots.map(slot => (slot.dish, slot.end)) == [(2, 0), (0, -2), (1, 0)]
+}
+
+fn random_dishes(seed: u32, max_steps: Int, max_minutes: Int) -> List<List<Job>> {
+  var rng = random.new(seed), dishes = List<List<Job>>()
+  for _ in 0..3 {
+    var dish = List<Job>()
+    for _ in 0..max_steps - rng.below(2) {
+      minutes: Minutes = 1 + rng.below(max_minutes)
+      dish.push(match rng.below(9) {
+        0 => oven(minutes, 180)
+        1 => oven(minutes, 200)
+        2 => unstated_oven(minutes)
+        3 => burner(minutes)
+        4 => waiting(minutes)
+        5 => Job { minutes, needs: Needs { hands: true, oven: :celsius(180) } }
+        else => hands(minutes)
+      })
+    }
+
+    dishes.push(dish)
+  }
+
+  dishes
+}
+
+// The model: tries every start for every step, forward from minute 0, by the spec's words alone.
+// `placed` has the start of each of the first steps.
+fn fits_in(limit: Int, steps: [(Int, Job)], edit placed: List<Int>) -> Bool {
+  (dish, job) = steps.get(placed.size) else return true
+  for start in 0..=limit - job.minutes {
+    var is_allowed = true
+    for at in 0..placed.size {
+      (other_dish, other) = steps[at]
+      other_end = placed[at] + other.minutes
+      if other_dish == dish and start < other_end { is_allowed = false }
+      if start < other_end and placed[at] < start + job.minutes {
+        if job.needs.hands and other.needs.hands { is_allowed = false }
+        if job.needs.oven is some(a)
+            and other.needs.oven is some(b)
+            and (a != b or a is :unstated) {
+          is_allowed = false
+        }
+      }
+    }
+
+    if is_allowed {
+      placed.push(start)
+      if fits_in(limit, steps, edit placed) { return true }
+      _ = placed.pop()
+    }
+  }
+
+  false
+}
+
+test "no plan for a small dinner starts later" (seed: u32) {
+  dishes = random_dishes(seed, 3, 3)
+  var steps = List<(Int, Job)>(), placed = List<Int>()
+  for at, dish in dishes {
+    for job in dish { steps.push((at, job)) }
+  }
+
+  needed = minutes_needed(dishes)
+  expect not fits_in(needed - 1, steps, edit placed)
+  expect fits_in(needed, steps, edit placed)
+}
+
+test "for three dishes of ten steps, more effort finds nothing better" {
+  dishes = random_dishes(u32(each(0..20)), 10, 40)
+  expect minutes_needed(dishes) == minutes_needed(dishes, 1_000_000_000)
+}
+
+test "with no effort to spend, there's still a plan" {
+  dishes: List<List<Job>> = [[hands(5), hands(5)], [], [hands(1)]]
+  expect minutes_needed(dishes, 0) == 11 and minutes_needed([]) == 0
+}
