@@ -25,7 +25,7 @@ spec fn is_faithful(slot: Slot, dishes: [List<Job>]) -> Bool {
     and slot.end <= 0
 }
 
-spec fn times_listed(slots: [Slot], dish: Int, step: Int) -> Int {
+pub spec fn times_listed(slots: [Slot], dish: Int, step: Int) -> Int {
   slots.count(slot => slot.dish == dish and slot.step == step)
 }
 

@@ -6,7 +6,11 @@ import ./words { Word, text_at }
 // Byte offsets in a text, from `start` up to `end`.
 pub data Span { start: Size, end: Size } where start <= end
 
-pub fn Span.of(self, text: Str) -> Str { text[@start..@end] }
+pub fn Span.of(self, text: Str) -> Str {
+  require text.slice(@start, @end) is not none
+
+  text[@start..@end]
+}
 
 // Returns the part from `start` to `end` without the spaces around it, or none if it's blank.
 pub fn trimmed(text: Str, start: Size, end: Size) -> Span? {

@@ -1,0 +1,51 @@
+// A page's steps woven into one timed plan, and the reason that it starts when it does.
+import ./page { Dish, Page, Step }
+import ./schedule { Slot, running_order, times_listed }
+import ./search { choose_ranks }
+
+// A row is a position in `slots`. `chain` has the rows that lead from the first step to dinner with
+// no minute to spare between them.
+pub type Plan { pub readonly page: Page, pub readonly slots: List<Slot>, chain: List<Size> }
+  // The plan has each step of the page exactly once, with the time and needs that were read for it.
+  claim every slot in @slots {
+    slot.dish < @page.dishes.size
+      and slot.step < @page.dishes[slot.dish].steps.size
+      and slot.job == @page.dishes[slot.dish].steps[slot.step].job
+  }
+  claim every dish in 0..@page.dishes.size {
+    every step in 0..@page.dishes[dish].steps.size { times_listed(@slots, dish, step) == 1 }
+  }
+
+pub fn Plan.new(take page: Page) -> Plan {
+  jobs = page.dishes.map(dish => dish.steps.map(step => step.job))
+  slots = running_order(jobs, choose_ranks(jobs))
+  Plan { chain: find_chain(slots), page, slots }
+}
+
+// Every step is as late as it can be, so it ends at dinner or just as a step that it must precede
+// begins.
+fn find_chain(slots: [Slot]) -> List<Size> {
+  var chain = List<Size>(), row = 0
+  while slots.get(row) is some(slot) {
+    chain.push(row)
+    if slot.end == 0 { break }
+    row = slots.find_where(next => next.start == slot.end and next.dish == slot.dish)
+      else slots.find_where(next => next.start == slot.end and next.excludes(slot.dish, slot.job))
+      else panic("a step ends early for no reason")
+  }
+
+  chain
+}
+
+pub fn Plan.dish(self, row: Size) -> read Dish { @page.dishes[@slots[row].dish] }
+
+pub fn Plan.step(self, row: Size) -> read Step { @dish(row).steps[@slots[row].step] }
+
+pub fn Plan.is_on_chain(self, row: Size) -> Bool { @chain.has(row) }
+
+// The step that does most to force the earliest start is the longest on the chain.
+pub fn Plan.forcing_row(self) -> Size? { @chain.max_by(row => (@slots[row].job.minutes, -row)) }
+
+pub fn Plan.flagged_count(self) -> Size {
+  @page.dishes.sum(dish => dish.steps.count(step => not step.flags().is_empty()))
+}

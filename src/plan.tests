@@ -1,0 +1,65 @@
+import ./kitchen { Minutes }
+
+fn plan_for(text: Str) -> Plan { Plan.new(page.read(text)) }
+
+fn chain_texts(plan: Plan) -> List<Text> { plan.chain.map(row => plan.step(row).text) }
+
+test "the longest step on the chain forces the start" {
+  plan = plan_for("Pie\nChop 5 min. Bake 60 min at 180.\n\nJelly\nChill 62 min.")
+  expect chain_texts(plan) == ["Chop 5 min.", "Bake 60 min at 180."]
+  expect plan.forcing_row().map(row => plan.step(row).text) == "Bake 60 min at 180."
+}
+
+test "the chain crosses to another dish that has the oven" {
+  plan = plan_for("Pie\nBake 40 min at 180.\n\nRoots\nPeel 5 min. Roast 30 min at 220.")
+  expect chain_texts(plan) == ["Bake 40 min at 180.", "Roast 30 min at 220."]
+  expect plan.forcing_row() == 0
+}
+
+test "an empty page has nothing to force" { expect plan_for("").forcing_row() is none }
+
+type Kind = chop | boil | bake_low | bake_high | rest | untimed
+type FewMinutes = Int where 1 <= it <= 9
+type Written { dish: u8, kind: Kind, minutes: FewMinutes }
+type Recipes = List<Written> where it.size <= 20
+
+fn sentence(written: Written) -> Text {
+  time = "for {written.minutes} minutes"
+  match written.kind {
+    :chop => "Chop {time}."
+    :boil => "Boil {time}."
+    :bake_low => "Bake {time} at 160."
+    :bake_high => "Bake {time} at 220."
+    :rest => "Rest {time}."
+    :untimed => "Season."
+  }
+}
+
+// This goes from the cook's words to the plan, and judges it minute by minute from those words.
+test "the plan for any three recipes keeps the rules" (recipes: Recipes) {
+  dishes = [0, 1, 2].map(dish => recipes.filter(written => written.dish % 3 == dish))
+  plan = plan_for(
+    dishes.map(steps => "Dish\n{steps.map(step => sentence(step)).join(" ")}").join("\n\n")
+  )
+  expect plan.slots.size == recipes.size
+  expect plan.flagged_count() == recipes.count(written => written.kind is :untimed)
+
+  var done = [0, 0, 0], free_at = [-999, -999, -999], in_minute = Map<Int, List<Kind>>()
+  for row, slot in plan.slots {
+    written = dishes[slot.dish][done[slot.dish]]
+    expect plan.step(row).text == sentence(written) and slot.start >= free_at[slot.dish]
+    done[slot.dish] += 1
+    free_at[slot.dish] = slot.start + if written.kind is :untimed { 1 } else { written.minutes }
+    for minute in slot.start..free_at[slot.dish] {
+      in_minute.get_or_insert(minute, []).push(written.kind)
+    }
+  }
+
+  for minute, kinds in in_minute {
+    expect minute < 0 and kinds.count(kind => kind is :chop | :untimed) <= 1
+    expect not (kinds.has(:bake_low) and kinds.has(:bake_high))
+  }
+
+  // The chain's steps fill every minute from the start to dinner.
+  expect plan.chain.sum(row => plan.slots[row].job.minutes) == in_minute.size
+}
