@@ -1,0 +1,92 @@
+// Puts a plan into words, for the screen and for the saved running order.
+import ./kitchen { Needs, Temperature }
+import ./plan { Plan }
+
+// A saved running order starts with this.
+pub const heading = "Running order"
+
+pub const no_serving_time = "No serving time. Put one at the top, such as \"Dinner at 7:30\"."
+
+// With no serving time, this is a countdown, such as "-1:05".
+pub fn clock(plan: Plan, offset: Int) -> Text {
+  serving = plan.page.serving else {
+    return "{if offset < 0 { "-" } else { "" }}{-offset / 60}:{(-offset % 60).zero_pad(2)}"
+  }
+
+  serving.clock(offset)
+}
+
+// The columns that the widest of the plan's times takes.
+pub fn clock_width(plan: Plan) -> Size {
+  max(plan.slots.map(slot => clock(plan, slot.start).size).max() else 0, clock(plan, 0).size)
+}
+
+fn days_before(plan: Plan, offset: Int) -> Int { plan.page.serving?.days_before(offset) else 0 }
+
+table day_name(days: Int) -> Text {
+  0    => "on the day"
+  1    => "the day before"
+  else => "{days} days before"
+}
+
+// Names the day above the row where it changes. The row after the last step is dinner's.
+pub fn day_heading(plan: Plan, row: Size) -> Text? {
+  days = days_before(plan, plan.slots.get(row)?.start else 0)
+  days_above = if row == 0 { 0 } else { days_before(plan, plan.slots[row - 1].start) }
+  if days == days_above { none } else { "({day_name(days)})" }
+}
+
+fn oven_text(temperature: Temperature) -> Text {
+  match temperature {
+    :celsius(degrees) => "oven {degrees}°C"
+    :fahrenheit(degrees) => "oven {degrees}°F"
+    :gas_mark(mark) => "oven gas {mark}"
+    :unstated => "oven"
+  }
+}
+
+pub fn needs_text(needs: Needs) -> Text {
+  var parts = List<Text>()
+  if needs.hands { parts.push("hands") }
+  if needs.burner { parts.push("burner") }
+  if needs.oven is some(temperature) { parts.push(oven_text(temperature)) }
+  if parts.is_empty() { "waiting" } else { parts.join(" + ") }
+}
+
+// What a step needs and for how long, such as "[oven 180°C until 19:20]".
+pub fn details(plan: Plan, row: Size) -> Text {
+  slot = plan.slots[row]
+  "[{needs_text(slot.job.needs)} until {clock(plan, slot.end)}]"
+}
+
+// A step's flags, such as " ? no time found", or nothing.
+pub fn warnings(plan: Plan, row: Size) -> Text {
+  plan.step(row).flags().map(flag => " ? {flag.message}").join("")
+}
+
+// Names the step that forces the earliest start, if there are any steps.
+pub fn earliest_start(plan: Plan) -> Text? {
+  row = try plan.forcing_row()
+  start = plan.slots[0].start
+  days = days_before(plan, start)
+  day = if days == 0 { "" } else { " ({day_name(days)})" }
+  "Start at {clock(plan, start)}{day}, forced by {plan.dish(row).name}: {plan.step(row).text}"
+}
+
+pub fn running_order(plan: Plan) -> Text {
+  var text = "{heading}\n"
+  if plan.page.serving is none { text.add("{no_serving_time}\n") }
+  if earliest_start(plan) is some(reason) { text.add("{reason}\n") }
+  text.add("\n")
+
+  width = clock_width(plan)
+  for row, slot in plan.slots {
+    if day_heading(plan, row) is some(day) { text.add("{day}\n") }
+    text.add("{clock(plan, slot.start).pad_start(width)}  {plan.dish(row).name}: ")
+    text.add("{plan.step(row).text} {details(plan, row)}{warnings(plan, row)}\n")
+  }
+
+  if day_heading(plan, plan.slots.size) is some(day) { text.add("{day}\n") }
+  text.add("{clock(plan, 0).pad_start(width)}  Serve.\n")
+  text
+}
