@@ -1,5 +1,3 @@
-import ./kitchen { Minutes }
-
 fn plan_for(text: Str) -> Plan { Plan.new(page.read(text)) }
 
 fn chain_texts(plan: Plan) -> List<Text> { plan.chain.map(row => plan.step(row).text) }
