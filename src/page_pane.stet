@@ -9,8 +9,9 @@ import ./sentences { Span }
 const margin_width = 3
 
 const placeholder = """
-  Type a serving time, then the recipes,
-  with a blank line before each title:
+  Type a serving time, then the
+  recipes, with a blank line
+  before each title:
 
   Dinner at 7:30
 

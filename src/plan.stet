@@ -1,5 +1,5 @@
 // A page's steps woven into one timed plan, and the reason that it starts when it does.
-import ./page { Dish, Page, Step }
+import ./page { Dish, Flag, Page, Step }
 import ./schedule { Slot, running_order, times_listed }
 import ./search { choose_ranks }
 
@@ -46,6 +46,17 @@ pub fn Plan.is_on_chain(self, row: Size) -> Bool { @chain.has(row) }
 // The step that does most to force the earliest start is the longest on the chain.
 pub fn Plan.forcing_row(self) -> Size? { @chain.max_by(row => (@slots[row].job.minutes, -row)) }
 
-pub fn Plan.flagged_count(self) -> Size {
-  @page.dishes.sum(dish => dish.steps.count(step => not step.flags().is_empty()))
+pub fn Plan.flagged_count(self, flag: Flag) -> Size {
+  @page.dishes.sum(dish => dish.steps.count(step => step.flags().has(flag)))
+}
+
+// Returns the row of the step that includes this offset in the page, or that ends there.
+pub fn Plan.row_at(self, offset: Size) -> Size? {
+  var found: Size? = none
+  for row in 0..@slots.size {
+    span = @step(row).span
+    if span.start <= offset <= span.end { found = row }
+  }
+
+  found
 }

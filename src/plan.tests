@@ -40,7 +40,7 @@ test "the plan for any three recipes keeps the rules" (recipes: Recipes) {
     dishes.map(steps => "Dish\n{steps.map(step => sentence(step)).join(" ")}").join("\n\n")
   )
   expect plan.slots.size == recipes.size
-  expect plan.flagged_count() == recipes.count(written => written.kind is :untimed)
+  expect plan.flagged_count(:no_time) == recipes.count(written => written.kind is :untimed)
 
   var done = [0, 0, 0], free_at = [-999, -999, -999], in_minute = Map<Int, List<Kind>>()
   for row, slot in plan.slots {

@@ -2,14 +2,64 @@
 import extra/term_ui as ui
 import ./app { App }
 import ./page_pane
+import ./palette
+import ./plan { Plan }
+import ./plan_pane
+import ./wording
 
 // What the screen remembers between events, apart from the page.
-pub type Screen { top_row: Size = 0 }
+pub type Screen { top_row: Size = 0, selected_row: Size = 0 }
 
 pub fn Screen.new() -> Screen { Screen {} }
 
 pub fn show(edit app: App, edit screen: Screen) {
-  ui.panel("Recipes", height: :fill, () => page_pane.show(edit app, edit screen.top_row))
+  ui.row(height: :fill, () => {
+    ui.panel("Recipes", width: :weighted(4), () => page_pane.show(edit app, edit screen.top_row))
+    ui.panel("Plan", width: :weighted(5), () => plan_pane.show(edit app, edit screen.selected_row))
+  })
+
+  margin_notes(app.plan)
+  if ui.is_pressed(:tab, help: "other pane") {
+    ui.focus(if ui.has_focus("plan") { "page" } else { "plan" })
+  }
+
   if ui.is_pressed(:char('q'), mods: :ctrl, help: "quit") { ui.quit() }
   ui.key_help()
+}
+
+// The margin at the foot of the page explains the marks at its side. Its height is fixed, so that
+// the page doesn't jump as the cook types.
+fn margin_notes(plan: Plan) {
+  ui.column(height: :fixed(3), padding: (1, 0), () => {
+    if wording.earliest_start(plan) is some(reason) {
+      ui.row(height: :at_most(2), gap: 1, () => {
+        ui.label("◆", style: palette.forcing, width: :fixed(1))
+        ui.text(reason, width: :fill)
+      })
+    }
+
+    if problems(plan) is some(message) { ui.label("? {message}", style: palette.warning) }
+  })
+}
+
+fn problems(plan: Plan) -> Text? {
+  if plan.page.serving is none { return wording.no_serving_time }
+
+  var found = List<Text>()
+  untimed = plan.flagged_count(:no_time)
+  if untimed > 0 {
+    found.push("{untimed.with_noun("step", "steps")} with no time (given 1 min).")
+  }
+
+  unheated = plan.flagged_count(:no_temperature)
+  if unheated > 0 {
+    found.push("{unheated.with_noun("step", "steps")} with no oven temperature.")
+  }
+
+  // This may be a step that was taken for a title.
+  if plan.page.dishes.first_where(dish => dish.steps.is_empty()) is some(dish) {
+    found.push("\"{dish.name}\" is a title with no steps.")
+  }
+
+  if found.is_empty() { none } else { found.join(" ") }
 }

@@ -27,8 +27,7 @@ const ctrl_end = "\x1b[1;5F"
 
 test "an empty page says what to type" {
   var cook = Cook.new("")
-  expect cook.press("").contains("Dinner at 7:30")
-    and not cook.press("q").contains("Dinner at 7:30")
+  expect cook.press("").contains("Fish pie") and not cook.press("q").contains("Fish pie")
 }
 
 test "keys edit the page, and can be undone" {
@@ -64,4 +63,41 @@ test "any text can be shown and typed into, on a screen of any size" (
   _ = cook.press(keys)
   (wrapped, _) = cook.app.editor.rows(20)
   expect wrapped.flat_map(row => row.map(run => run.text)).join("") == "{cook.app.text} "
+}
+
+const two_dishes = "Dinner at 19:00\n\nPie\nChop 5 min.\nBake 30 min at 180.\n\nPeas\nBoil 3 min."
+
+test "the plan and the margin follow each key" {
+  var cook = Cook.new(two_dishes)
+  before = cook.press("")
+  expect before.contains("• 18:25 Pie: Chop 5 min.") and before.contains("◆ 18:30 Pie: Bake")
+  expect before.contains("  18:57 Peas: Boil") and before.contains("  19:00 Serve.")
+  expect before.contains("◆ Start at 18:25, forced by Pie: Bake 30 min at 180.")
+
+  after = cook.press("{ctrl_end} Chill for an hour.")
+  expect after.contains("◆ Start at 17:57, forced by Peas: Chill for an hour.")
+}
+
+test "the margin says what's missing" {
+  (text, message) = each(
+    ("Pie\nChop 5 min.", "? No serving time."),
+    ("7pm\nPie\nChop. Stir.", "? 2 steps with no time"),
+    ("7pm\nPie\nBake 5 min.", "? 1 step with no oven temperature."),
+    ("7pm\nPie\nChop 5 min.\n\nSeason well", "? \"Season well\" is a title with no steps."),
+  )
+
+  var cook = Cook.new(text)
+  expect cook.press("").contains(message)
+}
+
+test "a step that's chosen in the plan is the one that's edited" {
+  var cook = Cook.new(two_dishes)
+  _ = cook.press("\t{down}{down}\rGently ")
+  expect cook.app.text.ends_with("Peas\nGently Boil 3 min.")
+}
+
+test "the plan scrolls to the step under the cursor" {
+  var cook = Cook.new("7pm\nPie\n{"Stir 1 min.\n".repeat(60)}Carve 2 min.")
+  expect not cook.press("").contains("Pie: Carve 2 min. [")
+  expect cook.press(ctrl_end).contains("Pie: Carve 2 min. [")
 }
