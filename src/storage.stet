@@ -1,0 +1,55 @@
+// Loads and saves the page and the running order, without writing over anything else.
+import io
+import ./wording
+
+pub type Refusal = changed_elsewhere | not_a_running_order
+
+// `saved` is what the page's file held when it was last read or written. A save that fails may
+// still have reached the file, so `attempts` has the texts of those that have failed since.
+pub type PageFile { pub readonly saved: Text, attempts: List<Text> = [] }
+
+const byte_order_mark = "\u{feff}"
+
+// A file that's missing is an empty page.
+pub fn PageFile.load(path: Path) -> PageFile {
+  text = io.read_text(path) catch io.Error { reason: :missing, .. } { "" }
+  PageFile { saved: text.trim_prefix(byte_order_mark) }
+}
+
+fn PageFile.is_ours(self, contents: [u8]) -> Bool {
+  text = contents.utf8() else return false
+  text.trim_prefix(byte_order_mark) == @saved or @attempts.any(attempt => attempt == text)
+}
+
+pub fn PageFile.is_current(self, text: Str) -> Bool { text == @saved and @attempts.is_empty() }
+
+// Fails if another program has changed the file, unless `overwrites` is set.
+pub fn PageFile.save(edit self, path: Path, text: Str, overwrites: Bool = false) {
+  io.update(path, had => {
+    if had is some(contents) and not overwrites and not @is_ours(contents) {
+      fail Refusal.changed_elsewhere
+    }
+
+    copy text.bytes
+  }) catch io.Error(e) {
+    @attempts.push_unique(text)
+    fail e
+  }
+
+  self = PageFile { saved: text }
+}
+
+// Replaces an earlier running order, but no other kind of file, and never the page itself.
+pub fn save_running_order(path: Path, page_path: Path, text: Str) {
+  if io.is_same_file(path, page_path) { fail Refusal.not_a_running_order }
+
+  io.update(path, had => {
+    if had is some(contents)
+        and not contents.is_empty()
+        and not contents.starts_with("{wording.heading}\n") {
+      fail Refusal.not_a_running_order
+    }
+
+    copy text.bytes
+  })
+}
