@@ -1,38 +1,137 @@
-// These tests run the real main on a fake terminal. Time is simulated, so waiting takes no time.
-import sockets { FakeSignals }
-import system { FakeEnv, FakeLog, FakeStdin, FakeStdout }
-import unix { FakeTerminal }
+// These tests run the real main on a simulated machine, with a terminal and a disk.
+import extra/tui
+import server/scenarios { HostProcess, becomes_true, read_file, start_command, write_file }
 
-with Env = FakeEnv.new(),
-  Log = FakeLog.new(),
-  Signals = FakeSignals.new(),
-  Stdin = FakeStdin { input: [], stays_open: true },
-  Stdout, Console = FakeStdout.new(),
-  Terminal = FakeTerminal.new()
+const ctrl_c = "\x03"
+const ctrl_o = "\x0f"
+const ctrl_q = "\x11"
+const ctrl_s = "\x13"
+const leave_full_screen = "\x1b[?1049l"
 
-test "Ctrl-Q quits, and the terminal is put back" {
-  // If the key were lost, the program would rightly keep running.
-  run_as_written()
-  Stdin.after(1s, "Pie")
-  Stdin.after(2s, "\x11")
-  expect main() == 0 and Terminal.mode is :normal
-  expect Stdout.out.contains("Recipes")
+fn screen(app: HostProcess) -> Text {
+  var pane = tui.Pane.new(80, 24, 0)
+  _ = pane.push(app.terminal_output().bytes)
+  pane.frame(0).text()
 }
 
-test "Ctrl-C isn't a success" {
-  run_as_written()
-  Stdin.after(1s, "\x03")
-  expect main() == 130
+// Types the keys, and waits for the screen to show the text.
+fn press(app: HostProcess, keys: Str, expected: Str) {
+  app.type_text(keys)
+  expect becomes_true(3s, () => screen(app).contains(expected))
 }
 
-test "the terminal is put back after SIGTERM" {
-  run_as_written()  // If the signal were lost, the program would rightly keep running.
-  Signals.after(1s, :term)
-  _ = main()
-  expect Terminal.mode is :normal and Signals.exit_signal == :term
+fn start(arguments: Str = "") -> HostProcess {
+  app = start_command(arguments, has_terminal: true)
+  expect becomes_true(1s, () => screen(app).contains("save running order"))
+  app
 }
 
-test "it says so if there's no terminal" {
-  Terminal.attached = false
-  expect main() == 1 and Log.lines.any(line => line.contains("can't use the terminal"))
+test "the cook types a page, saves its running order, and comes back to it" with scenarios {
+  scenarios.run(main, autostart: false, () => {
+    app = start()
+    press(app, ctrl_s, "no steps to save")
+    press(
+      app,
+      "7pm\rEgg\rBoil for 6 minutes.{ctrl_s}",
+      "Saved the running order in running-order.txt",
+    )
+    expect read_file("running-order.txt")?.contains("\n6:54pm  Egg: Boil for 6 minutes.") == true
+    press(app, " Peel.", "save running order")
+    app.type_text(ctrl_q)
+    expect app.wait_for_exit(1s) == 0
+    expect read_file("recipes.txt") == "7pm\nEgg\nBoil for 6 minutes. Peel."
+
+    press(start(), "", "Start at 6:53pm")
+  })
+}
+
+test "looking at a page writes nothing" with scenarios {
+  scenarios.run(main, autostart: false, () => {
+    app = start()
+    app.type_text(ctrl_q)
+    expect app.wait_for_exit(1s) == 0 and read_file("recipes.txt") is none
+  })
+}
+
+test "the last keys are saved, and the screen put back, after Ctrl-C or a signal" with scenarios {
+  scenarios.run(main, autostart: false, () => {
+    app = start("sunday.txt")
+    press(app, "Chop.", "? Chop.")
+    match each(0..3) {
+      0 => {
+        app.type_text(ctrl_c)
+        expect app.wait_for_exit(1s) == 130
+      }
+      1 => app.signal(:term)
+      else => app.signal(:hup)
+    }
+
+    _ = app.wait_for_exit(1s)
+    expect read_file("sunday.txt") == "Chop."
+    expect app.terminal_output().contains(leave_full_screen)
+  })
+}
+
+test "the page is saved as it's typed" with scenarios {
+  scenarios.run(main, autostart: false, () => {
+    press(start(), "Chop.", "? Chop.")
+    expect becomes_true(2s, () => read_file("recipes.txt") == "Chop.")
+  })
+}
+
+test "two copies that edit one page at once don't lose each other's typing" with scenarios {
+  scenarios.run(main, autostart: false, () => {
+    first = start()
+    second = start()
+    first.type_text("Chop.")
+    second.type_text("Stir.")
+    expect becomes_true(
+      3s,
+      () => [screen(first), screen(second)].any(shown => shown.contains("isn't saved")),
+    )
+
+    (refused, unsaved) = if read_file("recipes.txt") == "Chop." {
+      (second, "Stir.")
+    } else {
+      (first, "Chop.")
+    }
+
+    press(refused, "", "another program has changed recipes.txt")
+    expect read_file("recipes.txt") != unsaved
+    refused.type_text(ctrl_o)
+    expect becomes_true(1s, () => not screen(refused).contains("isn't saved"))
+    expect read_file("recipes.txt") == unsaved
+  })
+}
+
+test "a page that can't be saved is printed at the end" with scenarios {
+  scenarios.run(main, autostart: false, () => {
+    app = start("no-folder/page.txt")
+    press(app, "Chop.", "The page isn't saved")
+    app.type_text(ctrl_q)
+    expect app.wait_for_exit(1s) == 1
+    expect app.terminal_output().cut_text(leave_full_screen).1?.contains("Chop.") == true
+  })
+}
+
+test "the running order isn't saved over a recipe" with scenarios {
+  scenarios.run(main, autostart: false, () => {
+    write_file("cake.txt", "Granny's cake")
+    press(start("pie.txt cake.txt"), "Chop.{ctrl_s}", "cake.txt holds something else")
+    expect read_file("cake.txt") == "Granny's cake"
+  })
+}
+
+test "a file that isn't text isn't opened" with scenarios {
+  scenarios.run(main, autostart: false, () => {
+    write_file("photo.jpg", [u8(0xff), 0xd8])
+    expect start_command("photo.jpg", has_terminal: true).wait_for_exit(1s) == 1
+  })
+}
+
+test "it says so if there's no terminal" with scenarios {
+  scenarios.run(main, autostart: false, () => {
+    outcome = scenarios.run_command("")
+    expect outcome.exit_code == 1 and outcome.stderr.contains("can't use the terminal")
+  })
 }

@@ -4,6 +4,8 @@ import extra/tui { Color, Style }
 pub const muted = Style { dim: true }
 pub const warning = Style { color: :yellow }
 pub const forcing = Style { color: :red, bold: true }
+pub const success = Style { color: :green }
+pub const failure = Style { color: :red, reverse: true }
 
 const dish_colors: [Color; 4] = [:cyan, :green, :magenta, :blue]
 

@@ -7,12 +7,25 @@ import ./plan { Plan }
 import ./plan_pane
 import ./wording
 
-// What the screen remembers between events, apart from the page.
-pub type Screen { top_row: Size = 0, selected_row: Size = 0 }
+pub type Notice = done(Text) | failed(Text)
+
+// What the screen remembers between events, apart from the page. A `warning` stays until it's no
+// longer true, and a `notice` until the next key.
+pub type Screen {
+  pub warning: Text? = none,
+  pub notice: Notice? = none,
+  top_row: Size = 0,
+  selected_row: Size = 0,
+}
 
 pub fn Screen.new() -> Screen { Screen {} }
 
 pub fn show(edit app: App, edit screen: Screen) {
+  ui.intercept_keys(_ => {
+    screen.notice = none
+    false
+  })
+
   ui.row(height: :fill, () => {
     ui.panel("Recipes", width: :weighted(4), () => page_pane.show(edit app, edit screen.top_row))
     ui.panel("Plan", width: :weighted(5), () => plan_pane.show(edit app, edit screen.selected_row))
@@ -24,7 +37,16 @@ pub fn show(edit app: App, edit screen: Screen) {
   }
 
   if ui.is_pressed(:char('q'), mods: :ctrl, help: "quit") { ui.quit() }
-  ui.key_help()
+  status(screen)
+}
+
+fn status(screen: Screen) {
+  if screen.warning is some(message) { ui.text(message, style: palette.failure) }
+  match screen.notice {
+    some(:done(message)) => ui.text(message, style: palette.success)
+    some(:failed(message)) => ui.text(message, style: palette.failure)
+    none => ui.key_help()
+  }
 }
 
 // The margin at the foot of the page explains the marks at its side. Its height is fixed, so that

@@ -1,40 +1,87 @@
-// Types into the built program, PROGRAM, on a terminal of its own, and checks what it draws.
-//
-// Keep this to starting, a key or two and quitting. Test whole screens with a ui.Session.
+// Types into the built program, PROGRAM, on a terminal of its own, and checks what it draws and
+// saves.
 import exec
-import net
+import io
 import settings
 import tasks
 import extra/tui
 
-// Plays the program's output on `screen`, which is a terminal emulator, until that shows `text`.
-fn wait_for(terminal: net.Conn, edit screen: tui.Pane, text: Str) {
-  while not screen.frame(0).text().contains(text) {
-    output = tasks.limit_waits(10s, () => terminal.next()) catch _ { none }
-    _ = screen.push(output else panic("it didn't show {text}, but {screen.frame(0).text()}"))
-  }
-}
+type Running { child: exec.Child, screen: tui.Pane }
 
-fn main() {
+fn start(folder: Path) -> Running {
   program = settings.program("PROGRAM") else panic("PROGRAM isn't set")
   options = exec.Start {
     input: :terminal,
     output: :terminal,
     rows: 24,
-    columns: 80,
+    columns: 100,
     input_permit: exec.any_input(),
   }
 
-  // To pass arguments, write "{program} ARG" in place of `program`.
-  :started(child) = exec.start(program, options) else panic("it didn't start")
-  terminal = Exec.stream(child, :input) else panic("it has no terminal")
-  var screen = tui.Pane.new(80, 24, 0)
-  wait_for(terminal, edit screen, "Type a serving time")
-  terminal.add("Chop.".bytes)
-  wait_for(terminal, edit screen, "? Chop.")
+  page = exec.any_argument("{folder.display()}/page.txt")
+  plan = exec.any_argument("{folder.display()}/plan.txt")
+  :started(child) = exec.start("{program} {page} {plan}", options) else panic("it didn't start")
+  Running { child, screen: tui.Pane.new(100, 24, 0) }
+}
+
+// Types the keys, and plays the program's output on a terminal emulator until that shows `text`.
+fn Running.press(edit self, keys: Str, text: Str) {
+  terminal = Exec.stream(@child, :input) else panic("it has no terminal")
+  terminal.add(keys.bytes)
+  while not @screen.frame(0).text().contains(text) {
+    output = tasks.limit_waits(30s, () => terminal.next()) catch _ { none }
+    _ = @screen.push(output else panic("it didn't show {text}, but {@screen.frame(0).text()}"))
+  }
+}
+
+fn Running.quit(edit self) {
+  terminal = Exec.stream(@child, :input) else panic("it has no terminal")
   terminal.add("\x11".bytes)
 
   // Read to the end, since it can't end while the terminal's buffer is full.
-  while tasks.limit_waits(10s, () => terminal.next()) is not none {}
-  if not exec.wait_for_end(child) is :exited(0) { panic("it didn't end cleanly") }
+  while tasks.limit_waits(30s, () => terminal.next()) is not none {}
+  if not exec.wait_for_end(@child) is :exited(0) { panic("it didn't end cleanly") }
+}
+
+fn type_a_dinner(folder: Path) {
+  var running = start(folder)
+  running.press("", "Type a serving time")
+  running.press("Dinner at 7\rPie\rChop", "? Chop")
+  running.press(
+    " for five minutes. Bake for an hour at 180.",
+    "Start at 5:55pm, forced by Pie: Bake",
+  )
+  running.press("\x13", "Saved the running order")
+  running.quit()
+
+  if not io.read_text("{folder}/plan.txt").contains("6:00pm  Pie: Bake") {
+    panic("no running order")
+  }
+
+  if not io.read_text("{folder}/page.txt").ends_with("at 180.") { panic("the page wasn't saved") }
+}
+
+// A hundred dishes of ten steps are far more than one cook makes.
+fn open_a_banquet(folder: Path) {
+  var page = "Dinner at 7\n"
+  for dish in 0..100 {
+    steps = "Chop for {1 + dish % 7} minutes. Bake {10 + dish} minutes at {160 + dish % 5 * 10}.\n"
+    page.add("\nDish {dish}\n{steps.repeat(5)}")
+  }
+
+  io.save("{folder}/page.txt", page)
+  var running = start(folder)
+  running.press("", "forced by")
+  running.press("\x1b[1;5FSeason.", "1 step with no time")
+  running.press("\x13", "Saved the running order")
+  running.quit()
+
+  if io.read_text("{folder}/plan.txt").count(" until ") != 1001 { panic("a step is missing") }
+}
+
+fn main() {
+  io.with_temp_folder(folder => {
+    type_a_dinner(folder)
+    open_a_banquet(folder)
+  })
 }

@@ -1,0 +1,67 @@
+// Saves the page as it's typed and the running order when asked, and tells the cook how it went.
+import io
+import extra/term_ui as ui
+import ./app { App }
+import ./storage { PageFile, Refusal }
+import ./view { Screen }
+import ./wording
+
+const save_interval = 1s
+
+pub data Paths { page: Path, running_order: Path }
+
+pub type Saver { file: PageFile, is_in_conflict: Bool = false }
+
+pub fn Saver.new(take file: PageFile) -> Saver { Saver { file } }
+
+// This runs in every pass of the view.
+pub fn Saver.handle_events(edit self, paths: Paths, app: App, edit screen: Screen) {
+  if @file.is_current(app.text) {
+    (screen.warning, @is_in_conflict) = (none, false)
+  } else if ui.every("save", save_interval) {
+    screen.warning = @save_page(paths, app)
+  }
+
+  if @is_in_conflict and ui.is_pressed(:char('o'), mods: :ctrl, help: "overwrite") {
+    screen.warning = @save_page(paths, app, overwrites: true)
+  }
+
+  if ui.is_pressed(:char('s'), mods: :ctrl, help: "save running order") {
+    screen.warning = @save_page(paths, app)
+    screen.notice = save_running_order(paths, app)
+  }
+}
+
+// Returns what went wrong, if the page isn't saved.
+pub fn Saver.save_page(edit self, paths: Paths, app: App, overwrites: Bool = false) -> Text? {
+  if @file.is_current(app.text) { return none }
+
+  @is_in_conflict = false
+  @file.save(paths.page, app.text, overwrites) catch e {
+    @is_in_conflict = e is Refusal(_)
+    return match e {
+      Refusal(_) => "The page isn't saved: another program has changed {paths.page.display()}"
+      io.Error(reason) => "The page isn't saved: {reason}"
+    }
+  }
+
+  none
+}
+
+fn save_running_order(paths: Paths, app: App) -> view.Notice {
+  if app.plan.slots.is_empty() { return :failed("There are no steps to save yet.") }
+
+  name = paths.running_order.display()
+  storage.save_running_order(
+    paths.running_order,
+    paths.page,
+    wording.running_order(app.plan),
+  ) catch e {
+    return :failed(match e {
+      Refusal(_) => "The running order isn't saved: {name} holds something else."
+      io.Error(reason) => "The running order isn't saved: {reason}"
+    })
+  }
+
+  :done("Saved the running order in {name}")
+}
