@@ -51,17 +51,24 @@ fn NeedsReader.action(
     or (stated is not none and not has_any(words, ["oil", "water", "milk", "syrup", "sugar"]))
 
   verb = main_verb else {
-    if is_oven_named { return :bake }
+    if action_of_place(words, is_oven_named) is some(action) { return action }
     return if continues_last_step(words, time_at) { @last_action } else { :work }
   }
 
   stays_in_oven = @is_in_oven and not has_object(words, verb) and not mentions_burner(words)
   match verb.action {
+    :place => action_of_place(words, is_oven_named) else :work
     :heat => if is_oven_named or stays_in_oven { :bake } else { :boil }
     :boil if mentions_oven(words) and text_at(words, verb.at) is "braise" | "stew" => :bake
     :fry if mentions_oven(words) and text_at(words, verb.at) is "brown" | "toast" => :bake
     else => verb.action
   }
+}
+
+fn action_of_place(words: [Word], is_oven_named: Bool) -> Action? {
+  if has_any(words, ["grill", "broiler"]) { return :grill }
+  if has_any(words, ["fridge", "refrigerator", "freezer", "aside"]) { return :wait }
+  if is_oven_named { :bake } else { none }
 }
 
 // As in "then 10 minutes uncovered", or "give it five more minutes".

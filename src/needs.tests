@@ -25,6 +25,7 @@ test "hands" {
     "Mix flour, salt and the rest of the milk for 2 minutes",
     "Take out of the oven and slice for 3 minutes",
     "Spatchcock the bird for ten minutes",
+    "Put the layers together for 5 minutes",
     "Add baking powder",
     "For ten minutes, knead",
   )
@@ -38,6 +39,7 @@ test "a burner" {
     "Stir in the stock and simmer for 20 minutes, stirring occasionally",
     "Let it simmer for an hour in a Dutch oven",
     "Bring to the boil, 5 minutes",
+    "Put the pan on to boil for 5 minutes",
     "Keep simmering for 5 minutes",
     "Heat the oil to 180 for 5 minutes",
     "Roast for an hour at 200|Cook the pasta for 10 minutes",
@@ -68,6 +70,7 @@ test "the oven" {
     "Braise in the oven for 2 hours at 180",
     "Cook at 180 for 20 minutes",
     "20 minutes at 180",
+    "Season and put in a 180C oven for an hour",
     "Bake at 180 until crisp and brown, about 30 minutes",
     "Roast at 180 and leave for an hour",
   )
@@ -88,7 +91,11 @@ test "the oven stays at the dish's last temperature" {
 }
 
 test "a temperature isn't guessed" {
-  steps = each("Bake for 20 minutes", "Bake for an hour at 180|Grill for 3 minutes")
+  steps = each(
+    "Bake for 20 minutes",
+    "Bake for an hour at 180|Grill for 3 minutes",
+    "Pop it under the grill for 2 minutes",
+  )
   expect needs_of(steps) == Needs { oven: :unstated }
 }
 
@@ -97,6 +104,7 @@ test "waiting" {
     "Let the roast rest for 10 minutes",
     "Remove from the oven and leave to cool for an hour",
     "Cover and chill overnight",
+    "Mix and put in the fridge for an hour",
     "Set aside for 5 minutes",
   )
 

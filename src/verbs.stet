@@ -8,6 +8,7 @@ pub type Action =
   | bake
   | grill  // in the oven, but not at the oven's temperature
   | heat   // on a burner or in the oven
+  | place  // somewhere that says what happens next
   | wait
 
 pub data Verb { action: Action, at: Size }
@@ -33,6 +34,7 @@ const vocabulary: List<(Action, Text)> = [
   (:boil, "blanch boil braise bubble parboil poach simmer steam stew"),
   (:bake, "bake roast"),
   (:grill, "broil grill"),
+  (:place, "place pop put return slide transfer"),
   (:heat, "cook heat preheat reduce reheat warm"),
   (
     :wait,
@@ -90,6 +92,7 @@ fn verb_at(words: [Word], at: Size, earlier: Verb?) -> Action? {
     return action
   }
 
+  if earlier?.action is some(:place) and before == "to" { return action }
   is_only_verb = earlier is none and text_at(words, at + 1) == "for"
   if is_only_verb or opens_clause(before) { action } else { none }
 }
