@@ -38,11 +38,18 @@ pub fn read(text: Str) -> Page {
       continue
     }
 
-    if page.serving_span is none and page.dishes.is_empty() {
+    if page.serving_span is none and page.dishes.all(dish => dish.steps.is_empty()) {
       first = sentences.sentences(text, line)[0]
       sentence = words.split(first.of(text))
-      if serving.is_about_serving(sentence) {
-        (page.serving, page.serving_span) = (serving.read(sentence), first)
+      if serving.is_about_serving(sentence, is_first_line: page.dishes.is_empty()) {
+        // A title above the serving time is the page's heading, such as "Sunday lunch".
+        top = page.dishes.first()?.title_span?.start else first.start
+        page = Page {
+          serving: serving.read(sentence),
+          serving_span: Span { start: top, end: first.end },
+        }
+
+        starts_paragraph = true
         line = trimmed(text, first.end, line.end) else continue
       }
     }

@@ -16,6 +16,12 @@ test "a page has a serving time, dishes and steps" {
   expect page.dishes[0].steps[1].time_span?.of(text) == "an hour"
 }
 
+test "the page may have a heading above its serving time" {
+  text = "Sunday dinner\nServe at 6:30 p.m.\nPie\nChop."
+  expect read(text).serving?.minute == 18 * 60 + 30 and outline(text) == ["Pie=Chop."]
+  expect outline("Salad\nServe at room temperature.") == ["Salad=Serve at room temperature."]
+}
+
 test "a title follows a blank line, or starts with #" {
   expect outline("Roast chicken\n\nCarve.\n\nTen-minute noodles\nSlurp\n# Rice\nBoil")
     == ["Roast chicken=Carve.", "Ten-minute noodles=Slurp", "Rice=Boil"]

@@ -9,13 +9,19 @@ pub type MinuteOfDay = Int where 0 <= it < minutes_in_day
 // The plan tells the time the way that the cook wrote it.
 pub data ServingTime { minute: MinuteOfDay, uses_am_pm: Bool }
 
-// Returns whether a sentence is meant to give the serving time, even if it's unfinished or wrong.
-pub fn is_about_serving(sentence: [Word]) -> Bool {
+// Returns whether a sentence is meant to give the serving time. On the page's first line that may
+// be unfinished or wrong. Below a heading it has to be plain, since it could be a dish's first
+// step.
+pub fn is_about_serving(sentence: [Word], is_first_line: Bool = true) -> Bool {
   if not find_times(sentence).is_empty() { return false }
-  read(sentence) is not none
-    or (text_at(sentence, 0) is "dinner" | "supper" | "lunch" | "brunch" | "breakfast" | "serve"
-        | "serving" | "eat"
-      and (sentence.size == 1 or sentence.any(word => word.text is "at" | ":" | "time")))
+
+  has_clock = read(sentence) is not none
+  names_meal = text_at(sentence, 0) is "dinner" | "supper" | "lunch" | "brunch" | "breakfast"
+    | "serve" | "serving" | "eat"
+  if not is_first_line { return has_clock and names_meal }
+
+  is_begun = sentence.size == 1 or sentence.any(word => word.text is "at" | ":" | "time")
+  has_clock or (names_meal and is_begun)
 }
 
 pub fn read(sentence: [Word]) -> ServingTime? {
