@@ -24,6 +24,11 @@ const placeholder = """
 pub fn show(edit app: App, edit top_row: Size) {
   ui.control("page", width: :fill, height: :fill, has_focus => ui.with_size((columns, height) => {
     width = max(columns - margin_width, 2)
+    if ui.is_pressed(:char('z'), mods: :ctrl, help: "undo") {
+      _ = app.change((edit editor) => editor.undo())
+    }
+
+    if ui.is_pressed(:char('r'), mods: :ctrl) { _ = app.change((edit editor) => editor.redo()) }
     ui.on_event(event => app.change((edit editor) => handle(edit editor, event, width, height)))
 
     (rows, (column, cursor_row)) = app.editor.rows(width)
@@ -49,8 +54,6 @@ fn handle(edit editor: Editor, event: Event, width: Size, height: Size) -> Bool 
     :key(:page_down, :plain) => for _ in 0..height { _ = editor.move_by_row(true, width) }
     :key(:home, :ctrl) => editor.set_cursor(0)
     :key(:end, :ctrl) => editor.set_cursor(editor.text().size)
-    :key(:char('z'), :ctrl) => _ = editor.undo()
-    :key(:char('r'), :ctrl) => _ = editor.redo()
     else => return editor.handle_event(event)
   }
 

@@ -32,7 +32,7 @@ test "an empty page says what to type" {
 
 test "keys edit the page, and can be undone" {
   var cook = Cook.new("")
-  _ = cook.press("Pie\rChopp\x7f{up}{end}s")
+  expect cook.press("Pie\rChopp\x7f{up}{end}s").contains("ctrl+z undo")
   expect cook.app.text == "Pies\nChop"
   _ = cook.press("\x1a")
   expect cook.app.text == "Pie\nChop"
