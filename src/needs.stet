@@ -90,7 +90,7 @@ fn mentions_oven(words: [Word]) -> Bool {
   for at, word in words {
     is_leaving = text_at(words, at - 1) == "from"
       or text_at(words, at - 2) is "from" | "out"
-      or text_at(words, at - 3) == "out"
+      or (text_at(words, at - 3) == "out" and text_at(words, at - 2) == "of")
     if word.text == "oven" and text_at(words, at - 1) != "dutch" and not is_leaving { return true }
   }
 

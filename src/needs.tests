@@ -70,6 +70,7 @@ test "the oven" {
     "Braise in the oven for 2 hours at 180",
     "Cook at 180 for 20 minutes",
     "20 minutes at 180",
+    "Heat the oven to 180|Dry out in the oven for an hour",
     "Season and put in a 180C oven for an hour",
     "Bake at 180 until crisp and brown, about 30 minutes",
     "Roast at 180 and leave for an hour",

@@ -12,6 +12,7 @@ const lowest_bare_celsius = 50
 // change the oven, there's no one temperature that another dish could share, so it's `unstated`.
 pub fn find_temperature(words: [Word]) -> Temperature? {
   var first: Temperature? = none, is_changing = false
+  mentions_fan = words.any(word => word.text is "fan" | "convection")
   for at, word in words {
     if first is not none
         and word.text is "then" | "reduce" | "reducing" | "lower" | "lowering" | "raise" | "raising"
@@ -20,12 +21,22 @@ pub fn find_temperature(words: [Word]) -> Temperature? {
     }
 
     if temperature_at(words, at) is some(found) and not is_of_food(words, at) {
-      if is_changing and first != found { return :unstated }
+      if first is some(earlier) and earlier != found {
+        is_conversion = not is_same_scale(earlier, found) or mentions_fan
+        if is_changing or not is_conversion { return :unstated }
+      }
+
       first = first else found
     }
   }
 
   first
+}
+
+fn is_same_scale(a: Temperature, b: Temperature) -> Bool {
+  (a, b) is (:celsius(_), :celsius(_))
+    | (:fahrenheit(_), :fahrenheit(_))
+    | (:gas_mark(_), :gas_mark(_))
 }
 
 // "Until the middle reads 75C" isn't about the oven.

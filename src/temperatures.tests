@@ -19,5 +19,7 @@ test "other numbers aren't the oven's" {
 
 test "a step that changes the oven has no one temperature" {
   expect temperature_in("bake at 220, reducing to 180 halfway") == :unstated
+  expect temperature_in("bake at 220, and at 180 for the last 5 minutes") == :unstated
+  expect temperature_in("bake at 200C (180C fan)") == :celsius(200)
   expect temperature_in("heat to 200, then bake at 200") == :celsius(200)
 }
