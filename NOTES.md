@@ -10,6 +10,11 @@
   need more than three.
 - **Does the oven take time to change temperature?** The spec doesn't say so, and the plan allows
   none. A cook who wants it writes a step: "Heat the oven to 220 for ten minutes."
+- **Is a line a title or a step?** After a blank line it's a title, unless it has a sentence's
+  punctuation, a list's bullet, or a time used as a step uses one. So "Season well" with no period
+  starts a new dish there. Titles are shown in bold, and the margin reports one with no steps.
+- **May food wait between steps?** The spec doesn't forbid it, so it may. The plan first starts as
+  late as it can, and then keeps the waiting short. Two oven temperatures can finish a dish early.
 
 ## Rules that must always hold
 1. Each dish's steps stay in the order I wrote them, and one is over before the next begins.
@@ -19,3 +24,28 @@
 5. Everything is done by dinner.
 6. A step with no recognizable time is flagged, on the screen and in the saved running order.
 7. What I typed isn't lost, and saving never destroys something else that I wrote.
+
+## Other rules
+- The serving time is the first sentence, or follows a heading. Without one, the plan counts down.
+- An hour with no am or pm is after noon, except at breakfast, from 9 to 11 at lunch or brunch, at
+  10 or 11 with no meal named, or with a leading zero.
+- The plan uses the 24-hour clock if the serving time plainly does. Daylight saving is ignored.
+- A sentence with several times is split into a step for each.
+- "Meanwhile" changes nothing: a dish's own steps never overlap.
+- "Rice: boil for 12 minutes." gives a title and a step. Steps above any title are "First dish".
+- A range counts as its longer end, seconds round up to a minute, "per side" doubles a time, and
+  "overnight" is eight hours.
+- "A few minutes", "20 minutes per pound", zero, and over a billion minutes count as no time.
+- A time after "every", "after" or "last" falls within another, and isn't counted.
+- The last cooking verb before the time says what a step needs. A step with none that's known is
+  hands-on, unless it names the oven, grill or fridge, or only adds time to the step before.
+- Frying needs hands and a burner. Simmering needs only a burner, unless it says to keep stirring.
+- Putting a pan on or a tray in takes no time, so it can fall during a hands-on job.
+- A temperature with no scale is Celsius below 300, and Fahrenheit from there. Scales aren't
+  converted, so 350°F and 180°C don't share the oven.
+- An oven step with no temperature keeps its dish's last one. With none, or two in one step, or
+  under the grill with none stated, it's flagged and has the oven to itself.
+- The page is saved each second and on leaving. If that last save fails, the page is printed and
+  the exit code is 1.
+- If another program changes the page's file, saving stops until Ctrl-O overwrites it.
+- Ctrl-S replaces an earlier running order, even an edited one, but no other kind of file.
