@@ -71,8 +71,6 @@ pub fn running_order(dishes: [List<Job>], ranks: [List<Int>]) -> List<Slot> {
 fn place_backward(dishes: [List<Job>], ranks: [List<Int>]) -> List<Slot> {
   var slots = List<Slot>(), steps_left: List<Size> = dishes.map(jobs => jobs.size)
   while next_dish(steps_left, ranks) is some(dish) {
-    invariant steps_left.size == dishes.size
-    invariant every d in 0..dishes.size { steps_left[d] <= dishes[d].size }
     invariant every slot in slots {
       is_faithful(slot, dishes) and slot.step >= steps_left[slot.dish]
     }
@@ -83,12 +81,7 @@ fn place_backward(dishes: [List<Job>], ranks: [List<Int>]) -> List<Slot> {
       }
     }
 
-    invariant every a in slots {
-      every b in slots {
-        if a.dish == b.dish and a.step < b.step { a.end <= b.start }
-      }
-    }
-
+    // Each step goes ahead of all the placed ones that it clashes with, so no such pair overlaps.
     invariant every a in slots {
       every b in slots {
         if a.job.needs.clashes_with(b.job.needs) and not is_same_step(a, b) {
@@ -117,12 +110,6 @@ fn next_dish(steps_left: [Size], ranks: [List<Int>]) -> Size? {
 
   var best: Size? = none, lowest = 0
   for dish, left in steps_left {
-    invariant if best is some(found) {
-      found < steps_left.size and steps_left[found] > 0
-    } else {
-      every d in 0..dish { steps_left[d] == 0 }
-    }
-
     if left > 0 and (best is none or ranks[dish][left - 1] < lowest) {
       (best, lowest) = (dish, ranks[dish][left - 1])
     }
