@@ -1,20 +1,7 @@
 # Notes
 
 ## Open questions
-- **Which step "forces the earliest start"?** The first step starts when it does because of an
-  unbroken chain of steps that runs from it to dinner. The margin marks that chain, and names its
-  longest step.
-- **How long is a step with no time?** It's flagged, and stays in the plan as a one-minute job, so
-  that it can't share a minute with a job that it clashes with.
-- **How many burners are there?** The spec sets no limit, so the plan sets none. Three dishes never
-  need more than three.
-- **Does the oven take time to change temperature?** The spec doesn't say so, and the plan allows
-  none. A cook who wants it writes a step: "Heat the oven to 220 for ten minutes."
-- **Is a line a title or a step?** After a blank line it's a title, unless it has a sentence's
-  punctuation, a list's bullet, or a time used as a step uses one. So "Season well" with no period
-  starts a new dish there. Titles are shown in bold, and the margin reports one with no steps.
-- **May food wait between steps?** The spec doesn't forbid it, so it may. The plan first starts as
-  late as it can, and then keeps the waiting short. Two oven temperatures can finish a dish early.
+None.
 
 ## Rules that must always hold
 1. Each dish's steps stay in the order I wrote them, and one is over before the next begins.
@@ -30,6 +17,9 @@
 - An hour with no am or pm is after noon, except at breakfast, from 9 to 11 at lunch or brunch, at
   10 or 11 with no meal named, or with a leading zero.
 - The plan uses the 24-hour clock if the serving time plainly does. Daylight saving is ignored.
+- After a blank line, a line is a title unless it has a sentence's punctuation, a list's bullet, or
+  a time used as a step uses one. So "Season well" with no period starts a new dish there. Titles
+  are shown in bold, and the margin reports one with no steps.
 - A sentence with several times is split into a step for each.
 - "Meanwhile" changes nothing: a dish's own steps never overlap.
 - "Rice: boil for 12 minutes." gives a title and a step. Steps above any title are "First dish".
@@ -37,6 +27,8 @@
   "overnight" is eight hours.
 - "A few minutes", "20 minutes per pound", zero, and over a billion minutes count as no time.
 - A time after "every", "after" or "last" falls within another, and isn't counted.
+- A step with no time stays in the plan as a one-minute job, so that it can't share a minute with a
+  job that it clashes with.
 - The last cooking verb before the time says what a step needs. A step with none that's known is
   hands-on, unless it names the oven, grill or fridge, or only adds time to the step before.
 - Frying needs hands and a burner. Simmering needs only a burner, unless it says to keep stirring.
@@ -45,6 +37,13 @@
   converted, so 350°F and 180°C don't share the oven.
 - An oven step with no temperature keeps its dish's last one. With none, or two in one step, or
   under the grill with none stated, it's flagged and has the oven to itself.
+- The oven takes no time to change temperature. A cook who wants some writes a step: "Heat the oven
+  to 220 for ten minutes."
+- There's no limit on burners.
+- Food may wait between steps. The plan first starts as late as it can, and then keeps the waiting
+  short. Two oven temperatures can finish a dish early.
+- An unbroken chain of steps runs from the first step to dinner. The margin marks that chain, and
+  names its longest step as the one that forces the earliest start.
 - The page is saved each second and on leaving. If that last save fails, the page is printed and
   the exit code is 1.
 - If another program changes the page's file, saving stops until Ctrl-O overwrites it.
