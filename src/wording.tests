@@ -52,3 +52,58 @@ test "with no serving time, the plan counts down" {
   expect lines[4..]
     == ["-1:05  Tart: Bake 65 minutes at 350. [oven 350°F until 0:00]", " 0:00  Serve."]
 }
+
+// Returns the rows for the steps of a dinner at 7.
+fn rows_for(dishes: Str) -> List<Text> {
+  lines = lines_for("Dinner at 7\n\n{dishes}")
+  lines[3..lines.size - 1].map(line => line.replace("First dish: ", ""))
+}
+
+test "baking with no time gets the oven and a flag, though it shares a sentence" {
+  rolls = "Rolls\nKnead for 10 minutes, then bake at 220 until golden."
+  expect rows_for("Fish pie\nBake for an hour at 180.\n\n{rolls}") == [
+    "5:59pm  Fish pie: Bake for an hour at 180. [oven 180°C until 6:59pm]",
+    "6:49pm  Rolls: Knead for 10 minutes, [hands until 6:59pm]",
+    "6:59pm  Rolls: then bake at 220 until golden. [oven 220°C until 7:00pm] ? no time found",
+  ]
+}
+
+test "frying with no time gets the hands and a flag, though it shares a sentence" {
+  stew = "Stew\nFry the onions until soft, then simmer for 20 minutes."
+  expect rows_for("Salad\nChop for 30 minutes.\n\n{stew}") == [
+    "6:29pm  Stew: Fry the onions until soft, [hands + burner until 6:30pm] ? no time found",
+    "6:30pm  Salad: Chop for 30 minutes. [hands until 7:00pm]",
+    "6:40pm  Stew: then simmer for 20 minutes. [burner until 7:00pm]",
+  ]
+}
+
+test "a job after \"and\" or a semicolon is a step" {
+  expect rows_for("Knead for 10 minutes and leave to rise.") == [
+    "6:49pm  Knead for 10 minutes [hands until 6:59pm]",
+    "6:59pm  and leave to rise. [waiting until 7:00pm] ? no time found",
+  ]
+
+  expect rows_for("Chop for 5 minutes; simmer until soft.") == [
+    "6:54pm  Chop for 5 minutes; [hands until 6:59pm]",
+    "6:59pm  simmer until soft. [burner until 7:00pm] ? no time found",
+  ]
+}
+
+test "turning the oven down is a step" {
+  expect rows_for("Bake at 220 for 20 minutes, then reduce to 180. Bake for 30 minutes.") == [
+    "6:09pm  Bake at 220 for 20 minutes, [oven 220°C until 6:29pm]",
+    "6:29pm  then reduce to 180. [oven 180°C until 6:30pm] ? no time found",
+    "6:30pm  Bake for 30 minutes. [oven 180°C until 7:00pm]",
+  ]
+}
+
+test "not every \"then\" or \"and\" begins a step" {
+  (step, needs) = each(
+    ("Simmer for 20 minutes, stirring now and then.", "burner"),
+    ("Then simmer for 20 minutes.", "burner"),
+    ("Season and roast at 180 for 20 minutes.", "oven 180°C"),
+    ("Bake at 180 for 20 minutes until crisp and brown.", "oven 180°C"),
+  )
+
+  expect rows_for(step) == ["6:40pm  {step} [{needs} until 7:00pm]"]
+}
