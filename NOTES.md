@@ -11,6 +11,8 @@ None.
 5. Everything is done by dinner.
 6. A step with no recognizable time is flagged, on the screen and in the saved running order.
 7. What I typed isn't lost, and saving never destroys something else that I wrote.
+8. A job that I set apart with "then" or a semicolon is a step of its own, and is timed or flagged.
+9. Every word of my steps is in the plan exactly once, in the order that I wrote it.
 
 ## Other rules
 - The serving time is the first sentence, or follows a heading. Without one, the plan counts down.
@@ -20,7 +22,12 @@ None.
 - After a blank line, a line is a title unless it has a sentence's punctuation, a list's bullet, or
   a time used as a step uses one. So "Season well" with no period starts a new dish there. Titles
   are shown in bold, and the margin reports one with no steps.
-- A sentence with several times is split into a step for each.
+- A sentence with several times is split into a step for each. Between two times, a comma can begin
+  the step before an "and" does, as in "fry for 2 minutes, add stock and simmer for an hour".
+- Joining words and punctuation stay with the job after them, or else the one before. A whole
+  sentence of them, such as "Then.", has no job to stay with, so it's a flagged step.
+- An "and leave" or the like begins a step even after a time that can't be used, such as "a few
+  minutes".
 - "Meanwhile" changes nothing: a dish's own steps never overlap.
 - "Rice: boil for 12 minutes." gives a title and a step. Steps above any title are "First dish".
 - A range counts as its longer end, seconds round up to a minute, "per side" doubles a time, and

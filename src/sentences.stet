@@ -1,7 +1,7 @@
-// Splits a line into steps. A step is a sentence, or a part of one that has several times.
+// Splits a line into steps. A step is a sentence, or a part of one that has several jobs.
 import unicode
 import ./times { find_times }
-import ./words { Word, text_at }
+import ./words { Word, skip, text_at }
 
 // Byte offsets in a text, from `start` up to `end`.
 pub data Span { start: Size, end: Size } where start <= end
@@ -52,34 +52,100 @@ fn is_abbreviation(all: [Word], at: Int) -> Bool {
         | "and"))
 }
 
-// Splits a sentence so that each part has at most one time, as in "chop for five minutes, then
-// simmer for an hour".
+// Splits a sentence into its clauses, and those so that each part has at most one time.
 pub fn steps(text: Str, sentence: Span) -> List<Span> {
   all = words.split(sentence.of(text))
-  found = find_times(all)
-  var cuts = List<Size>()
-  for at in 1..found.size {
-    cuts.push(all[next_step_at(all, found[at - 1].end, found[at].first)].start)
+  var cuts = List<Size>(), start = 0
+  for end in clause_ends(all) {
+    clause = all[start..end]
+    if start > 0 { cuts.push(clause[0].start) }
+    for at in later_steps_at(clause) { cuts.push(clause[at].start) }
+    start = end
   }
 
   cut_up(text, sentence, cuts)
 }
 
-// Chooses where the next step begins, from the word after one time to the first word of the next.
-fn next_step_at(all: [Word], from: Size, to: Size) -> Size {
-  for at in from..=to {
-    if text_at(all, at - 1) == ";" or text_at(all, at) == "then" { return at }
-    if text_at(all, at) == "and" and text_at(all, at + 1) == "then" { return at }
+// A clause ends at "then" or a semicolon, unless that would leave one side with nothing to do.
+fn clause_ends(all: [Word]) -> List<Size> {
+  last_content = all.find_last_where(word => is_content(word)) else return [all.size]
+  var ends = List<Size>(), has_content = false
+  for at in 0..=last_content {
+    if has_content and begins_clause(all, at) {
+      ends.push(at)
+      has_content = false
+    }
+
+    if is_content(all[at]) { has_content = true }
   }
 
+  ends.push(all.size)
+  ends
+}
+
+fn begins_clause(all: [Word], at: Size) -> Bool {
+  text_at(all, at - 1) == ";"
+    or (text_at(all, skip(all, at, ["and"])) == "then" and not is_in_now_and_then(all, at))
+}
+
+fn is_in_now_and_then(all: [Word], at: Size) -> Bool {
+  [at - 2, at - 1, at].any(
+    first => (text_at(all, first), text_at(all, first + 1), text_at(all, first + 2))
+      is ("now", "and", "then")
+  )
+}
+
+// Returns false for punctuation, and for a word that only joins others.
+fn is_content(word: Word) -> Bool {
+  word.text.chars.any(char => char.is_digit() or unicode.is_letter(char))
+    and word.text is not "and" | "then" | "but" | "or" | "so" | "also" | "now" | "next" | "first"
+      | "finally" | "meanwhile" | "only" | "just" | "by" | "until"
+}
+
+// Returns where a clause's steps begin, apart from its first. One may begin after each time.
+fn later_steps_at(clause: [Word]) -> List<Size> {
+  found = find_times(clause)
+  var starts = List<Size>()
+  for index, time in found {
+    start = if found.get(index + 1) is some(next) {
+      next_step_at(clause, time.end, next.first)
+    } else {
+      added_job_at(clause, time.end, clause.size) else continue
+    }
+
+    starts.push(start)
+  }
+
+  starts
+}
+
+// Finds the "and" in "knead for ten minutes and leave to rise", but not in "until crisp and brown".
+fn added_job_at(all: [Word], from: Size, to: Size) -> Size? {
+  for at in from..to {
+    if text_at(all, at) == "and"
+        and text_at(all, at + 1) is "bake" | "roast" | "grill" | "broil" | "fry" | "boil" | "simmer"
+          | "leave" {
+      return at
+    }
+  }
+
+  none
+}
+
+// Chooses where the next step begins, from the word after one time to the first word of the next.
+fn next_step_at(all: [Word], from: Size, to: Size) -> Size {
+  job_at = added_job_at(all, from, to)
   for at in from..=to {
+    if is_in_now_and_then(all, at) { continue }
     word = text_at(all, at)
+    is_join = word == "and" and (job_at is none or job_at == at)
     is_aside = word.ends_with("ing") or word is "at" | "until" | "or" | "covered" | "uncovered"
-    if word == "and" or (text_at(all, at - 1) == "," and not is_aside) { return at }
+    if is_join or (text_at(all, at - 1) == "," and not is_aside) { return at }
   }
 
   // With nothing to go by, the words between stay with the first time, apart from "rest for".
-  if text_at(all, to - 1) == "for" { max(from, to - 2) } else { to }
+  if text_at(all, to - 1) != "for" { return to }
+  max(from, if text_at(all, to - 2) == "then" { to - 1 } else { to - 2 })
 }
 
 // `cuts` are offsets within `whole`.

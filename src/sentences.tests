@@ -25,12 +25,49 @@ test "a sentence with several times is several steps" {
     "Simmer for 10 minutes, stirring,|add the peas and boil for 2 minutes",
     "Fry for a few minutes|and boil for 2 minutes,|cool for 1 hour",
     "bake for 20 minutes at 180|rest for 5 minutes",
+    "Bake for 20 minutes until crisp and brown|and leave for 5 minutes",
+    "Simmer for 10 minutes, stirring now and then,|drain and fry for 2 minutes",
+    "Simmer for 10 minutes, stirring now and then|for 2 minutes",
   )
 
   expect split(expected.replace("|", " ")) == expected
 }
 
-test "a sentence with one time stays whole" {
-  line = "Bring to the boil, then simmer for 20 minutes, stirring every 5 minutes."
+test "a job that's set apart is a step, with or without a time" {
+  expected = each(
+    "Bring to the boil,|then simmer for 20 minutes, stirring every 5 minutes.",
+    "Peel;|chop|AND THEN fry",
+    "Simmer, stirring now and then,|then drain",
+    "Simmer;|now and then skim it",
+    "Knead for 10 minutes, cover|and leave to rise,|then shape and bake for 20 minutes",
+    "Knead for 10 minutes|and leave to rise and bake until golden",
+    "Fry for a few minutes|and simmer until soft",
+  )
+
+  expect split(expected.replace("|", " ")) == expected
+}
+
+test "other jobs that share a sentence stay one step" {
+  line = each(
+    "Season and roast for 20 minutes",
+    "Boil for 5 minutes and drain",
+    "Turn every 5 minutes and bake until golden",
+  )
+
   expect split(line) == line
+}
+
+test "joining words and punctuation stay with a job" {
+  expected = each(
+    "And then, fry.",
+    "(Then fry.)",
+    "; fry;",
+    "Chop for 5 minutes, and then...",
+    "Chop;|and; then; fry; then.",
+    "Chop;|but only then fry",
+    "Until then, chill.",
+    "Then.",
+  )
+
+  expect split(expected.replace("|", " ")) == expected
 }
