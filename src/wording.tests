@@ -107,3 +107,25 @@ test "not every \"then\" or \"and\" begins a step" {
 
   expect rows_for(step) == ["6:40pm  {step} [{needs} until 7:00pm]"]
 }
+
+test "how long food can be left isn't more work" {
+  (step, start) = each(
+    ("Chill for at least 1 hour and up to 2 days.", "6:00pm"),
+    ("Marinate for 30 minutes or up to 24 hours.", "6:30pm"),
+    ("Marinate for 30 minutes (or up to overnight).", "6:30pm"),
+  )
+
+  expect rows_for(step) == ["{start}  {step} [waiting until 7:00pm]"]
+}
+
+test "the final minutes of a step aren't more work" {
+  step = "Simmer for 20 minutes, adding the peas for the final 5 minutes."
+  expect rows_for(step) == ["6:40pm  {step} [burner until 7:00pm]"]
+}
+
+test "any other \"up to\" time counts in full" {
+  expect rows_for("Fry for 2 minutes, then simmer for up to an hour.") == [
+    "5:58pm  Fry for 2 minutes, [hands + burner until 6:00pm]",
+    "6:00pm  then simmer for up to an hour. [burner until 7:00pm]",
+  ]
+}
