@@ -41,6 +41,7 @@ table Join       | ending: Str | opening: Str {
   stutter        | ","         | "then; and then "
   bare_and       | ""          | "and "
   comma_and      | ","         | "and "
+  comma          | ","         | ""
 }
 
 // Words after a job that add no work to it.
@@ -49,14 +50,44 @@ table Aside    | words: Str {
   until_brown  | " until crisp and brown"
   now_and_then | ", turning now and then"
   every_so     | ", turning every 5 minutes"
+  last_part    | ", turning for the last 5 minutes"
+  final_part   | ", turning for the final 2-3 minutes"
 }
 
-type Clause { join: Join, task: Task, minutes: FewMinutes?, aside: Aside }
+// How a job's time is led up to. The job takes all of that time.
+table Lead | words: Str {
+  plain    | "for"
+  at_least | "for at least"
+  up_to    | "for up to"
+  range    | "for 0 to"
+  a_final  | "for a final"
+}
 
-// "And" sets only some jobs apart, and only after a time.
+// Words after a time that say how long the food can be left.
+table Limit | words: Str {
+  unlimited | ""
+  and_up_to | " and up to 2 days"
+  or_up_to  | ", covered, or up to 1 hour and 30 minutes"
+  bracketed | " (or up to overnight)"
+  twice     | " and up to 3-4 hours, or up to a week"
+}
+
+type Time { lead: Lead, minutes: FewMinutes, limit: Limit }
+
+fn Time.words(self) -> Text { " {@lead.words} {@minutes} minutes{@limit.words}" }
+
+type Clause { join: Join, task: Task, time: Time?, aside: Aside }
+
+// "And" sets only some jobs apart, and only after a time. A comma has to be between two times,
+// with no "and" before it to begin the step instead.
 fn join_between(earlier: Clause, later: Clause) -> Join {
-  is_set_apart = later.join is not :bare_and | :comma_and
-    or (earlier.minutes is not none and later.task.can_follow_and)
+  is_set_apart = match later.join {
+    :bare_and | :comma_and => earlier.time is not none and later.task.can_follow_and
+    :comma =>
+      earlier.time is not none and later.time is not none and earlier.aside is not :until_brown
+    else => true
+  }
+
   if is_set_apart { later.join } else { :then }
 }
 
@@ -68,7 +99,7 @@ test "each job that's set apart is one step, with its own needs, and its time or
   var written = List<Text>()
   for at, clause in clauses {
     opening = if at == 0 { "" } else { join_between(clauses[at - 1], clause).opening }
-    time = if clause.minutes is some(minutes) { " for {minutes} minutes" } else { "" }
+    time = clause.time?.words() else ""
     ending = if clauses.get(at + 1) is some(next) { join_between(clause, next).ending } else { "." }
     written.push("{opening}{clause.task.words}{time}{clause.aside.words}{ending}")
   }
@@ -76,7 +107,8 @@ test "each job that's set apart is one step, with its own needs, and its time or
   steps = steps_in(written.join(" "))
   expect steps.map(step => step.text) == written
   for at, clause in clauses {
-    expect steps[at].job == Job { minutes: clause.minutes else 1, needs: needs_of(clause.task) }
-    expect steps[at].flags().has(:no_time) == (clause.minutes is none)
+    expect steps[at].job
+      == Job { minutes: clause.time?.minutes else 1, needs: needs_of(clause.task) }
+    expect steps[at].flags().has(:no_time) == (clause.time is none)
   }
 }
