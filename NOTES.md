@@ -33,7 +33,11 @@ None.
 - A range counts as its longer end, seconds round up to a minute, "per side" doubles a time, and
   "overnight" is eight hours.
 - "A few minutes", "20 minutes per pound", zero, and over a billion minutes count as no time.
-- A time after "every", "after" or "last" falls within another, and isn't counted.
+- A time after "every", "after", "last" or "the final" falls within another, and isn't counted. "A
+  final 5 minutes" is counted.
+- In a step that already has a time, one right after "and up to" or "or up to" only says how long
+  the food can be left. It isn't counted and begins no step. Any other "up to" time counts in full,
+  so "a few minutes or up to an hour" is one step of an hour.
 - A step with no time stays in the plan as a one-minute job, so that it can't share a minute with a
   job that it clashes with.
 - The last cooking verb before the time says what a step needs. A step with none that's known is

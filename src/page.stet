@@ -3,7 +3,7 @@ import ./kitchen { Job }
 import ./needs { NeedsReader }
 import ./sentences { Span, trimmed }
 import ./serving { ServingTime }
-import ./times { find_times }
+import ./times { find_phrases, find_times }
 import ./verbs { verbs_up_to }
 import ./words
 
@@ -98,7 +98,7 @@ fn title_in(text: Str, line: Span) -> Span? {
 fn is_title(written: Str) -> Bool {
   all = words.split(written)
   if all.any(word => word.text is "." | "!" | "?") { return false }
-  time = find_times(all).first() else return true
+  time = (find_times(all).first() else find_phrases(all).first()) else return true
   words.text_at(all, time.first - 1) != "for"
     and verbs_up_to(all[..time.first], time.first).is_empty()
     and time.end < all.size

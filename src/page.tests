@@ -36,6 +36,8 @@ test "a step after a blank line stays in its dish" {
     "Spatchcock for ten minutes first",
     "boil 5 minutes more",
     "20 minutes at 180",
+    "Uncover for the final 5 minutes",
+    "Uncover for the last 5 minutes",
     "Step 2: carve",
     "Meanwhile: chop",
   )
@@ -99,7 +101,7 @@ const pieces: List<Text> = [
   "\n", "\n\n", " ", ".", ". ", ", ", "; ", ": ", "#", "- ", "1. ", "Dinner at 7 ", "Pie ", "chop ",
   "bake ", "for ", "5 ", "an ", "minutes ", "hour ", "and ", "then ", "a ", "half ", "at 180", "é",
   "every ", "per ", "side ", "to ", "few ", "overnight ", "½", "(", ")", "\r", "\t", "between ",
-  "now ", "leave ",
+  "now ", "leave ", "or up to ", "and up to ", "the final ",
 ]
 
 test "no word is lost from a page of cooking words" (choices: List<u8>) {

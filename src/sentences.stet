@@ -1,6 +1,6 @@
 // Splits a line into steps. A step is a sentence, or a part of one that has several jobs.
 import unicode
-import ./times { find_times }
+import ./times { find_phrases }
 import ./words { Word, skip, text_at }
 
 // Byte offsets in a text, from `start` up to `end`.
@@ -52,7 +52,8 @@ fn is_abbreviation(all: [Word], at: Int) -> Bool {
         | "and"))
 }
 
-// Splits a sentence into its clauses, and those so that each part has at most one time.
+// Splits a sentence into its clauses, and those so that each part has at most one time
+// that counts.
 pub fn steps(text: Str, sentence: Span) -> List<Span> {
   all = words.split(sentence.of(text))
   var cuts = List<Size>(), start = 0
@@ -104,13 +105,14 @@ fn is_content(word: Word) -> Bool {
 
 // Returns where a clause's steps begin, apart from its first. One may begin after each time.
 fn later_steps_at(clause: [Word]) -> List<Size> {
-  found = find_times(clause)
+  found = find_phrases(clause).filter(phrase => not phrase.is_within_another(clause))
   var starts = List<Size>()
   for index, time in found {
-    start = if found.get(index + 1) is some(next) {
-      next_step_at(clause, time.end, next.first)
+    next = found.get(index + 1)
+    start = if next is some(later) and not later.is_limit(clause) {
+      next_step_at(clause, time.end, later.first)
     } else {
-      added_job_at(clause, time.end, clause.size) else continue
+      added_job_at(clause, time.end, next?.first else clause.size) else continue
     }
 
     starts.push(start)

@@ -47,6 +47,17 @@ test "a job that's set apart is a step, with or without a time" {
   expect split(expected.replace("|", " ")) == expected
 }
 
+test "a limit begins no step, but a job before or after it can" {
+  expected = each(
+    "Rest for a few minutes or up to an hour",
+    "Chill for 1 hour and up to 2 days,|slice for 5 minutes",
+    "Chill for 1 hour and up to 2 days|and bake until golden",
+    "Knead for 10 minutes|and leave until doubled or up to 2 hours|and bake",
+  )
+
+  expect split(expected.replace("|", " ")) == expected
+}
+
 test "other jobs that share a sentence stay one step" {
   line = each(
     "Season and roast for 20 minutes",

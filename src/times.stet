@@ -22,7 +22,23 @@ table seconds_in(unit: Str) -> F64? {
   else                                      => none
 }
 
+// Returns the times that count. A limit counts only where there's no usable time before it.
 pub fn find_times(words: [Word]) -> List<TimePhrase> {
+  var found = List<TimePhrase>()
+  for phrase in find_phrases(words) {
+    if phrase.is_within_another(words) { continue }
+    if phrase.is_limit(words) and found.last() is some(earlier) {
+      if earlier.minutes is none { found[found.size - 1] = phrase }
+    } else {
+      found.push(phrase)
+    }
+  }
+
+  found
+}
+
+// Returns every mention of a time, whether or not it counts.
+pub fn find_phrases(words: [Word]) -> List<TimePhrase> {
   var found = List<TimePhrase>(), at = 0
   while at < words.size {
     phrase = phrase_at(words, at) else {
@@ -30,12 +46,24 @@ pub fn find_times(words: [Word]) -> List<TimePhrase> {
       continue
     }
 
-    // "Stirring every 5 minutes" and "turning after 10 minutes" fall within some other time.
-    if text_at(words, at - 1) is not "every" | "after" | "last" { found.push(phrase) }
+    found.push(phrase)
     at = phrase.end
   }
 
   found
+}
+
+// As in "stirring every 5 minutes" or "for the final 5 minutes". "A final 5 minutes" is more time.
+pub fn TimePhrase.is_within_another(self, words: [Word]) -> Bool {
+  (text_at(words, @first - 2), text_at(words, @first - 1)) is (_, "every" | "after" | "last")
+    | ("the", "final")
+}
+
+// A limit says how long the food can be left, as in "chill for an hour or up to 2 days".
+pub fn TimePhrase.is_limit(self, words: [Word]) -> Bool {
+  text_at(words, @first - 3) is "and" | "or"
+    and text_at(words, @first - 2) == "up"
+    and text_at(words, @first - 1) == "to"
 }
 
 fn phrase_at(words: [Word], first: Size) -> TimePhrase? {

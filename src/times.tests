@@ -76,6 +76,18 @@ test "a time within another time isn't counted" {
   expect minutes_in("bake 40 minutes, {aside}") == [40]
 }
 
+test "a limit counts only where there's no time before it" {
+  (text, minutes) = each(
+    ("chill for 1 hour and up to 2 days", 60),
+    ("chill until firm or up to 2 days", 2880),
+    ("chill for at least 1 and up to 2 days", 2880),
+    ("rest for a few minutes or up to an hour", 60),
+  )
+
+  expect minutes_in(text) == [minutes]
+  expect minutes_in("chill for 1 hour, up to 2 days") == [60, 2880]
+}
+
 test "each time in a sentence is found" {
   expect minutes_in("chop for 5 minutes and simmer for an hour") == [5, 60]
 }
