@@ -129,3 +129,19 @@ test "any other \"up to\" time counts in full" {
     "6:00pm  then simmer for up to an hour. [burner until 7:00pm]",
   ]
 }
+
+test "a roast stays in the oven for its further cooking" {
+  beef = "Beef\nRoast for 20 minutes at 220. Cook the beef for a further 30 minutes."
+  expect rows_for("{beef}\n\nPie\nBake for 30 minutes at 180.") == [
+    "5:40pm  Beef: Roast for 20 minutes at 220. [oven 220°C until 6:00pm]",
+    "6:00pm  Beef: Cook the beef for a further 30 minutes. [oven 220°C until 6:30pm]",
+    "6:30pm  Pie: Bake for 30 minutes at 180. [oven 180°C until 7:00pm]",
+  ]
+}
+
+test "cooking something else starts on a burner" {
+  expect rows_for("Roast for an hour at 200. Cook the pasta for 10 minutes.") == [
+    "5:50pm  Roast for an hour at 200. [oven 200°C until 6:50pm]",
+    "6:50pm  Cook the pasta for 10 minutes. [burner until 7:00pm]",
+  ]
+}
