@@ -112,3 +112,63 @@ test "each job that's set apart is one step, with its own needs, and its time or
     expect steps[at].flags().has(:no_time) == (clause.time is none)
   }
 }
+
+const burner = Needs { burner: true }
+
+fn oven(degrees: Int) -> Needs { Needs { oven: :celsius(degrees) } }
+
+// Steps that cook the dish somewhere.
+table Cooking      | words: Str                                        | place: Needs {
+  roast            | "Roast for 20 minutes at 220."                    | oven(220)
+  put_in           | "Put in the oven at 160."                         | oven(160)
+  preheat_and_bake | "Preheat the oven to 200 and bake for an hour."   | oven(200)
+  turn_down        | "Reduce the heat to 150 and cook for 10 minutes." | oven(150)
+  grill_hot        | "Grill at 240 for 5 minutes."                     | oven(240)
+  grill            | "Grill for 5 minutes."                            | Needs { oven: :unstated }
+  fry              | "Fry for 5 minutes."                              | burner
+  simmer           | "Simmer until soft."                              | burner
+  further_at       | "Cook the beef for a further 5 minutes at 170."   | oven(170)
+  further_on       | "Cook the beef on the hob for another 5 minutes." | burner
+  further_in       | "Cook for 5 more minutes in a frying pan."        | burner
+}
+
+// Steps that cook nothing, even if they mention the oven.
+table Pause | words: Str {
+  baste     | "Baste."
+  rest      | "Rest for 10 minutes."
+  take_out  | "Take out of the oven and turn over."
+  lower     | "Reduce the heat."
+  preheat   | "Preheat the oven."
+  heat      | "Heat the oven for ten minutes."
+  turn_on   | "Turn on the grill."
+}
+
+table Further  | words: Str {
+  a_further    | "Cook the beef for a further 30 minutes."
+  no_object    | "Cook for a further half hour."
+  another      | "Turn and cook the beef for another 20-30 minutes."
+  another_hour | "Cook the beef for another hour, basting with the pan juices."
+  more_before  | "Continue cooking the beef for 30 more minutes."
+  more_after   | "Cook the beef in its roasting pan for 30 minutes more."
+  continue_to  | "Baste and continue to cook for a further 30 minutes."
+  vague        | "Cook the beef for a few more minutes."
+}
+
+type Move = cook(Cooking) | pause(Pause) | carry_on(Further)
+
+test "further cooking is wherever the dish last cooked" (first: Cooking, moves: List<Move>) {
+  var recipe: Text = first.words, place = first.place
+  for move in moves {
+    match move {
+      :cook(cooking) => {
+        recipe.add(" {cooking.words}")
+        place = cooking.place
+      }
+      :pause(pause) => recipe.add(" {pause.words}")
+      :carry_on(further) => {
+        recipe.add(" {further.words}")
+        expect steps_in(recipe).last()?.job.needs == place
+      }
+    }
+  }
+}
