@@ -42,6 +42,10 @@ None.
   job that it clashes with.
 - The last cooking verb before the time says what a step needs. A step with none that's known is
   hands-on, unless it names the oven, grill or fridge, or only adds time to the step before.
+- A "cook" step whose time comes with "further", "more" or "another" carries on where its dish last
+  cooked, at the dish's last temperature, unless it names a place or a temperature. A pan or a pot
+  is a burner there, but a roasting pan isn't. Setting the heat, as in "Preheat the oven", isn't
+  cooking. On a burner the step needs no hands, even after frying, unless it says to keep stirring.
 - Frying needs hands and a burner. Simmering needs only a burner, unless it says to keep stirring.
 - Putting a pan on or a tray in takes no time, so it can fall during a hands-on job.
 - A temperature with no scale is Celsius below 300, and Fahrenheit from there. Scales aren't

@@ -1,33 +1,61 @@
 // Works out whether a step needs hands, a burner or the oven.
 import ./kitchen { Needs, Temperature }
 import ./temperatures { find_temperature }
+import ./times { TimePhrase }
 import ./verbs { Action, Verb, verbs_up_to }
 import ./words { Word, skip, text_at }
+
+// Where a dish cooks. The oven's temperature isn't here, since a later step may change it.
+type Place = burner | oven | grill(Temperature)
+
+table action_at(place: Place) -> Action {
+  :burner   => :boil
+  :oven     => :bake
+  :grill(_) => :grill
+}
 
 // Reads one dish's steps in order, since "bake for ten minutes more" depends on what came before.
 pub type NeedsReader {
   temperature: Temperature = :unstated,
   last_action: Action = :work,
   is_in_oven: Bool = false,
+  last_cooked: Place? = none,
 }
 
 pub fn NeedsReader.new() -> NeedsReader { NeedsReader {} }
 
-// `time_at` is the position of the step's time, or the number of words if it has none.
-pub fn NeedsReader.read(edit self, words: [Word], time_at: Size) -> Needs {
+pub fn NeedsReader.read(edit self, words: [Word], time: TimePhrase?) -> Needs {
+  time_at = time?.first else words.size
   stated = find_temperature(words)
   found = verbs_up_to(words, time_at)
-  action = @action(words, found.last(), time_at, stated)
+  carries_on =
+    stated is none and is_cook_step(words, found.last(), time_at) and is_further_time(words, time)
+  further_place = if carries_on { @place_to_carry_on(words) } else { none }
+  action =
+    further_place.map(place => action_at(place)) else @action(words, found.last(), time_at, stated)
   uses_oven =
     action is :bake | :grill or mentions_oven(words) or found.any(verb => verb.action is :bake)
   uses_burner = action is :fry | :boil or (not uses_oven and mentions_burner(words))
 
   if uses_oven and stated is some(temperature) { @temperature = temperature }
-  temperature = if action is :grill { stated else :unstated } else { @temperature }
+  temperature = match (further_place, action) {
+    (some(:grill(as_before)), _) => as_before
+    (_, :grill) => stated else :unstated
+    else => @temperature
+  }
 
   // Preheating the oven doesn't put the dish in it.
   if uses_oven or uses_burner {
     @is_in_oven = uses_oven and not has_any(words, ["preheat", "heat"])
+    if not only_sets_heat(words, found.last()) {
+      @last_cooked = if uses_burner {
+        :burner
+      } else if action is :grill {
+        :grill(temperature)
+      } else {
+        :oven
+      }
+    }
   }
 
   @last_action = action
@@ -65,8 +93,57 @@ fn NeedsReader.action(
   }
 }
 
+// Further cooking is where the step says, or else where the dish last cooked.
+fn NeedsReader.place_to_carry_on(self, words: [Word]) -> Place? {
+  if mentions_grill(words) {
+    return if @last_cooked is some(:grill(_)) { @last_cooked } else { :grill(:unstated) }
+  }
+
+  if mentions_oven(words) { return :oven }
+  if mentions_burner(words) or mentions_cookware(words) { :burner } else { @last_cooked }
+}
+
+// In "baste and continue to cook", "cook" doesn't stand where a verb is looked for.
+fn is_cook_step(words: [Word], main_verb: Verb?, time_at: Size) -> Bool {
+  if main_verb is some(verb) and text_at(words, verb.at) is "cook" | "cooking" { return true }
+  for at in (main_verb?.at else 0)..time_at {
+    if words[at].text == "cook" and (main_verb is none or text_at(words, at - 2) == "continue") {
+      return true
+    }
+  }
+
+  false
+}
+
+// The word has to go with the time, which it doesn't in "cook with more salt for 5 minutes".
+fn is_further_time(words: [Word], time: TimePhrase?) -> Bool {
+  phrase = time else {
+    more_at = words.find_last_where(word => word.text == "more") else return false
+    return text_at(words, more_at - 1) is "few" | "several"
+      and text_at(words, more_at + 1) is "minutes" | "mins" | "hours" | "seconds"
+  }
+
+  var first = phrase.first
+  while text_at(words, first - 1) is "about" | "good" | "full" | "further" | "another" {
+    first -= 1
+  }
+
+  has_any(words[first..phrase.end], ["further", "more", "another"])
+    or text_at(words, phrase.end) is "more" | "further"
+}
+
+// "Heat the oven" and "turn down the heat" cook nothing.
+fn only_sets_heat(words: [Word], main_verb: Verb?) -> Bool {
+  at = main_verb?.at else words.find_where(word => word.text is "turn" | "switch") else return false
+  object =
+    text_at(words, skip(words, skip(words, at + 1, ["on", "off", "up", "down"]), ["the", "your"]))
+  words[at].text == "preheat"
+    or (words[at].text is "heat" | "reduce" | "set" | "put" | "turn" | "switch"
+      and object is "oven" | "grill" | "broiler" | "heat" | "temperature")
+}
+
 fn action_of_place(words: [Word], is_oven_named: Bool) -> Action? {
-  if has_any(words, ["grill", "broiler"]) { return :grill }
+  if mentions_grill(words) { return :grill }
   if has_any(words, ["fridge", "refrigerator", "freezer", "aside"]) { return :wait }
   if is_oven_named { :bake } else { none }
 }
@@ -92,6 +169,22 @@ fn mentions_oven(words: [Word]) -> Bool {
       or text_at(words, at - 2) is "from" | "out"
       or (text_at(words, at - 3) == "out" and text_at(words, at - 2) == "of")
     if word.text == "oven" and text_at(words, at - 1) != "dutch" and not is_leaving { return true }
+  }
+
+  false
+}
+
+fn mentions_grill(words: [Word]) -> Bool { has_any(words, ["grill", "broiler"]) }
+
+// As in "in a frying pan", but not "in its roasting pan" or "in the pan juices".
+fn mentions_cookware(words: [Word]) -> Bool {
+  for at, word in words {
+    if word.text is "pan" | "pot" | "griddle" | "steamer" | "microwave" | "barbecue"
+        and has_any(words[max(at - 3, 0)..at], ["in", "into", "on", "to"])
+        and text_at(words, at - 1) is not "roasting" | "baking"
+        and text_at(words, at + 1) != "juices" {
+      return true
+    }
   }
 
   false

@@ -11,7 +11,7 @@ fn needs_of(steps: Str) -> Needs {
   var reader = NeedsReader.new(), needs = Needs {}
   for step in steps.split('|') {
     sentence = words.split(step)
-    needs = reader.read(sentence, find_times(sentence).first()?.first else sentence.size)
+    needs = reader.read(sentence, find_times(sentence).first())
   }
 
   needs
@@ -89,6 +89,34 @@ test "the oven stays at the dish's last temperature" {
 
   expect needs_of("Bake for 10 minutes at 220|Lower to 160|{step}") == oven(160)
   expect needs_of("Preheat the oven to 200|Fry at 170 for 2 minutes|Bake for an hour") == oven(200)
+}
+
+test "cooking carries on only if its time says so" {
+  step = each(
+    "Cook the pasta with another onion for 5 minutes",
+    "Cook the pasta with more salt for 10 minutes",
+    "Cook the pasta for 10 minutes or more",
+    "Cook the pasta for no more than 10 minutes",
+    "Cook the pasta for 10 minutes, adding more water",
+    "Cook a few more onions",
+    "Simmer the sauce for a further 5 minutes",
+  )
+
+  expect needs_of("Roast for an hour at 200|{step}") == burner
+}
+
+test "further cooking goes where the step says, or else where the dish was" {
+  (steps, needs) = each(
+    ("Roast at 200|Cook the beef under the grill for 2 more minutes", Needs { oven: :unstated }),
+    ("Roast at 200|Cook the beef on the barbecue for 2 more minutes", burner),
+    ("Roast at 200|Fry|Cook the beef in the oven for another hour", oven(200)),
+    ("Roast at 200|Turn the oven down to 160|Cook the beef for another hour", oven(160)),
+    ("Roast at 200|Cook the beef for 50 to 60 more minutes", oven(200)),
+    ("Fry|Preheat the oven to 200|Cook the onions for another minute", burner),
+    ("Preheat the oven to 200|Cook the onions for another minute", burner),
+  )
+
+  expect needs_of(steps) == needs
 }
 
 test "a temperature isn't guessed" {

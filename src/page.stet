@@ -117,7 +117,7 @@ fn read_step(text: Str, span: Span, edit needs_reader: NeedsReader) -> Step {
   written = span.of(text)
   all = words.split(written)
   phrase = find_times(all).first()
-  needs = needs_reader.read(all, phrase?.first else all.size)
+  needs = needs_reader.read(all, phrase)
 
   if phrase is some(time) and time.minutes is some(minutes) {
     time_span = Span {

@@ -51,7 +51,7 @@ fn temperature_at(words: [Word], at: Size) -> Temperature? {
 
   number = try text_at(words, at).to_int()
   scale_at = skip(words, at + 1, ["°", "º", "degrees", "degree", "deg"])
-  match text_at(words, scale_at) {
+  match text_at(words, skip(words, scale_at, ["more", "further"])) {
     "c" | "℃" | "celsius" | "centigrade" if number >= lowest_bare_celsius => return :celsius(number)
     "f" | "℉" | "fahrenheit" => return :fahrenheit(number)
     "minutes" | "minute" | "mins" | "min" | "seconds" | "g" | "ml" | "%" => return none
