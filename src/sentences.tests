@@ -47,6 +47,17 @@ test "a job that's set apart is a step, with or without a time" {
   expect split(expected.replace("|", " ")) == expected
 }
 
+test "no step begins in the middle of a time" {
+  expected = each(
+    "Roast for 3 hours, uncovered for the final 1 hour and 15 minutes,|rest for 10 minutes",
+    "Fry for 2 minutes, stirring every 5 minutes|for 20 minutes",
+    "Roast for 20 minutes before|resting for between 30 minutes and an hour",
+    "overnight every 5 and half minutes Dinner at|7 minutes .",
+  )
+
+  expect split(expected.replace("|", " ")) == expected
+}
+
 test "a limit begins no step, but a job before or after it can" {
   expected = each(
     "Rest for a few minutes or up to an hour",
