@@ -137,8 +137,12 @@ fn added_job_at(all: [Word], from: Size, to: Size) -> Size? {
 // Chooses where the next step begins, from the word after one time to the first word of the next.
 fn next_step_at(all: [Word], from: Size, to: Size) -> Size {
   job_at = added_job_at(all, from, to)
+  inner_times = find_phrases(all[from..to])
   for at in from..=to {
-    if is_in_now_and_then(all, at) { continue }
+    if is_in_now_and_then(all, at) or inner_times.any(time => time.first <= at - from < time.end) {
+      continue
+    }
+
     word = text_at(all, at)
     is_join = word == "and" and (job_at is none or job_at == at)
     is_aside = word.ends_with("ing") or word is "at" | "until" | "or" | "covered" | "uncovered"
@@ -146,8 +150,13 @@ fn next_step_at(all: [Word], from: Size, to: Size) -> Size {
   }
 
   // With nothing to go by, the words between stay with the first time, apart from "rest for".
-  if text_at(all, to - 1) != "for" { return to }
-  max(from, if text_at(all, to - 2) == "then" { to - 1 } else { to - 2 })
+  var start = to
+  if text_at(all, start - 1) == "between" { start -= 1 }
+  if text_at(all, start - 1) == "for" {
+    start -= if text_at(all, start - 2) == "then" { 1 } else { 2 }
+  }
+
+  max(start, from + (inner_times.last()?.end else 0))
 }
 
 // `cuts` are offsets within `whole`.
