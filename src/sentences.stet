@@ -150,6 +150,7 @@ fn next_step_at(all: [Word], from: Size, to: Size) -> Size {
   }
 
   // With nothing to go by, the words between stay with the first time, apart from "rest for".
+  // Any "then" here belongs to "now and then".
   var start = to
   if text_at(all, start - 1) == "between" { start -= 1 }
   if text_at(all, start - 1) == "for" {
