@@ -145,3 +145,54 @@ test "cooking something else starts on a burner" {
     "6:50pm  Cook the pasta for 10 minutes. [burner until 7:00pm]",
   ]
 }
+
+test "a stew that's put in the oven keeps it" {
+  stew = "Stew\nPut in the oven at 160, then leave for 2 hours."
+  expect rows_for("{stew}\n\nPotatoes\nRoast at 220 for 40 minutes.") == [
+    "4:19pm  Stew: Put in the oven at 160, [oven 160°C until 4:20pm] ? no time found",
+    "4:20pm  Stew: then leave for 2 hours. [oven 160°C until 6:20pm]",
+    "6:20pm  Potatoes: Roast at 220 for 40 minutes. [oven 220°C until 7:00pm]",
+  ]
+}
+
+// Returns when a dish's last step starts, and all that the plan says after its words.
+fn last_step(recipe: Str) -> Text {
+  row = rows_for(recipe).last() else panic("there are no steps")
+  "{row.cut(' ').0} [{row.cut('[').1 else panic("a row has its needs")}"
+}
+
+test "a bare step is where the step before put the dish" {
+  (recipe, expected) = each(
+    (
+      "Heat the oven to 160. Transfer to the oven, then braise for 2 hours.",
+      "5:00pm [oven 160°C until 7:00pm]",
+    ),
+    ("Put in the oven at 160. Leave it for 2 hours.", "5:00pm [oven 160°C until 7:00pm]"),
+    (
+      "Heat the oven to 200. Put the nuts in the oven, then toast for 8 minutes.",
+      "6:52pm [oven 200°C until 7:00pm]",
+    ),
+    (
+      "Place under the grill, then brown for 3 minutes.",
+      "6:57pm [oven until 7:00pm] ? no single oven temperature",
+    ),
+  )
+
+  expect last_step(recipe) == expected
+}
+
+test "a dish that wasn't just put in the oven is left to wait" {
+  before = each(
+    "Bake at 180 until golden",
+    "Put in the oven at 180 for 20 minutes",
+    "Take out of the oven",
+    "Heat the oven to 200",
+  )
+
+  expect last_step("{before}, then leave for 10 minutes.") == "6:50pm [waiting until 7:00pm]"
+}
+
+test "browning something else needs hands and a burner" {
+  expect last_step("Put in the oven at 180, then brown the mince for 10 minutes.")
+    == "6:50pm [hands + burner until 7:00pm]"
+}
