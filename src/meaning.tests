@@ -2,6 +2,7 @@
 // read the same jobs back.
 import ./kitchen { Job, Needs }
 import ./page { Step }
+import ./plan { Plan }
 
 type FewMinutes = Int where 1 <= it <= 40
 
@@ -171,4 +172,133 @@ test "further cooking is wherever the dish last cooked" (first: Cooking, moves: 
       }
     }
   }
+}
+
+const grill = Needs { oven: :unstated }
+
+// Whatever a dish has been through, it starts again here with the oven at 160.
+fn after(history: [Cooking]) -> Text {
+  history.map(cooking => "{cooking.words} ").join("") + "Bake for 5 minutes at 160. Baste. "
+}
+
+type History = List<Cooking> where it.size <= 3
+
+// Expects the dish's last step to have these needs. If that's the oven, then a dish that wants it
+// hotter has to stay out of it.
+fn expect_last_step(recipe: Str, needs: Needs) {
+  dinner = Plan.new(page.read("# Dish\n{recipe}\n# Rival\nRoast at 250 for 40 minutes."))
+  last = dinner.slots.last_where(slot => slot.dish == 0) else panic("the dish has steps")
+  rival = dinner.slots.last_where(slot => slot.dish == 1) else panic("the rival has a step")
+  expect last.job.needs == needs
+  if needs.oven is not none { expect last.end <= rival.start or rival.end <= last.start }
+}
+
+// Steps with no time that put the dish in the oven or under the grill.
+table Putting   | words: Str                                    | place: Needs {
+  put           | "Put in the oven at 180"                      | oven(180)
+  transfer      | "Transfer to the oven"                        | oven(160)
+  with_object   | "Put the beef and carrots into a 350°F oven"  | Needs { oven: :fahrenheit(350) }
+  back          | "Cover and return to oven"                    | oven(160)
+  middle        | "Place in the middle of the preheated oven"   | oven(160)
+  shelf         | "Slide onto the top shelf of the oven"        | oven(160)
+  move          | "Just move it to the oven"                    | oven(160)
+  covered       | "Set the pot in the oven and cover"           | oven(160)
+  after_frying  | "Fry until golden and transfer to the oven"   | oven(160)
+  only_degrees  | "Pop it in at 180"                            | oven(180)
+  after_heating | "Heat the oven to 200 and put the chicken in" | oven(200)
+  vague         | "Put in the oven for a few minutes"           | oven(160)
+  under         | "Place under the grill"                       | grill
+  under_hot     | "Pop under a hot broiler at 240"              | oven(240)
+}
+
+// Steps after which the dish isn't waiting in the oven, however much they sound like it.
+table NotPutting | words: Str {
+  baked          | "Bake in the oven until golden"
+  baked_in_tin   | "Put in a tin and bake at 180 until golden"
+  timed          | "Put in the oven for 20 minutes"
+  earlier        | "Put in the oven. Baste"
+  taken_out      | "Take out of the oven and put on a rack"
+  moved_out      | "Transfer from the oven to a board"
+  off_grill      | "Remove from the grill and put on a plate"
+  switched_on    | "Put the oven on at 200"
+  set            | "Set the oven to 200"
+  turned_up      | "Put the heat up to 200"
+  heating        | "Put in a bowl and preheat oven to 200"
+  nearby         | "Put next to the oven"
+  on_top         | "Place on top of the oven"
+  dutch          | "Put in a Dutch oven"
+  ovenproof      | "Transfer to an oven-proof dish"
+  grill_pan      | "Put in a grill pan"
+}
+
+// What comes between one step's last word and the next one's verb.
+table Break | words: Str {
+  period    | ". "
+  line      | "\n"
+  then      | ", then "
+  and_then  | " and then, "
+  semicolon | "; "
+  next      | ". Next, just "
+}
+
+type BareVerb = cook | leave | braise | stew | toast | brown
+
+table Pronoun | words: Str {
+  nothing     | ""
+  it_alone    | " it"
+  them        | " them"
+}
+
+table Span  | words: Str {
+  minutes   | " for 25 minutes"
+  hours     | " for 1 hour and 30 minutes, adding water to the pan now and then"
+  until     | " until tender"
+  and_out   | " for 25 minutes before taking out of the oven"
+  and_aside | " for 25 minutes and set aside"
+}
+
+type Bare { before: Break, pronoun: Pronoun, span: Span }
+
+fn Bare.words(self, verb: BareVerb) -> Text {
+  "{@before.words}{verb.name}{@pronoun.words}{@span.words}"
+}
+
+test "a bare step keeps the place where the dish was just put" (
+  history: History,
+  putting: Putting,
+  bare: Bare,
+  verb: BareVerb,
+) {
+  expect_last_step("{after(history)}{putting.words}{bare.words(verb)}.", putting.place)
+}
+
+test "a bare step's own place or temperature comes first" (
+  putting: Putting,
+  before: Break,
+  verb: BareVerb,
+) {
+  start = "{after([])}{putting.words}{before.words}{verb.name} for 5 minutes"
+  expect_last_step("{start} at 140.", oven(140))
+  expect_last_step("{start} in the oven at 140.", oven(140))
+  expect_last_step(
+    "{start} under the grill.",
+    if putting is :under_hot { oven(240) } else { grill },
+  )
+  expect_last_step("{start} on the hob.", Needs { hands: verb is :toast | :brown, burner: true })
+  expect steps_in("{start} in a frying pan.").last()?.job.needs.oven is none
+}
+
+test "a dish that's left somewhere else isn't in the oven" (putting: Putting, before: Break) {
+  place = each("in the fridge", "on a wire rack", "out of the oven", "at room temperature")
+  expect_last_step("{putting.words}{before.words}leave for 10 minutes {place}.", Needs {})
+}
+
+test "a bare step is read by itself if the dish wasn't just put in" (
+  history: History,
+  step: NotPutting,
+  bare: Bare,
+) {
+  words = bare.words(each(BareVerb.leave, :braise, :stew, :toast, :brown))
+  alone = steps_in("Baste{words}.")[1].job.needs
+  expect_last_step("{after(history)}{step.words}{words}.", alone)
 }
