@@ -1,12 +1,10 @@
 // Works out whether a step needs hands, a burner or the oven.
 import ./kitchen { Needs, Temperature }
+import ./places { Place, mentions_burner, mentions_cookware, mentions_grill, mentions_oven }
 import ./temperatures { find_temperature }
 import ./times { TimePhrase }
 import ./verbs { Action, Verb, verbs_up_to }
-import ./words { Word, skip, text_at }
-
-// Where a dish cooks. The oven's temperature isn't here, since a later step may change it.
-type Place = burner | oven | grill(Temperature)
+import ./words { Word, has_any, skip, text_at }
 
 table action_at(place: Place) -> Action {
   :burner   => :boil
@@ -163,50 +161,9 @@ fn has_object(words: [Word], verb: Verb) -> Bool {
     and next.to_int() is none
 }
 
-fn mentions_oven(words: [Word]) -> Bool {
-  for at, word in words {
-    is_leaving = text_at(words, at - 1) == "from"
-      or text_at(words, at - 2) is "from" | "out"
-      or (text_at(words, at - 3) == "out" and text_at(words, at - 2) == "of")
-    if word.text == "oven" and text_at(words, at - 1) != "dutch" and not is_leaving { return true }
-  }
-
-  false
-}
-
-fn mentions_grill(words: [Word]) -> Bool { has_any(words, ["grill", "broiler"]) }
-
-// As in "in a frying pan", but not "in its roasting pan" or "in the pan juices".
-fn mentions_cookware(words: [Word]) -> Bool {
-  for at, word in words {
-    if word.text is "pan" | "pot" | "griddle" | "steamer" | "microwave" | "barbecue"
-        and has_any(words[max(at - 3, 0)..at], ["in", "into", "on", "to"])
-        and text_at(words, at - 1) is not "roasting" | "baking"
-        and text_at(words, at + 1) != "juices" {
-      return true
-    }
-  }
-
-  false
-}
-
-fn mentions_burner(words: [Word]) -> Bool {
-  for at, word in words {
-    is_flame = word.text is "heat" | "flame"
-      and text_at(words, at - 1) is "low" | "medium" | "high" | "gentle"
-    if is_flame or word.text is "hob" | "burner" | "stove" | "saucepan" | "skillet" | "wok" {
-      return true
-    }
-  }
-
-  false
-}
-
 // "Simmer, stirring" keeps the cook at the pan, but "stirring occasionally" doesn't.
 fn needs_watching(words: [Word]) -> Bool {
   if has_any(words, ["constantly", "continuously", "continually"]) { return true }
   has_any(words, ["stirring", "whisking"])
     and not has_any(words, ["occasionally", "every", "once", "twice", "halfway", "now", "without"])
 }
-
-fn has_any(words: [Word], wanted: [Str]) -> Bool { words.any(word => wanted.has(word.text)) }

@@ -1,7 +1,7 @@
 // Splits a line into steps. A step is a sentence, or a part of one that has several jobs.
 import unicode
 import ./times { find_phrases }
-import ./words { Word, skip, text_at }
+import ./words { Word, is_content, skip, text_at }
 
 // Byte offsets in a text, from `start` up to `end`.
 pub data Span { start: Size, end: Size } where start <= end
@@ -94,13 +94,6 @@ fn is_in_now_and_then(all: [Word], at: Size) -> Bool {
     first => (text_at(all, first), text_at(all, first + 1), text_at(all, first + 2))
       is ("now", "and", "then")
   )
-}
-
-// Returns false for punctuation, and for a word that only joins others.
-fn is_content(word: Word) -> Bool {
-  word.text.chars.any(char => char.is_digit() or unicode.is_letter(char))
-    and word.text is not "and" | "then" | "but" | "or" | "so" | "also" | "now" | "next" | "first"
-      | "finally" | "meanwhile" | "only" | "just" | "by" | "until"
 }
 
 // Returns where a clause's steps begin, apart from its first. One may begin after each time.

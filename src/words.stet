@@ -60,6 +60,15 @@ pub fn skip(words: [Word], at: Size, optional: [Str]) -> Size {
   if optional.has(text_at(words, at)) { at + 1 } else { at }
 }
 
+pub fn has_any(words: [Word], wanted: [Str]) -> Bool { words.any(word => wanted.has(word.text)) }
+
+// Returns false for punctuation, and for a word that only joins others.
+pub fn is_content(word: Word) -> Bool {
+  word.text.chars.any(char => char.is_digit() or unicode.is_letter(char))
+    and word.text is not "and" | "then" | "but" | "or" | "so" | "also" | "now" | "next" | "first"
+      | "finally" | "meanwhile" | "only" | "just" | "by" | "until"
+}
+
 fn texts(text: Str) -> Text { split(text).map(word => word.text).join("|") }
 
 expect texts("Stir-fry, 2–3 min.") == "stir|fry|,|2|3|min|."
