@@ -13,6 +13,8 @@ None.
 7. What I typed isn't lost, and saving never destroys something else that I wrote.
 8. A job that I set apart with "then" or a semicolon is a step of its own, and is timed or flagged.
 9. Every word of my steps is in the plan exactly once, in the order that I wrote it.
+10. While a step has my food in the oven, as these rules read it, no other dish gets the oven at
+    another temperature.
 
 ## Other rules
 - The serving time is the first sentence, or follows a heading. Without one, the plan counts down.
@@ -46,6 +48,16 @@ None.
   cooked, at the dish's last temperature, unless it names a place or a temperature. A pan or a pot
   is a burner there, but a roasting pan isn't. Setting the heat, as in "Preheat the oven", isn't
   cooking. On a burner the step needs no hands, even after frying, unless it says to keep stirring.
+- A step is *bare* if, after any joining words, it begins with cook, leave, braise, stew, toast or
+  brown, then perhaps "it" or "them", and then "for" or "until". Right after a step with no time that
+  puts the dish in the oven or under the grill, a bare step is in that place at that temperature.
+  It needs no hands, unless it says to keep stirring.
+- Put, place, pop, return, slide, transfer, move, set, stick and lay can put a dish there, whatever
+  else the step does. "Put the oven on" doesn't, and nor does a Dutch oven, an oven-proof dish or a
+  grill pan.
+- A bare step's own place or temperature comes first. "A pan" is a burner there, but "the pan" is
+  the one that the dish is in. The fridge, a wire rack, the counter and the like are places to leave
+  it. Only "cook" is further cooking, so "braise for another hour" is read like any bare step.
 - Frying needs hands and a burner. Simmering needs only a burner, unless it says to keep stirring.
 - Putting a pan on or a tray in takes no time, so it can fall during a hands-on job.
 - A temperature with no scale is Celsius below 300, and Fahrenheit from there. Scales aren't

@@ -1,10 +1,13 @@
 // Works out whether a step needs hands, a burner or the oven.
 import ./kitchen { Needs, Temperature }
-import ./places { Place, mentions_burner, mentions_cookware, mentions_grill, mentions_oven }
+import ./places {
+  Place, mentions_burner, mentions_cookware, mentions_grill, mentions_oven, names_burner,
+  names_resting_place, oven_or_grill_in,
+}
 import ./temperatures { find_temperature }
 import ./times { TimePhrase }
-import ./verbs { Action, Verb, verbs_up_to }
-import ./words { Word, has_any, skip, text_at }
+import ./verbs { Action, Verb, bare_verb, can_put, verbs_up_to }
+import ./words { Word, has_any, is_content, skip, text_at }
 
 table action_at(place: Place) -> Action {
   :burner   => :boil
@@ -18,6 +21,8 @@ pub type NeedsReader {
   last_action: Action = :work,
   is_in_oven: Bool = false,
   last_cooked: Place? = none,
+  // Where the step before put the dish, if that step had no time.
+  just_put: Place? = none,
 }
 
 pub fn NeedsReader.new() -> NeedsReader { NeedsReader {} }
@@ -26,18 +31,21 @@ pub fn NeedsReader.read(edit self, words: [Word], time: TimePhrase?) -> Needs {
   time_at = time?.first else words.size
   stated = find_temperature(words)
   found = verbs_up_to(words, time_at)
-  carries_on =
-    stated is none and is_cook_step(words, found.last(), time_at) and is_further_time(words, time)
-  further_place = if carries_on { @place_to_carry_on(words) } else { none }
+  implied_place = if is_cook_step(words, found.last(), time_at) and is_further_time(words, time) {
+    if stated is none { @place_to_carry_on(words) } else { none }
+  } else {
+    @place_made_ready(words, time, stated)
+  }
+
   action =
-    further_place.map(place => action_at(place)) else @action(words, found.last(), time_at, stated)
+    implied_place.map(place => action_at(place)) else @action(words, found.last(), time_at, stated)
   uses_oven =
     action is :bake | :grill or mentions_oven(words) or found.any(verb => verb.action is :bake)
   uses_burner = action is :fry | :boil or (not uses_oven and mentions_burner(words))
 
   if uses_oven and stated is some(temperature) { @temperature = temperature }
-  temperature = match (further_place, action) {
-    (some(:grill(as_before)), _) => as_before
+  temperature = match (implied_place, action) {
+    (some(:grill(as_before)), _) => stated else as_before
     (_, :grill) => stated else :unstated
     else => @temperature
   }
@@ -57,6 +65,11 @@ pub fn NeedsReader.read(edit self, words: [Word], time: TimePhrase?) -> Needs {
   }
 
   @last_action = action
+  @just_put = if time?.minutes is none {
+    place_put(words, found.last(), action, stated)
+  } else {
+    none
+  }
 
   Needs {
     hands: action is :work | :fry or needs_watching(words),
@@ -99,6 +112,52 @@ fn NeedsReader.place_to_carry_on(self, words: [Word]) -> Place? {
 
   if mentions_oven(words) { return :oven }
   if mentions_burner(words) or mentions_cookware(words) { :burner } else { @last_cooked }
+}
+
+// A bare step is where the dish was just put, unless it names a place of its own. Returns none if
+// the step is to be read by itself.
+fn NeedsReader.place_made_ready(
+  self,
+  words: [Word],
+  time: TimePhrase?,
+  stated: Temperature?,
+) -> Place? {
+  verb = try bare_verb(words)
+  ready = try @just_put
+
+  match oven_or_grill_in(words) {
+    some(:grill(_)) if ready is :grill(_) => return ready
+    some(own) => return own
+    none => {}
+  }
+
+  if names_burner(words) {
+    return if verb == "cook" and stated is none { :burner } else { none }
+  }
+
+  if verb == "leave" and names_resting_place(words[time?.end else 0..]) { none } else { ready }
+}
+
+// Returns the oven or the grill if the step puts the dish there.
+fn place_put(words: [Word], main_verb: Verb?, action: Action, stated: Temperature?) -> Place? {
+  at = try words.find_where(word => can_put(word.text))
+  if oven_or_grill_in(words[at..]) is some(place) {
+    return if place is :oven and action is not :grill {
+      :oven
+    } else {
+      :grill(stated else :unstated)
+    }
+  }
+
+  // The oven goes without saying in "heat the oven and put the pie in", or "put it in at 180".
+  if main_verb?.action is not some(:place) or action is not :bake { return none }
+  is_understood = if has_any(words, ["oven"]) {
+    words.last_where(word => is_content(word))?.text == "in"
+  } else {
+    not only_sets_heat(words, main_verb)
+  }
+
+  if is_understood { :oven } else { none }
 }
 
 // In "baste and continue to cook", "cook" doesn't stand where a verb is looked for.

@@ -18,18 +18,20 @@ pub fn mentions_oven(words: [Word]) -> Bool {
 
 pub fn mentions_grill(words: [Word]) -> Bool { has_any(words, ["grill", "broiler"]) }
 
-// As in "in a frying pan", but not "in its roasting pan" or "in the pan juices".
 pub fn mentions_cookware(words: [Word]) -> Bool {
-  for at, word in words {
-    if word.text is "pan" | "pot" | "griddle" | "steamer" | "microwave" | "barbecue"
-        and has_any(words[max(at - 3, 0)..at], ["in", "into", "on", "to"])
-        and text_at(words, at - 1) is not "roasting" | "baking"
-        and text_at(words, at + 1) != "juices" {
-      return true
-    }
+  for at in 0..words.size {
+    if is_cookware_at(words, at) { return true }
   }
 
   false
+}
+
+// As in "in a frying pan", but not "in its roasting pan" or "in the pan juices".
+fn is_cookware_at(words: [Word], at: Size) -> Bool {
+  words[at].text is "pan" | "pot" | "griddle" | "steamer" | "microwave" | "barbecue"
+    and has_any(words[max(at - 3, 0)..at], ["in", "into", "on", "to"])
+    and text_at(words, at - 1) is not "roasting" | "baking"
+    and text_at(words, at + 1) != "juices"
 }
 
 pub fn mentions_burner(words: [Word]) -> Bool {
@@ -37,6 +39,76 @@ pub fn mentions_burner(words: [Word]) -> Bool {
     is_flame = word.text is "heat" | "flame"
       and text_at(words, at - 1) is "low" | "medium" | "high" | "gentle"
     if is_flame or word.text is "hob" | "burner" | "stove" | "saucepan" | "skillet" | "wok" {
+      return true
+    }
+  }
+
+  false
+}
+
+// Returns whether a step that would be in the oven asks for a burner instead. "A pan" does, but
+// "the pan" is the one that the dish is already in.
+pub fn names_burner(words: [Word]) -> Bool {
+  for at, word in words {
+    is_own_pan = word.text is "pan" | "pot" and text_at(words, at - 1) is "the" | "its" | "same"
+    if not is_own_pan and is_cookware_at(words, at) { return true }
+  }
+
+  mentions_burner(words)
+}
+
+// As in "in the fridge" or "on a wire rack", but not in what follows, such as "and set aside".
+pub fn names_resting_place(words: [Word]) -> Bool {
+  for at, word in words {
+    if word.text is "and" | "before" { return false }
+    if word.text is "fridge" | "refrigerator" | "freezer" | "counter" | "worktop" | "board"
+          | "plate" | "room" | "wire" | "cooling" | "outside"
+        or (text_at(words, at - 1), word.text) is ("out", "of")
+          | ("a", "rack")
+          | ("the", "side")
+          | ("warm" | "cool", "place") {
+      return true
+    }
+  }
+
+  false
+}
+
+// Finds "in the oven", "to a hot oven", "on the top shelf of the oven" or "under the grill".
+pub fn oven_or_grill_in(words: [Word]) -> Place? {
+  for at, word in words {
+    if word.text is not "in" | "into" | "inside" | "to" | "on" | "onto" | "under" | "beneath"
+        or text_at(words, at - 1) is "next" | "close" {
+      continue
+    }
+
+    object = object_after(words, at)
+    if names_appliance(object, ["grill", "broiler"]) { return :grill(:unstated) }
+    is_inside = word.text is "in" | "into" | "inside" | "to" or has_any(object, ["shelf", "rack"])
+    if is_inside and names_appliance(object, ["oven"]) { return :oven }
+  }
+
+  none
+}
+
+// Returns what a verb or a preposition is about, such as "the middle of a hot oven".
+fn object_after(words: [Word], at: Size) -> [Word] {
+  rest = words[at + 1..]
+  end = rest.find_where(
+    word => word.text is "," | "and" | "until" | "while" | "before" | "as" | "with" | "for" | "at"
+      | "in" | "into" | "inside" | "to" | "on" | "onto" | "under" | "beneath" | "over" | "above"
+      | "from" | "out" | "near" | "by" | "beside" | "front"
+  )
+
+  rest[..end else rest.size]
+}
+
+// A Dutch oven, an oven-proof dish and a grill pan are only things to cook in.
+fn names_appliance(words: [Word], names: [Str]) -> Bool {
+  for at, word in words {
+    if names.has(word.text)
+        and text_at(words, at - 1) is not "dutch" | "microwave"
+        and text_at(words, at + 1) is not "proof" | "safe" | "dish" | "tray" | "tin" | "pan" {
       return true
     }
   }

@@ -1,5 +1,5 @@
 // Finds the cooking verbs in a step.
-import ./words { Word, text_at }
+import ./words { Word, is_content, skip, text_at }
 
 pub type Action =
   | work  // with the hands
@@ -71,6 +71,20 @@ pub fn verbs_up_to(words: [Word], time_at: Size) -> List<Verb> {
   }
 
   found
+}
+
+// A bare step, such as "then leave it for an hour", names no food of its own. Returns its verb.
+pub fn bare_verb(words: [Word]) -> Str? {
+  at = try words.find_where(word => is_content(word))
+  verb = text_at(words, at)
+  is_bare = verb is "cook" | "leave" | "braise" | "stew" | "toast" | "brown"
+    and text_at(words, skip(words, at + 1, ["it", "them"])) is "for" | "until"
+  if is_bare { verb } else { none }
+}
+
+// Returns whether the word can put food somewhere, though it may have other uses too.
+pub fn can_put(word: Str) -> Bool {
+  actions.get(word) is some(:place) or word is "move" | "set" | "stick" | "lay"
 }
 
 // Many cooking words are also nouns and adjectives, as in "carve the roast" and "add brown rice",
