@@ -196,3 +196,31 @@ test "browning something else needs hands and a burner" {
   expect last_step("Put in the oven at 180, then brown the mince for 10 minutes.")
     == "6:50pm [hands + burner until 7:00pm]"
 }
+
+test "cooking on a tray, or right after heating the oven, is in the oven" {
+  potatoes = "Tip the potatoes into a roasting tin{each(" and", ", then")} cook for 40 minutes."
+  expect last_step("Heat the oven to 200. {potatoes}") == "6:20pm [oven 200°C until 7:00pm]"
+  expect last_step(potatoes) == "6:20pm [oven until 7:00pm] ? no single oven temperature"
+  expect last_step("Heat the oven to 160, then cook for 2 hours.")
+    == "5:00pm [oven 160°C until 7:00pm]"
+}
+
+test "salmon on a tray keeps the oven" {
+  salmon = "Salmon\nHeat the oven to 200. Put the salmon on a baking tray and cook for 12 minutes."
+  expect rows_for("{salmon}\n\nPie\nBake for 30 minutes at 160.") == [
+    "6:17pm  Pie: Bake for 30 minutes at 160. [oven 160°C until 6:47pm]",
+    "6:47pm  Salmon: Heat the oven to 200. [oven 200°C until 6:48pm] ? no time found",
+    "6:48pm  Salmon: Put the salmon on a baking tray and cook for 12 minutes. [oven 200°C until 7:00pm]",
+  ]
+}
+
+test "other cooking is on a burner, though the oven is hot or the tin is for roasting" {
+  recipe = each(
+    "Heat the oven to 200. Cook the pasta for 10 minutes.",
+    "Heat the oven to 200. Put the onions in a pan and cook for 10 minutes.",
+    "Put the roasting tin on the hob and cook for 10 minutes.",
+    "Put the roasting tin on the hob, then cook for 10 minutes.",
+  )
+
+  expect last_step(recipe) == "6:50pm [burner until 7:00pm]"
+}
