@@ -302,3 +302,80 @@ test "a bare step is read by itself if the dish wasn't just put in" (
   alone = steps_in("Baste{words}.")[1].job.needs
   expect_last_step("{after(history)}{step.words}{words}.", alone)
 }
+
+type TrayUse = baking | roasting
+type TrayShape = tray | tin | sheet | dish | pan
+type Tray { use: TrayUse, shape: TrayShape, is_plural: Bool }
+
+fn Tray.words(self) -> Text {
+  name = "{@use.name} {@shape.name}"
+  if not @is_plural { return "a large {name}" }
+  if @shape is :dish { "two {name}es" } else { "two {name}s" }
+}
+
+test "cooking on a tray is in the oven, at the dish's last temperature" (
+  history: History,
+  tray: Tray,
+  bare: Bare,
+) {
+  recipe = each(
+    "Put the salmon on {tray.words()} and cook{bare.span.words}.",
+    "Cook the salmon in {tray.words()}{bare.span.words}.",
+    "Arrange on {tray.words()}{bare.words(:cook)}.",
+  )
+
+  expect_last_step("{after(history)}Fry. {recipe}", oven(160))
+  expect_last_step(recipe, Needs { oven: :unstated })
+}
+
+// Steps with no time that heat the oven to 200.
+table Heating  | words: Str {
+  heat         | "Heat the oven to 200"
+  preheat      | "Preheat oven to 200C"
+  hyphen       | "Pre-heat the fan oven to 200"
+  only_degrees | "Preheat to 200"
+  heat_up      | "Heat up the oven to 200"
+  turn_up      | "Turn the heat up to 200"
+  switch_on    | "Switch on the oven at 200"
+  set          | "Set the oven to 200"
+  among_jobs   | "Heat the oven to 200 and season the fish"
+}
+
+test "a bare \"cook\" is in the oven that was just heated" (
+  history: History,
+  heating: Heating,
+  bare: Bare,
+) {
+  expect_last_step("{after(history)}Fry. {heating.words}{bare.words(:cook)}.", oven(200))
+}
+
+test "a \"cook\" step's own place or temperature comes before a tray or a hot oven" (
+  tray: Tray,
+  heating: Heating,
+) {
+  start = each("Put on {tray.words()} and", "Put on {tray.words()}, then", "{heating.words}, then")
+  expect_last_step("{start} cook for 5 minutes at 140.", oven(140))
+  expect_last_step("{start} cook for 5 minutes under the grill.", grill)
+  expect_last_step("{start} cook for 5 minutes on the hob.", burner)
+  expect_last_step("{start} cook for 5 minutes in a frying pan.", burner)
+}
+
+test "a tray on a burner stays there" (tray: Tray, bare: Bare) {
+  flame = each("on the hob", "over a medium heat", "on the stovetop", "over the heat")
+  start = "Heat the oven to 200. Put {tray.words()} {flame}"
+  expect_last_step("{start} and cook for 10 minutes.", burner)
+  expect steps_in("{start}{bare.words(:cook)}.").last()?.job.needs.oven is none
+}
+
+test "a tray or a hot oven changes no other step" (tray: Tray, heating: Heating, verb: BareVerb) {
+  ready = each("Line {tray.words()}", "Heat the oven to 200")
+  step = "{verb.name} for 10 minutes"
+  alone = steps_in(step)[0].job.needs
+  expect_last_step("{ready} for 5 minutes, then {step}.", alone)
+  expect_last_step("{ready}. Chop, then {step}.", alone)
+  if verb is not :cook { expect_last_step("{ready}, then {step}.", alone) }
+
+  expect_last_step("{heating.words}. Cook the chicken for 25 minutes.", burner)
+  expect_last_step("Fry. {ready}, then cook for another 10 minutes.", burner)
+  expect_last_step("Fry. Put on {tray.words()} and cook for 10 minutes more.", burner)
+}
