@@ -55,9 +55,14 @@ None.
 - Put, place, pop, return, slide, transfer, move, set, stick and lay can put a dish there, whatever
   else the step does. "Put the oven on" doesn't, and nor does a Dutch oven, an oven-proof dish or a
   grill pan.
-- A bare step's own place or temperature comes first. "A pan" is a burner there, but "the pan" is
-  the one that the dish is in. The fridge, a wire rack, the counter and the like are places to leave
-  it. Only "cook" is further cooking, so "braise for another hour" is read like any bare step.
+- A "cook" step is in the oven, at its dish's last temperature, if it names a baking or roasting tray,
+  tin, sheet, dish or pan. So is a bare one right after a step with no time that names such a tray or
+  heats the oven, as "Turn the heat up to 200" does. A tray doesn't count in a step that also names a
+  burner, such as the hob or "over the heat".
+- In those steps, a place or a temperature in the step itself comes first, and so does further
+  cooking. "A pan" is a burner there, but "the pan" is the one that the dish is in. The fridge, a
+  wire rack, the counter and the like are places to leave it. Only "cook" is further cooking, so
+  "braise for another hour" is read like any bare step.
 - Frying needs hands and a burner. Simmering needs only a burner, unless it says to keep stirring.
 - Putting a pan on or a tray in takes no time, so it can fall during a hands-on job.
 - A temperature with no scale is Celsius below 300, and Fahrenheit from there. Scales aren't

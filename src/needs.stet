@@ -1,8 +1,8 @@
 // Works out whether a step needs hands, a burner or the oven.
 import ./kitchen { Needs, Temperature }
 import ./places {
-  Place, mentions_burner, mentions_cookware, mentions_grill, mentions_oven, names_burner,
-  names_resting_place, oven_or_grill_in,
+  Place, mentions_burner, mentions_cookware, mentions_grill, mentions_oven, mentions_tray,
+  is_oven_at, names_burner, names_resting_place, oven_or_grill_in,
 }
 import ./temperatures { find_temperature }
 import ./times { TimePhrase }
@@ -15,14 +15,16 @@ table action_at(place: Place) -> Action {
   :grill(_) => :grill
 }
 
+// What a step with no time leaves ready for the next one.
+type Preparation = put(Place) | tray_or_hot_oven
+
 // Reads one dish's steps in order, since "bake for ten minutes more" depends on what came before.
 pub type NeedsReader {
   temperature: Temperature = :unstated,
   last_action: Action = :work,
   is_in_oven: Bool = false,
   last_cooked: Place? = none,
-  // Where the step before put the dish, if that step had no time.
-  just_put: Place? = none,
+  preparation: Preparation? = none,
 }
 
 pub fn NeedsReader.new() -> NeedsReader { NeedsReader {} }
@@ -31,10 +33,11 @@ pub fn NeedsReader.read(edit self, words: [Word], time: TimePhrase?) -> Needs {
   time_at = time?.first else words.size
   stated = find_temperature(words)
   found = verbs_up_to(words, time_at)
-  implied_place = if is_cook_step(words, found.last(), time_at) and is_further_time(words, time) {
+  is_cook = is_cook_step(words, found.last(), time_at)
+  implied_place = if is_cook and is_further_time(words, time) {
     if stated is none { @place_to_carry_on(words) } else { none }
   } else {
-    @place_made_ready(words, time, stated)
+    @place_made_ready(words, time, stated, is_cook)
   }
 
   action =
@@ -65,8 +68,8 @@ pub fn NeedsReader.read(edit self, words: [Word], time: TimePhrase?) -> Needs {
   }
 
   @last_action = action
-  @just_put = if time?.minutes is none {
-    place_put(words, found.last(), action, stated)
+  @preparation = if time?.minutes is none {
+    preparation_in(words, found.last(), action, stated)
   } else {
     none
   }
@@ -114,16 +117,23 @@ fn NeedsReader.place_to_carry_on(self, words: [Word]) -> Place? {
   if mentions_burner(words) or mentions_cookware(words) { :burner } else { @last_cooked }
 }
 
-// A bare step is where the dish was just put, unless it names a place of its own. Returns none if
-// the step is to be read by itself.
+// A bare step is where the dish was just put, and "cook" is in the oven if there's a tray or the
+// oven was just heated. A step's own place comes first. Returns none if the step is to be read by
+// itself.
 fn NeedsReader.place_made_ready(
   self,
   words: [Word],
   time: TimePhrase?,
   stated: Temperature?,
+  is_cook: Bool,
 ) -> Place? {
-  verb = try bare_verb(words)
-  ready = try @just_put
+  bare = bare_verb(words)
+  ready: Place = match (@preparation, bare) {
+    (some(:put(place)), some(_)) => place
+    (some(:tray_or_hot_oven), some("cook")) => :oven
+    _ if is_cook and mentions_tray(words) => :oven
+    else => return none
+  }
 
   match oven_or_grill_in(words) {
     some(:grill(_)) if ready is :grill(_) => return ready
@@ -132,10 +142,40 @@ fn NeedsReader.place_made_ready(
   }
 
   if names_burner(words) {
-    return if verb == "cook" and stated is none { :burner } else { none }
+    return if is_cook and stated is none and not mentions_oven(words) { :burner } else { none }
   }
 
-  if verb == "leave" and names_resting_place(words[time?.end else 0..]) { none } else { ready }
+  if bare is some("leave") and names_resting_place(words[time?.end else 0..]) {
+    none
+  } else {
+    ready
+  }
+}
+
+fn preparation_in(
+  words: [Word],
+  main_verb: Verb?,
+  action: Action,
+  stated: Temperature?,
+) -> Preparation? {
+  if place_put(words, main_verb, action, stated) is some(place) { return :put(place) }
+  is_ready = if mentions_tray(words) { not names_burner(words) } else { heats_oven(words, action) }
+  if is_ready { :tray_or_hot_oven } else { none }
+}
+
+// As in "heat up the oven" or "switch on the oven", and "preheat to 200", where it goes unsaid.
+fn heats_oven(words: [Word], action: Action) -> Bool {
+  is_understood = action is :bake and not mentions_grill(words) and not mentions_burner(words)
+  for at, word in words {
+    if word.text is not "heat" | "preheat" | "warm" | "set" | "put" | "turn" | "switch" { continue }
+    next = skip(words, at + 1, ["on", "up", "down"])
+    if is_oven_at(words, next) { return true }
+    if is_understood and word.text is "heat" | "preheat" and text_at(words, next) == "to" {
+      return true
+    }
+  }
+
+  false
 }
 
 // Returns the oven or the grill if the step puts the dish there.

@@ -139,3 +139,25 @@ test "waiting" {
 
   expect needs_of(step) == Needs {}
 }
+
+test "not every mention of heat is the oven's, or a burner's" {
+  (steps, needs) = each(
+    ("Pour in the oil and heat to 180|cook for 4 minutes", burner),
+    ("Heat the oven to 200 and cut off the stalks|cook for 20 minutes", oven(200)),
+    ("Heat the oven to 200|Put on a heat-proof baking sheet and cook for 20 minutes", oven(200)),
+    ("Heat the oven to 200|Put on a baking sheet off the heat|cook for 20 minutes", oven(200)),
+  )
+
+  expect needs_of(steps) == needs
+}
+
+test "a dish that was just put in stays there, however its time is given" {
+  (step, needs) = each(
+    ("braise for another hour", oven(160)),
+    ("leave for 1 hour and 30 minutes", oven(160)),
+    ("cook for an hour in the pot", oven(160)),
+    ("toast for 5 minutes, stirring constantly", Needs { hands: true, oven: :celsius(160) }),
+  )
+
+  expect needs_of("Put in the oven at 160|{step}") == needs
+}

@@ -18,6 +18,19 @@ pub fn mentions_oven(words: [Word]) -> Bool {
 
 pub fn mentions_grill(words: [Word]) -> Bool { has_any(words, ["grill", "broiler"]) }
 
+// As in "a baking tray" or "the roasting tins".
+pub fn mentions_tray(words: [Word]) -> Bool {
+  for at, word in words {
+    if word.text is "baking" | "roasting"
+        and text_at(words, at + 1) is "tray" | "tin" | "sheet" | "dish" | "pan" | "trays" | "tins"
+          | "sheets" | "dishes" | "pans" {
+      return true
+    }
+  }
+
+  false
+}
+
 pub fn mentions_cookware(words: [Word]) -> Bool {
   for at in 0..words.size {
     if is_cookware_at(words, at) { return true }
@@ -52,6 +65,10 @@ pub fn names_burner(words: [Word]) -> Bool {
   for at, word in words {
     is_own_pan = word.text is "pan" | "pot" and text_at(words, at - 1) is "the" | "its" | "same"
     if not is_own_pan and is_cookware_at(words, at) { return true }
+    if word.text is "stovetop" | "cooktop" | "hotplate" | "hobs" | "burners" { return true }
+    if word.text is "over" | "on" and names_appliance(object_at(words, at + 1), ["heat", "flame"]) {
+      return true
+    }
   }
 
   mentions_burner(words)
@@ -82,7 +99,7 @@ pub fn oven_or_grill_in(words: [Word]) -> Place? {
       continue
     }
 
-    object = object_after(words, at)
+    object = object_at(words, at + 1)
     if names_appliance(object, ["grill", "broiler"]) { return :grill(:unstated) }
     is_inside = word.text is "in" | "into" | "inside" | "to" or has_any(object, ["shelf", "rack"])
     if is_inside and names_appliance(object, ["oven"]) { return :oven }
@@ -91,13 +108,17 @@ pub fn oven_or_grill_in(words: [Word]) -> Place? {
   none
 }
 
-// Returns what a verb or a preposition is about, such as "the middle of a hot oven".
-fn object_after(words: [Word], at: Size) -> [Word] {
-  rest = words[at + 1..]
+pub fn is_oven_at(words: [Word], at: Size) -> Bool {
+  names_appliance(object_at(words, at), ["oven"])
+}
+
+// Returns the words from `at` on that name one thing, such as "the middle of a hot oven".
+fn object_at(words: [Word], at: Size) -> [Word] {
+  rest = words[at..]
   end = rest.find_where(
     word => word.text is "," | "and" | "until" | "while" | "before" | "as" | "with" | "for" | "at"
       | "in" | "into" | "inside" | "to" | "on" | "onto" | "under" | "beneath" | "over" | "above"
-      | "from" | "out" | "near" | "by" | "beside" | "front"
+      | "from" | "out" | "off" | "near" | "by" | "beside" | "front"
   )
 
   rest[..end else rest.size]
