@@ -224,3 +224,25 @@ test "other cooking is on a burner, though the oven is hot or the tin is for roa
 
   expect last_step(recipe) == "6:50pm [burner until 7:00pm]"
 }
+
+test "a longer time that I could choose isn't more work" {
+  step = each(
+    "Marinate for at least 2 hours, preferably overnight.",
+    "Marinate for 2 hours, or ideally overnight.",
+    "Chill for 2 hours (up to 2 days).",
+    "Chill for at least 2 hours, up to 4 hours.",
+    "Chill for 2 hours or for up to 2 days.",
+  )
+
+  expect rows_for(step) == ["5:00pm  {step} [waiting until 7:00pm]"]
+}
+
+test "another job's \"up to\" time still counts, and so does the end of a range" {
+  expect rows_for("Fry for 2 minutes, simmer for up to an hour.") == [
+    "5:58pm  Fry for 2 minutes, [hands + burner until 6:00pm]",
+    "6:00pm  simmer for up to an hour. [burner until 7:00pm]",
+  ]
+
+  expect rows_for("Marinate for 2 hours or overnight.")
+    == ["11:00am  Marinate for 2 hours or overnight. [waiting until 7:00pm]"]
+}
