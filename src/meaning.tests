@@ -71,6 +71,8 @@ table Limit | words: Str {
   or_up_to  | ", covered, or up to 1 hour and 30 minutes"
   bracketed | " (or up to overnight)"
   twice     | " and up to 3-4 hours, or up to a week"
+  preferred | ", preferably overnight"
+  in_turn   | " (up to 2 days), or ideally a few hours"
 }
 
 type Time { lead: Lead, minutes: FewMinutes, limit: Limit }
@@ -112,6 +114,66 @@ test "each job that's set apart is one step, with its own needs, and its time or
       == Job { minutes: clause.time?.minutes else 1, needs: needs_of(clause.task) }
     expect steps[at].flags().has(:no_time) == (clause.time is none)
   }
+}
+
+// Words that can stand between a job's time and one that the cook could choose instead.
+table Filler | words: Str {
+  and_word   | " and"
+  or_word    | " or"
+  for_word   | " for"
+  comma      | ","
+  bracket    | " ("
+  dash       | " –"
+  colon      | ":"
+}
+
+table Offer  | words: Str {
+  up_to      | " up to"
+  preferably | " preferably"
+  ideally    | " IDEALLY"
+  both       | " ideally up to"
+}
+
+table Longer | words: Str {
+  overnight  | " overnight"
+  days       | " 2 days"
+  mixed      | " 1 hour and 30 minutes"
+  range      | " 3-4 hours"
+  vague      | " a few hours"
+}
+
+type Choice { before: List<Filler>, offer: Offer, after: List<Filler>, time: Longer }
+
+fn words_of(fillers: [Filler]) -> Text { fillers.map(filler => filler.words).join("") }
+
+fn Choice.words(self) -> Text {
+  "{words_of(@before)}{@offer.words}{words_of(@after)}{@time.words}"
+}
+
+test "times that the cook could choose add no step and no minutes" (
+  task: Task,
+  minutes: FewMinutes,
+  choices: List<Choice>,
+) {
+  step = "{task.words} for {minutes} minutes{choices.map(choice => choice.words()).join("")}."
+  expect steps_in(step).map(read => (read.text, read.job))
+    == [(step, Job { minutes, needs: needs_of(task) })]
+}
+
+test "a later time counts if it has a job of its own, is set apart, or isn't offered as a choice" (
+  task: Task,
+  fillers: List<Filler>,
+  offer: Offer,
+) {
+  between = each(
+    ", {task.words}{words_of(fillers)} for{offer.words}",
+    ",{offer.words} {task.words} for",
+    ", then{words_of(fillers)}{offer.words}",
+    ";{words_of(fillers)}{offer.words}",
+    ",{words_of(fillers)}",
+  )
+
+  expect steps_in("Chill for 2 hours{between} 3 hours.").map(step => step.job.minutes) == [120, 180]
 }
 
 const burner = Needs { burner: true }

@@ -101,7 +101,7 @@ const pieces: List<Text> = [
   "\n", "\n\n", " ", ".", ". ", ", ", "; ", ": ", "#", "- ", "1. ", "Dinner at 7 ", "Pie ", "chop ",
   "bake ", "for ", "5 ", "an ", "minutes ", "hour ", "and ", "then ", "a ", "half ", "at 180", "é",
   "every ", "per ", "side ", "to ", "few ", "overnight ", "½", "(", ")", "\r", "\t", "between ",
-  "now ", "leave ", "or up to ", "and up to ", "the final ",
+  "now ", "leave ", "or up to ", "and up to ", "the final ", "up to ", "preferably ",
 ]
 
 test "no word is lost from a page of cooking words" (choices: List<u8>) {
