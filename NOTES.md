@@ -38,8 +38,10 @@ None.
 - A time after "every", "after", "last" or "the final" falls within another, and isn't counted. "A
   final 5 minutes" is counted.
 - In a step that already has a time, one right after "and up to" or "or up to" only says how long
-  the food can be left. It isn't counted and begins no step. Any other "up to" time counts in full,
-  so "a few minutes or up to an hour" is one step of an hour.
+  the food can be left. It isn't counted and begins no step. The same goes if the words since the
+  time before include "up to", "preferably" or "ideally", and are otherwise only "and", "or", "for"
+  and punctuation. Several such times can follow one another, but a semicolon still begins a step.
+  Any other "up to" time counts in full, and "a few minutes or up to an hour" is one step of an hour.
 - A step with no time stays in the plan as a one-minute job, so that it can't share a minute with a
   job that it clashes with.
 - The last cooking verb before the time says what a step needs. A step with none that's known is

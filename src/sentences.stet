@@ -102,7 +102,7 @@ fn later_steps_at(clause: [Word]) -> List<Size> {
   var starts = List<Size>()
   for index, time in found {
     next = found.get(index + 1)
-    start = if next is some(later) and not later.is_limit(clause) {
+    start = if next is some(later) and not later.is_limit_after(time, clause) {
       next_step_at(clause, time.end, later.first)
     } else {
       added_job_at(clause, time.end, next?.first else clause.size) else continue

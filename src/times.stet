@@ -1,7 +1,7 @@
 // Finds the phrases in a sentence that say how long something takes.
 import ./amounts { amount_at, fraction_at }
 import ./kitchen { Minutes }
-import ./words { Word, skip, text_at }
+import ./words { Word, is_punctuation, skip, text_at }
 
 // The words from `first` up to `end`. `minutes` is none if they speak of a time but don't give one
 // that a plan can use, as in "a few minutes" or "20 minutes per pound".
@@ -24,14 +24,17 @@ table seconds_in(unit: Str) -> F64? {
 
 // Returns the times that count. A limit counts only where there's no usable time before it.
 pub fn find_times(words: [Word]) -> List<TimePhrase> {
-  var found = List<TimePhrase>()
+  var found = List<TimePhrase>(), previous: TimePhrase? = none
   for phrase in find_phrases(words) {
     if phrase.is_within_another(words) { continue }
-    if phrase.is_limit(words) and found.last() is some(earlier) {
-      if earlier.minutes is none { found[found.size - 1] = phrase }
+    if previous is some(earlier) and phrase.is_limit_after(earlier, words) {
+      edit own = found[found.size - 1]
+      if own.minutes is none { own = phrase }
     } else {
       found.push(phrase)
     }
+
+    previous = phrase
   }
 
   found
@@ -59,11 +62,26 @@ pub fn TimePhrase.is_within_another(self, words: [Word]) -> Bool {
     | ("the", "final")
 }
 
-// A limit says how long the food can be left, as in "chill for an hour or up to 2 days".
-pub fn TimePhrase.is_limit(self, words: [Word]) -> Bool {
-  text_at(words, @first - 3) is "and" | "or"
-    and text_at(words, @first - 2) == "up"
-    and text_at(words, @first - 1) == "to"
+// A limit says how long the food can be left, as in "chill for an hour, covered, or up to 2 days"
+// or "marinate for an hour, preferably overnight". `earlier` is the time before it.
+pub fn TimePhrase.is_limit_after(self, earlier: TimePhrase, words: [Word]) -> Bool {
+  (text_at(words, @first - 3), text_at(words, @first - 2), text_at(words, @first - 1))
+      is ("and" | "or", "up", "to")
+    or only_offers_choice(words, earlier.end, @first)
+}
+
+// Returns whether the words between two times offer the second instead, and say nothing else.
+fn only_offers_choice(words: [Word], from: Size, to: Size) -> Bool {
+  var is_offered = false
+  for at in from..to {
+    match (text_at(words, at - 1), text_at(words, at), text_at(words, at + 1)) {
+      (_, "preferably" | "ideally", _) | (_, "up", "to") | ("up", "to", _) => is_offered = true
+      (_, "and" | "or" | "for", _) | (_, "a", "few") => {}
+      else => if not is_punctuation(words[at]) { return false }
+    }
+  }
+
+  is_offered
 }
 
 fn phrase_at(words: [Word], first: Size) -> TimePhrase? {

@@ -85,7 +85,9 @@ test "a limit counts only where there's no time before it" {
   )
 
   expect minutes_in(text) == [minutes]
-  expect minutes_in("chill for 1 hour, up to 2 days") == [60, 2880]
+  expect minutes_in("chill for 1 hour, up to 2 days") == [60]
+  expect minutes_in("chill for 1 hour, brine for up to 2 days") == [60, 2880]
+  expect minutes_in("rest for a few minutes, ideally 10 minutes") == [10]
 }
 
 test "each time in a sentence is found" {

@@ -62,9 +62,13 @@ pub fn skip(words: [Word], at: Size, optional: [Str]) -> Size {
 
 pub fn has_any(words: [Word], wanted: [Str]) -> Bool { words.any(word => wanted.has(word.text)) }
 
+pub fn is_punctuation(word: Word) -> Bool {
+  not word.text.chars.any(char => char.is_digit() or unicode.is_letter(char))
+}
+
 // Returns false for punctuation, and for a word that only joins others.
 pub fn is_content(word: Word) -> Bool {
-  word.text.chars.any(char => char.is_digit() or unicode.is_letter(char))
+  not is_punctuation(word)
     and word.text is not "and" | "then" | "but" | "or" | "so" | "also" | "now" | "next" | "first"
       | "finally" | "meanwhile" | "only" | "just" | "by" | "until"
 }
