@@ -246,3 +246,10 @@ test "another job's \"up to\" time still counts, and so does the end of a range"
   expect rows_for("Marinate for 2 hours or overnight.")
     == ["11:00am  Marinate for 2 hours or overnight. [waiting until 7:00pm]"]
 }
+
+test "a number in a time isn't an oven temperature" {
+  expect last_step("Bake at 180 for 40 minutes, up to 50-60 minutes.")
+    == "6:20pm [oven 180°C until 7:00pm]"
+  expect last_step("Put in the oven at 160, then leave for up to 50-60 minutes.")
+    == "6:00pm [oven 160°C until 7:00pm]"
+}
