@@ -441,3 +441,19 @@ test "a tray or a hot oven changes no other step" (tray: Tray, heating: Heating,
   expect_last_step("Fry. {ready}, then cook for another 10 minutes.", burner)
   expect_last_step("Fry. Put on {tray.words()} and cook for 10 minutes more.", burner)
 }
+
+type LargeCount = Int where 2 <= it <= 500
+
+test "no number in a time changes where a step is, or how hot" (task: Task, count: LargeCount) {
+  unit = each("secs", "minutes", "min", "hours", "h", "days")
+  time = each(
+    "1 to {count} {unit}",
+    "up to {count} {unit}",
+    "up to {count}-{count + 10} {unit}",
+    "1 minute, or up to {count} or {count + 10} {unit}",
+  )
+
+  expect_last_step("{task.words} for {time}.", needs_of(task))
+  expect_last_step("Cook for {time}.", burner)
+  expect_last_step("Put in the oven at 160, then leave for {time}.", oven(160))
+}
