@@ -1,5 +1,6 @@
 // Finds the oven temperature in a step.
 import ./kitchen { Temperature }
+import ./times { phrase_at }
 import ./words { Word, skip, text_at }
 
 // No home oven reaches 300°C, so from there up a number with no scale is in Fahrenheit.
@@ -57,6 +58,9 @@ fn temperature_at(words: [Word], at: Size) -> Temperature? {
     "minutes" | "minute" | "mins" | "min" | "seconds" | "g" | "ml" | "%" => return none
     else => {}
   }
+
+  // "Up to 50-60 minutes" and "48 to 72 hours" are times.
+  if text_at(words, at - 1) == "to" and phrase_at(words, at) is not none { return none }
 
   is_temperature = scale_at > at + 1
     or text_at(words, at - 1) is "at" | "to" | "@" | "oven"

@@ -84,7 +84,7 @@ fn only_offers_choice(words: [Word], from: Size, to: Size) -> Bool {
   is_offered
 }
 
-fn phrase_at(words: [Word], first: Size) -> TimePhrase? {
+pub fn phrase_at(words: [Word], first: Size) -> TimePhrase? {
   if text_at(words, first) is "few" | "several"
       and seconds_in(text_at(words, first + 1)) is not none {
     return TimePhrase { first, end: first + 2, minutes: none }
