@@ -1,7 +1,11 @@
 # Notes
 
 ## Open questions
-None.
+1. Is "Return to the oven and bake until golden, then leave for 10 minutes" in the oven for those ten
+   minutes? It is for now, since the first step has no time and puts the dish in. "Leave to cool" waits.
+2. Is "Cook the pasta for 10 minutes and tip into a baking dish" in the oven? It is for now, since
+   it's a "cook" step that names such a dish. With ", then tip", the pasta is on a burner.
+3. Should "Marinate for 2 hours; preferably overnight" be one step? It's two for now, by rule 8.
 
 ## Rules that must always hold
 1. Each dish's steps stay in the order I wrote them, and one is over before the next begins.
@@ -55,8 +59,8 @@ None.
   puts the dish in the oven or under the grill, a bare step is in that place at that temperature.
   It needs no hands, unless it says to keep stirring.
 - Put, place, pop, return, slide, transfer, move, set, stick and lay can put a dish there, whatever
-  else the step does. "Put the oven on" doesn't, and nor does a Dutch oven, an oven-proof dish or a
-  grill pan.
+  else the step does. "Put the oven on" and "Put on a tray and bake in the oven" don't, and a Dutch
+  oven, an oven-proof dish and a grill pan aren't such places.
 - A "cook" step is in the oven, at its dish's last temperature, if it names a baking or roasting tray,
   tin, sheet, dish or pan. So is a bare one right after a step with no time that names such a tray or
   heats the oven, as "Turn the heat up to 200" does. A tray doesn't count in a step that also names a

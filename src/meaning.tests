@@ -256,21 +256,24 @@ fn expect_last_step(recipe: Str, needs: Needs) {
 }
 
 // Steps with no time that put the dish in the oven or under the grill.
-table Putting   | words: Str                                    | place: Needs {
-  put           | "Put in the oven at 180"                      | oven(180)
-  transfer      | "Transfer to the oven"                        | oven(160)
-  with_object   | "Put the beef and carrots into a 350°F oven"  | Needs { oven: :fahrenheit(350) }
-  back          | "Cover and return to oven"                    | oven(160)
-  middle        | "Place in the middle of the preheated oven"   | oven(160)
-  shelf         | "Slide onto the top shelf of the oven"        | oven(160)
-  move          | "Just move it to the oven"                    | oven(160)
-  covered       | "Set the pot in the oven and cover"           | oven(160)
-  after_frying  | "Fry until golden and transfer to the oven"   | oven(160)
-  only_degrees  | "Pop it in at 180"                            | oven(180)
-  after_heating | "Heat the oven to 200 and put the chicken in" | oven(200)
-  vague         | "Put in the oven for a few minutes"           | oven(160)
-  under         | "Place under the grill"                       | grill
-  under_hot     | "Pop under a hot broiler at 240"              | oven(240)
+table Putting   | words: Str                                     | place: Needs {
+  put           | "Put in the oven at 180"                       | oven(180)
+  transfer      | "Transfer to the oven"                         | oven(160)
+  with_object   | "Put the beef and carrots into a 350°F oven"   | Needs { oven: :fahrenheit(350) }
+  back          | "Cover and return to oven"                     | oven(160)
+  middle        | "Place in the middle of the preheated oven"    | oven(160)
+  shelf         | "Slide onto the top shelf of the oven"         | oven(160)
+  move          | "Just move it to the oven"                     | oven(160)
+  covered       | "Set the pot in the oven and cover"            | oven(160)
+  after_frying  | "Fry until golden and transfer to the oven"    | oven(160)
+  only_degrees  | "Pop it in at 180"                             | oven(180)
+  after_heating | "Heat the oven to 200 and put the chicken in"  | oven(200)
+  vague         | "Put in the oven for a few minutes"            | oven(160)
+  under         | "Place under the grill"                        | grill
+  two_words     | "Put in a hot, preheated oven"                 | oven(160)
+  second_move   | "Put in a tin, season and slide into the oven" | oven(160)
+  verb_as_food  | "Put the onions and brown rice in the oven"    | oven(160)
+  under_hot     | "Pop under a hot broiler at 240"               | oven(240)
 }
 
 // Steps after which the dish isn't waiting in the oven, however much they sound like it.
@@ -290,6 +293,8 @@ table NotPutting | words: Str {
   on_top         | "Place on top of the oven"
   dutch          | "Put in a Dutch oven"
   ovenproof      | "Transfer to an oven-proof dish"
+  baked_in_oven  | "Put on a tray and bake in the oven until golden"
+  browned        | "Place on a tray, brown it under the grill"
   grill_pan      | "Put in a grill pan"
 }
 

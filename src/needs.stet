@@ -1,12 +1,12 @@
 // Works out whether a step needs hands, a burner or the oven.
 import ./kitchen { Needs, Temperature }
 import ./places {
-  Place, mentions_burner, mentions_cookware, mentions_grill, mentions_oven, mentions_tray,
-  is_oven_at, names_burner, names_resting_place, oven_or_grill_in,
+  Place, is_oven_at, mentions_burner, mentions_cookware, mentions_grill, mentions_oven,
+  mentions_tray, names_burner, names_resting_place, oven_or_grill_in,
 }
 import ./temperatures { find_temperature }
 import ./times { TimePhrase }
-import ./verbs { Action, Verb, bare_verb, can_put, verbs_up_to }
+import ./verbs { Action, Verb, bare_verb, puttings, verbs_up_to }
 import ./words { Word, has_any, is_content, skip, text_at }
 
 table action_at(place: Place) -> Action {
@@ -180,13 +180,10 @@ fn heats_oven(words: [Word], action: Action) -> Bool {
 
 // Returns the oven or the grill if the step puts the dish there.
 fn place_put(words: [Word], main_verb: Verb?, action: Action, stated: Temperature?) -> Place? {
-  at = try words.find_where(word => can_put(word.text))
-  if oven_or_grill_in(words[at..]) is some(place) {
-    return if place is :oven and action is not :grill {
-      :oven
-    } else {
-      :grill(stated else :unstated)
-    }
+  for putting in puttings(words) {
+    place = oven_or_grill_in(putting) else continue
+    is_grill = place is :grill(_) or action is :grill
+    return if is_grill { :grill(stated else :unstated) } else { :oven }
   }
 
   // The oven goes without saying in "heat the oven and put the pie in", or "put it in at 180".

@@ -112,19 +112,26 @@ pub fn is_oven_at(words: [Word], at: Size) -> Bool {
   names_appliance(object_at(words, at), ["oven"])
 }
 
-// Returns the words from `at` on that name one thing, such as "the middle of a hot oven".
-fn object_at(words: [Word], at: Size) -> [Word] {
-  rest = words[at..]
-  end = rest.find_where(
-    word => word.text is "," | "and" | "until" | "while" | "before" | "as" | "with" | "for" | "at"
-      | "in" | "into" | "inside" | "to" | "on" | "onto" | "under" | "beneath" | "over" | "above"
-      | "from" | "out" | "off" | "near" | "by" | "beside" | "front"
-  )
+// Returns the words from `first` on that name one thing, such as "the top of a hot, preheated
+// oven".
+fn object_at(words: [Word], first: Size) -> [Word] {
+  for at in first..words.size {
+    is_over = match words[at].text {
+      "," => text_at(words, at + 1) is not "preheated" | "hot" | "fan"
+      "and" | "until" | "while" | "before" | "as" | "with" | "for" | "at" => true
+      "in" | "into" | "inside" | "to" | "on" | "onto" | "under" | "beneath" => true
+      "over" | "above" | "from" | "out" | "off" | "near" | "by" | "beside" | "front" => true
+      else => false
+    }
 
-  rest[..end else rest.size]
+    if is_over { return words[first..at] }
+  }
+
+  words[first..]
 }
 
-// A Dutch oven, an oven-proof dish and a grill pan are only things to cook in.
+// A Dutch oven, a heat-proof dish and a grill pan don't count, since they're only things to cook
+// in.
 fn names_appliance(words: [Word], names: [Str]) -> Bool {
   for at, word in words {
     if names.has(word.text)

@@ -82,9 +82,31 @@ pub fn bare_verb(words: [Word]) -> Str? {
   if is_bare { verb } else { none }
 }
 
-// Returns whether the word can put food somewhere, though it may have other uses too.
-pub fn can_put(word: Str) -> Bool {
-  actions.get(word) is some(:place) or word is "move" | "set" | "stick" | "lay"
+// Returns the parts of a step that put food somewhere, each from its verb up to the next job. So in
+// "put on a tray and bake in the oven", only the tray is where it's put.
+pub fn puttings(words: [Word]) -> List<[Word]> {
+  var found = List<[Word]>(), start: Size? = none
+  for at, word in words {
+    if start is some(first) and begins_job(words, at) {
+      found.push(words[first..at])
+      start = none
+    }
+
+    if actions.get(word.text) is some(:place) or word.text is "move" | "set" | "stick" | "lay" {
+      start = start else at
+    }
+  }
+
+  if start is some(first) { found.push(words[first..]) }
+  found
+}
+
+// As in "and brown under the grill", but not "and brown rice".
+fn begins_job(words: [Word], at: Size) -> Bool {
+  text_at(words, at - 1) is "and" | ","
+    and actions.has(text_at(words, at))
+    and text_at(words, at + 1) is "in" | "under" | "at" | "for" | "until" | "it" | "them" | "the"
+      | ","
 }
 
 // Many cooking words are also nouns and adjectives, as in "carve the roast" and "add brown rice",
