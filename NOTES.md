@@ -1,8 +1,9 @@
 # Notes
 
 ## Open questions
-1. Is "Return to the oven and bake until golden, then leave for 10 minutes" in the oven for those ten
-   minutes? It is for now, since the first step has no time and puts the dish in. "Leave to cool" waits.
+1. Is "Return to the oven and bake until golden, then leave for 10 minutes" in the oven for those
+   ten minutes? It is for now, since the first step has no time and puts the dish in. "Leave to
+   cool" waits.
 2. Is "Cook the pasta for 10 minutes and tip into a baking dish" in the oven? It is for now, since
    it's a "cook" step that names such a dish. With ", then tip", the pasta is on a burner.
 3. Should "Marinate for 2 hours; preferably overnight" be one step? It's two for now, by rule 8.
@@ -45,7 +46,8 @@
   the food can be left. It isn't counted and begins no step. The same goes if the words since the
   time before include "up to", "preferably" or "ideally", and are otherwise only "and", "or", "for"
   and punctuation. Several such times can follow one another, but a semicolon still begins a step.
-  Any other "up to" time counts in full, and "a few minutes or up to an hour" is one step of an hour.
+  Any other "up to" time counts in full, and "a few minutes or up to an hour" is one step of an
+  hour.
 - A step with no time stays in the plan as a one-minute job, so that it can't share a minute with a
   job that it clashes with.
 - The last cooking verb before the time says what a step needs. A step with none that's known is
@@ -55,16 +57,16 @@
   is a burner there, but a roasting pan isn't. Setting the heat, as in "Preheat the oven", isn't
   cooking. On a burner the step needs no hands, even after frying, unless it says to keep stirring.
 - A step is *bare* if, after any joining words, it begins with cook, leave, braise, stew, toast or
-  brown, then perhaps "it" or "them", and then "for" or "until". Right after a step with no time that
-  puts the dish in the oven or under the grill, a bare step is in that place at that temperature.
-  It needs no hands, unless it says to keep stirring.
+  brown, then perhaps "it" or "them", and then "for" or "until". Right after a step with no time
+  that puts the dish in the oven or under the grill, a bare step is in that place at that
+  temperature. It needs no hands, unless it says to keep stirring.
 - Put, place, pop, return, slide, transfer, move, set, stick and lay can put a dish there, whatever
   else the step does. "Put the oven on" and "Put on a tray and bake in the oven" don't, and a Dutch
   oven, an oven-proof dish and a grill pan aren't such places.
-- A "cook" step is in the oven, at its dish's last temperature, if it names a baking or roasting tray,
-  tin, sheet, dish or pan. So is a bare one right after a step with no time that names such a tray or
-  heats the oven, as "Turn the heat up to 200" does. A tray doesn't count in a step that also names a
-  burner, such as the hob or "over the heat".
+- A "cook" step is in the oven, at its dish's last temperature, if it names a baking or roasting
+  tray, tin, sheet, dish or pan. So is a bare one right after a step with no time that names such a
+  tray or heats the oven, as "Turn the heat up to 200" does. A tray doesn't count in a step that
+  also names a burner, such as the hob or "over the heat".
 - In those steps, a place or a temperature in the step itself comes first, and so does further
   cooking. "A pan" is a burner there, but "the pan" is the one that the dish is in. The fridge, a
   wire rack, the counter and the like are places to leave it. Only "cook" is further cooking, so
