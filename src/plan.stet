@@ -15,6 +15,13 @@ pub type Plan { pub readonly page: Page, pub readonly slots: List<Slot>, chain: 
   claim every dish in 0..@page.dishes.size {
     every step in 0..@page.dishes[dish].steps.size { times_listed(@slots, dish, step) == 1 }
   }
+  // Each step gets all of its time, and is over by dinner.
+  claim every slot in @slots { slot.end - slot.start == slot.job.minutes and slot.end <= 0 }
+  claim schedule.is_in_time_order(@slots)
+  claim schedule.keeps_written_order(@slots)
+  claim schedule.never_double_books_hands(@slots)
+  claim schedule.never_mixes_temperatures(@slots)
+  claim schedule.lists_steps_as_written(@slots)
 
 pub fn Plan.new(take page: Page) -> Plan {
   jobs = page.dishes.map(dish => dish.steps.map(step => step.job))

@@ -16,6 +16,10 @@ spec fn is_running(slot: Slot, minute: Int) -> Bool { slot.start <= minute < slo
 
 spec fn is_same_step(a: Slot, b: Slot) -> Bool { a.dish == b.dish and a.step == b.step }
 
+spec fn share_minute(a: Slot, b: Slot, minute: Int) -> Bool {
+  is_running(a, minute) and is_running(b, minute) and not is_same_step(a, b)
+}
+
 // The slot is for a step that was written, gives it all of its time, and is over by dinner.
 spec fn is_faithful(slot: Slot, dishes: [List<Job>]) -> Bool {
   slot.dish < dishes.size
@@ -29,6 +33,56 @@ pub spec fn times_listed(slots: [Slot], dish: Int, step: Int) -> Int {
   slots.count(slot => slot.dish == dish and slot.step == step)
 }
 
+pub spec fn is_in_time_order(slots: [Slot]) -> Bool {
+  every i in 0..slots.size {
+    every j in i..slots.size { slots[i].start <= slots[j].start }
+  }
+}
+
+// A dish's step is over before its later ones begin.
+pub spec fn keeps_written_order(slots: [Slot]) -> Bool {
+  every a in slots {
+    every b in slots {
+      if a.dish == b.dish and a.step < b.step { a.end <= b.start }
+    }
+  }
+}
+
+// Reading down the list, the cook meets each dish's steps in the order that she wrote them.
+pub spec fn lists_steps_as_written(slots: [Slot]) -> Bool {
+  every i in 0..slots.size {
+    every j in i + 1..slots.size {
+      if slots[i].dish == slots[j].dish { slots[i].step < slots[j].step }
+    }
+  }
+}
+
+// In no minute does the cook have two hands-on jobs.
+pub spec fn never_double_books_hands(slots: [Slot]) -> Bool {
+  every minute: Int {
+    every a in slots {
+      every b in slots {
+        if share_minute(a, b, minute) { not (a.job.needs.hands and b.job.needs.hands) }
+      }
+    }
+  }
+}
+
+// Steps that are in the oven in the same minute state the same temperature.
+pub spec fn never_mixes_temperatures(slots: [Slot]) -> Bool {
+  every minute: Int {
+    every a in slots {
+      every b in slots {
+        if share_minute(a, b, minute)
+            and a.job.needs.oven is some(one)
+            and b.job.needs.oven is some(other) {
+          one == other and one != :unstated
+        }
+      }
+    }
+  }
+}
+
 // Returns the steps in the order that they start. `ranks` has a number for each step, and of the
 // steps that compete for a place near dinner, the one with the lowest number gets it.
 pub fn running_order(dishes: [List<Job>], ranks: [List<Int>]) -> List<Slot> {
@@ -38,34 +92,34 @@ pub fn running_order(dishes: [List<Job>], ranks: [List<Int>]) -> List<Slot> {
     every step in 0..dishes[dish].size { times_listed(result, dish, step) == 1 }
   }
 
-  // The list is in order of time, and a dish's step is over before its later ones begin.
-  claim every i in 0..result.size {
-    every j in i..result.size { result[i].start <= result[j].start }
-  }
-
-  claim every a in result {
-    every b in result {
-      if a.dish == b.dish and a.step < b.step { a.end <= b.start }
-    }
-  }
-
-  // In no minute does the cook have two jobs, or the oven two temperatures.
-  claim every minute: Int {
-    every a in result {
-      every b in result {
-        if is_running(a, minute) and is_running(b, minute) and not is_same_step(a, b) {
-          not (a.job.needs.hands and b.job.needs.hands)
-            and if a.job.needs.oven is some(one) and b.job.needs.oven is some(other) {
-              one == other and one != :unstated
-            }
-        }
-      }
-    }
-  }
+  claim is_in_time_order(result)
+  claim keeps_written_order(result)
+  claim lists_steps_as_written(result)
+  claim never_double_books_hands(result)
+  claim never_mixes_temperatures(result)
 
   var slots = place_backward(dishes, ranks)
   slots.sort_by(slot => (slot.start, slot.dish))
+  prove every i in 0..slots.size {
+    every j in i + 1..slots.size { not is_same_step(slots[i], slots[j]) }
+  } by {
+    two_rows_are_two_listings(slots, i, j)
+  }
+
   slots
+}
+
+proof fn two_rows_are_two_listings(slots: [Slot], i: Int, j: Int) {
+  require 0 <= i < j < slots.size
+
+  claim if is_same_step(slots[i], slots[j]) {
+    times_listed(slots, slots[i].dish, slots[i].step) >= 2
+  }
+
+  prove slots == slots[..j] + slots[j..]
+  prove slots[..j][i] == slots[i] and slots[j..][0] == slots[j]
+  prove times_listed(slots[..j], slots[i].dish, slots[i].step) >= 1
+  prove times_listed(slots[j..], slots[j].dish, slots[j].step) >= 1
 }
 
 fn place_backward(dishes: [List<Job>], ranks: [List<Int>]) -> List<Slot> {
