@@ -1,6 +1,6 @@
 // A page's steps woven into one timed plan, and the reason that it starts when it does.
 import ./page { Dish, Flag, Page, Step }
-import ./schedule { Slot, running_order, times_listed }
+import ./schedule { Slot, running_order, runs_into, times_listed }
 import ./search { choose_ranks }
 
 // A row is a position in `slots`. `chain` has the rows that lead from the first step to dinner with
@@ -22,6 +22,20 @@ pub type Plan { pub readonly page: Page, pub readonly slots: List<Slot>, chain: 
   claim schedule.never_double_books_hands(@slots)
   claim schedule.never_mixes_temperatures(@slots)
   claim schedule.lists_steps_as_written(@slots)
+  claim schedule.leaves_no_slack(@slots)
+  claim is_unbroken(@chain, @slots)
+
+// The chain begins with the plan's first step, each of its steps runs into the next, and the last
+// one ends at dinner.
+spec fn is_unbroken(chain: [Size], slots: [Slot]) -> Bool {
+  if chain.is_empty() { return slots.is_empty() }
+  is_linked(chain, slots) and chain[0] == 0 and slots[chain[chain.size - 1]].end == 0
+}
+
+spec fn is_linked(chain: [Size], slots: [Slot]) -> Bool {
+  every row in chain { row < slots.size }
+    and every at in 1..chain.size { runs_into(slots[chain[at - 1]], slots[chain[at]]) }
+}
 
 pub fn Plan.new(take page: Page) -> Plan {
   jobs = page.dishes.map(dish => dish.steps.map(step => step.job))
@@ -32,8 +46,26 @@ pub fn Plan.new(take page: Page) -> Plan {
 // Every step is as late as it can be, so it ends at dinner or just as a step that it must precede
 // begins.
 fn find_chain(slots: [Slot]) -> List<Size> {
+  proved require every slot in slots { slot.start < slot.end <= 0 }
+  proved require schedule.is_in_time_order(slots)
+  proved require schedule.keeps_written_order(slots) and schedule.lists_steps_as_written(slots)
+  proved require schedule.leaves_no_slack(slots)
+
+  claim never panics
+  claim terminates
+  claim is_unbroken(result, slots)
+
   var chain = List<Size>(), row = 0
   while slots.get(row) is some(slot) {
+    invariant 0 <= row and chain.size <= row and is_linked(chain, slots)
+    invariant if chain.is_empty() {
+      row == 0
+    } else {
+      chain[0] == 0 and row < slots.size and runs_into(slots[chain[chain.size - 1]], slots[row])
+    }
+
+    decreases slots.size - row
+
     chain.push(row)
     if slot.end == 0 { break }
     row = slots.find_where(next => next.start == slot.end and next.dish == slot.dish)

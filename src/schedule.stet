@@ -83,6 +83,26 @@ pub spec fn never_mixes_temperatures(slots: [Slot]) -> Bool {
   }
 }
 
+// By the rules, `a` and `b` can't overlap, and `a` may go first. This doesn't call `excludes`, so
+// that a mistake there can't hide.
+pub spec fn must_take_turns(a: Slot, b: Slot) -> Bool {
+  if a.dish == b.dish { return a.step < b.step }
+  (a.job.needs.hands and b.job.needs.hands)
+    or (a.job.needs.oven is some(one)
+      and b.job.needs.oven is some(other)
+      and (one != other or one == :unstated))
+}
+
+// `a` can't be any later, since `b` has to take turns with it and begins just as it ends.
+pub spec fn runs_into(a: Slot, b: Slot) -> Bool { a.end == b.start and must_take_turns(a, b) }
+
+// No step is early without a reason.
+pub spec fn leaves_no_slack(slots: [Slot]) -> Bool {
+  every slot in slots {
+    slot.end == 0 or any next in slots { runs_into(slot, next) }
+  }
+}
+
 // Returns the steps in the order that they start. `ranks` has a number for each step, and of the
 // steps that compete for a place near dinner, the one with the lowest number gets it.
 pub fn running_order(dishes: [List<Job>], ranks: [List<Int>]) -> List<Slot> {
@@ -97,6 +117,7 @@ pub fn running_order(dishes: [List<Job>], ranks: [List<Int>]) -> List<Slot> {
   claim lists_steps_as_written(result)
   claim never_double_books_hands(result)
   claim never_mixes_temperatures(result)
+  claim leaves_no_slack(result)
 
   var slots = place_backward(dishes, ranks)
   slots.sort_by(slot => (slot.start, slot.dish))
@@ -144,6 +165,8 @@ fn place_backward(dishes: [List<Job>], ranks: [List<Int>]) -> List<Slot> {
       }
     }
 
+    invariant leaves_no_slack(slots)
+
     step = steps_left[dish] - 1
     job = dishes[dish][step]
     end = latest_end(slots, dish, job)
@@ -178,6 +201,8 @@ fn latest_end(placed: [Slot], dish: Size, job: Job) -> Int {
   claim every slot in placed {
     if slot.excludes(dish, job) { result <= slot.start }
   }
+
+  claim result == 0 or any slot in placed { slot.excludes(dish, job) and result == slot.start }
 
   var end = 0
   for slot in placed {
