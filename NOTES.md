@@ -7,6 +7,9 @@
 2. Is "Cook the pasta for 10 minutes and tip into a baking dish" in the oven? It is for now, since
    it's a "cook" step that names such a dish. With ", then tip", the pasta is on a burner.
 3. Should "Marinate for 2 hours; preferably overnight" be one step? It's two for now, by rule 8.
+4. Does the step that "forces the earliest start" have to force it in every order? For now it does
+   so in the order that the plan chose. With two dishes of "Chop 2 min. Chill 5 min.", a longer
+   chill lets them swap turns and start no earlier, and the margin then names the other dish.
 
 ## Rules that must always hold
 1. Each dish's steps stay in the order I wrote them, and one is over before the next begins.

@@ -1,6 +1,8 @@
 // A page's steps woven into one timed plan, and the reason that it starts when it does.
+part forcing
+
 import ./page { Dish, Flag, Page, Step }
-import ./schedule { Slot, running_order, runs_into, times_listed }
+import ./schedule { Slot, must_take_turns, running_order, runs_into, times_listed }
 import ./search { choose_ranks }
 
 // A row is a position in `slots`. `chain` has the rows that lead from the first step to dinner with
@@ -83,7 +85,16 @@ pub fn Plan.step(self, row: Size) -> read Step { @dish(row).steps[@slots[row].st
 pub fn Plan.is_on_chain(self, row: Size) -> Bool { @chain.has(row) }
 
 // The step that does most to force the earliest start is the longest on the chain.
-pub fn Plan.forcing_row(self) -> Size? { @chain.max_by(row => (@slots[row].job.minutes, -row)) }
+pub fn Plan.forcing_row(self) -> Size? {
+  claim never panics
+  claim (result is none) == @slots.is_empty()
+  claim if result is some(forcing) {
+    @chain.has(forcing)
+      and every row in @chain { @slots[row].job.minutes <= @slots[forcing].job.minutes }
+  }
+
+  @chain.max_by(row => (@slots[row].job.minutes, -row))
+}
 
 pub fn Plan.flagged_count(self, flag: Flag) -> Size {
   @page.dishes.sum(dish => dish.steps.count(step => step.flags().has(flag)))

@@ -14,6 +14,17 @@ test "the chain crosses to another dish that has the oven" {
   expect plan.forcing_row() == 0
 }
 
+test "if the named step grows and the dishes can swap turns, another step forces the start" {
+  plan = plan_for("Jelly\nChop 2 min. Chill 5 min.\n\nMousse\nChop 2 min. Chill 5 min.")
+  expect plan.slots[0].start == -9
+  expect plan.forcing_row().map(row => plan.dish(row).name) == "Jelly"
+
+  // The jelly now goes first, so its extra minute costs nothing.
+  longer = plan_for("Jelly\nChop 2 min. Chill 6 min.\n\nMousse\nChop 2 min. Chill 5 min.")
+  expect longer.slots[0].start == -9
+  expect longer.forcing_row().map(row => longer.dish(row).name) == "Mousse"
+}
+
 test "an empty page has nothing to force" { expect plan_for("").forcing_row() is none }
 
 type Kind = chop | boil | bake_low | bake_high | rest | untimed

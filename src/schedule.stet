@@ -16,7 +16,7 @@ spec fn is_running(slot: Slot, minute: Int) -> Bool { slot.start <= minute < slo
 
 spec fn is_same_step(a: Slot, b: Slot) -> Bool { a.dish == b.dish and a.step == b.step }
 
-spec fn share_minute(a: Slot, b: Slot, minute: Int) -> Bool {
+pub spec fn share_minute(a: Slot, b: Slot, minute: Int) -> Bool {
   is_running(a, minute) and is_running(b, minute) and not is_same_step(a, b)
 }
 

@@ -1,0 +1,73 @@
+// Proves what it means that a step forces the earliest start. There's no code here.
+part of plan
+
+// `other` has new times for the same rows. It cuts no step short, is over by dinner, and lets the
+// same step go first wherever two must take turns.
+spec fn is_retiming(other: [Slot], slots: [Slot]) -> Bool {
+  other.size == slots.size
+    and every row in 0..slots.size { other[row].end <= 0 and overrun(other[row], slots[row]) >= 0 }
+    and every a in 0..slots.size {
+      every b in a + 1..slots.size {
+        if must_take_turns(slots[a], slots[b]) { other[a].end <= other[b].start }
+      }
+    }
+}
+
+spec fn overrun(other: Slot, slot: Slot) -> Int { other.end - other.start - slot.job.minutes }
+
+// The step that the margin names really forces the start. However the steps are moved, while they
+// take their turns in this order, the cook can't start later. And each minute more that the named
+// step takes has her start a minute earlier.
+pub proof fn named_step_forces_the_start(plan: Plan, other: [Slot]) {
+  require is_retiming(other, plan.slots)
+
+  claim if plan.forcing_row() is some(row) {
+    other[0].start <= plan.slots[0].start - overrun(other[row], plan.slots[row])
+  }
+
+  if not plan.chain.is_empty() { overruns_move_the_start(plan, other, 0) }
+}
+
+// The plan's own times are such a retiming, so that claim is never empty.
+pub proof fn plan_is_its_own_retiming(plan: Plan) {
+  claim is_retiming(plan.slots, plan.slots)
+
+  prove every a in 0..plan.slots.size {
+    every b in a + 1..plan.slots.size {
+      if must_take_turns(plan.slots[a], plan.slots[b]) { plan.slots[a].end <= plan.slots[b].start }
+    }
+  } by {
+    turn_is_taken(plan, a, b)
+  }
+}
+
+proof fn turn_is_taken(plan: Plan, a: Int, b: Int) {
+  require 0 <= a < b < plan.slots.size, must_take_turns(plan.slots[a], plan.slots[b])
+
+  claim plan.slots[a].end <= plan.slots[b].start
+
+  // Otherwise they'd share the minute in which the second begins.
+  prove if plan.slots[a].dish != plan.slots[b].dish {
+    not schedule.share_minute(plan.slots[a], plan.slots[b], plan.slots[b].start)
+  }
+}
+
+// The first claim holds for the chain from `at` on, with any step there as the one that's named.
+proof fn overruns_move_the_start(plan: Plan, other: [Slot], at: Int) {
+  require is_retiming(other, plan.slots), 0 <= at < plan.chain.size
+  decreases plan.chain.size - at
+
+  claim every later in at..plan.chain.size {
+    other[plan.chain[at]].start
+      <= plan.slots[plan.chain[at]].start
+        - overrun(other[plan.chain[later]], plan.slots[plan.chain[later]])
+  }
+
+  if at + 1 < plan.chain.size {
+    overruns_move_the_start(plan, other, at + 1)
+    prove runs_into(plan.slots[plan.chain[at]], plan.slots[plan.chain[at + 1]])
+    prove plan.chain[at] < plan.chain[at + 1]
+    prove other[plan.chain[at]].end <= other[plan.chain[at + 1]].start
+    prove other[plan.chain[at + 1]].start <= plan.slots[plan.chain[at + 1]].start
+  }
+}
