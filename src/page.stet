@@ -1,5 +1,5 @@
 // Reads the cook's page: a serving time at the top, and then each dish's title and steps.
-import ./kitchen { Job }
+import ./kitchen { Job, Minutes }
 import ./needs { NeedsReader }
 import ./sentences { Span, trimmed }
 import ./serving { ServingTime }
@@ -13,7 +13,18 @@ pub table Flag   | message: Str {
 }
 
 // `span` is where the step is on the page, and `time_span` is where its time is.
-pub data Step { text: Text, span: Span, time_span: Span?, job: Job }
+pub type Step {
+  pub readonly text: Text,
+  pub readonly span: Span,
+  pub readonly time_span: Span?,
+  pub readonly job: Job,
+}
+  // A step gets the minutes that are read in its own words, or one if there are none.
+  claim (@time_span is none) == (minutes_in(@text) is none)
+  claim @job.minutes == (minutes_in(@text) else 1)
+
+// The time that a step's words give, if they give one that a plan can use.
+pub fn minutes_in(text: Str) -> Minutes? { find_times(words.split(text)).first()?.minutes }
 
 pub data Dish { name: Text, title_span: Span?, steps: List<Step> = [] }
 
@@ -21,6 +32,8 @@ pub data Page { serving: ServingTime? = none, serving_span: Span? = none, dishes
 
 pub fn Step.flags(self) -> List<Flag> {
   claim result.has(:no_time) == (@time_span is none)
+  claim result.has(:no_time) == (minutes_in(@text) is none)
+  claim result.has(:no_temperature) == (@job.needs.oven is some(:unstated))
 
   var flags = List<Flag>()
   if @time_span is none { flags.push(:no_time) }
