@@ -5,6 +5,9 @@ import ./plan { Plan }
 
 // The editor changes only through this module, so that the plan keeps up with it.
 pub type App { pub readonly editor: Editor, pub readonly text: Text, pub readonly plan: Plan }
+  // The plan is never stale: it's made from the text that's in the editor now.
+  claim @plan.page == page.read(@text)
+  claim @text == @editor.text()
 
 pub fn App.new(text: Str) -> App {
   var editor = Editor.with_text(text, [])

@@ -40,6 +40,8 @@ spec fn is_linked(chain: [Size], slots: [Slot]) -> Bool {
 }
 
 pub fn Plan.new(take page: Page) -> Plan {
+  claim result.page == old page
+
   jobs = page.dishes.map(dish => dish.steps.map(step => step.job))
   slots = running_order(jobs, choose_ranks(jobs))
   Plan { chain: find_chain(slots), page, slots }
