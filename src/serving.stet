@@ -87,8 +87,22 @@ fn is_morning_meal(sentence: [Word], hour: Int) -> Bool {
   10 <= hour <= 11
 }
 
+// What a clock reads at `offset` minutes from the serving time, on whichever day that is.
+pub spec fn clock_reading(serving: ServingTime, offset: Int) -> [u8] {
+  since_midnight = (serving.minute + offset).floor_mod(1440)
+  hour = since_midnight / 60
+  minutes = ":" + zero_padded(since_midnight - 60 * hour, 2)
+  if not serving.uses_am_pm { return zero_padded(hour, 2) + minutes }
+  if hour == 0 { return "12" + minutes + "am" }
+  if hour < 12 { return signed_decimal(hour) + minutes + "am" }
+  if hour == 12 { return "12" + minutes + "pm" }
+  signed_decimal(hour - 12) + minutes + "pm"
+}
+
 // `offset` is in minutes from the serving time, as a slot's start is.
 pub fn ServingTime.clock(self, offset: Int) -> Text {
+  claim result == clock_reading(self, offset)
+
   minute_of_day = (@minute + offset).floor_mod(minutes_in_day)
   (hour, minute) = (minute_of_day / 60, (minute_of_day % 60).zero_pad(2))
   if not @uses_am_pm { return "{hour.zero_pad(2)}:{minute}" }
@@ -96,5 +110,8 @@ pub fn ServingTime.clock(self, offset: Int) -> Text {
 }
 
 pub fn ServingTime.days_before(self, offset: Int) -> Int {
+  // Going forward by that many days lands on the day of the meal.
+  claim 0 <= @minute + offset + result * 1440 < 1440
+
   -(@minute + offset).floor_div(minutes_in_day)
 }

@@ -1,6 +1,11 @@
 // Puts a plan into words, for the screen and for the saved running order.
+part layout
+
 import ./kitchen { Needs, Temperature }
+import ./page { Step, minutes_in }
 import ./plan { Plan }
+import ./schedule { Slot }
+import ./serving
 
 // A saved running order starts with this.
 pub const heading = "Running order"
@@ -9,11 +14,13 @@ pub const no_serving_time = "No serving time. Put one at the top, such as \"Dinn
 
 // With no serving time, this is a countdown, such as "-1:05".
 pub fn clock(plan: Plan, offset: Int) -> Text {
-  serving = plan.page.serving else {
+  claim if offset <= 0 { result == time_at(plan, offset) }
+
+  time = plan.page.serving else {
     return "{if offset < 0 { "-" } else { "" }}{-offset / 60}:{(-offset % 60).zero_pad(2)}"
   }
 
-  serving.clock(offset)
+  time.clock(offset)
 }
 
 // The columns that the widest of the plan's times takes.
@@ -31,6 +38,8 @@ table day_name(days: Int) -> Text {
 
 // Names the day above the row where it changes. The row after the last step is dinner's.
 pub fn day_heading(plan: Plan, row: Size) -> Text? {
+  claim day_line(plan, row) == if result is some(day) { day + "\n" } else { "" }
+
   days = days_before(plan, plan.slots.get(row)?.start else 0)
   days_above = if row == 0 { 0 } else { days_before(plan, plan.slots[row - 1].start) }
   if days == days_above { none } else { "({day_name(days)})" }
@@ -46,6 +55,8 @@ fn oven_text(temperature: Temperature) -> Text {
 }
 
 pub fn needs_text(needs: Needs) -> Text {
+  claim result == needs_words(needs)
+
   var parts = List<Text>()
   if needs.hands { parts.push("hands") }
   if needs.burner { parts.push("burner") }
@@ -55,17 +66,26 @@ pub fn needs_text(needs: Needs) -> Text {
 
 // What a step needs and for how long, such as "[oven 180°C until 19:20]".
 pub fn details(plan: Plan, row: Size) -> Text {
+  claim result == brackets(plan, plan.slots[row])
+
   slot = plan.slots[row]
   "[{needs_text(slot.job.needs)} until {clock(plan, slot.end)}]"
 }
 
 // A step's flags, such as " ? no time found", or nothing.
 pub fn warnings(plan: Plan, row: Size) -> Text {
+  claim result == flags_on(plan.step(row))
+
   plan.step(row).flags().map(flag => " ? {flag.message}").join("")
 }
 
 // Names the step that forces the earliest start, if there are any steps.
 pub fn earliest_start(plan: Plan) -> Text? {
+  claim (result is none) == plan.slots.is_empty()
+  claim if result is some(text) and plan.forcing_row() is some(row) {
+    text == reason_to_start(plan, row)
+  }
+
   row = try plan.forcing_row()
   start = plan.slots[0].start
   days = days_before(plan, start)
@@ -74,6 +94,8 @@ pub fn earliest_start(plan: Plan) -> Text? {
 }
 
 pub fn running_order(plan: Plan) -> Text {
+  claim result == saved_text(plan, clock_width(plan))
+
   var text = "{heading}\n"
   if plan.page.serving is none { text.add("{no_serving_time}\n") }
   if earliest_start(plan) is some(reason) { text.add("{reason}\n") }
@@ -81,6 +103,8 @@ pub fn running_order(plan: Plan) -> Text {
 
   width = clock_width(plan)
   for row, slot in plan.slots {
+    invariant text == head(plan) + rows_up_to(plan, row, width)
+
     if day_heading(plan, row) is some(day) { text.add("{day}\n") }
     text.add("{clock(plan, slot.start).pad_start(width)}  {plan.dish(row).name}: ")
     text.add("{plan.step(row).text} {details(plan, row)}{warnings(plan, row)}\n")

@@ -1,0 +1,105 @@
+// What the cook should read, stated for wording's claims. There's no code here.
+part of wording
+
+// The whole file: a head, then each row of the plan once and in order, and then dinner.
+pub spec fn saved_text(plan: Plan, width: Int) -> [u8] {
+  head(plan) + rows_up_to(plan, plan.slots.size, width) + last_lines(plan, width)
+}
+
+spec fn head(plan: Plan) -> [u8] {
+  "Running order\n"
+    + (if plan.page.serving is none { no_serving_time + "\n" } else { "" })
+    + (if plan.forcing_row() is some(row) { reason_to_start(plan, row) + "\n" } else { "" })
+    + "\n"
+}
+
+spec fn rows_up_to(plan: Plan, end: Int, width: Int) -> [u8] {
+  if end <= 0 or end > plan.slots.size { return [] }
+  rows_up_to(plan, end - 1, width) + day_line(plan, end - 1) + step_line(plan, end - 1, width)
+}
+
+spec fn step_line(plan: Plan, row: Int, width: Int) -> [u8] {
+  slot = plan.slots.get(row) else return []
+  time_at(plan, slot.start).pad_start(width, ' ') + "  " + entry(plan, row) + "\n"
+}
+
+spec fn last_lines(plan: Plan, width: Int) -> [u8] {
+  day_line(plan, plan.slots.size) + time_at(plan, 0).pad_start(width, ' ') + "  Serve.\n"
+}
+
+// What follows a row's time, both on the screen and in the file.
+pub spec fn entry(plan: Plan, row: Int) -> [u8] {
+  slot = plan.slots.get(row) else return []
+  dish = plan.page.dishes[slot.dish]
+  step = dish.steps[slot.step]
+  dish.name + ": " + step.text + " " + brackets(plan, slot) + flags_on(step)
+}
+
+spec fn brackets(plan: Plan, slot: Slot) -> [u8] {
+  "[" + needs_words(slot.job.needs) + " until " + time_at(plan, slot.start + slot.job.minutes) + "]"
+}
+
+spec fn needs_words(needs: Needs) -> [u8] {
+  others = match (needs.hands, needs.burner) {
+    (true, true) => "hands + burner"
+    (true, false) => "hands"
+    (false, true) => "burner"
+    (false, false) => ""
+  }
+
+  temperature = needs.oven else return if others == "" { "waiting" } else { others }
+  others + (if others == "" { "" } else { " + " }) + oven_words(temperature)
+}
+
+spec fn oven_words(temperature: Temperature) -> [u8] {
+  match temperature {
+    :celsius(degrees) => "oven " + signed_decimal(degrees) + "°C"
+    :fahrenheit(degrees) => "oven " + signed_decimal(degrees) + "°F"
+    :gas_mark(mark) => "oven gas " + signed_decimal(mark)
+    :unstated => "oven"
+  }
+}
+
+spec fn flags_on(step: Step) -> [u8] {
+  (if minutes_in(step.text) is none { " ? no time found" } else { "" })
+    + (if step.job.needs.oven is some(:unstated) { " ? no single oven temperature" } else { "" })
+}
+
+// Gives the first step's time, and names the step in `row`.
+pub spec fn reason_to_start(plan: Plan, row: Int) -> [u8] {
+  slot = plan.slots.get(row) else return []
+  dish = plan.page.dishes[slot.dish]
+  days = days_ahead(plan, 0)
+  "Start at "
+    + time_at(plan, plan.slots[0].start)
+    + (if days == 0 { "" } else { " (" + day_words(days) + ")" })
+    + ", forced by "
+    + dish.name
+    + ": "
+    + dish.steps[slot.step].text
+}
+
+// With no serving time, the plan counts down in hours and minutes.
+pub spec fn time_at(plan: Plan, offset: Int) -> [u8] {
+  if plan.page.serving is some(time) { return serving.clock_reading(time, offset) }
+  if offset >= 0 { return "0:00" }
+  "-" + signed_decimal(-offset / 60) + ":" + zero_padded(-offset % 60, 2)
+}
+
+// How many midnights there are between a row's start and dinner.
+spec fn days_ahead(plan: Plan, row: Int) -> Int {
+  time = plan.page.serving else return 0
+  slot = plan.slots.get(row) else return 0
+  (1439 - time.minute - slot.start) / 1440
+}
+
+// A row that starts on another day than the one above it has that day's name over it.
+spec fn day_line(plan: Plan, row: Int) -> [u8] {
+  days = days_ahead(plan, row)
+  if days == days_ahead(plan, row - 1) { "" } else { "(" + day_words(days) + ")\n" }
+}
+
+spec fn day_words(days: Int) -> [u8] {
+  if days == 0 { return "on the day" }
+  if days == 1 { "the day before" } else { signed_decimal(days) + " days before" }
+}
