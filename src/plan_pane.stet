@@ -26,6 +26,17 @@ pub fn show(edit app: App, edit selected: Size) {
 }
 
 fn show_row(plan: Plan, row: Size, clock_width: Size) {
+  // A step's row is drawn with its start, and then with the same words and flags that are saved.
+  claim if row < plan.slots.size {
+    any ui.label(content: time) returned _ { time == wording.time_at(plan, plan.slots[row].start) }
+  }
+
+  claim if row < plan.slots.size {
+    any ui.styled_text(runs: runs) returned _ {
+      runs.flat_map(run => run.text.bytes) == wording.entry(plan, row)
+    }
+  }
+
   if wording.day_heading(plan, row) is some(day) { ui.label(day, style: palette.muted) }
 
   slot = plan.slots.get(row) else {
