@@ -1,0 +1,86 @@
+// Writes pages whose meaning is known, for tests of what the cook ends up reading.
+
+pub table Kind    | words: Str           | needs: Str       | takes_hands: Bool | heat: Str {
+  chop            | "Chop"               | "hands"          | true              | ""
+  fry             | "Fry"                | "hands + burner" | true              | ""
+  boil            | "Boil"               | "burner"         | false             | ""
+  rest            | "Rest"               | "waiting"        | false             | ""
+  bake            | "Bake at 160"        | "oven 160°C"     | false             | "160"
+  roast           | "Roast at 220"       | "oven 220°C"     | false             | "220"
+  bake_fahrenheit | "Bake at 350"        | "oven 350°F"     | false             | "350"
+  bake_gas        | "Bake at gas mark 4" | "oven gas 4"     | false             | "gas 4"
+  grill           | "Grill"              | "oven"           | false             | "unknown"
+}
+
+pub type Count = Int where 1 <= it <= 30
+pub type Length = minutes(Count) | hours(Count) | vague | missing
+pub type DishNumber = Int where 0 <= it < 4
+
+pub data Written { dish: DishNumber, kind: Kind, length: Length }
+
+pub fn Written.name(self) -> Text { ["Pie", "Crème brûlée", "Greens", "Rice"][@dish] }
+
+pub fn Written.sentence(self) -> Text {
+  time = match @length {
+    :minutes(count) => " for {count} min"
+    :hours(count) => " for {count} hours"
+    :vague => " for a few minutes"
+    :missing => ""
+  }
+
+  "{@kind.words}{time}."
+}
+
+pub fn Written.minutes(self) -> Int {
+  match @length {
+    :minutes(count) => count
+    :hours(count) => count * 60
+    :vague | :missing => 1
+  }
+}
+
+pub fn Written.flags(self) -> Text {
+  no_time = if @length is :vague | :missing { " ? no time found" } else { "" }
+  if @kind is :grill { "{no_time} ? no single oven temperature" } else { no_time }
+}
+
+pub type Dial = twelve_hour | twenty_four_hour | countdown
+pub type MinuteOfDay = Int where 0 <= it < 1440
+pub type Steps = List<Written> where it.size <= 12
+
+pub data Dinner { dial: Dial, served_at: MinuteOfDay, first: Written, others: Steps }
+
+// Returns the steps in the order that they have on the page.
+pub fn Dinner.steps(self) -> List<Written> { ([@first] + @others).sorted_by(step => step.dish) }
+
+// Returns the time that's `before` minutes before the meal.
+pub fn Dinner.clock(self, before: Int) -> Text {
+  var time = @served_at - before
+  while time < 0 { time += 1440 }
+  minutes = (time % 60).zero_pad(2)
+  match @dial {
+    :countdown => if before == 0 { "0:00" } else { "-{before / 60}:{(before % 60).zero_pad(2)}" }
+    :twenty_four_hour => "{(time / 60).zero_pad(2)}:{minutes}"
+    :twelve_hour => {
+      hour = [12, 1, 2, 3, 4, 5, 6, 7, 8, 9, 10, 11][time / 60 % 12]
+      "{hour}:{minutes}{if time < 720 { "am" } else { "pm" }}"
+    }
+  }
+}
+
+// From 10:00 to 12:59, a time on the 24-hour clock can't be told from one that lacks its am or pm.
+pub fn Dinner.as_read(self) -> Dinner {
+  if @dial is not :twenty_four_hour or not 600 <= @served_at < 780 { return self }
+  Dinner { ..self, dial: :twelve_hour }
+}
+
+// Each step has a line to itself.
+pub fn Dinner.page(self) -> Text {
+  var text = if @dial is :countdown { "" } else { "Serve at {@clock(0)}\n" }
+  for steps in @steps().chunks_by(step => step.dish) {
+    text.add("\n{steps[0].name()}\n")
+    for step in steps { text.add("{step.sentence()}\n") }
+  }
+
+  text
+}
