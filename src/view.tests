@@ -1,5 +1,6 @@
 // A Session runs the view with no terminal.
 import extra/tui { Frame }
+import ./dinners { Dinner }
 
 type Cook { app: App, screen: Screen, session: ui.Session }
 
@@ -100,4 +101,68 @@ test "the plan scrolls to the step under the cursor" {
   var cook = Cook.new("7pm\nPie\n{"Stir 1 min.\n".repeat(60)}Carve 2 min.")
   expect not cook.press("").contains("Pie: Carve 2 min. [")
   expect cook.press(ctrl_end).contains("Pie: Carve 2 min. [")
+}
+
+// Returns the lines inside the left or the right panel, without its scroll bar or its blank end.
+fn panel_lines(screen: Str, panel: Size) -> List<Text> {
+  var lines = screen.lines()
+    .filter_map(line => line.split_text("│").get(1 + 2 * panel))
+    .map(line => "{line.trim_suffix("┃").trim_end()}")
+  while lines.last() == "" { _ = lines.pop() }
+  lines
+}
+
+fn single_spaced(text: Str) -> Text { text.words().list().join(" ") }
+
+const wide = (240, 50)
+
+test "the plan on the screen says what the saved one does" (dinner: Dinner) {
+  var cook = Cook.new(dinner.page(), wide)
+  screen = cook.press("")
+  saved = wording.running_order(cook.app.plan).lines()
+  blank = saved.find("") else panic("the head ends with a blank line")
+  shown = panel_lines(screen, 1)
+  expect shown.map(line => single_spaced(line.trim_prefix("◆").trim_prefix("•")))
+    == saved[blank + 1..].map(line => single_spaced(line))
+
+  // The foot, the plan and the page's margin all point to one step.
+  reason = saved[blank - 1]
+  named = reason.cut_text("forced by ").1 else panic("a step is named")
+  expect screen.contains("◆ {reason}")
+  expect shown.filter(line => line.starts_with("◆")).map(line => line.contains(" {named} ["))
+    == [true]
+  expect panel_lines(screen, 0)
+      .filter(line => line.starts_with("◆"))
+      .map(line => named.ends_with(": {line.cut(' ').1?.trim() else ""}"))
+    == [true]
+}
+
+test "the margin flags just the steps that lack a time or a temperature" (dinner: Dinner) {
+  var cook = Cook.new(dinner.page(), wide)
+  screen = cook.press("")
+  marked = panel_lines(screen, 0)
+    .map(line => line.replace("◆", " "))
+    .filter(line => line.starts_with(" ?"))
+  flagged = dinner.steps().filter(step => not step.flags().is_empty())
+  expect marked == flagged.map(step => " ? {step.sentence()}")
+
+  untimed = flagged.count(step => step.flags().contains("no time"))
+  if dinner.dial is not :countdown and untimed > 0 {
+    expect screen.contains("? {untimed.with_noun("step", "steps")} with no time")
+  } else {
+    expect not screen.contains("with no time")
+  }
+}
+
+test "on a small screen, the arrows bring all of each step and its flags into sight" (
+  dinner: Dinner,
+) {
+  var cook = Cook.new(dinner.page(), (80, 14))
+  var screen = cook.press("\t")
+  for line in wording.running_order(cook.app.plan)
+      .lines()
+      .filter(line => line.contains(" until ")) {
+    expect single_spaced(panel_lines(screen, 1).join(" ")).contains(single_spaced(line))
+    screen = cook.press(down)
+  }
 }
