@@ -11,6 +11,9 @@ import ./saving { Paths, Saver }
 import ./storage { PageFile }
 import ./view { Screen }
 
+// Files are only written by the two functions that check what they replace.
+claim never uses files except [files.read, PageFile.save, storage.save_running_order]
+
 // Weaves several recipes into one timed plan.
 data Options {
   recipes: cli.File?,        // the page, which is saved as you type (default: recipes.txt)
@@ -41,6 +44,10 @@ fn run_on_screen(paths: Paths, edit state: State) -> ui.Ending {
 }
 
 fn main() -> u8 {
+  // However the screen ends, the page is then either saved or printed.
+  claim after run_on_screen returned _ { Saver.save_page returned none or Console.print called }
+  claim after run_on_screen failed _ { Saver.save_page returned none or Console.print called }
+
   options = cli.read<Options>("one-cook") catch e { return cli.report(e) }
   paths = Paths {
     page: if options.recipes is some(file) { file.path() } else { "recipes.txt" },

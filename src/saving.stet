@@ -16,6 +16,11 @@ pub fn Saver.new(take file: PageFile) -> Saver { Saver { file } }
 
 // This runs in every pass of the view.
 pub fn Saver.handle_events(edit self, paths: Paths, app: App, edit screen: Screen) {
+  // Only Ctrl-O writes over another program's change.
+  claim before PageFile.save(overwrites: overwrites) {
+    not overwrites or last ui.is_pressed(:char('o'), :ctrl, _) returned true
+  }
+
   if @file.is_current(app.text) {
     (screen.warning, @is_in_conflict) = (none, false)
   } else if ui.every("save", save_interval) {
@@ -34,6 +39,8 @@ pub fn Saver.handle_events(edit self, paths: Paths, app: App, edit screen: Scree
 
 // Returns what went wrong, if the page isn't saved.
 pub fn Saver.save_page(edit self, paths: Paths, app: App, overwrites: Bool = false) -> Text? {
+  claim if result is none { @file.saved == app.text }
+
   if @file.is_current(app.text) { return none }
 
   @is_in_conflict = false
@@ -49,6 +56,15 @@ pub fn Saver.save_page(edit self, paths: Paths, app: App, overwrites: Bool = fal
 }
 
 fn save_running_order(paths: Paths, app: App) -> view.Notice {
+  // What's saved is the plan on the screen, and the cook is only told so if it was.
+  claim before storage.save_running_order(path, page_path, text) {
+    path == paths.running_order
+      and page_path == paths.page
+      and text == wording.saved_text(app.plan, wording.clock_width(app.plan))
+  }
+
+  claim (result is :done(_)) == storage.save_running_order returned _
+
   if app.plan.slots.is_empty() { return :failed("There are no steps to save yet.") }
 
   name = paths.running_order.display()

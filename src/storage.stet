@@ -25,7 +25,22 @@ pub fn PageFile.is_current(self, text: Str) -> Bool { text == @saved and @attemp
 
 // Fails if another program has changed the file, unless `overwrites` is set.
 pub fn PageFile.save(edit self, path: Path, text: Str, overwrites: Bool = false) {
+  // A page counts as saved only once it's been written.
+  claim if succeeds {
+    @saved == text and any io.update(path: to) returned _ { to == path }
+  }
+
+  claim if fails { @saved == old @saved }
+
   io.update(path, had => {
+    // It writes the page, and over nothing but what this program loaded or tried to save.
+    claim if succeeds { result == text.bytes }
+    claim if succeeds and had is some(contents) and not overwrites {
+      contents == @saved
+        or contents == byte_order_mark + @saved
+        or any attempt in @attempts { contents == attempt }
+    }
+
     if had is some(contents) and not overwrites and not @is_ours(contents) {
       fail Refusal.changed_elsewhere
     }
@@ -41,9 +56,20 @@ pub fn PageFile.save(edit self, path: Path, text: Str, overwrites: Bool = false)
 
 // Replaces an earlier running order, but no other kind of file, and never the page itself.
 pub fn save_running_order(path: Path, page_path: Path, text: Str) {
+  claim before io.update(path: to) {
+    to == path and last io.is_same_file(path, page_path) returned false
+  }
+
+  claim if succeeds { io.update returned _ }
+
   if io.is_same_file(path, page_path) { fail Refusal.not_a_running_order }
 
   io.update(path, had => {
+    claim if succeeds { result == text.bytes }
+    claim if succeeds and had is some(contents) {
+      contents.is_empty() or contents.starts_with("Running order\n")
+    }
+
     if had is some(contents)
         and not contents.is_empty()
         and not contents.starts_with("{wording.heading}\n") {
