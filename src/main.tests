@@ -79,6 +79,16 @@ test "the page is saved as it's typed" with scenarios {
   })
 }
 
+test "pasted text that begins with a byte-order mark goes on being saved" with scenarios {
+  scenarios.run(main, autostart: false, () => {
+    app = start()
+    app.type_text("\x1b[200~\u{feff}Chop.\x1b[201~")
+    expect becomes_true(2s, () => read_file("recipes.txt")?.ends_with("Chop.") == true)
+    app.type_text(" Stir.")
+    expect becomes_true(2s, () => read_file("recipes.txt")?.ends_with("Chop. Stir.") == true)
+  })
+}
+
 test "two copies that edit one page at once don't lose each other's typing" with scenarios {
   scenarios.run(main, autostart: false, () => {
     first = start()

@@ -17,8 +17,13 @@ pub fn PageFile.load(path: Path) -> PageFile {
 }
 
 fn PageFile.is_ours(self, contents: [u8]) -> Bool {
+  // Its own last save is never taken for another program's.
+  claim if contents == @saved { result }
+
   text = contents.utf8() else return false
-  text.trim_prefix(byte_order_mark) == @saved or @attempts.any(attempt => attempt == text)
+  text == @saved
+    or text.trim_prefix(byte_order_mark) == @saved
+    or @attempts.any(attempt => attempt == text)
 }
 
 pub fn PageFile.is_current(self, text: Str) -> Bool { text == @saved and @attempts.is_empty() }

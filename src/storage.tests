@@ -50,3 +50,10 @@ test "a running order replaces only another running order" {
   expect save_running_order("cake.txt", "page.txt", "") fails Refusal.not_a_running_order
   expect io.read_text("cake.txt") == "Granny's cake"
 }
+
+test "a page that begins with a pasted byte-order mark can be saved again" {
+  var file = PageFile.load("page.txt")
+  file.save("page.txt", "\u{feff}Pie")
+  file.save("page.txt", "\u{feff}Pies")
+  expect io.read_text("page.txt") == "\u{feff}Pies"
+}
