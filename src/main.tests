@@ -132,6 +132,30 @@ test "the running order isn't saved over a recipe" with scenarios {
   })
 }
 
+test "the cook is told if the running order can't be written" with scenarios {
+  scenarios.run(main, autostart: false, () => {
+    press(start("pie.txt no-folder/plan.txt"), "Chop.{ctrl_s}", "The running order isn't saved")
+    expect read_file("pie.txt") == "Chop."
+  })
+}
+
+test "what Ctrl-S saved outlasts a power cut, and has the keys typed just before" with scenarios {
+  scenarios.run(main, autostart: false, () => {
+    press(start(), "7pm\rEgg\rBoil for 6 minutes. Peel.{ctrl_s}", "Saved the running order")
+    scenarios.power_loss()
+    expect read_file("recipes.txt") == "7pm\nEgg\nBoil for 6 minutes. Peel."
+    expect read_file("running-order.txt") == """
+      Running order
+      Start at 6:53pm, forced by Egg: Boil for 6 minutes.
+
+      6:53pm  Egg: Boil for 6 minutes. [burner until 6:59pm]
+      6:59pm  Egg: Peel. [hands until 7:00pm] ? no time found
+      7:00pm  Serve.
+
+      """
+  })
+}
+
 test "a file that isn't text isn't opened" with scenarios {
   scenarios.run(main, autostart: false, () => {
     write_file("photo.jpg", [u8(0xff), 0xd8])

@@ -57,3 +57,52 @@ test "a page that begins with a pasted byte-order mark can be saved again" {
   file.save("page.txt", "\u{feff}Pies")
   expect io.read_text("page.txt") == "\u{feff}Pies"
 }
+
+table Draft | text: Str {
+  empty     | ""
+  pie       | "Pie"
+  cake      | "Cake"
+  marked    | "\u{feff}Tart"
+}
+
+type Event = save(Draft) | overwrite(Draft) | write_elsewhere(Draft) | remove_elsewhere | reopen
+
+test "a save is refused just when it would replace what another program wrote" (
+  events: List<Event>,
+) {
+  // `seen` is what the file held when this program last read or wrote it.
+  var file = PageFile.load("page.txt"), on_disk: Draft? = none, seen = Draft.empty
+  for event in events {
+    match event {
+      :save(draft) if on_disk is not none and on_disk != seen => {
+        expect file.save("page.txt", draft.text) fails Refusal.changed_elsewhere
+      }
+      :save(draft) | :overwrite(draft) => {
+        file.save("page.txt", draft.text, overwrites: event is :overwrite(_))
+        expect file.is_current(draft.text)
+        (on_disk, seen) = (draft, draft)
+      }
+      :write_elsewhere(draft) => {
+        io.save("page.txt", draft.text)
+        on_disk = draft
+      }
+      :remove_elsewhere => {
+        io.remove("page.txt")
+        on_disk = none
+      }
+      :reopen => {
+        file = PageFile.load("page.txt")
+        seen = on_disk else :empty
+      }
+    }
+
+    expect io.exists("page.txt") == (on_disk is not none)
+    if on_disk is some(draft) { expect io.read_text("page.txt") == draft.text }
+  }
+}
+
+test "a file that's no longer text isn't saved over" {
+  var file = PageFile.load("page.txt")
+  io.save("page.txt", [u8(0xff), 0xd8])
+  expect file.save("page.txt", "mine") fails Refusal.changed_elsewhere
+}
