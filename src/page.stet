@@ -118,10 +118,12 @@ fn is_title(written: Str) -> Bool {
     and words.text_at(all, time.end) is not "at" | "in" | "on"
 }
 
-// Returns the size of a list's "-" or "1." at the start of a line, or 0 if there's none.
+// Returns the size of a list's "-" or "1." at the start of a line, or 0 if there's none. A number
+// of three digits is more likely a temperature that was wrapped onto a new line.
 fn bullet_size(line: Str) -> Size {
   (first, _) = line.cut(' ')
-  is_number = (first.strip_suffix(".") else first.strip_suffix(")"))?.parse_digits(10) is not none
+  digits = first.strip_suffix(".") else first.strip_suffix(")") else ""
+  is_number = digits.size <= 2 and digits.parse_digits(10) is not none
   if is_number or first is "-" | "*" | "•" { first.size } else { 0 }
 }
 

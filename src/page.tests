@@ -53,6 +53,11 @@ test "a list's bullets aren't steps" {
   expect outline("Tea\n\n1. Boil\n2) Pour\n- Wait\n-\n1.5 cups") == ["Tea=Boil|Pour|Wait|1.5 cups"]
 }
 
+test "a temperature that's wrapped onto a new line isn't dropped as a bullet" {
+  expect outline("Pie\nBake for an hour at\n180. Rest.") == ["Pie=Bake for an hour at|180.|Rest."]
+  expect outline("Pie\n99. Chop\n100. Fry") == ["Pie=Chop|100.|Fry"]
+}
+
 test "steps before any title are a dish too" {
   expect outline("Dinner at 7. Chop.\nFry") == ["First dish=Chop.|Fry"]
   expect read("Chop.\nServe at 7").serving is none
@@ -90,7 +95,8 @@ fn expect_nothing_lost(text: Str) {
     for line in text[end..span.start].split('\n') {
       between = unicode.trim(line)
       expect between.is_empty()
-        or between.trim_chars(ascii_set("0123456789")) is "." | ")" | "-" | "*" | "•"
+        or between is "-" | "*" | "•"
+        or (between.size <= 3 and between.trim_chars(ascii_set("0123456789")) is "." | ")")
     }
 
     end = span.end
@@ -101,7 +107,7 @@ const pieces: List<Text> = [
   "\n", "\n\n", " ", ".", ". ", ", ", "; ", ": ", "#", "- ", "1. ", "Dinner at 7 ", "Pie ", "chop ",
   "bake ", "for ", "5 ", "an ", "minutes ", "hour ", "and ", "then ", "a ", "half ", "at 180", "é",
   "every ", "per ", "side ", "to ", "few ", "overnight ", "½", "(", ")", "\r", "\t", "between ",
-  "now ", "leave ", "or up to ", "and up to ", "the final ", "up to ", "preferably ",
+  "now ", "leave ", "or up to ", "and up to ", "the final ", "up to ", "preferably ", "180. ",
 ]
 
 test "no word is lost from a page of cooking words" (choices: List<u8>) {
