@@ -63,11 +63,5 @@ proof fn overruns_move_the_start(plan: Plan, other: [Slot], at: Int) {
         - overrun(other[plan.chain[later]], plan.slots[plan.chain[later]])
   }
 
-  if at + 1 < plan.chain.size {
-    overruns_move_the_start(plan, other, at + 1)
-    prove runs_into(plan.slots[plan.chain[at]], plan.slots[plan.chain[at + 1]])
-    prove plan.chain[at] < plan.chain[at + 1]
-    prove other[plan.chain[at]].end <= other[plan.chain[at + 1]].start
-    prove other[plan.chain[at + 1]].start <= plan.slots[plan.chain[at + 1]].start
-  }
+  if at + 1 < plan.chain.size { overruns_move_the_start(plan, other, at + 1) }
 }

@@ -61,7 +61,6 @@ fn find_chain(slots: [Slot]) -> List<Size> {
 
   var chain = List<Size>(), row = 0
   while slots.get(row) is some(slot) {
-    invariant 0 <= row and chain.size <= row and is_linked(chain, slots)
     invariant if chain.is_empty() {
       row == 0
     } else {

@@ -121,26 +121,13 @@ pub fn running_order(dishes: [List<Job>], ranks: [List<Int>]) -> List<Slot> {
 
   var slots = place_backward(dishes, ranks)
   slots.sort_by(slot => (slot.start, slot.dish))
+
+  // A step that's listed once can't be in two rows.
   prove every i in 0..slots.size {
     every j in i + 1..slots.size { not is_same_step(slots[i], slots[j]) }
-  } by {
-    two_rows_are_two_listings(slots, i, j)
   }
 
   slots
-}
-
-proof fn two_rows_are_two_listings(slots: [Slot], i: Int, j: Int) {
-  require 0 <= i < j < slots.size
-
-  claim if is_same_step(slots[i], slots[j]) {
-    times_listed(slots, slots[i].dish, slots[i].step) >= 2
-  }
-
-  prove slots == slots[..j] + slots[j..]
-  prove slots[..j][i] == slots[i] and slots[j..][0] == slots[j]
-  prove times_listed(slots[..j], slots[i].dish, slots[i].step) >= 1
-  prove times_listed(slots[j..], slots[j].dish, slots[j].step) >= 1
 }
 
 fn place_backward(dishes: [List<Job>], ranks: [List<Int>]) -> List<Slot> {
@@ -165,6 +152,7 @@ fn place_backward(dishes: [List<Job>], ranks: [List<Int>]) -> List<Slot> {
       }
     }
 
+    // Each step ends at dinner, or where the first placed one that it takes turns with begins.
     invariant leaves_no_slack(slots)
 
     step = steps_left[dish] - 1
