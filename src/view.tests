@@ -166,3 +166,14 @@ test "on a small screen, the arrows bring all of each step and its flags into si
     screen = cook.press(down)
   }
 }
+
+test "the marked steps run without a break from the start to dinner" (dinner: Dinner) {
+  var cook = Cook.new(dinner.page(), wide)
+  rows = panel_lines(cook.press(""), 1).filter(line => line.contains(" until "))
+  marked = rows.filter(line => line.starts_with("◆") or line.starts_with("•"))
+  starts = marked.map(line => "{line.words().get(1) else panic("a row has a start")}")
+  ends =
+    marked.map(line => "{line.cut_text(" until ").1?.cut(']').0 else panic("a row has an end")}")
+  expect marked.first() == rows.first()
+  expect ends == starts[1..] + [dinner.as_read().clock(0)]
+}
