@@ -253,3 +253,9 @@ test "a number in a time isn't an oven temperature" {
   expect last_step("Put in the oven at 160, then leave for up to 50-60 minutes.")
     == "6:00pm [oven 160°C until 7:00pm]"
 }
+
+test "a first step isn't taken for the serving time" {
+  step = each("Boil 1.25 litres of water.", "Add 1.50 kg of potatoes.", "Put the oven on at 6.")
+  lines = lines_for(step)
+  expect lines[1] == no_serving_time and lines[4].contains("First dish: {step} [")
+}
