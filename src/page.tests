@@ -115,3 +115,35 @@ test "no word is lost from a page of cooking words" (choices: List<u8>) {
 }
 
 test "no word is lost from any text" (text: Text) { expect_nothing_lost(text) }
+
+type Opening = boil | fry | put | bake | add | pour
+type Hour = Int where 1 <= it <= 12
+type Minute = Int where 0 <= it < 60
+
+// Figures that could be on a clock.
+type Figures { hour: Hour, minute: Minute }
+
+fn Figures.joined_by(self, mark: Str) -> Text { "{@hour}{mark}{@minute.zero_pad(2)}" }
+
+test "a step is the same at the top of the page as under a title" (
+  verb: Opening,
+  figures: Figures,
+) {
+  step = each(
+    "{verb.name} {figures.joined_by(".")} litres of stock.",
+    "First, {verb.name} the beans ({figures.joined_by(".")} kg) for dinner.",
+    "Put the oven on at {figures.hour}.",
+    "Now bake for {figures.joined_by(":")} at 180.",
+    "Simmer until {figures.hour}pm.",
+  )
+
+  expect outline(step) == outline("# First dish\n{step}") and read(step).serving is none
+}
+
+test "a serving time at the top of the page is never a step" (figures: Figures) {
+  lead = each("", "Dinner ", "Guests at ", "Ready by ", "Sit down at ", "Roast dinner, ", "Sunday ")
+  line = "{lead}{figures.joined_by(each(".", ":"))}{each("", ".", " pm", " sharp", " tonight")}"
+  expect outline(line).is_empty()
+  expect read(line).serving.map(time => time.minute % 720)
+    == figures.hour % 12 * 60 + figures.minute
+}
