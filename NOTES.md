@@ -10,9 +10,7 @@
 4. Does the step that "forces the earliest start" have to force it in every order? For now it does
    so in the order that the plan chose. With two dishes of "Chop 2 min. Chill 5 min.", a longer
    chill lets them swap turns and start no earlier, and the margin then names the other dish.
-5. Should a first sentence such as "Boil 1.25 litres of water." be a step? With no serving time or
-   title above it, it's read for now as a serving time of 1:25pm, and isn't in the plan.
-6. Is a line that begins "4." a list's item, even after a line that ends "at gas mark"? It is for
+5. Is a line that begins "4." a list's item, even after a line that ends "at gas mark"? It is for
    now, so that number isn't in the plan.
 
 ## Rules that must always hold
@@ -30,6 +28,8 @@
 
 ## Other rules
 - The serving time is the first sentence, or follows a heading. Without one, the plan counts down.
+- A first sentence that begins with a cooking verb and names no meal is a step, as "Put the oven on
+  at 6" is. "Sit down at 7" and "Plate up at 7" are serving times. "1.25 litres" isn't a time.
 - An hour with no am or pm is after noon, except at breakfast, from 9 to 11 at lunch or brunch, at
   10 or 11 with no meal named, or with a leading zero.
 - The plan uses the 24-hour clock if the serving time plainly does. Daylight saving is ignored.

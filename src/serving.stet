@@ -1,6 +1,7 @@
 // Reads the serving time, and tells the time of day some minutes before it.
 import ./times { find_times }
-import ./words { Word, skip, text_at }
+import ./verbs { opening_verb }
+import ./words { Word, is_content, skip, text_at }
 
 const minutes_in_day = 24 * 60
 
@@ -16,12 +17,35 @@ pub fn is_about_serving(sentence: [Word], is_first_line: Bool = true) -> Bool {
   if not find_times(sentence).is_empty() { return false }
 
   has_clock = read(sentence) is not none
-  names_meal = text_at(sentence, 0) is "dinner" | "supper" | "lunch" | "brunch" | "breakfast"
-    | "serve" | "serving" | "eat"
+  names_meal = is_meal(text_at(sentence, 0))
   if not is_first_line { return has_clock and names_meal }
+  if is_job(sentence) { return false }
 
   is_begun = sentence.size == 1 or sentence.any(word => word.text is "at" | ":" | "time")
   has_clock or (names_meal and is_begun)
+}
+
+fn is_meal(word: Str) -> Bool {
+  word is "dinner" | "supper" | "lunch" | "brunch" | "breakfast" | "serve" | "serving" | "eat"
+}
+
+// As in "put the oven on at 6", but not "roast dinner at 7" or "sit down at 7".
+fn is_job(sentence: [Word]) -> Bool {
+  opening_verb(sentence) is some(verb)
+    and verb is not "sit" | "plate"
+    and not sentence.any(word => is_meal(word.text))
+}
+
+// A number with a point is an amount of what follows it, as in "1.25 litres", unless that could
+// follow a time.
+fn is_quantity(sentence: [Word], at: Size) -> Bool {
+  sentence[at].text.has('.')
+    and text_at(sentence, at - 1) is not "at" | "@" | "by"
+    and sentence.get(at + 1) is some(next)
+    and is_content(next)
+    and not is_meal(next.text)
+    and next.text is not "sharp" | "ish" | "o" | "tonight" | "today" | "tomorrow" | "this" | "in"
+      | "on" | "at" | "for" | "with"
 }
 
 pub fn read(sentence: [Word]) -> ServingTime? {
@@ -53,7 +77,7 @@ fn clock_at(sentence: [Word], at: Size) -> ServingTime? {
     // A bare number is a time in "dinner at 7", but not in "dinner for 7" or "at 7 30".
     is_bare_hour =
       text_at(sentence, at - 1) is "at" | "@" and text_at(sentence, at + 1).to_int() is none
-    if minutes is none and not is_bare_hour { return none }
+    if (minutes is none and not is_bare_hour) or is_quantity(sentence, at) { return none }
     if hour > 12 or hours.starts_with("0") {
       return ServingTime { minute: hour * 60 + minute, uses_am_pm: false }
     }

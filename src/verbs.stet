@@ -73,6 +73,12 @@ pub fn verbs_up_to(words: [Word], time_at: Size) -> List<Verb> {
   found
 }
 
+// Returns the cooking verb that the words begin with, after any joining words.
+pub fn opening_verb(words: [Word]) -> Str? {
+  word = text_at(words, try words.find_where(word => is_content(word)))
+  if actions.has(word) { word } else { none }
+}
+
 // A bare step, such as "then leave it for an hour", names no food of its own. Returns its verb.
 pub fn bare_verb(words: [Word]) -> Str? {
   at = try words.find_where(word => is_content(word))
