@@ -259,3 +259,8 @@ test "a first step isn't taken for the serving time" {
   lines = lines_for(step)
   expect lines[1] == no_serving_time and lines[4].contains("First dish: {step} [")
 }
+
+test "a small number that's wrapped onto a new line stays in the plan" {
+  (first, number) = each(("Bake for an hour at gas mark", "4."), ("Dry for 2 hours at", "90."))
+  expect rows_for("{first}\n{number} Cool for 5 minutes.").any(row => row.contains("  {number} ["))
+}
