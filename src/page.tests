@@ -147,3 +147,48 @@ test "a serving time at the top of the page is never a step" (figures: Figures) 
   expect read(line).serving.map(time => time.minute % 720)
     == figures.hour % 12 * 60 + figures.minute
 }
+
+// Sentences that end in a number.
+table Ending | words: Str {
+  gas_mark   | "Bake for an hour at gas mark"
+  degrees    | "Dry for 2 hours at"
+  lowered    | "Turn the oven down to"
+  pieces     | "Divide the dough into"
+  portions   | "This serves"
+}
+
+type Number = Int where 2 <= it <= 250
+type Numbered { ending: Ending, number: Number }
+type Width = Int where 1 <= it <= 40
+
+fn wrapped(text: Str, width: Width) -> Text {
+  var lines = List<Text>()
+  for word in text.words() {
+    if edit lines.last() is some(line) and line.size + word.size < width {
+      line.add(" {word}")
+    } else {
+      lines.push(word)
+    }
+  }
+
+  lines.join("\n")
+}
+
+fn words_planned(recipe: Str) -> Text {
+  read("# Dish\n{recipe}").dishes[0].steps.map(step => step.text).join(" ")
+}
+
+test "every word of a recipe is planned, wherever its lines are wrapped" (
+  sentences: List<Numbered>,
+  width: Width,
+) {
+  recipe = sentences.map(sentence => "{sentence.ending.words} {sentence.number}.").join(" ")
+  expect words_planned(wrapped(recipe, width)) == recipe
+}
+
+test "a numbered list keeps its own numbers apart from its items'" (items: List<Number>) {
+  item = each("Chop the\nonions", "Rest.", "Bake at gas mark\n4.")
+  list = items.map(number => "{number % 100}. {item}\n").join("")
+  expect words_planned("2 eggs\n1. Whisk\n{list}")
+    == "2 eggs Whisk{" {item.replace("\n", " ")}".repeat(items.size)}"
+}
