@@ -10,8 +10,6 @@
 4. Does the step that "forces the earliest start" have to force it in every order? For now it does
    so in the order that the plan chose. With two dishes of "Chop 2 min. Chill 5 min.", a longer
    chill lets them swap turns and start no earlier, and the margin then names the other dish.
-5. Is a line that begins "4." a list's item, even after a line that ends "at gas mark"? It is for
-   now, so that number isn't in the plan.
 
 ## Rules that must always hold
 1. Each dish's steps stay in the order I wrote them, and one is over before the next begins.
@@ -37,6 +35,8 @@
   a time used as a step uses one. So "Season well" with no period starts a new dish there. Titles
   are shown in bold, and the margin reports one with no steps.
 - A list's bullet is "-", "*", "•", or one or two digits with "." or ")", and isn't part of a step.
+  Below a line that breaks off with no punctuation, such a number stays in the plan, unless it's 1
+  or the dish already has a numbered list. After "at", "to", "gas" or "mark", it always stays.
 - A sentence with several times is split into a step for each. Between two times, a comma can begin
   the step before an "and" does, as in "fry for 2 minutes, add stock and simmer for an hour".
 - Joining words and punctuation stay with the job after them, or else the one before. A whole

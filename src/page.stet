@@ -43,6 +43,7 @@ pub fn Step.flags(self) -> List<Flag> {
 
 pub fn read(text: Str) -> Page {
   var page = Page {}, needs_reader = NeedsReader.new(), starts_paragraph = true, line_start = 0
+  var bullets = BulletReader {}
   for written in text.split('\n') {
     start = line_start
     line_start += written.size + 1
@@ -67,11 +68,12 @@ pub fn read(text: Str) -> Page {
       }
     }
 
+    if starts_paragraph { bullets.last_word = none }
     may_be_title = replace(edit starts_paragraph, false) or line.of(text).starts_with("#")
     if may_be_title and title_in(text, line) is some(title) {
       name = title.of(text).trim_chars(ascii_set("#: \t"))
       page.dishes.push(Dish { name, title_span: title })
-      needs_reader = NeedsReader.new()
+      (needs_reader, bullets) = (NeedsReader.new(), BulletReader {})
       line = trimmed(text, title.end, line.end) else continue
     }
 
@@ -79,7 +81,7 @@ pub fn read(text: Str) -> Page {
       page.dishes.push(Dish { name: "First dish", title_span: none })
     }
 
-    line = trimmed(text, line.start + bullet_size(line.of(text)), line.end) else continue
+    line = trimmed(text, line.start + bullets.read(line.of(text)), line.end) else continue
     edit dish = page.dishes[page.dishes.size - 1]
     for sentence in sentences.sentences(text, line) {
       for span in sentences.steps(text, sentence) {
@@ -125,6 +127,29 @@ fn bullet_size(line: Str) -> Size {
   digits = first.strip_suffix(".") else first.strip_suffix(")") else ""
   is_number = digits.size <= 2 and digits.parse_digits(10) is not none
   if is_number or first is "-" | "*" | "•" { first.size } else { 0 }
+}
+
+// Tells a list's number from one that was wrapped onto a new line. `last_word` ends the line above,
+// if that broke off without punctuation.
+type BulletReader { last_word: Text? = none, is_in_numbered_list: Bool = false }
+
+// Returns the size of the bullet that begins a dish's next line of steps.
+fn BulletReader.read(edit self, line: Str) -> Size {
+  size = bullet_size(line)
+  is_number = size > 0 and line[0].is_digit()
+  is_expected = @is_in_numbered_list or line[..size] is "1." | "1)"
+  is_wrapped = is_number
+    and @last_word is some(word)
+    and (word[..] is "at" | "to" | "gas" | "mark" or not is_expected)
+
+  if is_number and not is_wrapped { @is_in_numbered_list = true }
+  @last_word = if words.split(line).last() is some(word) and not words.is_punctuation(word) {
+    word.text
+  } else {
+    none
+  }
+
+  if is_wrapped { 0 } else { size }
 }
 
 // A step with no time still gets a minute, so that it takes its turn for the hands or the oven.
