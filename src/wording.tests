@@ -264,3 +264,16 @@ test "a small number that's wrapped onto a new line stays in the plan" {
   (first, number) = each(("Bake for an hour at gas mark", "4."), ("Dry for 2 hours at", "90."))
   expect rows_for("{first}\n{number} Cool for 5 minutes.").any(row => row.contains("  {number} ["))
 }
+
+test "dinner isn't planned for a time that I didn't mean" {
+  (line, served) = each(
+    ("Dinner at 10 to 7", "0:00"),
+    ("Dinner at quarter to 7pm", "0:00"),
+    ("Dinner at 7 15pm", "0:00"),
+    ("Serve at 10 tonight", "10:00pm"),
+    ("Guests at 6, dinner at 7:30", "7:30pm"),
+    ("Dinner 14.02 at 7pm", "7:00pm"),
+  )
+
+  expect lines_for("{line}\nEgg\nBoil for 6 minutes.").last()?.trim() == "{served}  Serve."
+}
