@@ -47,3 +47,56 @@ test "the clock runs back past midnight" {
 test "every time that the plan shows reads back as that time" (time: ServingTime) {
   expect read(words.split(time.clock(0)))?.minute == time.minute
 }
+
+type Hour = Int where 1 <= it <= 11
+
+table Minutes | figures: Int | words: Str {
+  five        | 5            | "five"
+  ten         | 10           | "ten"
+  quarter     | 15           | "quarter"
+  twenty_five | 25           | "twenty-five"
+}
+
+test "a time that's said aloud is read whole or not at all" (hour: Hour, minutes: Minutes) {
+  count = each("{minutes.figures}", "{minutes.words}")
+  (said, offset) = each(
+    ("{count} past {hour}", minutes.figures),
+    ("{count} after {hour}", minutes.figures),
+    ("{count} to {hour}", -minutes.figures),
+    ("{hour} {count}", minutes.figures),
+    ("half past {hour}", 30),
+    ("half {hour}", 30),
+  )
+
+  sentence = words.split("Dinner at {said}{each("", "pm", " p.m.")}")
+  expect is_about_serving(sentence)
+  if read(sentence) is some(time) { expect time.minute == (12 + hour) * 60 + offset }
+}
+
+test "words for the part of the day count as am or pm" (hour: Hour) {
+  (part, half) = each(
+    ("in the morning", "am"),
+    ("this afternoon", "pm"),
+    ("in the evening", "pm"),
+    ("tonight", "pm"),
+  )
+
+  expect clock_in(each("Serve at {hour} {part}", "{part} at {hour}")) == "{hour}:00{half}"
+}
+
+test "no other time or number on the line is taken for the meal's" (hour: Hour, other: Hour) {
+  line = each(
+    "Guests at {other}, dinner at {hour}",
+    "Drinks at {other}pm and eat at {hour}pm",
+    "Dinner at {hour}, guests at {other}:30",
+    "Dinner {hour}:00; guests at {other}",
+    "Serve at {hour}pm, shop at {other} in the morning",
+    "Dinner {other}.02 at {hour}",
+    "Dinner for {other} {hour}pm",
+    "Midday meal at {hour}pm",
+    "Dinner moved to {hour}pm",
+    "Dinner at {hour} to celebrate",
+  )
+
+  expect clock_in(line) == "{hour}:00pm"
+}
