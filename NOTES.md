@@ -29,7 +29,10 @@
 - A first sentence that begins with a cooking verb and names no meal is a step, as "Put the oven on
   at 6" is. "Sit down at 7" and "Plate up at 7" are serving times. "1.25 litres" isn't a time.
 - An hour with no am or pm is after noon, except at breakfast, from 9 to 11 at lunch or brunch, at
-  10 or 11 with no meal named, or with a leading zero.
+  10 or 11 with no meal named, or with a leading zero. With no meal named, words such as "in the
+  morning" or "tonight" decide. "12 tonight" is midnight.
+- Of several times in that sentence, the one beside the meal's name is the serving time. One that's
+  said aloud, such as "quarter to 7" or "7 thirty", isn't guessed, and the margin asks for a time.
 - The plan uses the 24-hour clock if the serving time plainly does. Daylight saving is ignored.
 - After a blank line, a line is a title unless it has a sentence's punctuation, a list's bullet, or
   a time used as a step uses one. So "Season well" with no period starts a new dish there. Titles

@@ -1,7 +1,8 @@
 // Reads the serving time, and tells the time of day some minutes before it.
+import ./amounts { amount_at }
 import ./times { find_times }
 import ./verbs { opening_verb }
-import ./words { Word, is_content, skip, text_at }
+import ./words { Word, has_any, is_content, skip, text_at }
 
 const minutes_in_day = 24 * 60
 
@@ -48,18 +49,63 @@ fn is_quantity(sentence: [Word], at: Size) -> Bool {
       | "on" | "at" | "for" | "with"
 }
 
+// Of several times, as in "guests at 6, dinner at 7:30", this reads the meal's.
 pub fn read(sentence: [Word]) -> ServingTime? {
-  for at, word in sentence {
-    if word.text is "noon" | "midday" { return ServingTime { minute: 12 * 60, uses_am_pm: true } }
-    if word.text == "midnight" { return ServingTime { minute: 0, uses_am_pm: true } }
-    if clock_at(sentence, at) is some(time) { return time }
-  }
+  meal = sentence.first_where(
+    word => word.text is "breakfast" | "brunch" | "lunch" | "dinner" | "supper"
+  )?.text else ""
+  parts = sentence.split_where(word => word.text is "," | ";" | "and")
+  part = try (parts.first_where(part => gives_meal_time(part))
+    else parts.first_where(part => find_clock(part) is not none))
 
-  none
+  at = try find_clock(part)
+  if has_spoken_minutes(part, at) { none } else { clock_at(part, at, meal) }
 }
 
-fn clock_at(sentence: [Word], at: Size) -> ServingTime? {
-  written = text_at(sentence, at).replace(".", ":")
+// The time may be one that can't be read, as in "dinner at seven".
+fn gives_meal_time(part: [Word]) -> Bool {
+  if not part.any(word => is_meal(word.text)) { return false }
+  find_clock(part) is not none
+    or (part.find_where(word => word.text == "at") is some(at) and is_count_at(part, at + 1))
+}
+
+// A time after "at" comes first, since "14.02" in "dinner 14.02 at 7" is a date.
+fn find_clock(part: [Word]) -> Size? {
+  var first: Size? = none
+  for at in 0..part.size {
+    if clock_at(part, at) is none { continue }
+    if text_at(part, at - 1) is "at" | "@" { return at }
+    first = first else at
+  }
+
+  first
+}
+
+fn is_count_at(part: [Word], at: Int) -> Bool {
+  at >= 0 and text_at(part, at) is not "a" | "an" and amount_at(part, at) is not none
+}
+
+// Returns whether the clock at `at` is only a piece of "quarter to 7pm", "20 past 7" or "7 15pm".
+fn has_spoken_minutes(part: [Word], at: Size) -> Bool {
+  follows_minutes = match text_at(part, at - 1) {
+    "past" | "half" => true
+    "to" | "after" => is_count_at(part, at - 2)
+    else => text_at(part, at - 2) == "at" and is_count_at(part, at - 1)
+  }
+
+  follows_minutes
+    or (part[at].text.to_int() is not none
+      and is_count_at(part, skip(part, at + 1, ["past", "to", "after"])))
+}
+
+fn clock_at(part: [Word], at: Size, meal: Str = "") -> ServingTime? {
+  match text_at(part, at) {
+    "noon" | "midday" => return ServingTime { minute: 12 * 60, uses_am_pm: true }
+    "midnight" => return ServingTime { minute: 0, uses_am_pm: true }
+    else => {}
+  }
+
+  written = text_at(part, at).replace(".", ":")
   (hours, minutes) = written.cut(':')
   hour = try hours.to_int()
   minute = if minutes is some(digits) {
@@ -70,19 +116,18 @@ fn clock_at(sentence: [Word], at: Size) -> ServingTime? {
 
   if hour > 23 or minute > 59 { return none }
 
-  is_pm = if half_of_day(sentence, at + 1) is some(stated) {
+  is_pm = if half_of_day(part, at + 1) is some(stated) {
     if hour == 0 or (hour > 12 and not stated) { return none }
     stated
   } else {
-    // A bare number is a time in "dinner at 7", but not in "dinner for 7" or "at 7 30".
-    is_bare_hour =
-      text_at(sentence, at - 1) is "at" | "@" and text_at(sentence, at + 1).to_int() is none
-    if (minutes is none and not is_bare_hour) or is_quantity(sentence, at) { return none }
+    // A bare number is a time in "dinner at 7", but not in "dinner for 7".
+    is_bare_hour = text_at(part, at - 1) is "at" | "@"
+    if (minutes is none and not is_bare_hour) or is_quantity(part, at) { return none }
     if hour > 12 or hours.starts_with("0") {
       return ServingTime { minute: hour * 60 + minute, uses_am_pm: false }
     }
 
-    not is_morning_meal(sentence, hour)
+    not is_before_noon(part, meal, hour)
   }
 
   ServingTime { minute: (hour % 12 + if is_pm { 12 } else { 0 }) * 60 + minute, uses_am_pm: true }
@@ -97,18 +142,18 @@ fn half_of_day(sentence: [Word], at: Size) -> Bool? {
   }
 }
 
-// With no am or pm, the meal decides. With no meal either, 7:30 is in the evening and 11:30 isn't.
-fn is_morning_meal(sentence: [Word], hour: Int) -> Bool {
-  for word in sentence {
-    match word.text {
-      "breakfast" => return 4 <= hour <= 11
-      "brunch" | "lunch" => return 9 <= hour <= 11
-      "dinner" | "supper" => return false
-      else => {}
-    }
+// With no am or pm, the meal decides, or else the part of the day. With neither, 7:30 is in the
+// evening and 11:30 isn't.
+fn is_before_noon(part: [Word], meal: Str, hour: Int) -> Bool {
+  if hour == 12 { return has_any(part, ["tonight", "night", "midnight"]) }
+  match meal {
+    "breakfast" => 4 <= hour <= 11
+    "brunch" | "lunch" => 9 <= hour <= 11
+    "dinner" | "supper" => false
+    _ if has_any(part, ["morning"]) => true
+    _ if has_any(part, ["afternoon", "evening", "tonight", "night"]) => false
+    else => 10 <= hour <= 11
   }
-
-  10 <= hour <= 11
 }
 
 // What a clock reads at `offset` minutes from the serving time, on whichever day that is.

@@ -68,9 +68,11 @@ test "a time that's said aloud is read whole or not at all" (hour: Hour, minutes
     ("half {hour}", 30),
   )
 
-  sentence = words.split("Dinner at {said}{each("", "pm", " p.m.")}")
+  pm = if said.bytes.last()?.is_digit() == true { "pm" } else { " pm" }
+  sentence = words.split("Dinner at {said}{each("", pm, " p.m.")}")
   expect is_about_serving(sentence)
-  if read(sentence) is some(time) { expect time.minute == (12 + hour) * 60 + offset }
+  minute = read(sentence)?.minute
+  expect minute is none or minute == (12 + hour) * 60 + offset
 }
 
 test "words for the part of the day count as am or pm" (hour: Hour) {
@@ -94,6 +96,7 @@ test "no other time or number on the line is taken for the meal's" (hour: Hour, 
     "Dinner {other}.02 at {hour}",
     "Dinner for {other} {hour}pm",
     "Midday meal at {hour}pm",
+    "Dinner at {hour} after the morning walk",
     "Dinner moved to {hour}pm",
     "Dinner at {hour} to celebrate",
   )
