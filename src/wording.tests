@@ -277,3 +277,20 @@ test "dinner isn't planned for a time that I didn't mean" {
 
   expect lines_for("{line}\nEgg\nBoil for 6 minutes.").last()?.trim() == "{served}  Serve."
 }
+
+test "a number that isn't the oven's doesn't let a cooler dish in" {
+  hen = "Hen\nHeat the oven to 220. Rotate the tray 180 degrees and roast for 30 minutes."
+  rows = rows_for("{hen}\n\nPie\nBake for 30 minutes at 180.")
+  expect rows.count(row => row.contains("[oven 180°C")) == 1 and rows[0].starts_with("5:59pm")
+}
+
+test "the food's temperature isn't the oven's" {
+  step = each(
+    "Roast for 20 minutes to an internal temperature of 75C.",
+    "Roast for 20 minutes, until it reaches about 75C.",
+    "Heat the cream to 80C. Bake for 20 minutes.",
+    "Roll out to 50 cm and bake for 20 minutes.",
+  )
+
+  expect last_step("Heat the oven to 200. {step}") == "6:40pm [oven 200°C until 7:00pm]"
+}
