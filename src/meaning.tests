@@ -462,3 +462,52 @@ test "no number in a time changes where a step is, or how hot" (task: Task, coun
   expect_last_step("Cook for {time}.", burner)
   expect_last_step("Put in the oven at 160, then leave for {time}.", oven(160))
 }
+
+type Degrees = Int where 50 <= it <= 290
+
+// Words around a number that says nothing about the oven.
+table Other | before: Str                                       | after: Str {
+  internal  | "roast to an internal temperature of"             | "C"
+  core      | "check that the core temperature is about"        | "°C"
+  shows     | "roast until a thermometer shows"                 | " degrees"
+  thigh     | "roast until a probe in the thigh reads at least" | "F"
+  reaches   | "bake until it reaches around"                    | "C"
+  rotate    | "rotate the tray"                                 | " degrees"
+  turn      | "turn the dough by"                               | "°"
+  cream     | "heat the cream to"                               | "C"
+  custard   | "warm the custard to about"                       | ""
+  length    | "roll out to"                                     | " cm"
+  weight    | "add up to"                                       | " grams of cheese"
+  volume    | "reduce the stock to"                             | " millilitres"
+}
+
+test "only the oven's own number sets its temperature" (
+  other: Other,
+  number: Degrees,
+  degrees: Degrees,
+) {
+  words = "{other.before} {number}{other.after}"
+  recipe = each(
+    "Heat the oven to {degrees}. Now {words}. Bake for 5 minutes.",
+    "Heat the oven to {degrees}. Now {words} and bake for 5 minutes.",
+    "Now {words} and bake at {degrees} for 5 minutes.",
+    "Bake at {degrees} for 5 minutes, and {words}.",
+  )
+
+  expect steps_in(recipe).last()?.job.needs.oven == :celsius(degrees)
+}
+
+test "the oven's number is read beside a thermometer or a turn" (degrees: Degrees) {
+  step = each(
+    "Insert a thermometer and roast at {degrees}.",
+    "Roast with a probe in at {degrees}.",
+    "Bake until it reaches the rim, at {degrees}.",
+    "Wait until the oven reaches {degrees}C.",
+    "Turn the oven down to {degrees} degrees.",
+    "Turn the tray and bake at {degrees} degrees.",
+    "Turn the potatoes in a {degrees} degree oven.",
+    "Bake in milk at {degrees}.",
+  )
+
+  expect steps_in(step)[0].job.needs.oven == :celsius(degrees)
+}
