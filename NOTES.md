@@ -86,6 +86,8 @@
 - Putting a pan on or a tray in takes no time, so it can fall during a hands-on job.
 - A temperature with no scale is Celsius below 300, and Fahrenheit from there. Scales aren't
   converted, so 350°F and 180°C don't share the oven.
+- A thermometer's reading, a liquid that's heated ("heat the cream to 80C"), a turn ("rotate 180
+  degrees") and a measure ("to 50 cm") don't set the oven.
 - An oven step with no temperature keeps its dish's last one. With none, or two in one step, or
   under the grill with none stated, it's flagged and has the oven to itself.
 - The oven takes no time to change temperature. A cook who wants some writes a step: "Heat the oven

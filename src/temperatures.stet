@@ -1,7 +1,7 @@
 // Finds the oven temperature in a step.
 import ./kitchen { Temperature }
 import ./times { phrase_at }
-import ./words { Word, skip, text_at }
+import ./words { Word, before_hedges, has_any, is_liquid, skip, text_at }
 
 // No home oven reaches 300°C, so from there up a number with no scale is in Fahrenheit.
 const lowest_bare_fahrenheit = 300
@@ -40,9 +40,29 @@ fn is_same_scale(a: Temperature, b: Temperature) -> Bool {
     | (:gas_mark(_), :gas_mark(_))
 }
 
-// "Until the middle reads 75C" isn't about the oven.
+// "Until the middle reads 75C", "heat the cream to 80C" and "rotate 180 degrees" are about the
+// food.
 fn is_of_food(words: [Word], at: Size) -> Bool {
-  text_at(words, at - 1) is "until" | "reads" | "reaches" | "registers" | "is"
+  first = before_hedges(words, at)
+  before = text_at(words, first - 1)
+  if before == "at" or has_any(words[at..].first_items(4), ["oven"]) { return false }
+  if before == "to" and is_liquid(text_at(words, first - 2)) { return true }
+
+  for back in reverse 0..first {
+    match words[back].text {
+      "," | "and" | "oven" => break
+      "reads" | "reaches" | "registers" | "shows" | "hits" => {
+        return text_at(words, back - 1) != "oven"
+      }
+      "internal" | "core" | "thermometer" | "probe" => return true
+      "rotate" | "rotating" | "turn" | "turning" if before != "to" => {
+        return not has_any(words[back..first], ["heat", "temperature", "up", "down", "on"])
+      }
+      else => {}
+    }
+  }
+
+  before is "until" | "is" and text_at(words, first - 2) != "oven"
 }
 
 fn temperature_at(words: [Word], at: Size) -> Temperature? {
@@ -55,7 +75,9 @@ fn temperature_at(words: [Word], at: Size) -> Temperature? {
   match text_at(words, skip(words, scale_at, ["more", "further"])) {
     "c" | "℃" | "celsius" | "centigrade" if number >= lowest_bare_celsius => return :celsius(number)
     "f" | "℉" | "fahrenheit" => return :fahrenheit(number)
-    "minutes" | "minute" | "mins" | "min" | "seconds" | "g" | "ml" | "%" => return none
+    "minutes" | "minute" | "mins" | "min" | "seconds" | "%" => return none
+    "g" | "grams" | "grammes" | "ml" | "millilitres" | "milliliters" | "cl" | "oz" | "ounces" | "mm"
+      | "cm" | "centimetres" | "centimeters" | "inches" | "percent" => return none
     else => {}
   }
 

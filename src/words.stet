@@ -60,6 +60,23 @@ pub fn skip(words: [Word], at: Size, optional: [Str]) -> Size {
   if optional.has(text_at(words, at)) { at + 1 } else { at }
 }
 
+// Returns where the words such as "about" that lead up to `at` begin, or `at` if there are none.
+pub fn before_hedges(words: [Word], at: Size) -> Size {
+  var first = at
+  while first > 0
+      and text_at(words, first - 1) is "about" | "around" | "roughly" | "approximately" | "approx" {
+    first -= 1
+  }
+
+  first
+}
+
+// Returns true for a food that's heated in a pan, or mixed in warm.
+pub fn is_liquid(word: Str) -> Bool {
+  word is "oil" | "fat" | "butter" | "water" | "stock" | "milk" | "cream" | "custard" | "syrup"
+    | "sugar" | "caramel" | "chocolate" | "jam" | "mixture"
+}
+
 pub fn has_any(words: [Word], wanted: [Str]) -> Bool { words.any(word => wanted.has(word.text)) }
 
 pub fn is_punctuation(word: Word) -> Bool {
