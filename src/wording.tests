@@ -294,3 +294,15 @@ test "the food's temperature isn't the oven's" {
 
   expect last_step("Heat the oven to 200. {step}") == "6:40pm [oven 200°C until 7:00pm]"
 }
+
+test "a step that gives a new temperature doesn't keep the old one" {
+  (step, needs) = each(
+    ("Bake at about 160 for 20 minutes.", "oven 160°C"),
+    ("Bake at 160/140 fan for 20 minutes.", "oven 160°C"),
+    ("Bake at gas mark four for 20 minutes.", "oven gas 4"),
+    ("Bake at gas mark ½ for 20 minutes.", "oven"),
+    ("Reduce the oven by 20 degrees. Bake for 20 minutes.", "oven"),
+  )
+
+  expect last_step("Bake at 220 for 10 minutes. {step}").starts_with("6:40pm [{needs} until")
+}
