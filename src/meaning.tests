@@ -511,3 +511,52 @@ test "the oven's number is read beside a thermometer or a turn" (degrees: Degree
 
   expect steps_in(step)[0].job.needs.oven == :celsius(degrees)
 }
+
+type GasMark = Int where 1 <= it <= 9
+
+fn oven_after_hot_start(steps: Str) -> kitchen.Temperature? {
+  steps_in("Bake at 295 for 10 minutes. {steps}").last()?.job.needs.oven
+}
+
+test "a new temperature replaces the old one, however it's written" (
+  degrees: Degrees,
+  mark: GasMark,
+) {
+  spelled = ["one", "two", "three", "four", "five", "six", "seven", "eight", "nine"][mark - 1]
+  (words, temperature) = each(
+    ("{degrees}", kitchen.Temperature.celsius(degrees)),
+    ("{degrees}/{degrees - 20} fan", :celsius(degrees)),
+    ("{degrees}/{degrees * 2}F", :celsius(degrees)),
+    ("{degrees}/{degrees - 20} fan/gas {mark}", :celsius(degrees)),
+    ("one hundred and {spelled}", :celsius(100 + mark)),
+    ("gas mark {spelled}", :gas_mark(mark)),
+  )
+
+  lead = each("at", "on", "at about", "at roughly")
+  expect oven_after_hot_start("Bake {lead} {words} for 20 minutes.") == temperature
+}
+
+test "a change of temperature that can't be read is flagged" (degrees: Degrees) {
+  step = each(
+    "Set the oven to gas mark ½.",
+    "Set the oven to gas 1/4.",
+    "Set the oven to gas mark",
+    "Turn the oven down by {degrees / 5} degrees.",
+    "Raise the heat by about {degrees}C.",
+  )
+
+  expect oven_after_hot_start("{step}\nBake for 20 minutes.") == :unstated
+}
+
+test "a count or a gas ring is no change of temperature" (count: Degrees) {
+  step = each(
+    "Put on {count} grams of cheese.",
+    "Scatter on {count} almonds.",
+    "Warm on the gas.",
+    "Cut to about {count} mm.",
+    "Roll out 30 by {count}.",
+    "Bake for up to about {count} minutes.",
+  )
+
+  expect oven_after_hot_start("{step} Bake for 20 minutes.") == :celsius(295)
+}
