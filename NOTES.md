@@ -88,6 +88,8 @@
   converted, so 350°F and 180°C don't share the oven.
 - A thermometer's reading, a liquid that's heated ("heat the cream to 80C"), a turn ("rotate 180
   degrees") and a measure ("to 50 cm") don't set the oven.
+- "200/180 fan" is 200. "Gas mark ½" and "lower it by 20 degrees" change the oven to a temperature
+  that isn't known, so the dish's oven steps are flagged until it states one.
 - An oven step with no temperature keeps its dish's last one. With none, or two in one step, or
   under the grill with none stated, it's flagged and has the oven to itself.
 - The oven takes no time to change temperature. A cook who wants some writes a step: "Heat the oven

@@ -54,7 +54,7 @@ fn numeral_at(words: [Word], at: Size) -> Amount? {
   Amount { value, end: at + 1 }
 }
 
-fn spelled_at(words: [Word], at: Size) -> Amount? {
+pub fn spelled_at(words: [Word], at: Size) -> Amount? {
   word = text_at(words, at)
   if word == "couple" { return Amount { value: 2.0, end: at + 1 } }
 

@@ -1,4 +1,5 @@
 // Finds the oven temperature in a step.
+import ./amounts { fraction_at, spelled_at }
 import ./kitchen { Temperature }
 import ./times { phrase_at }
 import ./words { Word, before_hedges, has_any, is_liquid, skip, text_at }
@@ -66,15 +67,23 @@ fn is_of_food(words: [Word], at: Size) -> Bool {
 }
 
 fn temperature_at(words: [Word], at: Size) -> Temperature? {
-  if text_at(words, at) == "gas" {
-    return :gas_mark(try text_at(words, skip(words, at + 1, ["mark"])).to_int())
-  }
+  if text_at(words, at) == "gas" { return gas_mark_at(words, at + 1) }
 
-  number = try text_at(words, at).to_int()
-  scale_at = skip(words, at + 1, ["°", "º", "degrees", "degree", "deg"])
-  match text_at(words, skip(words, scale_at, ["more", "further"])) {
-    "c" | "℃" | "celsius" | "centigrade" if number >= lowest_bare_celsius => return :celsius(number)
-    "f" | "℉" | "fahrenheit" => return :fahrenheit(number)
+  lead = text_at(words, before_hedges(words, at) - 1)
+  (number, end) = try number_at(words, at, may_be_spelled: lead is "at" | "to" | "on" | "by")
+  scale_at = skip(words, end, ["°", "º", "degrees", "degree", "deg"])
+  unit = text_at(words, skip(words, scale_at, ["more", "further"]))
+  has_scale = scale_at > end or is_celsius(unit) or is_fahrenheit(unit)
+
+  // "Lower it by 20 degrees" says that the oven changes, but not to what.
+  if lead == "by" and has_scale { return :unstated }
+
+  // In "200/400F", the scale is the second number's.
+  is_pair = words[at].text.has('/')
+  match unit {
+    _ if is_pair and has_scale => {}
+    _ if is_celsius(unit) and number >= lowest_bare_celsius => return :celsius(number)
+    _ if is_fahrenheit(unit) => return :fahrenheit(number)
     "minutes" | "minute" | "mins" | "min" | "seconds" | "%" => return none
     "g" | "grams" | "grammes" | "ml" | "millilitres" | "milliliters" | "cl" | "oz" | "ounces" | "mm"
       | "cm" | "centimetres" | "centimeters" | "inches" | "percent" => return none
@@ -82,11 +91,35 @@ fn temperature_at(words: [Word], at: Size) -> Temperature? {
   }
 
   // "Up to 50-60 minutes" and "48 to 72 hours" are times.
-  if text_at(words, at - 1) == "to" and phrase_at(words, at) is not none { return none }
+  if lead == "to" and phrase_at(words, at) is not none { return none }
 
-  is_temperature = scale_at > at + 1
-    or text_at(words, at - 1) is "at" | "to" | "@" | "oven"
-    or text_at(words, at + 1) is "oven" | "fan"
+  is_temperature = has_scale
+    or lead is "at" | "to" | "@" | "oven"
+    or unit is "oven" | "fan"
+    or (lead == "on" and unit is "" | "." | "," | "for" | "until" | "and")
   if not is_temperature or number < lowest_bare_celsius { return none }
   if number >= lowest_bare_fahrenheit { :fahrenheit(number) } else { :celsius(number) }
+}
+
+fn is_celsius(word: Str) -> Bool { word is "c" | "℃" | "celsius" | "centigrade" }
+
+fn is_fahrenheit(word: Str) -> Bool { word is "f" | "℉" | "fahrenheit" }
+
+// `at` is just after "gas". A mark that isn't a whole number is no temperature to share.
+fn gas_mark_at(words: [Word], at: Size) -> Temperature? {
+  mark_at = skip(words, at, ["mark"])
+  if fraction_at(words, mark_at) is not none { return :unstated }
+  if number_at(words, mark_at, may_be_spelled: true) is some((mark, _)) { return :gas_mark(mark) }
+  if mark_at > at { :unstated } else { none }
+}
+
+// Returns a whole number and the position after it. Of "200/180", that's the first.
+fn number_at(words: [Word], at: Size, may_be_spelled: Bool) -> (Int, Size)? {
+  word = text_at(words, at)
+  if word.cut('/').0.to_int() is some(number) { return (number, at + 1) }
+  if not may_be_spelled { return none }
+
+  spelled = try spelled_at(words, at)
+  if spelled.end == at + 1 and word is "a" | "an" | "another" | "couple" { return none }
+  (try spelled.value.to_int(), spelled.end)
 }
