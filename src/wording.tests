@@ -306,3 +306,16 @@ test "a step that gives a new temperature doesn't keep the old one" {
 
   expect last_step("Bake at 220 for 10 minutes. {step}").starts_with("6:40pm [{needs} until")
 }
+
+test "a step that says it's in the oven or under the grill has the oven" {
+  step = each(
+    "Cook under the grill for 10 minutes.",
+    "Melt the cheese under the grill for 10 minutes.",
+    "Braise for 10 minutes at 160.",
+    "Toss with oil and cook at 160 for 10 minutes.",
+    "Once risen bake the loaf for 10 minutes.",
+  )
+
+  rows = rows_for("Dish\n{step}\n\nPotatoes\nRoast at 220 for 40 minutes.")
+  expect rows[0].starts_with("6:10pm") and rows.all(row => row.contains("[oven"))
+}
