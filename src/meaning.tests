@@ -560,3 +560,46 @@ test "a count or a gas ring is no change of temperature" (count: Degrees) {
 
   expect oven_after_hot_start("{step} Bake for 20 minutes.") == :celsius(295)
 }
+
+type HeatingVerb = cook | heat | warm | reheat | braise | stew | toast | brown | melt | char
+
+table Food | words: Str {
+  unnamed  | ""
+  nuts     | " the nuts"
+  oiled    | " the peppers with oil and sugar"
+}
+
+test "a step that names the oven or the grill is there, whatever came before" (
+  history: History,
+  verb: HeatingVerb,
+  food: Food,
+) {
+  (place, needs) = each(
+    ("under the grill", grill),
+    ("under a hot broiler at 240", oven(240)),
+    ("in the oven at 140", oven(140)),
+    ("at 140", oven(140)),
+  )
+
+  start = "{after(history)}{each("", "Toss with oil and ")}{verb.name}{food.words}"
+  if verb is :melt and place == "at 140" { return }  // That could be in a pan.
+  expect_last_step(each("{start} {place} for 5 minutes.", "{start} for 5 minutes {place}."), needs)
+}
+
+test "a job at the stove keeps its needs when the dish goes on to the oven or the grill" {
+  (place, temperature) =
+    each(("in the oven", kitchen.Temperature.celsius(160)), ("under the grill", :unstated))
+  job = each("Fry the chops", "Brown the mince", "Toast the spices")
+  expect_last_step("{after([])}{job} for 5 minutes and finish {place}.", Needs {
+    hands: true,
+    burner: true,
+    oven: temperature,
+  })
+}
+
+test "an oven's verb with its object is found behind other words" {
+  verb = each("bake", "roast", "grill", "broil")
+  opening = each("Once risen", "When it's ready", "You can")
+  step = "{verb} {each("it", "them", "the dough")} for 5 minutes."
+  expect_last_step("{after([])}{opening} {step}", steps_in("{after([])}{step}")[2].job.needs)
+}
