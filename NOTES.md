@@ -63,6 +63,9 @@
   job that it clashes with.
 - The last cooking verb before the time says what a step needs. A step with none that's known is
   hands-on, unless it names the oven, grill or fridge, or only adds time to the step before.
+- Cooking, warming, braising, stewing, browning, toasting, charring and melting are in the oven or
+  under the grill if they say so. All but melting are also in the oven if they give a temperature,
+  unless that's of the oil or water that they're in. Any step "under the grill" holds the oven.
 - A "cook" step whose time comes with "further", "more" or "another" carries on where its dish last
   cooked, at the dish's last temperature, unless it names a place or a temperature. A pan or a pot
   is a burner there, but a roasting pan isn't. Setting the heat, as in "Preheat the oven", isn't

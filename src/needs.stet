@@ -1,8 +1,8 @@
 // Works out whether a step needs hands, a burner or the oven.
 import ./kitchen { Needs, Temperature }
 import ./places {
-  Place, is_oven_at, mentions_burner, mentions_cookware, mentions_grill, mentions_oven,
-  mentions_tray, names_burner, names_resting_place, oven_or_grill_in,
+  Place, is_oven_at, is_under_grill, mentions_burner, mentions_cookware, mentions_grill,
+  mentions_oven, mentions_tray, names_burner, names_resting_place, oven_or_grill_in,
 }
 import ./temperatures { find_temperature }
 import ./times { TimePhrase }
@@ -41,15 +41,16 @@ pub fn NeedsReader.read(edit self, words: [Word], time: TimePhrase?) -> Needs {
   }
 
   action =
-    implied_place.map(place => action_at(place)) else @action(words, found.last(), time_at, stated)
+    implied_place.map(place => action_at(place)) else @action(words, found.last(), time, stated)
+  uses_grill = action is :grill or is_under_grill(words)
   uses_oven =
-    action is :bake | :grill or mentions_oven(words) or found.any(verb => verb.action is :bake)
+    action is :bake or uses_grill or mentions_oven(words) or found.any(verb => verb.action is :bake)
   uses_burner = action is :fry | :boil or (not uses_oven and mentions_burner(words))
 
   if uses_oven and stated is some(temperature) { @temperature = temperature }
-  temperature = match (implied_place, action) {
-    (some(:grill(as_before)), _) => stated else as_before
-    (_, :grill) => stated else :unstated
+  temperature = match implied_place {
+    some(:grill(as_before)) => stated else as_before
+    _ if uses_grill => stated else :unstated
     else => @temperature
   }
 
@@ -59,7 +60,7 @@ pub fn NeedsReader.read(edit self, words: [Word], time: TimePhrase?) -> Needs {
     if not only_sets_heat(words, found.last()) {
       @last_cooked = if uses_burner {
         :burner
-      } else if action is :grill {
+      } else if uses_grill {
         :grill(temperature)
       } else {
         :oven
@@ -86,25 +87,58 @@ fn NeedsReader.action(
   self,
   words: [Word],
   main_verb: Verb?,
-  time_at: Size,
+  time: TimePhrase?,
   stated: Temperature?,
 ) -> Action {
-  is_oven_named = mentions_oven(words)
-    or (stated is not none and not has_any(words, ["oil", "water", "milk", "syrup", "sugar"]))
+  job = job_words(words, main_verb, time)
+  is_oven_heat = stated is not none and not heats_liquid(words, job)
+  is_oven_named = mentions_oven(words) or is_oven_heat
 
   verb = main_verb else {
     if action_of_place(words, is_oven_named) is some(action) { return action }
-    return if continues_last_step(words, time_at) { @last_action } else { :work }
+    return if continues_last_step(words, time?.first else words.size) {
+      @last_action
+    } else {
+      :work
+    }
+  }
+
+  // Browning and braising can be done on a burner or in the oven, so the job's own words decide.
+  word = text_at(words, verb.at)
+  if verb.action is :heat or word is "braise" | "stew" | "brown" | "toast" | "melt" | "char" {
+    if is_under_grill(job) { return :grill }
+    if mentions_oven(job)
+        or (is_oven_heat
+          and word != "melt"
+          and find_temperature(job) is not none
+          and not names_burner(job)) {
+      return :bake
+    }
   }
 
   stays_in_oven = @is_in_oven and not has_object(words, verb) and not mentions_burner(words)
   match verb.action {
     :place => action_of_place(words, is_oven_named) else :work
     :heat => if is_oven_named or stays_in_oven { :bake } else { :boil }
-    :boil if mentions_oven(words) and text_at(words, verb.at) is "braise" | "stew" => :bake
-    :fry if mentions_oven(words) and text_at(words, verb.at) is "brown" | "toast" => :bake
     else => verb.action
   }
+}
+
+// Returns the words from a step's verb up to any "and" after its time, which may add another job.
+fn job_words(words: [Word], main_verb: Verb?, time: TimePhrase?) -> [Word] {
+  first = main_verb?.at else return words
+  from = max(first, time?.end else words.size)
+  added = words[from..].find_where(word => word.text == "and") else return words[first..]
+  words[first..from + added]
+}
+
+// The temperature is the oil's in "add oil and heat to 180" and "cook in oil at 180". It isn't in
+// "add oil and cook at 180" or "cook with oil at 180".
+fn heats_liquid(words: [Word], job: [Word]) -> Bool {
+  liquids = ["oil", "water", "milk", "syrup", "sugar"]
+  if not has_any(job, ["at"]) { return has_any(words, liquids) }
+  end = job.find_where(word => word.text == "with") else job.size
+  has_any(job[..end], liquids)
 }
 
 // Further cooking is where the step says, or else where the dish last cooked.

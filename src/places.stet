@@ -108,6 +108,18 @@ pub fn oven_or_grill_in(words: [Word]) -> Place? {
   none
 }
 
+// "On the grill" isn't enough, since that may be a barbecue.
+pub fn is_under_grill(words: [Word]) -> Bool {
+  for at, word in words {
+    if word.text is "under" | "beneath"
+        and names_appliance(object_at(words, at + 1), ["grill", "broiler"]) {
+      return true
+    }
+  }
+
+  false
+}
+
 pub fn is_oven_at(words: [Word], at: Size) -> Bool {
   names_appliance(object_at(words, at), ["oven"])
 }

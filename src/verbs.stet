@@ -135,7 +135,9 @@ fn verb_at(words: [Word], at: Size, earlier: Verb?) -> Action? {
   }
 
   if earlier?.action is some(:place) and before == "to" { return action }
-  is_only_verb = earlier is none and text_at(words, at + 1) == "for"
+  next = text_at(words, at + 1)
+  is_only_verb = earlier is none
+    and (next == "for" or (action is :bake | :grill and next is "it" | "them" | "the"))
   if is_only_verb or opens_clause(before) { action } else { none }
 }
 
