@@ -319,3 +319,10 @@ test "a step that says it's in the oven or under the grill has the oven" {
   rows = rows_for("Dish\n{step}\n\nPotatoes\nRoast at 220 for 40 minutes.")
   expect rows[0].starts_with("6:10pm") and rows.all(row => row.contains("[oven"))
 }
+
+test "a roast keeps the oven when it's turned down in the same sentence" {
+  expect rows_for("Roast at 220 for 10 minutes, lowering to 180 for 30 minutes.") == [
+    "6:20pm  Roast at 220 for 10 minutes, [oven 220°C until 6:30pm]",
+    "6:30pm  lowering to 180 for 30 minutes. [oven 180°C until 7:00pm]",
+  ]
+}
