@@ -603,3 +603,32 @@ test "an oven's verb with its object is found behind other words" {
   step = "{verb} {each("it", "them", "the dough")} for 5 minutes."
   expect_last_step("{after([])}{opening} {step}", steps_in("{after([])}{step}")[2].job.needs)
 }
+
+// The words between a time and the temperature for the next one.
+table Turning | ending: Str | opening: Str {
+  lowering    | ","         | "lowering to"
+  reducing    | ","         | "reducing the heat to"
+  before      | ""          | "before turning the oven up to"
+  followed    | ""          | "followed by baking at"
+  only_at     | ","         | "at"
+  no_comma    | ""          | "dropping to"
+  bare_at     | ""          | "at"
+}
+
+type Stage { turning: Turning, degrees: Degrees, minutes: FewMinutes }
+type Stages = List<Stage> where it.size <= 4
+
+test "each time in a sentence keeps the temperature that's written before it" (stages: Stages) {
+  scale = each("", "C", " degrees", "°C fan")
+  lead = each("for", "for about", "for a further", "for another")
+  var written: List<Text> = ["Roast at 220 for 10 minutes"]
+  for stage in stages {
+    written[written.size - 1].add(stage.turning.ending)
+    written.push("{stage.turning.opening} {stage.degrees}{scale} {lead} {stage.minutes} minutes")
+  }
+
+  steps = steps_in(written.join(" "))
+  expect steps.map(step => step.text) == written
+  expect steps[1..].map(step => step.job)
+    == stages.map(stage => Job { minutes: stage.minutes, needs: oven(stage.degrees) })
+}
