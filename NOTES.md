@@ -42,6 +42,8 @@
   or the dish already has a numbered list. After "at", "to", "gas" or "mark", it always stays.
 - A sentence with several times is split into a step for each. Between two times, a comma can begin
   the step before an "and" does, as in "fry for 2 minutes, add stock and simmer for an hour".
+- A temperature just before "for" goes with the time after it, as in "roast at 220 for 10 minutes,
+  lowering to 180 for 30 minutes".
 - Joining words and punctuation stay with the job after them, or else the one before. A whole
   sentence of them, such as "Then.", has no job to stay with, so it's a flagged step.
 - An "and leave" or the like begins a step even after a time that can't be used, such as "a few

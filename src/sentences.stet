@@ -1,5 +1,6 @@
 // Splits a line into steps. A step is a sentence, or a part of one that has several jobs.
 import unicode
+import ./temperatures { find_temperature }
 import ./times { find_phrases }
 import ./words { Word, is_content, skip, text_at }
 
@@ -142,6 +143,8 @@ fn next_step_at(all: [Word], from: Size, to: Size) -> Size {
     if is_join or (text_at(all, at - 1) == "," and not is_aside) { return at }
   }
 
+  if new_temperature_at(all, from, to) is some(at) { return at }
+
   // With nothing to go by, the words between stay with the first time, apart from "rest for".
   // Any "then" here belongs to "now and then".
   var start = to
@@ -151,6 +154,25 @@ fn next_step_at(all: [Word], from: Size, to: Size) -> Size {
   }
 
   max(start, from + (inner_times.last()?.end else 0))
+}
+
+// In "lowering to 180 for 30 minutes", the temperature goes with the time after it. Returns where
+// the words about it begin, if the words from `from` to `to` end that way.
+fn new_temperature_at(all: [Word], from: Size, to: Size) -> Size? {
+  var end = to
+  while end > from and text_at(all, end - 1) is "a" | "further" | "another" | "about" { end -= 1 }
+  if end == from or all[end - 1].text != "for" { return none }
+
+  lead = all[from..end - 1]
+  last = try lead.last()
+  ends_in_temperature = find_temperature(lead) is not none
+    and (last.text[0].is_digit() or last.text is "c" | "f" | "°" | "º" | "degrees" | "fan")
+  if not ends_in_temperature { return none }
+
+  at = try (lead.find_last_where(word => word.text is "," | "before" | "followed")
+    else lead.find_last_where(word => word.text.ends_with("ing"))
+    else lead.find_last_where(word => word.text is "at" | "to"))
+  from + if lead[at].text == "," { at + 1 } else { at }
 }
 
 // `cuts` are offsets within `whole`.
