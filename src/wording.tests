@@ -326,3 +326,21 @@ test "a roast keeps the oven when it's turned down in the same sentence" {
     "6:30pm  lowering to 180 for 30 minutes. [oven 180°C until 7:00pm]",
   ]
 }
+
+test "a step gets all of a time that's written in several parts" {
+  (time, start) = each(
+    ("an hour or two", "5:00pm"),
+    ("an hour and three quarters", "5:15pm"),
+    ("one hour fifteen", "5:45pm"),
+    ("20/25 minutes", "6:35pm"),
+    ("forty\u{2011}five minutes", "6:15pm"),
+    ("10 minutes for each side", "6:40pm"),
+  )
+
+  expect last_step("Roast at 180 for {time}.") == "{start} [oven 180°C until 7:00pm]"
+}
+
+test "a time for each pound isn't the whole roast's" {
+  expect last_step("Roast at 180 for 20 minutes {each("a pound", "for every 500g")}.")
+    == "6:59pm [oven 180°C until 7:00pm] ? no time found"
+}
