@@ -98,3 +98,48 @@ test "hours and minutes in figures read back" (hours: u8, minutes: u8) {
   total = Int(hours) * 60 + minutes
   expect minutes_in("for {hours} hours {minutes} minutes") == [Minutes.of(total)]
 }
+
+type Count = Int where 2 <= it <= 9
+
+table Extra      | words: Str           | minutes: Int {
+  a_half         | "and a half"         | 30
+  half           | "and half"           | 30
+  figures        | "and 1/2"            | 30
+  sign           | "and ¾"              | 45
+  three_quarters | "and three quarters" | 45
+  spelled        | "fifteen"            | 15
+  two_words      | "forty-five"         | 45
+}
+
+test "the words after an hour add their minutes to it" (hours: Count, extra: Extra) {
+  hyphen = each("-", "\u{2010}", "\u{2011}")
+  expect minutes_in("for {hours} hours {extra.words.replace("-", hyphen)} at 180")
+    == [hours * 60 + extra.minutes]
+}
+
+test "the next job's words add nothing to an hour" (hours: Count) {
+  next = each("and half the stock", "and half way through", "and quarter lengthways", "a bit lower")
+  expect minutes_in("for {hours} hours {next}")[0] == hours * 60
+}
+
+test "a range counts as its longer end, however it's joined" (low: Count, gap: Count) {
+  join = each("-", "\u{2011}", " to ", " or ", "/")
+  expect minutes_in("{low}{join}{low + gap} minutes") == [low + gap]
+
+  (unit, minutes) = each(("a minute", 1), ("an hour", 60), ("1 day", 1440))
+  expect minutes_in("{unit} or {each("two", "2")}") == [2 * minutes]
+}
+
+test "a time for each side is doubled, wherever the sides are named" (count: Count) {
+  text = each(
+    "fry for {count} minutes{each(" per", " on each", " for each", ", each")} side",
+    "fry {each("on each", "each")} side for {each("", "about ")}{count} minutes",
+  )
+
+  expect minutes_in(text) == [2 * count]
+}
+
+test "a time for each weight or day is no time, however it's joined" (count: Count) {
+  rate = each(" per ", " a ", " for each ", " for every ", "/", ", per ")
+  expect minutes_in("{count} minutes{rate}{each("pound", "lb", "kilo", "kg", "day")}") == [none]
+}
