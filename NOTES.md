@@ -50,9 +50,10 @@
   minutes".
 - "Meanwhile" changes nothing: a dish's own steps never overlap.
 - "Rice: boil for 12 minutes." gives a title and a step. Steps above any title are "First dish".
-- A range counts as its longer end, seconds round up to a minute, "per side" doubles a time, and
-  "overnight" is eight hours.
-- "A few minutes", "20 minutes per pound", zero, and over a billion minutes count as no time.
+- A range counts as its longer end, seconds round up to a minute, "per side" or "each side" doubles
+  a time, and "overnight" is eight hours. "An hour or two" and "2/3 minutes" are ranges.
+- "A few minutes", a rate such as "20 minutes a pound", zero, and over a billion minutes count as no
+  time.
 - A time after "every", "after", "last" or "the final" falls within another, and isn't counted. "A
   final 5 minutes" is counted.
 - In a step that already has a time, one right after "and up to" or "or up to" only says how long

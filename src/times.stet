@@ -1,7 +1,7 @@
 // Finds the phrases in a sentence that say how long something takes.
-import ./amounts { amount_at, fraction_at }
+import ./amounts { Amount, amount_at, fraction_at, spelled_at }
 import ./kitchen { Minutes }
-import ./words { Word, is_punctuation, skip, text_at }
+import ./words { Word, before_hedges, is_punctuation, skip, text_at }
 
 // The words from `first` up to `end`. `minutes` is none if they speak of a time but don't give one
 // that a plan can use, as in "a few minutes" or "20 minutes per pound".
@@ -91,15 +91,38 @@ pub fn phrase_at(words: [Word], first: Size) -> TimePhrase? {
   }
 
   length = try range_at(words, first)
-  per = skip(words, length.end, ["on"])
+  if per_side_end(words, length.end) is some(end) {
+    return TimePhrase { first, end, minutes: whole_minutes(length.seconds * 2.0) }
+  }
+
+  if rate_end(words, length.end) is some(end) { return TimePhrase { first, end, minutes: none } }
+
+  lead = before_hedges(words, first)
+  follows_sides = (text_at(words, lead - 3), text_at(words, lead - 2), text_at(words, lead - 1))
+    is ("each", "side", "for")
+  sides = if follows_sides { 2.0 } else { 1.0 }
+  TimePhrase { first, end: length.end, minutes: whole_minutes(length.seconds * sides) }
+}
+
+// Reads "per side" or "on each side", and returns the position after it.
+fn per_side_end(words: [Word], at: Size) -> Size? {
+  per = skip(words, skip(words, at, [","]), ["on", "for"])
+  if (text_at(words, per), text_at(words, per + 1)) is ("per" | "each" | "a", "side") {
+    per + 2
+  } else {
+    none
+  }
+}
+
+// Reads the words that make a time a rate, such as "per", "for every" or "a pound".
+fn rate_end(words: [Word], at: Size) -> Size? {
+  per = skip(words, at, [","])
   match (text_at(words, per), text_at(words, per + 1)) {
-    ("per" | "each" | "a", "side") => TimePhrase {
-      first,
-      end: per + 2,
-      minutes: whole_minutes(length.seconds * 2.0),
-    }
-    ("per", _) => TimePhrase { first, end: per + 1, minutes: none }
-    else => TimePhrase { first, end: length.end, minutes: whole_minutes(length.seconds) }
+    ("per" | "a" | "/", "pound" | "lb" | "kilo" | "kilogram" | "kg" | "day")
+      if per == at or words[per].text == "per" => per + 2
+    ("for", "each" | "every") if per == at => per + 2
+    ("per", _) if per == at => per + 1
+    else => none
   }
 }
 
@@ -119,6 +142,15 @@ fn range_at(words: [Word], at: Size) -> Length? {
     return if bare.value * high.unit < high.seconds { high } else { none }
   }
 
+  if rate_end(words, low.end) is not none { return low }
+
+  // "An hour or two" leaves its unit out the second time.
+  if low.seconds == low.unit
+      and (text_at(words, low.end), text_at(words, low.end + 1)) is ("or", "two" | "2")
+      and length_at(words, low.end + 1) is none {
+    return Length { ..low, seconds: 2.0 * low.unit, end: low.end + 2 }
+  }
+
   joins: List<Str> = if text_at(words, at - 1) == "between" { ["and"] } else { ["to", "or"] }
   high = length_at(words, skip(words, low.end, joins)) else return low
   Length { ..high, seconds: max(low.seconds, high.seconds) }
@@ -132,22 +164,34 @@ fn length_at(words: [Word], at: Size) -> Length? {
     if one_unit_at(words, next) is some(part) {
       if part.unit >= length.unit { return length }
       length = Length { ..part, seconds: length.seconds + part.seconds }
-    } else if next > length.end
-        and text_at(words, next) == "a"
-        and fraction_at(words, next) is some(part) {
+    } else if next > length.end and added_fraction_at(words, next, length.unit) is some(part) {
       return Length { ..length, seconds: length.seconds + part.value * length.unit, end: part.end }
-    } else if length.unit == hour
-        and text_at(words, length.end).to_int() is some(count)
-        and count < 60 {
-      return Length {
-        seconds: length.seconds + F64(count) * minute,
-        unit: minute,
-        end: length.end + 1,
-      }
+    } else if length.unit == hour and bare_minutes_at(words, length.end) is some(part) {
+      return Length { seconds: length.seconds + part.value * minute, unit: minute, end: part.end }
     } else {
       return length
     }
   }
+}
+
+// Reads the fraction in "an hour and three quarters", but not in "an hour and half the stock".
+fn added_fraction_at(words: [Word], at: Size, unit: F64) -> Amount? {
+  fraction = try fraction_at(words, at)
+  is_part = text_at(words, at) == "a"
+    or (unit == hour
+      and text_at(words, at) != "quarter"
+      and text_at(words, fraction.end) is not "the" | "of" | "way" | "cup")
+  if is_part { fraction } else { none }
+}
+
+// Reads the minutes in "1h20" or "one hour fifteen".
+fn bare_minutes_at(words: [Word], at: Size) -> Amount? {
+  if text_at(words, at).to_int() is some(count) {
+    return if count < 60 { Amount { value: F64(count), end: at + 1 } } else { none }
+  }
+
+  spelled = try spelled_at(words, at)
+  if 5.0 <= spelled.value < 60.0 { spelled } else { none }
 }
 
 fn one_unit_at(words: [Word], at: Size) -> Length? {
@@ -165,6 +209,17 @@ fn one_unit_at(words: [Word], at: Size) -> Length? {
   // These aren't times: "a second egg", "an S shape".
   if text_at(words, unit_at - 1) is "a" | "an" and (name == "second" or name.size == 1) {
     return none
+  }
+
+  // "2/3 minutes" is a range, where "1/2 minute" and "3/4 hour" are fractions.
+  if name is "minutes" | "mins" | "min"
+      and text_at(words, at).cut('/') is (low, some(high))
+      and low != "1" {
+    return Length {
+      seconds: max(try low.to_float(), try high.to_float()) * unit,
+      unit,
+      end: unit_at + 1,
+    }
   }
 
   Length { seconds: amount.value * unit, unit, end: unit_at + 1 }

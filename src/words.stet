@@ -9,7 +9,9 @@ pub data Word { text: Text, start: Size, end: Size }
 pub fn split(text: Str) -> List<Word> {
   var words = List<Word>(), end = 0
   for (start, char) in unicode.char_indices(text) {
-    if start < end or char.is_space() or char is '-' | '–' | '—' | '\u{a0}' { continue }
+    if start < end or char.is_space() or char is '-' | '\u{2010}'..='\u{2014}' | '\u{a0}' {
+      continue
+    }
 
     follows_word = start > 0 and start == end
     end = if char.is_digit()
