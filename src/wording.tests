@@ -344,3 +344,14 @@ test "a time for each pound isn't the whole roast's" {
   expect last_step("Roast at 180 for 20 minutes {each("a pound", "for every 500g")}.")
     == "6:59pm [oven 180°C until 7:00pm] ? no time found"
 }
+
+test "a time inside a step, or the age of the bread, isn't more work" {
+  step = each(
+    "Bake at 180 for 40 minutes, turning after about 20 minutes.",
+    "Bake at 180 for 40 minutes, covering for the first 20 minutes.",
+    "Bake at 180 for 40 minutes, basting at 10-minute intervals.",
+    "Bake a day-old loaf at 180 for 40 minutes.",
+  )
+
+  expect rows_for(step) == ["6:20pm  {step} [oven 180°C until 7:00pm]"]
+}
