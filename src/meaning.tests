@@ -632,3 +632,33 @@ test "each time in a sentence keeps the temperature that's written before it" (s
   expect steps[1..].map(step => step.job)
     == stages.map(stage => Job { minutes: stage.minutes, needs: oven(stage.degrees) })
 }
+
+// Words around a time that falls within the step's own.
+table Inner | before: Str              | after: Str {
+  later     | "turning after"          | ""
+  hedged    | "turning after about"    | ""
+  roughly   | "turning after approx."  | ""
+  often     | "turning every roughly"  | ""
+  first     | "covered for the first"  | ""
+  last      | "uncovered for the last" | " or so"
+  intervals | "turning at"             | " intervals"
+}
+
+test "a time within a step's own adds no step and no minutes" (
+  task: Task,
+  inner: Inner,
+  part: FewMinutes,
+  rest: FewMinutes,
+) {
+  food = each("", " (use a day-old loaf)", " with {rest}-day-old rice")
+  aside = "{inner.before} {part} minutes{inner.after}"
+  step = "{task.words}{food} for {part + rest} minutes, {aside}."
+  expect steps_in(step).map(read => (read.text, read.job))
+    == [(step, Job { minutes: part + rest, needs: needs_of(task) })]
+}
+
+test "\"the first\" minutes count if they can't be within a time before" (minutes: FewMinutes) {
+  start = each("Fry for {minutes} minutes, ", "")
+  steps = steps_in("{start}bake at 220 for the first {minutes + 1} minutes.")
+  expect steps.last()?.job == Job { minutes: minutes + 1, needs: oven(220) }
+}
