@@ -1,7 +1,7 @@
 // Splits a line into steps. A step is a sentence, or a part of one that has several jobs.
 import unicode
 import ./temperatures { find_temperature }
-import ./times { find_phrases }
+import ./times { find_outer_phrases, find_phrases }
 import ./words { Word, is_content, skip, text_at }
 
 // Byte offsets in a text, from `start` up to `end`.
@@ -99,7 +99,7 @@ fn is_in_now_and_then(all: [Word], at: Size) -> Bool {
 
 // Returns where a clause's steps begin, apart from its first. One may begin after each time.
 fn later_steps_at(clause: [Word]) -> List<Size> {
-  found = find_phrases(clause).filter(phrase => not phrase.is_within_another(clause))
+  found = find_outer_phrases(clause)
   var starts = List<Size>()
   for index, time in found {
     next = found.get(index + 1)

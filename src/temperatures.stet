@@ -2,7 +2,7 @@
 import ./amounts { fraction_at, spelled_at }
 import ./kitchen { Temperature }
 import ./times { phrase_at }
-import ./words { Word, before_hedges, has_any, is_liquid, skip, text_at }
+import ./words { Word, before_hedge, has_any, is_liquid, skip, text_at }
 
 // No home oven reaches 300°C, so from there up a number with no scale is in Fahrenheit.
 const lowest_bare_fahrenheit = 300
@@ -44,7 +44,7 @@ fn is_same_scale(a: Temperature, b: Temperature) -> Bool {
 // "Until the middle reads 75C", "heat the cream to 80C" and "rotate 180 degrees" are about the
 // food.
 fn is_of_food(words: [Word], at: Size) -> Bool {
-  first = before_hedges(words, at)
+  first = before_hedge(words, at)
   before = text_at(words, first - 1)
   if before == "at" or has_any(words[at..].first_items(4), ["oven"]) { return false }
   if before == "to" and is_liquid(text_at(words, first - 2)) { return true }
@@ -69,7 +69,7 @@ fn is_of_food(words: [Word], at: Size) -> Bool {
 fn temperature_at(words: [Word], at: Size) -> Temperature? {
   if text_at(words, at) == "gas" { return gas_mark_at(words, at + 1) }
 
-  lead = text_at(words, before_hedges(words, at) - 1)
+  lead = text_at(words, before_hedge(words, at) - 1)
   (number, end) = try number_at(words, at, may_be_spelled: lead is "at" | "to" | "on" | "by")
   scale_at = skip(words, end, ["°", "º", "degrees", "degree", "deg"])
   unit = text_at(words, skip(words, scale_at, ["more", "further"]))

@@ -1,7 +1,7 @@
 // Finds the phrases in a sentence that say how long something takes.
 import ./amounts { Amount, amount_at, fraction_at, spelled_at }
 import ./kitchen { Minutes }
-import ./words { Word, before_hedges, is_punctuation, skip, text_at }
+import ./words { Word, before_hedge, is_punctuation, skip, text_at }
 
 // The words from `first` up to `end`. `minutes` is none if they speak of a time but don't give one
 // that a plan can use, as in "a few minutes" or "20 minutes per pound".
@@ -25,8 +25,7 @@ table seconds_in(unit: Str) -> F64? {
 // Returns the times that count. A limit counts only where there's no usable time before it.
 pub fn find_times(words: [Word]) -> List<TimePhrase> {
   var found = List<TimePhrase>(), previous: TimePhrase? = none
-  for phrase in find_phrases(words) {
-    if phrase.is_within_another(words) { continue }
+  for phrase in find_outer_phrases(words) {
     if previous is some(earlier) and phrase.is_limit_after(earlier, words) {
       edit own = found[found.size - 1]
       if own.minutes is none { own = phrase }
@@ -56,10 +55,26 @@ pub fn find_phrases(words: [Word]) -> List<TimePhrase> {
   found
 }
 
-// As in "stirring every 5 minutes" or "for the final 5 minutes". "A final 5 minutes" is more time.
-pub fn TimePhrase.is_within_another(self, words: [Word]) -> Bool {
-  (text_at(words, @first - 2), text_at(words, @first - 1)) is (_, "every" | "after" | "last")
-    | ("the", "final")
+// Returns the mentions of a time that don't fall within another.
+pub fn find_outer_phrases(words: [Word]) -> List<TimePhrase> {
+  var found = List<TimePhrase>()
+  for phrase in find_phrases(words) {
+    if not phrase.is_within_another(found.last(), words) { found.push(phrase) }
+  }
+
+  found
+}
+
+// As in "stirring every 5 minutes" or "for the final 5 minutes". "A final 5 minutes" is more time,
+// and so is "the first 5 minutes" unless it fits in the time before.
+fn TimePhrase.is_within_another(self, earlier: TimePhrase?, words: [Word]) -> Bool {
+  lead = before_hedge(words, @first)
+  match (text_at(words, lead - 2), text_at(words, lead - 1)) {
+    (_, "every" | "after" | "last") | ("the", "final") => true
+    ("the", "first") => earlier is some(outer)
+      and (outer.minutes is none or (@minutes else 0) < (outer.minutes else 0))
+    else => text_at(words, @end) == "intervals"
+  }
 }
 
 // A limit says how long the food can be left, as in "chill for an hour, covered, or up to 2 days"
@@ -97,7 +112,7 @@ pub fn phrase_at(words: [Word], first: Size) -> TimePhrase? {
 
   if rate_end(words, length.end) is some(end) { return TimePhrase { first, end, minutes: none } }
 
-  lead = before_hedges(words, first)
+  lead = before_hedge(words, first)
   follows_sides = (text_at(words, lead - 3), text_at(words, lead - 2), text_at(words, lead - 1))
     is ("each", "side", "for")
   sides = if follows_sides { 2.0 } else { 1.0 }
@@ -206,7 +221,8 @@ fn one_unit_at(words: [Word], at: Size) -> Length? {
   name = text_at(words, unit_at)
   unit = try seconds_in(name)
 
-  // These aren't times: "a second egg", "an S shape".
+  // These aren't times: "a day-old loaf", "a second egg", "an S shape".
+  if text_at(words, unit_at + 1) == "old" { return none }
   if text_at(words, unit_at - 1) is "a" | "an" and (name == "second" or name.size == 1) {
     return none
   }

@@ -62,15 +62,13 @@ pub fn skip(words: [Word], at: Size, optional: [Str]) -> Size {
   if optional.has(text_at(words, at)) { at + 1 } else { at }
 }
 
-// Returns where the words such as "about" that lead up to `at` begin, or `at` if there are none.
-pub fn before_hedges(words: [Word], at: Size) -> Size {
-  var first = at
-  while first > 0
-      and text_at(words, first - 1) is "about" | "around" | "roughly" | "approximately" | "approx" {
-    first -= 1
+// Returns the position of a word such as "about" that leads up to `at`, and otherwise `at`.
+pub fn before_hedge(words: [Word], at: Size) -> Size {
+  match (text_at(words, at - 2), text_at(words, at - 1)) {
+    (_, "about" | "around" | "roughly" | "approximately" | "approx") => at - 1
+    ("approx", ".") => at - 2
+    else => at
   }
-
-  first
 }
 
 // Returns true for a food that's heated in a pan, or mixed in warm.
