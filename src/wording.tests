@@ -355,3 +355,15 @@ test "a time inside a step, or the age of the bread, isn't more work" {
 
   expect rows_for(step) == ["6:20pm  {step} [oven 180°C until 7:00pm]"]
 }
+
+test "a hands-on job keeps the hands, whatever it's done with" {
+  step = each(
+    "Knead the flour, yeast and warm water for 10 minutes.",
+    "Brown the chicken in an oven-proof pan for 10 minutes.",
+    "Grease an oven dish for 10 minutes.",
+    "Set the table for 10 minutes.",
+  )
+
+  rows = rows_for("Dish\n{step}\n\nSalad\nChop for 30 minutes.")
+  expect rows[0].starts_with("6:20pm") and rows.all(row => row.contains("[hands"))
+}
