@@ -662,3 +662,38 @@ test "\"the first\" minutes count if they can't be within a time before" (minute
   steps = steps_in("{start}bake at 220 for the first {minutes + 1} minutes.")
   expect steps.last()?.job == Job { minutes: minutes + 1, needs: oven(220) }
 }
+
+// What a job is done with. None of it says what the job needs.
+table Thing  | words: Str {
+  warm_water | "the flour, yeast and warm water"
+  cool_milk  | "the eggs, cool milk and sugar"
+  warm_stock | "the rice and warm stock"
+  proof_pan  | "the onions in an oven-proof pan"
+  safe_pot   | "the onions in a large oven safe pot"
+  gloves     | "the onions, using oven gloves,"
+}
+
+test "what a job is done with doesn't change what it needs" (history: History, thing: Thing) {
+  verb = each("Knead", "Whisk", "Work", "Fry", "Brown", "Simmer", "Cook", "Chill")
+  plain = steps_in("{after(history)}{verb} the onions for 5 minutes.").last()?.job.needs
+  expect steps_in("{after(history)}{verb} {thing.words} for 5 minutes.").last()?.job.needs == plain
+}
+
+test "an oven dish is the oven only for cooking in it" (history: History) {
+  dish = each("an oven dish", "an oven tray", "an oven-proof dish")
+  expect_last_step("{after(history)}Grease {dish} for 5 minutes.", Needs { hands: true })
+  cooking = each("Cook in {dish}", "Transfer to {dish} and cook", "Transfer to {dish}. Cook")
+  expect_last_step("{after(history)}Fry. {cooking} for 20 minutes.", oven(160))
+}
+
+test "warming and cooling are still jobs after another" {
+  (step, needs) = each(
+    ("Chop the chocolate and warm the milk for 5 minutes.", burner),
+    ("Warm milk for 5 minutes.", burner),
+    ("Stir in the peas and warm through for 5 minutes.", burner),
+    ("Drain and cool completely for an hour.", Needs {}),
+    ("Shape and proof for an hour.", Needs {}),
+  )
+
+  expect_last_step(step, needs)
+}
