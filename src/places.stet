@@ -1,6 +1,6 @@
 // Finds the places to cook that a step names.
 import ./kitchen { Temperature }
-import ./words { Word, has_any, text_at }
+import ./words { Word, has_any, skip, text_at }
 
 // Where a dish cooks. The oven's temperature isn't here, since a later step may change it.
 pub type Place = burner | oven | grill(Temperature)
@@ -10,7 +10,7 @@ pub fn mentions_oven(words: [Word]) -> Bool {
     is_leaving = text_at(words, at - 1) == "from"
       or text_at(words, at - 2) is "from" | "out"
       or (text_at(words, at - 3) == "out" and text_at(words, at - 2) == "of")
-    if word.text == "oven" and text_at(words, at - 1) != "dutch" and not is_leaving { return true }
+    if word.text == "oven" and not is_utensil_at(words, at) and not is_leaving { return true }
   }
 
   false
@@ -18,12 +18,17 @@ pub fn mentions_oven(words: [Word]) -> Bool {
 
 pub fn mentions_grill(words: [Word]) -> Bool { has_any(words, ["grill", "broiler"]) }
 
-// As in "a baking tray" or "the roasting tins".
+// As in "a baking tray", "the roasting tins" or "an oven-proof dish".
 pub fn mentions_tray(words: [Word]) -> Bool {
   for at, word in words {
     if word.text is "baking" | "roasting"
         and text_at(words, at + 1) is "tray" | "tin" | "sheet" | "dish" | "pan" | "trays" | "tins"
           | "sheets" | "dishes" | "pans" {
+      return true
+    }
+
+    if word.text == "oven"
+        and text_at(words, skip(words, at + 1, ["proof", "safe"])) is "dish" | "tray" | "tin" {
       return true
     }
   }
@@ -142,16 +147,16 @@ fn object_at(words: [Word], first: Size) -> [Word] {
   words[first..]
 }
 
-// A Dutch oven, a heat-proof dish and a grill pan don't count, since they're only things to cook
-// in.
 fn names_appliance(words: [Word], names: [Str]) -> Bool {
   for at, word in words {
-    if names.has(word.text)
-        and text_at(words, at - 1) is not "dutch" | "microwave"
-        and text_at(words, at + 1) is not "proof" | "safe" | "dish" | "tray" | "tin" | "pan" {
-      return true
-    }
+    if names.has(word.text) and not is_utensil_at(words, at) { return true }
   }
 
   false
+}
+
+// A Dutch oven, a heat-proof dish and a grill pan are only things to cook with.
+fn is_utensil_at(words: [Word], at: Size) -> Bool {
+  text_at(words, at - 1) is "dutch" | "microwave"
+    or text_at(words, at + 1) is "proof" | "safe" | "dish" | "tray" | "tin" | "pan" | "gloves"
 }

@@ -1,5 +1,5 @@
 // Finds the cooking verbs in a step.
-import ./words { Word, is_content, skip, text_at }
+import ./words { Word, is_content, is_liquid, skip, text_at }
 
 pub type Action =
   | work  // with the hands
@@ -125,6 +125,15 @@ fn verb_at(words: [Word], at: Size, earlier: Verb?) -> Action? {
   }
 
   action = try actions.get(word)
+  next = text_at(words, at + 1)
+
+  // These are things: "an oven-proof pan", "yeast and warm water". Setting the table is work.
+  if (before, word) is ("oven", "proof")
+      or (word is "warm" | "cool" and before is "and" | "," and at > 1 and is_liquid(next)) {
+    return none
+  }
+
+  if (word, next, text_at(words, at + 2)) is ("set", "the", "table") { return :work }
   if before is "the" | "a" {
     return if word is "boil" | "simmer" { action } else { none }
   }
@@ -135,7 +144,6 @@ fn verb_at(words: [Word], at: Size, earlier: Verb?) -> Action? {
   }
 
   if earlier?.action is some(:place) and before == "to" { return action }
-  next = text_at(words, at + 1)
   is_only_verb = earlier is none
     and (next == "for" or (action is :bake | :grill and next is "it" | "them" | "the"))
   if is_only_verb or opens_clause(before) { action } else { none }
