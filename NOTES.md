@@ -68,7 +68,8 @@
 - The last cooking verb before the time says what a step needs. A step with none that's known is
   hands-on, unless it names the oven, grill or fridge, or only adds time to the step before.
 - "And warm water" or "and cool milk" is an ingredient, where "and warm the milk" is a job. An oven
-  dish or an oven-proof pan isn't the oven, but such a dish, tray or tin counts as a baking tray.
+  dish or an oven-proof pan isn't the oven, but such a dish, tray, tin or casserole counts as a
+  baking tray. Heating or braising in one is in the oven, and so is putting one in for a time.
 - Cooking, warming, braising, stewing, browning, toasting, charring and melting are in the oven or
   under the grill if they say so. All but melting are also in the oven if they give a temperature,
   unless that's of the oil or water that they're in. Any step "under the grill" holds the oven.

@@ -2,7 +2,8 @@
 import ./kitchen { Needs, Temperature }
 import ./places {
   Place, is_oven_at, is_under_grill, mentions_burner, mentions_cookware, mentions_grill,
-  mentions_oven, mentions_tray, names_burner, names_resting_place, oven_or_grill_in,
+  mentions_oven, mentions_oven_dish, mentions_tray, names_burner, names_resting_place,
+  oven_or_grill_in,
 }
 import ./temperatures { find_temperature }
 import ./times { TimePhrase }
@@ -107,6 +108,7 @@ fn NeedsReader.action(
   word = text_at(words, verb.at)
   if verb.action is :heat or word is "braise" | "stew" | "brown" | "toast" | "melt" | "char" {
     if is_under_grill(job) { return :grill }
+    if verb.action is not :fry and mentions_oven_dish(job) { return :bake }
     if mentions_oven(job)
         or (is_oven_heat
           and word != "melt"
@@ -118,7 +120,10 @@ fn NeedsReader.action(
 
   stays_in_oven = @is_in_oven and not has_object(words, verb) and not mentions_burner(words)
   match verb.action {
-    :place => action_of_place(words, is_oven_named) else :work
+    :place => action_of_place(
+      words,
+      is_oven_named or (time is not none and mentions_oven_dish(job)),
+    ) else :work
     :heat => if is_oven_named or stays_in_oven { :bake } else { :boil }
     else => verb.action
   }

@@ -161,3 +161,14 @@ test "a dish that was just put in stays there, however its time is given" {
 
   expect needs_of("Put in the oven at 160|{step}") == needs
 }
+
+test "taking a dish from under the grill, or using the gas, holds no oven" {
+  expect needs_of("Take out from under the grill and rest for 5 minutes") == Needs {}
+  expect needs_of("Heat on the gas {each("five", "5")} minutes") == burner
+}
+
+test "a dish that's put in or braised in an oven dish has the oven" {
+  step =
+    each("Put the oven dish in for 20 minutes", "Braise in an oven-proof casserole for 2 hours")
+  expect needs_of("Heat the oven to 180|{step}") == oven(180)
+}

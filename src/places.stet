@@ -26,9 +26,17 @@ pub fn mentions_tray(words: [Word]) -> Bool {
           | "sheets" | "dishes" | "pans" {
       return true
     }
+  }
 
+  mentions_oven_dish(words)
+}
+
+// An oven-proof pan isn't one, since it's as often on a burner.
+pub fn mentions_oven_dish(words: [Word]) -> Bool {
+  for at, word in words {
     if word.text == "oven"
-        and text_at(words, skip(words, at + 1, ["proof", "safe"])) is "dish" | "tray" | "tin" {
+        and text_at(words, skip(words, at + 1, ["proof", "safe"])) is "dish" | "tray" | "tin"
+          | "casserole" {
       return true
     }
   }
@@ -117,6 +125,7 @@ pub fn oven_or_grill_in(words: [Word]) -> Place? {
 pub fn is_under_grill(words: [Word]) -> Bool {
   for at, word in words {
     if word.text is "under" | "beneath"
+        and text_at(words, at - 1) != "from"
         and names_appliance(object_at(words, at + 1), ["grill", "broiler"]) {
       return true
     }

@@ -44,9 +44,11 @@ fn is_quantity(sentence: [Word], at: Size) -> Bool {
     and text_at(sentence, at - 1) is not "at" | "@" | "by"
     and sentence.get(at + 1) is some(next)
     and is_content(next)
+    and not is_meal(text_at(sentence, at - 1))
     and not is_meal(next.text)
-    and next.text is not "sharp" | "ish" | "o" | "tonight" | "today" | "tomorrow" | "this" | "in"
-      | "on" | "at" | "for" | "with"
+    and not next.text.ends_with("day")
+    and next.text is not "sharp" | "ish" | "o" | "tonight" | "tomorrow" | "this" | "in" | "on"
+      | "at" | "for" | "with"
 }
 
 // Of several times, as in "guests at 6, dinner at 7:30", this reads the meal's.
@@ -145,7 +147,7 @@ fn half_of_day(sentence: [Word], at: Size) -> Bool? {
 // With no am or pm, the meal decides, or else the part of the day. With neither, 7:30 is in the
 // evening and 11:30 isn't.
 fn is_before_noon(part: [Word], meal: Str, hour: Int) -> Bool {
-  if hour == 12 { return has_any(part, ["tonight", "night", "midnight"]) }
+  if hour == 12 { return has_any(part, ["tonight", "midnight"]) }
   match meal {
     "breakfast" => 4 <= hour <= 11
     "brunch" | "lunch" => 9 <= hour <= 11

@@ -51,7 +51,7 @@ fn is_of_food(words: [Word], at: Size) -> Bool {
 
   for back in reverse 0..first {
     match words[back].text {
-      "," | "and" | "oven" => break
+      "," | "and" | "&" | "for" | "oven" | "bake" | "roast" => break
       "reads" | "reaches" | "registers" | "shows" | "hits" => {
         return text_at(words, back - 1) != "oven"
       }
@@ -109,7 +109,11 @@ fn is_fahrenheit(word: Str) -> Bool { word is "f" | "℉" | "fahrenheit" }
 fn gas_mark_at(words: [Word], at: Size) -> Temperature? {
   mark_at = skip(words, at, ["mark"])
   if fraction_at(words, mark_at) is not none { return :unstated }
-  if number_at(words, mark_at, may_be_spelled: true) is some((mark, _)) { return :gas_mark(mark) }
+  if number_at(words, mark_at, may_be_spelled: true) is some((mark, end))
+      and text_at(words, end) is not "minutes" | "mins" | "min" {
+    return :gas_mark(mark)
+  }
+
   if mark_at > at { :unstated } else { none }
 }
 

@@ -23,3 +23,9 @@ test "a step that changes the oven has no one temperature" {
   expect temperature_in("bake at 200C (180C fan)") == :celsius(200)
   expect temperature_in("heat to 200, then bake at 200") == :celsius(200)
 }
+
+test "a thermometer's words reach its own reading, and no further" {
+  expect temperature_in("roast until it reads 75C (165F)") is none
+  text = each("core the apples & bake 180C", "roast with a thermometer in it for an hour (180C)")
+  expect temperature_in(text) == :celsius(180)
+}

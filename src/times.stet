@@ -195,7 +195,7 @@ fn added_fraction_at(words: [Word], at: Size, unit: F64) -> Amount? {
   is_part = text_at(words, at) == "a"
     or (unit == hour
       and text_at(words, at) != "quarter"
-      and text_at(words, fraction.end) is not "the" | "of" | "way" | "cup")
+      and text_at(words, fraction.end) is not "the" | "of" | "way" | "cup" | "tsp" | "tbsp")
   if is_part { fraction } else { none }
 }
 

@@ -118,7 +118,13 @@ test "the words after an hour add their minutes to it" (hours: Count, extra: Ext
 }
 
 test "the next job's words add nothing to an hour" (hours: Count) {
-  next = each("and half the stock", "and half way through", "and quarter lengthways", "a bit lower")
+  next = each(
+    "and half the stock",
+    "and 1/2 tsp salt",
+    "and half way through",
+    "and quarter lengthways",
+    "a bit lower",
+  )
   expect minutes_in("for {hours} hours {next}")[0] == hours * 60
 }
 
