@@ -56,7 +56,8 @@
   time.
 - A time after "every", "after", "last" or "the final" falls within another, and isn't counted. "A
   final 5 minutes" is counted. "After about 5 minutes" and "at 5-minute intervals" aren't, and
-  neither is "the first 5 minutes" of a longer time before it, or the age in "a day-old loaf".
+  neither is "the first" time in an aside ("covered for the first 5 minutes"), or the age in "a
+  day-old loaf".
 - In a step that already has a time, one right after "and up to" or "or up to" only says how long
   the food can be left. It isn't counted and begins no step. The same goes if the words since the
   time before include "up to", "preferably" or "ideally", and are otherwise only "and", "or", "for"

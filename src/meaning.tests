@@ -657,7 +657,7 @@ test "a time within a step's own adds no step and no minutes" (
     == [(step, Job { minutes: part + rest, needs: needs_of(task) })]
 }
 
-test "\"the first\" minutes count if they can't be within a time before" (minutes: FewMinutes) {
+test "\"the first\" minutes count if they have a job of their own" (minutes: FewMinutes) {
   start = each("Fry for {minutes} minutes, ", "")
   steps = steps_in("{start}bake at 220 for the first {minutes + 1} minutes.")
   expect steps.last()?.job == Job { minutes: minutes + 1, needs: oven(220) }

@@ -108,6 +108,7 @@ const pieces: List<Text> = [
   "bake ", "for ", "5 ", "an ", "minutes ", "hour ", "and ", "then ", "a ", "half ", "at 180", "é",
   "every ", "per ", "side ", "to ", "few ", "overnight ", "½", "(", ")", "\r", "\t", "between ",
   "now ", "leave ", "or up to ", "and up to ", "the final ", "up to ", "preferably ", "180. ",
+  "the first ", "lowering ", "before ", "about ", "or two ", "each ", "gas ", "/", "9 minutes ",
 ]
 
 test "no word is lost from a page of cooking words" (choices: List<u8>) {

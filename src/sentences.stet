@@ -1,7 +1,7 @@
 // Splits a line into steps. A step is a sentence, or a part of one that has several jobs.
 import unicode
 import ./temperatures { find_temperature }
-import ./times { find_outer_phrases, find_phrases }
+import ./times { find_phrases }
 import ./words { Word, is_content, skip, text_at }
 
 // Byte offsets in a text, from `start` up to `end`.
@@ -99,7 +99,7 @@ fn is_in_now_and_then(all: [Word], at: Size) -> Bool {
 
 // Returns where a clause's steps begin, apart from its first. One may begin after each time.
 fn later_steps_at(clause: [Word]) -> List<Size> {
-  found = find_outer_phrases(clause)
+  found = find_phrases(clause).filter(phrase => not phrase.is_within_another(clause))
   var starts = List<Size>()
   for index, time in found {
     next = found.get(index + 1)
@@ -143,7 +143,8 @@ fn next_step_at(all: [Word], from: Size, to: Size) -> Size {
     if is_join or (text_at(all, at - 1) == "," and not is_aside) { return at }
   }
 
-  if new_temperature_at(all, from, to) is some(at) { return at }
+  earliest = from + (inner_times.last()?.end else 0)
+  if new_temperature_at(all, earliest, to) is some(at) { return at }
 
   // With nothing to go by, the words between stay with the first time, apart from "rest for".
   // Any "then" here belongs to "now and then".
@@ -153,7 +154,7 @@ fn next_step_at(all: [Word], from: Size, to: Size) -> Size {
     start -= if text_at(all, start - 2) == "then" { 1 } else { 2 }
   }
 
-  max(start, from + (inner_times.last()?.end else 0))
+  max(start, earliest)
 }
 
 // In "lowering to 180 for 30 minutes", the temperature goes with the time after it. Returns where

@@ -53,6 +53,8 @@ test "no step begins in the middle of a time" {
     "Fry for 2 minutes, stirring every 5 minutes|for 20 minutes",
     "Roast for 20 minutes before|resting for between 30 minutes and an hour",
     "overnight every 5 and half minutes Dinner at|7 minutes .",
+    "lowering 9 minutes Dinner at|7 minutes the first|overnight",
+    "Roast for 10 minutes, turning every 2 to 3 minutes|at 180 for 20 minutes",
   )
 
   expect split(expected.replace("|", " ")) == expected
@@ -91,5 +93,10 @@ test "joining words and punctuation stay with a job" {
     "Then.",
   )
 
+  expect split(expected.replace("|", " ")) == expected
+}
+
+test "a new job's \"first\" minutes are its own, though they'd fit in the time before" {
+  expected = "Simmer for 30 minutes|and bake for the first 10 minutes at 220,|rest for 20 minutes"
   expect split(expected.replace("|", " ")) == expected
 }

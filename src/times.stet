@@ -25,7 +25,8 @@ table seconds_in(unit: Str) -> F64? {
 // Returns the times that count. A limit counts only where there's no usable time before it.
 pub fn find_times(words: [Word]) -> List<TimePhrase> {
   var found = List<TimePhrase>(), previous: TimePhrase? = none
-  for phrase in find_outer_phrases(words) {
+  for phrase in find_phrases(words) {
+    if phrase.is_within_another(words) { continue }
     if previous is some(earlier) and phrase.is_limit_after(earlier, words) {
       edit own = found[found.size - 1]
       if own.minutes is none { own = phrase }
@@ -55,26 +56,23 @@ pub fn find_phrases(words: [Word]) -> List<TimePhrase> {
   found
 }
 
-// Returns the mentions of a time that don't fall within another.
-pub fn find_outer_phrases(words: [Word]) -> List<TimePhrase> {
-  var found = List<TimePhrase>()
-  for phrase in find_phrases(words) {
-    if not phrase.is_within_another(found.last(), words) { found.push(phrase) }
-  }
-
-  found
-}
-
 // As in "stirring every 5 minutes" or "for the final 5 minutes". "A final 5 minutes" is more time,
-// and so is "the first 5 minutes" unless it fits in the time before.
-fn TimePhrase.is_within_another(self, earlier: TimePhrase?, words: [Word]) -> Bool {
+// and so is "bake for the first 5 minutes".
+pub fn TimePhrase.is_within_another(self, words: [Word]) -> Bool {
   lead = before_hedge(words, @first)
   match (text_at(words, lead - 2), text_at(words, lead - 1)) {
     (_, "every" | "after" | "last") | ("the", "final") => true
-    ("the", "first") => earlier is some(outer)
-      and (outer.minutes is none or (@minutes else 0) < (outer.minutes else 0))
+    ("the", "first") => ends_in_aside(words[..lead])
     else => text_at(words, @end) == "intervals"
   }
+}
+
+// As in "bake for an hour, covering it for the first".
+fn ends_in_aside(words: [Word]) -> Bool {
+  joint = words.find_last_where(word => word.text is "," | "(" | "and") else -1
+  opening = text_at(words, joint + 1)
+  is_aside = (opening.ends_with("ing") and opening != "bring") or opening is "covered" | "uncovered"
+  is_aside and find_phrases(words[joint + 1..]).is_empty()
 }
 
 // A limit says how long the food can be left, as in "chill for an hour, covered, or up to 2 days"
