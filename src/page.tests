@@ -193,3 +193,8 @@ test "a numbered list keeps its own numbers apart from its items'" (items: List<
   expect words_planned("2 eggs\n1. Whisk\n{list}")
     == "2 eggs Whisk{" {item.replace("\n", " ")}".repeat(items.size)}"
 }
+
+test "a heading below an empty bullet is still the serving time's" {
+  text = "-\n\nSunday\nDinner at 7"
+  expect read(text).serving_span?.of(text) == "Sunday\nDinner at 7"
+}
