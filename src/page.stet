@@ -57,7 +57,7 @@ pub fn read(text: Str) -> Page {
       sentence = words.split(first.of(text))
       if serving.is_about_serving(sentence, is_first_line: page.dishes.is_empty()) {
         // A title above the serving time is the page's heading, such as "Sunday lunch".
-        top = page.dishes.first()?.title_span?.start else first.start
+        top = page.dishes.filter_map(dish => dish.title_span).first()?.start else first.start
         page = Page {
           serving: serving.read(sentence),
           serving_span: Span { start: top, end: first.end },
