@@ -5,11 +5,33 @@
    ten minutes? It is for now, since the first step has no time and puts the dish in. "Leave to
    cool" waits.
 2. Is "Cook the pasta for 10 minutes and tip into a baking dish" in the oven? It is for now, since
-   it's a "cook" step that names such a dish. With ", then tip", the pasta is on a burner.
-3. Should "Marinate for 2 hours; preferably overnight" be one step? It's two for now, by rule 8.
+   it's a "cook" step that names such a dish, so it's flagged and keeps other dishes out. With ",
+   then tip", the pasta is on a burner.
+3. Should "Marinate for 2 hours; preferably overnight" be one step? It's two for now, by rule 8,
+   and the second is eight hours of hands-on work.
 4. Does the step that "forces the earliest start" have to force it in every order? For now it does
    so in the order that the plan chose. With two dishes of "Chop 2 min. Chill 5 min.", a longer
    chill lets them swap turns and start no earlier, and the margin then names the other dish.
+5. Should a title be harder to write by accident? After a blank line, "Bake at 180 until golden"
+   with no period, or "To finish:", starts a new dish for now. The first isn't in the plan as a
+   step, and what follows either can run before the steps above it. Only the bold shows it.
+6. Should a line with no period run on into the next? Each line is a step for now, so with "180" or
+   "4." wrapped onto the next line, the bake keeps the dish's last temperature, or is flagged.
+7. Is a job in the serving time's sentence, as in "Dinner at 7, chop the onions", a step? It isn't
+   for now, since "Dinner at 7, roast chicken" is a heading. It's shown in bold.
+8. Should "Turn the oven down", with no number, be flagged? For now the dish keeps its last
+   temperature, and another dish may share the oven at that.
+9. Should leaving warn if another program has replaced or removed the page's file since its last
+   save? For now that's noticed only after more typing, so the page can be lost with no message.
+10. Should Ctrl-S keep a running order that the cook has edited? It replaces it for now, which sits
+    badly with rule 7.
+11. How should these be read? For now no flag says that they're in doubt:
+    - "Chop the onions and roast peppers for 5 minutes" is in the oven, and leaves the hands free.
+    - "Heat the grill. Cook for 10 minutes" is on a burner, as a barbecue would be.
+    - "Keeps for 3 days in the fridge" is a wait of three days.
+    - "Bake for 20 minutes (25 minutes if frozen)" is 45 minutes.
+    - "Fry for 3 minutes on both sides" is 3 minutes.
+    - "Bake at 180 1/2 hour" is 180 and a half hours.
 
 ## Rules that must always hold
 1. Each dish's steps stay in the order I wrote them, and one is over before the next begins.
