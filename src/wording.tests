@@ -367,3 +367,26 @@ test "a hands-on job keeps the hands, whatever it's done with" {
   rows = rows_for("Dish\n{step}\n\nSalad\nChop for 30 minutes.")
   expect rows[0].starts_with("6:20pm") and rows.all(row => row.contains("[hands"))
 }
+
+test "finishing and serving a dish come after its other steps" {
+  pie = "Pie\nBake at 180 for 40 minutes.\n\nTo finish:\nGlaze for 2 minutes."
+  expect rows_for("{pie}\n\nTo serve: slice for 3 minutes.") == [
+    "6:15pm  Pie: Bake at 180 for 40 minutes. [oven 180°C until 6:55pm]",
+    "6:55pm  Pie: Glaze for 2 minutes. [hands until 6:57pm]",
+    "6:57pm  Pie: To serve: slice for 3 minutes. [hands until 7:00pm]",
+  ]
+}
+
+test "a step with no period is planned, or else named as a title with no steps" {
+  pie = "Pie\nChop for 5 minutes.\n\nBake at 180 until golden\nRest for 10 minutes."
+  expect lines_for("Dinner at 7\n\n{pie}\n\nSeason well") == [
+    "Running order",
+    "Start at 6:44pm, forced by Pie: Rest for 10 minutes.",
+    "\"Season well\" is a title with no steps.",
+    "",
+    "6:44pm  Pie: Chop for 5 minutes. [hands until 6:49pm]",
+    "6:49pm  Pie: Bake at 180 until golden [oven 180°C until 6:50pm] ? no time found",
+    "6:50pm  Pie: Rest for 10 minutes. [waiting until 7:00pm]",
+    "7:00pm  Serve.",
+  ]
+}
