@@ -10,7 +10,16 @@ spec fn head(plan: Plan) -> [u8] {
   "Running order\n"
     + (if plan.page.serving is none { no_serving_time + "\n" } else { "" })
     + (if plan.forcing_row() is some(row) { reason_to_start(plan, row) + "\n" } else { "" })
+    + titles_with_no_steps(plan, plan.page.dishes.size)
     + "\n"
+}
+
+// Such a title may have been meant as a step, and no row has its words.
+spec fn titles_with_no_steps(plan: Plan, end: Int) -> [u8] {
+  if end <= 0 or end > plan.page.dishes.size { return [] }
+  dish = plan.page.dishes[end - 1]
+  titles_with_no_steps(plan, end - 1)
+    + (if dish.steps.is_empty() { "\"" + dish.name + "\" is a title with no steps.\n" } else { "" })
 }
 
 spec fn rows_up_to(plan: Plan, end: Int, width: Int) -> [u8] {

@@ -198,3 +198,87 @@ test "a heading below an empty bullet is still the serving time's" {
   text = "-\n\nSunday\nDinner at 7"
   expect read(text).serving_span?.of(text) == "Sunday\nDinner at 7"
 }
+
+// Lines that look like titles, having no period and no time.
+table Unfinished | words: Str {
+  until          | "Simmer until thick"
+  unknown_verb   | "Muddle UNTIL fragrant"
+  degrees        | "Bake at 180"
+  scale          | "Potatoes in at about 400°F"
+  gas            | "Roast at gas mark four"
+  before_colon   | "Bake until golden: watch the edges"
+}
+
+type Stage = serve | finish | assemble
+type Case = sentence | lower | upper
+type Label { stage: Stage, case: Case }
+
+fn Label.words(self) -> Text {
+  words = "To {@stage.name}"
+  match @case {
+    :sentence => words
+    :lower => words.lower_ascii()
+    :upper => words.upper_ascii()
+  }
+}
+
+table Colon  | words: Str {
+  plain      | ": "
+  tight      | ":"
+  spaced     | " : "
+  then_after | ": and then "
+}
+
+table Title | words: Str            | dish: Str {
+  roast     | "Roast chicken"       | "Roast chicken"
+  fry       | "Stir fry"            | "Stir fry"
+  toad      | "Toad in the hole"    | "Toad in the hole"
+  place     | "Tea at the Ritz"     | "Tea at the Ritz"
+  number    | "Chicken 65"          | "Chicken 65"
+  share     | "To share:"           | "To share"
+  side      | "To serve with rice"  | "To serve with rice"
+  hash      | "# Bake until golden" | "Bake until golden"
+  hashed    | "# To serve"          | "To serve"
+}
+
+// What can follow a blank line.
+type Paragraph =
+  | step(Unfinished)
+  | label_above(Label, has_colon: Bool)
+  | label_before(Label, Colon)
+  | title_above(Title)
+  | title_before(Unfinished)
+
+test "each step stays in its dish, in order, until there's a new title" (
+  paragraphs: List<Paragraph>,
+) {
+  var text = "Pie\nChop.", expected: List<Text> = ["Pie=Chop."]
+  for paragraph in paragraphs {
+    (written, title, step): (Text, Text?, Text) = match paragraph {
+      :step(line) => (line.words, none, line.words)
+      :label_above(label, has_colon) => {
+        ("{label.words()}{if has_colon { ":" } else { "" }}\nGlaze well", none, "Glaze well")
+      }
+      :label_before(label, colon) => {
+        line = "{label.words()}{colon.words}slice thinly"
+        (line, none, line)
+      }
+      :title_above(name) => ("{name.words}\nWash", name.dish, "Wash")
+      :title_before(line) => ("Rice: {line.words}", "Rice", line.words)
+    }
+
+    text.add("\n\n{written}")
+    if title is some(name) {
+      expected.push("{name}={step}")
+    } else {
+      expected[expected.size - 1].add("|{step}")
+    }
+  }
+
+  expect outline(text) == expected
+}
+
+test "a label with no dish above it is a title" (label: Label) {
+  expect outline("Dinner at 7\n\n{label.words()}{each("\n", ":\n", ": ")}Slice.")
+    == ["{label.words()}=Slice."]
+}
