@@ -12,9 +12,6 @@
 4. Does the step that "forces the earliest start" have to force it in every order? For now it does
    so in the order that the plan chose. With two dishes of "Chop 2 min. Chill 5 min.", a longer
    chill lets them swap turns and start no earlier, and the margin then names the other dish.
-5. Should a title be harder to write by accident? After a blank line, "Bake at 180 until golden"
-   with no period, or "To finish:", starts a new dish for now. The first isn't in the plan as a
-   step, and what follows either can run before the steps above it. Only the bold shows it.
 6. Should a line with no period run on into the next? Each line is a step for now, so with "180" or
    "4." wrapped onto the next line, the bake keeps the dish's last temperature, or is flagged.
 7. Is a job in the serving time's sentence, as in "Dinner at 7, chop the onions", a step? It isn't
@@ -45,6 +42,7 @@
 9. Every word of my steps is in the plan exactly once, in the order that I wrote it.
 10. While a step has my food in the oven, as these rules read it, no other dish gets the oven at
     another temperature.
+11. Nothing that I wrote under a dish runs before the steps above it, unless I started a new title.
 
 ## Other rules
 - The serving time is the first sentence, or follows a heading. Without one, the plan counts down.
@@ -56,9 +54,14 @@
 - Of several times in that sentence, the one beside the meal's name is the serving time. One that's
   said aloud, such as "quarter to 7" or "7 thirty", isn't guessed, and the margin asks for a time.
 - The plan uses the 24-hour clock if the serving time plainly does. Daylight saving is ignored.
-- After a blank line, a line is a title unless it has a sentence's punctuation, a list's bullet, or
-  a time used as a step uses one. So "Season well" with no period starts a new dish there. Titles
-  are shown in bold, and the margin reports one with no steps.
+- After a blank line, a line is a title unless it has a sentence's punctuation, a list's bullet, a
+  time used as a step uses one, "until", or "at" and an oven temperature. Of "Rice: boil until
+  soft", only the words before the colon are judged. Titles are shown in bold.
+- There, "To serve", "To finish" and "To assemble", in any case, alone or before a colon, carry on
+  the dish above. With no dish above, they're titles. Alone on its line such a label is no step, and
+  with a job after it, it stays in that step's words.
+- The margin reports the first title with no steps, and the saved running order names each one, on
+  a line of its own under the start.
 - A list's bullet is "-", "*", "•", or one or two digits with "." or ")", and isn't part of a step.
   Below a line that breaks off with no punctuation, such a number stays in the plan, unless it's 1
   or the dish already has a numbered list. After "at", "to", "gas" or "mark", it always stays.

@@ -3,6 +3,7 @@ import ./kitchen { Job, Minutes }
 import ./needs { NeedsReader }
 import ./sentences { Span, trimmed }
 import ./serving { ServingTime }
+import ./temperatures { find_temperature }
 import ./times { find_phrases, find_times }
 import ./verbs { verbs_up_to }
 import ./words
@@ -70,7 +71,8 @@ pub fn read(text: Str) -> Page {
 
     if starts_paragraph { bullets.last_word = none }
     may_be_title = replace(edit starts_paragraph, false) or line.of(text).starts_with("#")
-    if may_be_title and title_in(text, line) is some(title) {
+    label = if may_be_title and not page.dishes.is_empty() { label_in(text, line) } else { none }
+    if may_be_title and label is none and title_in(text, line) is some(title) {
       name = title.of(text).trim_chars(ascii_set("#: \t"))
       page.dishes.push(Dish { name, title_span: title })
       (needs_reader, bullets) = (NeedsReader.new(), BulletReader {})
@@ -83,14 +85,30 @@ pub fn read(text: Str) -> Page {
 
     line = trimmed(text, line.start + bullets.read(line.of(text)), line.end) else continue
     edit dish = page.dishes[page.dishes.size - 1]
-    for sentence in sentences.sentences(text, line) {
-      for span in sentences.steps(text, sentence) {
-        dish.steps.push(read_step(text, span, edit needs_reader))
-      }
+    for span in steps_in_line(text, line, label) {
+      dish.steps.push(read_step(text, span, edit needs_reader))
     }
   }
 
   page
+}
+
+// Finds a label such as "To serve:", which carries on the dish above.
+fn label_in(text: Str, line: Span) -> Span? {
+  (label, rest) = line.of(text).cut(':')
+  if label.lower_ascii().words().list() is not ["to", "serve" | "finish" | "assemble"] {
+    return none
+  }
+
+  if rest is none { line } else { Span { start: line.start, end: line.start + label.size + 1 } }
+}
+
+// A label is no step by itself, but stays in the words of the one after it.
+fn steps_in_line(text: Str, line: Span, label: Span?) -> List<Span> {
+  jobs = trimmed(text, label?.end else line.start, line.end) else return []
+  var steps = sentences.sentences(text, jobs).flat_map(sentence => sentences.steps(text, sentence))
+  steps[0] = Span { start: line.start, end: steps[0].end }
+  steps
 }
 
 // A title is the whole line, or the part before a colon, as in "Rice: boil for 12 minutes."
@@ -109,10 +127,12 @@ fn title_in(text: Str, line: Span) -> Span? {
   if is_title(written) { line } else { none }
 }
 
-// "Roast chicken" and "Ten-minute noodles" are titles. "Roast it." and "Roast for an hour" aren't.
+// "Roast chicken" and "Ten-minute noodles" are titles. "Roast it.", "Roast until brown", "Roast at
+// 200" and "Roast for an hour" aren't.
 fn is_title(written: Str) -> Bool {
   all = words.split(written)
-  if all.any(word => word.text is "." | "!" | "?") { return false }
+  if all.any(word => word.text is "." | "!" | "?" | "until") { return false }
+  if words.has_any(all, ["at"]) and find_temperature(all) is not none { return false }
   time = (find_times(all).first() else find_phrases(all).first()) else return true
   words.text_at(all, time.first - 1) != "for"
     and verbs_up_to(all[..time.first], time.first).is_empty()

@@ -74,7 +74,8 @@ test "one dish's temperature isn't another's" {
   expect step.job == unstated_oven(5) and step.flags() == [:no_temperature]
 }
 
-// Every word on the page has to be in the serving time, a title or a step, once and in order.
+// Every word on the page has to be in the serving time, a title or a step, once and in order. Only
+// a bullet, or a label on a line of its own, is left out.
 fn expect_nothing_lost(text: Str) {
   page = read(text)
   var spans = List<Span>()
@@ -96,6 +97,7 @@ fn expect_nothing_lost(text: Str) {
       between = unicode.trim(line)
       expect between.is_empty()
         or between is "-" | "*" | "•"
+        or between.trim_suffix(":").trim() == "To serve"
         or (between.size <= 3 and between.trim_chars(ascii_set("0123456789")) is "." | ")")
     }
 
@@ -109,6 +111,7 @@ const pieces: List<Text> = [
   "every ", "per ", "side ", "to ", "few ", "overnight ", "½", "(", ")", "\r", "\t", "between ",
   "now ", "leave ", "or up to ", "and up to ", "the final ", "up to ", "preferably ", "180. ",
   "the first ", "lowering ", "before ", "about ", "or two ", "each ", "gas ", "/", "9 minutes ",
+  "To serve", "until ",
 ]
 
 test "no word is lost from a page of cooking words" (choices: List<u8>) {

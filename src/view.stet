@@ -82,9 +82,8 @@ fn problems(plan: Plan) -> Text? {
     found.push("{unheated.with_noun("step", "steps")} with no oven temperature.")
   }
 
-  // This may be a step that was taken for a title.
   if plan.page.dishes.first_where(dish => dish.steps.is_empty()) is some(dish) {
-    found.push("\"{dish.name}\" is a title with no steps.")
+    found.push(wording.no_steps_warning(dish))
   }
 
   if found.is_empty() { none } else { found.join(" ") }

@@ -2,7 +2,7 @@
 part layout
 
 import ./kitchen { Needs, Temperature }
-import ./page { Step, minutes_in }
+import ./page { Dish, Step, minutes_in }
 import ./plan { Plan }
 import ./schedule { Slot }
 import ./serving
@@ -93,12 +93,22 @@ pub fn earliest_start(plan: Plan) -> Text? {
   "Start at {clock(plan, start)}{day}, forced by {plan.dish(row).name}: {plan.step(row).text}"
 }
 
+// Such a title may have been meant as a step.
+pub fn no_steps_warning(dish: Dish) -> Text { "\"{dish.name}\" is a title with no steps." }
+
 pub fn running_order(plan: Plan) -> Text {
   claim result == saved_text(plan, clock_width(plan))
 
   var text = "{heading}\n"
   if plan.page.serving is none { text.add("{no_serving_time}\n") }
   if earliest_start(plan) is some(reason) { text.add("{reason}\n") }
+  spec opening = text
+  for at, dish in plan.page.dishes {
+    invariant text == opening + titles_with_no_steps(plan, at)
+
+    if dish.steps.is_empty() { text.add("{no_steps_warning(dish)}\n") }
+  }
+
   text.add("\n")
 
   width = clock_width(plan)

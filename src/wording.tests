@@ -377,6 +377,11 @@ test "finishing and serving a dish come after its other steps" {
   ]
 }
 
+test "each title with no steps is named" {
+  expect lines_for("7pm\nSoup\n\nPie\nChop.\n\n# Tart")[2..5]
+    == ["\"Soup\" is a title with no steps.", "\"Tart\" is a title with no steps.", ""]
+}
+
 test "a step with no period is planned, or else named as a title with no steps" {
   pie = "Pie\nChop for 5 minutes.\n\nBake at 180 until golden\nRest for 10 minutes."
   expect lines_for("Dinner at 7\n\n{pie}\n\nSeason well") == [
