@@ -1,6 +1,8 @@
 // These tests run the real main on a simulated machine, with a terminal and a disk.
 import extra/tui
-import server/scenarios { HostProcess, becomes_true, read_file, start_command, write_file }
+import server/scenarios {
+  HostProcess, becomes_true, read_file, remove_file, start_command, write_file,
+}
 
 const ctrl_c = "\x03"
 const ctrl_o = "\x0f"
@@ -167,5 +169,55 @@ test "it says so if there's no terminal" with scenarios {
   scenarios.run(main, autostart: false, () => {
     outcome = scenarios.run_command("")
     expect outcome.exit_code == 1 and outcome.stderr.contains("can't use the terminal")
+  })
+}
+
+// Returns what the program printed once it had put the screen back.
+fn printed(app: HostProcess) -> Text {
+  after =
+    app.terminal_output().cut_text(leave_full_screen).1 else panic("it hasn't left the screen")
+  var pane = tui.Pane.new(200, 24, 0)
+  _ = pane.push(after.bytes)
+  "{pane.frame(0).text().trim()}"
+}
+
+// Opens a page, types a step, and waits for it to be saved.
+fn start_and_type() -> HostProcess {
+  write_file("recipes.txt", "Stir.")
+  app = start()
+  app.type_text("Chop. ")
+  expect becomes_true(2s, () => read_file("recipes.txt") == "Chop. Stir.")
+  app
+}
+
+test "leaving writes my page again if its file was removed" with scenarios {
+  scenarios.run(main, autostart: false, () => {
+    app = start_and_type()
+    remove_file("recipes.txt")
+    expect read_file("recipes.txt") is none
+    app.type_text(ctrl_q)
+    expect app.wait_for_exit(1s) == 0 and read_file("recipes.txt") == "Chop. Stir."
+  })
+}
+
+test "leaving prints my page if its file was replaced" with scenarios {
+  scenarios.run(main, autostart: false, () => {
+    app = start_and_type()
+    write_file("recipes.txt", "Shopping")
+    app.type_text(ctrl_q)
+    expect app.wait_for_exit(1s) == 1 and read_file("recipes.txt") == "Shopping"
+    expect printed(app).starts_with("Chop. Stir.")
+    expect printed(app).contains("another program has changed recipes.txt")
+  })
+}
+
+test "leaving is quiet if I changed nothing, though the file was replaced" with scenarios {
+  scenarios.run(main, autostart: false, () => {
+    write_file("recipes.txt", "Stir.")
+    app = start()
+    write_file("recipes.txt", "Shopping")
+    app.type_text(ctrl_q)
+    expect app.wait_for_exit(1s) == 0 and read_file("recipes.txt") == "Shopping"
+    expect printed(app) == ""
   })
 }
