@@ -221,3 +221,53 @@ test "leaving is quiet if I changed nothing, though the file was replaced" with 
     expect printed(app) == ""
   })
 }
+
+// What can happen to a page and its file while it's open.
+type PageEvent = type_key | type_and_delete | move_cursor | pause | remove | replace | empty
+type PageEvents = List<PageEvent> where it.size <= 6
+
+test "after any events, a page that I changed is in its file or printed" (
+  events: PageEvents,
+  is_interrupted: Bool,
+) with scenarios {
+  scenarios.run(main, autostart: false, () => {
+    write_file("recipes.txt", "Stir.")
+    app = start()
+    var page = "Stir.", is_changed = false, theirs: Text? = none
+    for event in events {
+      match event {
+        :type_key => {
+          app.type_text("a")
+          (page, is_changed) = ("a{page}", true)
+        }
+        :type_and_delete => {
+          app.type_text("b\x7f")
+          is_changed = true
+        }
+        :move_cursor => app.type_text("\x1b[C\x1b[D")
+        :pause => scenarios.wait(2s)
+        :remove => {
+          remove_file("recipes.txt")
+          theirs = none
+        }
+        :replace | :empty => {
+          text = if event is :replace { "Shopping" } else { "" }
+          write_file("recipes.txt", text)
+          theirs = text
+        }
+      }
+    }
+
+    before = read_file("recipes.txt")
+    app.type_text(if is_interrupted { ctrl_c } else { ctrl_q })
+    exit_code = app.wait_for_exit(1s)
+    if is_changed and theirs is not none {
+      expect exit_code == 1 and printed(app).starts_with("{page}\n")
+      expect read_file("recipes.txt") == theirs
+    } else {
+      expect exit_code == if is_interrupted { 130 } else { 0 }
+      expect printed(app) == ""
+      expect read_file("recipes.txt") == if is_changed { page } else { before }
+    }
+  })
+}
