@@ -18,8 +18,6 @@
    for now, since "Dinner at 7, roast chicken" is a heading. It's shown in bold.
 8. Should "Turn the oven down", with no number, be flagged? For now the dish keeps its last
    temperature, and another dish may share the oven at that.
-9. Should leaving warn if another program has replaced or removed the page's file since its last
-   save? For now that's noticed only after more typing, so the page can be lost with no message.
 10. Should Ctrl-S keep a running order that the cook has edited? It replaces it for now, which sits
     badly with rule 7.
 11. How should these be read? For now no flag says that they're in doubt:
@@ -135,7 +133,9 @@
   short. Two oven temperatures can finish a dish early.
 - An unbroken chain of steps runs from the first step to dinner. The margin marks that chain, and
   names its longest step as the one that forces the earliest start.
-- The page is saved each second and on leaving. If that last save fails, the page is printed and
-  the exit code is 1.
+- The page is saved each second. If it was changed in this run, even by an edit that was undone,
+  it's saved again on leaving, which writes a missing file anew. If the file holds something else by
+  then, or that save fails, the page is printed with the reason, and the exit code is 1. If the page
+  wasn't changed, leaving writes and prints nothing.
 - If another program changes the page's file, saving stops until Ctrl-O overwrites it.
 - Ctrl-S replaces an earlier running order, even an edited one, but no other kind of file.

@@ -3,8 +3,14 @@ import extra/tui { Editor }
 import ./page
 import ./plan { Plan }
 
-// The editor changes only through this module, so that the plan keeps up with it.
-pub type App { pub readonly editor: Editor, pub readonly text: Text, pub readonly plan: Plan }
+// The editor changes only through this module, so that the plan keeps up with it. `is_edited`
+// stays true once the text has changed, even if that's undone.
+pub type App {
+  pub readonly editor: Editor,
+  pub readonly text: Text,
+  pub readonly plan: Plan,
+  pub readonly is_edited: Bool = false,
+}
   // The plan is never stale: it's made from the text that's in the editor now.
   claim @plan.page == page.read(@text)
   claim @text == @editor.text()
@@ -17,11 +23,14 @@ pub fn App.new(text: Str) -> App {
 
 // Runs an edit, and returns what it returns.
 pub fn App.change(edit self, action: fn(edit Editor) -> Bool) -> Bool {
+  claim @is_edited == (old @is_edited or @text != old @text)
+
   is_handled = action(edit @editor)
   text = @editor.text()
   if text != @text {
     @plan = Plan.new(page.read(text))
     @text = text
+    @is_edited = true
   }
 
   is_handled

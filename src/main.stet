@@ -45,8 +45,11 @@ fn run_on_screen(paths: Paths, edit state: State) -> ui.Ending {
 
 fn main() -> u8 {
   // However the screen ends, the page is then either saved or printed.
-  claim after run_on_screen returned _ { Saver.save_page returned none or Console.print called }
-  claim after run_on_screen failed _ { Saver.save_page returned none or Console.print called }
+  claim after run_on_screen returned _ {
+    Saver.save_on_leaving returned none or Console.print called
+  }
+
+  claim after run_on_screen failed _ { Saver.save_on_leaving returned none or Console.print called }
 
   options = cli.read<Options>("one-cook") catch e { return cli.report(e) }
   paths = Paths {
@@ -68,7 +71,7 @@ fn main() -> u8 {
   }
 
   // However the screen ended, the last keys have to be kept somewhere.
-  if state.saver.save_page(paths, state.app) is some(problem) {
+  if state.saver.save_on_leaving(paths, state.app) is some(problem) {
     Console.print(state.app.text)
     io.print_error("one-cook: {problem}. It's printed above.")
     return 1

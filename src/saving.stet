@@ -28,7 +28,7 @@ pub fn Saver.handle_events(edit self, paths: Paths, app: App, edit screen: Scree
   }
 
   if @is_in_conflict and ui.is_pressed(:char('o'), mods: :ctrl, help: "overwrite") {
-    screen.warning = @save_page(paths, app, overwrites: true)
+    screen.warning = @write_page(paths, app, overwrites: true)
   }
 
   if ui.is_pressed(:char('s'), mods: :ctrl, help: "save running order") {
@@ -37,11 +37,26 @@ pub fn Saver.handle_events(edit self, paths: Paths, app: App, edit screen: Scree
   }
 }
 
-// Returns what went wrong, if the page isn't saved.
-pub fn Saver.save_page(edit self, paths: Paths, app: App, overwrites: Bool = false) -> Text? {
+// Returns what went wrong, if the page isn't saved. An earlier save isn't enough here, since
+// another program may have removed or replaced the file.
+pub fn Saver.save_on_leaving(edit self, paths: Paths, app: App) -> Text? {
   claim if result is none { @file.saved == app.text }
+  claim if app.is_edited and result is none {
+    any PageFile.save(path: path, text: text) returned _ { path == paths.page and text == app.text }
+  }
 
-  if @file.is_current(app.text) { return none }
+  claim before PageFile.save(overwrites: overwrites) { not overwrites }
+
+  if app.is_edited { @write_page(paths, app) } else { @save_page(paths, app) }
+}
+
+fn Saver.save_page(edit self, paths: Paths, app: App) -> Text? {
+  if @file.is_current(app.text) { none } else { @write_page(paths, app) }
+}
+
+// Returns what went wrong, if the page isn't saved.
+fn Saver.write_page(edit self, paths: Paths, app: App, overwrites: Bool = false) -> Text? {
+  claim if result is none { @file.saved == app.text }
 
   @is_in_conflict = false
   @file.save(paths.page, app.text, overwrites) catch e {
