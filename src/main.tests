@@ -271,3 +271,38 @@ test "after any events, a page that I changed is in its file or printed" (
     }
   })
 }
+
+fn quit(app: HostProcess) {
+  app.type_text(ctrl_q)
+  expect app.wait_for_exit(1s) == 0
+}
+
+fn running_order() -> Text { read_file("running-order.txt") else panic("it isn't saved") }
+
+const differs = "The running order isn't saved: running-order.txt differs"
+
+test "Ctrl-S keeps my notes in the running order, until I press Ctrl-O" with scenarios {
+  scenarios.run(main, autostart: false, () => {
+    write_file("recipes.txt", "Dinner at 7\n\nEgg\nBoil for 6 minutes.")
+    first = start()
+    press(first, ctrl_s, "Saved the running order")
+    quit(first)
+
+    second = start()
+    press(second, "\x1b[1;5F Peel.{ctrl_s}", "Saved the running order")
+    plan = running_order()
+    expect plan.contains("Egg: Peel.")
+
+    write_file("running-order.txt", "{plan}Warm the plates!\n")
+    second.type_text("{ctrl_s}{ctrl_s}")
+    scenarios.wait(1s)
+    expect running_order() == "{plan}Warm the plates!\n" and screen(second).contains(differs)
+    quit(second)
+
+    third = start()
+    press(third, "{ctrl_s}{ctrl_s}", differs)
+    expect running_order() == "{plan}Warm the plates!\n"
+    press(third, ctrl_o, "Saved the running order")
+    expect running_order() == plan
+  })
+}
