@@ -3,6 +3,7 @@ import extra/tui
 import server/scenarios {
   HostProcess, becomes_true, read_file, remove_file, start_command, write_file,
 }
+import ./wording
 
 const ctrl_c = "\x03"
 const ctrl_o = "\x0f"
@@ -305,4 +306,86 @@ test "Ctrl-S keeps my notes in the running order, until I press Ctrl-O" with sce
     press(third, ctrl_o, "Saved the running order")
     expect running_order() == plan
   })
+}
+
+// What can happen to the running order's file, and to the page's beside it.
+type OrderEvent =
+  | type_step
+  | save
+  | overwrite
+  | reopen
+  | add_note
+  | put_recipe
+  | empty
+  | remove
+  | change_page
+
+type OrderEvents = List<OrderEvent> where it.size <= 10
+
+fn order_of(text: Str) -> Text { wording.running_order(App.new(text).plan) }
+
+// Expects a file to be replaced just when it holds the program's own text, or when Ctrl-O is
+// pressed with its name on the screen.
+fn expect_writing_kept(events: [OrderEvent]) {
+  var page = "Stir."
+  write_file("recipes.txt", page)
+  write_file("running-order.txt", order_of(page))
+  var app = start(), replaceable: List<Text> = ["", order_of(page)]
+  for at, event in events {
+    (order, recipes) = (read_file("running-order.txt"), read_file("recipes.txt"))
+    match event {
+      :type_step => {
+        app.type_text("\x1b[1;5F Chop.")
+        page.add(" Chop.")
+        scenarios.wait(2s)
+        expect read_file("running-order.txt") == order
+      }
+      :save => {
+        app.type_text(ctrl_s)
+        scenarios.wait(1s)
+        is_saved = replaceable.has(order else "")
+        expect read_file("running-order.txt") == if is_saved { order_of(page) } else { order }
+        expect screen(app).contains("Saved the running order") == is_saved
+        if is_saved { replaceable.push(order_of(page)) }
+
+        is_offered = not is_saved and order?.starts_with("Running order\n") == true
+        expect screen(app).contains(differs) == is_offered
+        expect screen(app).contains("Ctrl-O overwrites running-order.txt") == is_offered
+      }
+      :overwrite => {
+        named = screen(app).cut_text("Ctrl-O overwrites ").1?.words().first()
+        app.type_text(ctrl_o)
+        scenarios.wait(1s)
+        is_saved = named == "running-order.txt" and order != "Granny's cake"
+        expect read_file("running-order.txt") == if is_saved { order_of(page) } else { order }
+        expect read_file("recipes.txt") == if named == "recipes.txt" { page } else { recipes }
+        if is_saved { replaceable.push(order_of(page)) }
+      }
+      :reopen => {
+        app.type_text(ctrl_q)
+        _ = app.wait_for_exit(1s)
+        expect read_file("running-order.txt") == order
+        page = recipes else panic("the page is never removed")
+        (app, replaceable) = (start(), ["", order_of(page)])
+      }
+      :add_note => write_file("running-order.txt", "{order_of(page)}Warm {at} plates!\n")
+      :put_recipe => write_file("running-order.txt", "Granny's cake")
+      :empty => write_file("running-order.txt", "")
+      :remove => remove_file("running-order.txt")
+      :change_page => write_file("recipes.txt", "Shell {at} peas.")
+    }
+  }
+}
+
+test "after any events, what I wrote in either file is replaced only once I'm told" (
+  events: OrderEvents,
+) with scenarios {
+  scenarios.run(main, autostart: false, () => expect_writing_kept(events))
+}
+
+test "so it is, whatever comes just before and after Ctrl-S" with scenarios {
+  conflict: List<OrderEvent> = each([], [:change_page, :type_step])
+  around: List<OrderEvent> = [each(OrderEvent.all), :save, each(OrderEvent.all)]
+  events = conflict + around + [:overwrite, :overwrite, :save]
+  scenarios.run(main, autostart: false, () => expect_writing_kept(events))
 }
