@@ -18,8 +18,6 @@
    for now, since "Dinner at 7, roast chicken" is a heading. It's shown in bold.
 8. Should "Turn the oven down", with no number, be flagged? For now the dish keeps its last
    temperature, and another dish may share the oven at that.
-10. Should Ctrl-S keep a running order that the cook has edited? It replaces it for now, which sits
-    badly with rule 7.
 11. How should these be read? For now no flag says that they're in doubt:
     - "Chop the onions and roast peppers for 5 minutes" is in the oven, and leaves the hands free.
     - "Heat the grill. Cook for 10 minutes" is on a burner, as a barbecue would be.
@@ -35,7 +33,7 @@
 4. The oven is never at two temperatures at once.
 5. Everything is done by dinner.
 6. A step with no recognizable time is flagged, on the screen and in the saved running order.
-7. What I typed isn't lost, and saving never destroys something else that I wrote.
+7. Saving and leaving never lose what I wrote, in either file, without telling me first.
 8. A job that I set apart with "then" or a semicolon is a step of its own, and is timed or flagged.
 9. Every word of my steps is in the plan exactly once, in the order that I wrote it.
 10. While a step has my food in the oven, as these rules read it, no other dish gets the oven at
@@ -138,4 +136,8 @@
   then, or that save fails, the page is printed with the reason, and the exit code is 1. If the page
   wasn't changed, leaving writes and prints nothing.
 - If another program changes the page's file, saving stops until Ctrl-O overwrites it.
-- Ctrl-S replaces an earlier running order, even an edited one, but no other kind of file.
+- Ctrl-S replaces only a file that's empty, or holds what this run saved there, or the running order
+  of the page as it was opened. A file that already holds the plan on the screen counts as saved.
+  Any other running order isn't replaced until Ctrl-O, and other kinds of file never are.
+- One Ctrl-O overwrites one file, which the foot of the screen names. If both files differ, that's
+  the running order right after Ctrl-S, and the page after any other key.

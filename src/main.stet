@@ -8,11 +8,11 @@ import terminal
 import extra/term_ui as ui
 import ./app { App }
 import ./saving { Paths, Saver }
-import ./storage { PageFile }
+import ./storage { OrderFile, PageFile }
 import ./view { Screen }
 
 // Files are only written by the two functions that check what they replace.
-claim never uses files except [files.read, PageFile.save, storage.save_running_order]
+claim never uses files except [files.read, PageFile.save, OrderFile.save]
 
 // Weaves several recipes into one timed plan.
 data Options {
@@ -62,7 +62,8 @@ fn main() -> u8 {
   }
 
   file = PageFile.load(paths.page) catch e { return io.report(1, "one-cook: {e}") }
-  var state = State { app: App.new(file.saved), screen: Screen.new(), saver: Saver.new(file) }
+  opened = App.new(file.saved)
+  var state = State { saver: Saver.new(file, opened), app: opened, screen: Screen.new() }
   exit_code: u8 = match run_on_screen(paths, edit state) {
     :quit => 0
     :interrupted => 130  // as a shell reports Ctrl-C

@@ -389,3 +389,32 @@ test "so it is, whatever comes just before and after Ctrl-S" with scenarios {
   events = conflict + around + [:overwrite, :overwrite, :save]
   scenarios.run(main, autostart: false, () => expect_writing_kept(events))
 }
+
+test "when both files differ, Ctrl-O overwrites only the one that's named" with scenarios {
+  scenarios.run(main, autostart: false, () => {
+    app = start()
+    write_file("recipes.txt", "Shopping")
+    write_file("running-order.txt", "Running order\nWarm the plates!")
+    press(app, "Chop.{ctrl_s}", "Ctrl-O overwrites running-order.txt")
+    press(app, " Stir.", "Ctrl-O overwrites recipes.txt")
+    app.type_text("{ctrl_o}{ctrl_o}")
+    scenarios.wait(1s)
+    expect read_file("recipes.txt") == "Chop. Stir." and running_order().ends_with("plates!")
+
+    write_file("recipes.txt", "Shopping")
+    press(app, " Fry.{ctrl_s}", "Ctrl-O overwrites running-order.txt")
+    press(app, ctrl_o, "Ctrl-O overwrites recipes.txt")
+    expect read_file("recipes.txt") == "Shopping"
+      and running_order() == order_of("Chop. Stir. Fry.")
+  })
+}
+
+test "Ctrl-O saves the plan as it is then, if I've typed since Ctrl-S" with scenarios {
+  scenarios.run(main, autostart: false, () => {
+    write_file("running-order.txt", "Running order\nWarm the plates!")
+    app = start()
+    press(app, "Chop.{ctrl_s}", differs)
+    press(app, " Stir.{ctrl_o}", "Saved the running order")
+    expect running_order() == order_of("Chop. Stir.") and not screen(app).contains("Ctrl-O")
+  })
+}

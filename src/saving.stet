@@ -2,7 +2,7 @@
 import io
 import extra/term_ui as ui
 import ./app { App }
-import ./storage { PageFile, Refusal }
+import ./storage { OrderFile, PageFile, Refusal }
 import ./view { Screen }
 import ./wording
 
@@ -10,16 +10,32 @@ const save_interval = 1s
 
 pub data Paths { page: Path, running_order: Path }
 
-pub type Saver { file: PageFile, is_in_conflict: Bool = false }
+// Ctrl-O overwrites the running order if that's offered, or else the page if that's in conflict.
+pub type Saver {
+  file: PageFile,
+  order_file: OrderFile,
+  is_in_conflict: Bool = false,
+  is_order_offered: Bool = false,
+}
 
-pub fn Saver.new(take file: PageFile) -> Saver { Saver { file } }
+// `app` has the page as it was opened.
+pub fn Saver.new(take file: PageFile, app: App) -> Saver {
+  Saver { file, order_file: OrderFile.new(wording.running_order(app.plan)) }
+}
 
 // This runs in every pass of the view.
 pub fn Saver.handle_events(edit self, paths: Paths, app: App, edit screen: Screen) {
-  // Only Ctrl-O writes over another program's change.
+  // Only Ctrl-O writes over another program's change, and then in just one file.
   claim before PageFile.save(overwrites: overwrites) {
     not overwrites or last ui.is_pressed(:char('o'), :ctrl, _) returned true
   }
+
+  claim before OrderFile.save(overwrites: overwrites) {
+    not overwrites or last ui.is_pressed(:char('o'), :ctrl, _) returned true
+  }
+
+  claim PageFile.save(overwrites: true) never called
+    or OrderFile.save(overwrites: true) never called
 
   if @file.is_current(app.text) {
     (screen.warning, @is_in_conflict) = (none, false)
@@ -27,14 +43,33 @@ pub fn Saver.handle_events(edit self, paths: Paths, app: App, edit screen: Scree
     screen.warning = @save_page(paths, app)
   }
 
-  if @is_in_conflict and ui.is_pressed(:char('o'), mods: :ctrl, help: "overwrite") {
-    screen.warning = @write_page(paths, app, overwrites: true)
+  // Any other key hands Ctrl-O to a page that needs it, so that either file can be overwritten
+  // alone. The timer doesn't, or the file could change just as the cook pressed Ctrl-O.
+  ui.intercept_keys(event => {
+    if @is_in_conflict and event is not :key(:char('o'), :ctrl) { @is_order_offered = false }
+    false
+  })
+
+  if @file_to_overwrite(paths) is not none
+      and ui.is_pressed(:char('o'), mods: :ctrl, help: "overwrite") {
+    if @is_order_offered {
+      screen.notice = @save_running_order(paths, app, overwrites: true)
+    } else {
+      screen.warning = @write_page(paths, app, overwrites: true)
+    }
   }
 
   if ui.is_pressed(:char('s'), mods: :ctrl, help: "save running order") {
     screen.warning = @save_page(paths, app)
-    screen.notice = save_running_order(paths, app)
+    screen.notice = @save_running_order(paths, app)
   }
+
+  screen.file_to_overwrite = @file_to_overwrite(paths)
+}
+
+fn Saver.file_to_overwrite(self, paths: Paths) -> Text? {
+  if @is_order_offered { return paths.running_order.display() }
+  if @is_in_conflict { paths.page.display() } else { none }
 }
 
 // Returns what went wrong, if the page isn't saved. An earlier save isn't enough here, since
@@ -70,26 +105,32 @@ fn Saver.write_page(edit self, paths: Paths, app: App, overwrites: Bool = false)
   none
 }
 
-fn save_running_order(paths: Paths, app: App) -> view.Notice {
+fn Saver.save_running_order(
+  edit self,
+  paths: Paths,
+  app: App,
+  overwrites: Bool = false,
+) -> view.Notice {
   // What's saved is the plan on the screen, and the cook is only told so if it was.
-  claim before storage.save_running_order(path, page_path, text) {
+  claim before OrderFile.save(_, path, page_path, text) {
     path == paths.running_order
       and page_path == paths.page
       and text == wording.saved_text(app.plan, wording.clock_width(app.plan))
   }
 
-  claim (result is :done(_)) == storage.save_running_order returned _
+  claim (result is :done(_)) == OrderFile.save returned _
 
+  @is_order_offered = false
   if app.plan.slots.is_empty() { return :failed("There are no steps to save yet.") }
 
   name = paths.running_order.display()
-  storage.save_running_order(
-    paths.running_order,
-    paths.page,
-    wording.running_order(app.plan),
-  ) catch e {
+  text = wording.running_order(app.plan)
+  @order_file.save(paths.running_order, paths.page, text, overwrites) catch e {
+    @is_order_offered = e is Refusal(:changed_elsewhere)
     return :failed(match e {
-      Refusal(_) => "The running order isn't saved: {name} holds something else."
+      Refusal(:changed_elsewhere) =>
+        "The running order isn't saved: {name} differs, and may have notes."
+      Refusal(:not_a_running_order) => "The running order isn't saved: {name} holds something else."
       io.Error(reason) => "The running order isn't saved: {reason}"
     })
   }

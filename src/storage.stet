@@ -59,13 +59,23 @@ pub fn PageFile.save(edit self, path: Path, text: Str, overwrites: Bool = false)
   self = PageFile { saved: text }
 }
 
-// Replaces an earlier running order, but no other kind of file, and never the page itself.
-pub fn save_running_order(path: Path, page_path: Path, text: Str) {
+// `ours` has the running orders that hold nothing of the cook's own: that of the page as it was
+// opened, and those that this run has saved. A save that failed may still have reached the file.
+pub type OrderFile { ours: List<Text> }
+
+pub fn OrderFile.new(take as_opened: Text) -> OrderFile { OrderFile { ours: [as_opened] } }
+
+// Replaces a running order that's ours, or any running order if `overwrites` is set. It replaces no
+// other kind of file, and never the page itself.
+pub fn OrderFile.save(edit self, path: Path, page_path: Path, text: Str, overwrites: Bool = false) {
   claim before io.update(path: to) {
     to == path and last io.is_same_file(path, page_path) returned false
   }
 
   claim if succeeds { io.update returned _ }
+
+  // What it finds in the file never becomes ours.
+  claim every order in @ours { order == text or (old @ours).has(order) }
 
   if io.is_same_file(path, page_path) { fail Refusal.not_a_running_order }
 
@@ -75,12 +85,21 @@ pub fn save_running_order(path: Path, page_path: Path, text: Str) {
       contents.is_empty() or contents.starts_with("Running order\n")
     }
 
-    if had is some(contents)
-        and not contents.is_empty()
-        and not contents.starts_with("{wording.heading}\n") {
-      fail Refusal.not_a_running_order
+    claim if succeeds and had is some(contents) and not overwrites {
+      contents.is_empty() or contents == text or any order in @ours { contents == order }
+    }
+
+    if had is some(contents) and not contents.is_empty() {
+      if not contents.starts_with("{wording.heading}\n") { fail Refusal.not_a_running_order }
+      is_ours = contents == text.bytes or @ours.any(order => contents == order.bytes)
+      if not is_ours and not overwrites { fail Refusal.changed_elsewhere }
     }
 
     copy text.bytes
-  })
+  }) catch io.Error(e) {
+    @ours.push_unique(text)
+    fail e
+  }
+
+  @ours.push_unique(text)
 }

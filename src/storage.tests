@@ -41,14 +41,36 @@ test "whatever fails, the file holds a whole page, and the next save works" {
 }
 
 test "a running order replaces only another running order" {
-  save_running_order("plan.txt", "page.txt", "Running order\nold")
-  save_running_order("plan.txt", "page.txt", "Running order\nnew")
+  var file = OrderFile.new("")
+  file.save("plan.txt", "page.txt", "Running order\nold")
+  file.save("plan.txt", "page.txt", "Running order\nnew")
   expect io.read_text("plan.txt") == "Running order\nnew"
-  expect save_running_order("plan.txt", "./plan.txt", "") fails Refusal.not_a_running_order
+  overwrites = each(false, true)
+  expect file.save("plan.txt", "./plan.txt", "", overwrites) fails Refusal.not_a_running_order
 
   io.save("cake.txt", "Granny's cake")
-  expect save_running_order("cake.txt", "page.txt", "") fails Refusal.not_a_running_order
+  expect file.save("cake.txt", "page.txt", "", overwrites) fails Refusal.not_a_running_order
   expect io.read_text("cake.txt") == "Granny's cake"
+}
+
+test "a running order that this run saved earlier, or that's already right, isn't asked about" {
+  var file = OrderFile.new("")
+  for text in ["one", "two"] { file.save("plan.txt", "page.txt", "Running order\n{text}") }
+  io.save("plan.txt", "Running order\n{each("one", "three")}")
+  file.save("plan.txt", "page.txt", "Running order\nthree")
+  expect io.read_text("plan.txt") == "Running order\nthree"
+}
+
+test "whatever fails, the next save of the running order works" {
+  var file = OrderFile.new("")
+  simulate(() => {
+    for text in ["one", "two"] {
+      file.save("plan.txt", "page.txt", "Running order\n{text}") catch io.Error(_) {}
+    }
+  })
+
+  file.save("plan.txt", "page.txt", "Running order\nthree")
+  expect io.read_text("plan.txt") == "Running order\nthree"
 }
 
 test "a page that begins with a pasted byte-order mark can be saved again" {

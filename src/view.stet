@@ -14,6 +14,7 @@ pub type Notice = done(Text) | failed(Text)
 pub type Screen {
   pub warning: Text? = none,
   pub notice: Notice? = none,
+  pub file_to_overwrite: Text? = none,
   top_row: Size = 0,
   selected_row: Size = 0,
 }
@@ -46,6 +47,10 @@ fn status(screen: Screen) {
     some(:done(message)) => ui.text(message, style: palette.success)
     some(:failed(message)) => ui.text(message, style: palette.failure)
     none => ui.key_help()
+  }
+
+  if screen.file_to_overwrite is some(name) {
+    ui.text("Ctrl-O overwrites {name}", style: palette.warning)
   }
 }
 
