@@ -395,3 +395,18 @@ test "a step with no period is planned, or else named as a title with no steps" 
     "7:00pm  Serve.",
   ]
 }
+
+test "no other dish shares an oven that I've turned down" {
+  turn = each("Turn the oven down", "Reduce the heat")
+  beef = "Beef\nRoast at 220 for 20 minutes. {turn} and roast for 40 minutes."
+  expect rows_for("{beef}\n\nTart\nBake at 220 for 30 minutes.") == [
+    "5:50pm  Tart: Bake at 220 for 30 minutes. [oven 220°C until 6:20pm]",
+    "6:00pm  Beef: Roast at 220 for 20 minutes. [oven 220°C until 6:20pm]",
+    "6:20pm  Beef: {turn} and roast for 40 minutes. [oven until 7:00pm] ? no single oven temperature",
+  ]
+}
+
+test "reducing the heat under a pan leaves the oven alone" {
+  pie = "Bake at 180 for 20 minutes. Reduce the heat and simmer for 5 minutes. Bake for 10 minutes."
+  expect last_step("Pie\n{pie}") == "6:50pm [oven 180°C until 7:00pm]"
+}
