@@ -697,3 +697,99 @@ test "warming and cooling are still jobs after another" {
 
   expect_last_step(step, needs)
 }
+
+// The words around what's turned up or down.
+table Turn    | before: Str  | after: Str {
+  down        | "turn"       | " down"
+  up          | "turn"       | " up a little"
+  down_first  | "turn down"  | ""
+  back_up     | "turn"       | " back up"
+  right_down  | "turning"    | " right down"
+  lower       | "lower"      | ""
+  reduce      | "reduce"     | " slightly"
+  raise       | "raise"      | ""
+  increase    | "increase"   | ""
+  lowering    | "lowering"   | ""
+  increasing  | "increasing" | ""
+  turned      | "keep"       | " turned down"
+  from_before | "turn"       | " down from 220C"
+}
+
+table Control  | words: Str                    | names_oven: Bool {
+  the_oven     | "the oven"                    | true
+  no_article   | "oven"                        | true
+  oven_heat    | "your oven temperature"       | true
+  ovens_heat   | "the oven's heat"             | true
+  heat_of_oven | "the temperature of the oven" | true
+  heat         | "the heat"                    | false
+  temperature  | "the temperature"             | false
+}
+
+fn Turn.of(self, control: Control) -> Text { "{@before} {control.words}{@after}" }
+
+test "once the oven is turned up or down, the dish has it alone until I give a temperature" (
+  history: History,
+  last: Cooking,
+  turn: Turn,
+  control: Control,
+) {
+  words = turn.of(control)
+  step = each(
+    "Now {words} and roast for 40 minutes.",
+    "Now {words} and cook in the oven until tender.",
+    "Roast at 220 for 20 minutes, {words} halfway.",
+    "Put in the oven and {words}, then leave for an hour.",
+    if control.names_oven { "Now {words}." } else { "Now {words} and bake." },
+  )
+
+  start = "{after(history)}{last.words} {step}"
+  expect steps_in(start).last()?.job.needs.oven == :unstated
+  expect_last_step("{start} Rest. Bake for 5 minutes.", Needs { oven: :unstated })
+  expect steps_in("{start} Cook for 5 more minutes.").last()?.job.needs.oven is none
+    | some(:unstated)
+  expect_last_step("{start} Bake at 150 for 5 minutes. Bake for 5 minutes.", oven(150))
+}
+
+test "a turn of the oven is where a turn by some degrees would be" (control: Control) {
+  (before, turn) = each((", ", "turning"), (" before ", "turning"), (", ", "reducing"))
+  start = "Roast at 220 for 20 minutes{before}{turn} {control.words}"
+  lowered = if turn == "turning" { "{start} down" } else { start }
+  time = each("for 30 minutes", "for a further 30 minutes")
+  expect steps_in("{lowered} {time}.").map(step => step.job)
+    == steps_in("{lowered} by 20 degrees {time}.").map(step => step.job)
+}
+
+test "a turn that gives its temperature sets that" (
+  turn: Turn,
+  control: Control,
+  degrees: Degrees,
+) {
+  if turn is :from_before { return }  // That step has two temperatures, so it's flagged.
+  step = each("to {degrees} and bake", "and bake at {degrees}")
+  expect oven_after_hot_start("Now {turn.of(control)} {step}. Bake.") == :celsius(degrees)
+}
+
+test "turning a burner, or moving the food, leaves the oven alone" (turn: Turn) {
+  heat = turn.of(each(Control.heat, :temperature)).trim_suffix(" from 220C")
+  step = each(
+    "Now {heat} and simmer for 5 minutes.",
+    "Fry for 5 minutes, then {heat} and cook for 5 minutes.",
+    "Preheat the oven to 295, {heat} under the pan and simmer for 5 minutes.",
+    "Bake on the lower oven shelf.",
+    "Bake in the lower oven.",
+    "Raise the oven rack and bake.",
+    "Lower the oven dish into a tray of water and bake.",
+    "Lower it into the tin and bake.",
+    "Turn it upside down and bake.",
+    "Turn the oven on and put the pie cut side down.",
+    "Reduce the sauce and bake.",
+  )
+
+  expect oven_after_hot_start("{step} Bake for 20 minutes.") == :celsius(295)
+}
+
+test "\"it\" is the heat, in a step that's in the oven" {
+  turn = each("Turn it down", "Turn it up a bit", "Lower it", "Increase it slightly")
+  expect oven_after_hot_start("{turn} and bake for 20 minutes.") == :unstated
+  expect oven_after_hot_start("{turn} and simmer. Bake for 20 minutes.") == :celsius(295)
+}
