@@ -16,8 +16,6 @@
    "4." wrapped onto the next line, the bake keeps the dish's last temperature, or is flagged.
 7. Is a job in the serving time's sentence, as in "Dinner at 7, chop the onions", a step? It isn't
    for now, since "Dinner at 7, roast chicken" is a heading. It's shown in bold.
-8. Should "Turn the oven down", with no number, be flagged? For now the dish keeps its last
-   temperature, and another dish may share the oven at that.
 11. How should these be read? For now no flag says that they're in doubt:
     - "Chop the onions and roast peppers for 5 minutes" is in the oven, and leaves the hands free.
     - "Heat the grill. Cook for 10 minutes" is on a burner, as a barbecue would be.
@@ -39,6 +37,8 @@
 10. While a step has my food in the oven, as these rules read it, no other dish gets the oven at
     another temperature.
 11. Nothing that I wrote under a dish runs before the steps above it, unless I started a new title.
+12. Once I've changed the oven to a temperature that I didn't give, that dish shares the oven with
+    no other until I give one.
 
 ## Other rules
 - The serving time is the first sentence, or follows a heading. Without one, the plan counts down.
@@ -64,7 +64,8 @@
 - A sentence with several times is split into a step for each. Between two times, a comma can begin
   the step before an "and" does, as in "fry for 2 minutes, add stock and simmer for an hour".
 - A temperature just before "for" goes with the time after it, as in "roast at 220 for 10 minutes,
-  lowering to 180 for 30 minutes".
+  lowering to 180 for 30 minutes". So does a turn of the oven or the heat, as in "lowering the heat
+  for 30 minutes", which carries on where the step before was.
 - Joining words and punctuation stay with the job after them, or else the one before. A whole
   sentence of them, such as "Then.", has no job to stay with, so it's a flagged step.
 - An "and leave" or the like begins a step even after a time that can't be used, such as "a few
@@ -122,6 +123,10 @@
   degrees") and a measure ("to 50 cm") don't set the oven.
 - "200/180 fan" is 200. "Gas mark ½" and "lower it by 20 degrees" change the oven to a temperature
   that isn't known, so the dish's oven steps are flagged until it states one.
+- So does turning the oven up or down, or lowering, reducing, raising or increasing it, with no
+  temperature after those words in the step. So does doing that to "the heat", "the temperature" or
+  "it" in a step that's in the oven. "Reduce the heat and simmer", "raise the oven rack" and "lower
+  it into the tin" leave the oven alone.
 - An oven step with no temperature keeps its dish's last one. With none, or two in one step, or
   under the grill with none stated, it's flagged and has the oven to itself.
 - The oven takes no time to change temperature. A cook who wants some writes a step: "Heat the oven

@@ -5,8 +5,9 @@ import ./places {
   mentions_oven, mentions_oven_dish, mentions_tray, names_burner, names_resting_place,
   oven_or_grill_in,
 }
-import ./temperatures { find_temperature }
+import ./temperatures { find_temperature, gives_new_temperature }
 import ./times { TimePhrase }
+import ./turns { last_turn }
 import ./verbs { Action, Verb, bare_verb, puttings, verbs_up_to }
 import ./words { Word, has_any, is_content, skip, text_at }
 
@@ -32,7 +33,7 @@ pub fn NeedsReader.new() -> NeedsReader { NeedsReader {} }
 
 pub fn NeedsReader.read(edit self, words: [Word], time: TimePhrase?) -> Needs {
   time_at = time?.first else words.size
-  stated = find_temperature(words)
+  var stated = find_temperature(words)
   found = verbs_up_to(words, time_at)
   is_cook = is_cook_step(words, found.last(), time_at)
   implied_place = if is_cook and is_further_time(words, time) {
@@ -48,7 +49,14 @@ pub fn NeedsReader.read(edit self, words: [Word], time: TimePhrase?) -> Needs {
     action is :bake or uses_grill or mentions_oven(words) or found.any(verb => verb.action is :bake)
   uses_burner = action is :fry | :boil or (not uses_oven and mentions_burner(words))
 
-  if uses_oven and stated is some(temperature) { @temperature = temperature }
+  if uses_oven and turns_oven_to_unknown(words, uses_burner) { stated = :unstated }
+  if uses_oven and stated is some(temperature) {
+    @temperature = temperature
+    if temperature is :unstated and @last_cooked is some(:grill(_)) {
+      @last_cooked = :grill(:unstated)
+    }
+  }
+
   temperature = match implied_place {
     some(:grill(as_before)) => stated else as_before
     _ if uses_grill => stated else :unstated
@@ -81,6 +89,14 @@ pub fn NeedsReader.read(edit self, words: [Word], time: TimePhrase?) -> Needs {
     burner: uses_burner,
     oven: if uses_oven { temperature } else { none },
   }
+}
+
+// Returns whether a step that's in the oven turns it up or down, and doesn't say to what. In "heat
+// the oven to 200, reduce the heat and simmer", the second heat is the burner's.
+fn turns_oven_to_unknown(words: [Word], uses_burner: Bool) -> Bool {
+  turn = last_turn(words) else return false
+  is_burners = uses_burner and not turn.names_oven and find_temperature(words) is not none
+  not is_burners and not gives_new_temperature(words, turn.first)
 }
 
 // A step that isn't understood is taken to be hands-on, so that the cook is never double-booked.
@@ -281,12 +297,14 @@ fn action_of_place(words: [Word], is_oven_named: Bool) -> Action? {
   if is_oven_named { :bake } else { none }
 }
 
-// As in "then 10 minutes uncovered", or "give it five more minutes".
+// As in "then 10 minutes uncovered", "give it five more minutes" or "reducing the heat for an
+// hour".
 fn continues_last_step(words: [Word], time_at: Size) -> Bool {
   time_at < words.size
     and (words[..time_at].all(word => word.text is "and" | "then" | "for" | "about")
       or has_any(words[time_at..], ["more", "another", "longer"])
-      or has_any(words, ["further"]))
+      or has_any(words, ["further"])
+      or (last_turn(words[..time_at]) is some(turn) and words[turn.first].text.ends_with("ing")))
 }
 
 // "Cook the pasta" starts something new, where "cook for ten minutes" carries on.

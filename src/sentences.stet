@@ -2,6 +2,7 @@
 import unicode
 import ./temperatures { find_temperature }
 import ./times { find_phrases }
+import ./turns { last_turn }
 import ./words { Word, is_content, skip, text_at }
 
 // Byte offsets in a text, from `start` up to `end`.
@@ -157,8 +158,9 @@ fn next_step_at(all: [Word], from: Size, to: Size) -> Size {
   max(start, earliest)
 }
 
-// In "lowering to 180 for 30 minutes", the temperature goes with the time after it. Returns where
-// the words about it begin, if the words from `from` to `to` end that way.
+// In "lowering to 180 for 30 minutes" and "lowering the heat for 30 minutes", the change goes with
+// the time after it. Returns where the words about it begin, if the words from `from` to `to` end
+// that way.
 fn new_temperature_at(all: [Word], from: Size, to: Size) -> Size? {
   var end = to
   while end > from and text_at(all, end - 1) is "a" | "further" | "another" | "about" { end -= 1 }
@@ -168,9 +170,11 @@ fn new_temperature_at(all: [Word], from: Size, to: Size) -> Size? {
   last = try lead.last()
   ends_in_temperature = find_temperature(lead) is not none
     and (last.text[0].is_digit() or last.text is "c" | "f" | "°" | "º" | "degrees" | "fan")
-  if not ends_in_temperature { return none }
+  turn_at = if last_turn(lead) is some(turn) and turn.end == lead.size { turn.first } else { none }
+  if not ends_in_temperature and turn_at is none { return none }
 
   at = try (lead.find_last_where(word => word.text is "," | "before" | "followed")
+    else turn_at
     else lead.find_last_where(word => word.text.ends_with("ing"))
     else lead.find_last_where(word => word.text is "at" | "to"))
   from + if lead[at].text == "," { at + 1 } else { at }

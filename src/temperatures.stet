@@ -35,6 +35,19 @@ pub fn find_temperature(words: [Word]) -> Temperature? {
   first
 }
 
+// Returns whether the words from `first` on say what the oven is changed to, as "from 220C"
+// doesn't.
+pub fn gives_new_temperature(words: [Word], first: Size) -> Bool {
+  for at in first..words.size {
+    is_old = text_at(words, before_hedge(words, at) - 1) == "from"
+    if not is_old and temperature_at(words, at) is not none and not is_of_food(words, at) {
+      return true
+    }
+  }
+
+  false
+}
+
 fn is_same_scale(a: Temperature, b: Temperature) -> Bool {
   (a, b) is (:celsius(_), :celsius(_))
     | (:fahrenheit(_), :fahrenheit(_))
