@@ -410,3 +410,14 @@ test "reducing the heat under a pan leaves the oven alone" {
   pie = "Bake at 180 for 20 minutes. Reduce the heat and simmer for 5 minutes. Bake for 10 minutes."
   expect last_step("Pie\n{pie}") == "6:50pm [oven 180°C until 7:00pm]"
 }
+
+test "a choice of times takes the longer, and not both" {
+  step = each(
+    "Bake at 180 for 20 minutes (25 minutes if frozen).",
+    "Bake at 180 for 20 minutes, or 25 minutes if frozen.",
+    "Bake at 180 for 20 minutes (if frozen, 25 minutes).",
+    "Bake at 180 for 25 minutes (or 20 minutes if small).",
+  )
+
+  expect rows_for("Pie\n{step}") == ["6:35pm  Pie: {step} [oven 180°C until 7:00pm]"]
+}
