@@ -793,3 +793,83 @@ test "\"it\" is the heat, in a step that's in the oven" {
   expect oven_after_hot_start("{turn} and bake for 20 minutes.") == :unstated
   expect oven_after_hot_start("{turn} and simmer. Bake for 20 minutes.") == :celsius(295)
 }
+
+// The words around a time that's for another case.
+table Case        | before: Str                  | after: Str {
+  bracketed       | " ("                         | " if frozen)"
+  or_inside       | " (or about "                | " if small)"
+  if_first        | " (if frozen, "              | ")"
+  if_then         | " (if frozen, then "         | ")"
+  own_verb        | " (if thick, cover and fry " | ")"
+  comma_inside    | " ("                         | ", if large and frozen)"
+  nested          | " ("                         | " (covered) if large)"
+  square          | " ["                         | " IF FROZEN]"
+  or_after        | ", or "                      | " if frozen"
+  or_for          | ", or for "                  | ", if small"
+  or_if_first     | ", or if frozen, "           | ""
+  or_if_set_apart | ", or, if frozen, for "      | ""
+}
+
+type Alternative { case: Case, minutes: FewMinutes }
+type Alternatives = List<Alternative> where it.size <= 3
+
+fn Alternative.words(self) -> Text { "{@case.before}{@minutes} minutes{@case.after}" }
+
+test "times for other cases add no step, and the longest counts" (
+  task: Task,
+  minutes: FewMinutes,
+  aside: Aside,
+  others: Alternatives,
+) {
+  step =
+    "{task.words} for {minutes} minutes{aside.words}{others.map(other => other.words()).join("")}"
+  longest = max(minutes, others.map(other => other.minutes).max() else minutes)
+  job = Job { minutes: longest, needs: needs_of(task) }
+  expect steps_in("{step}.").map(read => (read.text, read.job)) == [("{step}.", job)]
+
+  // A job that comes next keeps its own step and time, whatever it depends on.
+  (ending, opening) = each((",", ""), ("", "and "), (",", "then "), (";", ""))
+  next = "{opening}simmer for 50 minutes{each("", " if you like")}."
+  expect steps_in("{step}{ending} {next}").map(read => (read.text, read.job))
+    == [("{step}{ending}", job), (next, Job { minutes: 50, needs: burner })]
+}
+
+test "several cases can share their brackets" (first: FewMinutes, second: FewMinutes) {
+  cases = "({first} minutes if fresh{each(",", ";", ", or")} {second} minutes if frozen)"
+  expect steps_in("Bake for 20 minutes {cases}.").map(step => step.job.minutes)
+    == [max(20, max(first, second))]
+  expect steps_in("Bake {cases}.").map(step => step.job.minutes) == [max(first, second)]
+}
+
+test "a limit is still a limit, beside an \"if\" or a choice" (offer: Offer, other: Alternative) {
+  limit = each(" ({offer.words} 2 days if covered)", ", or{offer.words} 2 days if covered")
+  expect steps_in("Chill for 30 minutes{limit}.").map(step => step.job.minutes) == [30]
+  expect steps_in("Chill for 30 minutes{other.words()},{offer.words} 2 days.")
+      .map(step => step.job.minutes)
+    == [max(30, other.minutes)]
+}
+
+test "a time that's more work isn't taken for a choice" (first: FewMinutes, second: FewMinutes) {
+  recipe = each(
+    "Boil for {first} minutes, drain and chill ({second} minutes if you can).",
+    "Bake for {first} minutes until golden and leave ({second} minutes if hot).",
+    "Bake for {first} minutes (longer if frozen), rest for {second} minutes.",
+    "Bake for {first} minutes, or longer if frozen, and rest for {second} minutes.",
+    "Bake for {first} minutes, or until golden, rest for {second} minutes if you like.",
+    "Bake for {first} minutes, or if you like until golden, rest for {second} minutes.",
+    "Bake for {first} minutes (if hot, take out; rest for {second} minutes).",
+    "Bake for {first} minutes ({second} minutes more if frozen).",
+    "Bake for {first} minutes (if frozen, add {second} minutes).",
+    "Bake for {first} minutes, or for a further {second} minutes if frozen.",
+    "(Chop for {first} minutes and fry for {second} minutes if you like.)",
+  )
+
+  expect steps_in(recipe).map(step => step.job.minutes) == [first, second]
+}
+
+test "a choice can give a vague time its minutes, but not a rate" (other: Alternative) {
+  expect steps_in("Fry for a few minutes{other.words()}.").map(step => step.job.minutes)
+    == [other.minutes]
+  expect steps_in("Roast at 180 for 20 minutes a pound{other.words()}.").map(step => step.flags())
+    == [[:no_time]]
+}
