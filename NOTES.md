@@ -20,7 +20,6 @@
     - "Chop the onions and roast peppers for 5 minutes" is in the oven, and leaves the hands free.
     - "Heat the grill. Cook for 10 minutes" is on a burner, as a barbecue would be.
     - "Keeps for 3 days in the fridge" is a wait of three days.
-    - "Bake for 20 minutes (25 minutes if frozen)" is 45 minutes.
     - "Fry for 3 minutes on both sides" is 3 minutes.
     - "Bake at 180 1/2 hour" is 180 and a half hours.
 
@@ -86,6 +85,10 @@
   and punctuation. Several such times can follow one another, but a semicolon still begins a step.
   Any other "up to" time counts in full, and "a few minutes or up to an hour" is one step of an
   hour.
+- Any other time after a step's own, in brackets or after ", or", with "if" in the same aside, is a
+  choice. It begins no step, and the longer counts. It isn't a choice if it's extra ("5 minutes more
+  if frozen"), or if another job comes first ("and chill (2 hours if you can)"). A rate with a
+  choice still counts as no time. The step's own time is the one that's underlined.
 - A step with no time stays in the plan as a one-minute job, so that it can't share a minute with a
   job that it clashes with.
 - The last cooking verb before the time says what a step needs. A step with none that's known is

@@ -811,7 +811,7 @@ table Case        | before: Str                  | after: Str {
 }
 
 type Alternative { case: Case, minutes: FewMinutes }
-type Alternatives = List<Alternative> where it.size <= 3
+type Alternatives = List<Alternative> where 1 <= it.size <= 3
 
 fn Alternative.words(self) -> Text { "{@case.before}{@minutes} minutes{@case.after}" }
 

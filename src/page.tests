@@ -111,7 +111,7 @@ const pieces: List<Text> = [
   "every ", "per ", "side ", "to ", "few ", "overnight ", "½", "(", ")", "\r", "\t", "between ",
   "now ", "leave ", "or up to ", "and up to ", "the final ", "up to ", "preferably ", "180. ",
   "the first ", "lowering ", "before ", "about ", "or two ", "each ", "gas ", "/", "9 minutes ",
-  "To serve", "until ", "the heat ", "turn ", "oven ", "down ",
+  "To serve", "until ", "the heat ", "turn ", "oven ", "down ", "if ", ", or ", " (", "more ",
 ]
 
 test "no word is lost from a page of cooking words" (choices: List<u8>) {

@@ -1,8 +1,10 @@
 // Splits a line into steps. A step is a sentence, or a part of one that has several jobs.
 import unicode
+import ./choices { only_names_case }
 import ./temperatures { find_temperature }
-import ./times { find_phrases }
+import ./times { Timing, find_phrases, find_timings }
 import ./turns { last_turn }
+import ./verbs { added_job_at }
 import ./words { Word, is_content, skip, text_at }
 
 // Byte offsets in a text, from `start` up to `end`.
@@ -72,9 +74,10 @@ pub fn steps(text: Str, sentence: Span) -> List<Span> {
 // A clause ends at "then" or a semicolon, unless that would leave one side with nothing to do.
 fn clause_ends(all: [Word]) -> List<Size> {
   last_content = all.find_last_where(word => is_content(word)) else return [all.size]
+  timings = find_timings(all)
   var ends = List<Size>(), has_content = false
   for at in 0..=last_content {
-    if has_content and begins_clause(all, at) {
+    if has_content and begins_clause(all, at) and not leads_to_choice(all, at, timings) {
       ends.push(at)
       has_content = false
     }
@@ -91,6 +94,12 @@ fn begins_clause(all: [Word], at: Size) -> Bool {
     or (text_at(all, skip(all, at, ["and"])) == "then" and not is_in_now_and_then(all, at))
 }
 
+// There's no job after the "then" in "(if frozen, then 25 minutes)".
+fn leads_to_choice(all: [Word], at: Size, timings: [Timing]) -> Bool {
+  next = timings.get(timings.partition_point(timing => timing.phrase.first < at)) else return false
+  next.role is :choice(aside) and aside.first < at and only_names_case(all[at..next.phrase.first])
+}
+
 fn is_in_now_and_then(all: [Word], at: Size) -> Bool {
   [at - 2, at - 1, at].any(
     first => (text_at(all, first), text_at(all, first + 1), text_at(all, first + 2))
@@ -100,33 +109,21 @@ fn is_in_now_and_then(all: [Word], at: Size) -> Bool {
 
 // Returns where a clause's steps begin, apart from its first. One may begin after each time.
 fn later_steps_at(clause: [Word]) -> List<Size> {
-  found = find_phrases(clause).filter(phrase => not phrase.is_within_another(clause))
+  found = find_timings(clause)
   var starts = List<Size>()
   for index, time in found {
     next = found.get(index + 1)
-    start = if next is some(later) and not later.is_limit_after(time, clause) {
-      next_step_at(clause, time.end, later.first)
-    } else {
-      added_job_at(clause, time.end, next?.first else clause.size) else continue
+    to = next?.phrase.first else clause.size
+    start = match next?.role {
+      some(:own) => next_step_at(clause, time.end, to)
+      some(:choice(_)) => continue
+      some(:limit) | none => added_job_at(clause, time.end, to) else continue
     }
 
     starts.push(start)
   }
 
   starts
-}
-
-// Finds the "and" in "knead for ten minutes and leave to rise", but not in "until crisp and brown".
-fn added_job_at(all: [Word], from: Size, to: Size) -> Size? {
-  for at in from..to {
-    if text_at(all, at) == "and"
-        and text_at(all, at + 1) is "bake" | "roast" | "grill" | "broil" | "fry" | "boil" | "simmer"
-          | "leave" {
-      return at
-    }
-  }
-
-  none
 }
 
 // Chooses where the next step begins, from the word after one time to the first word of the next.

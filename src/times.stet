@@ -1,11 +1,19 @@
 // Finds the phrases in a sentence that say how long something takes.
 import ./amounts { Amount, amount_at, fraction_at, spelled_at }
+import ./choices { Aside, choice_around }
 import ./kitchen { Minutes }
-import ./words { Word, before_hedge, is_punctuation, skip, text_at }
+import ./words { Word, before_hedge, has_any, is_punctuation, skip, text_at }
 
 // The words from `first` up to `end`. `minutes` is none if they speak of a time but don't give one
 // that a plan can use, as in "a few minutes" or "20 minutes per pound".
 pub data TimePhrase { first: Size, end: Size, minutes: Minutes? }
+
+// A time is a job's own, or it goes with the time before: as a limit on how long the food can be
+// left, or as a choice for another case.
+pub type Role = own | limit | choice(Aside)
+
+// `end` is after the time, and after any choice's aside that it's in.
+pub data Timing { phrase: TimePhrase, role: Role, end: Size }
 
 // A length of time that has been read up to the word at `end`. `unit` is its last, in seconds.
 data Length { seconds: F64, unit: F64, end: Size }
@@ -22,22 +30,69 @@ table seconds_in(unit: Str) -> F64? {
   else                                      => none
 }
 
-// Returns the times that count. A limit counts only where there's no usable time before it.
+// Returns the times that count. A limit counts only where there's no usable time before it, and a
+// choice only if it's longer. A rate could come to any length, so no choice is known to be longer.
 pub fn find_times(words: [Word]) -> List<TimePhrase> {
-  var found = List<TimePhrase>(), previous: TimePhrase? = none
-  for phrase in find_phrases(words) {
-    if phrase.is_within_another(words) { continue }
-    if previous is some(earlier) and phrase.is_limit_after(earlier, words) {
-      edit own = found[found.size - 1]
-      if own.minutes is none { own = phrase }
-    } else {
-      found.push(phrase)
+  var found = List<TimePhrase>()
+  for timing in find_timings(words) {
+    if timing.role is :own {
+      found.push(timing.phrase)
+      continue
     }
 
-    previous = phrase
+    edit own = found[found.size - 1]
+    if timing.role is :limit {
+      if own.minutes is none { own = timing.phrase }
+    } else if timing.phrase.minutes is some(other) {
+      is_longer = if own.minutes is some(minutes) {
+        other > minutes
+      } else {
+        is_vague_at(words, own.first)
+      }
+
+      if is_longer { own.minutes = other }
+    }
   }
 
   found
+}
+
+// Returns the times that aren't within another, and the part that each plays.
+pub fn find_timings(words: [Word]) -> List<Timing> {
+  var found = List<Timing>()
+  for phrase in find_phrases(words) {
+    if phrase.is_within_another(words) { continue }
+    (role, end): (Role, Size) = if found.last() is some(earlier) {
+      (phrase.role_after(earlier, words), max(earlier.end, phrase.end))
+    } else {
+      (:own, phrase.end)
+    }
+
+    found.push(Timing { phrase, role, end: if role is :choice(aside) { aside.end } else { end } })
+  }
+
+  found
+}
+
+fn TimePhrase.role_after(self, earlier: Timing, words: [Word]) -> Role {
+  shares_aside = @first < earlier.end
+  if @is_limit_after(if shares_aside { earlier.phrase.end } else { earlier.end }, words) {
+    return :limit
+  }
+
+  if shares_aside {
+    return :choice(Aside { first: earlier.phrase.end, end: earlier.end })
+  }
+
+  if @is_extra(words) and not earlier.phrase.is_extra(words) { return :own }
+  if choice_around(words, earlier.end, self) is some(aside) { :choice(aside) } else { :own }
+}
+
+// As in "5 minutes more if frozen", which comes on top of the time before and doesn't replace it.
+fn TimePhrase.is_extra(self, words: [Word]) -> Bool {
+  has_any(words[max(before_hedge(words, @first) - 1, 0)..min(@end + 1, words.size)], [
+    "more", "longer", "extra", "further", "another", "additional", "add", "plus",
+  ])
 }
 
 // Returns every mention of a time, whether or not it counts.
@@ -58,7 +113,7 @@ pub fn find_phrases(words: [Word]) -> List<TimePhrase> {
 
 // As in "stirring every 5 minutes" or "for the final 5 minutes". "A final 5 minutes" is more time,
 // and so is "bake for the first 5 minutes".
-pub fn TimePhrase.is_within_another(self, words: [Word]) -> Bool {
+fn TimePhrase.is_within_another(self, words: [Word]) -> Bool {
   lead = before_hedge(words, @first)
   match (text_at(words, lead - 2), text_at(words, lead - 1)) {
     (_, "every" | "after" | "last") | ("the", "final") => true
@@ -76,15 +131,15 @@ fn ends_in_aside(words: [Word]) -> Bool {
 }
 
 // A limit says how long the food can be left, as in "chill for an hour, covered, or up to 2 days"
-// or "marinate for an hour, preferably overnight". `earlier` is the time before it.
-pub fn TimePhrase.is_limit_after(self, earlier: TimePhrase, words: [Word]) -> Bool {
+// or "marinate for an hour, preferably overnight". The time before it ends at `from`.
+fn TimePhrase.is_limit_after(self, from: Size, words: [Word]) -> Bool {
   (text_at(words, @first - 3), text_at(words, @first - 2), text_at(words, @first - 1))
       is ("and" | "or", "up", "to")
-    or only_offers_choice(words, earlier.end, @first)
+    or only_offers_limit(words, from, @first)
 }
 
 // Returns whether the words between two times offer the second instead, and say nothing else.
-fn only_offers_choice(words: [Word], from: Size, to: Size) -> Bool {
+fn only_offers_limit(words: [Word], from: Size, to: Size) -> Bool {
   var is_offered = false
   for at in from..to {
     match (text_at(words, at - 1), text_at(words, at), text_at(words, at + 1)) {
@@ -97,11 +152,12 @@ fn only_offers_choice(words: [Word], from: Size, to: Size) -> Bool {
   is_offered
 }
 
+fn is_vague_at(words: [Word], at: Size) -> Bool {
+  text_at(words, at) is "few" | "several" and seconds_in(text_at(words, at + 1)) is not none
+}
+
 pub fn phrase_at(words: [Word], first: Size) -> TimePhrase? {
-  if text_at(words, first) is "few" | "several"
-      and seconds_in(text_at(words, first + 1)) is not none {
-    return TimePhrase { first, end: first + 2, minutes: none }
-  }
+  if is_vague_at(words, first) { return TimePhrase { first, end: first + 2, minutes: none } }
 
   length = try range_at(words, first)
   if per_side_end(words, length.end) is some(end) {

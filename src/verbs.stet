@@ -73,6 +73,38 @@ pub fn verbs_up_to(words: [Word], time_at: Size) -> List<Verb> {
   found
 }
 
+// Finds the "and" in "knead for ten minutes and leave to rise", but not in "until crisp and brown".
+pub fn added_job_at(words: [Word], from: Size, to: Size) -> Size? {
+  for at in from..to {
+    if text_at(words, at) == "and"
+        and text_at(words, at + 1) is "bake" | "roast" | "grill" | "broil" | "fry" | "boil"
+          | "simmer" | "leave" {
+      return at
+    }
+  }
+
+  none
+}
+
+// Finds where any job is joined on, by an "and" or a comma before a cooking verb.
+pub fn next_job_at(words: [Word], from: Size, to: Size) -> Size? {
+  var is_describing = false
+  for at in from..to {
+    word = words[at].text
+    if word is "until" | "," { is_describing = word == "until" }
+    is_job = if is_describing {
+      added_job_at(words, at, at + 1) is not none
+    } else {
+      (word == "and" or text_at(words, at - 1) == ",")
+        and verb_at(words, skip(words, at, ["and"]), none) is not none
+    }
+
+    if is_job { return at }
+  }
+
+  none
+}
+
 // Returns the cooking verb that the words begin with, after any joining words.
 pub fn opening_verb(words: [Word]) -> Str? {
   word = text_at(words, try words.find_where(word => is_content(word)))

@@ -1,0 +1,101 @@
+// Finds the asides that give a step's time for another case, as in "(25 minutes if frozen)".
+import ./times { TimePhrase, phrase_at }
+import ./verbs { next_job_at }
+import ./words { Word, has_any, is_content, skip, text_at }
+
+// The words from `first` up to `end`.
+pub data Aside { first: Size, end: Size }
+
+// Returns the aside that offers `time` as a choice. The time before it ends at `from`. In "boil for
+// 10 minutes and chill (2 hours if you can)" there's none, since the hours are the chilling's.
+pub fn choice_around(words: [Word], from: Size, time: TimePhrase) -> Aside? {
+  aside = try (in_own_brackets(words, from, time)
+    else after_or(words, from, time)
+    else in_shared_brackets(words, from, time))
+  if next_job_at(words, from, aside.first) is none { aside } else { none }
+}
+
+// Returns whether the words before a time say no more than which case it's for.
+pub fn only_names_case(lead: [Word]) -> Bool {
+  without_condition(lead).all(word => not is_content(word) or word.text is "for" | "about")
+}
+
+// Leaves out an opening "if frozen,".
+fn without_condition(lead: [Word]) -> [Word] {
+  first = lead.find_where(word => is_content(word)) else return lead
+  if lead[first].text != "if" { return lead }
+  comma = lead[first..].find_where(word => word.text == ",") else return lead
+  lead[first + comma + 1..]
+}
+
+// As in "20 minutes (if frozen, 25 minutes)". A bracket that's still open runs to the end.
+fn in_own_brackets(words: [Word], from: Size, time: TimePhrase) -> Aside? {
+  var at = from
+  while at < time.first {
+    if words[at].text is not "(" | "[" {
+      at += 1
+      continue
+    }
+
+    end = bracket_end(words, at + 1) else words.size
+    if end > time.first { return with_if(words, Aside { first: at, end }) }
+    at = end
+  }
+
+  none
+}
+
+// As in "(20 minutes if fresh, 25 minutes if frozen)".
+fn in_shared_brackets(words: [Word], from: Size, time: TimePhrase) -> Aside? {
+  joint = from + try words[from..time.first].find_last_where(word => word.text is "," | ";")
+  if not only_names_case(words[joint..time.first]) { return none }
+  end = try bracket_end(words, from)
+  if end > time.first { with_if(words, Aside { first: from, end }) } else { none }
+}
+
+// Returns the position after the bracket that closes one that's open at `from`.
+fn bracket_end(words: [Word], from: Size) -> Size? {
+  var depth = 1
+  for at in from..words.size {
+    if words[at].text is "(" | "[" { depth += 1 }
+    if words[at].text is ")" | "]" { depth -= 1 }
+    if depth == 0 { return at + 1 }
+  }
+
+  none
+}
+
+// As in "20 minutes, or 25 minutes if frozen", but not "or until golden, rest for 5 minutes if
+// hot".
+fn after_or(words: [Word], from: Size, time: TimePhrase) -> Aside? {
+  for at in reverse from..time.first {
+    if (text_at(words, at), text_at(words, at + 1)) is not (",", "or") { continue }
+    lead = words[skip(words, at + 2, [","])..time.first]
+    if has_any(lead, [";", "then", "until"]) or has_any(without_condition(lead), [",", "and"]) {
+      return none
+    }
+
+    return with_if(words, Aside { first: at, end: unbracketed_end(words, time.end) })
+  }
+
+  none
+}
+
+// With no brackets, an aside ends where another job or time could begin.
+fn unbracketed_end(words: [Word], from: Size) -> Size {
+  for at in from..words.size {
+    is_over = match words[at].text {
+      "," => text_at(words, at + 1) != "if"
+      ";" | "(" | ")" | "[" | "]" | "and" | "then" | "before" | "or" => true
+      else => phrase_at(words, at) is not none
+    }
+
+    if is_over { return at }
+  }
+
+  words.size
+}
+
+fn with_if(words: [Word], aside: Aside) -> Aside? {
+  if has_any(words[aside.first..aside.end], ["if"]) { aside } else { none }
+}
