@@ -421,3 +421,12 @@ test "a choice of times takes the longer, and not both" {
 
   expect rows_for("Pie\n{step}") == ["6:35pm  Pie: {step} [oven 180°C until 7:00pm]"]
 }
+
+test "a semicolon before a limit is like a comma, and before a job begins a step" {
+  marinate = "Marinate for 2 hours; {each("preferably overnight", "or up to 2 days")}."
+  expect rows_for("Lamb\n{marinate} Fry for 10 minutes; rest for 5 minutes.") == [
+    "4:45pm  Lamb: {marinate} [waiting until 6:45pm]",
+    "6:45pm  Lamb: Fry for 10 minutes; [hands + burner until 6:55pm]",
+    "6:55pm  Lamb: rest for 5 minutes. [waiting until 7:00pm]",
+  ]
+}
