@@ -142,12 +142,19 @@ table Longer | words: Str {
   vague      | " a few hours"
 }
 
-type Choice { before: List<Filler>, offer: Offer, after: List<Filler>, time: Longer }
+type Choice {
+  has_semicolon: Bool,
+  before: List<Filler>,
+  offer: Offer,
+  after: List<Filler>,
+  time: Longer,
+}
 
 fn words_of(fillers: [Filler]) -> Text { fillers.map(filler => filler.words).join("") }
 
 fn Choice.words(self) -> Text {
-  "{words_of(@before)}{@offer.words}{words_of(@after)}{@time.words}"
+  mark = if @has_semicolon { ";" } else { "" }
+  "{mark}{words_of(@before)}{@offer.words}{words_of(@after)}{@time.words}"
 }
 
 test "times that the cook could choose add no step and no minutes" (
@@ -169,11 +176,36 @@ test "a later time counts if it has a job of its own, is set apart, or isn't off
     ", {task.words}{words_of(fillers)} for{offer.words}",
     ",{offer.words} {task.words} for",
     ", then{words_of(fillers)}{offer.words}",
-    ";{words_of(fillers)}{offer.words}",
+    "; {task.words}{words_of(fillers)} or up to",
     ",{words_of(fillers)}",
   )
 
   expect steps_in("Chill for 2 hours{between} 3 hours.").map(step => step.job.minutes) == [120, 180]
+}
+
+test "a semicolon before a limit acts as a comma does" (task: Task, offer: Offer, longer: Longer) {
+  time = each(" for 2 hours", " for a few hours", " for 2 hours in a bowl", " until ready")
+  limit = "{each("", " or")}{offer.words}{longer.words}"
+  rest = each("", " if you can", ", covered", ", add stock and simmer for an hour", ", then chop")
+  expect steps_in("{task.words}{time};{limit}{rest}.")
+      .map(step => (step.text.replace(";", ","), step.job))
+    == steps_in("{task.words}{time},{limit}{rest}.").map(step => (step.text, step.job))
+}
+
+test "a job after a semicolon is still a step, though a limit comes between" (
+  offer: Offer,
+  longer: Longer,
+) {
+  (ending, job) = each(
+    (",", "drain well."),
+    ("", "and slice thinly."),
+    (";", "spatchcock the bird."),
+    (" later,", "add the peas."),
+  )
+
+  first = "Chill for 2 hours;{offer.words}{longer.words}{ending}"
+  expect steps_in("{first} {job}").map(step => (step.text, step.job.minutes))
+    == [(first, 120), (job, 1)]
 }
 
 const burner = Needs { burner: true }
