@@ -7,8 +7,6 @@
 2. Is "Cook the pasta for 10 minutes and tip into a baking dish" in the oven? It is for now, since
    it's a "cook" step that names such a dish, so it's flagged and keeps other dishes out. With ",
    then tip", the pasta is on a burner.
-3. Should "Marinate for 2 hours; preferably overnight" be one step? It's two for now, by rule 8,
-   and the second is eight hours of hands-on work.
 4. Does the step that "forces the earliest start" have to force it in every order? For now it does
    so in the order that the plan chose. With two dishes of "Chop 2 min. Chill 5 min.", a longer
    chill lets them swap turns and start no earlier, and the margin then names the other dish.
@@ -82,9 +80,10 @@
 - In a step that already has a time, one right after "and up to" or "or up to" only says how long
   the food can be left. It isn't counted and begins no step. The same goes if the words since the
   time before include "up to", "preferably" or "ideally", and are otherwise only "and", "or", "for"
-  and punctuation. Several such times can follow one another, but a semicolon still begins a step.
-  Any other "up to" time counts in full, and "a few minutes or up to an hour" is one step of an
-  hour.
+  and punctuation. Several such times can follow one another. Any other "up to" time counts in full,
+  and "a few minutes or up to an hour" is one step of an hour.
+- A semicolon that only such words and a time follow acts as a comma. A job that's joined on after
+  that time still begins a step, as in "; or up to 2 days, and drain".
 - Any other time after a step's own, in brackets or after ", or", with "if" in the same aside, is a
   choice. It begins no step, and the longer counts. It isn't a choice if it's extra ("5 minutes more
   if frozen"), or if another job comes first ("and chill (2 hours if you can)"). A rate with a

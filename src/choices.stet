@@ -1,5 +1,5 @@
 // Finds the asides that give a step's time for another case, as in "(25 minutes if frozen)".
-import ./times { TimePhrase, phrase_at }
+import ./times { TimePhrase, only_offers_limit, phrase_at }
 import ./verbs { next_job_at }
 import ./words { Word, has_any, is_content, skip, text_at }
 
@@ -69,7 +69,10 @@ fn bracket_end(words: [Word], from: Size) -> Size? {
 // hot".
 fn after_or(words: [Word], from: Size, time: TimePhrase) -> Aside? {
   for at in reverse from..time.first {
-    if (text_at(words, at), text_at(words, at + 1)) is not (",", "or") { continue }
+    // A semicolon before words such as "or ideally" acts as a comma.
+    is_comma =
+      words[at].text == "," or (words[at].text == ";" and only_offers_limit(words, at, time.first))
+    if not is_comma or text_at(words, at + 1) != "or" { continue }
     lead = words[skip(words, at + 2, [","])..time.first]
     if has_any(lead, [";", "then", "until"]) or has_any(without_condition(lead), [",", "and"]) {
       return none

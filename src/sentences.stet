@@ -2,9 +2,9 @@
 import unicode
 import ./choices { only_names_case }
 import ./temperatures { find_temperature }
-import ./times { Timing, find_phrases, find_timings }
+import ./times { TimePhrase, Timing, find_phrases, find_timings, only_offers_limit }
 import ./turns { last_turn }
-import ./verbs { added_job_at }
+import ./verbs { added_job_at, next_job_at, opening_verb }
 import ./words { Word, is_content, skip, text_at }
 
 // Byte offsets in a text, from `start` up to `end`.
@@ -77,7 +77,7 @@ fn clause_ends(all: [Word]) -> List<Size> {
   timings = find_timings(all)
   var ends = List<Size>(), has_content = false
   for at in 0..=last_content {
-    if has_content and begins_clause(all, at) and not leads_to_choice(all, at, timings) {
+    if has_content and begins_clause(all, at) and not only_leads_to_time(all, at, timings) {
       ends.push(at)
       has_content = false
     }
@@ -94,10 +94,18 @@ fn begins_clause(all: [Word], at: Size) -> Bool {
     or (text_at(all, skip(all, at, ["and"])) == "then" and not is_in_now_and_then(all, at))
 }
 
-// There's no job after the "then" in "(if frozen, then 25 minutes)".
-fn leads_to_choice(all: [Word], at: Size, timings: [Timing]) -> Bool {
+// No job is set apart in "; preferably overnight" or "(if frozen, then 25 minutes)".
+fn only_leads_to_time(all: [Word], at: Size, timings: [Timing]) -> Bool {
   next = timings.get(timings.partition_point(timing => timing.phrase.first < at)) else return false
+  if is_limit_after_semicolon(all, at, next.phrase) { return true }
   next.role is :choice(aside) and aside.first < at and only_names_case(all[at..next.phrase.first])
+}
+
+// In "; for up to 10 minutes knead", the time is the next job's.
+fn is_limit_after_semicolon(all: [Word], at: Size, time: TimePhrase) -> Bool {
+  text_at(all, at - 1) == ";"
+    and only_offers_limit(all, at, time.first)
+    and opening_verb(all[time.end..].first_items(1)) is none
 }
 
 fn is_in_now_and_then(all: [Word], at: Size) -> Bool {
@@ -110,13 +118,19 @@ fn is_in_now_and_then(all: [Word], at: Size) -> Bool {
 // Returns where a clause's steps begin, apart from its first. One may begin after each time.
 fn later_steps_at(clause: [Word]) -> List<Size> {
   found = find_timings(clause)
-  var starts = List<Size>()
+  var starts = List<Size>(), follows_semicolon = false
   for index, time in found {
+    if time.role is :own { follows_semicolon = false }
+    for at in (found.get(index - 1)?.end else 0)..time.phrase.first {
+      if is_limit_after_semicolon(clause, at, time.phrase) { follows_semicolon = true }
+    }
+
     next = found.get(index + 1)
     to = next?.phrase.first else clause.size
     start = match next?.role {
       some(:own) => next_step_at(clause, time.end, to)
       some(:choice(_)) => continue
+      _ if follows_semicolon => job_after_limit_at(clause, time.end, to) else continue
       some(:limit) | none => added_job_at(clause, time.end, to) else continue
     }
 
@@ -124,6 +138,18 @@ fn later_steps_at(clause: [Word]) -> List<Size> {
   }
 
   starts
+}
+
+// A semicolon before a limit still sets apart a job after it, as in "; or up to 2 days, and drain"
+// or "; up to an hour later, add the peas".
+fn job_after_limit_at(all: [Word], from: Size, to: Size) -> Size? {
+  if text_at(all, from) is "later" | "earlier" | "ahead" | "before" | "beforehand" {
+    for at in from..to {
+      if all[at - 1].text == "," and all[at..].any(word => is_content(word)) { return at }
+    }
+  }
+
+  next_job_at(all, from, to)
 }
 
 // Chooses where the next step begins, from the word after one time to the first word of the next.
@@ -138,7 +164,7 @@ fn next_step_at(all: [Word], from: Size, to: Size) -> Size {
     word = text_at(all, at)
     is_join = word == "and" and (job_at is none or job_at == at)
     is_aside = word.ends_with("ing") or word is "at" | "until" | "or" | "covered" | "uncovered"
-    if is_join or (text_at(all, at - 1) == "," and not is_aside) { return at }
+    if is_join or (text_at(all, at - 1) is "," | ";" and not is_aside) { return at }
   }
 
   earliest = from + (inner_times.last()?.end else 0)

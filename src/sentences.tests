@@ -71,6 +71,18 @@ test "a limit begins no step, but a job before or after it can" {
   expect split(expected.replace("|", " ")) == expected
 }
 
+test "a time after a semicolon stays with its own job" {
+  expected = each(
+    "Marinate in the fridge; preferably overnight",
+    "Chill for 1 hour; up to 2 days, or ideally a week,|drain",
+    "Chill for 1 hour;|freeze until firm or up to 2 days",
+    "Chill for 1 hour;|for up to 10 minutes knead the dough",
+    "Chill for 1 hour;|ideally knead for 10 minutes",
+  )
+
+  expect split(expected.replace("|", " ")) == expected
+}
+
 test "other jobs that share a sentence stay one step" {
   line = each(
     "Season and roast for 20 minutes",

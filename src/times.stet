@@ -139,7 +139,7 @@ fn TimePhrase.is_limit_after(self, from: Size, words: [Word]) -> Bool {
 }
 
 // Returns whether the words between two times offer the second instead, and say nothing else.
-fn only_offers_limit(words: [Word], from: Size, to: Size) -> Bool {
+pub fn only_offers_limit(words: [Word], from: Size, to: Size) -> Bool {
   var is_offered = false
   for at in from..to {
     match (text_at(words, at - 1), text_at(words, at), text_at(words, at + 1)) {
