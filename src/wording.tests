@@ -430,3 +430,15 @@ test "a semicolon before a limit is like a comma, and before a job begins a step
     "6:55pm  Lamb: rest for 5 minutes. [waiting until 7:00pm]",
   ]
 }
+
+test "pasta that goes into a baking dish afterwards is cooked on a burner" {
+  cook = "Cook the pasta for 10 minutes and tip into a baking dish."
+  expect rows_for("Pasta\n{cook} Bake at 180 for 20 minutes.") == [
+    "6:30pm  Pasta: {cook} [burner until 6:40pm]",
+    "6:40pm  Pasta: Bake at 180 for 20 minutes. [oven 180°C until 7:00pm]",
+  ]
+
+  step =
+    each("Tip into a baking dish and cook for 10 minutes.", "Cook for 10 minutes on a baking tray.")
+  expect last_step(step) == "6:50pm [oven until 7:00pm] ? no single oven temperature"
+}
