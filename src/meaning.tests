@@ -905,3 +905,29 @@ test "a choice can give a vague time its minutes, but not a rate" (other: Altern
   expect steps_in("Roast at 180 for 20 minutes a pound{other.words()}.").map(step => step.flags())
     == [[:no_time]]
 }
+
+test "a tray that the food goes on afterwards doesn't change where it's cooked" (
+  history: History,
+  tray: Tray,
+  verb: HeatingVerb,
+) {
+  dish = each("{tray.words()}", "an oven dish", "two oven dishes", "an oven-proof casserole")
+  step = "{after(history)}{verb.name} the pasta for {each("10", "a few")} minutes"
+  added = each(" and tip into", ", drain and put in", " until soft, and spread on")
+  expect steps_in("{step}{added} {dish}.").last()?.job.needs
+    == steps_in("{step}{added} a bowl.").last()?.job.needs
+}
+
+test "a tray that the food is cooked on is the oven, whatever is joined on" (tray: Tray) {
+  step = each(
+    "Cook on {tray.words()} for 10 minutes and tip into a baking dish.",
+    "Cook for 1 hour and 10 minutes on {tray.words()} and drain.",
+    "Cook for 10 minutes and up to 20 minutes on {tray.words()}.",
+    "Cook for 10 minutes, turning now and then, on {tray.words()}.",
+    "Cook the fish and chips for 10 minutes on {tray.words()}.",
+    "Cook the pasta for 10 minutes and tip into {tray.words()}. Cook for 20 minutes.",
+    "Cook in two oven dishes for 10 minutes.",
+  )
+
+  expect_last_step("{after([])}Fry. {step}", oven(160))
+}
