@@ -4,9 +4,6 @@
 1. Is "Return to the oven and bake until golden, then leave for 10 minutes" in the oven for those
    ten minutes? It is for now, since the first step has no time and puts the dish in. "Leave to
    cool" waits.
-2. Is "Cook the pasta for 10 minutes and tip into a baking dish" in the oven? It is for now, since
-   it's a "cook" step that names such a dish, so it's flagged and keeps other dishes out. With ",
-   then tip", the pasta is on a burner.
 4. Does the step that "forces the earliest start" have to force it in every order? For now it does
    so in the order that the plan chose. With two dishes of "Chop 2 min. Chill 5 min.", a longer
    chill lets them swap turns and start no earlier, and the margin then names the other dish.
@@ -113,6 +110,9 @@
   tray, tin, sheet, dish or pan. So is a bare one right after a step with no time that names such a
   tray or heats the oven, as "Turn the heat up to 200" does. A tray doesn't count in a step that
   also names a burner, such as the hob or "over the heat".
+- A tray or dish that's only named after an "and" that follows the step's time doesn't put that step
+  in the oven, though a bare "cook" right after such a "cook" step is there. The "and" in "and up
+  to" or "now and then" doesn't count.
 - In those steps, a place or a temperature in the step itself comes first, and so does further
   cooking. "A pan" is a burner there, but "the pan" is the one that the dish is in. The fridge, a
   wire rack, the counter and the like are places to leave it. Only "cook" is further cooking, so

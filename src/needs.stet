@@ -17,7 +17,7 @@ table action_at(place: Place) -> Action {
   :grill(_) => :grill
 }
 
-// What a step with no time leaves ready for the next one.
+// What a step with no time, or the words after a step's time, leave ready for the next one.
 type Preparation = put(Place) | tray_or_hot_oven
 
 // Reads one dish's steps in order, since "bake for ten minutes more" depends on what came before.
@@ -80,6 +80,8 @@ pub fn NeedsReader.read(edit self, words: [Word], time: TimePhrase?) -> Needs {
   @last_action = action
   @preparation = if time?.minutes is none {
     preparation_in(words, found.last(), action, stated)
+  } else if is_cook and mentions_tray(words[afterwards_at(words, time)..]) {
+    :tray_or_hot_oven
   } else {
     none
   }
@@ -186,7 +188,7 @@ fn NeedsReader.place_made_ready(
   ready: Place = match (@preparation, bare) {
     (some(:put(place)), some(_)) => place
     (some(:tray_or_hot_oven), some("cook")) => :oven
-    _ if is_cook and mentions_tray(words) => :oven
+    _ if is_cook and mentions_tray(words[..afterwards_at(words, time)]) => :oven
     else => return none
   }
 
@@ -205,6 +207,20 @@ fn NeedsReader.place_made_ready(
   } else {
     ready
   }
+}
+
+// Finds the "and" in "cook for 10 minutes and tip into a dish", or else the step's end. The ones in
+// "and up to 20 minutes" and "now and then" are still about the cooking.
+fn afterwards_at(words: [Word], time: TimePhrase?) -> Size {
+  for at in (time?.end else words.size)..words.size {
+    if words[at].text == "and"
+        and text_at(words, at - 1) != "now"
+        and text_at(words, at + 1) != "up" {
+      return at
+    }
+  }
+
+  words.size
 }
 
 fn preparation_in(

@@ -36,7 +36,7 @@ pub fn mentions_oven_dish(words: [Word]) -> Bool {
   for at, word in words {
     if word.text == "oven"
         and text_at(words, skip(words, at + 1, ["proof", "safe"])) is "dish" | "tray" | "tin"
-          | "casserole" {
+          | "casserole" | "dishes" | "trays" | "tins" {
       return true
     }
   }
@@ -168,4 +168,5 @@ fn names_appliance(words: [Word], names: [Str]) -> Bool {
 fn is_utensil_at(words: [Word], at: Size) -> Bool {
   text_at(words, at - 1) is "dutch" | "microwave"
     or text_at(words, at + 1) is "proof" | "safe" | "dish" | "tray" | "tin" | "pan" | "gloves"
+      | "dishes" | "trays" | "tins"
 }
