@@ -285,3 +285,15 @@ test "a label with no dish above it is a title" (label: Label) {
   expect outline("Dinner at 7\n\n{label.words()}{each("\n", ":\n", ": ")}Slice.")
     == ["{label.words()}=Slice."]
 }
+
+// Few enough that brackets, choices and limits often meet in one sentence.
+const aside_pieces: List<Text> = [
+  "5 minutes ", "9 minutes ", "a few hours ", "if ", ", ", ", or ", "; ", "(", ") ", "and ",
+  "then ", "bake ", "drain ", "for ", "up to ", "ideally ", "more ", "later ", "until ", "every ",
+  "cold ", "lowering the heat ",
+]
+
+test "no word or time is lost among asides" (choices: List<u8>) {
+  asides = choices.map(choice => aside_pieces[choice % aside_pieces.size]).join("")
+  expect_nothing_lost("# Pie\nBake for 7 minutes {asides}")
+}

@@ -2,7 +2,7 @@
 import unicode
 import ./choices { only_names_case }
 import ./temperatures { find_temperature }
-import ./times { TimePhrase, Timing, find_phrases, find_timings, only_offers_limit }
+import ./times { TimePhrase, Timing, find_phrases, find_times, find_timings, only_offers_limit }
 import ./turns { last_turn }
 import ./verbs { added_job_at, next_job_at, opening_verb }
 import ./words { Word, is_content, skip, text_at }
@@ -68,7 +68,16 @@ pub fn steps(text: Str, sentence: Span) -> List<Span> {
     start = end
   }
 
-  cut_up(text, sentence, cuts)
+  parts = cut_up(text, sentence, cuts)
+  if parts.size == 1 { return parts }
+
+  // A step is timed by its own words, so one that has lost the words which made its second time a
+  // choice is split again.
+  parts.flat_map(part => if find_times(words.split(part.of(text))).size > 1 {
+    steps(text, part)
+  } else {
+    [part]
+  })
 }
 
 // A clause ends at "then" or a semicolon, unless that would leave one side with nothing to do.

@@ -71,6 +71,11 @@ test "a limit begins no step, but a job before or after it can" {
   expect split(expected.replace("|", " ")) == expected
 }
 
+test "extra minutes keep a step, though the words before the time that they follow are cut off" {
+  expected = "Bake for 7 minutes more|5 minutes (if|5 minutes more"
+  expect split(expected.replace("|", " ")) == expected
+}
+
 test "a time after a semicolon stays with its own job" {
   expected = each(
     "Marinate in the fridge; preferably overnight",
