@@ -1,22 +1,16 @@
 # Notes
 
 ## Open questions
-1. Is "Return to the oven and bake until golden, then leave for 10 minutes" in the oven for those
-   ten minutes? It is for now, since the first step has no time and puts the dish in. "Leave to
-   cool" waits.
-4. Does the step that "forces the earliest start" have to force it in every order? For now it does
-   so in the order that the plan chose. With two dishes of "Chop 2 min. Chill 5 min.", a longer
-   chill lets them swap turns and start no earlier, and the margin then names the other dish.
-6. Should a line with no period run on into the next? Each line is a step for now, so with "180" or
-   "4." wrapped onto the next line, the bake keeps the dish's last temperature, or is flagged.
-7. Is a job in the serving time's sentence, as in "Dinner at 7, chop the onions", a step? It isn't
-   for now, since "Dinner at 7, roast chicken" is a heading. It's shown in bold.
-11. How should these be read? For now no flag says that they're in doubt:
-    - "Chop the onions and roast peppers for 5 minutes" is in the oven, and leaves the hands free.
-    - "Heat the grill. Cook for 10 minutes" is on a burner, as a barbecue would be.
-    - "Keeps for 3 days in the fridge" is a wait of three days.
-    - "Fry for 3 minutes on both sides" is 3 minutes.
-    - "Bake at 180 1/2 hour" is 180 and a half hours.
+1. Should "Reduce the heat." by itself, between two roasting steps, turn the oven down? It doesn't
+   for now, since that step isn't in the oven, so the dish keeps its temperature and another may
+   share it. Nor does "Turn the oven to low". Both sit badly with rule 12.
+2. Is "(5 minutes more if frozen)" a choice? For now it's a step that's added on, since taking the
+   longer of the two would lose its minutes, against rule 2. For the same reason, the time in "Boil
+   for 10 minutes and chill (2 hours if you can)" is the second job's, even if that's "and drain".
+3. Should "Marinate for 2 hours in the fridge; preferably overnight" be one step? For now it's two,
+   as it is with a comma, and the second is eight hours of hands-on work.
+4. Should "To serve:" alone on its line be no step when there's no blank line above it? For now it's
+   a flagged step there, since a title couldn't begin there.
 
 ## Rules that must always hold
 1. Each dish's steps stay in the order I wrote them, and one is over before the next begins.
