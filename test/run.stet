@@ -73,7 +73,11 @@ fn open_a_banquet(folder: Path) {
   var running = start(folder)
   running.press("", "forced by")
   running.press("\x1b[1;5FSeason.", "1 step with no time")
-  running.press("\x13", "Saved the running order")
+
+  // The file still has the first dinner's running order, so it takes a Ctrl-O.
+  running.press("\x13", "Ctrl-O overwrites")
+  if not io.read_text("{folder}/plan.txt").contains("Pie: Bake") { panic("it didn't ask first") }
+  running.press("\x0f", "Saved the running order")
   running.quit()
 
   if io.read_text("{folder}/plan.txt").count(" until ") != 1001 { panic("a step is missing") }
