@@ -1,16 +1,13 @@
 # Notes
 
 ## Open questions
-1. Should "Reduce the heat." by itself, between two roasting steps, turn the oven down? It doesn't
-   for now, since that step isn't in the oven, so the dish keeps its temperature and another may
-   share it. Nor does "Turn the oven to low". Both sit badly with rule 12.
-2. Is "(5 minutes more if frozen)" a choice? For now it's a step that's added on, since taking the
-   longer of the two would lose its minutes, against rule 2. For the same reason, the time in "Boil
-   for 10 minutes and chill (2 hours if you can)" is the second job's, even if that's "and drain".
-3. Should "Marinate for 2 hours in the fridge; preferably overnight" be one step? For now it's two,
-   as it is with a comma, and the second is eight hours of hands-on work.
-4. Should "To serve:" alone on its line be no step when there's no blank line above it? For now it's
-   a flagged step there, since a title couldn't begin there.
+1. Should my "Preheat" be skipped when no later step of its dish is read as being in the oven? For
+   now it is. So with "Heat the oven to 200. Cook the chicken for 25 minutes.", which is planned on
+   a burner, the brackets say that the plan heats the oven, and no row does.
+2. Should a limit on a line of its own, such as "preferably overnight", stay with the step on the
+   line above? For now each line is still a step, so it's eight hours of hands-on work.
+3. Should "Turn the oven off" be an oven step? For now it still is, so if it comes an hour or more
+   after the baking, the plan heats the oven for it.
 
 ## Rules that must always hold
 1. Each dish's steps stay in the order I wrote them, and one is over before the next begins.
@@ -27,6 +24,10 @@
 11. Nothing that I wrote under a dish runs before the steps above it, unless I started a new title.
 12. Once I've changed the oven to a temperature that I didn't give, that dish shares the oven with
     no other until I give one.
+13. No dish goes into the oven before it has had its time to heat, or to change from another dish's
+    temperature.
+14. If I do just what the oven rows say, the oven is set to each step's temperature for all of that
+    step.
 
 ## Other rules
 - The serving time is the first sentence, or follows a heading. Without one, the plan counts down.
@@ -43,7 +44,8 @@
   soft", only the words before the colon are judged. Titles are shown in bold.
 - There, "To serve", "To finish" and "To assemble", in any case, alone or before a colon, carry on
   the dish above. With no dish above, they're titles. Alone on its line such a label is no step, and
-  with a job after it, it stays in that step's words.
+  with a job after it, it stays in that step's words. With no blank line above, "To serve:" alone is
+  a flagged step.
 - The margin reports the first title with no steps, and the saved running order names each one, on
   a line of its own under the start.
 - A list's bullet is "-", "*", "•", or one or two digits with "." or ")", and isn't part of a step.
@@ -73,6 +75,9 @@
   time before include "up to", "preferably" or "ideally", and are otherwise only "and", "or", "for"
   and punctuation. Several such times can follow one another. Any other "up to" time counts in full,
   and "a few minutes or up to an hour" is one step of an hour.
+- A limit with no job of its own also stays with its timed step across words that describe that
+  step, as in "for 2 hours in the fridge, preferably overnight", and as the line's next sentence. If
+  another job comes between, as in "and chill, preferably overnight", the time is that job's.
 - A semicolon that only such words and a time follow acts as a comma. A job that's joined on after
   that time still begins a step, as in "; or up to 2 days, and drain".
 - Any other time after a step's own, in brackets or after ", or", with "if" in the same aside, is a
@@ -123,15 +128,34 @@
   temperature after those words in the step. So does doing that to "the heat", "the temperature" or
   "it" in a step that's in the oven. "Reduce the heat and simmer", "raise the oven rack" and "lower
   it into the tin" leave the oven alone.
+- Turning or setting the oven to a level, such as "low", "medium" or "high", is such a change too.
+  So is a step that only turns "the heat", "the temperature" or "it", right after an oven step. It's
+  then an oven step, even if it has a time.
 - An oven step with no temperature keeps its dish's last one. With none, or two in one step, or
   under the grill with none stated, it's flagged and has the oven to itself.
-- The oven takes no time to change temperature. A cook who wants some writes a step: "Heat the oven
-  to 220 for ten minutes."
+- The oven takes 15 minutes to heat from cold. It's cold at first, and after 60 minutes or more with
+  no oven step. A "Heat the oven" row is timed to be ready just as a step needs a cold oven.
+- After an oven step ends, no other dish starts one at another temperature for 10 minutes. An
+  unknown temperature differs from every other. A dish never waits for a change from its own.
+- A "Turn the oven" row comes at each other change, even within one dish, when the last step at the
+  old temperature ends. One dish's unknown steps in a row need none. It may be ready after dinner,
+  which a countdown shows with no minus sign.
+- Oven rows need no hands, and are listed before steps that start in the same minute. Enter on one
+  edits the first step that it's for.
+- A step with no time that only preheats, heats, sets or turns on the oven is skipped, unless its
+  dish's step before is an oven step. It needs nothing, and isn't an oven step. It keeps its minute
+  and its "no time found", and still gives later steps their temperature and place. "Turn the oven
+  up to 200" heats it. Turning it down or off, or heating the grill, is never skipped.
+- Below any serving time and above the first title, "The oven takes 20 minutes to heat" and "The
+  oven takes 5 minutes to change" set those times, in any case, with or without a period. The number
+  is in digits, from 0 to 60, and "minute" will do. They aren't steps, and of two alike the last
+  counts. They may share a line with each other, the serving time or a step, and are shown in bold.
 - There's no limit on burners.
-- Food may wait between steps. The plan first starts as late as it can, and then keeps the waiting
-  short. Two oven temperatures can finish a dish early.
-- An unbroken chain of steps runs from the first step to dinner. The margin marks that chain, and
-  names its longest step as the one that forces the earliest start.
+- Food may wait between steps. The plan first starts as late as it can, counting the oven's minutes,
+  and then keeps the waiting short. Two oven temperatures can finish a dish early.
+- An unbroken chain of steps and the oven's minutes runs from the first row to dinner. If a step
+  starts just as the oven is first heated, the chain begins with that step. The margin marks the
+  chain's steps, but no oven row, and names the longest as the one that forces the earliest start.
 - The page is saved each second. If it was changed in this run, even by an edit that was undone,
   it's saved again on leaving, which writes a missing file anew. If the file holds something else by
   then, or that save fails, the page is printed with the reason, and the exit code is 1. If the page
