@@ -44,6 +44,14 @@ pub fn Written.flags(self) -> Text {
   if @kind is :grill { "{no_time} ? no single oven temperature" } else { no_time }
 }
 
+// Returns whether the oven has to change between two dishes' steps.
+pub fn Written.needs_change_for(self, other: Written) -> Bool {
+  @dish != other.dish
+    and @kind.heat != ""
+    and other.kind.heat != ""
+    and (@kind.heat != other.kind.heat or @kind is :grill)
+}
+
 pub type Dial = twelve_hour | twenty_four_hour | countdown
 pub type MinuteOfDay = Int where 0 <= it < 1440
 pub type Steps = List<Written> where it.size <= 12
@@ -55,8 +63,7 @@ pub fn Dinner.steps(self) -> List<Written> { ([@first] + @others).sorted_by(step
 
 // Returns the time that's `before` minutes before the meal.
 pub fn Dinner.clock(self, before: Int) -> Text {
-  var time = @served_at - before
-  while time < 0 { time += 1440 }
+  time = (@served_at - before).floor_mod(1440)
   minutes = (time % 60).zero_pad(2)
   match @dial {
     :countdown => if before == 0 { "0:00" } else { "-{before / 60}:{(before % 60).zero_pad(2)}" }
@@ -66,6 +73,18 @@ pub fn Dinner.clock(self, before: Int) -> Text {
       "{hour}:{minutes}{if time < 720 { "am" } else { "pm" }}"
     }
   }
+}
+
+// Returns how many minutes before the meal a time is, if it's on the day that's `days` before.
+pub fn Dinner.minutes_before(self, clock: Str, days: Int) -> Int {
+  (hours, some(minutes)) = clock.trim_chars(ascii_set("-apm")).cut(':') else panic("not a time")
+  hour = hours.to_int() else panic("not an hour")
+  minute = minutes.to_int() else panic("not a minute")
+  if @dial is :countdown { return hour * 60 + minute }
+
+  afternoon = if clock.ends_with("pm") { 12 } else { 0 }
+  hour_of_day = if @dial is :twelve_hour { hour % 12 + afternoon } else { hour }
+  days * 1440 + @served_at - hour_of_day * 60 - minute
 }
 
 // From 10:00 to 12:59, a time on the 24-hour clock can't be told from one that lacks its am or pm.

@@ -2,13 +2,15 @@
 part of plan
 
 // `other` has new times for the same rows. It cuts no step short, is over by dinner, and lets the
-// same step go first wherever two must take turns.
-spec fn is_retiming(other: [Slot], slots: [Slot]) -> Bool {
+// same step go first wherever two must take turns, with the oven's time to change between them.
+spec fn is_retiming(other: [Slot], slots: [Slot], oven: OvenTimes) -> Bool {
   other.size == slots.size
     and every row in 0..slots.size { other[row].end <= 0 and overrun(other[row], slots[row]) >= 0 }
     and every a in 0..slots.size {
       every b in a + 1..slots.size {
-        if must_take_turns(slots[a], slots[b]) { other[a].end <= other[b].start }
+        if must_take_turns(slots[a], slots[b]) {
+          other[a].end + wait_between(slots[a], slots[b], oven) <= other[b].start
+        }
       }
     }
 }
@@ -19,7 +21,7 @@ spec fn overrun(other: Slot, slot: Slot) -> Int { other.end - other.start - slot
 // take their turns in this order, the cook can't start later. And each minute more that the named
 // step takes has her start a minute earlier.
 pub proof fn named_step_forces_the_start(plan: Plan, other: [Slot]) {
-  require is_retiming(other, plan.slots)
+  require is_retiming(other, plan.slots, plan.page.oven_times)
 
   claim if plan.forcing_row() is some(row) {
     other[0].start <= plan.slots[0].start - overrun(other[row], plan.slots[row])
@@ -30,11 +32,14 @@ pub proof fn named_step_forces_the_start(plan: Plan, other: [Slot]) {
 
 // The plan's own times are such a retiming, so that claim is never empty.
 pub proof fn plan_is_its_own_retiming(plan: Plan) {
-  claim is_retiming(plan.slots, plan.slots)
+  claim is_retiming(plan.slots, plan.slots, plan.page.oven_times)
 
   prove every a in 0..plan.slots.size {
     every b in a + 1..plan.slots.size {
-      if must_take_turns(plan.slots[a], plan.slots[b]) { plan.slots[a].end <= plan.slots[b].start }
+      if must_take_turns(plan.slots[a], plan.slots[b]) {
+        plan.slots[a].end + wait_between(plan.slots[a], plan.slots[b], plan.page.oven_times)
+          <= plan.slots[b].start
+      }
     }
   } by {
     turn_is_taken(plan, a, b)
@@ -44,7 +49,8 @@ pub proof fn plan_is_its_own_retiming(plan: Plan) {
 proof fn turn_is_taken(plan: Plan, a: Int, b: Int) {
   require 0 <= a < b < plan.slots.size, must_take_turns(plan.slots[a], plan.slots[b])
 
-  claim plan.slots[a].end <= plan.slots[b].start
+  claim plan.slots[a].end + wait_between(plan.slots[a], plan.slots[b], plan.page.oven_times)
+    <= plan.slots[b].start
 
   // Otherwise they'd share the minute in which the second begins.
   prove if plan.slots[a].dish != plan.slots[b].dish {
@@ -54,7 +60,7 @@ proof fn turn_is_taken(plan: Plan, a: Int, b: Int) {
 
 // The first claim holds for the chain from `at` on, with any step there as the one that's named.
 proof fn overruns_move_the_start(plan: Plan, other: [Slot], at: Int) {
-  require is_retiming(other, plan.slots), 0 <= at < plan.chain.size
+  require is_retiming(other, plan.slots, plan.page.oven_times), 0 <= at < plan.chain.size
   decreases plan.chain.size - at
 
   claim every later in at..plan.chain.size {

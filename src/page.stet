@@ -1,5 +1,5 @@
 // Reads the cook's page: a serving time at the top, and then each dish's title and steps.
-import ./kitchen { Job, Minutes }
+import ./kitchen { Job, Minutes, OvenTimes }
 import ./needs { NeedsReader }
 import ./sentences { Span, trimmed }
 import ./serving { ServingTime }
@@ -29,7 +29,12 @@ pub fn minutes_in(text: Str) -> Minutes? { find_times(words.split(text)).first()
 
 pub data Dish { name: Text, title_span: Span?, steps: List<Step> = [] }
 
-pub data Page { serving: ServingTime? = none, serving_span: Span? = none, dishes: List<Dish> = [] }
+pub data Page {
+  serving: ServingTime? = none,
+  serving_span: Span? = none,
+  oven_times: OvenTimes = OvenTimes {},
+  dishes: List<Dish> = [],
+}
 
 pub fn Step.flags(self) -> List<Flag> {
   claim result.has(:no_time) == (@time_span is none)

@@ -1,8 +1,9 @@
 // A page's steps woven into one timed plan, and the reason that it starts when it does.
 part forcing
 
+import ./kitchen { OvenTimes }
 import ./page { Dish, Flag, Page, Step }
-import ./schedule { Slot, must_take_turns, running_order, runs_into, times_listed }
+import ./schedule { Slot, must_take_turns, running_order, runs_into, times_listed, wait_between }
 import ./search { choose_ranks }
 
 // A row is a position in `slots`. `chain` has the rows that lead from the first step to dinner with
@@ -24,47 +25,51 @@ pub type Plan { pub readonly page: Page, pub readonly slots: List<Slot>, chain: 
   claim schedule.never_double_books_hands(@slots)
   claim schedule.never_mixes_temperatures(@slots)
   claim schedule.lists_steps_as_written(@slots)
-  claim schedule.leaves_no_slack(@slots)
-  claim is_unbroken(@chain, @slots)
+  claim schedule.lets_oven_change(@slots, @page.oven_times)
+  claim schedule.leaves_no_slack(@slots, @page.oven_times)
+  claim is_unbroken(@chain, @slots, @page.oven_times)
 
 // The chain begins with the plan's first step, each of its steps runs into the next, and the last
 // one ends at dinner.
-spec fn is_unbroken(chain: [Size], slots: [Slot]) -> Bool {
+spec fn is_unbroken(chain: [Size], slots: [Slot], oven: OvenTimes) -> Bool {
   if chain.is_empty() { return slots.is_empty() }
-  is_linked(chain, slots) and chain[0] == 0 and slots[chain[chain.size - 1]].end == 0
+  is_linked(chain, slots, oven) and chain[0] == 0 and slots[chain[chain.size - 1]].end == 0
 }
 
-spec fn is_linked(chain: [Size], slots: [Slot]) -> Bool {
+spec fn is_linked(chain: [Size], slots: [Slot], oven: OvenTimes) -> Bool {
   every row in chain { row < slots.size }
-    and every at in 1..chain.size { runs_into(slots[chain[at - 1]], slots[chain[at]]) }
+    and every at in 1..chain.size { runs_into(slots[chain[at - 1]], slots[chain[at]], oven) }
 }
 
 pub fn Plan.new(take page: Page) -> Plan {
   claim result.page == old page
 
   jobs = page.dishes.map(dish => dish.steps.map(step => step.job))
-  slots = running_order(jobs, choose_ranks(jobs))
-  Plan { chain: find_chain(slots), page, slots }
+  oven = page.oven_times
+  slots = running_order(jobs, choose_ranks(jobs, oven), oven)
+  Plan { chain: find_chain(slots, oven), page, slots }
 }
 
-// Every step is as late as it can be, so it ends at dinner or just as a step that it must precede
-// begins.
-fn find_chain(slots: [Slot]) -> List<Size> {
+// Every step is as late as it can be, so it ends at dinner or just in time for a step that it must
+// precede.
+fn find_chain(slots: [Slot], oven: OvenTimes) -> List<Size> {
   proved require every slot in slots { slot.start < slot.end <= 0 }
   proved require schedule.is_in_time_order(slots)
   proved require schedule.keeps_written_order(slots) and schedule.lists_steps_as_written(slots)
-  proved require schedule.leaves_no_slack(slots)
+  proved require schedule.leaves_no_slack(slots, oven)
 
   claim never panics
   claim terminates
-  claim is_unbroken(result, slots)
+  claim is_unbroken(result, slots, oven)
 
   var chain = List<Size>(), row = 0
   while slots.get(row) is some(slot) {
     invariant if chain.is_empty() {
       row == 0
     } else {
-      chain[0] == 0 and row < slots.size and runs_into(slots[chain[chain.size - 1]], slots[row])
+      chain[0] == 0
+        and row < slots.size
+        and runs_into(slots[chain[chain.size - 1]], slots[row], oven)
     }
 
     decreases slots.size - row
@@ -72,7 +77,10 @@ fn find_chain(slots: [Slot]) -> List<Size> {
     chain.push(row)
     if slot.end == 0 { break }
     row = slots.find_where(next => next.start == slot.end and next.dish == slot.dish)
-      else slots.find_where(next => next.start == slot.end and next.excludes(slot.dish, slot.job))
+      else slots.find_where(
+        next => next.start == slot.end + next.gap(slot.dish, slot.job, oven)
+          and next.excludes(slot.dish, slot.job)
+      )
       else panic("a step ends early for no reason")
   }
 

@@ -54,9 +54,11 @@ test "the plan for any three recipes keeps the rules" (recipes: Recipes) {
   expect plan.flagged_count(:no_time) == recipes.count(written => written.kind is :untimed)
 
   var done = [0, 0, 0], free_at = [-999, -999, -999], in_minute = Map<Int, List<Kind>>()
+  var kinds_by_row = List<Kind>()
   for row, slot in plan.slots {
     written = dishes[slot.dish][done[slot.dish]]
     expect plan.step(row).text == sentence(written) and slot.start >= free_at[slot.dish]
+    kinds_by_row.push(written.kind)
     done[slot.dish] += 1
     free_at[slot.dish] = slot.start + if written.kind is :untimed { 1 } else { written.minutes }
     for minute in slot.start..free_at[slot.dish] {
@@ -69,6 +71,15 @@ test "the plan for any three recipes keeps the rules" (recipes: Recipes) {
     expect not (kinds.has(:bake_low) and kinds.has(:bake_high))
   }
 
-  // The chain's steps fill every minute from the start to dinner.
-  expect plan.chain.sum(row => plan.slots[row].job.minutes) == in_minute.size
+  // The chain's steps, and the oven's changes between their dishes, fill every minute up to dinner.
+  var filled = plan.chain.sum(row => plan.slots[row].job.minutes)
+  for at in 1..plan.chain.size {
+    (before, row) = (plan.chain[at - 1], plan.chain[at])
+    is_change = plan.slots[before].dish != plan.slots[row].dish
+      and (kinds_by_row[before], kinds_by_row[row]) is (:bake_low, :bake_high)
+        | (:bake_high, :bake_low)
+    if is_change { filled += 10 }
+  }
+
+  expect filled == -(in_minute.keys().min() else 0)
 }

@@ -16,18 +16,6 @@ fn days_in(heading: Str) -> Int {
   }
 }
 
-// Returns how many minutes before the meal a time is, if it's on the day that's `days` before.
-fn minutes_before(dinner: Dinner, clock: Str, days: Int) -> Int {
-  (hours, some(minutes)) = clock.trim_chars(ascii_set("-apm")).cut(':') else panic("not a time")
-  hour = hours.to_int() else panic("not an hour")
-  minute = minutes.to_int() else panic("not a minute")
-  if dinner.dial is :countdown { return hour * 60 + minute }
-
-  afternoon = if clock.ends_with("pm") { 12 } else { 0 }
-  hour_of_day = if dinner.dial is :twelve_hour { hour % 12 + afternoon } else { hour }
-  days * 1440 + dinner.served_at - hour_of_day * 60 - minute
-}
-
 // Expects each line to be exactly its dish's next step, and the last to be the meal.
 fn read_rows(dinner: Dinner, lines: [Str]) -> List<Row> {
   var unread = dinner.steps(), rows = List<Row>(), days = 0
@@ -41,7 +29,7 @@ fn read_rows(dinner: Dinner, lines: [Str]) -> List<Row> {
     (clock, some(words)) = line.trim_start().cut_text("  ") else panic("a row has two columns")
     at = unread.find_where(step => words.starts_with("{step.name()}: ")) else panic("an extra row")
     step = unread.remove(at)
-    start = minutes_before(dinner, clock, days)
+    start = dinner.minutes_before(clock, days)
     end = start - step.minutes()
     brackets = "[{step.kind.needs} until {dinner.clock(end)}]"
     expect clock == dinner.clock(start)
@@ -56,14 +44,24 @@ fn read_rows(dinner: Dinner, lines: [Str]) -> List<Row> {
 
 fn can_overlap(a: Written, b: Written) -> Bool {
   if a.dish == b.dish or (a.kind.takes_hands and b.kind.takes_hands) { return false }
-  a.kind.heat == "" or b.kind.heat == "" or (a.kind.heat == b.kind.heat and a.kind is not :grill)
+  not a.needs_change_for(b)
+}
+
+// Returns the soonest that `later` can begin, if it has to wait for `row`.
+fn soonest_after(row: Row, later: Written) -> Int {
+  row.end - if row.step.needs_change_for(later) { 10 } else { 0 }
 }
 
 fn expect_rules_kept(rows: [Row]) {
   for at, row in rows {
     expect row.end >= 0
     for later in rows[at + 1..] {
-      expect later.start <= if can_overlap(row.step, later.step) { row.start } else { row.end }
+      expect later.start
+        <= if can_overlap(row.step, later.step) {
+          row.start
+        } else {
+          soonest_after(row, later.step)
+        }
     }
   }
 }
@@ -84,7 +82,9 @@ fn rows_with_no_slack(rows: [Row]) -> List<Row> {
   found
 }
 
-fn holds_up(a: Row, b: Row) -> Bool { a.end == b.start and not can_overlap(a.step, b.step) }
+fn holds_up(a: Row, b: Row) -> Bool {
+  soonest_after(a, b.step) == b.start and not can_overlap(a.step, b.step)
+}
 
 fn expect_right_order(written: Dinner) {
   text = wording.running_order(Plan.new(page.read(written.page())))

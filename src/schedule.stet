@@ -2,7 +2,7 @@
 // so -30 is half an hour before it.
 //
 // The rules of the plan are proved here, whatever order of preference the caller passes.
-import ./kitchen { Job }
+import ./kitchen { Job, OvenTimes }
 
 // A step's place in the plan. It takes the minutes from `start` up to, but not including, `end`.
 pub data Slot { dish: Size, step: Size, job: Job, start: Int, end: Int }
@@ -10,6 +10,12 @@ pub data Slot { dish: Size, step: Size, job: Job, start: Int, end: Int }
 // Returns whether two steps have to take turns.
 pub fn Slot.excludes(self, dish: Size, job: Job) -> Bool {
   @dish == dish or @job.needs.clashes_with(job.needs)
+}
+
+// Returns the minutes that have to pass between two steps that take turns. A dish's recipe allows
+// for its own changes of temperature.
+pub fn Slot.gap(self, dish: Size, job: Job, oven: OvenTimes) -> Int {
+  if @dish != dish and @job.needs.clashes_in_oven_with(job.needs) { oven.change } else { 0 }
 }
 
 spec fn is_running(slot: Slot, minute: Int) -> Bool { slot.start <= minute < slot.end }
@@ -83,29 +89,50 @@ pub spec fn never_mixes_temperatures(slots: [Slot]) -> Bool {
   }
 }
 
+// Two dishes want the oven at temperatures that differ, as an unknown one does from every other.
+spec fn need_a_change(a: Slot, b: Slot) -> Bool {
+  a.dish != b.dish
+    and a.job.needs.oven is some(one)
+    and b.job.needs.oven is some(other)
+    and (one != other or one == :unstated)
+}
+
+// No dish goes into the oven before it has had its time to change from another dish's temperature.
+pub spec fn lets_oven_change(slots: [Slot], oven: OvenTimes) -> Bool {
+  every a in slots {
+    every b in slots {
+      if need_a_change(a, b) and a.start <= b.start { a.end + oven.change <= b.start }
+    }
+  }
+}
+
 // By the rules, `a` and `b` can't overlap, and `a` may go first. This doesn't call `excludes`, so
 // that a mistake there can't hide.
 pub spec fn must_take_turns(a: Slot, b: Slot) -> Bool {
   if a.dish == b.dish { return a.step < b.step }
-  (a.job.needs.hands and b.job.needs.hands)
-    or (a.job.needs.oven is some(one)
-      and b.job.needs.oven is some(other)
-      and (one != other or one == :unstated))
+  (a.job.needs.hands and b.job.needs.hands) or need_a_change(a, b)
 }
 
-// `a` can't be any later, since `b` has to take turns with it and begins just as it ends.
-pub spec fn runs_into(a: Slot, b: Slot) -> Bool { a.end == b.start and must_take_turns(a, b) }
+// The minutes that `b` has to wait after `a`, if they take turns.
+pub spec fn wait_between(a: Slot, b: Slot, oven: OvenTimes) -> Int {
+  if need_a_change(a, b) { oven.change } else { 0 }
+}
+
+// `a` can't be any later, since `b` has to take turns with it and begins as soon as it may.
+pub spec fn runs_into(a: Slot, b: Slot, oven: OvenTimes) -> Bool {
+  a.end + wait_between(a, b, oven) == b.start and must_take_turns(a, b)
+}
 
 // No step is early without a reason.
-pub spec fn leaves_no_slack(slots: [Slot]) -> Bool {
+pub spec fn leaves_no_slack(slots: [Slot], oven: OvenTimes) -> Bool {
   every slot in slots {
-    slot.end == 0 or any next in slots { runs_into(slot, next) }
+    slot.end == 0 or any next in slots { runs_into(slot, next, oven) }
   }
 }
 
 // Returns the steps in the order that they start. `ranks` has a number for each step, and of the
 // steps that compete for a place near dinner, the one with the lowest number gets it.
-pub fn running_order(dishes: [List<Job>], ranks: [List<Int>]) -> List<Slot> {
+pub fn running_order(dishes: [List<Job>], ranks: [List<Int>], oven: OvenTimes) -> List<Slot> {
   // Every step appears exactly once, and nothing else does.
   claim every slot in result { is_faithful(slot, dishes) }
   claim every dish in 0..dishes.size {
@@ -117,9 +144,10 @@ pub fn running_order(dishes: [List<Job>], ranks: [List<Int>]) -> List<Slot> {
   claim lists_steps_as_written(result)
   claim never_double_books_hands(result)
   claim never_mixes_temperatures(result)
-  claim leaves_no_slack(result)
+  claim lets_oven_change(result, oven)
+  claim leaves_no_slack(result, oven)
 
-  var slots = place_backward(dishes, ranks)
+  var slots = place_backward(dishes, ranks, oven)
   slots.sort_by(slot => (slot.start, slot.dish))
 
   // A step that's listed once can't be in two rows.
@@ -130,7 +158,7 @@ pub fn running_order(dishes: [List<Job>], ranks: [List<Int>]) -> List<Slot> {
   slots
 }
 
-fn place_backward(dishes: [List<Job>], ranks: [List<Int>]) -> List<Slot> {
+fn place_backward(dishes: [List<Job>], ranks: [List<Int>], oven: OvenTimes) -> List<Slot> {
   var slots = List<Slot>(), steps_left: List<Size> = dishes.map(jobs => jobs.size)
   while next_dish(steps_left, ranks) is some(dish) {
     invariant every slot in slots {
@@ -152,12 +180,14 @@ fn place_backward(dishes: [List<Job>], ranks: [List<Int>]) -> List<Slot> {
       }
     }
 
-    // Each step ends at dinner, or where the first placed one that it takes turns with begins.
-    invariant leaves_no_slack(slots)
+    invariant lets_oven_change(slots, oven)
+
+    // Each step ends at dinner, or just in time for a placed one that it takes turns with.
+    invariant leaves_no_slack(slots, oven)
 
     step = steps_left[dish] - 1
     job = dishes[dish][step]
-    end = latest_end(slots, dish, job)
+    end = latest_end(slots, dish, job, oven)
     slots.push(Slot { dish, step, job, start: end - job.minutes, end })
     steps_left[dish] = step
   }
@@ -183,18 +213,20 @@ fn next_dish(steps_left: [Size], ranks: [List<Int>]) -> Size? {
   best
 }
 
-// A step has to be over by dinner, and before any placed step that it takes turns with.
-fn latest_end(placed: [Slot], dish: Size, job: Job) -> Int {
+// A step has to be over by dinner, and in time for any placed step that it takes turns with.
+fn latest_end(placed: [Slot], dish: Size, job: Job, oven: OvenTimes) -> Int {
   claim result <= 0
   claim every slot in placed {
-    if slot.excludes(dish, job) { result <= slot.start }
+    if slot.excludes(dish, job) { result <= slot.start - slot.gap(dish, job, oven) }
   }
 
-  claim result == 0 or any slot in placed { slot.excludes(dish, job) and result == slot.start }
+  claim result == 0 or any slot in placed {
+    slot.excludes(dish, job) and result == slot.start - slot.gap(dish, job, oven)
+  }
 
   var end = 0
   for slot in placed {
-    if slot.excludes(dish, job) { end = min(end, slot.start) }
+    if slot.excludes(dish, job) { end = min(end, slot.start - slot.gap(dish, job, oven)) }
   }
 
   end

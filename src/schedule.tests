@@ -1,9 +1,9 @@
 import ./jobs { burner, hands, oven, unstated_oven, waiting }
 
 // Returns each slot's dish, step and start, when earlier dishes get the places nearest to dinner.
-fn starts(dishes: [List<Job>]) -> List<(Int, Int, Int)> {
+fn starts(dishes: [List<Job>], times: OvenTimes = OvenTimes {}) -> List<(Int, Int, Int)> {
   ranks = dishes.map(dish => List.filled(dish.size, 0))
-  running_order(dishes, ranks).map(slot => (slot.dish, slot.step, slot.start))
+  running_order(dishes, ranks, times).map(slot => (slot.dish, slot.step, slot.start))
 }
 
 test "one dish runs straight up to dinner" {
@@ -17,12 +17,24 @@ test "hands-on jobs take turns, and burners don't" {
 
 test "dishes share the oven only at one stated temperature" {
   expect starts([[oven(30, 180)], [oven(20, 180)]]) == [(0, 0, -30), (1, 0, -20)]
-  expect starts([[oven(30, 180)], [oven(20, 200)]]) == [(1, 0, -50), (0, 0, -30)]
-  expect starts([[unstated_oven(30)], [unstated_oven(20)]]) == [(1, 0, -50), (0, 0, -30)]
+  expect starts([[oven(30, 180)], [oven(20, 200)]]) == [(1, 0, -60), (0, 0, -30)]
+  expect starts([[unstated_oven(30)], [unstated_oven(20)]]) == [(1, 0, -60), (0, 0, -30)]
+}
+
+test "the oven's time to change comes between dishes, and not within one" (times: OvenTimes) {
+  expect starts([[oven(20, 220), oven(30, 160)]], times) == [(0, 0, -50), (0, 1, -30)]
+  expect starts([[oven(30, 160)], [oven(20, 220)]], times)
+    == [(1, 0, -50 - times.change), (0, 0, -30)]
+}
+
+test "a dish that shares the oven is out in time for the other dish's change" {
+  expect starts([[oven(20, 220), oven(40, 160)], [oven(30, 220)]])
+    == [(1, 0, -80), (0, 0, -60), (0, 1, -40)]
 }
 
 test "the lowest rank is nearest to dinner" {
-  expect running_order([[hands(5)], [hands(3)]], [[2], [1]]).map(slot => slot.dish) == [0, 1]
+  expect running_order([[hands(5)], [hands(3)]], [[2], [1]], OvenTimes {}).map(slot => slot.dish)
+    == [0, 1]
 }
 
 test "there may be no dishes, or no steps" {

@@ -3,17 +3,18 @@
 //
 // This is a beam search that places one step at a time, backward from dinner. It only proposes an
 // order: schedule.stet sets the times, so a mistake here can make a plan slow but not wrong.
-import ./kitchen { Job, Temperature, can_share_oven }
+import ./kitchen { Job, OvenTimes, Temperature, can_share_oven }
 
 // Roughly how many numbers one search may copy, which keeps it quicker than typing. On a longer
-// page it follows fewer drafts at a time.
+// page it follows fewer drafts at a time. The oven's numbers aren't counted, since the more
+// temperatures there are, the more drafts it takes to find the best.
 const default_effort = 400_000
 
 // The end of a plan. Its times are minutes before dinner.
 type Draft {
   steps_left: List<Size>,
-  // When each dish's placed steps begin, when the hands' do, and then for each temperature, when
-  // the first oven step that it can't share with begins.
+  // When each dish's placed steps begin, when the hands' do, and then for each use of the oven,
+  // when it has to start changing for another dish.
   busy_from: List<Int>,
   hands_minutes_left: Int,
   last_move: Size?,
@@ -24,19 +25,34 @@ type Move { dish: Size, step: Size, previous: Size? }
 
 type Candidate { draft: Draft, move: Move, cost: (Int, Int, Int) }
 
+// A temperature that a dish wants.
+type OvenUse { dish: Size, temperature: Temperature }
+
+// A dish's first steps, which are still to be placed.
+type Lead {
+  minutes: Int = 0,
+  // The last of them that's in the oven: its place in `busy_from`, and the minutes up to its end.
+  last_in_oven: (Size, Int)? = none,
+}
+
 type Problem {
   dishes: [List<Job>],
-  temperatures: List<Temperature>,
-  // For each dish, how long its first n steps take.
-  lead_times: List<List<Int>>,
+  oven: OvenTimes,
+  oven_uses: List<OvenUse>,
+  // For each dish, a lead of each length.
+  leads: List<List<Lead>>,
 }
 
 // Returns a rank for each step, for `schedule.running_order`.
-pub fn choose_ranks(dishes: [List<Job>], effort: Size = default_effort) -> List<List<Int>> {
-  problem = Problem.new(dishes)
+pub fn choose_ranks(
+  dishes: [List<Job>],
+  oven: OvenTimes,
+  effort: Size = default_effort,
+) -> List<List<Int>> {
+  problem = Problem.new(dishes, oven)
   step_count = dishes.sum(jobs => jobs.size)
   var drafts: List<Draft> = [problem.empty_draft()], moves = List<Move>()
-  width = effort / (1 + step_count * dishes.size * drafts[0].busy_from.size) + 1
+  width = effort / (1 + step_count * dishes.size * (dishes.size + 1)) + 1
 
   for _ in 0..step_count {
     var candidates = List<Candidate>()
@@ -61,31 +77,37 @@ pub fn choose_ranks(dishes: [List<Job>], effort: Size = default_effort) -> List<
   ranks
 }
 
-fn Problem.new(dishes: [List<Job>]) -> Problem {
-  var temperatures = List<Temperature>(), lead_times = List<List<Int>>()
-  for jobs in dishes {
-    var totals: List<Int> = [0]
-    for step, job in jobs {
-      totals.push(totals[step] + job.minutes)
-      if job.needs.oven is some(temperature) { temperatures.push_unique(temperature) }
+fn Problem.new(dishes: [List<Job>], oven: OvenTimes) -> Problem {
+  var problem = Problem { dishes, oven, oven_uses: [], leads: [] }
+  for dish, jobs in dishes {
+    var lead = Lead {}, leads: List<Lead> = [lead]
+    for job in jobs {
+      lead.minutes += job.minutes
+      if job.needs.oven is some(temperature) {
+        use = OvenUse { dish, temperature }
+        problem.oven_uses.push_unique(use)
+        lead.last_in_oven = (problem.oven_index(use), lead.minutes)
+      }
+
+      leads.push(lead)
     }
 
-    lead_times.push(totals)
+    problem.leads.push(leads)
   }
 
-  Problem { dishes, temperatures, lead_times }
+  problem
 }
 
 fn Problem.hands_index(self) -> Size { @dishes.size }
 
-fn Problem.oven_index(self, temperature: Temperature) -> Size {
-  @dishes.size + 1 + (@temperatures.find(temperature) else panic("every temperature was listed"))
+fn Problem.oven_index(self, use: OvenUse) -> Size {
+  @dishes.size + 1 + (@oven_uses.find(use) else panic("every use of the oven was listed"))
 }
 
 fn Problem.empty_draft(self) -> Draft {
   Draft {
     steps_left: @dishes.map(jobs => jobs.size),
-    busy_from: List.filled(@dishes.size + 1 + @temperatures.size, 0),
+    busy_from: List.filled(@dishes.size + 1 + @oven_uses.size, 0),
     hands_minutes_left: @dishes.sum(jobs => jobs.sum(job => if job.needs.hands {
       job.minutes
     } else {
@@ -105,7 +127,7 @@ fn Problem.extend(self, before: Draft, dish: Size) -> Candidate {
   var end = draft.busy_from[dish]
   if job.needs.hands { end = max(end, draft.busy_from[@hands_index()]) }
   if job.needs.oven is some(temperature) {
-    end = max(end, draft.busy_from[@oven_index(temperature)])
+    end = max(end, draft.busy_from[@oven_index(OvenUse { dish, temperature })])
   }
 
   start = end + job.minutes
@@ -117,9 +139,11 @@ fn Problem.extend(self, before: Draft, dish: Size) -> Candidate {
   }
 
   if job.needs.oven is some(temperature) {
-    for at, other in @temperatures {
+    for at, other in @oven_uses {
       edit busy_from = draft.busy_from[@hands_index() + 1 + at]
-      if not can_share_oven(temperature, other) { busy_from = max(busy_from, start) }
+      if other.dish != dish and not can_share_oven(temperature, other.temperature) {
+        busy_from = max(busy_from, start + @oven.change)
+      }
     }
   }
 
@@ -131,7 +155,12 @@ fn Problem.extend(self, before: Draft, dish: Size) -> Candidate {
 fn Problem.cost(self, draft: Draft) -> (Int, Int, Int) {
   var longest = draft.busy_from[@hands_index()] + draft.hands_minutes_left, total = 0
   for dish, left in draft.steps_left {
-    minutes = draft.busy_from[dish] + @lead_times[dish][left]
+    lead = @leads[dish][left]
+    minutes = draft.busy_from[dish] + lead.minutes
+    if lead.last_in_oven is some((at, up_to_end)) {
+      longest = max(longest, draft.busy_from[at] + up_to_end)
+    }
+
     longest = max(longest, minutes)
     total += minutes
   }

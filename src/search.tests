@@ -3,8 +3,12 @@ import ./jobs { burner, hands, oven, unstated_oven, waiting }
 import ./kitchen { Minutes, Needs }
 import ./schedule { running_order }
 
-fn minutes_needed(dishes: [List<Job>], effort: Size = default_effort) -> Int {
-  -(running_order(dishes, choose_ranks(dishes, effort)).first()?.start else 0)
+fn minutes_needed(
+  dishes: [List<Job>],
+  times: OvenTimes = OvenTimes {},
+  effort: Size = default_effort,
+) -> Int {
+  -(running_order(dishes, choose_ranks(dishes, times, effort), times).first()?.start else 0)
 }
 
 test "hands-on work fills another dish's waiting" {
@@ -12,12 +16,12 @@ test "hands-on work fills another dish's waiting" {
 }
 
 test "the oven's steps are grouped by temperature" {
-  expect minutes_needed([[oven(30, 180)], [oven(20, 220)], [oven(25, 180)]]) == 50
+  expect minutes_needed([[oven(30, 180)], [oven(20, 220)], [oven(25, 180)]]) == 60
 }
 
 test "between plans of one length, dishes wait as little as they can" {
   dishes: List<List<Job>> = [[hands(20)], [hands(2)], [waiting(90)]]
-  slots = running_order(dishes, choose_ranks(dishes))
+  slots = running_order(dishes, choose_ranks(dishes, OvenTimes {}), OvenTimes {})
   expect slots.map(slot => (slot.dish, slot.end)) == [(2, 0), (0, -2), (1, 0)]
 }
 
@@ -46,7 +50,7 @@ fn random_dishes(seed: u32, max_steps: Int, max_minutes: Int) -> List<List<Job>>
 
 // The model: tries every start for every step, forward from minute 0, by the spec's words alone.
 // `placed` has the start of each of the first steps.
-fn fits_in(limit: Int, steps: [(Int, Job)], edit placed: List<Int>) -> Bool {
+fn fits_in(limit: Int, steps: [(Int, Job)], times: OvenTimes, edit placed: List<Int>) -> Bool {
   (dish, job) = steps.get(placed.size) else return true
   for start in 0..=limit - job.minutes {
     var is_allowed = true
@@ -56,17 +60,21 @@ fn fits_in(limit: Int, steps: [(Int, Job)], edit placed: List<Int>) -> Bool {
       if other_dish == dish and start < other_end { is_allowed = false }
       if start < other_end and placed[at] < start + job.minutes {
         if job.needs.hands and other.needs.hands { is_allowed = false }
-        if job.needs.oven is some(a)
-            and other.needs.oven is some(b)
-            and (a != b or a is :unstated) {
-          is_allowed = false
-        }
+      }
+
+      if other_dish != dish
+          and job.needs.oven is some(a)
+          and other.needs.oven is some(b)
+          and (a != b or a is :unstated)
+          and start < other_end + times.change
+          and placed[at] < start + job.minutes + times.change {
+        is_allowed = false
       }
     }
 
     if is_allowed {
       placed.push(start)
-      if fits_in(limit, steps, edit placed) { return true }
+      if fits_in(limit, steps, times, edit placed) { return true }
       _ = placed.pop()
     }
   }
@@ -74,24 +82,28 @@ fn fits_in(limit: Int, steps: [(Int, Job)], edit placed: List<Int>) -> Bool {
   false
 }
 
-test "no plan for a small dinner starts later" (seed: u32) {
+// The oven's times are on the scale of the steps', so that the model can try every start.
+type Brief = Int where 0 <= it <= 3
+
+test "no plan for a small dinner starts later" (seed: u32, change: Brief) {
+  times = OvenTimes { change }
   dishes = random_dishes(seed, 3, 3)
   var steps = List<(Int, Job)>(), placed = List<Int>()
   for at, dish in dishes {
     for job in dish { steps.push((at, job)) }
   }
 
-  needed = minutes_needed(dishes)
-  expect not fits_in(needed - 1, steps, edit placed)
-  expect fits_in(needed, steps, edit placed)
+  needed = minutes_needed(dishes, times)
+  expect not fits_in(needed - 1, steps, times, edit placed)
+  expect fits_in(needed, steps, times, edit placed)
 }
 
 test "for three dishes of ten steps, more effort finds nothing better" {
   dishes = random_dishes(u32(each(0..20)), 10, 40)
-  expect minutes_needed(dishes) == minutes_needed(dishes, 1_000_000_000)
+  expect minutes_needed(dishes) == minutes_needed(dishes, effort: 1_000_000_000)
 }
 
 test "with no effort to spend, there's still a plan" {
   dishes: List<List<Job>> = [[hands(5), hands(5)], [], [hands(1)]]
-  expect minutes_needed(dishes, 0) == 11 and minutes_needed([]) == 0
+  expect minutes_needed(dishes, effort: 0) == 11 and minutes_needed([]) == 0
 }

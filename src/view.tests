@@ -1,6 +1,6 @@
 // A Session runs the view with no terminal.
 import extra/tui { Frame }
-import ./dinners { Dinner }
+import ./dinners { Dinner, Written }
 
 type Cook { app: App, screen: Screen, session: ui.Session }
 
@@ -167,13 +167,27 @@ test "on a small screen, the arrows bring all of each step and its flags into si
   }
 }
 
-test "the marked steps run without a break from the start to dinner" (dinner: Dinner) {
-  var cook = Cook.new(dinner.page(), wide)
+fn step_in(dinner: Dinner, row: Str) -> Written {
+  dinner.steps().first_where(step => row.contains("{step.name()}: {step.sentence()} ["))
+    else panic("the row is a step's")
+}
+
+test "the marked steps and the oven's changes run without a break from the start to dinner" (
+  written: Dinner,
+) {
+  var cook = Cook.new(written.page(), wide)
+  dinner = written.as_read()
   rows = panel_lines(cook.press(""), 1).filter(line => line.contains(" until "))
   marked = rows.filter(line => line.starts_with("◆") or line.starts_with("•"))
-  starts = marked.map(line => "{line.words().get(1) else panic("a row has a start")}")
-  ends =
-    marked.map(line => "{line.cut_text(" until ").1?.cut(']').0 else panic("a row has an end")}")
   expect marked.first() == rows.first()
-  expect ends == starts[1..] + [dinner.as_read().clock(0)]
+  for at, row in marked {
+    until = row.cut_text(" until ").1?.cut(']').0 else panic("a row has an end")
+    next = marked.get(at + 1) else {
+      expect until == dinner.clock(0)
+      return
+    }
+
+    wait = if step_in(dinner, row).needs_change_for(step_in(dinner, next)) { 10 } else { 0 }
+    expect next.words().get(1) == dinner.clock(dinner.minutes_before(until, 0) - wait)
+  }
 }

@@ -62,7 +62,7 @@ fn rows_for(dishes: Str) -> List<Text> {
 test "baking with no time gets the oven and a flag, though it shares a sentence" {
   rolls = "Rolls\nKnead for 10 minutes, then bake at 220 until golden."
   expect rows_for("Fish pie\nBake for an hour at 180.\n\n{rolls}") == [
-    "5:59pm  Fish pie: Bake for an hour at 180. [oven 180°C until 6:59pm]",
+    "5:49pm  Fish pie: Bake for an hour at 180. [oven 180°C until 6:49pm]",
     "6:49pm  Rolls: Knead for 10 minutes, [hands until 6:59pm]",
     "6:59pm  Rolls: then bake at 220 until golden. [oven 220°C until 7:00pm] ? no time found",
   ]
@@ -133,8 +133,8 @@ test "any other \"up to\" time counts in full" {
 test "a roast stays in the oven for its further cooking" {
   beef = "Beef\nRoast for 20 minutes at 220. Cook the beef for a further 30 minutes."
   expect rows_for("{beef}\n\nPie\nBake for 30 minutes at 180.") == [
-    "5:40pm  Beef: Roast for 20 minutes at 220. [oven 220°C until 6:00pm]",
-    "6:00pm  Beef: Cook the beef for a further 30 minutes. [oven 220°C until 6:30pm]",
+    "5:30pm  Beef: Roast for 20 minutes at 220. [oven 220°C until 5:50pm]",
+    "5:50pm  Beef: Cook the beef for a further 30 minutes. [oven 220°C until 6:20pm]",
     "6:30pm  Pie: Bake for 30 minutes at 180. [oven 180°C until 7:00pm]",
   ]
 }
@@ -149,8 +149,8 @@ test "cooking something else starts on a burner" {
 test "a stew that's put in the oven keeps it" {
   stew = "Stew\nPut in the oven at 160, then leave for 2 hours."
   expect rows_for("{stew}\n\nPotatoes\nRoast at 220 for 40 minutes.") == [
-    "4:19pm  Stew: Put in the oven at 160, [oven 160°C until 4:20pm] ? no time found",
-    "4:20pm  Stew: then leave for 2 hours. [oven 160°C until 6:20pm]",
+    "4:09pm  Stew: Put in the oven at 160, [oven 160°C until 4:10pm] ? no time found",
+    "4:10pm  Stew: then leave for 2 hours. [oven 160°C until 6:10pm]",
     "6:20pm  Potatoes: Roast at 220 for 40 minutes. [oven 220°C until 7:00pm]",
   ]
 }
@@ -208,7 +208,7 @@ test "cooking on a tray, or right after heating the oven, is in the oven" {
 test "salmon on a tray keeps the oven" {
   salmon = "Salmon\nHeat the oven to 200. Put the salmon on a baking tray and cook for 12 minutes."
   expect rows_for("{salmon}\n\nPie\nBake for 30 minutes at 160.") == [
-    "6:17pm  Pie: Bake for 30 minutes at 160. [oven 160°C until 6:47pm]",
+    "6:07pm  Pie: Bake for 30 minutes at 160. [oven 160°C until 6:37pm]",
     "6:47pm  Salmon: Heat the oven to 200. [oven 200°C until 6:48pm] ? no time found",
     "6:48pm  Salmon: Put the salmon on a baking tray and cook for 12 minutes. [oven 200°C until 7:00pm]",
   ]
@@ -281,7 +281,7 @@ test "dinner isn't planned for a time that I didn't mean" {
 test "a number that isn't the oven's doesn't let a cooler dish in" {
   hen = "Hen\nHeat the oven to 220. Rotate the tray 180 degrees and roast for 30 minutes."
   rows = rows_for("{hen}\n\nPie\nBake for 30 minutes at 180.")
-  expect rows.count(row => row.contains("[oven 180°C")) == 1 and rows[0].starts_with("5:59pm")
+  expect rows.count(row => row.contains("[oven 180°C")) == 1 and rows[0].starts_with("5:49pm")
 }
 
 test "the food's temperature isn't the oven's" {
@@ -317,7 +317,7 @@ test "a step that says it's in the oven or under the grill has the oven" {
   )
 
   rows = rows_for("Dish\n{step}\n\nPotatoes\nRoast at 220 for 40 minutes.")
-  expect rows[0].starts_with("6:10pm") and rows.all(row => row.contains("[oven"))
+  expect rows[0].starts_with("6:00pm") and rows.all(row => row.contains("[oven"))
 }
 
 test "a roast keeps the oven when it's turned down in the same sentence" {
@@ -400,7 +400,7 @@ test "no other dish shares an oven that I've turned down" {
   turn = each("Turn the oven down", "Reduce the heat")
   beef = "Beef\nRoast at 220 for 20 minutes. {turn} and roast for 40 minutes."
   expect rows_for("{beef}\n\nTart\nBake at 220 for 30 minutes.") == [
-    "5:50pm  Tart: Bake at 220 for 30 minutes. [oven 220°C until 6:20pm]",
+    "5:40pm  Tart: Bake at 220 for 30 minutes. [oven 220°C until 6:10pm]",
     "6:00pm  Beef: Roast at 220 for 20 minutes. [oven 220°C until 6:20pm]",
     "6:20pm  Beef: {turn} and roast for 40 minutes. [oven until 7:00pm] ? no single oven temperature",
   ]
