@@ -1,6 +1,7 @@
 // A page's steps woven into one timed plan, and the reason that it starts when it does.
 part forcing
 
+import ./heating { OvenRow }
 import ./kitchen { OvenTimes }
 import ./page { Dish, Flag, Page, Step }
 import ./schedule { Slot, must_take_turns, running_order, runs_into, times_listed, wait_between }
@@ -8,7 +9,12 @@ import ./search { choose_ranks }
 
 // A row is a position in `slots`. `chain` has the rows that lead from the first step to dinner with
 // no minute to spare between them.
-pub type Plan { pub readonly page: Page, pub readonly slots: List<Slot>, chain: List<Size> }
+pub type Plan {
+  pub readonly page: Page,
+  pub readonly slots: List<Slot>,
+  oven_rows: List<OvenRow>,
+  chain: List<Size>,
+}
   // The plan has each step of the page exactly once, with the time and needs that were read for it.
   claim every slot in @slots {
     slot.dish < @page.dishes.size
@@ -27,6 +33,10 @@ pub type Plan { pub readonly page: Page, pub readonly slots: List<Slot>, chain: 
   claim schedule.lists_steps_as_written(@slots)
   claim schedule.lets_oven_change(@slots, @page.oven_times)
   claim schedule.leaves_no_slack(@slots, @page.oven_times)
+  claim heating.are_for_oven_steps(@oven_rows, @slots, @page.oven_times)
+  claim heating.set_oven_for_every_step(@oven_rows, @slots)
+  claim heating.heat_a_cold_oven(@oven_rows, @slots)
+  claim heating.turn_when_a_step_ends(@oven_rows, @slots)
   claim is_unbroken(@chain, @slots, @page.oven_times)
 
 // The chain begins with the plan's first step, each of its steps runs into the next, and the last
@@ -47,7 +57,7 @@ pub fn Plan.new(take page: Page) -> Plan {
   jobs = page.dishes.map(dish => dish.steps.map(step => step.job))
   oven = page.oven_times
   slots = running_order(jobs, choose_ranks(jobs, oven), oven)
-  Plan { chain: find_chain(slots, oven), page, slots }
+  Plan { chain: find_chain(slots, oven), oven_rows: heating.oven_rows(slots, oven), page, slots }
 }
 
 // Every step is as late as it can be, so it ends at dinner or just in time for a step that it must
