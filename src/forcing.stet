@@ -1,11 +1,13 @@
 // Proves what it means that a step forces the earliest start. There's no code here.
 part of plan
 
-// `other` has new times for the same rows. It cuts no step short, is over by dinner, and lets the
+// `other` has new times for the same steps. It cuts no step short, is over by dinner, and lets the
 // same step go first wherever two must take turns, with the oven's time to change between them.
 spec fn is_retiming(other: [Slot], slots: [Slot], oven: OvenTimes) -> Bool {
   other.size == slots.size
-    and every row in 0..slots.size { other[row].end <= 0 and overrun(other[row], slots[row]) >= 0 }
+    and every index in 0..slots.size {
+      other[index].end <= 0 and overrun(other[index], slots[index]) >= 0
+    }
     and every a in 0..slots.size {
       every b in a + 1..slots.size {
         if must_take_turns(slots[a], slots[b]) {
@@ -23,8 +25,8 @@ spec fn overrun(other: Slot, slot: Slot) -> Int { other.end - other.start - slot
 pub proof fn named_step_forces_the_start(plan: Plan, other: [Slot]) {
   require is_retiming(other, plan.slots, plan.page.oven_times)
 
-  claim if plan.forcing_row() is some(row) {
-    other[0].start <= plan.slots[0].start - overrun(other[row], plan.slots[row])
+  claim if plan.forcing_slot() is some(index) {
+    other[0].start <= plan.slots[0].start - overrun(other[index], plan.slots[index])
   }
 
   if not plan.chain.is_empty() { overruns_move_the_start(plan, other, 0) }

@@ -9,7 +9,7 @@ pub spec fn saved_text(plan: Plan, width: Int) -> [u8] {
 spec fn head(plan: Plan) -> [u8] {
   "Running order\n"
     + (if plan.page.serving is none { no_serving_time + "\n" } else { "" })
-    + (if plan.forcing_row() is some(row) { reason_to_start(plan, row) + "\n" } else { "" })
+    + (if plan.forcing_slot() is some(row) { reason_to_start(plan, row) + "\n" } else { "" })
     + titles_with_no_steps(plan, plan.page.dishes.size)
     + "\n"
 }

@@ -81,10 +81,10 @@ fn draw(edit frame: Frame, app: App, rows: [List<Run>], top_row: Size) {
 
 // Marks the steps that begin in this row of the page.
 fn draw_marks(edit frame: Frame, at: Size, plan: Plan, shown: Span) {
-  for row in 0..plan.slots.size {
-    step = plan.step(row)
+  for index in 0..plan.slots.size {
+    step = plan.step(index)
     if not shown.start <= step.span.start < shown.end { continue }
-    if plan.forcing_row() == row { frame.put(0, at, "◆", palette.forcing) }
+    if plan.forcing_slot() == index { frame.put(0, at, "◆", palette.forcing) }
     if not step.flags().is_empty() { frame.put(1, at, "?", palette.warning) }
   }
 }

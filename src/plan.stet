@@ -7,8 +7,8 @@ import ./page { Dish, Flag, Page, Step }
 import ./schedule { Slot, must_take_turns, running_order, runs_into, times_listed, wait_between }
 import ./search { choose_ranks }
 
-// A row is a position in `slots`. `chain` has the rows that lead from the first step to dinner with
-// no minute to spare between them.
+// An index is a position in `slots`. `chain` has the steps that lead from the first step to dinner
+// with no minute to spare between them.
 pub type Plan {
   pub readonly page: Page,
   pub readonly slots: List<Slot>,
@@ -47,7 +47,7 @@ spec fn is_unbroken(chain: [Size], slots: [Slot], oven: OvenTimes) -> Bool {
 }
 
 spec fn is_linked(chain: [Size], slots: [Slot], oven: OvenTimes) -> Bool {
-  every row in chain { row < slots.size }
+  every index in chain { index < slots.size }
     and every at in 1..chain.size { runs_into(slots[chain[at - 1]], slots[chain[at]], oven) }
 }
 
@@ -72,21 +72,21 @@ fn find_chain(slots: [Slot], oven: OvenTimes) -> List<Size> {
   claim terminates
   claim is_unbroken(result, slots, oven)
 
-  var chain = List<Size>(), row = 0
-  while slots.get(row) is some(slot) {
+  var chain = List<Size>(), index = 0
+  while slots.get(index) is some(slot) {
     invariant if chain.is_empty() {
-      row == 0
+      index == 0
     } else {
       chain[0] == 0
-        and row < slots.size
-        and runs_into(slots[chain[chain.size - 1]], slots[row], oven)
+        and index < slots.size
+        and runs_into(slots[chain[chain.size - 1]], slots[index], oven)
     }
 
-    decreases slots.size - row
+    decreases slots.size - index
 
-    chain.push(row)
+    chain.push(index)
     if slot.end == 0 { break }
-    row = slots.find_where(next => next.start == slot.end and next.dish == slot.dish)
+    index = slots.find_where(next => next.start == slot.end and next.dish == slot.dish)
       else slots.find_where(
         next => next.start == slot.end + next.gap(slot.dish, slot.job, oven)
           and next.excludes(slot.dish, slot.job)
@@ -97,34 +97,34 @@ fn find_chain(slots: [Slot], oven: OvenTimes) -> List<Size> {
   chain
 }
 
-pub fn Plan.dish(self, row: Size) -> read Dish { @page.dishes[@slots[row].dish] }
+pub fn Plan.dish(self, index: Size) -> read Dish { @page.dishes[@slots[index].dish] }
 
-pub fn Plan.step(self, row: Size) -> read Step { @dish(row).steps[@slots[row].step] }
+pub fn Plan.step(self, index: Size) -> read Step { @dish(index).steps[@slots[index].step] }
 
-pub fn Plan.is_on_chain(self, row: Size) -> Bool { @chain.has(row) }
+pub fn Plan.is_on_chain(self, index: Size) -> Bool { @chain.has(index) }
 
 // The step that does most to force the earliest start is the longest on the chain.
-pub fn Plan.forcing_row(self) -> Size? {
+pub fn Plan.forcing_slot(self) -> Size? {
   claim never panics
   claim (result is none) == @slots.is_empty()
   claim if result is some(forcing) {
     @chain.has(forcing)
-      and every row in @chain { @slots[row].job.minutes <= @slots[forcing].job.minutes }
+      and every index in @chain { @slots[index].job.minutes <= @slots[forcing].job.minutes }
   }
 
-  @chain.max_by(row => (@slots[row].job.minutes, -row))
+  @chain.max_by(index => (@slots[index].job.minutes, -index))
 }
 
 pub fn Plan.flagged_count(self, flag: Flag) -> Size {
   @page.dishes.sum(dish => dish.steps.count(step => step.flags().has(flag)))
 }
 
-// Returns the row of the step that includes this offset in the page, or that ends there.
-pub fn Plan.row_at(self, offset: Size) -> Size? {
+// Returns the index of the step that includes this offset in the page, or that ends there.
+pub fn Plan.slot_at(self, offset: Size) -> Size? {
   var found: Size? = none
-  for row in 0..@slots.size {
-    span = @step(row).span
-    if span.start <= offset <= span.end { found = row }
+  for index in 0..@slots.size {
+    span = @step(index).span
+    if span.start <= offset <= span.end { found = index }
   }
 
   found

@@ -1,31 +1,31 @@
 fn plan_for(text: Str) -> Plan { Plan.new(page.read(text)) }
 
-fn chain_texts(plan: Plan) -> List<Text> { plan.chain.map(row => plan.step(row).text) }
+fn chain_texts(plan: Plan) -> List<Text> { plan.chain.map(index => plan.step(index).text) }
 
 test "the longest step on the chain forces the start" {
   plan = plan_for("Pie\nChop 5 min. Bake 60 min at 180.\n\nJelly\nChill 62 min.")
   expect chain_texts(plan) == ["Chop 5 min.", "Bake 60 min at 180."]
-  expect plan.forcing_row().map(row => plan.step(row).text) == "Bake 60 min at 180."
+  expect plan.forcing_slot().map(index => plan.step(index).text) == "Bake 60 min at 180."
 }
 
 test "the chain crosses to another dish that has the oven" {
   plan = plan_for("Pie\nBake 40 min at 180.\n\nRoots\nPeel 5 min. Roast 30 min at 220.")
   expect chain_texts(plan) == ["Bake 40 min at 180.", "Roast 30 min at 220."]
-  expect plan.forcing_row() == 0
+  expect plan.forcing_slot() == 0
 }
 
 test "if the named step grows and the dishes can swap turns, another step forces the start" {
   plan = plan_for("Jelly\nChop 2 min. Chill 5 min.\n\nMousse\nChop 2 min. Chill 5 min.")
   expect plan.slots[0].start == -9
-  expect plan.forcing_row().map(row => plan.dish(row).name) == "Jelly"
+  expect plan.forcing_slot().map(index => plan.dish(index).name) == "Jelly"
 
   // The jelly now goes first, so its extra minute costs nothing.
   longer = plan_for("Jelly\nChop 2 min. Chill 6 min.\n\nMousse\nChop 2 min. Chill 5 min.")
   expect longer.slots[0].start == -9
-  expect longer.forcing_row().map(row => longer.dish(row).name) == "Mousse"
+  expect longer.forcing_slot().map(index => longer.dish(index).name) == "Mousse"
 }
 
-test "an empty page has nothing to force" { expect plan_for("").forcing_row() is none }
+test "an empty page has nothing to force" { expect plan_for("").forcing_slot() is none }
 
 type Kind = chop | boil | bake_low | bake_high | rest | untimed
 type FewMinutes = Int where 1 <= it <= 9
@@ -54,11 +54,11 @@ test "the plan for any three recipes keeps the rules" (recipes: Recipes) {
   expect plan.flagged_count(:no_time) == recipes.count(written => written.kind is :untimed)
 
   var done = [0, 0, 0], free_at = [-999, -999, -999], in_minute = Map<Int, List<Kind>>()
-  var kinds_by_row = List<Kind>()
-  for row, slot in plan.slots {
+  var kinds_in_order = List<Kind>()
+  for index, slot in plan.slots {
     written = dishes[slot.dish][done[slot.dish]]
-    expect plan.step(row).text == sentence(written) and slot.start >= free_at[slot.dish]
-    kinds_by_row.push(written.kind)
+    expect plan.step(index).text == sentence(written) and slot.start >= free_at[slot.dish]
+    kinds_in_order.push(written.kind)
     done[slot.dish] += 1
     free_at[slot.dish] = slot.start + if written.kind is :untimed { 1 } else { written.minutes }
     for minute in slot.start..free_at[slot.dish] {
@@ -72,11 +72,11 @@ test "the plan for any three recipes keeps the rules" (recipes: Recipes) {
   }
 
   // The chain's steps, and the oven's changes between their dishes, fill every minute up to dinner.
-  var filled = plan.chain.sum(row => plan.slots[row].job.minutes)
+  var filled = plan.chain.sum(index => plan.slots[index].job.minutes)
   for at in 1..plan.chain.size {
-    (before, row) = (plan.chain[at - 1], plan.chain[at])
-    is_change = plan.slots[before].dish != plan.slots[row].dish
-      and (kinds_by_row[before], kinds_by_row[row]) is (:bake_low, :bake_high)
+    (before, index) = (plan.chain[at - 1], plan.chain[at])
+    is_change = plan.slots[before].dish != plan.slots[index].dish
+      and (kinds_in_order[before], kinds_in_order[index]) is (:bake_low, :bake_high)
         | (:bake_high, :bake_low)
     if is_change { filled += 10 }
   }

@@ -7,7 +7,7 @@ import ./plan { Plan }
 import ./wording
 
 pub fn show(edit app: App, edit selected: Size) {
-  if not ui.has_focus("plan") and app.plan.row_at(app.cursor()) is some(row) { selected = row }
+  if not ui.has_focus("plan") and app.plan.slot_at(app.cursor()) is some(row) { selected = row }
 
   // The row after the last step is dinner's.
   step_count = app.plan.slots.size
@@ -47,7 +47,7 @@ fn show_row(plan: Plan, row: Size, clock_width: Size) {
     return
   }
 
-  mark = if plan.forcing_row() == row { "◆" } else if plan.is_on_chain(row) { "•" } else { "" }
+  mark = if plan.forcing_slot() == row { "◆" } else if plan.is_on_chain(row) { "•" } else { "" }
   ui.row(gap: 1, () => {
     ui.label(mark, style: palette.forcing, width: :fixed(1))
     ui.label(wording.clock(plan, slot.start), align: :right, width: :fixed(clock_width))

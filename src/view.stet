@@ -57,8 +57,8 @@ fn status(screen: Screen) {
 // The margin at the foot of the page explains the marks at its side. Its height is fixed, so that
 // the page doesn't jump as the cook types.
 fn margin_notes(plan: Plan) {
-  claim if plan.forcing_row() is some(row) {
-    any ui.text(content: reason) returned _ { reason == wording.reason_to_start(plan, row) }
+  claim if plan.forcing_slot() is some(index) {
+    any ui.text(content: reason) returned _ { reason == wording.reason_to_start(plan, index) }
   }
 
   ui.column(height: :fixed(3), padding: (1, 0), () => {

@@ -82,11 +82,11 @@ pub fn warnings(plan: Plan, row: Size) -> Text {
 // Names the step that forces the earliest start, if there are any steps.
 pub fn earliest_start(plan: Plan) -> Text? {
   claim (result is none) == plan.slots.is_empty()
-  claim if result is some(text) and plan.forcing_row() is some(row) {
+  claim if result is some(text) and plan.forcing_slot() is some(row) {
     text == reason_to_start(plan, row)
   }
 
-  row = try plan.forcing_row()
+  row = try plan.forcing_slot()
   start = plan.slots[0].start
   days = days_before(plan, start)
   day = if days == 0 { "" } else { " ({day_name(days)})" }
