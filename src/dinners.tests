@@ -5,9 +5,9 @@ pub table Kind    | words: Str           | needs: Str       | takes_hands: Bool 
   fry             | "Fry"                | "hands + burner" | true              | ""
   boil            | "Boil"               | "burner"         | false             | ""
   rest            | "Rest"               | "waiting"        | false             | ""
-  bake            | "Bake at 160"        | "oven 160°C"     | false             | "160"
-  roast           | "Roast at 220"       | "oven 220°C"     | false             | "220"
-  bake_fahrenheit | "Bake at 350"        | "oven 350°F"     | false             | "350"
+  bake            | "Bake at 160"        | "oven 160°C"     | false             | "160°C"
+  roast           | "Roast at 220"       | "oven 220°C"     | false             | "220°C"
+  bake_fahrenheit | "Bake at 350"        | "oven 350°F"     | false             | "350°F"
   bake_gas        | "Bake at gas mark 4" | "oven gas 4"     | false             | "gas 4"
   grill           | "Grill"              | "oven"           | false             | "unknown"
 }
@@ -66,7 +66,8 @@ pub fn Dinner.clock(self, before: Int) -> Text {
   time = (@served_at - before).floor_mod(1440)
   minutes = (time % 60).zero_pad(2)
   match @dial {
-    :countdown => if before == 0 { "0:00" } else { "-{before / 60}:{(before % 60).zero_pad(2)}" }
+    :countdown =>
+      "{if before > 0 { "-" } else { "" }}{before.abs() / 60}:{(before.abs() % 60).zero_pad(2)}"
     :twenty_four_hour => "{(time / 60).zero_pad(2)}:{minutes}"
     :twelve_hour => {
       hour = [12, 1, 2, 3, 4, 5, 6, 7, 8, 9, 10, 11][time / 60 % 12]

@@ -19,23 +19,38 @@ spec fn is_retiming(other: [Slot], slots: [Slot], oven: OvenTimes) -> Bool {
 
 spec fn overrun(other: Slot, slot: Slot) -> Int { other.end - other.start - slot.job.minutes }
 
+// The cook is there from `start` for each step, and in time to heat the oven for it.
+spec fn starts_in_time(start: Int, other: [Slot], slots: [Slot], oven: OvenTimes) -> Bool {
+  other.size == slots.size and every index in 0..slots.size {
+    start + (if slots[index].job.needs.oven is none { 0 } else { oven.heat }) <= other[index].start
+  }
+}
+
 // The step that the margin names really forces the start. However the steps are moved, while they
-// take their turns in this order, the cook can't start later. And each minute more that the named
-// step takes has her start a minute earlier.
-pub proof fn named_step_forces_the_start(plan: Plan, other: [Slot]) {
+// take their turns in this order, the cook can't start later than the first row. And each minute
+// more that the named step takes has her start a minute earlier.
+pub proof fn named_step_forces_the_start(plan: Plan, other: [Slot], start: Int) {
   require is_retiming(other, plan.slots, plan.page.oven_times)
+  require starts_in_time(start, other, plan.slots, plan.page.oven_times)
 
   claim if plan.forcing_slot() is some(index) {
-    other[0].start <= plan.slots[0].start - overrun(other[index], plan.slots[index])
+    start <= plan.rows[0].start - overrun(other[index], plan.slots[index])
   }
 
-  if not plan.chain.is_empty() { overruns_move_the_start(plan, other, 0) }
+  if not plan.chain.is_empty() {
+    chain_begins_at_first_row(plan)
+    overruns_move_the_start(plan, other, 0)
+  }
 }
 
 // The plan's own times are such a retiming, so that claim is never empty.
 pub proof fn plan_is_its_own_retiming(plan: Plan) {
   claim is_retiming(plan.slots, plan.slots, plan.page.oven_times)
+  claim if plan.rows.first() is some(row) {
+    starts_in_time(row.start, plan.slots, plan.slots, plan.page.oven_times)
+  }
 
+  if not plan.chain.is_empty() { chain_begins_at_first_row(plan) }
   prove every a in 0..plan.slots.size {
     every b in a + 1..plan.slots.size {
       if must_take_turns(plan.slots[a], plan.slots[b]) {
@@ -45,6 +60,29 @@ pub proof fn plan_is_its_own_retiming(plan: Plan) {
     }
   } by {
     turn_is_taken(plan, a, b)
+  }
+}
+
+proof fn chain_begins_at_first_row(plan: Plan) {
+  require not plan.chain.is_empty()
+
+  claim plan.rows.size > 0
+  claim plan.rows[0].start == needs_cook_by(plan.slots[plan.chain[0]], plan.page.oven_times)
+
+  begins = needs_cook_by(plan.slots[plan.chain[0]], plan.page.oven_times)
+  prove every task in plan.oven_rows { begins <= task.start }
+  prove every row in plan.rows { begins <= row.start }
+
+  // Some row is that early: the step's own, or the one that first heats the oven.
+  if plan.slots[plan.chain[0]].job.needs.oven is none {
+    prove any row in plan.rows { row.start == begins }
+  } else if plan.slots.find_where(slot => slot.job.needs.oven is not none) is some(first) {
+    prove heating.finds_oven_cold(plan.slots, first)
+    prove any task in plan.oven_rows { task.start == begins }
+    if plan.oven_rows.first_where(task => task.start == begins) is some(heat) {
+      prove plan.oven_rows.count(other => other == heat) > 0
+      prove any row in plan.rows { row.oven == heat }
+    }
   }
 }
 

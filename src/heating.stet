@@ -48,7 +48,7 @@ spec fn holds_for(rows: [OvenRow], at: Int, slots: [Slot], slot: Slot) -> Bool {
 }
 
 // No step has been in the oven in the hour before the one at this position.
-spec fn finds_oven_cold(slots: [Slot], at: Int) -> Bool {
+pub spec fn finds_oven_cold(slots: [Slot], at: Int) -> Bool {
   0 <= at < slots.size and is_in_oven(slots[at]) and every earlier in 0..at {
     if is_in_oven(slots[earlier]) { slots[earlier].end + 60 <= slots[at].start }
   }

@@ -3,13 +3,13 @@ part of wording
 
 // The whole file: a head, then each row of the plan once and in order, and then dinner.
 pub spec fn saved_text(plan: Plan, width: Int) -> [u8] {
-  head(plan) + rows_up_to(plan, plan.slots.size, width) + last_lines(plan, width)
+  head(plan) + rows_up_to(plan, plan.rows.size, width) + last_lines(plan, width)
 }
 
 spec fn head(plan: Plan) -> [u8] {
   "Running order\n"
     + (if plan.page.serving is none { no_serving_time + "\n" } else { "" })
-    + (if plan.forcing_slot() is some(row) { reason_to_start(plan, row) + "\n" } else { "" })
+    + (if plan.forcing_slot() is some(index) { reason_to_start(plan, index) + "\n" } else { "" })
     + titles_with_no_steps(plan, plan.page.dishes.size)
     + "\n"
 }
@@ -23,25 +23,47 @@ spec fn titles_with_no_steps(plan: Plan, end: Int) -> [u8] {
 }
 
 spec fn rows_up_to(plan: Plan, end: Int, width: Int) -> [u8] {
-  if end <= 0 or end > plan.slots.size { return [] }
-  rows_up_to(plan, end - 1, width) + day_line(plan, end - 1) + step_line(plan, end - 1, width)
+  if end <= 0 or end > plan.rows.size { return [] }
+  rows_up_to(plan, end - 1, width) + day_line(plan, end - 1) + row_line(plan, end - 1, width)
 }
 
-spec fn step_line(plan: Plan, row: Int, width: Int) -> [u8] {
-  slot = plan.slots.get(row) else return []
-  time_at(plan, slot.start).pad_start(width, ' ') + "  " + entry(plan, row) + "\n"
+spec fn row_line(plan: Plan, at: Int, width: Int) -> [u8] {
+  row = plan.rows.get(at) else return []
+  time_at(plan, row.start).pad_start(width, ' ') + "  " + entry(plan, row) + "\n"
 }
 
 spec fn last_lines(plan: Plan, width: Int) -> [u8] {
-  day_line(plan, plan.slots.size) + time_at(plan, 0).pad_start(width, ' ') + "  Serve.\n"
+  day_line(plan, plan.rows.size) + time_at(plan, 0).pad_start(width, ' ') + "  Serve.\n"
 }
 
 // What follows a row's time, both on the screen and in the file.
-pub spec fn entry(plan: Plan, row: Int) -> [u8] {
-  slot = plan.slots.get(row) else return []
+pub spec fn entry(plan: Plan, row: Row) -> [u8] {
+  if row.oven is some(task) {
+    return oven_instruction(plan, task) + " " + ready_brackets(plan, task)
+  }
+
+  slot = plan.slots.get(row.slot) else return []
   dish = plan.page.dishes[slot.dish]
   step = dish.steps[slot.step]
   dish.name + ": " + step.text + " " + brackets(plan, slot) + flags_on(step)
+}
+
+spec fn oven_instruction(plan: Plan, task: OvenRow) -> [u8] {
+  slot = plan.slots.get(task.slot) else return []
+  opening = if task.is_from_cold { "Heat the oven to " } else { "Turn the oven to " }
+  match slot.job.needs.oven {
+    some(:celsius(degrees)) => opening + signed_decimal(degrees) + "°C."
+    some(:fahrenheit(degrees)) => opening + signed_decimal(degrees) + "°F."
+    some(:gas_mark(mark)) => opening + "gas " + signed_decimal(mark) + "."
+    some(:unstated) => (if task.is_from_cold { "Heat the oven for " } else { "Set the oven for " })
+      + plan.page.dishes[slot.dish].name
+      + "."
+    none => []
+  }
+}
+
+spec fn ready_brackets(plan: Plan, task: OvenRow) -> [u8] {
+  "[ready at " + time_at(plan, task.ready) + "]"
 }
 
 spec fn brackets(plan: Plan, slot: Slot) -> [u8] {
@@ -74,13 +96,14 @@ spec fn flags_on(step: Step) -> [u8] {
     + (if step.job.needs.oven is some(:unstated) { " ? no single oven temperature" } else { "" })
 }
 
-// Gives the first step's time, and names the step in `row`.
-pub spec fn reason_to_start(plan: Plan, row: Int) -> [u8] {
-  slot = plan.slots.get(row) else return []
+// Gives the first row's time, and names the step at `index`.
+pub spec fn reason_to_start(plan: Plan, index: Int) -> [u8] {
+  slot = plan.slots.get(index) else return []
+  first = plan.rows.first() else return []
   dish = plan.page.dishes[slot.dish]
   days = days_ahead(plan, 0)
   "Start at "
-    + time_at(plan, plan.slots[0].start)
+    + time_at(plan, first.start)
     + (if days == 0 { "" } else { " (" + day_words(days) + ")" })
     + ", forced by "
     + dish.name
@@ -91,15 +114,18 @@ pub spec fn reason_to_start(plan: Plan, row: Int) -> [u8] {
 // With no serving time, the plan counts down in hours and minutes.
 pub spec fn time_at(plan: Plan, offset: Int) -> [u8] {
   if plan.page.serving is some(time) { return serving.clock_reading(time, offset) }
-  if offset >= 0 { return "0:00" }
+  if offset >= 0 {
+    return signed_decimal(offset / 60) + ":" + zero_padded(offset % 60, 2)
+  }
+
   "-" + signed_decimal(-offset / 60) + ":" + zero_padded(-offset % 60, 2)
 }
 
 // How many midnights there are between a row's start and dinner.
 spec fn days_ahead(plan: Plan, row: Int) -> Int {
   time = plan.page.serving else return 0
-  slot = plan.slots.get(row) else return 0
-  (1439 - time.minute - slot.start) / 1440
+  listed = plan.rows.get(row) else return 0
+  (1439 - time.minute - listed.start) / 1440
 }
 
 // A row that starts on another day than the one above it has that day's name over it.

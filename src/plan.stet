@@ -3,15 +3,17 @@ part forcing
 
 import ./heating { OvenRow }
 import ./kitchen { OvenTimes }
+import ./listing { Row }
 import ./page { Dish, Flag, Page, Step }
 import ./schedule { Slot, must_take_turns, running_order, runs_into, times_listed, wait_between }
 import ./search { choose_ranks }
 
-// An index is a position in `slots`. `chain` has the steps that lead from the first step to dinner
-// with no minute to spare between them.
+// An index is a position in `slots`. `chain` has the steps that lead from the first row to dinner
+// with no minute to spare, apart from the oven's.
 pub type Plan {
   pub readonly page: Page,
   pub readonly slots: List<Slot>,
+  pub readonly rows: List<Row>,
   oven_rows: List<OvenRow>,
   chain: List<Size>,
 }
@@ -37,13 +39,28 @@ pub type Plan {
   claim heating.set_oven_for_every_step(@oven_rows, @slots)
   claim heating.heat_a_cold_oven(@oven_rows, @slots)
   claim heating.turn_when_a_step_ends(@oven_rows, @slots)
+  claim listing.lists_everything_once(@rows, @slots, @oven_rows)
+  claim listing.is_in_reading_order(@rows)
   claim is_unbroken(@chain, @slots, @page.oven_times)
 
-// The chain begins with the plan's first step, each of its steps runs into the next, and the last
-// one ends at dinner.
+// The latest that the cook could start, for the sake of this step alone.
+spec fn needs_cook_by(slot: Slot, oven: OvenTimes) -> Int {
+  if slot.job.needs.oven is none { slot.start } else { slot.start - oven.heat }
+}
+
+spec fn needs_cook_first(index: Int, slots: [Slot], oven: OvenTimes) -> Bool {
+  0 <= index < slots.size and every slot in slots {
+    needs_cook_by(slots[index], oven) <= needs_cook_by(slot, oven)
+  }
+}
+
+// The chain begins with the step that needs the cook first, each of its steps runs into the next,
+// and the last one ends at dinner.
 spec fn is_unbroken(chain: [Size], slots: [Slot], oven: OvenTimes) -> Bool {
   if chain.is_empty() { return slots.is_empty() }
-  is_linked(chain, slots, oven) and chain[0] == 0 and slots[chain[chain.size - 1]].end == 0
+  is_linked(chain, slots, oven)
+    and needs_cook_first(chain[0], slots, oven)
+    and slots[chain[chain.size - 1]].end == 0
 }
 
 spec fn is_linked(chain: [Size], slots: [Slot], oven: OvenTimes) -> Bool {
@@ -57,7 +74,9 @@ pub fn Plan.new(take page: Page) -> Plan {
   jobs = page.dishes.map(dish => dish.steps.map(step => step.job))
   oven = page.oven_times
   slots = running_order(jobs, choose_ranks(jobs, oven), oven)
-  Plan { chain: find_chain(slots, oven), oven_rows: heating.oven_rows(slots, oven), page, slots }
+  oven_rows = heating.oven_rows(slots, oven)
+  rows = listing.list_rows(slots, oven_rows)
+  Plan { chain: find_chain(slots, oven), page, slots, rows, oven_rows }
 }
 
 // Every step is as late as it can be, so it ends at dinner or just in time for a step that it must
@@ -72,12 +91,15 @@ fn find_chain(slots: [Slot], oven: OvenTimes) -> List<Size> {
   claim terminates
   claim is_unbroken(result, slots, oven)
 
-  var chain = List<Size>(), index = 0
+  first = slots.find_min_by(
+    slot => i128(slot.start) - if slot.job.needs.oven is none { 0 } else { oven.heat }
+  ) else return []
+  var chain = List<Size>(), index = first
   while slots.get(index) is some(slot) {
     invariant if chain.is_empty() {
-      index == 0
+      index == first
     } else {
-      chain[0] == 0
+      chain[0] == first
         and index < slots.size
         and runs_into(slots[chain[chain.size - 1]], slots[index], oven)
     }
@@ -119,13 +141,10 @@ pub fn Plan.flagged_count(self, flag: Flag) -> Size {
   @page.dishes.sum(dish => dish.steps.count(step => step.flags().has(flag)))
 }
 
-// Returns the index of the step that includes this offset in the page, or that ends there.
-pub fn Plan.slot_at(self, offset: Size) -> Size? {
-  var found: Size? = none
-  for index in 0..@slots.size {
-    span = @step(index).span
-    if span.start <= offset <= span.end { found = index }
-  }
-
-  found
+// Returns the row of the step that includes this offset in the page, or that ends there.
+pub fn Plan.row_at(self, offset: Size) -> Size? {
+  @rows.find_last_where(row => {
+    span = @step(row.slot).span
+    row.oven is none and span.start <= offset <= span.end
+  })
 }

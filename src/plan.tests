@@ -3,9 +3,15 @@ fn plan_for(text: Str) -> Plan { Plan.new(page.read(text)) }
 fn chain_texts(plan: Plan) -> List<Text> { plan.chain.map(index => plan.step(index).text) }
 
 test "the longest step on the chain forces the start" {
-  plan = plan_for("Pie\nChop 5 min. Bake 60 min at 180.\n\nJelly\nChill 62 min.")
-  expect chain_texts(plan) == ["Chop 5 min.", "Bake 60 min at 180."]
+  plan = plan_for("Pie\nChop 20 min. Bake 60 min at 180.\n\nJelly\nChill 62 min.")
+  expect chain_texts(plan) == ["Chop 20 min.", "Bake 60 min at 180."]
   expect plan.forcing_slot().map(index => plan.step(index).text) == "Bake 60 min at 180."
+}
+
+test "the chain begins with heating the oven, if that comes before any step" {
+  expect chain_texts(plan_for("Pie\nChop 14 min. Bake 5 min at 180.")) == ["Bake 5 min at 180."]
+  expect chain_texts(plan_for("Pie\nChop 15 min. Bake 5 min at 180."))
+    == ["Chop 15 min.", "Bake 5 min at 180."]
 }
 
 test "the chain crosses to another dish that has the oven" {
@@ -71,7 +77,7 @@ test "the plan for any three recipes keeps the rules" (recipes: Recipes) {
     expect not (kinds.has(:bake_low) and kinds.has(:bake_high))
   }
 
-  // The chain's steps, and the oven's changes between their dishes, fill every minute up to dinner.
+  // The chain's steps, and the oven's minutes, fill every minute from the first row to dinner.
   var filled = plan.chain.sum(index => plan.slots[index].job.minutes)
   for at in 1..plan.chain.size {
     (before, index) = (plan.chain[at - 1], plan.chain[at])
@@ -81,5 +87,9 @@ test "the plan for any three recipes keeps the rules" (recipes: Recipes) {
     if is_change { filled += 10 }
   }
 
-  expect filled == -(in_minute.keys().min() else 0)
+  if plan.chain.first() is some(index) and kinds_in_order[index] is :bake_low | :bake_high {
+    filled += 15
+  }
+
+  expect filled == -(plan.rows.first()?.start else 0)
 }

@@ -2,44 +2,47 @@
 import extra/term_ui as ui
 import extra/tui { Run, Style }
 import ./app { App }
+import ./listing { Row }
 import ./palette
 import ./plan { Plan }
 import ./wording
 
 pub fn show(edit app: App, edit selected: Size) {
-  if not ui.has_focus("plan") and app.plan.slot_at(app.cursor()) is some(row) { selected = row }
+  if not ui.has_focus("plan") and app.plan.row_at(app.cursor()) is some(at) { selected = at }
 
-  // The row after the last step is dinner's.
-  step_count = app.plan.slots.size
-  before = min(selected, step_count)
+  // The row after the plan's last is dinner's.
+  row_count = app.plan.rows.size
+  before = min(selected, row_count)
   width = wording.clock_width(app.plan)
-  selected = ui.list("plan", step_count + 1, before, row => show_row(app.plan, row, width))
+  selected = ui.list("plan", row_count + 1, before, at => show_row(app.plan, at, width))
 
-  if selected != before and selected < step_count {
-    app.move_cursor(app.plan.step(selected).span.start)
-  }
-
+  if selected != before { move_to_step(edit app, selected) }
   if ui.is_pressed(:enter, help: "edit this step") {
-    if selected < step_count { app.move_cursor(app.plan.step(selected).span.start) }
+    move_to_step(edit app, selected)
     ui.focus("page")
   }
 }
 
-fn show_row(plan: Plan, row: Size, clock_width: Size) {
-  // A step's row is drawn with its start, and then with the same words and flags that are saved.
-  claim if row < plan.slots.size {
-    any ui.label(content: time) returned _ { time == wording.time_at(plan, plan.slots[row].start) }
+// An oven row leads to the first step that it's for.
+fn move_to_step(edit app: App, at: Size) {
+  if app.plan.rows.get(at)?.slot is some(index) { app.move_cursor(app.plan.step(index).span.start) }
+}
+
+fn show_row(plan: Plan, at: Size, clock_width: Size) {
+  // A row is drawn with its start, and then with the same words and flags that are saved.
+  claim if at < plan.rows.size {
+    any ui.label(content: time) returned _ { time == wording.time_at(plan, plan.rows[at].start) }
   }
 
-  claim if row < plan.slots.size {
+  claim if at < plan.rows.size {
     any ui.styled_text(runs: runs) returned _ {
-      runs.flat_map(run => run.text.bytes) == wording.entry(plan, row)
+      runs.flat_map(run => run.text.bytes) == wording.entry(plan, plan.rows[at])
     }
   }
 
-  if wording.day_heading(plan, row) is some(day) { ui.label(day, style: palette.muted) }
+  if wording.day_heading(plan, at) is some(day) { ui.label(day, style: palette.muted) }
 
-  slot = plan.slots.get(row) else {
+  row = plan.rows.get(at) else {
     ui.label("  {wording.clock(plan, 0).pad_start(clock_width)} Serve.", style: Style {
       bold: true,
     })
@@ -47,18 +50,32 @@ fn show_row(plan: Plan, row: Size, clock_width: Size) {
     return
   }
 
-  mark = if plan.forcing_slot() == row { "◆" } else if plan.is_on_chain(row) { "•" } else { "" }
   ui.row(gap: 1, () => {
-    ui.label(mark, style: palette.forcing, width: :fixed(1))
-    ui.label(wording.clock(plan, slot.start), align: :right, width: :fixed(clock_width))
-    ui.styled_text(
-      [
-        Run { text: "{plan.dish(row).name}: ", style: palette.dish(slot.dish) },
-        Run { text: "{plan.step(row).text} " },
-        Run { text: wording.details(plan, row), style: palette.muted },
-        Run { text: wording.warnings(plan, row), style: palette.warning },
-      ],
-      width: :fill,
-    )
+    ui.label(mark(plan, row), style: palette.forcing, width: :fixed(1))
+    ui.label(wording.clock(plan, row.start), align: :right, width: :fixed(clock_width))
+    ui.styled_text(runs_for(plan, row), width: :fill)
   })
+}
+
+fn mark(plan: Plan, row: Row) -> Str {
+  if row.oven is not none or not plan.is_on_chain(row.slot) { return "" }
+  if plan.forcing_slot() == row.slot { "◆" } else { "•" }
+}
+
+fn runs_for(plan: Plan, row: Row) -> List<Run> {
+  claim result.flat_map(run => run.text.bytes) == wording.entry(plan, row)
+
+  if row.oven is some(task) {
+    return [
+      Run { text: "{wording.instruction(plan, task)} " },
+      Run { text: wording.readiness(plan, task), style: palette.muted },
+    ]
+  }
+
+  [
+    Run { text: "{plan.dish(row.slot).name}: ", style: palette.dish(plan.slots[row.slot].dish) },
+    Run { text: "{plan.step(row.slot).text} " },
+    Run { text: wording.details(plan, row.slot), style: palette.muted },
+    Run { text: wording.warnings(plan, row.slot), style: palette.warning },
+  ]
 }

@@ -8,6 +8,9 @@ import ./wording
 // A step that begins and ends so many minutes before the meal.
 type Row { step: Written, start: Int, end: Int }
 
+// A row for the oven, and the count of steps above it.
+type OvenRow { start: Int, words: Text, steps_above: Size }
+
 fn days_in(heading: Str) -> Int {
   match heading {
     "(on the day)" => 0
@@ -16,9 +19,10 @@ fn days_in(heading: Str) -> Int {
   }
 }
 
-// Expects each line to be exactly its dish's next step, and the last to be the meal.
-fn read_rows(dinner: Dinner, lines: [Str]) -> List<Row> {
-  var unread = dinner.steps(), rows = List<Row>(), days = 0
+// Expects each line to be exactly its dish's next step or for the oven, and the last to be the
+// meal.
+fn read_rows(dinner: Dinner, lines: [Str]) -> (List<Row>, List<OvenRow>) {
+  var unread = dinner.steps(), rows = List<Row>(), oven_rows = List<OvenRow>(), days = 0
   for line in lines[..lines.size - 1] {
     if line.starts_with("(") {
       expect days_in(line) != days
@@ -27,19 +31,66 @@ fn read_rows(dinner: Dinner, lines: [Str]) -> List<Row> {
     }
 
     (clock, some(words)) = line.trim_start().cut_text("  ") else panic("a row has two columns")
+    start = dinner.minutes_before(clock, days)
+    expect clock == dinner.clock(start)
+    if words.contains("[ready at ") {
+      oven_rows.push(OvenRow { start, words, steps_above: rows.size })
+      continue
+    }
+
     at = unread.find_where(step => words.starts_with("{step.name()}: ")) else panic("an extra row")
     step = unread.remove(at)
-    start = dinner.minutes_before(clock, days)
     end = start - step.minutes()
     brackets = "[{step.kind.needs} until {dinner.clock(end)}]"
-    expect clock == dinner.clock(start)
     expect words == "{step.name()}: {step.sentence()} {brackets}{step.flags()}"
     rows.push(Row { step, start, end })
   }
 
   expect unread.is_empty() and days == 0
   expect lines[lines.size - 1].trim_start() == "{dinner.clock(0)}  Serve."
-  rows
+  (rows, oven_rows)
+}
+
+fn Row.is_in_oven(self) -> Bool { @step.kind.heat != "" }
+
+// The words with which an oven row names this step's temperature.
+fn Row.setting(self) -> Text {
+  if @step.kind is :grill { "oven for {@step.name()}." } else { "oven to {@step.kind.heat}." }
+}
+
+// The model: looks back from each oven step at all of those before it.
+fn expected_oven_rows(dinner: Dinner, rows: [Row]) -> List<OvenRow> {
+  in_oven = rows.filter(row => row.is_in_oven())
+  var expected = List<OvenRow>()
+  for at, row in in_oven {
+    recent = in_oven[..at].filter(earlier => earlier.end - row.start < 60)
+    (verb, start, ready) = if recent.map(earlier => earlier.end).min() is some(last_end) {
+      if in_oven[at - 1].setting() == row.setting() { continue }
+      (if row.step.kind is :grill { "Set" } else { "Turn" }, last_end, last_end - 10)
+    } else {
+      ("Heat", row.start + 15, row.start)
+    }
+
+    words = "{verb} the {row.setting()} [ready at {dinner.clock(ready)}]"
+    expected.push(OvenRow { start, words, steps_above: rows.count(other => other.start > start) })
+  }
+
+  expected
+}
+
+// Does just what the oven rows say, and expects the oven to be right for the whole of each step.
+fn expect_oven_right(rows: [Row], oven_rows: [OvenRow]) {
+  for row in rows.filter(row => row.is_in_oven()) {
+    last = oven_rows.last_where(task => task.start > row.end) else panic("the oven was never on")
+    expect last.start >= row.start and last.words.contains(row.setting())
+    heated = oven_rows.last_where(task => task.start > row.end and task.words.starts_with("Heat"))
+    expect heated is some(task) and task.start - row.start >= 15
+  }
+}
+
+// The first row's time may be the one at which the oven is heated for this step.
+fn Row.needs_cook_at(self) -> Int {
+  if @is_in_oven() { @start + 15 } else { @start }
 }
 
 fn can_overlap(a: Written, b: Written) -> Bool {
@@ -67,10 +118,10 @@ fn expect_rules_kept(rows: [Row]) {
 }
 
 // Returns the rows that have no minute to spare, either back to the start or on to the meal.
-fn rows_with_no_slack(rows: [Row]) -> List<Row> {
+fn rows_with_no_slack(rows: [Row], start: Int) -> List<Row> {
   var after_start = List<Row>(), found = List<Row>()
   for row in rows {
-    if row.start == rows[0].start or after_start.any(earlier => holds_up(earlier, row)) {
+    if row.needs_cook_at() == start or after_start.any(earlier => holds_up(earlier, row)) {
       after_start.push(row)
     }
   }
@@ -91,14 +142,17 @@ fn expect_right_order(written: Dinner) {
   dinner = written.as_read()
   lines = text.lines()
   blank = lines.find("") else panic("the head ends with a blank line")
-  rows = read_rows(dinner, lines[blank + 1..])
+  (rows, oven_rows) = read_rows(dinner, lines[blank + 1..])
   expect_rules_kept(rows)
+  expect_oven_right(rows, oven_rows)
+  expect oven_rows == expected_oven_rows(dinner, rows)
 
   day = if lines[blank + 1].starts_with("(") { " {lines[blank + 1]}" } else { "" }
-  start = "Start at {dinner.clock(rows[0].start)}{day}"
+  first = max(rows[0].start, oven_rows.first()?.start else 0)
+  start = "Start at {dinner.clock(first)}{day}"
   expect lines[0] == "Running order"
   expect lines[1].starts_with("No serving time") == (dinner.dial is :countdown)
-  expect rows_with_no_slack(rows)
+  expect rows_with_no_slack(rows, first)
     .any(row => lines[blank - 1] == "{start}, forced by {row.step.name()}: {row.step.sentence()}")
 }
 

@@ -71,9 +71,10 @@ const two_dishes = "Dinner at 19:00\n\nPie\nChop 5 min.\nBake 30 min at 180.\n\n
 test "the plan and the margin follow each key" {
   var cook = Cook.new(two_dishes)
   before = cook.press("")
-  expect before.contains("• 18:25 Pie: Chop 5 min.") and before.contains("◆ 18:30 Pie: Bake")
+  expect before.contains("  18:15 Heat the oven to 180°C.")
+  expect before.contains("  18:25 Pie: Chop 5 min.") and before.contains("◆ 18:30 Pie: Bake")
   expect before.contains("  18:57 Peas: Boil") and before.contains("  19:00 Serve.")
-  expect before.contains("◆ Start at 18:25, forced by Pie: Bake 30 min at 180.")
+  expect before.contains("◆ Start at 18:15, forced by Pie: Bake 30 min at 180.")
 
   after = cook.press("{ctrl_end} Chill for an hour.")
   expect after.contains("◆ Start at 17:57, forced by Peas: Chill for an hour.")
@@ -93,8 +94,22 @@ test "the margin says what's missing" {
 
 test "a step that's chosen in the plan is the one that's edited" {
   var cook = Cook.new(two_dishes)
-  _ = cook.press("\t{down}{down}\rGently ")
+  _ = cook.press("\t{down}{down}{down}\rGently ")
   expect cook.app.text.ends_with("Peas\nGently Boil 3 min.")
+}
+
+test "Enter on an oven row edits the first step that it's for" {
+  page = "7pm\nBeef\nRub 1 min.\nRoast 20 min at 220.\nRoast 1 hour at 160.\n\nLeeks\nRoast 5 min at 160."
+  (moves, step) = each((0, "Roast 20 min"), (3, "Roast 1 hour"))
+  var cook = Cook.new(page)
+  _ = cook.press("\t{down.repeat(moves)}\rNow ")
+  expect cook.app.text == page.replace(step, "Now {step}")
+}
+
+test "the cursor chooses its step in the plan, and not the oven row for that step" {
+  var cook = Cook.new(two_dishes)
+  _ = cook.press("{down.repeat(4)}\t{up}\rFirst ")
+  expect cook.app.text == two_dishes.replace("Chop", "First Chop")
 }
 
 test "the plan scrolls to the step under the cursor" {
@@ -154,14 +169,14 @@ test "the margin flags just the steps that lack a time or a temperature" (dinner
   }
 }
 
-test "on a small screen, the arrows bring all of each step and its flags into sight" (
+test "on a small screen, the arrows bring all of each row and its flags into sight" (
   dinner: Dinner,
 ) {
   var cook = Cook.new(dinner.page(), (80, 14))
   var screen = cook.press("\t")
   for line in wording.running_order(cook.app.plan)
       .lines()
-      .filter(line => line.contains(" until ")) {
+      .filter(line => line.ends_with("]") or line.contains("] ? ")) {
     expect single_spaced(panel_lines(screen, 1).join(" ")).contains(single_spaced(line))
     screen = cook.press(down)
   }
@@ -172,14 +187,17 @@ fn step_in(dinner: Dinner, row: Str) -> Written {
     else panic("the row is a step's")
 }
 
-test "the marked steps and the oven's changes run without a break from the start to dinner" (
+test "the marked steps and the oven's minutes run without a break from the start to dinner" (
   written: Dinner,
 ) {
   var cook = Cook.new(written.page(), wide)
   dinner = written.as_read()
-  rows = panel_lines(cook.press(""), 1).filter(line => line.contains(" until "))
+  rows = panel_lines(cook.press(""), 1).filter(line => not line.starts_with("("))
   marked = rows.filter(line => line.starts_with("◆") or line.starts_with("•"))
-  expect marked.first() == rows.first()
+  heating = if step_in(dinner, marked[0]).kind.heat == "" { 0 } else { 15 }
+  first_start = marked[0].words().get(1) else panic("a row has a start")
+  expect rows[0].trim_prefix("◆").trim_prefix("•").words().first()
+    == dinner.clock(dinner.minutes_before(first_start, 0) + heating)
   for at, row in marked {
     until = row.cut_text(" until ").1?.cut(']').0 else panic("a row has an end")
     next = marked.get(at + 1) else {

@@ -1,7 +1,9 @@
 // Puts a plan into words, for the screen and for the saved running order.
 part layout
 
+import ./heating { OvenRow }
 import ./kitchen { Needs, Temperature }
+import ./listing { Row }
 import ./page { Dish, Step, minutes_in }
 import ./plan { Plan }
 import ./schedule { Slot }
@@ -12,12 +14,13 @@ pub const heading = "Running order"
 
 pub const no_serving_time = "No serving time. Put one at the top, such as \"Dinner at 7:30\"."
 
-// With no serving time, this is a countdown, such as "-1:05".
+// With no serving time, this is a countdown, such as "-1:05". An oven that's turned just before
+// dinner may be ready after it, at a time such as "0:05".
 pub fn clock(plan: Plan, offset: Int) -> Text {
-  claim if offset <= 0 { result == time_at(plan, offset) }
+  claim result == time_at(plan, offset)
 
   time = plan.page.serving else {
-    return "{if offset < 0 { "-" } else { "" }}{-offset / 60}:{(-offset % 60).zero_pad(2)}"
+    return "{if offset < 0 { "-" } else { "" }}{offset.abs() / 60}:{(offset.abs() % 60).zero_pad(2)}"
   }
 
   time.clock(offset)
@@ -25,7 +28,7 @@ pub fn clock(plan: Plan, offset: Int) -> Text {
 
 // The columns that the widest of the plan's times takes.
 pub fn clock_width(plan: Plan) -> Size {
-  max(plan.slots.map(slot => clock(plan, slot.start).size).max() else 0, clock(plan, 0).size)
+  max(plan.rows.map(row => clock(plan, row.start).size).max() else 0, clock(plan, 0).size)
 }
 
 fn days_before(plan: Plan, offset: Int) -> Int { plan.page.serving?.days_before(offset) else 0 }
@@ -36,22 +39,26 @@ table day_name(days: Int) -> Text {
   else => "{days} days before"
 }
 
-// Names the day above the row where it changes. The row after the last step is dinner's.
+// Names the day above the row where it changes. The row after the last is dinner's.
 pub fn day_heading(plan: Plan, row: Size) -> Text? {
   claim day_line(plan, row) == if result is some(day) { day + "\n" } else { "" }
 
-  days = days_before(plan, plan.slots.get(row)?.start else 0)
-  days_above = if row == 0 { 0 } else { days_before(plan, plan.slots[row - 1].start) }
+  days = days_before(plan, plan.rows.get(row)?.start else 0)
+  days_above = if row == 0 { 0 } else { days_before(plan, plan.rows[row - 1].start) }
   if days == days_above { none } else { "({day_name(days)})" }
 }
 
-fn oven_text(temperature: Temperature) -> Text {
+fn setting_text(temperature: Temperature) -> Text? {
   match temperature {
-    :celsius(degrees) => "oven {degrees}°C"
-    :fahrenheit(degrees) => "oven {degrees}°F"
-    :gas_mark(mark) => "oven gas {mark}"
-    :unstated => "oven"
+    :celsius(degrees) => "{degrees}°C"
+    :fahrenheit(degrees) => "{degrees}°F"
+    :gas_mark(mark) => "gas {mark}"
+    :unstated => none
   }
+}
+
+fn oven_text(temperature: Temperature) -> Text {
+  if setting_text(temperature) is some(setting) { "oven {setting}" } else { "oven" }
 }
 
 pub fn needs_text(needs: Needs) -> Text {
@@ -65,32 +72,58 @@ pub fn needs_text(needs: Needs) -> Text {
 }
 
 // What a step needs and for how long, such as "[oven 180°C until 19:20]".
-pub fn details(plan: Plan, row: Size) -> Text {
-  claim result == brackets(plan, plan.slots[row])
+pub fn details(plan: Plan, index: Size) -> Text {
+  claim result == brackets(plan, plan.slots[index])
 
-  slot = plan.slots[row]
+  slot = plan.slots[index]
   "[{needs_text(slot.job.needs)} until {clock(plan, slot.end)}]"
 }
 
 // A step's flags, such as " ? no time found", or nothing.
-pub fn warnings(plan: Plan, row: Size) -> Text {
-  claim result == flags_on(plan.step(row))
+pub fn warnings(plan: Plan, index: Size) -> Text {
+  claim result == flags_on(plan.step(index))
 
-  plan.step(row).flags().map(flag => " ? {flag.message}").join("")
+  plan.step(index).flags().map(flag => " ? {flag.message}").join("")
+}
+
+// What an oven row tells the cook to do, such as "Heat the oven to 180°C.".
+pub fn instruction(plan: Plan, task: OvenRow) -> Text {
+  claim result == oven_instruction(plan, task)
+
+  temperature = plan.slots[task.slot].job.needs.oven else panic("an oven row is for an oven step")
+  if setting_text(temperature) is some(setting) {
+    "{if task.is_from_cold { "Heat" } else { "Turn" }} the oven to {setting}."
+  } else {
+    "{if task.is_from_cold { "Heat" } else { "Set" }} the oven for {plan.dish(task.slot).name}."
+  }
+}
+
+pub fn readiness(plan: Plan, task: OvenRow) -> Text {
+  claim result == ready_brackets(plan, task)
+
+  "[ready at {clock(plan, task.ready)}]"
+}
+
+fn entry_text(plan: Plan, row: Row) -> Text {
+  claim result == entry(plan, row)
+
+  if row.oven is some(task) { return "{instruction(plan, task)} {readiness(plan, task)}" }
+  words = "{plan.dish(row.slot).name}: {plan.step(row.slot).text}"
+  "{words} {details(plan, row.slot)}{warnings(plan, row.slot)}"
 }
 
 // Names the step that forces the earliest start, if there are any steps.
 pub fn earliest_start(plan: Plan) -> Text? {
   claim (result is none) == plan.slots.is_empty()
-  claim if result is some(text) and plan.forcing_slot() is some(row) {
-    text == reason_to_start(plan, row)
+  claim if result is some(text) and plan.forcing_slot() is some(index) {
+    text == reason_to_start(plan, index)
   }
 
-  row = try plan.forcing_slot()
-  start = plan.slots[0].start
+  index = try plan.forcing_slot()
+  start = plan.rows[0].start
   days = days_before(plan, start)
   day = if days == 0 { "" } else { " ({day_name(days)})" }
-  "Start at {clock(plan, start)}{day}, forced by {plan.dish(row).name}: {plan.step(row).text}"
+  "Start at {clock(plan, start)}{day}, forced by {plan.dish(index).name}: {plan.step(index).text}"
 }
 
 // Such a title may have been meant as a step.
@@ -112,15 +145,14 @@ pub fn running_order(plan: Plan) -> Text {
   text.add("\n")
 
   width = clock_width(plan)
-  for row, slot in plan.slots {
-    invariant text == head(plan) + rows_up_to(plan, row, width)
+  for at, row in plan.rows {
+    invariant text == head(plan) + rows_up_to(plan, at, width)
 
-    if day_heading(plan, row) is some(day) { text.add("{day}\n") }
-    text.add("{clock(plan, slot.start).pad_start(width)}  {plan.dish(row).name}: ")
-    text.add("{plan.step(row).text} {details(plan, row)}{warnings(plan, row)}\n")
+    if day_heading(plan, at) is some(day) { text.add("{day}\n") }
+    text.add("{clock(plan, row.start).pad_start(width)}  {entry_text(plan, row)}\n")
   }
 
-  if day_heading(plan, plan.slots.size) is some(day) { text.add("{day}\n") }
+  if day_heading(plan, plan.rows.size) is some(day) { text.add("{day}\n") }
   text.add("{clock(plan, 0).pad_start(width)}  Serve.\n")
   text
 }

@@ -20,8 +20,9 @@ test "the running order weaves the dishes' sentences together" {
 
   expect lines_for(text) == [
     "Running order",
-    "Start at 5:55pm, forced by Pie: Bake for an hour at 180.",
+    "Start at 5:45pm, forced by Pie: Bake for an hour at 180.",
     "",
+    "5:45pm  Heat the oven to 180°C. [ready at 6:00pm]",
     "5:55pm  Pie: Chop for five minutes. [hands until 6:00pm]",
     "6:00pm  Pie: Bake for an hour at 180. [oven 180°C until 7:00pm]",
     "6:43pm  Rice: Simmer for 12 minutes, [burner until 6:55pm]",
@@ -41,6 +42,7 @@ test "a plan that starts on an earlier day says so" {
     "(the day before)",
     "16:00  Ham: Soak 20 hours. [waiting until 12:00]",
     "(on the day)",
+    "11:45  Heat the oven for Ham. [ready at 12:00]",
     "12:00  Ham: Bake 1 hour. [oven until 13:00] ? no single oven temperature",
     "13:00  Serve.",
   ]
@@ -49,14 +51,19 @@ test "a plan that starts on an earlier day says so" {
 test "with no serving time, the plan counts down" {
   lines = lines_for("Tart\nBake 65 minutes at 350.")
   expect lines[1] == no_serving_time
-  expect lines[4..]
-    == ["-1:05  Tart: Bake 65 minutes at 350. [oven 350°F until 0:00]", " 0:00  Serve."]
+  expect lines[4..] == [
+    "-1:20  Heat the oven to 350°F. [ready at -1:05]",
+    "-1:05  Tart: Bake 65 minutes at 350. [oven 350°F until 0:00]",
+    " 0:00  Serve.",
+  ]
 }
 
-// Returns the rows for the steps of a dinner at 7.
+// Returns the rows for the steps of a dinner at 7, without the oven's.
 fn rows_for(dishes: Str) -> List<Text> {
   lines = lines_for("Dinner at 7\n\n{dishes}")
-  lines[3..lines.size - 1].map(line => line.replace("First dish: ", ""))
+  lines[3..lines.size - 1]
+    .filter(line => not line.contains("[ready at "))
+    .map(line => line.replace("First dish: ", ""))
 }
 
 test "baking with no time gets the oven and a flag, though it shares a sentence" {
@@ -257,7 +264,7 @@ test "a number in a time isn't an oven temperature" {
 test "a first step isn't taken for the serving time" {
   step = each("Boil 1.25 litres of water.", "Add 1.50 kg of potatoes.", "Put the oven on at 6.")
   lines = lines_for(step)
-  expect lines[1] == no_serving_time and lines[4].contains("First dish: {step} [")
+  expect lines[1] == no_serving_time and lines[lines.size - 2].contains("First dish: {step} [")
 }
 
 test "a small number that's wrapped onto a new line stays in the plan" {
@@ -386,9 +393,10 @@ test "a step with no period is planned, or else named as a title with no steps" 
   pie = "Pie\nChop for 5 minutes.\n\nBake at 180 until golden\nRest for 10 minutes."
   expect lines_for("Dinner at 7\n\n{pie}\n\nSeason well") == [
     "Running order",
-    "Start at 6:44pm, forced by Pie: Rest for 10 minutes.",
+    "Start at 6:34pm, forced by Pie: Rest for 10 minutes.",
     "\"Season well\" is a title with no steps.",
     "",
+    "6:34pm  Heat the oven to 180°C. [ready at 6:49pm]",
     "6:44pm  Pie: Chop for 5 minutes. [hands until 6:49pm]",
     "6:49pm  Pie: Bake at 180 until golden [oven 180°C until 6:50pm] ? no time found",
     "6:50pm  Pie: Rest for 10 minutes. [waiting until 7:00pm]",

@@ -49,7 +49,7 @@ fn type_a_dinner(folder: Path) {
   running.press("Dinner at 7\rPie\rChop", "? Chop")
   running.press(
     " for five minutes. Bake for an hour at 180.",
-    "Start at 5:55pm, forced by Pie: Bake",
+    "Start at 5:45pm, forced by Pie: Bake",
   )
   running.press("\x13", "Saved the running order")
   running.quit()

@@ -1,0 +1,98 @@
+// Pages whose running orders are known to the letter, for how the plan heats the oven.
+import ./page
+import ./plan { Plan }
+import ./wording
+
+fn order_of(text: Str) -> List<Text> {
+  wording.running_order(Plan.new(page.read(text))).lines().map(line => "{line}")
+}
+
+fn reason_for(dishes: Str) -> Text { order_of("Dinner at 7\n\n{dishes}")[1] }
+
+// Returns all the rows above "Serve.", for a dinner at 7.
+fn rows_for(dishes: Str) -> List<Text> {
+  lines = order_of("Dinner at 7\n\n{dishes}")
+  lines[3..lines.size - 1]
+}
+
+fn oven_rows_for(dishes: Str) -> List<Text> {
+  rows_for(dishes).filter(row => row.contains("[ready at"))
+}
+
+const pie_and_greens =
+  "Pie\nChop for five minutes. Bake for an hour at 180.\n\nGreens\nFry for 4 minutes."
+
+test "the oven is heated in time for the first dish" {
+  expect reason_for(pie_and_greens) == "Start at 5:45pm, forced by Pie: Bake for an hour at 180."
+  expect rows_for(pie_and_greens) == [
+    "5:45pm  Heat the oven to 180°C. [ready at 6:00pm]",
+    "5:55pm  Pie: Chop for five minutes. [hands until 6:00pm]",
+    "6:00pm  Pie: Bake for an hour at 180. [oven 180°C until 7:00pm]",
+    "6:56pm  Greens: Fry for 4 minutes. [hands + burner until 7:00pm]",
+  ]
+}
+
+test "an oven row has countdown times and day headings" {
+  expect order_of(pie_and_greens)[4] == "-1:15  Heat the oven to 180°C. [ready at -1:00]"
+  expect order_of("Dinner at 1:05am\n\n{pie_and_greens}")[1..7] == [
+    "Start at 11:50pm (the day before), forced by Pie: Bake for an hour at 180.",
+    "",
+    "(the day before)",
+    "11:50pm  Heat the oven to 180°C. [ready at 12:05am]",
+    "(on the day)",
+    "12:00am  Pie: Chop for five minutes. [hands until 12:05am]",
+  ]
+}
+
+test "an oven that's turned just before dinner is ready after it" {
+  tart = "Tart\nBake at 180 for 20 minutes. Grill for 3 minutes."
+  expect oven_rows_for(tart)[1] == "6:57pm  Set the oven for Tart. [ready at 7:07pm]"
+  expect order_of(tart)[6] == "-0:03  Set the oven for Tart. [ready at 0:07]"
+}
+
+fn beef_and_carrots(minutes: Int) -> Text {
+  beef = "Beef\nRoast at 220 for 20 minutes, then roast at 160 for an hour."
+  "{beef}\n\nCarrots\nRoast at 160 for {minutes} minutes."
+}
+
+test "a dish doesn't wait for its own change, but another dish does" {
+  expect rows_for(beef_and_carrots(50)) == [
+    "5:25pm  Heat the oven to 220°C. [ready at 5:40pm]",
+    "5:40pm  Beef: Roast at 220 for 20 minutes, [oven 220°C until 6:00pm]",
+    "6:00pm  Turn the oven to 160°C. [ready at 6:10pm]",
+    "6:00pm  Beef: then roast at 160 for an hour. [oven 160°C until 7:00pm]",
+    "6:10pm  Carrots: Roast at 160 for 50 minutes. [oven 160°C until 7:00pm]",
+  ]
+}
+
+test "the chain runs through the oven's change" {
+  expect reason_for(beef_and_carrots(55))
+    == "Start at 5:20pm, forced by Carrots: Roast at 160 for 55 minutes."
+  expect rows_for(beef_and_carrots(55)) == [
+    "5:20pm  Heat the oven to 220°C. [ready at 5:35pm]",
+    "5:35pm  Beef: Roast at 220 for 20 minutes, [oven 220°C until 5:55pm]",
+    "5:55pm  Turn the oven to 160°C. [ready at 6:05pm]",
+    "6:00pm  Beef: then roast at 160 for an hour. [oven 160°C until 7:00pm]",
+    "6:05pm  Carrots: Roast at 160 for 55 minutes. [oven 160°C until 7:00pm]",
+  ]
+}
+
+fn pavlova_and_fish(cooling: Int, degrees: Int) -> Text {
+  "Pavlova\nBake at 120 for an hour. Cool for {cooling} minutes.\n\nFish\nBake at {degrees} for 20 minutes."
+}
+
+test "the oven is heated again after an hour with no step" {
+  expect rows_for(pavlova_and_fish(80, 200)) == [
+    "4:25pm  Heat the oven to 120°C. [ready at 4:40pm]",
+    "4:40pm  Pavlova: Bake at 120 for an hour. [oven 120°C until 5:40pm]",
+    "5:40pm  Pavlova: Cool for 80 minutes. [waiting until 7:00pm]",
+    "6:25pm  Heat the oven to 200°C. [ready at 6:40pm]",
+    "6:40pm  Fish: Bake at 200 for 20 minutes. [oven 200°C until 7:00pm]",
+  ]
+
+  expect oven_rows_for(pavlova_and_fish(79, 200))[1..]
+    == ["5:41pm  Turn the oven to 200°C. [ready at 5:51pm]"]
+  expect oven_rows_for(pavlova_and_fish(80, 120))[1..]
+    == ["6:25pm  Heat the oven to 120°C. [ready at 6:40pm]"]
+  expect oven_rows_for(pavlova_and_fish(79, 120))[1..].is_empty()
+}
