@@ -50,6 +50,18 @@ test "an oven that's turned just before dinner is ready after it" {
   expect order_of(tart)[6] == "-0:03  Set the oven for Tart. [ready at 0:07]"
 }
 
+test "dishes swap their turns if that lets the cook start later" {
+  fish = "Fish\nSeason for 12 minutes. Bake at 200 for 20 minutes. Rest for 5 minutes."
+  expect rows_for("{fish}\n\nCake\nBake at 180 for 20 minutes.") == [
+    "5:55pm  Heat the oven to 200°C. [ready at 6:10pm]",
+    "5:58pm  Fish: Season for 12 minutes. [hands until 6:10pm]",
+    "6:10pm  Fish: Bake at 200 for 20 minutes. [oven 200°C until 6:30pm]",
+    "6:30pm  Turn the oven to 180°C. [ready at 6:40pm]",
+    "6:40pm  Cake: Bake at 180 for 20 minutes. [oven 180°C until 7:00pm]",
+    "6:55pm  Fish: Rest for 5 minutes. [waiting until 7:00pm]",
+  ]
+}
+
 fn beef_and_carrots(minutes: Int) -> Text {
   beef = "Beef\nRoast at 220 for 20 minutes, then roast at 160 for an hour."
   "{beef}\n\nCarrots\nRoast at 160 for {minutes} minutes."

@@ -16,6 +16,8 @@ type Draft {
   // When each dish's placed steps begin, when the hands' do, and then for each use of the oven,
   // when it has to start changing for another dish.
   busy_from: List<Int>,
+  // When the oven has to be put on for the placed steps.
+  heat_from: Int = 0,
   hands_minutes_left: Int,
   last_move: Size?,
 }
@@ -31,6 +33,8 @@ type OvenUse { dish: Size, temperature: Temperature }
 // A dish's first steps, which are still to be placed.
 type Lead {
   minutes: Int = 0,
+  // How long before the first of them the oven has to be put on, if they leave it too little time.
+  head_start: Int = 0,
   // The last of them that's in the oven: its place in `busy_from`, and the minutes up to its end.
   last_in_oven: (Size, Int)? = none,
 }
@@ -82,6 +86,10 @@ fn Problem.new(dishes: [List<Job>], oven: OvenTimes) -> Problem {
   for dish, jobs in dishes {
     var lead = Lead {}, leads: List<Lead> = [lead]
     for job in jobs {
+      if job.needs.oven is not none {
+        lead.head_start = max(lead.head_start, oven.heat - lead.minutes)
+      }
+
       lead.minutes += job.minutes
       if job.needs.oven is some(temperature) {
         use = OvenUse { dish, temperature }
@@ -139,6 +147,7 @@ fn Problem.extend(self, before: Draft, dish: Size) -> Candidate {
   }
 
   if job.needs.oven is some(temperature) {
+    draft.heat_from = max(draft.heat_from, start + @oven.heat)
     for at, other in @oven_uses {
       edit busy_from = draft.busy_from[@hands_index() + 1 + at]
       if other.dish != dish and not can_share_oven(temperature, other.temperature) {
@@ -153,19 +162,20 @@ fn Problem.extend(self, before: Draft, dish: Size) -> Candidate {
 // The least that the whole plan can take, then the least that the dishes can take together. The
 // last part puts a draft ahead of every one that it beats.
 fn Problem.cost(self, draft: Draft) -> (Int, Int, Int) {
-  var longest = draft.busy_from[@hands_index()] + draft.hands_minutes_left, total = 0
+  var longest = max(draft.heat_from, draft.busy_from[@hands_index()] + draft.hands_minutes_left)
+  var total = 0
   for dish, left in draft.steps_left {
     lead = @leads[dish][left]
     minutes = draft.busy_from[dish] + lead.minutes
     if lead.last_in_oven is some((at, up_to_end)) {
-      longest = max(longest, draft.busy_from[at] + up_to_end)
+      longest = max(longest, draft.busy_from[at] + up_to_end + lead.head_start)
     }
 
-    longest = max(longest, minutes)
+    longest = max(longest, minutes + lead.head_start)
     total += minutes
   }
 
-  (longest, total, draft.busy_from.sum())
+  (longest, total, draft.busy_from.sum() + draft.heat_from)
 }
 
 // Returns at most `width` drafts, the cheapest first, without any that another one beats.
@@ -191,5 +201,5 @@ fn Draft.beats(self, other: Draft) -> Bool {
     if busy_from > other.busy_from[at] { return false }
   }
 
-  true
+  @heat_from <= other.heat_from
 }

@@ -1,4 +1,5 @@
 import random
+import ./heating
 import ./jobs { burner, hands, oven, unstated_oven, waiting }
 import ./kitchen { Minutes, Needs }
 import ./schedule { running_order }
@@ -8,15 +9,21 @@ fn minutes_needed(
   times: OvenTimes = OvenTimes {},
   effort: Size = default_effort,
 ) -> Int {
-  -(running_order(dishes, choose_ranks(dishes, times, effort), times).first()?.start else 0)
+  slots = running_order(dishes, choose_ranks(dishes, times, effort), times)
+  -min(slots.first()?.start else 0, heating.oven_rows(slots, times).first()?.start else 0)
 }
 
 test "hands-on work fills another dish's waiting" {
-  expect minutes_needed([[hands(20)], [hands(5), oven(60, 180), hands(5)]]) == 70
+  expect minutes_needed([[hands(20)], [hands(5), oven(60, 180), hands(5)]]) == 80
 }
 
 test "the oven's steps are grouped by temperature" {
-  expect minutes_needed([[oven(30, 180)], [oven(20, 220)], [oven(25, 180)]]) == 60
+  expect minutes_needed([[oven(30, 180)], [oven(20, 220)], [oven(25, 180)]]) == 75
+}
+
+test "the oven's heating counts toward the start" {
+  expect minutes_needed([[hands(12), oven(20, 200), waiting(5)], [oven(20, 180)]]) == 65
+  expect minutes_needed([[hands(10), oven(5, 180)], [hands(10), waiting(4)]]) == 24
 }
 
 test "between plans of one length, dishes wait as little as they can" {
@@ -52,7 +59,7 @@ fn random_dishes(seed: u32, max_steps: Int, max_minutes: Int) -> List<List<Job>>
 // `placed` has the start of each of the first steps.
 fn fits_in(limit: Int, steps: [(Int, Job)], times: OvenTimes, edit placed: List<Int>) -> Bool {
   (dish, job) = steps.get(placed.size) else return true
-  for start in 0..=limit - job.minutes {
+  for start in (if job.needs.oven is none { 0 } else { times.heat })..=limit - job.minutes {
     var is_allowed = true
     for at in 0..placed.size {
       (other_dish, other) = steps[at]
@@ -85,8 +92,8 @@ fn fits_in(limit: Int, steps: [(Int, Job)], times: OvenTimes, edit placed: List<
 // The oven's times are on the scale of the steps', so that the model can try every start.
 type Brief = Int where 0 <= it <= 3
 
-test "no plan for a small dinner starts later" (seed: u32, change: Brief) {
-  times = OvenTimes { change }
+test "no plan for a small dinner starts later" (seed: u32, heat: Brief, change: Brief) {
+  times = OvenTimes { heat, change }
   dishes = random_dishes(seed, 3, 3)
   var steps = List<(Int, Job)>(), placed = List<Int>()
   for at, dish in dishes {
