@@ -56,7 +56,20 @@ pub type Dial = twelve_hour | twenty_four_hour | countdown
 pub type MinuteOfDay = Int where 0 <= it < 1440
 pub type Steps = List<Written> where it.size <= 12
 
-pub data Dinner { dial: Dial, served_at: MinuteOfDay, first: Written, others: Steps }
+pub type OvenMinutes = Int where 0 <= it <= 60
+
+pub data Dinner {
+  dial: Dial,
+  served_at: MinuteOfDay,
+  own_heat: OvenMinutes? = none,
+  own_change: OvenMinutes? = none,
+  first: Written,
+  others: Steps,
+}
+
+pub fn Dinner.heat(self) -> Int { @own_heat else 15 }
+
+pub fn Dinner.change(self) -> Int { @own_change else 10 }
 
 // Returns the steps in the order that they have on the page.
 pub fn Dinner.steps(self) -> List<Written> { ([@first] + @others).sorted_by(step => step.dish) }
@@ -97,6 +110,8 @@ pub fn Dinner.as_read(self) -> Dinner {
 // Each step has a line to itself.
 pub fn Dinner.page(self) -> Text {
   var text = if @dial is :countdown { "" } else { "Serve at {@clock(0)}\n" }
+  if @own_heat is some(minutes) { text.add("The oven takes {minutes} minutes to heat.\n") }
+  if @own_change is some(minutes) { text.add("The oven takes {minutes} minutes to change.\n") }
   for steps in @steps().chunks_by(step => step.dish) {
     text.add("\n{steps[0].name()}\n")
     for step in steps { text.add("{step.sentence()}\n") }

@@ -30,8 +30,8 @@ spec fn starts_in_time(start: Int, other: [Slot], slots: [Slot], oven: OvenTimes
 // take their turns in this order, the cook can't start later than the first row. And each minute
 // more that the named step takes has her start a minute earlier.
 pub proof fn named_step_forces_the_start(plan: Plan, other: [Slot], start: Int) {
-  require is_retiming(other, plan.slots, plan.page.oven_times)
-  require starts_in_time(start, other, plan.slots, plan.page.oven_times)
+  require is_retiming(other, plan.slots, plan.page.oven.times)
+  require starts_in_time(start, other, plan.slots, plan.page.oven.times)
 
   claim if plan.forcing_slot() is some(index) {
     start <= plan.rows[0].start - overrun(other[index], plan.slots[index])
@@ -45,16 +45,16 @@ pub proof fn named_step_forces_the_start(plan: Plan, other: [Slot], start: Int) 
 
 // The plan's own times are such a retiming, so that claim is never empty.
 pub proof fn plan_is_its_own_retiming(plan: Plan) {
-  claim is_retiming(plan.slots, plan.slots, plan.page.oven_times)
+  claim is_retiming(plan.slots, plan.slots, plan.page.oven.times)
   claim if plan.rows.first() is some(row) {
-    starts_in_time(row.start, plan.slots, plan.slots, plan.page.oven_times)
+    starts_in_time(row.start, plan.slots, plan.slots, plan.page.oven.times)
   }
 
   if not plan.chain.is_empty() { chain_begins_at_first_row(plan) }
   prove every a in 0..plan.slots.size {
     every b in a + 1..plan.slots.size {
       if must_take_turns(plan.slots[a], plan.slots[b]) {
-        plan.slots[a].end + wait_between(plan.slots[a], plan.slots[b], plan.page.oven_times)
+        plan.slots[a].end + wait_between(plan.slots[a], plan.slots[b], plan.page.oven.times)
           <= plan.slots[b].start
       }
     }
@@ -67,9 +67,9 @@ proof fn chain_begins_at_first_row(plan: Plan) {
   require not plan.chain.is_empty()
 
   claim plan.rows.size > 0
-  claim plan.rows[0].start == needs_cook_by(plan.slots[plan.chain[0]], plan.page.oven_times)
+  claim plan.rows[0].start == needs_cook_by(plan.slots[plan.chain[0]], plan.page.oven.times)
 
-  begins = needs_cook_by(plan.slots[plan.chain[0]], plan.page.oven_times)
+  begins = needs_cook_by(plan.slots[plan.chain[0]], plan.page.oven.times)
   prove every task in plan.oven_rows { begins <= task.start }
   prove every row in plan.rows { begins <= row.start }
 
@@ -89,7 +89,7 @@ proof fn chain_begins_at_first_row(plan: Plan) {
 proof fn turn_is_taken(plan: Plan, a: Int, b: Int) {
   require 0 <= a < b < plan.slots.size, must_take_turns(plan.slots[a], plan.slots[b])
 
-  claim plan.slots[a].end + wait_between(plan.slots[a], plan.slots[b], plan.page.oven_times)
+  claim plan.slots[a].end + wait_between(plan.slots[a], plan.slots[b], plan.page.oven.times)
     <= plan.slots[b].start
 
   // Otherwise they'd share the minute in which the second begins.
@@ -100,7 +100,7 @@ proof fn turn_is_taken(plan: Plan, a: Int, b: Int) {
 
 // The first claim holds for the chain from `at` on, with any step there as the one that's named.
 proof fn overruns_move_the_start(plan: Plan, other: [Slot], at: Int) {
-  require is_retiming(other, plan.slots, plan.page.oven_times), 0 <= at < plan.chain.size
+  require is_retiming(other, plan.slots, plan.page.oven.times), 0 <= at < plan.chain.size
   decreases plan.chain.size - at
 
   claim every later in at..plan.chain.size {

@@ -108,3 +108,28 @@ test "the oven is heated again after an hour with no step" {
     == ["6:25pm  Heat the oven to 120°C. [ready at 6:40pm]"]
   expect oven_rows_for(pavlova_and_fish(79, 120))[1..].is_empty()
 }
+
+fn beef_and_tart(heat: Int, change: Int) -> Text {
+  oven = "The oven takes {heat} minutes to heat.\nthe oven takes {change} minutes to change"
+  "{oven}\n\nBeef\nRoast at gas 6 for 40 minutes. Rest for 30 minutes.\n\nTart\nBake at 350 for 28 minutes."
+}
+
+test "the plan uses my own oven's times" {
+  expect rows_for(beef_and_tart(25, 5)) == [
+    "5:22pm  Heat the oven to gas 6. [ready at 5:47pm]",
+    "5:47pm  Beef: Roast at gas 6 for 40 minutes. [oven gas 6 until 6:27pm]",
+    "6:27pm  Turn the oven to 350°F. [ready at 6:32pm]",
+    "6:30pm  Beef: Rest for 30 minutes. [waiting until 7:00pm]",
+    "6:32pm  Tart: Bake at 350 for 28 minutes. [oven 350°F until 7:00pm]",
+  ]
+}
+
+test "an oven that takes no time still has its rows" {
+  expect rows_for(beef_and_tart(0, 0)) == [
+    "5:50pm  Heat the oven to gas 6. [ready at 5:50pm]",
+    "5:50pm  Beef: Roast at gas 6 for 40 minutes. [oven gas 6 until 6:30pm]",
+    "6:30pm  Turn the oven to 350°F. [ready at 6:30pm]",
+    "6:30pm  Beef: Rest for 30 minutes. [waiting until 7:00pm]",
+    "6:32pm  Tart: Bake at 350 for 28 minutes. [oven 350°F until 7:00pm]",
+  ]
+}

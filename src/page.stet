@@ -1,6 +1,8 @@
-// Reads the cook's page: a serving time at the top, and then each dish's title and steps.
-import ./kitchen { Job, Minutes, OvenTimes }
+// Reads the cook's page: a serving time and her oven's times at the top, and then each dish's title
+// and steps.
+import ./kitchen { Job, Minutes }
 import ./needs { NeedsReader }
+import ./own_oven { OwnOven }
 import ./sentences { Span, trimmed }
 import ./serving { ServingTime }
 import ./temperatures { find_temperature }
@@ -32,7 +34,7 @@ pub data Dish { name: Text, title_span: Span?, steps: List<Step> = [] }
 pub data Page {
   serving: ServingTime? = none,
   serving_span: Span? = none,
-  oven_times: OvenTimes = OvenTimes {},
+  oven: OwnOven = OwnOven {},
   dishes: List<Dish> = [],
 }
 
@@ -48,6 +50,16 @@ pub fn Step.flags(self) -> List<Flag> {
 }
 
 pub fn read(text: Str) -> Page {
+  page = read_lines(text, reads_oven: true)
+
+  // Above the serving time, the oven's sentences are steps like any others.
+  is_misplaced = page.oven.spans.first() is some(first)
+    and page.serving_span is some(serving_span)
+    and first.start < serving_span.start
+  if is_misplaced { read_lines(text, reads_oven: false) } else { page }
+}
+
+fn read_lines(text: Str, reads_oven: Bool) -> Page {
   var page = Page {}, needs_reader = NeedsReader.new(), starts_paragraph = true, line_start = 0
   var bullets = BulletReader {}
   for written in text.split('\n') {
@@ -67,11 +79,16 @@ pub fn read(text: Str) -> Page {
         page = Page {
           serving: serving.read(sentence),
           serving_span: Span { start: top, end: first.end },
+          oven: page.oven,
         }
 
         starts_paragraph = true
         line = trimmed(text, first.end, line.end) else continue
       }
+    }
+
+    if reads_oven and page.has_no_title() {
+      line = after_oven_times(text, line, edit page.oven) else continue
     }
 
     if starts_paragraph { bullets.last_word = none }
@@ -89,13 +106,29 @@ pub fn read(text: Str) -> Page {
     }
 
     line = trimmed(text, line.start + bullets.read(line.of(text)), line.end) else continue
-    edit dish = page.dishes[page.dishes.size - 1]
     for span in steps_in_line(text, line, label) {
-      dish.steps.push(read_step(text, span, edit needs_reader))
+      if reads_oven and page.has_no_title() and page.oven.read(text, span) { continue }
+      page.dishes[page.dishes.size - 1].steps.push(read_step(text, span, edit needs_reader))
     }
   }
 
   page
+}
+
+// Only the first dish can lack one.
+fn Page.has_no_title(self) -> Bool { @dishes.last()?.title_span is none }
+
+// Reads any of the oven's times that begin the line, so that they're no title and start no dish.
+// Returns the rest of the line, or none if that's blank.
+fn after_oven_times(text: Str, line: Span, edit oven: OwnOven) -> Span? {
+  unbulleted = trimmed(text, line.start + bullet_size(line.of(text)), line.end) else return line
+  var rest = line.start
+  for sentence in sentences.sentences(text, unbulleted) {
+    if not oven.read(text, sentence) { break }
+    rest = sentence.end
+  }
+
+  trimmed(text, rest, line.end)
 }
 
 // Finds a label such as "To serve:", which carries on the dish above.

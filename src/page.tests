@@ -1,5 +1,6 @@
 import unicode
 import ./jobs { burner, hands, oven, unstated_oven }
+import ./kitchen { OvenTimes }
 
 // Returns the dishes as "Name=step|step".
 fn outline(text: Str) -> List<Text> {
@@ -74,8 +75,8 @@ test "one dish's temperature isn't another's" {
   expect step.job == unstated_oven(5) and step.flags() == [:no_temperature]
 }
 
-// Every word on the page has to be in the serving time, a title or a step, once and in order. Only
-// a bullet, or a label on a line of its own, is left out.
+// Every word on the page has to be in the serving time, an oven's time, a title or a step, once and
+// in order. Only a bullet, or a label on a line of its own, is left out.
 fn expect_nothing_lost(text: Str) {
   page = read(text)
   var spans = List<Span>()
@@ -87,6 +88,10 @@ fn expect_nothing_lost(text: Str) {
       expect find_times(words.split(step.text)).size <= 1
       spans.push(step.span)
     }
+  }
+
+  for span in page.oven.spans {
+    spans.insert(spans.count(other => other.start < span.start), span)
   }
 
   spans.push(Span { start: text.size, end: text.size })
@@ -112,6 +117,7 @@ const pieces: List<Text> = [
   "now ", "leave ", "or up to ", "and up to ", "the final ", "up to ", "preferably ", "180. ",
   "the first ", "lowering ", "before ", "about ", "or two ", "each ", "gas ", "/", "9 minutes ",
   "To serve", "until ", "the heat ", "turn ", "oven ", "down ", "if ", ", or ", " (", "more ",
+  "The oven takes ", "5 minutes to heat",
 ]
 
 test "no word is lost from a page of cooking words" (choices: List<u8>) {
@@ -296,4 +302,55 @@ const aside_pieces: List<Text> = [
 test "no word or time is lost among asides" (choices: List<u8>) {
   asides = choices.map(choice => aside_pieces[choice % aside_pieces.size]).join("")
   expect_nothing_lost("# Pie\nBake for 7 minutes {asides}")
+}
+
+test "my oven's times are read in any case, and aren't steps" (times: OvenTimes) {
+  unit = each("minutes", "minute", "MINUTES")
+  heat = "The oven takes {times.heat} {unit} to heat"
+  change = "the OVEN takes {times.change} {unit} to Change"
+  both = each(
+    "{heat}.\n{change}",
+    "\n{change}.\n\n{heat}\n",
+    "{heat}. {change}.",
+    "- {heat}\n2. {change}",
+  )
+  text = "{each("", "Dinner at 7\n", "Dinner at 7. ", "Sunday\nDinner at 7\n\n")}{both}\nPie\nChop."
+  expect read(text).oven.times == times and outline(text) == ["Pie=Chop."]
+}
+
+test "of two times alike the last counts, and the other stays as it was" {
+  text = "The oven takes 20 minutes to heat.\nThe oven takes 5 minutes to heat."
+  expect read(text).oven.times == OvenTimes { heat: 5, change: 10 } and outline(text).is_empty()
+}
+
+test "my oven's time can be among steps that have no title" {
+  gap = each(" ", "\n", "\n\n")
+  text = "Dinner at 7\nChop.{gap}The oven takes 5 minutes to change.{gap}Fry.\n\nPie\nStir."
+  expect read(text).oven.times.change == 5
+    and outline(text) == ["First dish=Chop.|Fry.", "Pie=Stir."]
+}
+
+test "any other number or wording about my oven is a step" {
+  line = each(
+    "The oven takes {each("61", "-5", "+5", "2.5", "5-10", "five", "99999999999999999999")} minutes to heat.",
+    "The oven takes 20 {each("mins", "seconds")} to heat.",
+    "The oven takes 20 minutes to {each("heat up.", "cool.", "heat!")}",
+    "My oven takes 20 minutes to heat.",
+  )
+
+  text = "Dinner at 7\n{line}"
+  expect read(text).oven == OwnOven {} and outline(text) == ["First dish={line}"]
+}
+
+test "so is my oven's time, below a title or above the serving time" {
+  line = "The oven takes 20 minutes to heat."
+  (text, dishes): (Text, List<Text>) = each(
+    ("Dinner at 7\nPie\n{line}", ["Pie={line}"]),
+    ("Dinner at 7\nPie: {line}", ["Pie={line}"]),
+    ("Chop.\n\nPie\nStir.\n\n{line}", ["First dish=Chop.", "Pie=Stir.|{line}"]),
+    ("{line}\nDinner at 7", ["First dish={line}|Dinner at 7"]),
+    ("Sunday\n{line}\nDinner at 7", ["Sunday={line}|Dinner at 7"]),
+  )
+
+  expect read(text).oven == OwnOven {} and outline(text) == dishes
 }

@@ -97,6 +97,7 @@ fn highlights(plan: Plan) -> List<StyledRange> {
     )
   }
 
+  for span in plan.page.oven.spans { ranges.push(styled(span, Style { bold: true })) }
   for index, dish in plan.page.dishes {
     if dish.title_span is some(span) { ranges.push(styled(span, palette.dish(index))) }
     for step in dish.steps {

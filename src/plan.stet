@@ -33,15 +33,15 @@ pub type Plan {
   claim schedule.never_double_books_hands(@slots)
   claim schedule.never_mixes_temperatures(@slots)
   claim schedule.lists_steps_as_written(@slots)
-  claim schedule.lets_oven_change(@slots, @page.oven_times)
-  claim schedule.leaves_no_slack(@slots, @page.oven_times)
-  claim heating.are_for_oven_steps(@oven_rows, @slots, @page.oven_times)
+  claim schedule.lets_oven_change(@slots, @page.oven.times)
+  claim schedule.leaves_no_slack(@slots, @page.oven.times)
+  claim heating.are_for_oven_steps(@oven_rows, @slots, @page.oven.times)
   claim heating.set_oven_for_every_step(@oven_rows, @slots)
   claim heating.heat_a_cold_oven(@oven_rows, @slots)
   claim heating.turn_when_a_step_ends(@oven_rows, @slots)
   claim listing.lists_everything_once(@rows, @slots, @oven_rows)
   claim listing.is_in_reading_order(@rows)
-  claim is_unbroken(@chain, @slots, @page.oven_times)
+  claim is_unbroken(@chain, @slots, @page.oven.times)
 
 // The latest that the cook could start, for the sake of this step alone.
 spec fn needs_cook_by(slot: Slot, oven: OvenTimes) -> Int {
@@ -72,7 +72,7 @@ pub fn Plan.new(take page: Page) -> Plan {
   claim result.page == old page
 
   jobs = page.dishes.map(dish => dish.steps.map(step => step.job))
-  oven = page.oven_times
+  oven = page.oven.times
   slots = running_order(jobs, choose_ranks(jobs, oven), oven)
   oven_rows = heating.oven_rows(slots, oven)
   rows = listing.list_rows(slots, oven_rows)

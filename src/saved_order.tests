@@ -66,9 +66,9 @@ fn expected_oven_rows(dinner: Dinner, rows: [Row]) -> List<OvenRow> {
     recent = in_oven[..at].filter(earlier => earlier.end - row.start < 60)
     (verb, start, ready) = if recent.map(earlier => earlier.end).min() is some(last_end) {
       if in_oven[at - 1].setting() == row.setting() { continue }
-      (if row.step.kind is :grill { "Set" } else { "Turn" }, last_end, last_end - 10)
+      (if row.step.kind is :grill { "Set" } else { "Turn" }, last_end, last_end - dinner.change())
     } else {
-      ("Heat", row.start + 15, row.start)
+      ("Heat", row.start + dinner.heat(), row.start)
     }
 
     words = "{verb} the {row.setting()} [ready at {dinner.clock(ready)}]"
@@ -79,18 +79,18 @@ fn expected_oven_rows(dinner: Dinner, rows: [Row]) -> List<OvenRow> {
 }
 
 // Does just what the oven rows say, and expects the oven to be right for the whole of each step.
-fn expect_oven_right(rows: [Row], oven_rows: [OvenRow]) {
+fn expect_oven_right(dinner: Dinner, rows: [Row], oven_rows: [OvenRow]) {
   for row in rows.filter(row => row.is_in_oven()) {
     last = oven_rows.last_where(task => task.start > row.end) else panic("the oven was never on")
     expect last.start >= row.start and last.words.contains(row.setting())
     heated = oven_rows.last_where(task => task.start > row.end and task.words.starts_with("Heat"))
-    expect heated is some(task) and task.start - row.start >= 15
+    expect heated is some(task) and task.start - row.start >= dinner.heat()
   }
 }
 
 // The first row's time may be the one at which the oven is heated for this step.
-fn Row.needs_cook_at(self) -> Int {
-  if @is_in_oven() { @start + 15 } else { @start }
+fn Row.needs_cook_at(self, dinner: Dinner) -> Int {
+  if @is_in_oven() { @start + dinner.heat() } else { @start }
 }
 
 fn can_overlap(a: Written, b: Written) -> Bool {
@@ -99,11 +99,11 @@ fn can_overlap(a: Written, b: Written) -> Bool {
 }
 
 // Returns the soonest that `later` can begin, if it has to wait for `row`.
-fn soonest_after(row: Row, later: Written) -> Int {
-  row.end - if row.step.needs_change_for(later) { 10 } else { 0 }
+fn soonest_after(dinner: Dinner, row: Row, later: Written) -> Int {
+  row.end - if row.step.needs_change_for(later) { dinner.change() } else { 0 }
 }
 
-fn expect_rules_kept(rows: [Row]) {
+fn expect_rules_kept(dinner: Dinner, rows: [Row]) {
   for at, row in rows {
     expect row.end >= 0
     for later in rows[at + 1..] {
@@ -111,30 +111,31 @@ fn expect_rules_kept(rows: [Row]) {
         <= if can_overlap(row.step, later.step) {
           row.start
         } else {
-          soonest_after(row, later.step)
+          soonest_after(dinner, row, later.step)
         }
     }
   }
 }
 
 // Returns the rows that have no minute to spare, either back to the start or on to the meal.
-fn rows_with_no_slack(rows: [Row], start: Int) -> List<Row> {
+fn rows_with_no_slack(dinner: Dinner, rows: [Row], start: Int) -> List<Row> {
   var after_start = List<Row>(), found = List<Row>()
   for row in rows {
-    if row.needs_cook_at() == start or after_start.any(earlier => holds_up(earlier, row)) {
+    if row.needs_cook_at(dinner) == start
+        or after_start.any(earlier => holds_up(dinner, earlier, row)) {
       after_start.push(row)
     }
   }
 
   for row in after_start.reversed() {
-    if row.end == 0 or found.any(later => holds_up(row, later)) { found.push(row) }
+    if row.end == 0 or found.any(later => holds_up(dinner, row, later)) { found.push(row) }
   }
 
   found
 }
 
-fn holds_up(a: Row, b: Row) -> Bool {
-  soonest_after(a, b.step) == b.start and not can_overlap(a.step, b.step)
+fn holds_up(dinner: Dinner, a: Row, b: Row) -> Bool {
+  soonest_after(dinner, a, b.step) == b.start and not can_overlap(a.step, b.step)
 }
 
 fn expect_right_order(written: Dinner) {
@@ -143,8 +144,8 @@ fn expect_right_order(written: Dinner) {
   lines = text.lines()
   blank = lines.find("") else panic("the head ends with a blank line")
   (rows, oven_rows) = read_rows(dinner, lines[blank + 1..])
-  expect_rules_kept(rows)
-  expect_oven_right(rows, oven_rows)
+  expect_rules_kept(dinner, rows)
+  expect_oven_right(dinner, rows, oven_rows)
   expect oven_rows == expected_oven_rows(dinner, rows)
 
   day = if lines[blank + 1].starts_with("(") { " {lines[blank + 1]}" } else { "" }
@@ -152,7 +153,7 @@ fn expect_right_order(written: Dinner) {
   start = "Start at {dinner.clock(first)}{day}"
   expect lines[0] == "Running order"
   expect lines[1].starts_with("No serving time") == (dinner.dial is :countdown)
-  expect rows_with_no_slack(rows, first)
+  expect rows_with_no_slack(dinner, rows, first)
     .any(row => lines[blank - 1] == "{start}, forced by {row.step.name()}: {row.step.sentence()}")
 }
 

@@ -194,7 +194,7 @@ test "the marked steps and the oven's minutes run without a break from the start
   dinner = written.as_read()
   rows = panel_lines(cook.press(""), 1).filter(line => not line.starts_with("("))
   marked = rows.filter(line => line.starts_with("◆") or line.starts_with("•"))
-  heating = if step_in(dinner, marked[0]).kind.heat == "" { 0 } else { 15 }
+  heating = if step_in(dinner, marked[0]).kind.heat == "" { 0 } else { dinner.heat() }
   first_start = marked[0].words().get(1) else panic("a row has a start")
   expect rows[0].trim_prefix("◆").trim_prefix("•").words().first()
     == dinner.clock(dinner.minutes_before(first_start, 0) + heating)
@@ -205,7 +205,12 @@ test "the marked steps and the oven's minutes run without a break from the start
       return
     }
 
-    wait = if step_in(dinner, row).needs_change_for(step_in(dinner, next)) { 10 } else { 0 }
+    wait = if step_in(dinner, row).needs_change_for(step_in(dinner, next)) {
+      dinner.change()
+    } else {
+      0
+    }
+
     expect next.words().get(1) == dinner.clock(dinner.minutes_before(until, 0) - wait)
   }
 }
