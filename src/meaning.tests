@@ -253,17 +253,29 @@ type Move = cook(Cooking) | pause(Pause) | carry_on(Further)
 
 test "further cooking is wherever the dish last cooked" (first: Cooking, moves: List<Move>) {
   var recipe: Text = first.words, place = first.place
+  var follows_oven_step = place.oven is not none
   for move in moves {
     match move {
       :cook(cooking) => {
         recipe.add(" {cooking.words}")
         place = cooking.place
       }
-      :pause(pause) => recipe.add(" {pause.words}")
+      :pause(pause) => {
+        recipe.add(" {pause.words}")
+        if pause is :lower and follows_oven_step and place.oven is not none {
+          place = Needs { oven: :unstated }
+        }
+      }
       :carry_on(further) => {
         recipe.add(" {further.words}")
         expect steps_in(recipe).last()?.job.needs == place
       }
+    }
+
+    follows_oven_step = match move {
+      :pause(:lower) => follows_oven_step
+      :pause(pause) => pause is :preheat | :heat | :turn_on
+      else => place.oven is not none
     }
   }
 }
@@ -745,6 +757,10 @@ table Turn    | before: Str  | after: Str {
   increasing  | "increasing" | ""
   turned      | "keep"       | " turned down"
   from_before | "turn"       | " down from 220C"
+  to_low      | "turn"       | " to low"
+  to_high     | "set"        | " to high"
+  to_level    | "reduce"     | " to medium-low"
+  to_lowest   | "switch"     | " to its lowest setting"
 }
 
 table Control  | words: Str                    | names_oven: Bool {
@@ -815,14 +831,51 @@ test "turning a burner, or moving the food, leaves the oven alone" (turn: Turn) 
     "Turn it upside down and bake.",
     "Turn the oven on and put the pie cut side down.",
     "Reduce the sauce and bake.",
+    "Put it on a high shelf and bake.",
+    "Set the oven rack to its lowest setting and bake.",
   )
 
   expect oven_after_hot_start("{step} Bake for 20 minutes.") == :celsius(295)
 }
 
+test "a turn by itself is the oven's, right after an oven step" (
+  history: History,
+  turn: Turn,
+  control: Control,
+  before: Break,
+) {
+  if turn is :from_before { return }  // Its temperature already puts that step in the oven.
+  words = turn.of(control)
+  step =
+    each(words, "after 5 minutes, {words}", "{words} for 10 minutes", "{words} if it's browning")
+  start =
+    "{after(history)}{each("Roast at 220", "Grill at 240")} for 20 minutes{before.words}{step}."
+  unknown = Needs { oven: :unstated }
+  expect_last_step(start, unknown)
+  expect_last_step("{start} {each("Roast", "Cook")} for 40 minutes.", unknown)
+  expect_last_step("{start} Bake at 150 for 5 minutes. Bake for 5 minutes.", oven(150))
+}
+
+test "after any other step, or with another job, that heat isn't the oven's" (turn: Turn) {
+  heat = turn.of(each(Control.heat, :temperature)).trim_suffix(" from 220C")
+  steps = each(
+    "Baste. Now {heat}.",
+    "Simmer for 5 minutes, then {heat}.",
+    "Now {heat} under the pan.",
+    "Now {heat} and add the cream.",
+    "Add the cream and {heat}.",
+    "Now {heat} if it spits, and add the cream.",
+  )
+
+  expect oven_after_hot_start(steps) is none
+  expect oven_after_hot_start("{steps} Bake for 20 minutes.") == :celsius(295)
+}
+
 test "\"it\" is the heat, in a step that's in the oven" {
-  turn = each("Turn it down", "Turn it up a bit", "Lower it", "Increase it slightly")
+  turn =
+    each("Turn it down", "Turn it up a bit", "Lower it", "Increase it slightly", "Turn it to low")
   expect oven_after_hot_start("{turn} and bake for 20 minutes.") == :unstated
+  expect oven_after_hot_start("{turn}. Bake for 20 minutes.") == :unstated
   expect oven_after_hot_start("{turn} and simmer. Bake for 20 minutes.") == :celsius(295)
 }
 

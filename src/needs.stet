@@ -7,7 +7,7 @@ import ./places {
 }
 import ./temperatures { find_temperature, gives_new_temperature }
 import ./times { TimePhrase }
-import ./turns { last_turn }
+import ./turns { last_turn, only_turns }
 import ./verbs { Action, Verb, bare_verb, puttings, verbs_up_to }
 import ./words { Word, has_any, is_content, skip, text_at }
 
@@ -25,6 +25,7 @@ pub type NeedsReader {
   temperature: Temperature = :unstated,
   last_action: Action = :work,
   is_in_oven: Bool = false,
+  follows_oven_step: Bool = false,
   last_cooked: Place? = none,
   preparation: Preparation? = none,
 }
@@ -36,7 +37,10 @@ pub fn NeedsReader.read(edit self, words: [Word], time: TimePhrase?) -> Needs {
   var stated = find_temperature(words)
   found = verbs_up_to(words, time_at)
   is_cook = is_cook_step(words, found.last(), time_at)
-  implied_place = if is_cook and is_further_time(words, time) {
+  is_oven_turn = @follows_oven_step and only_turns(words)
+  implied_place: Place? = if is_oven_turn {
+    :oven
+  } else if is_cook and is_further_time(words, time) {
     if stated is none { @place_to_carry_on(words) } else { none }
   } else {
     @place_made_ready(words, time, stated, is_cook)
@@ -65,8 +69,8 @@ pub fn NeedsReader.read(edit self, words: [Word], time: TimePhrase?) -> Needs {
 
   // Preheating the oven doesn't put the dish in it.
   if uses_oven or uses_burner {
-    @is_in_oven = uses_oven and not has_any(words, ["preheat", "heat"])
-    if not only_sets_heat(words, found.last()) {
+    @is_in_oven = is_oven_turn or (uses_oven and not has_any(words, ["preheat", "heat"]))
+    if not is_oven_turn and not only_sets_heat(words, found.last()) {
       @last_cooked = if uses_burner {
         :burner
       } else if uses_grill {
@@ -78,6 +82,7 @@ pub fn NeedsReader.read(edit self, words: [Word], time: TimePhrase?) -> Needs {
   }
 
   @last_action = action
+  @follows_oven_step = uses_oven
   @preparation = if time?.minutes is none {
     preparation_in(words, found.last(), action, stated)
   } else if is_cook and mentions_tray(words[afterwards_at(words, time)..]) {

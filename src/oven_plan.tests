@@ -133,3 +133,16 @@ test "an oven that takes no time still has its rows" {
     "6:32pm  Tart: Bake at 350 for 28 minutes. [oven 350°F until 7:00pm]",
   ]
 }
+
+test "reducing the heat between two roasts turns the oven" {
+  turn = each("Reduce the heat.", "Turn the oven to low.")
+  beef = "Beef\nRoast at 220 for 20 minutes. {turn} Roast for 40 minutes."
+  expect rows_for("{beef}\n\nTart\nBake at 220 for 30 minutes.") == [
+    "5:24pm  Heat the oven to 220°C. [ready at 5:39pm]",
+    "5:39pm  Tart: Bake at 220 for 30 minutes. [oven 220°C until 6:09pm]",
+    "5:59pm  Beef: Roast at 220 for 20 minutes. [oven 220°C until 6:19pm]",
+    "6:19pm  Set the oven for Beef. [ready at 6:29pm]",
+    "6:19pm  Beef: {turn} [oven until 6:20pm] ? no time found ? no single oven temperature",
+    "6:20pm  Beef: Roast for 40 minutes. [oven until 7:00pm] ? no single oven temperature",
+  ]
+}

@@ -1,5 +1,6 @@
-// Finds where a step turns the oven or the heat up or down.
-import ./words { Word, has_any, is_punctuation, text_at }
+// Finds where a step turns the oven or the heat up or down, or to a level such as "low".
+import ./times { find_phrases }
+import ./words { Word, has_any, is_content, is_punctuation, text_at }
 
 // The words from `first` up to `end`. If they don't name the oven, the heat may be a burner's.
 pub data Turn { first: Size, end: Size, names_oven: Bool }
@@ -12,13 +13,33 @@ pub fn last_turn(words: [Word]) -> Turn? {
   none
 }
 
-// Reads "turn the oven down", "reducing the heat" or "oven turned up", whose verb is at `at`.
+// Returns whether a step is a turn with no other job and no temperature, as "after 10 minutes,
+// reduce the heat if it's browning" is.
+pub fn only_turns(words: [Word]) -> Bool {
+  turn = last_turn(words) else return false
+  times = find_phrases(words)
+  for at, word in words {
+    if at >= turn.end and word.text == "if" { return not has_any(words[at..], [",", "and"]) }
+    is_known = turn.first <= at < turn.end
+      or times.any(time => time.first <= at < time.end)
+      or not is_content(word)
+      or word.text is "after" | "for" | "about" | "the" | "last" | "final" | "a" | "further"
+      or word.text is "halfway" | "through" | "again" | "immediately" | "half" | "more" | "keep"
+    if not is_known { return false }
+  }
+
+  true
+}
+
+// Reads "turn the oven down", "reducing the heat", "oven turned up" or "set the oven to low", whose
+// verb is at `at`.
 fn turn_at(words: [Word], at: Size) -> Turn? {
   verb = words[at].text
   has_direction = match verb {
     "turn" | "turning" | "turned" => false
     "lower" | "lowering" | "lowered" | "reduce" | "reducing" | "reduced" => true
     "raise" | "raising" | "raised" | "increase" | "increasing" | "increased" => true
+    "set" | "switch" | "put" | "heat" | "preheat" => return setting_at(words, at)
     else => return none
   }
 
@@ -26,11 +47,11 @@ fn turn_at(words: [Word], at: Size) -> Turn? {
   if text_at(words, at - 1) == "the" { return none }
 
   first = if verb.ends_with("ed") and is_control(text_at(words, at - 1)) { at - 1 } else { at }
-  var end = at + 1
-  while is_part_of_turn(text_at(words, end)) { end += 1 }
-  phrase = words[first..end]
-  if not has_direction and not has_any(phrase, ["up", "down"]) { return none }
+  phrase = words[first..phrase_end(words, at)]
+  level = level_end(words, first + phrase.size)
+  if not has_direction and level is none and not has_any(phrase, ["up", "down"]) { return none }
 
+  end = level else (first + phrase.size)
   is_turn = if phrase.any(word => is_control(word.text)) {
     not is_equipment(text_at(words, end))
   } else {
@@ -38,6 +59,37 @@ fn turn_at(words: [Word], at: Size) -> Turn? {
   }
 
   if is_turn { Turn { first, end, names_oven: has_any(phrase, ["oven"]) } } else { none }
+}
+
+// A verb such as "set" makes a turn only with a level, and only if it says what's set.
+fn setting_at(words: [Word], at: Size) -> Turn? {
+  object = words[at + 1..phrase_end(words, at)]
+  end = try level_end(words, at + 1 + object.size)
+  if not object.any(word => is_control(word.text)) { return none }
+  Turn { first: at, end, names_oven: has_any(object, ["oven"]) }
+}
+
+fn phrase_end(words: [Word], verb_at: Size) -> Size {
+  var end = verb_at + 1
+  while is_part_of_turn(text_at(words, end)) { end += 1 }
+  end
+}
+
+// Reads "to low", "on high" or "to its lowest setting", and returns the position after it.
+fn level_end(words: [Word], from: Size) -> Size? {
+  var end = from
+  while text_at(words, end) is "to" | "on" | "a" | "its" | "the" | "very" { end += 1 }
+  if not is_level(text_at(words, end)) { return none }
+  while is_level(text_at(words, end)) or text_at(words, end) is "heat" | "setting" | "temperature" {
+    end += 1
+  }
+
+  end
+}
+
+pub fn is_level(word: Str) -> Bool {
+  word is "low" | "medium" | "moderate" | "high" | "hot" | "lowest" | "highest" | "minimum"
+    | "maximum"
 }
 
 fn is_control(word: Str) -> Bool { word is "oven" | "heat" | "temperature" | "temp" }
