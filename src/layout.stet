@@ -67,6 +67,10 @@ spec fn ready_brackets(plan: Plan, task: OvenRow) -> [u8] {
 }
 
 spec fn brackets(plan: Plan, slot: Slot) -> [u8] {
+  if plan.page.dishes[slot.dish].steps[slot.step].is_skipped {
+    return "[skip: the plan heats the oven]"
+  }
+
   "[" + needs_words(slot.job.needs) + " until " + time_at(plan, slot.start + slot.job.minutes) + "]"
 }
 

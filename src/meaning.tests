@@ -273,8 +273,8 @@ test "further cooking is wherever the dish last cooked" (first: Cooking, moves: 
     }
 
     follows_oven_step = match move {
-      :pause(:lower) => follows_oven_step
-      :pause(pause) => pause is :preheat | :heat | :turn_on
+      :pause(:lower | :preheat) => follows_oven_step
+      :pause(pause) => pause is :heat | :turn_on
       else => place.oven is not none
     }
   }
@@ -458,6 +458,66 @@ test "a bare \"cook\" is in the oven that was just heated" (
   bare: Bare,
 ) {
   expect_last_step("{after(history)}Fry. {heating.words}{bare.words(:cook)}.", oven(200))
+}
+
+fn last_is_skipped(recipe: Str) -> Bool { steps_in(recipe).last()?.is_skipped == true }
+
+test "a step that only heats the oven is skipped, and still gives its temperature" (
+  history: History,
+  heating: Heating,
+) {
+  lead = each("", "Meanwhile, ", "Step 2: ", "While the dough rises, ", "Chop, then ")
+  start = "{each("", after(history))}{lead}{heating.words}."
+  expect last_is_skipped(start) == (heating is not :among_jobs)
+  expect_last_step(
+    start,
+    if heating is :among_jobs { Needs { ..oven(200), hands: true } } else { Needs {} },
+  )
+  expect_last_step("{start} Peel. Bake for 5 minutes.", oven(200))
+}
+
+test "right after an oven step, heating the oven holds it" (heating: Heating, before: Break) {
+  recipe =
+    "{each("Bake at 160 for 5 minutes", "Put in the oven", "Grill")}{before.words}{heating.words}."
+  expect not last_is_skipped(recipe)
+  expect_last_step(recipe, Needs { ..oven(200), hands: heating is :among_jobs })
+}
+
+test "a skipped step keeps its minute, and is flagged only for having no time" {
+  step = each(
+    "Preheat the oven.",
+    "Turn on the oven.",
+    "Put the oven on.",
+    "Turn the oven to low.",
+    "Heat the oven for a few minutes.",
+    "Preheat your oven to 350 degrees F (175 degrees C).",
+    "Heat the oven to 200°C/180°C fan/gas mark six.",
+    "Heat the oven to one hundred and eighty, or 160 for a fan oven.",
+    "Switch the oven on and set it to its highest setting.",
+    "Preheat the oven. Set the oven to 200.",
+  )
+
+  expect steps_in(step)
+    .all(read => read.is_skipped and read.flags() == [:no_time] and read.job.minutes == 1)
+}
+
+test "a step with a time, another job or another purpose isn't skipped" {
+  step = each(
+    "Heat the oven to 200 for ten minutes.",
+    "Heat the oven to 200 and grease a tin.",
+    "Line a tin, preheat the oven to 200.",
+    "Heat the oven to 200 – spatchcock the bird.",
+    "Heat the oven to 200 and put it in.",
+    "While you chop the onions, preheat the oven.",
+    "Heat it in the oven.",
+    "Set the oven timer.",
+    "Put the oven chips on.",
+    "Preheat the grill to 200.",
+    "Turn the oven {each("off", "up", "down", "down to 160")}.",
+  )
+
+  expect steps_in(step).map(read => (read.is_skipped, read.job.needs.oven is none))
+    == [(false, false)]
 }
 
 test "a \"cook\" step's own place or temperature comes before a tray or a hot oven" (
@@ -791,7 +851,9 @@ test "once the oven is turned up or down, the dish has it alone until I give a t
   )
 
   start = "{after(history)}{last.words} {step}"
-  expect steps_in(start).last()?.job.needs.oven == :unstated
+  is_skipped =
+    step == "Now {words}." and turn is :to_low | :to_high | :to_lowest and last.place.oven is none
+  expect steps_in(start).last()?.job.needs.oven == if is_skipped { none } else { :unstated }
   expect_last_step("{start} Rest. Bake for 5 minutes.", Needs { oven: :unstated })
   expect steps_in("{start} Cook for 5 more minutes.").last()?.job.needs.oven is none
     | some(:unstated)

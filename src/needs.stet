@@ -5,6 +5,7 @@ import ./places {
   mentions_oven, mentions_oven_dish, mentions_tray, names_burner, names_resting_place,
   oven_or_grill_in,
 }
+import ./preheating { has_no_other_job }
 import ./temperatures { find_temperature, gives_new_temperature }
 import ./times { TimePhrase }
 import ./turns { last_turn, only_turns }
@@ -32,7 +33,10 @@ pub type NeedsReader {
 
 pub fn NeedsReader.new() -> NeedsReader { NeedsReader {} }
 
-pub fn NeedsReader.read(edit self, words: [Word], time: TimePhrase?) -> Needs {
+// Returns none for a step that only heats the oven, which the plan sees to.
+pub fn NeedsReader.read(edit self, words: [Word], time: TimePhrase?) -> Needs? {
+  claim if result is none { time?.minutes is none }
+
   time_at = time?.first else words.size
   var stated = find_temperature(words)
   found = verbs_up_to(words, time_at)
@@ -81,8 +85,13 @@ pub fn NeedsReader.read(edit self, words: [Word], time: TimePhrase?) -> Needs {
     }
   }
 
+  is_skipped = time?.minutes is none
+    and not @follows_oven_step
+    and heats_oven(words, action)
+    and has_no_other_job(words)
+
   @last_action = action
-  @follows_oven_step = uses_oven
+  @follows_oven_step = uses_oven and not is_skipped
   @preparation = if time?.minutes is none {
     preparation_in(words, found.last(), action, stated)
   } else if is_cook and mentions_tray(words[afterwards_at(words, time)..]) {
@@ -91,6 +100,7 @@ pub fn NeedsReader.read(edit self, words: [Word], time: TimePhrase?) -> Needs {
     none
   }
 
+  if is_skipped { return none }
   Needs {
     hands: action is :work | :fry or needs_watching(words),
     burner: uses_burner,

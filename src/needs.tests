@@ -11,7 +11,7 @@ fn needs_of(steps: Str) -> Needs {
   var reader = NeedsReader.new(), needs = Needs {}
   for step in steps.split('|') {
     sentence = words.split(step)
-    needs = reader.read(sentence, find_times(sentence).first())
+    needs = reader.read(sentence, find_times(sentence).first()) else Needs {}
   }
 
   needs

@@ -146,3 +146,24 @@ test "reducing the heat between two roasts turns the oven" {
     "6:20pm  Beef: Roast for 40 minutes. [oven until 7:00pm] ? no single oven temperature",
   ]
 }
+
+test "my own \"Preheat\" doesn't hold the oven" {
+  crumble = "Crumble\nPreheat the oven to 200. Peel for 10 minutes. Bake for 20 minutes."
+  expect rows_for("{crumble}\n\nLasagne\nBake at 180 for 40 minutes. Rest for 30 minutes.") == [
+    "5:35pm  Heat the oven to 180°C. [ready at 5:50pm]",
+    "5:50pm  Lasagne: Bake at 180 for 40 minutes. [oven 180°C until 6:30pm]",
+    "6:29pm  Crumble: Preheat the oven to 200. [skip: the plan heats the oven] ? no time found",
+    "6:30pm  Turn the oven to 200°C. [ready at 6:40pm]",
+    "6:30pm  Crumble: Peel for 10 minutes. [hands until 6:40pm]",
+    "6:30pm  Lasagne: Rest for 30 minutes. [waiting until 7:00pm]",
+    "6:40pm  Crumble: Bake for 20 minutes. [oven 200°C until 7:00pm]",
+  ]
+}
+
+test "a skipped step still tells the next one where it cooks" {
+  expect rows_for("Pie\nHeat the oven to 200, then cook for 20 minutes.") == [
+    "6:25pm  Heat the oven to 200°C. [ready at 6:40pm]",
+    "6:39pm  Pie: Heat the oven to 200, [skip: the plan heats the oven] ? no time found",
+    "6:40pm  Pie: then cook for 20 minutes. [oven 200°C until 7:00pm]",
+  ]
+}

@@ -1,6 +1,6 @@
 // Reads the cook's page: a serving time and her oven's times at the top, and then each dish's title
 // and steps.
-import ./kitchen { Job, Minutes }
+import ./kitchen { Job, Minutes, Needs }
 import ./needs { NeedsReader }
 import ./own_oven { OwnOven }
 import ./sentences { Span, trimmed }
@@ -15,16 +15,20 @@ pub table Flag   | message: Str {
   no_temperature | "no single oven temperature"
 }
 
-// `span` is where the step is on the page, and `time_span` is where its time is.
+// `span` is where the step is on the page, and `time_span` is where its time is. A step is
+// skipped if it only heats the oven.
 pub type Step {
   pub readonly text: Text,
   pub readonly span: Span,
   pub readonly time_span: Span?,
   pub readonly job: Job,
+  pub readonly is_skipped: Bool = false,
 }
   // A step gets the minutes that are read in its own words, or one if there are none.
   claim (@time_span is none) == (minutes_in(@text) is none)
   claim @job.minutes == (minutes_in(@text) else 1)
+  // The cook is never told to skip a step that has a time, or that holds anything.
+  claim if @is_skipped { @time_span is none and @job.needs == Needs {} }
 
 // The time that a step's words give, if they give one that a plan can use.
 pub fn minutes_in(text: Str) -> Minutes? { find_times(words.split(text)).first()?.minutes }
@@ -215,7 +219,10 @@ fn read_step(text: Str, span: Span, edit needs_reader: NeedsReader) -> Step {
   written = span.of(text)
   all = words.split(written)
   phrase = find_times(all).first()
-  needs = needs_reader.read(all, phrase)
+  needs = needs_reader.read(all, phrase) else {
+    job = Job { minutes: 1, needs: Needs {} }
+    return Step { text: written, span, time_span: none, job, is_skipped: true }
+  }
 
   if phrase is some(time) and time.minutes is some(minutes) {
     time_span = Span {

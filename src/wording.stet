@@ -75,6 +75,7 @@ pub fn needs_text(needs: Needs) -> Text {
 pub fn details(plan: Plan, index: Size) -> Text {
   claim result == brackets(plan, plan.slots[index])
 
+  if plan.step(index).is_skipped { return "[skip: the plan heats the oven]" }
   slot = plan.slots[index]
   "[{needs_text(slot.job.needs)} until {clock(plan, slot.end)}]"
 }

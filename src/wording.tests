@@ -215,8 +215,8 @@ test "cooking on a tray, or right after heating the oven, is in the oven" {
 test "salmon on a tray keeps the oven" {
   salmon = "Salmon\nHeat the oven to 200. Put the salmon on a baking tray and cook for 12 minutes."
   expect rows_for("{salmon}\n\nPie\nBake for 30 minutes at 160.") == [
-    "6:07pm  Pie: Bake for 30 minutes at 160. [oven 160°C until 6:37pm]",
-    "6:47pm  Salmon: Heat the oven to 200. [oven 200°C until 6:48pm] ? no time found",
+    "6:08pm  Pie: Bake for 30 minutes at 160. [oven 160°C until 6:38pm]",
+    "6:47pm  Salmon: Heat the oven to 200. [skip: the plan heats the oven] ? no time found",
     "6:48pm  Salmon: Put the salmon on a baking tray and cook for 12 minutes. [oven 200°C until 7:00pm]",
   ]
 }
@@ -288,7 +288,7 @@ test "dinner isn't planned for a time that I didn't mean" {
 test "a number that isn't the oven's doesn't let a cooler dish in" {
   hen = "Hen\nHeat the oven to 220. Rotate the tray 180 degrees and roast for 30 minutes."
   rows = rows_for("{hen}\n\nPie\nBake for 30 minutes at 180.")
-  expect rows.count(row => row.contains("[oven 180°C")) == 1 and rows[0].starts_with("5:49pm")
+  expect rows.count(row => row.contains("[oven 180°C")) == 1 and rows[0].starts_with("5:50pm")
 }
 
 test "the food's temperature isn't the oven's" {
