@@ -167,6 +167,49 @@ test "times that the cook could choose add no step and no minutes" (
     == [(step, Job { minutes, needs: needs_of(task) })]
 }
 
+// Words after a job's time that add no job.
+table Description | words: Str {
+  nothing         | ""
+  place           | " in a bowl"
+  set_off         | ", in a cool place"
+  covered         | ", tightly covered"
+  bracketed       | " (covered)"
+  foods           | " in oil and lemon juice"
+  until           | " or until crisp and brown"
+  turning         | ", turning now and then"
+  before          | " before serving"
+}
+
+test "a limit with no job stays with the timed step before it" (
+  task: Task,
+  minutes: FewMinutes,
+  description: Description,
+  offer: Offer,
+  longer: Longer,
+) {
+  timed = "{task.words} for {minutes} minutes{description.words}"
+  limit = "{offer.words}{longer.words}"
+  step = each(
+    "{timed},{limit} if you can.",
+    "{timed},{limit}.",
+    "{timed};{limit}.",
+    "{timed} ({limit}).",
+    "{timed} –{limit}.",
+    "{timed}, or for{limit}.",
+    "{timed}.{limit}.",
+  )
+  expect steps_in("{step} Fry for 5 minutes.").map(read => (read.text, read.job.minutes))
+    == [(step, minutes), ("Fry for 5 minutes.", 5)]
+  expect steps_in(step)[0].job == steps_in(timed)[0].job
+}
+
+test "words that come between don't turn a choice or extra minutes into a limit" {
+  (later, minutes): (Text, List<Int>) =
+    each((" (up to 25 minutes if frozen)", [25]), (", up to another 5 minutes", [20, 5]))
+  expect steps_in("Bake for 20 minutes until golden{later}.").map(step => Int(step.job.minutes))
+    == minutes
+}
+
 test "a later time counts if it has a job of its own, is set apart, or isn't offered as a choice" (
   task: Task,
   fillers: List<Filler>,

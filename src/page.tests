@@ -296,7 +296,7 @@ test "a label with no dish above it is a title" (label: Label) {
 const aside_pieces: List<Text> = [
   "5 minutes ", "9 minutes ", "a few hours ", "if ", ", ", ", or ", "; ", "(", ") ", "and ",
   "then ", "bake ", "drain ", "for ", "up to ", "ideally ", "more ", "later ", "until ", "every ",
-  "cold ", "lowering the heat ",
+  "cold ", "lowering the heat ", "in oil ", ". ",
 ]
 
 test "no word or time is lost among asides" (choices: List<u8>) {

@@ -1,6 +1,7 @@
 // Splits a line into steps. A step is a sentence, or a part of one that has several jobs.
 import unicode
 import ./choices { only_names_case }
+import ./limits { is_only_limit }
 import ./temperatures { find_temperature }
 import ./times { TimePhrase, Timing, find_phrases, find_times, find_timings, only_offers_limit }
 import ./turns { last_turn }
@@ -23,6 +24,30 @@ pub fn trimmed(text: Str, start: Size, end: Size) -> Span? {
   if size == 0 { return none }
   (spaces, _) = unicode.split_prefix_where(part, char => char.is_space())
   Span { start: start + spaces.size, end: start + spaces.size + size }
+}
+
+// Returns the steps in one line of `text`. A sentence such as "Preferably overnight." is read as
+// part of the timed step before it.
+pub fn steps_in(text: Str, line: Span) -> List<Span> {
+  var found = List<Span>()
+  for sentence in sentences(text, line) {
+    var start = sentence.start
+    if found.last() is some(before)
+        and opens_with_limit(sentence.of(text))
+        and not find_times(words.split(before.of(text))).is_empty() {
+      start = before.start
+      _ = found.pop()
+    }
+
+    found.append(steps(text, Span { start, end: sentence.end }))
+  }
+
+  found
+}
+
+fn opens_with_limit(sentence: Str) -> Bool {
+  all = words.split(sentence)
+  is_only_limit(all[..clause_ends(all)[0]])
 }
 
 // Returns the sentences in one line of `text`.
@@ -58,7 +83,7 @@ fn is_abbreviation(all: [Word], at: Int) -> Bool {
 
 // Splits a sentence into its clauses, and those so that each part has at most one time
 // that counts.
-pub fn steps(text: Str, sentence: Span) -> List<Span> {
+fn steps(text: Str, sentence: Span) -> List<Span> {
   all = words.split(sentence.of(text))
   var cuts = List<Size>(), start = 0
   for end in clause_ends(all) {

@@ -1,9 +1,6 @@
 // Returns a line's steps, separated by "|".
 fn split(line: Str) -> Text {
-  sentences(line, Span { start: 0, end: line.size })
-    .flat_map(sentence => steps(line, sentence))
-    .map(step => "{step.of(line)}")
-    .join("|")
+  steps_in(line, Span { start: 0, end: line.size }).map(step => "{step.of(line)}").join("|")
 }
 
 test "each sentence is a step" {
@@ -83,6 +80,23 @@ test "a time after a semicolon stays with its own job" {
     "Chill for 1 hour;|freeze until firm or up to 2 days",
     "Chill for 1 hour;|for up to 10 minutes knead the dough",
     "Chill for 1 hour;|ideally knead for 10 minutes",
+  )
+
+  expect split(expected.replace("|", " ")) == expected
+}
+
+test "a limit that has a job, or no timed step before it, isn't joined to that step" {
+  expected = each(
+    "Knead for 10 minutes in a bowl|and chill, preferably overnight",
+    "Knead for 10 minutes in a bowl|and keep in the fridge, preferably overnight",
+    "Knead for 10 minutes,|keep cold, preferably overnight",
+    "Roast for 20 minutes at 220,|up to 30 minutes at 180",
+    "Chill for 1 hour in the fridge,|then up to 2 days",
+    "Chill for 1 hour.|Ideally overnight, soak the beans.",
+    "Chill for 1 hour.|Up to 2 days ahead, make the sauce.",
+    "Chill.|Preferably overnight.",
+    "Boil for 10 minutes|and chill. Preferably overnight.",
+    "Chill for 1 hour. Or up to 2 days,|then slice.",
   )
 
   expect split(expected.replace("|", " ")) == expected

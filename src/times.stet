@@ -2,6 +2,7 @@
 import ./amounts { Amount, amount_at, fraction_at, spelled_at }
 import ./choices { Aside, choice_around }
 import ./kitchen { Minutes }
+import ./limits { is_distant_limit }
 import ./words { Word, before_hedge, has_any, is_punctuation, skip, text_at }
 
 // The words from `first` up to `end`. `minutes` is none if they speak of a time but don't give one
@@ -85,7 +86,8 @@ fn TimePhrase.role_after(self, earlier: Timing, words: [Word]) -> Role {
   }
 
   if @is_extra(words) and not earlier.phrase.is_extra(words) { return :own }
-  if choice_around(words, earlier.end, self) is some(aside) { :choice(aside) } else { :own }
+  if choice_around(words, earlier.end, self) is some(aside) { return :choice(aside) }
+  if is_distant_limit(words, earlier.end, self) { :limit } else { :own }
 }
 
 // As in "5 minutes more if frozen", which comes on top of the time before and doesn't replace it.

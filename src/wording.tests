@@ -450,3 +450,12 @@ test "pasta that goes into a baking dish afterwards is cooked on a burner" {
     each("Tip into a baking dish and cook for 10 minutes.", "Cook for 10 minutes on a baking tray.")
   expect last_step(step) == "6:50pm [oven until 7:00pm] ? no single oven temperature"
 }
+
+test "a limit stays with its step, though other words come between" {
+  marinate = "Marinate for 2 hours in the fridge{each(",", ";")} preferably overnight."
+  expect lines_for("Dinner at 7\n\nLamb\n{marinate} Fry for 10 minutes.")[3..] == [
+    "4:50pm  Lamb: {marinate} [waiting until 6:50pm]",
+    "6:50pm  Lamb: Fry for 10 minutes. [hands + burner until 7:00pm]",
+    "7:00pm  Serve.",
+  ]
+}
