@@ -16,9 +16,11 @@ type Draft {
   // When each dish's placed steps begin, when the hands' do, and then for each use of the oven,
   // when it has to start changing for another dish.
   busy_from: List<Int>,
-  // When the oven has to be put on for the placed steps.
-  heat_from: Int = 0,
   hands_minutes_left: Int,
+  // The least that the whole plan can take, from when the oven is put on, and the least that the
+  // dishes can take together. Placing a step can only raise them.
+  least_overall: Int,
+  least_together: Int,
   last_move: Size?,
 }
 
@@ -113,7 +115,7 @@ fn Problem.oven_index(self, use: OvenUse) -> Size {
 }
 
 fn Problem.empty_draft(self) -> Draft {
-  Draft {
+  var draft = Draft {
     steps_left: @dishes.map(jobs => jobs.size),
     busy_from: List.filled(@dishes.size + 1 + @oven_uses.size, 0),
     hands_minutes_left: @dishes.sum(jobs => jobs.sum(job => if job.needs.hands {
@@ -121,8 +123,14 @@ fn Problem.empty_draft(self) -> Draft {
     } else {
       0
     })),
+    least_overall: 0,
+    least_together: @dishes.sum(jobs => jobs.sum(job => job.minutes)),
     last_move: none,
   }
+
+  draft.least_overall = draft.hands_minutes_left
+  for dish in 0..@dishes.size { @allow_for(edit draft, dish) }
+  draft
 }
 
 // Places the dish's last unplaced step as late as it can go.
@@ -140,42 +148,42 @@ fn Problem.extend(self, before: Draft, dish: Size) -> Candidate {
 
   start = end + job.minutes
 
+  draft.least_together += end - draft.busy_from[dish]
   draft.busy_from[dish] = start
+  @allow_for(edit draft, dish)
   if job.needs.hands {
     draft.busy_from[@hands_index()] = start
     draft.hands_minutes_left -= job.minutes
+    draft.least_overall = max(draft.least_overall, start + draft.hands_minutes_left)
   }
 
   if job.needs.oven is some(temperature) {
-    draft.heat_from = max(draft.heat_from, start + @oven.heat)
+    draft.least_overall = max(draft.least_overall, start + @oven.heat)
     for at, other in @oven_uses {
       edit busy_from = draft.busy_from[@hands_index() + 1 + at]
-      if other.dish != dish and not can_share_oven(temperature, other.temperature) {
-        busy_from = max(busy_from, start + @oven.change)
+      if busy_from < start + @oven.change
+          and other.dish != dish
+          and not can_share_oven(temperature, other.temperature) {
+        busy_from = start + @oven.change
+        @allow_for(edit draft, other.dish)
       }
     }
   }
 
-  Candidate { cost: @cost(draft), draft, move: Move { dish, step, previous: before.last_move } }
+  // The cost's last part puts a draft ahead of every one that it beats.
+  cost = (draft.least_overall, draft.least_together, draft.busy_from.sum())
+  Candidate { cost, draft, move: Move { dish, step, previous: before.last_move } }
 }
 
-// The least that the whole plan can take, then the least that the dishes can take together. The
-// last part puts a draft ahead of every one that it beats.
-fn Problem.cost(self, draft: Draft) -> (Int, Int, Int) {
-  var longest = max(draft.heat_from, draft.busy_from[@hands_index()] + draft.hands_minutes_left)
-  var total = 0
-  for dish, left in draft.steps_left {
-    lead = @leads[dish][left]
-    minutes = draft.busy_from[dish] + lead.minutes
-    if lead.last_in_oven is some((at, up_to_end)) {
-      longest = max(longest, draft.busy_from[at] + up_to_end + lead.head_start)
-    }
-
-    longest = max(longest, minutes + lead.head_start)
-    total += minutes
+// Raises the least that the plan can take to what this dish's unplaced steps need.
+fn Problem.allow_for(self, edit draft: Draft, dish: Size) {
+  lead = @leads[dish][draft.steps_left[dish]]
+  var minutes = draft.busy_from[dish] + lead.minutes
+  if lead.last_in_oven is some((at, up_to_end)) {
+    minutes = max(minutes, draft.busy_from[at] + up_to_end)
   }
 
-  (longest, total, draft.busy_from.sum() + draft.heat_from)
+  draft.least_overall = max(draft.least_overall, minutes + lead.head_start)
 }
 
 // Returns at most `width` drafts, the cheapest first, without any that another one beats.
@@ -201,5 +209,5 @@ fn Draft.beats(self, other: Draft) -> Bool {
     if busy_from > other.busy_from[at] { return false }
   }
 
-  @heat_from <= other.heat_from
+  @least_overall <= other.least_overall
 }
