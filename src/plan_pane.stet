@@ -76,6 +76,6 @@ fn runs_for(plan: Plan, row: Row) -> List<Run> {
     Run { text: "{plan.dish(row.slot).name}: ", style: palette.dish(plan.slots[row.slot].dish) },
     Run { text: "{plan.step(row.slot).text} " },
     Run { text: wording.details(plan, row.slot), style: palette.muted },
-    Run { text: wording.warnings(plan, row.slot), style: palette.warning },
+    Run { text: wording.warnings(plan.step(row.slot)), style: palette.warning },
   ]
 }

@@ -81,10 +81,10 @@ pub fn details(plan: Plan, index: Size) -> Text {
 }
 
 // A step's flags, such as " ? no time found", or nothing.
-pub fn warnings(plan: Plan, index: Size) -> Text {
-  claim result == flags_on(plan.step(index))
+pub fn warnings(step: Step) -> Text {
+  claim result == flags_on(step)
 
-  plan.step(index).flags().map(flag => " ? {flag.message}").join("")
+  step.flags().map(flag => " ? {flag.message}").join("")
 }
 
 // What an oven row tells the cook to do, such as "Heat the oven to 180°C.".
@@ -110,7 +110,7 @@ fn entry_text(plan: Plan, row: Row) -> Text {
 
   if row.oven is some(task) { return "{instruction(plan, task)} {readiness(plan, task)}" }
   words = "{plan.dish(row.slot).name}: {plan.step(row.slot).text}"
-  "{words} {details(plan, row.slot)}{warnings(plan, row.slot)}"
+  "{words} {details(plan, row.slot)}{warnings(plan.step(row.slot))}"
 }
 
 // Names the step that forces the earliest start, if there are any steps.
