@@ -148,7 +148,7 @@ fn label_in(text: Str, line: Span) -> Span? {
 // A label is no step by itself, but stays in the words of the one after it.
 fn steps_in_line(text: Str, line: Span, label: Span?) -> List<Span> {
   jobs = trimmed(text, label?.end else line.start, line.end) else return []
-  var steps = sentences.steps_in(text, jobs)
+  var steps = sentences.passages(text, jobs).flat_map(passage => sentences.steps(text, passage))
   steps[0] = Span { start: line.start, end: steps[0].end }
   steps
 }

@@ -26,23 +26,26 @@ pub fn trimmed(text: Str, start: Size, end: Size) -> Span? {
   Span { start: start + spaces.size, end: start + spaces.size + size }
 }
 
-// Returns the steps in one line of `text`. A sentence such as "Preferably overnight." is read as
-// part of the timed step before it.
-pub fn steps_in(text: Str, line: Span) -> List<Span> {
+// Returns a line's sentences, with one such as "Preferably overnight." joined to the timed step
+// before it.
+pub fn passages(text: Str, line: Span) -> List<Span> {
+  all = sentences(text, line)
   var found = List<Span>()
-  for sentence in sentences(text, line) {
-    var start = sentence.start
-    if found.last() is some(before)
-        and opens_with_limit(sentence.of(text))
-        and not find_times(words.split(before.of(text))).is_empty() {
-      start = before.start
-      _ = found.pop()
+  for at, sentence in all {
+    if at > 0 and opens_with_limit(sentence.of(text)) and ends_in_timed_step(text, all[at - 1]) {
+      edit passage = found[found.size - 1]
+      passage = Span { start: passage.start, end: sentence.end }
+    } else {
+      found.push(sentence)
     }
-
-    found.append(steps(text, Span { start, end: sentence.end }))
   }
 
   found
+}
+
+fn ends_in_timed_step(text: Str, sentence: Span) -> Bool {
+  steps(text, sentence).last() is some(step)
+    and not find_times(words.split(step.of(text))).is_empty()
 }
 
 fn opens_with_limit(sentence: Str) -> Bool {
@@ -83,7 +86,7 @@ fn is_abbreviation(all: [Word], at: Int) -> Bool {
 
 // Splits a sentence into its clauses, and those so that each part has at most one time
 // that counts.
-fn steps(text: Str, sentence: Span) -> List<Span> {
+pub fn steps(text: Str, sentence: Span) -> List<Span> {
   all = words.split(sentence.of(text))
   var cuts = List<Size>(), start = 0
   for end in clause_ends(all) {

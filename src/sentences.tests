@@ -1,6 +1,9 @@
 // Returns a line's steps, separated by "|".
 fn split(line: Str) -> Text {
-  steps_in(line, Span { start: 0, end: line.size }).map(step => "{step.of(line)}").join("|")
+  passages(line, Span { start: 0, end: line.size })
+    .flat_map(passage => steps(line, passage))
+    .map(step => "{step.of(line)}")
+    .join("|")
 }
 
 test "each sentence is a step" {
