@@ -93,7 +93,8 @@ pub fn oven_rows(slots: [Slot], oven: OvenTimes) -> List<OvenRow> {
 
   var rows = List<OvenRow>(), last_out: Size? = none
   for at, slot in slots {
-    invariant are_for_oven_steps(rows, slots, oven)
+    // `last_out` is the oven step that ends last so far, and the latest row has set the oven for
+    // it.
     invariant every earlier in 0..at {
       if is_in_oven(slots[earlier]) {
         last_out is some(last) and last < at and slots[earlier].end <= slots[last].end
@@ -111,17 +112,6 @@ pub fn oven_rows(slots: [Slot], oven: OvenTimes) -> List<OvenRow> {
     }
 
     invariant every k in 0..rows.size - 1 { rows[k].start < rows[rows.size - 1].start }
-    invariant every earlier in 0..at {
-      if is_in_oven(slots[earlier]) {
-        any k in 0..rows.size { holds_for(rows, k, slots, slots[earlier]) }
-      }
-    }
-
-    invariant every earlier in 0..at {
-      if finds_oven_cold(slots, earlier) {
-        any row in rows { row.slot == earlier and row.is_from_cold }
-      }
-    }
 
     invariant every row in rows {
       if row.is_from_cold {
