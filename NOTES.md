@@ -73,11 +73,12 @@
 - In a step that already has a time, one right after "and up to" or "or up to" only says how long
   the food can be left. It isn't counted and begins no step. The same goes if the words since the
   time before include "up to", "preferably" or "ideally", and are otherwise only "and", "or", "for"
-  and punctuation. Several such times can follow one another. Any other "up to" time counts in full,
-  and "a few minutes or up to an hour" is one step of an hour.
+  and punctuation. Several such times can follow one another. "A few minutes or up to an hour" is
+  one step of an hour.
 - A limit with no job of its own also stays with its timed step across words that describe that
   step, as in "for 2 hours in the fridge, preferably overnight", and as the line's next sentence. If
-  another job comes between, as in "and chill, preferably overnight", the time is that job's.
+  another job comes between, as in "and chill, preferably overnight", the time is that job's. A
+  choice or extra minutes there aren't a limit, and any other "up to" time counts in full.
 - A semicolon that only such words and a time follow acts as a comma. A job that's joined on after
   that time still begins a step, as in "; or up to 2 days, and drain".
 - Any other time after a step's own, in brackets or after ", or", with "if" in the same aside, is a

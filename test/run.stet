@@ -58,6 +58,10 @@ fn type_a_dinner(folder: Path) {
     panic("no running order")
   }
 
+  if not io.read_text("{folder}/plan.txt").contains("5:45pm  Heat the oven to 180°C.") {
+    panic("the oven isn't heated")
+  }
+
   if not io.read_text("{folder}/page.txt").ends_with("at 180.") { panic("the page wasn't saved") }
 }
 
