@@ -29,7 +29,11 @@ pub fn is_only_limit(words: [Word]) -> Bool {
 // In "before resting for up to 10 minutes", the time belongs to the words before it. A dash is no
 // word, and shows only as a gap.
 fn is_set_off(words: [Word], at: Size, time: TimePhrase) -> Bool {
-  words[at].start - words[at - 1].end > 1 or has_any(words[at..time.first], [
+  for next in at..time.first {
+    if words[next].start - words[next - 1].end > 1 { return true }
+  }
+
+  has_any(words[at..time.first], [
     ",", ";", ":", ".", "!", "(", "[", "or", "and", "preferably", "ideally",
   ])
 }

@@ -105,6 +105,11 @@ test "a limit that has a job, or no timed step before it, isn't joined to that s
   expect split(expected.replace("|", " ")) == expected
 }
 
+test "a dash sets a limit off, even after a bracket" {
+  line = "Roast for 20 minutes (covered) – up to 2 hours."
+  expect split(line) == line
+}
+
 test "other jobs that share a sentence stay one step" {
   line = each(
     "Season and roast for 20 minutes",
