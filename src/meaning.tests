@@ -537,6 +537,7 @@ test "a skipped step keeps its minute, and is flagged only for having no time" {
     "Heat the oven to 200°C/180°C fan/gas mark six.",
     "Heat the oven to one hundred and eighty, or 160 for a fan oven.",
     "Switch the oven on and set it to its highest setting.",
+    "Set the oven's heat to low.",
     "Preheat the oven. Set the oven to 200.",
   )
 

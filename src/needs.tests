@@ -91,6 +91,12 @@ test "the oven stays at the dish's last temperature" {
   expect needs_of("Preheat the oven to 200|Fry at 170 for 2 minutes|Bake for an hour") == oven(200)
 }
 
+test "a dish stays in the oven after a step that only turns it" {
+  turn = each("Reduce the heat", "Keep the oven's heat turned down")
+  expect needs_of("Roast for 20 minutes at 220|{turn}|Cook for 40 minutes")
+    == Needs { oven: :unstated }
+}
+
 test "cooking carries on only if its time says so" {
   step = each(
     "Cook the pasta with another onion for 5 minutes",

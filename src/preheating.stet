@@ -7,7 +7,7 @@ import ./words { Word, has_any, is_content, text_at }
 
 const known_words = """
   pre preheat heat warm set put turn switch on up
-  the your a an it its oven fan forced assisted convection conventional electric regular
+  the your a an it its oven s fan forced assisted convection conventional electric regular
   to at for of if is using with about around roughly approx approximately very
   temperature temp setting degrees degree deg c f celsius centigrade fahrenheit gas mark
   please back again few several minutes

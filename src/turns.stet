@@ -23,7 +23,8 @@ pub fn only_turns(words: [Word]) -> Bool {
     is_known = turn.first <= at < turn.end
       or times.any(time => time.first <= at < time.end)
       or not is_content(word)
-      or word.text is "after" | "for" | "about" | "the" | "last" | "final" | "a" | "further"
+      or is_part_of_turn(word.text)
+      or word.text is "after" | "for" | "about" | "last" | "final" | "further"
       or word.text is "halfway" | "through" | "again" | "immediately" | "half" | "more" | "keep"
     if not is_known { return false }
   }
