@@ -1,13 +1,11 @@
 # Notes
 
 ## Open questions
-1. Should my "Preheat" be skipped when no later step of its dish is read as being in the oven? For
-   now it is. So with "Heat the oven to 200. Cook the chicken for 25 minutes.", which is planned on
-   a burner, the brackets say that the plan heats the oven, and no row does.
-2. Should a limit on a line of its own, such as "preferably overnight", stay with the step on the
-   line above? For now each line is still a step, so it's eight hours of hands-on work.
-3. Should "Turn the oven off" be an oven step? For now it still is, so if it comes an hour or more
-   after the baking, the plan heats the oven for it.
+1. If two dishes that I serve at once need my hands in the same minute, or the oven at two
+   temperatures, which should wait, and should the plan say so? Rules 3, 4 and 13 come first, so one
+   has to. For now they wait as little as they can in total, and nothing is flagged. Two that end
+   "Serve immediately." cost one of them a minute, but two bakes at different temperatures can cost
+   half an hour.
 
 ## Rules that must always hold
 1. Each dish's steps stay in the order I wrote them, and one is over before the next begins.
@@ -28,6 +26,10 @@
     temperature.
 14. If I do just what the oven rows say, the oven is set to each step's temperature for all of that
     step.
+15. Once it's cooked, a dish that I serve at once is never left waiting just so that I can start
+    later.
+16. A page with none of the four phrases for serving at once keeps the times that it had before the
+    program knew them.
 
 ## Other rules
 - The serving time is the first sentence, or follows a heading. Without one, the plan counts down.
@@ -147,13 +149,26 @@
   dish's step before is an oven step. It needs nothing, and isn't an oven step. It keeps its minute
   and its "no time found", and still gives later steps their temperature and place. "Turn the oven
   up to 200" heats it. Turning it down or off, or heating the grill, is never skipped.
+- A skipped step's brackets read `[no oven step follows]` if no later step of its own dish holds the
+  oven. A grill step does, and another skipped step doesn't.
+- "Turn the oven off" is an oven step, so an hour or more after the baking, the plan heats the oven
+  for it.
 - Below any serving time and above the first title, "The oven takes 20 minutes to heat" and "The
   oven takes 5 minutes to change" set those times, in any case, with or without a period. The number
   is in digits, from 0 to 60, and "minute" will do. They aren't steps, and of two alike the last
   counts. They may share a line with each other, the serving time or a step, and are shown in bold.
 - There's no limit on burners.
-- Food may wait between steps. The plan first starts as late as it can, counting the oven's minutes,
-  and then keeps the waiting short. Two oven temperatures can finish a dish early.
+- I serve a dish at once if its last step has "serve at once", "serve immediately", "serve straight
+  away" or "serve right away", in any case. They're whole words, with only spaces or dashes between
+  them, so "reserve immediately" and "serve, at once" don't count. "Don't serve at once" does.
+- From such a dish's last step on a burner or in the oven, each step begins as the one before it
+  ends, and the last ends at dinner. With no such step, that's only asked of its last. Other steps
+  may use my hands or the oven in between, if they fit there whole, with the oven's time to change.
+- Those steps give way only to the same steps of another such dish. The dishes then wait as little
+  as they can in total, and in a tie the one that's lower on the page waits. When I'd have to start
+  plays no part in that.
+- Any other food may wait between steps. The plan first starts as late as it can, counting the
+  oven's minutes, and then keeps the waiting short. Two oven temperatures can finish a dish early.
 - An unbroken chain of steps and the oven's minutes runs from the first row to dinner. If a step
   starts just as the oven is first heated, the chain begins with that step. The margin marks the
   chain's steps, but no oven row, and names the longest as the one that forces the earliest start.
