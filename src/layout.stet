@@ -67,8 +67,10 @@ spec fn ready_brackets(plan: Plan, task: OvenRow) -> [u8] {
 }
 
 spec fn brackets(plan: Plan, slot: Slot) -> [u8] {
-  if plan.page.dishes[slot.dish].steps[slot.step].is_skipped {
-    return "[skip: the plan heats the oven]"
+  steps = plan.page.dishes[slot.dish].steps
+  if steps[slot.step].is_skipped {
+    is_heated = any later in slot.step + 1..steps.size { steps[later].job.needs.oven is not none }
+    return if is_heated { "[skip: the plan heats the oven]" } else { "[no oven step follows]" }
   }
 
   "[" + needs_words(slot.job.needs) + " until " + time_at(plan, slot.start + slot.job.minutes) + "]"

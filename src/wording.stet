@@ -75,8 +75,13 @@ pub fn needs_text(needs: Needs) -> Text {
 pub fn details(plan: Plan, index: Size) -> Text {
   claim result == brackets(plan, plan.slots[index])
 
-  if plan.step(index).is_skipped { return "[skip: the plan heats the oven]" }
   slot = plan.slots[index]
+  if plan.step(index).is_skipped {
+    later = plan.dish(index).steps[slot.step + 1..]
+    if later.all(step => step.job.needs.oven is none) { return "[no oven step follows]" }
+    return "[skip: the plan heats the oven]"
+  }
+
   "[{needs_text(slot.job.needs)} until {clock(plan, slot.end)}]"
 }
 
