@@ -8,7 +8,7 @@ import ./serving { ServingTime }
 import ./temperatures { find_temperature }
 import ./times { find_phrases, find_times }
 import ./verbs { verbs_up_to }
-import ./words
+import ./words { Word }
 
 pub table Flag   | message: Str {
   no_time        | "no time found"
@@ -22,6 +22,7 @@ pub type Step {
   pub readonly span: Span,
   pub readonly time_span: Span?,
   pub readonly job: Job,
+  pub readonly says_serve_at_once: Bool,
   pub readonly is_skipped: Bool = false,
 }
   // A step gets the minutes that are read in its own words, or one if there are none.
@@ -219,9 +220,10 @@ fn read_step(text: Str, span: Span, edit needs_reader: NeedsReader) -> Step {
   written = span.of(text)
   all = words.split(written)
   phrase = find_times(all).first()
+  says_serve_at_once = has_at_once_phrase(all)
   needs = needs_reader.read(all, phrase) else {
     job = Job { minutes: 1, needs: Needs {} }
-    return Step { text: written, span, time_span: none, job, is_skipped: true }
+    return Step { text: written, span, time_span: none, job, says_serve_at_once, is_skipped: true }
   }
 
   if phrase is some(time) and time.minutes is some(minutes) {
@@ -230,8 +232,20 @@ fn read_step(text: Str, span: Span, edit needs_reader: NeedsReader) -> Step {
       end: span.start + all[time.end - 1].end,
     }
 
-    return Step { text: written, span, time_span, job: Job { minutes, needs } }
+    return Step { text: written, span, time_span, job: Job { minutes, needs }, says_serve_at_once }
   }
 
-  Step { text: written, span, time_span: none, job: Job { minutes: 1, needs } }
+  Step { text: written, span, time_span: none, job: Job { minutes: 1, needs }, says_serve_at_once }
+}
+
+fn has_at_once_phrase(all: [Word]) -> Bool {
+  for at, word in all {
+    match (word.text[..], words.text_at(all, at + 1), words.text_at(all, at + 2)) {
+      ("serve", "at", "once") | ("serve", "immediately", _) => return true
+      ("serve", "straight" | "right", "away") => return true
+      else => {}
+    }
+  }
+
+  false
 }

@@ -1,0 +1,54 @@
+fn prompt_steps(recipe: Str) -> List<Text> {
+  dish = page.read("Dinner at 7\n\nPie\n{recipe}").dishes[0]
+  dish.steps[prompt_from(dish)..].map(step => step.text)
+}
+
+test "the four phrases count in any case, anywhere in the last step" {
+  phrase = each("serve at once", "Serve Immediately", "SERVE STRAIGHT AWAY", "serve  right-away")
+  last = "{each("", "Slice and ", "Slice (")}{phrase}{each("", ".", "!", " with cream.")}"
+  expect prompt_steps("Chop for 5 minutes. {last}") == [last]
+}
+
+test "other wording changes nothing" {
+  last = each(
+    "Serve.",
+    "Serve hot.",
+    "Serve straightaway.",
+    "Serve it immediately.",
+    "Serve, at once.",
+    "Serve right now.",
+    "Serve at",
+    "Immediately serve.",
+    "Eat at once.",
+    "Reserve immediately.",
+    "Best served at once.",
+  )
+
+  expect prompt_steps("Fry for 5 minutes. {last}").is_empty()
+}
+
+test "nor does a phrase in an earlier step, or a title with no steps" {
+  expect prompt_steps("Fry for 5 minutes. Serve immediately. Wash the dish.").is_empty()
+  expect prompt_steps("Serve at once, then fry for 5 minutes.").is_empty()
+  expect prompt_steps("").is_empty()
+}
+
+test "the prompt steps begin with the last on a burner or in the oven" {
+  cooking = each("Fry for 6 minutes.", "Simmer for 6 minutes.", "Bake at 200.", "Grill briefly.")
+  expect prompt_steps("Boil for 5 minutes. Chop. {cooking} Rest for 5 minutes. Serve at once.")
+    == [cooking, "Rest for 5 minutes.", "Serve at once."]
+}
+
+test "the last step may be the one that cooks" {
+  expect prompt_steps("Fry for 2 minutes. Bake at 200 for 20 minutes and serve at once.")
+    == ["Bake at 200 for 20 minutes and serve at once."]
+}
+
+test "a skipped \"Preheat\" doesn't cook" {
+  expect prompt_steps("Preheat the oven to 200. Slice. Serve at once.") == ["Serve at once."]
+}
+
+test "with no serving time, a first step that says so is still a step" {
+  dish = page.read("Sorbet\nServe at once.").dishes[0]
+  expect dish.steps.size == 1 and prompt_from(dish) == 0
+}
