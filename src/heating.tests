@@ -1,10 +1,11 @@
-import ./jobs { hands, oven, unstated_oven, waiting }
+import ./jobs { hands, none_prompt, oven, unstated_oven, waiting }
 import ./kitchen { Job }
 
 // Returns each row as "heat" or "turn", its dish, and its two times. Earlier dishes get the places
 // nearest to dinner.
 fn rows_for(dishes: [List<Job>], times: OvenTimes = OvenTimes {}) -> List<Text> {
-  slots = schedule.running_order(dishes, dishes.map(dish => List.filled(dish.size, 0)), times)
+  ranks = dishes.map(dish => List.filled(dish.size, 0))
+  slots = schedule.running_order(dishes, none_prompt(dishes), ranks, times)
   oven_rows(slots, times).map(row => {
     task = if row.is_from_cold { "heat" } else { "turn" }
     "{task} for {slots[row.slot].dish}: {row.start} to {row.ready}"

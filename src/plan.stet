@@ -1,6 +1,7 @@
 // A page's steps woven into one timed plan, and the reason that it starts when it does.
 part forcing
 
+import ./at_once
 import ./heating { OvenRow }
 import ./kitchen { OvenTimes }
 import ./listing { Row }
@@ -73,7 +74,8 @@ pub fn Plan.new(take page: Page) -> Plan {
 
   jobs = page.dishes.map(dish => dish.steps.map(step => step.job))
   oven = page.oven.times
-  slots = running_order(jobs, choose_ranks(jobs, oven), oven)
+  prompt_from = page.dishes.map(dish => at_once.prompt_from(dish))
+  slots = running_order(jobs, prompt_from, choose_ranks(jobs, oven), oven)
   oven_rows = heating.oven_rows(slots, oven)
   rows = listing.list_rows(slots, oven_rows)
   Plan { chain: find_chain(slots, oven), page, slots, rows, oven_rows }

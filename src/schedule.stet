@@ -5,7 +5,8 @@
 import ./kitchen { Job, OvenTimes }
 
 // A step's place in the plan. It takes the minutes from `start` up to, but not including, `end`.
-pub data Slot { dish: Size, step: Size, job: Job, start: Int, end: Int }
+// After a prompt step, its dish shouldn't wait.
+pub data Slot { dish: Size, step: Size, job: Job, is_prompt: Bool, start: Int, end: Int }
 
 // Returns whether two steps have to take turns.
 pub fn Slot.excludes(self, dish: Size, job: Job) -> Bool {
@@ -130,9 +131,15 @@ pub spec fn leaves_no_slack(slots: [Slot], oven: OvenTimes) -> Bool {
   }
 }
 
-// Returns the steps in the order that they start. `ranks` has a number for each step, and of the
-// steps that compete for a place near dinner, the one with the lowest number gets it.
-pub fn running_order(dishes: [List<Job>], ranks: [List<Int>], oven: OvenTimes) -> List<Slot> {
+// Returns the steps in the order that they start. Each dish's steps are prompt from its position in
+// `prompt_from`. Of the steps that compete for a place near dinner, a prompt one gets it, and after
+// that the one with the lowest number in `ranks`.
+pub fn running_order(
+  dishes: [List<Job>],
+  prompt_from: [Size],
+  ranks: [List<Int>],
+  oven: OvenTimes,
+) -> List<Slot> {
   // Every step appears exactly once, and nothing else does.
   claim every slot in result { is_faithful(slot, dishes) }
   claim every dish in 0..dishes.size {
@@ -147,7 +154,7 @@ pub fn running_order(dishes: [List<Job>], ranks: [List<Int>], oven: OvenTimes) -
   claim lets_oven_change(result, oven)
   claim leaves_no_slack(result, oven)
 
-  var slots = place_backward(dishes, ranks, oven)
+  var slots = place_backward(dishes, prompt_from, ranks, oven)
   slots.sort_by(slot => (slot.start, slot.dish))
 
   // A step that's listed once can't be in two rows.
@@ -158,9 +165,14 @@ pub fn running_order(dishes: [List<Job>], ranks: [List<Int>], oven: OvenTimes) -
   slots
 }
 
-fn place_backward(dishes: [List<Job>], ranks: [List<Int>], oven: OvenTimes) -> List<Slot> {
+fn place_backward(
+  dishes: [List<Job>],
+  prompt_from: [Size],
+  ranks: [List<Int>],
+  oven: OvenTimes,
+) -> List<Slot> {
   var slots = List<Slot>(), steps_left: List<Size> = dishes.map(jobs => jobs.size)
-  while next_dish(steps_left, ranks) is some(dish) {
+  while next_dish(steps_left, prompt_from, ranks) is some(dish) {
     invariant every slot in slots {
       is_faithful(slot, dishes) and slot.step >= steps_left[slot.dish]
     }
@@ -171,7 +183,7 @@ fn place_backward(dishes: [List<Job>], ranks: [List<Int>], oven: OvenTimes) -> L
       }
     }
 
-    // Each step goes ahead of all the placed ones that it clashes with, so no such pair overlaps.
+    // Each step keeps clear of all the placed ones that it clashes with.
     invariant every a in slots {
       every b in slots {
         if a.job.needs.clashes_with(b.job.needs) and not is_same_step(a, b) {
@@ -188,46 +200,55 @@ fn place_backward(dishes: [List<Job>], ranks: [List<Int>], oven: OvenTimes) -> L
     step = steps_left[dish] - 1
     job = dishes[dish][step]
     end = latest_end(slots, dish, job, oven)
-    slots.push(Slot { dish, step, job, start: end - job.minutes, end })
+    is_prompt = step >= prompt_from[dish]
+    slots.push(Slot { dish, step, job, is_prompt, start: end - job.minutes, end })
     steps_left[dish] = step
   }
 
   slots
 }
 
-// Returns the dish whose last unplaced step has the lowest rank, or none once all are placed.
-fn next_dish(steps_left: [Size], ranks: [List<Int>]) -> Size? {
+// Returns the dish whose last unplaced step is to be placed next, or none once all are placed.
+fn next_dish(steps_left: [Size], prompt_from: [Size], ranks: [List<Int>]) -> Size? {
   claim if result is some(dish) {
     dish < steps_left.size and steps_left[dish] > 0
   } else {
     every left in steps_left { left == 0 }
   }
 
-  var best: Size? = none, lowest = 0
+  var best: Size? = none, lowest = 0, is_best_prompt = false
   for dish, left in steps_left {
-    if left > 0 and (best is none or ranks[dish][left - 1] < lowest) {
-      (best, lowest) = (dish, ranks[dish][left - 1])
+    if left == 0 { continue }
+    (rank, is_prompt) = (ranks[dish][left - 1], left > prompt_from[dish])
+    if best is none or (if is_prompt == is_best_prompt { rank < lowest } else { is_prompt }) {
+      (best, lowest, is_best_prompt) = (dish, rank, is_prompt)
     }
   }
 
   best
 }
 
-// A step has to be over by dinner, and in time for any placed step that it takes turns with.
-fn latest_end(placed: [Slot], dish: Size, job: Job, oven: OvenTimes) -> Int {
-  claim result <= 0
-  claim every slot in placed {
-    if slot.excludes(dish, job) { result <= slot.start - slot.gap(dish, job, oven) }
-  }
-
-  claim result == 0 or any slot in placed {
-    slot.excludes(dish, job) and result == slot.start - slot.gap(dish, job, oven)
-  }
-
-  var end = 0
-  for slot in placed {
-    if slot.excludes(dish, job) { end = min(end, slot.start - slot.gap(dish, job, oven)) }
+// Returns the latest end, up to `deadline`, at which none of the placed steps is in this one's way.
+pub fn latest_end(placed: [Slot], dish: Size, job: Job, oven: OvenTimes, deadline: Int = 0) -> Int {
+  // Making way for one step can run it into another that it was clear of.
+  var end = deadline, has_moved = true
+  while has_moved {
+    has_moved = false
+    for slot in placed {
+      if slot.is_in_way(dish, job, end, oven) {
+        (end, has_moved) = (slot.start - slot.gap(dish, job, oven), true)
+      }
+    }
   }
 
   end
+}
+
+// A new step goes ahead of the placed ones that it takes turns with. But another dish's prompt step
+// was placed out of turn, so the time after it can still be used.
+fn Slot.is_in_way(self, dish: Size, job: Job, end: Int, oven: OvenTimes) -> Bool {
+  if not @excludes(dish, job) { return false }
+  gap = @gap(dish, job, oven)
+  fits_after = @is_prompt and @dish != dish and @end + gap <= end - job.minutes
+  end + gap > @start and not fits_after
 }

@@ -1,9 +1,17 @@
-import ./jobs { burner, hands, oven, unstated_oven, waiting }
+import ./jobs { burner, hands, none_prompt, oven, unstated_oven, waiting }
 
 // Returns each slot's dish, step and start, when earlier dishes get the places nearest to dinner.
-fn starts(dishes: [List<Job>], times: OvenTimes = OvenTimes {}) -> List<(Int, Int, Int)> {
+fn starts_with_prompt(
+  dishes: [List<Job>],
+  prompt_from: [Size],
+  times: OvenTimes = OvenTimes {},
+) -> List<(Int, Int, Int)> {
   ranks = dishes.map(dish => List.filled(dish.size, 0))
-  running_order(dishes, ranks, times).map(slot => (slot.dish, slot.step, slot.start))
+  running_order(dishes, prompt_from, ranks, times).map(slot => (slot.dish, slot.step, slot.start))
+}
+
+fn starts(dishes: [List<Job>], times: OvenTimes = OvenTimes {}) -> List<(Int, Int, Int)> {
+  starts_with_prompt(dishes, none_prompt(dishes), times)
 }
 
 test "one dish runs straight up to dinner" {
@@ -33,10 +41,34 @@ test "a dish that shares the oven is out in time for the other dish's change" {
 }
 
 test "the lowest rank is nearest to dinner" {
-  expect running_order([[hands(5)], [hands(3)]], [[2], [1]], OvenTimes {}).map(slot => slot.dish)
+  expect running_order([[hands(5)], [hands(3)]], [1, 1], [[2], [1]], OvenTimes {})
+      .map(slot => slot.dish)
     == [0, 1]
 }
 
 test "there may be no dishes, or no steps" {
   expect starts([]).is_empty() and starts([[], [hands(1)]]) == [(1, 0, -1)]
+}
+
+test "a prompt step is nearest to dinner whatever its rank, and its dish's earlier steps aren't" {
+  expect starts_with_prompt([[hands(5)], [hands(2), hands(3)]], [1, 1])
+    == [(1, 0, -10), (0, 0, -8), (1, 1, -3)]
+}
+
+test "a step goes between two prompt ones only if it fits there whole" {
+  steak: List<Job> = [hands(6), waiting(5), hands(1)]
+  expect starts_with_prompt([[hands(5)], steak], [1, 0]).has((0, 0, -6))
+  expect starts_with_prompt([[hands(6)], steak], [1, 0]).has((0, 0, -18))
+}
+
+test "the oven's change has to fit after a prompt step too" {
+  beef: List<Job> = [oven(40, 220), waiting(30)]
+  expect starts_with_prompt([[oven(20, 180)], beef], [1, 0]).has((0, 0, -20))
+  expect starts_with_prompt([[oven(21, 180)], beef], [1, 0]).has((0, 0, -101))
+  expect starts_with_prompt([[oven(50, 220)], beef], [1, 0]).has((0, 0, -50))
+}
+
+test "a step that makes way for one prompt step keeps clear of the others" {
+  dishes: List<List<Job>> = [[hands(2), waiting(4)], [hands(2)], [hands(3)]]
+  expect starts_with_prompt(dishes, [0, 0, 1]) == [(2, 0, -9), (0, 0, -6), (0, 1, -4), (1, 0, -2)]
 }

@@ -1,6 +1,6 @@
 import random
 import ./heating
-import ./jobs { burner, hands, oven, unstated_oven, waiting }
+import ./jobs { burner, hands, none_prompt, oven, unstated_oven, waiting }
 import ./kitchen { Minutes, Needs }
 import ./schedule { running_order }
 
@@ -9,7 +9,7 @@ fn minutes_needed(
   times: OvenTimes = OvenTimes {},
   effort: Size = default_effort,
 ) -> Int {
-  slots = running_order(dishes, choose_ranks(dishes, times, effort), times)
+  slots = running_order(dishes, none_prompt(dishes), choose_ranks(dishes, times, effort), times)
   -min(slots.first()?.start else 0, heating.oven_rows(slots, times).first()?.start else 0)
 }
 
@@ -28,7 +28,8 @@ test "the oven's heating counts toward the start" {
 
 test "between plans of one length, dishes wait as little as they can" {
   dishes: List<List<Job>> = [[hands(20)], [hands(2)], [waiting(90)]]
-  slots = running_order(dishes, choose_ranks(dishes, OvenTimes {}), OvenTimes {})
+  slots =
+    running_order(dishes, none_prompt(dishes), choose_ranks(dishes, OvenTimes {}), OvenTimes {})
   expect slots.map(slot => (slot.dish, slot.end)) == [(2, 0), (0, -2), (1, 0)]
 }
 
