@@ -75,7 +75,7 @@ pub fn Plan.new(take page: Page) -> Plan {
   jobs = page.dishes.map(dish => dish.steps.map(step => step.job))
   oven = page.oven.times
   prompt_from = page.dishes.map(dish => at_once.prompt_from(dish))
-  slots = running_order(jobs, prompt_from, choose_ranks(jobs, oven), oven)
+  slots = running_order(jobs, prompt_from, choose_ranks(jobs, prompt_from, oven), oven)
   oven_rows = heating.oven_rows(slots, oven)
   rows = listing.list_rows(slots, oven_rows)
   Plan { chain: find_chain(slots, oven), page, slots, rows, oven_rows }

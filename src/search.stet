@@ -4,6 +4,7 @@
 // This is a beam search that places one step at a time, backward from dinner. It only proposes an
 // order: schedule.stet sets the times, so a mistake here can make a plan slow but not wrong.
 import ./kitchen { Job, OvenTimes, Temperature, can_share_oven }
+import ./schedule { Slot, latest_end, running_order }
 
 // Roughly how many numbers one search may copy, which keeps it quicker than typing. On a longer
 // page it follows fewer drafts at a time. The oven's numbers aren't counted, since the more
@@ -41,8 +42,10 @@ type Lead {
   last_in_oven: (Size, Int)? = none,
 }
 
+// `dishes` has the steps to place, which go around those in `fixed`.
 type Problem {
   dishes: [List<Job>],
+  fixed: [Slot],
   oven: OvenTimes,
   oven_uses: List<OvenUse>,
   // For each dish, a lead of each length.
@@ -52,26 +55,46 @@ type Problem {
 // Returns a rank for each step, for `schedule.running_order`.
 pub fn choose_ranks(
   dishes: [List<Job>],
+  prompt_from: [Size],
   oven: OvenTimes,
   effort: Size = default_effort,
 ) -> List<List<Int>> {
-  problem = Problem.new(dishes, oven)
-  step_count = dishes.sum(jobs => jobs.size)
-  var drafts: List<Draft> = [problem.empty_draft()], moves = List<Move>()
-  width = effort / (1 + step_count * dishes.size * (dishes.size + 1)) + 1
+  var beginnings = List<List<Job>>(), endings = List<List<Job>>(), prompt_dishes = List<Size>()
+  for dish, jobs in dishes {
+    beginnings.push(copy jobs[..prompt_from[dish]])
+    if prompt_from[dish] < jobs.size {
+      endings.push(copy jobs[prompt_from[dish]..])
+      prompt_dishes.push(dish)
+    }
+  }
+
+  // The prompt steps are settled by themselves, so that they never give way for a later start.
+  ending_ranks = endings.map(jobs => List.filled(jobs.size, 0))
+  fixed = running_order(endings, List.filled(endings.size, 0), ending_ranks, oven)
+    .map(slot => Slot { ..slot, dish: prompt_dishes[slot.dish] })
+
+  var ranks = Problem.new(beginnings, fixed.reversed(), oven).search(effort)
+  for at, dish in prompt_dishes { ranks[dish].extend(ending_ranks[at]) }
+  ranks
+}
+
+fn Problem.search(self, effort: Size) -> List<List<Int>> {
+  step_count = @dishes.sum(jobs => jobs.size)
+  var drafts: List<Draft> = [@empty_draft()], moves = List<Move>()
+  width = effort / (1 + step_count * @dishes.size * (@dishes.size + 1)) + 1
 
   for _ in 0..step_count {
     var candidates = List<Candidate>()
     for draft in drafts {
       for dish, left in draft.steps_left {
-        if left > 0 { candidates.push(problem.extend(draft, dish)) }
+        if left > 0 { candidates.push(@extend(draft, dish)) }
       }
     }
 
     drafts = keep_best(candidates, width, edit moves)
   }
 
-  var ranks = dishes.map(jobs => List.filled(jobs.size, 0)), rank = step_count
+  var ranks = @dishes.map(jobs => List.filled(jobs.size, 0)), rank = step_count
   var at = drafts[0].last_move
   while at is some(index) {
     move = moves[index]
@@ -83,8 +106,8 @@ pub fn choose_ranks(
   ranks
 }
 
-fn Problem.new(dishes: [List<Job>], oven: OvenTimes) -> Problem {
-  var problem = Problem { dishes, oven, oven_uses: [], leads: [] }
+fn Problem.new(dishes: [List<Job>], fixed: [Slot], oven: OvenTimes) -> Problem {
+  var problem = Problem { dishes, fixed, oven, oven_uses: [], leads: [] }
   for dish, jobs in dishes {
     var lead = Lead {}, leads: List<Lead> = [lead]
     for job in jobs {
@@ -129,6 +152,13 @@ fn Problem.empty_draft(self) -> Draft {
   }
 
   draft.least_overall = draft.hands_minutes_left
+  for slot in @fixed {
+    draft.busy_from[slot.dish] = max(draft.busy_from[slot.dish], -slot.start)
+    if slot.job.needs.oven is not none {
+      draft.least_overall = max(draft.least_overall, @oven.heat - slot.start)
+    }
+  }
+
   for dish in 0..@dishes.size { @allow_for(edit draft, dish) }
   draft
 }
@@ -146,6 +176,7 @@ fn Problem.extend(self, before: Draft, dish: Size) -> Candidate {
     end = max(end, draft.busy_from[@oven_index(OvenUse { dish, temperature })])
   }
 
+  end = -latest_end(@fixed, dish, job, @oven, deadline: -end)
   start = end + job.minutes
 
   draft.least_together += end - draft.busy_from[dish]

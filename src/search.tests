@@ -2,14 +2,25 @@ import random
 import ./heating
 import ./jobs { burner, hands, none_prompt, oven, unstated_oven, waiting }
 import ./kitchen { Minutes, Needs }
-import ./schedule { running_order }
 
 fn minutes_needed(
   dishes: [List<Job>],
   times: OvenTimes = OvenTimes {},
   effort: Size = default_effort,
 ) -> Int {
-  slots = running_order(dishes, none_prompt(dishes), choose_ranks(dishes, times, effort), times)
+  minutes_taken(plan_for(dishes, none_prompt(dishes), times, effort), times)
+}
+
+fn plan_for(
+  dishes: [List<Job>],
+  prompt_from: [Size],
+  times: OvenTimes = OvenTimes {},
+  effort: Size = default_effort,
+) -> List<Slot> {
+  running_order(dishes, prompt_from, choose_ranks(dishes, prompt_from, times, effort), times)
+}
+
+fn minutes_taken(slots: [Slot], times: OvenTimes = OvenTimes {}) -> Int {
   -min(slots.first()?.start else 0, heating.oven_rows(slots, times).first()?.start else 0)
 }
 
@@ -28,8 +39,7 @@ test "the oven's heating counts toward the start" {
 
 test "between plans of one length, dishes wait as little as they can" {
   dishes: List<List<Job>> = [[hands(20)], [hands(2)], [waiting(90)]]
-  slots =
-    running_order(dishes, none_prompt(dishes), choose_ranks(dishes, OvenTimes {}), OvenTimes {})
+  slots = plan_for(dishes, none_prompt(dishes))
   expect slots.map(slot => (slot.dish, slot.end)) == [(2, 0), (0, -2), (1, 0)]
 }
 
@@ -57,13 +67,20 @@ fn random_dishes(seed: u32, max_steps: Int, max_minutes: Int) -> List<List<Job>>
 }
 
 // The model: tries every start for every step, forward from minute 0, by the spec's words alone.
-// `placed` has the start of each of the first steps.
-fn fits_in(limit: Int, steps: [(Int, Job)], times: OvenTimes, edit placed: List<Int>) -> Bool {
-  (dish, job) = steps.get(placed.size) else return true
+// `placed` has the start of each of the first steps. A step may have to begin so many minutes
+// before dinner.
+fn fits_in(
+  limit: Int,
+  steps: [(Int, Job, Int?)],
+  times: OvenTimes,
+  edit placed: List<Int>,
+) -> Bool {
+  (dish, job, before_dinner) = steps.get(placed.size) else return true
   for start in (if job.needs.oven is none { 0 } else { times.heat })..=limit - job.minutes {
+    if before_dinner is some(minutes) and start != limit - minutes { continue }
     var is_allowed = true
     for at in 0..placed.size {
-      (other_dish, other) = steps[at]
+      (other_dish, other, _) = steps[at]
       other_end = placed[at] + other.minutes
       if other_dish == dish and start < other_end { is_allowed = false }
       if start < other_end and placed[at] < start + job.minutes {
@@ -96,9 +113,9 @@ type Brief = Int where 0 <= it <= 3
 test "no plan for a small dinner starts later" (seed: u32, heat: Brief, change: Brief) {
   times = OvenTimes { heat, change }
   dishes = random_dishes(seed, 3, 3)
-  var steps = List<(Int, Job)>(), placed = List<Int>()
+  var steps = List<(Int, Job, Int?)>(), placed = List<Int>()
   for at, dish in dishes {
-    for job in dish { steps.push((at, job)) }
+    for job in dish { steps.push((at, job, none)) }
   }
 
   needed = minutes_needed(dishes, times)
@@ -106,9 +123,48 @@ test "no plan for a small dinner starts later" (seed: u32, heat: Brief, change: 
   expect fits_in(needed, steps, times, edit placed)
 }
 
+// Where a dish's prompt steps begin, in the ticket's words.
+fn last_cooking(jobs: [Job]) -> Size {
+  jobs.find_last_where(job => job.needs.burner or job.needs.oven is not none) else jobs.size - 1
+}
+
+test "nor does any that serves one of its dishes at once" (seed: u32, heat: Brief, change: Brief) {
+  times = OvenTimes { heat, change }
+  dishes = random_dishes(seed, 3, 3)
+  served = Int(seed % 3)
+  var prompt_from = none_prompt(dishes), steps = List<(Int, Job, Int?)>(), placed = List<Int>()
+  prompt_from[served] = last_cooking(dishes[served])
+
+  // The model gives up on a dead end sooner if that dish comes first.
+  slots = plan_for(dishes, prompt_from, times)
+  for dish in [served, (served + 1) % 3, (served + 2) % 3] {
+    for step, job in dishes[dish] {
+      minutes_left = dishes[dish][step..].sum(later => later.minutes)
+      is_prompt = step >= prompt_from[dish]
+      steps.push((dish, job, if is_prompt { minutes_left } else { none }))
+      if is_prompt {
+        expect slots.any(slot => (slot.dish, slot.step, slot.start) == (dish, step, -minutes_left))
+      }
+    }
+  }
+
+  needed = minutes_taken(slots, times)
+  expect not fits_in(needed - 1, steps, times, edit placed)
+  expect fits_in(needed, steps, times, edit placed)
+}
+
 test "for three dishes of ten steps, more effort finds nothing better" {
   dishes = random_dishes(u32(each(0..20)), 10, 40)
   expect minutes_needed(dishes) == minutes_needed(dishes, effort: 1_000_000_000)
+}
+
+test "nor does it if some of them are served at once" {
+  seed = each(0..21)
+  dishes = random_dishes(u32(seed), 10, 40)
+  var prompt_from = none_prompt(dishes)
+  for dish in 0..=seed % 3 { prompt_from[dish] = last_cooking(dishes[dish]) }
+  expect minutes_taken(plan_for(dishes, prompt_from))
+    == minutes_taken(plan_for(dishes, prompt_from, effort: 1_000_000_000))
 }
 
 test "with no effort to spend, there's still a plan" {

@@ -1,0 +1,103 @@
+// Pages whose running orders are known to the letter, for dishes that are served at once.
+import ./page
+import ./plan { Plan }
+import ./wording
+
+fn order_of(dishes: Str) -> List<Text> {
+  text = wording.running_order(Plan.new(page.read("Dinner at 7\n\n{dishes}")))
+  text.lines().map(line => "{line}")
+}
+
+// Returns all the rows above "Serve.".
+fn rows_for(dishes: Str) -> List<Text> {
+  lines = order_of(dishes)
+  lines[3..lines.size - 1]
+}
+
+// Returns the time of the first row that has these words.
+fn time_of(words: Str, dishes: Str) -> Text {
+  row = rows_for(dishes).first_where(row => row.contains(words)) else panic("no row has {words}")
+  row.cut(' ').0
+}
+
+const stew = "Stew\nChop for 30 minutes. Bake at 160 for an hour."
+
+fn souffle(ending: Str) -> Text {
+  "Soufflé\nWhisk for 5 minutes. Bake at 200 for 20 minutes. {ending}"
+}
+
+test "a soufflé comes out of the oven for dinner, though I have to start earlier" {
+  expect order_of("{souffle("Serve immediately.")}\n\n{stew}") == [
+    "Running order",
+    "Start at 4:59pm, forced by Stew: Bake at 160 for an hour.",
+    "",
+    "4:59pm  Stew: Chop for 30 minutes. [hands until 5:29pm]",
+    "5:14pm  Heat the oven to 160°C. [ready at 5:29pm]",
+    "5:29pm  Stew: Bake at 160 for an hour. [oven 160°C until 6:29pm]",
+    "6:29pm  Turn the oven to 200°C. [ready at 6:39pm]",
+    "6:34pm  Soufflé: Whisk for 5 minutes. [hands until 6:39pm]",
+    "6:39pm  Soufflé: Bake at 200 for 20 minutes. [oven 200°C until 6:59pm]",
+    "6:59pm  Soufflé: Serve immediately. [hands until 7:00pm] ? no time found",
+    "7:00pm  Serve.",
+  ]
+}
+
+test "with other words, or a step after them, the soufflé waits" {
+  dishes = "{souffle(each("Serve hot.", "Serve immediately. Wash the dish."))}\n\n{stew}"
+  expect order_of(dishes)[1].starts_with("Start at 5:15pm,")
+  expect time_of("Soufflé: Bake", dishes) == "5:30pm"
+}
+
+test "a dish of one step can be served at once" {
+  dishes = "Fish\nBake at 200 for 20 minutes and SERVE RIGHT AWAY.\n\n{stew}"
+  expect order_of(dishes)[1].starts_with("Start at 5:00pm,")
+  expect time_of("Stew: Bake", dishes) == "5:30pm"
+  expect rows_for(dishes).filter(row => row.contains("Fish: "))
+    == ["6:40pm  Fish: Bake at 200 for 20 minutes and SERVE RIGHT AWAY. [oven 200°C until 7:00pm]"]
+}
+
+fn steak_and_sauce(whisking: Int) -> Text {
+  steak = "Steak\nFry for 6 minutes. Rest for 5 minutes. Slice and serve at once."
+  "{steak}\n\nSauce\nSimmer for 30 minutes. Whisk for {whisking} minutes."
+}
+
+test "another dish has my hands while the steak rests" {
+  expect rows_for(steak_and_sauce(5)) == [
+    "6:24pm  Sauce: Simmer for 30 minutes. [burner until 6:54pm]",
+    "6:48pm  Steak: Fry for 6 minutes. [hands + burner until 6:54pm]",
+    "6:54pm  Steak: Rest for 5 minutes. [waiting until 6:59pm]",
+    "6:54pm  Sauce: Whisk for 5 minutes. [hands until 6:59pm]",
+    "6:59pm  Steak: Slice and serve at once. [hands until 7:00pm] ? no time found",
+  ]
+}
+
+test "a job that's longer than the rest goes before the frying" {
+  expect rows_for(steak_and_sauce(6)) == [
+    "6:12pm  Sauce: Simmer for 30 minutes. [burner until 6:42pm]",
+    "6:42pm  Sauce: Whisk for 6 minutes. [hands until 6:48pm]",
+    "6:48pm  Steak: Fry for 6 minutes. [hands + burner until 6:54pm]",
+    "6:54pm  Steak: Rest for 5 minutes. [waiting until 6:59pm]",
+    "6:59pm  Steak: Slice and serve at once. [hands until 7:00pm] ? no time found",
+  ]
+}
+
+test "another dish has the oven while the beef rests, if there's time to change it" {
+  (minutes, start, tart) = each((21, "5:34pm", "6:39pm"), (22, "5:02pm", "5:17pm"))
+  beef = "Beef\nRoast at 220 for 40 minutes. Rest for 30 minutes. Carve and serve at once."
+  dishes = "{beef}\n\nTart\nBake at 180 for {minutes} minutes."
+  expect order_of(dishes)[1].starts_with("Start at {start},")
+  expect ["Beef: Roast", "Beef: Rest", "Beef: Carve", "Tart: Bake"].map(
+    step => time_of(step, dishes)
+  ) == ["5:49pm", "6:29pm", "6:59pm", tart]
+}
+
+test "of a dish that isn't cooked, only the last step is kept for dinner" {
+  salad = "Salad\nSlice for 5 minutes. Dress and serve straight away."
+  risotto = "Risotto\nBoil the stock for 10 minutes. Simmer for 20 minutes, stirring constantly."
+  expect rows_for("{salad}\n\n{risotto}") == [
+    "6:29pm  Risotto: Boil the stock for 10 minutes. [burner until 6:39pm]",
+    "6:34pm  Salad: Slice for 5 minutes. [hands until 6:39pm]",
+    "6:39pm  Risotto: Simmer for 20 minutes, stirring constantly. [hands + burner until 6:59pm]",
+    "6:59pm  Salad: Dress and serve straight away. [hands until 7:00pm] ? no time found",
+  ]
+}
