@@ -101,3 +101,42 @@ test "of a dish that isn't cooked, only the last step is kept for dinner" {
     "6:59pm  Salad: Dress and serve straight away. [hands until 7:00pm] ? no time found",
   ]
 }
+
+test "of two dishes that need my hands in the last minute, the lower one waits" {
+  (steak, salad) = ("Steak\nFry for 6 minutes. Serve at once.", "Salad\nServe at once.")
+  expect rows_for("{souffle("Serve immediately.")}\n\n{salad}")[2..] == [
+    "6:39pm  Soufflé: Bake at 200 for 20 minutes. [oven 200°C until 6:59pm]",
+    "6:58pm  Salad: Serve at once. [hands until 6:59pm] ? no time found",
+    "6:59pm  Soufflé: Serve immediately. [hands until 7:00pm] ? no time found",
+  ]
+
+  // It does so though the other way round would let me start a minute later.
+  expect time_of("Soufflé: Bake", "{salad}\n\n{souffle("Serve immediately.")}") == "6:38pm"
+
+  // Here the salad would have to wait for the frying too, so the steak gives way.
+  expect time_of("Salad: Serve", "{steak}\n\n{salad}") == "6:59pm"
+}
+
+test "many such dishes are served in turn, the first on the page last" {
+  dishes =
+    List.filled_by(12, dish => "Dish {dish}\nBoil for {1 + dish * 7 % 12} minutes. Serve at once.")
+  expect rows_for(dishes.join("\n\n"))
+      .filter(row => row.contains("Serve"))
+      .map(row => "{row.cut_text(": ").0}")
+    == List.filled_by(12, at => "6:{48 + at}pm  Dish {11 - at}")
+}
+
+test "of two that need the oven at different temperatures, the one that waits less goes first" {
+  fish = "Fish\nBake at 180 for 10 minutes and serve at once."
+  lamb = "Lamb\nRoast at 160 for 3 hours and serve at once."
+  dishes = each("{fish}\n\n{lamb}", "{lamb}\n\n{fish}")
+  expect (time_of("Lamb: ", dishes), time_of("Fish: ", dishes)) == ("3:40pm", "6:50pm")
+}
+
+test "neither waits if they don't get in each other's way" {
+  steak = "Steak\nFry for 6 minutes. Rest for 5 minutes and serve at once."
+  dishes = "{steak}\n\n{souffle("Serve immediately.")}"
+  expect ["Steak: Fry", "Steak: Rest", "Soufflé: Bake", "Soufflé: Serve"].map(
+    step => time_of(step, dishes)
+  ) == ["6:49pm", "6:55pm", "6:39pm", "6:59pm"]
+}

@@ -1,5 +1,6 @@
 // Chooses which step goes nearest to dinner when several compete, so that the cook starts as late
-// as she can, and after that so that dishes sit waiting as little as they can.
+// as she can, and after that so that dishes sit waiting as little as they can. Among prompt steps,
+// only the waiting counts.
 //
 // This is a beam search that places one step at a time, backward from dinner. It only proposes an
 // order: schedule.stet sets the times, so a mistake here can make a plan slow but not wrong.
@@ -40,10 +41,15 @@ type Lead {
   head_start: Int = 0,
   // The last of them that's in the oven: its place in `busy_from`, and the minutes up to its end.
   last_in_oven: (Size, Int)? = none,
+  // The minutes up to the end of the last that needs hands.
+  last_in_hands: Int? = none,
 }
+
+type Goal = latest_start | least_waiting
 
 // `dishes` has the steps to place, which go around those in `fixed`.
 type Problem {
+  goal: Goal,
   dishes: [List<Job>],
   fixed: [Slot],
   oven: OvenTimes,
@@ -69,11 +75,11 @@ pub fn choose_ranks(
   }
 
   // The prompt steps are settled by themselves, so that they never give way for a later start.
-  ending_ranks = endings.map(jobs => List.filled(jobs.size, 0))
+  ending_ranks = Problem.new(:least_waiting, endings, [], oven).search(effort)
   fixed = running_order(endings, List.filled(endings.size, 0), ending_ranks, oven)
     .map(slot => Slot { ..slot, dish: prompt_dishes[slot.dish] })
 
-  var ranks = Problem.new(beginnings, fixed.reversed(), oven).search(effort)
+  var ranks = Problem.new(:latest_start, beginnings, fixed.reversed(), oven).search(effort)
   for at, dish in prompt_dishes { ranks[dish].extend(ending_ranks[at]) }
   ranks
 }
@@ -106,8 +112,8 @@ fn Problem.search(self, effort: Size) -> List<List<Int>> {
   ranks
 }
 
-fn Problem.new(dishes: [List<Job>], fixed: [Slot], oven: OvenTimes) -> Problem {
-  var problem = Problem { dishes, fixed, oven, oven_uses: [], leads: [] }
+fn Problem.new(goal: Goal, dishes: [List<Job>], fixed: [Slot], oven: OvenTimes) -> Problem {
+  var problem = Problem { goal, dishes, fixed, oven, oven_uses: [], leads: [] }
   for dish, jobs in dishes {
     var lead = Lead {}, leads: List<Lead> = [lead]
     for job in jobs {
@@ -116,6 +122,7 @@ fn Problem.new(dishes: [List<Job>], fixed: [Slot], oven: OvenTimes) -> Problem {
       }
 
       lead.minutes += job.minutes
+      if job.needs.hands { lead.last_in_hands = lead.minutes }
       if job.needs.oven is some(temperature) {
         use = OvenUse { dish, temperature }
         problem.oven_uses.push_unique(use)
@@ -201,20 +208,48 @@ fn Problem.extend(self, before: Draft, dish: Size) -> Candidate {
     }
   }
 
-  // The cost's last part puts a draft ahead of every one that it beats.
-  cost = (draft.least_overall, draft.least_together, draft.busy_from.sum())
-  Candidate { cost, draft, move: Move { dish, step, previous: before.last_move } }
+  Candidate { cost: @cost(draft), draft, move: Move { dish, step, previous: before.last_move } }
+}
+
+// The cost's last part puts a draft ahead of every one that it beats.
+fn Problem.cost(self, draft: Draft) -> (Int, Int, Int) {
+  (first, second) = match @goal {
+    :latest_start => (draft.least_overall, draft.least_together)
+    :least_waiting => @waiting_cost(draft)
+  }
+
+  (first, second, draft.busy_from.sum())
+}
+
+// Returns the least that the dishes can take together, counting the waits that can no longer be
+// avoided. The second number settles a tie, by counting a dish for more the higher it's written.
+fn Problem.waiting_cost(self, draft: Draft) -> (Int, Int) {
+  var total = 0, weighted = 0
+  for dish, left in draft.steps_left {
+    var minutes = @least_for(draft, dish)
+    if @leads[dish][left].last_in_hands is some(up_to_end) {
+      minutes = max(minutes, draft.busy_from[@hands_index()] + up_to_end)
+    }
+
+    total += minutes
+    weighted += minutes * (@dishes.size - dish)
+  }
+
+  (total, weighted)
 }
 
 // Raises the least that the plan can take to what this dish's unplaced steps need.
 fn Problem.allow_for(self, edit draft: Draft, dish: Size) {
-  lead = @leads[dish][draft.steps_left[dish]]
-  var minutes = draft.busy_from[dish] + lead.minutes
-  if lead.last_in_oven is some((at, up_to_end)) {
-    minutes = max(minutes, draft.busy_from[at] + up_to_end)
-  }
+  head_start = @leads[dish][draft.steps_left[dish]].head_start
+  draft.least_overall = max(draft.least_overall, @least_for(draft, dish) + head_start)
+}
 
-  draft.least_overall = max(draft.least_overall, minutes + lead.head_start)
+// Returns the least that the dish can take up to dinner, once it has had its turn in the oven.
+fn Problem.least_for(self, draft: Draft, dish: Size) -> Int {
+  lead = @leads[dish][draft.steps_left[dish]]
+  minutes = draft.busy_from[dish] + lead.minutes
+  (at, up_to_end) = lead.last_in_oven else return minutes
+  max(minutes, draft.busy_from[at] + up_to_end)
 }
 
 // Returns at most `width` drafts, the cheapest first, without any that another one beats.

@@ -75,29 +75,10 @@ fn fits_in(
   times: OvenTimes,
   edit placed: List<Int>,
 ) -> Bool {
-  (dish, job, before_dinner) = steps.get(placed.size) else return true
+  (_, job, before_dinner) = steps.get(placed.size) else return true
   for start in (if job.needs.oven is none { 0 } else { times.heat })..=limit - job.minutes {
     if before_dinner is some(minutes) and start != limit - minutes { continue }
-    var is_allowed = true
-    for at in 0..placed.size {
-      (other_dish, other, _) = steps[at]
-      other_end = placed[at] + other.minutes
-      if other_dish == dish and start < other_end { is_allowed = false }
-      if start < other_end and placed[at] < start + job.minutes {
-        if job.needs.hands and other.needs.hands { is_allowed = false }
-      }
-
-      if other_dish != dish
-          and job.needs.oven is some(a)
-          and other.needs.oven is some(b)
-          and (a != b or a is :unstated)
-          and start < other_end + times.change
-          and placed[at] < start + job.minutes + times.change {
-        is_allowed = false
-      }
-    }
-
-    if is_allowed {
+    if is_allowed(steps, placed, start, times) {
       placed.push(start)
       if fits_in(limit, steps, times, edit placed) { return true }
       _ = placed.pop()
@@ -105,6 +86,30 @@ fn fits_in(
   }
 
   false
+}
+
+// Returns whether the step after the placed ones may begin at `start`.
+fn is_allowed(steps: [(Int, Job, Int?)], placed: [Int], start: Int, times: OvenTimes) -> Bool {
+  (dish, job, _) = steps[placed.size]
+  for at in 0..placed.size {
+    (other_dish, other, _) = steps[at]
+    other_end = placed[at] + other.minutes
+    if other_dish == dish and start < other_end { return false }
+    if start < other_end and placed[at] < start + job.minutes {
+      if job.needs.hands and other.needs.hands { return false }
+    }
+
+    if other_dish != dish
+        and job.needs.oven is some(a)
+        and other.needs.oven is some(b)
+        and (a != b or a is :unstated)
+        and start < other_end + times.change
+        and placed[at] < start + job.minutes + times.change {
+      return false
+    }
+  }
+
+  true
 }
 
 // The oven's times are on the scale of the steps', so that the model can try every start.
@@ -151,6 +156,76 @@ test "nor does any that serves one of its dishes at once" (seed: u32, heat: Brie
   needed = minutes_taken(slots, times)
   expect not fits_in(needed - 1, steps, times, edit placed)
   expect fits_in(needed, steps, times, edit placed)
+}
+
+// The model for dishes that are all served at once: tries every way to share out `spare` minutes of
+// waiting among their prompt steps, each of which has its start in a dish that never waits.
+fn waits_at_most(
+  spare: Int,
+  steps: [(Int, Job, Int?)],
+  times: OvenTimes,
+  edit placed: List<Int>,
+) -> Bool {
+  (dish, _, some(before_dinner)) = steps.get(placed.size) else return true
+  is_first = placed.is_empty() or steps[placed.size - 1].0 != dish
+  for early in 0..=(if is_first { spare } else { -before_dinner - placed[placed.size - 1] }) {
+    start = -before_dinner - early
+    if is_allowed(steps, placed, start, times) {
+      placed.push(start)
+      if waits_at_most(if is_first { spare - early } else { spare }, steps, times, edit placed) {
+        return true
+      }
+
+      _ = placed.pop()
+    }
+  }
+
+  false
+}
+
+fn minutes_waited(dishes: [List<Job>], slots: [Slot]) -> Int {
+  var total = 0
+  for dish, jobs in dishes {
+    first = slots.first_where(slot => slot.dish == dish and slot.is_prompt) else continue
+    total += -first.start - jobs[first.step..].sum(job => job.minutes)
+  }
+
+  total
+}
+
+test "dishes that are all served at once wait as little as they can" (seed: u32, change: Brief) {
+  times = OvenTimes { change }
+  dishes = random_dishes(seed, 4, 3)
+  prompt_from = dishes.map(jobs => last_cooking(jobs))
+  var steps = List<(Int, Job, Int?)>(), placed = List<Int>()
+  for dish, jobs in dishes {
+    for step in prompt_from[dish]..jobs.size {
+      steps.push((dish, jobs[step], jobs[step..].sum(later => later.minutes)))
+    }
+  }
+
+  waited = minutes_waited(dishes, plan_for(dishes, prompt_from, times))
+  expect not waits_at_most(waited - 1, steps, times, edit placed)
+  expect waits_at_most(waited, steps, times, edit placed)
+}
+
+test "their earlier steps and the other dishes have no say in which of them waits" (seed: u32) {
+  dishes = random_dishes(seed, 6, 40)
+  prompt_from: List<Size> = [dishes[0].size, last_cooking(dishes[1]), last_cooking(dishes[2])]
+  endings = [1, 2].map(dish => copy dishes[dish][prompt_from[dish]..])
+  expect plan_for(dishes, prompt_from)
+      .filter(slot => slot.is_prompt)
+      .map(slot => (Size(slot.dish - 1), slot.start))
+    == plan_for(endings, [0, 0]).map(slot => (slot.dish, slot.start))
+}
+
+test "for six such dishes, more effort finds no less waiting" {
+  seed = u32(each(0..20))
+  dishes = random_dishes(seed, 4, 20) + random_dishes(seed + 100, 4, 20)
+  prompt_from = dishes.map(jobs => last_cooking(jobs))
+  endings = dishes.map(jobs => copy jobs[last_cooking(jobs)..])
+  expect minutes_waited(dishes, plan_for(dishes, prompt_from))
+    == minutes_waited(endings, plan_for(endings, List.filled(6, 0), effort: 10 * default_effort))
 }
 
 test "for three dishes of ten steps, more effort finds nothing better" {
