@@ -1,5 +1,5 @@
 // A page's steps woven into one timed plan, and the reason that it starts when it does.
-part forcing
+part forcing, no_waiting
 
 import ./at_once
 import ./heating { OvenRow }
@@ -36,6 +36,10 @@ pub type Plan {
   claim schedule.lists_steps_as_written(@slots)
   claim schedule.lets_oven_change(@slots, @page.oven.times)
   claim schedule.leaves_no_slack(@slots, @page.oven.times)
+  claim every slot in @slots {
+    slot.is_prompt == at_once.is_prompt(@page.dishes[slot.dish], slot.step)
+  }
+  claim schedule.keeps_prompt_steps_late(@slots, @page.oven.times)
   claim heating.are_for_oven_steps(@oven_rows, @slots, @page.oven.times)
   claim heating.set_oven_for_every_step(@oven_rows, @slots)
   claim heating.heat_a_cold_oven(@oven_rows, @slots)

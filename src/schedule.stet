@@ -131,6 +131,26 @@ pub spec fn leaves_no_slack(slots: [Slot], oven: OvenTimes) -> Bool {
   }
 }
 
+// `slot` can't end at `end`, since `other` is a later step of its dish that would have begun, or
+// another dish's prompt step that needs the hands or the oven.
+pub spec fn rules_out(other: Slot, slot: Slot, end: Int, oven: OvenTimes) -> Bool {
+  must_take_turns(slot, other)
+    and other.start < end + wait_between(slot, other, oven)
+    and (other.dish == slot.dish
+      or (other.is_prompt and end - slot.job.minutes < other.end + wait_between(slot, other, oven)))
+}
+
+// No prompt step could be any later, even if all the steps that aren't prompt were left out.
+pub spec fn keeps_prompt_steps_late(slots: [Slot], oven: OvenTimes) -> Bool {
+  every slot in slots {
+    every end: Int {
+      if slot.is_prompt and slot.end < end <= 0 {
+        any other in slots { rules_out(other, slot, end, oven) }
+      }
+    }
+  }
+}
+
 // Returns the steps in the order that they start. Each dish's steps are prompt from its position in
 // `prompt_from`. Of the steps that compete for a place near dinner, a prompt one gets it, and after
 // that the one with the lowest number in `ranks`.
@@ -140,11 +160,16 @@ pub fn running_order(
   ranks: [List<Int>],
   oven: OvenTimes,
 ) -> List<Slot> {
+  require prompt_from.size == dishes.size
+
   // Every step appears exactly once, and nothing else does.
   claim every slot in result { is_faithful(slot, dishes) }
   claim every dish in 0..dishes.size {
     every step in 0..dishes[dish].size { times_listed(result, dish, step) == 1 }
   }
+
+  claim every slot in result { slot.is_prompt == (slot.step >= prompt_from[slot.dish]) }
+  claim keeps_prompt_steps_late(result, oven)
 
   claim is_in_time_order(result)
   claim keeps_written_order(result)
@@ -171,6 +196,8 @@ fn place_backward(
   ranks: [List<Int>],
   oven: OvenTimes,
 ) -> List<Slot> {
+  require prompt_from.size == dishes.size
+
   var slots = List<Slot>(), steps_left: List<Size> = dishes.map(jobs => jobs.size)
   while next_dish(steps_left, prompt_from, ranks) is some(dish) {
     invariant every slot in slots {
@@ -197,6 +224,14 @@ fn place_backward(
     // Each step ends at dinner, or just in time for a placed one that it takes turns with.
     invariant leaves_no_slack(slots, oven)
 
+    // The prompt steps are all placed before any other.
+    invariant every slot in slots {
+      slot.is_prompt == (slot.step >= prompt_from[slot.dish])
+        and (slot.is_prompt or every d in 0..dishes.size { steps_left[d] <= prompt_from[d] })
+    }
+
+    invariant keeps_prompt_steps_late(slots, oven)
+
     step = steps_left[dish] - 1
     job = dishes[dish][step]
     end = latest_end(slots, dish, job, oven)
@@ -210,14 +245,23 @@ fn place_backward(
 
 // Returns the dish whose last unplaced step is to be placed next, or none once all are placed.
 fn next_dish(steps_left: [Size], prompt_from: [Size], ranks: [List<Int>]) -> Size? {
+  require prompt_from.size == steps_left.size
+
   claim if result is some(dish) {
     dish < steps_left.size and steps_left[dish] > 0
   } else {
     every left in steps_left { left == 0 }
   }
 
+  claim if result is some(dish) and steps_left[dish] <= prompt_from[dish] {
+    every other in 0..steps_left.size { steps_left[other] <= prompt_from[other] }
+  }
+
   var best: Size? = none, lowest = 0, is_best_prompt = false
   for dish, left in steps_left {
+    invariant is_best_prompt == (best is some(chosen) and steps_left[chosen] > prompt_from[chosen])
+    invariant is_best_prompt or every other in 0..dish { steps_left[other] <= prompt_from[other] }
+
     if left == 0 { continue }
     (rank, is_prompt) = (ranks[dish][left - 1], left > prompt_from[dish])
     if best is none or (if is_prompt == is_best_prompt { rank < lowest } else { is_prompt }) {
@@ -230,6 +274,18 @@ fn next_dish(steps_left: [Size], prompt_from: [Size], ranks: [List<Int>]) -> Siz
 
 // Returns the latest end, up to `deadline`, at which none of the placed steps is in this one's way.
 pub fn latest_end(placed: [Slot], dish: Size, job: Job, oven: OvenTimes, deadline: Int = 0) -> Int {
+  claim result <= deadline
+  claim every slot in placed { not slot.is_in_way(dish, job, result, oven) }
+  claim result == deadline or any slot in placed {
+    slot.excludes(dish, job) and result == slot.start - slot.gap(dish, job, oven)
+  }
+
+  claim every later: Int {
+    if result < later <= deadline {
+      any slot in placed { slot.is_in_way(dish, job, later, oven) }
+    }
+  }
+
   // Making way for one step can run it into another that it was clear of.
   var end = deadline, has_moved = true
   while has_moved {
