@@ -10,6 +10,7 @@ pub table Kind    | words: Str           | needs: Str       | takes_hands: Bool 
   bake_fahrenheit | "Bake at 350"        | "oven 350°F"     | false             | "350°F"
   bake_gas        | "Bake at gas mark 4" | "oven gas 4"     | false             | "gas 4"
   grill           | "Grill"              | "oven"           | false             | "unknown"
+  serve_at_once   | "Serve at once"      | "hands"          | true              | ""
 }
 
 pub type Count = Int where 1 <= it <= 30

@@ -117,6 +117,29 @@ fn expect_rules_kept(dinner: Dinner, rows: [Row]) {
   }
 }
 
+// Returns a dish's rows from the last that cooks it, if it's served at once.
+fn rows_with_no_wait(rows: [Row], dish: Int) -> List<Row> {
+  own = rows.filter(row => row.step.dish == dish)
+  if own.last()?.step.kind is not some(:serve_at_once) { return [] }
+  cooked = own.find_last_where(row => row.is_in_oven() or row.step.kind is :fry | :boil)
+  copy own[(cooked else own.size - 1)..]
+}
+
+// Such a dish waits only if another's last steps need the hands or the oven.
+fn expect_served_at_once(dinner: Dinner, rows: [Row]) {
+  endings = [0, 1, 2, 3].map(dish => rows_with_no_wait(rows, dish))
+  for ending in endings {
+    for at, row in ending {
+      if row.end == (ending.get(at + 1)?.start else 0) { continue }
+      expect endings.any(
+        others => others.any(
+          other => other.step.dish != row.step.dish and holds_up(dinner, row, other)
+        )
+      )
+    }
+  }
+}
+
 // Returns the rows that have no minute to spare, either back to the start or on to the meal.
 fn rows_with_no_slack(dinner: Dinner, rows: [Row], start: Int) -> List<Row> {
   var after_start = List<Row>(), found = List<Row>()
@@ -146,6 +169,7 @@ fn expect_right_order(written: Dinner) {
   (rows, oven_rows) = read_rows(dinner, lines[blank + 1..])
   expect_rules_kept(dinner, rows)
   expect_oven_right(dinner, rows, oven_rows)
+  expect_served_at_once(dinner, rows)
   expect oven_rows == expected_oven_rows(dinner, rows)
 
   day = if lines[blank + 1].starts_with("(") { " {lines[blank + 1]}" } else { "" }
@@ -171,4 +195,13 @@ test "so does one that's served around midnight or noon, on any clock" {
       Written { dish: 1, kind: :grill, length: :missing },
     ],
   })
+}
+
+test "so does one with several dishes that are served at once" (
+  dinner: Dinner,
+  count: dinners.DishNumber,
+  length: dinners.Length,
+) {
+  endings = List.filled_by(count + 1, dish => Written { dish, kind: :serve_at_once, length })
+  expect_right_order(Dinner { ..dinner, others: dinner.others.first_items(8) + endings })
 }

@@ -65,12 +65,26 @@ fn type_a_dinner(folder: Path) {
   if not io.read_text("{folder}/page.txt").ends_with("at 180.") { panic("the page wasn't saved") }
 }
 
-// A hundred dishes of ten steps are far more than one cook makes.
+// The soufflé moves to the end of the plan as the phrase is typed.
+fn serve_at_once(folder: Path) {
+  stew = "Stew\nChop for 30 minutes. Bake at 160 for an hour."
+  souffle = "Soufflé\nWhisk for 5 minutes. Bake at 200 for 20 minutes. Serve"
+  io.save("{folder}/page.txt", "Dinner at 7\n\n{stew}\n\n{souffle}")
+  var running = start(folder)
+  running.press("", "Start at 5:15pm")
+  running.press("\x1b[1;5F immediately.", "Start at 4:59pm")
+  running.press("", "6:39pm Soufflé: Bake")
+  running.quit()
+}
+
+// A hundred dishes of ten steps are far more than one cook makes. Every other one is served at
+// once.
 fn open_a_banquet(folder: Path) {
   var page = "Dinner at 7\n"
   for dish in 0..100 {
     steps = "Chop for {1 + dish % 7} minutes. Bake {10 + dish} minutes at {160 + dish % 5 * 10}.\n"
     page.add("\nDish {dish}\n{steps.repeat(5)}")
+    if dish % 2 == 0 { page.add("Slice for 2 minutes and serve at once.\n") }
   }
 
   io.save("{folder}/page.txt", page)
@@ -84,12 +98,13 @@ fn open_a_banquet(folder: Path) {
   running.press("\x0f", "Saved the running order")
   running.quit()
 
-  if io.read_text("{folder}/plan.txt").count(" until ") != 1001 { panic("a step is missing") }
+  if io.read_text("{folder}/plan.txt").count(" until ") != 1051 { panic("a step is missing") }
 }
 
 fn main() {
   io.with_temp_folder(folder => {
     type_a_dinner(folder)
+    serve_at_once(folder)
     open_a_banquet(folder)
   })
 }
