@@ -6,6 +6,9 @@
    has to. For now they wait as little as they can in total, and nothing is flagged. Two that end
    "Serve immediately." cost one of them a minute, but two bakes at different temperatures can cost
    half an hour.
+2. Is "Turn the oven off" a dish's last step in the oven, for serving at once? It's an oven step,
+   but counting from it would let the soufflé bake early and wait for it, against rule 15. So for
+   now the dish doesn't wait from the bake on, even if I start earlier for that.
 
 ## Rules that must always hold
 1. Each dish's steps stay in the order I wrote them, and one is over before the next begins.
@@ -164,6 +167,8 @@
 - From such a dish's last step on a burner or in the oven, each step begins as the one before it
   ends, and the last ends at dinner. With no such step, that's only asked of its last. Other steps
   may use my hands or the oven in between, if they fit there whole, with the oven's time to change.
+- If that last step on a burner or in the oven has no time, turns or switches something off, and has
+  no verb that cooks or puts the dish anywhere, the one before it counts instead.
 - Those steps give way only to the same steps of another such dish. The dishes then wait as little
   as they can in total, and in a tie the one that's lower on the page waits. When I'd have to start
   plays no part in that.

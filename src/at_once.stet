@@ -2,17 +2,31 @@
 // prompt steps.
 import ./page { Dish, Step }
 
-// The dish is served at once, and this is its last step, or comes no sooner than the last that
-// cooks it.
+// The dish is served at once, and from this step on it's cooked, or has no more need of a burner or
+// the oven. Its last step is always prompt.
 pub spec fn is_prompt(dish: Dish, step: Int) -> Bool {
   steps = dish.steps
   0 <= step < steps.size
     and steps[steps.size - 1].says_serve_at_once
-    and every later in step + 1..steps.size { not cooks(steps[later]) }
-    and (step == steps.size - 1 or any at in 0..=step { cooks(steps[at]) })
+    and (step == steps.size - 1 or is_done_with_heat(steps, step) or is_cooked(steps, step))
 }
 
-spec fn cooks(step: Step) -> Bool { step.job.needs.oven is not none or step.job.needs.burner }
+spec fn is_done_with_heat(steps: [Step], step: Int) -> Bool {
+  0 <= step < steps.size
+    and any at in 0..step + 1 { holds_heat(steps[at]) }
+    and every later in step + 1..steps.size { not holds_heat(steps[later]) }
+}
+
+// This comes sooner if the last step that holds the heat only turns it off.
+spec fn is_cooked(steps: [Step], step: Int) -> Bool {
+  0 <= step < steps.size
+    and any at in 0..step + 1 { cooks(steps[at]) }
+    and every later in step + 1..steps.size { not cooks(steps[later]) }
+}
+
+spec fn holds_heat(step: Step) -> Bool { step.job.needs.oven is not none or step.job.needs.burner }
+
+spec fn cooks(step: Step) -> Bool { holds_heat(step) and not step.only_turns_off }
 
 // Returns the position of the dish's first prompt step, or its count of steps if none is prompt.
 pub fn prompt_from(dish: Dish) -> Size {
@@ -20,7 +34,9 @@ pub fn prompt_from(dish: Dish) -> Size {
   claim every step in 0..dish.steps.size { is_prompt(dish, step) == (step >= result) }
 
   if dish.steps.last()?.says_serve_at_once != true { return dish.steps.size }
-  dish.steps.find_last_where(step => is_cooking(step)) else dish.steps.size - 1
+  dish.steps.find_last_where(step => uses_heat(step) and not step.only_turns_off)
+    else dish.steps.find_last_where(step => uses_heat(step))
+    else dish.steps.size - 1
 }
 
-fn is_cooking(step: Step) -> Bool { step.job.needs.burner or step.job.needs.oven is not none }
+fn uses_heat(step: Step) -> Bool { step.job.needs.burner or step.job.needs.oven is not none }

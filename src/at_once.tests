@@ -52,3 +52,22 @@ test "with no serving time, a first step that says so is still a step" {
   dish = page.read("Sorbet\nServe at once.").dishes[0]
   expect dish.steps.size == 1 and prompt_from(dish) == 0
 }
+
+test "turning the heat off doesn't let the cooking before it end early" {
+  cooking = each("Bake at 200 for 20 minutes.", "Fry for 6 minutes.")
+  off = each("Turn the oven off.", "Switch off the hob.", "Turn off the oven and slice.")
+  expect prompt_steps("Chop. {cooking} {off} Serve at once.") == [cooking, off, "Serve at once."]
+  expect prompt_steps("Chop. {off} Serve at once.") == [off, "Serve at once."]
+  expect prompt_steps("{cooking} Turn the oven off and serve at once.")[0] == cooking
+}
+
+test "a step that turns it off can still be the last that cooks" {
+  last = each(
+    "Turn the oven off and leave in the oven for 10 minutes.",
+    "Fry until golden and turn off the heat.",
+    "Turn off the oven and fry the sage until crisp.",
+  )
+
+  expect prompt_steps("Bake at 200 for 20 minutes. {last} Serve at once.")
+    == [last, "Serve at once."]
+}

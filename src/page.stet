@@ -7,6 +7,7 @@ import ./sentences { Span, trimmed }
 import ./serving { ServingTime }
 import ./temperatures { find_temperature }
 import ./times { find_phrases, find_times }
+import ./turns { turns_off }
 import ./verbs { verbs_up_to }
 import ./words { Word }
 
@@ -24,6 +25,7 @@ pub type Step {
   pub readonly job: Job,
   pub readonly says_serve_at_once: Bool,
   pub readonly is_skipped: Bool = false,
+  pub readonly only_turns_off: Bool = false,
 }
   // A step gets the minutes that are read in its own words, or one if there are none.
   claim (@time_span is none) == (minutes_in(@text) is none)
@@ -235,7 +237,14 @@ fn read_step(text: Str, span: Span, edit needs_reader: NeedsReader) -> Step {
     return Step { text: written, span, time_span, job: Job { minutes, needs }, says_serve_at_once }
   }
 
-  Step { text: written, span, time_span: none, job: Job { minutes: 1, needs }, says_serve_at_once }
+  Step {
+    text: written,
+    span,
+    time_span: none,
+    job: Job { minutes: 1, needs },
+    says_serve_at_once,
+    only_turns_off: turns_off(all),
+  }
 }
 
 fn has_at_once_phrase(all: [Word]) -> Bool {
