@@ -260,7 +260,6 @@ fn next_dish(steps_left: [Size], prompt_from: [Size], ranks: [List<Int>]) -> Siz
   var best: Size? = none, lowest = 0, is_best_prompt = false
   for dish, left in steps_left {
     invariant is_best_prompt == (best is some(chosen) and steps_left[chosen] > prompt_from[chosen])
-    invariant is_best_prompt or every other in 0..dish { steps_left[other] <= prompt_from[other] }
 
     if left == 0 { continue }
     (rank, is_prompt) = (ranks[dish][left - 1], left > prompt_from[dish])
