@@ -106,3 +106,123 @@ README.md, NOTES.md or the ticket allows each of these.
   it. No writing was lost.
 - Ctrl-C, a hang-up, the other control keys, pasting, undo and redo, saving twice, a terminal of
   three columns, and editing a step from the plan at 80 by 24.
+
+## 2027-01-09, a second review, of commit 062bc1c
+
+The code is the same as in the review above, so its bugs are still open, and aren't repeated. Pages
+are written as they are there, and each plan is the one that the built program saved.
+
+### Bugs, worst first
+
+1. **The food's own temperature sets the oven, so a chicken is roasted at 75°C.**
+   - Input: `Chicken / Preheat the oven to 200C. Roast for 40 minutes, until the internal
+     temperature is at 75C.`
+   - Right: the oven is heated to 200°C. NOTES.md says that a thermometer's reading doesn't set the
+     oven, and nor does a turn.
+   - Seen: "Heat the oven to 75°C." The roast has no flag, and the cook's own "Preheat the oven to
+     200C" is marked "skip". Following the plan gives raw chicken.
+   - The oven is also set to the last temperature in each of these, after a "Preheat" or a roast at
+     the right one:
+     - "Roast for 40 minutes, until it has reached 75C."
+     - "Roast for 40 minutes, until the chicken is cooked to 165°F."
+     - "Bake until cooked through (165°F), 40 minutes."
+     - "Roast until a thermometer reads between 120°F and 130°F, about 40 minutes."
+     - "Check that the thigh is at 75C. Return to the oven for 10 minutes."
+   - An angle does it too. `Bread / Preheat the oven to 180. Give the dough a 90 degree turn. Bake
+     for 30 minutes.` bakes at 90°C.
+
+2. **A new oven temperature is ignored if its step also bastes or brushes.**
+   - Input: `Pork / Roast at 220 for 20 minutes. Reduce the heat to 160 and baste. Roast for 40
+     minutes. // Lamb / Roast at 220 for 60 minutes.`
+   - Right: the pork's last 40 minutes are at 160, as they are after "Baste and reduce the heat to
+     160". So the lamb can't share them. SPEC.md rules out two temperatures.
+   - Seen: the lamb roasts at 220°C from 6:00pm to 7:00pm, and 6:19pm tells the cook to reduce the
+     heat to 160. The pork's last roast reads "[oven 220°C until 7:00pm]". There's no row for the
+     change, and the only flag is "no time found".
+   - The pork stays at 220°C after "Baste and turn the heat down to 160C" and "Reduce the
+     temperature to 160C and brush with butter" as well.
+
+3. **A time that falls within a bake, or says it again, is added to the bake.**
+   - Input: `Pie / Bake at 180 for 40 minutes, checking at 30 minutes.`
+   - Right: one step of 40 minutes. NOTES.md splits a sentence at its times, but no owner could want
+     the check to be more baking.
+   - Seen: "Bake at 180 for 40 minutes, checking at" from 5:50pm, and then an oven step called "30
+     minutes." The pie bakes for 70 minutes, with no flag.
+   - These have no flag either:
+     - "Bake at 180 for 90 minutes (1½ hours)." bakes for three hours.
+     - "Bake at 180 for 20 minutes (25 minutes for large ones)." bakes for 45 minutes.
+     - "Bake at 180 for 60 minutes, adding the tomatoes 10 minutes before the end." bakes for 70.
+
+4. **Two hands-on jobs share ten minutes, if one also says "set aside" or "without".**
+   - Input: `Pie / Make the pastry for 10 minutes and set aside. // Mash / Mash for 10 minutes.`
+   - Right: they take turns, as they do for "Chop for 10 minutes and set aside". The ten minutes are
+     the making's, and SPEC.md rules out two hands-on jobs at once.
+   - Seen: both run from 6:50pm, and the pastry is "[waiting until 7:00pm]", with no flag. So are
+     "Pit the cherries for 10 minutes and chill" and "Take the pastry from the fridge and line the
+     tin for 10 minutes".
+   - NOTES.md gives simmering the hands if it says to keep stirring, and "Simmer for 10 minutes,
+     stirring all the time" gets them. But these get only a burner, and run beside the mashing:
+     - "Simmer for 10 minutes, and keep stirring without stopping."
+     - "Now simmer for 10 minutes, stirring all the time."
+     - "Once it boils, simmer for 10 minutes, stirring all the time."
+
+5. **A rate with a slash and a weight is taken for the whole time.**
+   - Input: `Pork / Roast at 180 for 20 mins/500g.`
+   - Right: "no time found", as "20 minutes/lb" and "20 minutes per 500g" get. NOTES.md says that a
+     rate counts as no time.
+   - Seen: the joint roasts for 20 minutes, with no flag. So it does with "20 minutes to the pound".
+
+6. **One length of time is cut in two, and another dish gets the oven in between.**
+   - Input: `Pie / Bake at 180 for 1 hour, 30 minutes. // Custard / Whisk for 30 minutes. Bake at
+     150 for 20 minutes. Cool for 30 minutes.`
+   - Right: one bake of 90 minutes, as it is without the comma.
+   - Seen: the pie bakes from 4:50pm to 5:50pm, the oven is turned to 150°C for the custard, and a
+     step called "30 minutes." begins at 6:30pm. Nothing is flagged. "1 hr. 30 min." does the same.
+
+7. **The guests' time is taken for dinner's.**
+   - Input, as the first line: "Guests at 6 for dinner at 7:30", "Drinks at 6 then dinner at 7:30"
+     or "Drinks at 6 - dinner at 7:30".
+   - Right: 7:30pm, as for "Guests at 6, dinner at 7:30". NOTES.md says that of several times, the
+     one beside the meal's name counts.
+   - Seen: "6:00pm  Serve.", with no warning.
+
+8. **Mentioning the oven takes it away from the dish that's in it.**
+   - Input: `Veg / While the chicken is in the oven, peel the potatoes for 15 minutes. // Chicken /
+     Roast at 200 for 60 minutes.`
+   - Right: peeling needs only hands, so the plan starts at 5:45pm, as it does without the words
+     before the comma.
+   - Seen: it starts at 5:20pm, and the chicken is done at 6:35pm. Then comes "Set the oven for
+     Veg.", and the peeling is "[hands + oven until 7:00pm]". It's flagged "no single oven
+     temperature".
+
+### Known gaps that could hurt, for the owner to decide
+
+README.md or NOTES.md allows each of these, and the review above doesn't list them.
+
+- **A Fahrenheit recipe turns Celsius below 300.** "Preheat the oven to 275°F. Bake at 275 for 60
+  minutes." heats the oven to 275°C, and "Bake at 325F for 30 minutes, then at 275 for 60 minutes."
+  turns it to 275°C. "Bake at 250-275°F for 3 hours." is at 250°C, though it gives its scale. None
+  of those bakes is flagged.
+- **A vague oven keeps the last temperature.** In "Bake at 200 for 20 minutes. Keep warm in a low
+  oven for 30 minutes.", all 50 minutes are at 200°C, with no flag.
+- **A label after a blank line starts a dish, with no warning.** In `Pie / Bake at 180 for 30
+  minutes. // Step two: cool for 20 minutes.`, the pie cools while it bakes. "Optional:", "Method"
+  and "For the glaze:" start dishes too.
+- **A wrapped temperature comes too late.** After baking at 220, `Bake for an hour / at 150.` has
+  that hour at 220°C, with no flag on it.
+- **The top of the page can give the wrong serving time.** `Sunday breakfast / Serve at 8` is 8pm,
+  with no warning. `Saturday 14.02 / Dinner at 7:30` is 14:02, and the only sign is that "Dinner at
+  7:30" is called a title with no steps.
+
+### Also tried, with nothing wrong
+
+- About 300 pages by hand in all, with ranges, fractions, gas marks, pairs of temperatures, titles
+  and serving times. Most were read rightly or flagged. Only the worst misreadings are given above.
+- 120 runs of 250 random keys, with pastes, emoji, combining marks and resizing down to one cell.
+  None crashed. Two ignored Ctrl-Q until they were sent a paste's end, and neither did so without
+  Ctrl-Z, which in the plan pane suspends the program.
+- That Ctrl-Z under a real shell, with unsaved typing, and then `fg` or closing the terminal. The
+  typing was saved both times.
+- Typing on long pages. A key took at most 21 ms with up to 600 steps, and half a second with 4,500.
+- A hard link or a folder as the running order, a folder as the page, a pipe for input, an older
+  running order after a restart, a byte order mark and no-break spaces.
