@@ -1,10 +1,11 @@
-// A page that doesn't say to serve at once keeps the times that it had before the program knew
-// those phrases. The digests here came from that program.
+// A page keeps the plan that it had before the program knew a rule, unless that rule touches it.
+// The digests here came from the earlier programs.
 import codec
 import random
 import sha256
 import ./page
 import ./plan { Plan }
+import ./wording
 
 const jobs: List<Text> = [
   "Chop",
@@ -57,4 +58,47 @@ test "pages with none of the phrases keep their times" {
   }
 
   expect codec.hex(sha256.sha256(times)[..8]) == digest
+}
+
+// These come close to the rules for the food's temperature, a job after "until", turning the oven
+// off, a time within another and serving, but none of those rules is about them.
+const near_misses: List<Text> = [
+  "Preheat the oven to 200.",
+  "Heat the oven until it is at 190C.",
+  "Wait until the oven reaches 170C and bake for 20 minutes.",
+  "Check that the oven is at 210.",
+  "Bake until golden, 20 minutes at 180.",
+  "Bake for 20 minutes until golden, at 180C.",
+  "Roast at 220 for 10 minutes until brown, dropping to 180 for 30 minutes.",
+  "Bake at 180 degrees – turn once – for 25 minutes.",
+  "Bake at 100 120 minutes.",
+  "Fry until soft and brown, about 10 minutes.",
+  "Knead until smooth, 10 minutes, and chill.",
+  "Stir until smooth and rest for 5 minutes.",
+  "Simmer for 5 minutes. Turn off the heat.",
+  "Turn off the hob and put in the oven for 15 minutes.",
+  "Turn the oven light off.",
+  "Don't turn the oven off.",
+  "Leave in the oven for 20 minutes.",
+  "Rest for at least 10 minutes.",
+  "Bake at 180 for 20 minutes (5 minutes more for large ones).",
+  "Boil for 10 minutes (then chill for an hour).",
+  "Chill for an hour (up to 2 days).",
+  "Serve from the hob for 5 minutes.",
+  "Slice and serve from the skillet.",
+]
+
+test "pages that only come close to a rule keep their running orders" {
+  var rng = random.new(1), orders = ""
+  for _ in 0..100 {
+    var text = "Dinner at 7\n"
+    for dish in 0..3 {
+      text.add("\nDish {dish}\n")
+      for _ in 0..=rng.below(4) { text.add("{near_misses[rng.below(near_misses.size)]}\n") }
+    }
+
+    orders.add(wording.running_order(Plan.new(page.read(text))))
+  }
+
+  expect codec.hex(sha256.sha256(orders)[..8]) == "b6e601e608827a5c"
 }
