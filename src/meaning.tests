@@ -1090,3 +1090,83 @@ test "a tray that the food is cooked on is the oven, whatever is joined on" (tra
 
   expect_last_step("{after([])}Fry. {step}", oven(160))
 }
+
+// Words from which to make up how the food should be. Their order doesn't have to make sense.
+table Doneness | words: Str {
+  it_has       | " it has"
+  reached      | " reached"
+  thigh        | " the thigh is"
+  roast        | " the roast is"
+  inside       | " the meat in the oven is"
+  temperature  | " the temperature is"
+  probe        | " an oven-safe probe reads"
+  cooked       | " cooked through"
+  golden       | " golden and crisp"
+  thickest     | " done, at the thickest part"
+  at           | " at"
+  to           | " to"
+  about        | " about"
+  at_least     | " at least"
+}
+
+table Reading | before: Str           | after: Str {
+  celsius     | " "                   | "C"
+  fahrenheit  | " "                   | "°F"
+  degrees     | " "                   | " degrees"
+  bare        | " up to "             | ""
+  bracketed   | " ("                  | "°C)"
+  set_off     | ", "                  | "C"
+  between     | " between 120°F and " | "°F"
+  twice       | " 75C or "            | "F"
+}
+
+fn jobs_in(recipe: Str) -> List<Job> { steps_in(recipe).map(step => step.job) }
+
+test "no temperature of the food's changes a time or the oven" (
+  history: History,
+  doneness: List<Doneness>,
+  reading: Reading,
+  degrees: Degrees,
+) {
+  (start, end) = each(
+    ("Roast for 40 minutes, until", "."),
+    ("Roast at 200 until", ", about 40 minutes."),
+    ("Roast for 40 minutes or until", ", roast for 10 minutes more."),
+    ("Cook the beef for a further 5 minutes until", "."),
+    ("Cook the custard for 5 minutes, checking that", "."),
+    ("Whisk until", " and bake at 150 for an hour."),
+    ("Check that", "."),
+    ("Check it and return to the oven for 5 minutes if", "."),
+  )
+
+  lead = "{history.map(cooking => "{cooking.words} ").join("")}{start} it is"
+  words = "{lead}{doneness.map(part => part.words).join("")}"
+  expect jobs_in("{words}{reading.before}{degrees}{reading.after}{end} Bake for 5 minutes.")
+    == jobs_in("{words} done{end} Bake for 5 minutes.")
+}
+
+test "words that come back to the oven set it, whatever the food's temperature" (degrees: Degrees) {
+  food = each("golden", "it is at 75C", "cooked through (165°F)")
+  back = each(
+    " and bake at {degrees}",
+    ", roast {degrees}C",
+    ", 20 minutes at {degrees}",
+    " (about an hour at {degrees}°C)",
+    " in a {degrees} degree oven",
+    " in the oven at {degrees}",
+    " and cook it at {degrees}",
+    " and put in the oven for an hour at {degrees}",
+    " and lower the heat to {degrees}",
+    ", turning it up to {degrees} halfway",
+  )
+
+  expect oven_after_hot_start("Roast {each("until", "and check that it's")} {food}{back}. Bake.")
+    == :celsius(degrees)
+}
+
+test "a turn by some degrees is no temperature, though one at them is" (degrees: Degrees) {
+  angle = "{degrees}{each(" degree", "-degree", "°")}"
+  expect jobs_in("{after([])}Give it a {angle} turn. Bake.")
+    == jobs_in("{after([])}Give it a turn. Bake.")
+  expect oven_after_hot_start("Bake at {angle} – turn once.") == :celsius(degrees)
+}
