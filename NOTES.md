@@ -31,8 +31,9 @@
     step.
 15. Once it's cooked, a dish that I serve at once is never left waiting just so that I can start
     later.
-16. A page with none of the four phrases for serving at once keeps the times that it had before the
-    program knew them.
+16. A temperature that these rules read as my food's never changes the plan's times or its oven.
+17. A page that a new rule doesn't touch keeps the plan that it had before the program knew that
+    rule.
 
 ## Other rules
 - The serving time is the first sentence, or follows a heading. Without one, the plan counts down.
@@ -128,6 +129,15 @@
   converted, so 350°F and 180°C don't share the oven.
 - A thermometer's reading, a liquid that's heated ("heat the cream to 80C"), a turn ("rotate 180
   degrees") and a measure ("to 50 cm") don't set the oven.
+- A temperature after "until", "check" or "checking" in its step is the food's, unless the words
+  have come back to the oven. They do by naming it, or by joining on bake, roast, grill, broil or
+  preheat, up to any "if", "when" or "unless". In "heat the oven until", they never left it.
+- They also come back for one temperature: a gas mark, "180 fan", a time and "at 180", "and cook at
+  180" or the like, "and lower it to 160" or the like, and a comma and "at 180". That last one is
+  still the food's if it has a C or an F and is below boiling.
+- Between two times, no step begins at words that only go on to the food's temperature, as in "until
+  between 120°F and 130°F" or "until brown and the thigh is at 75C". After a blank line, "Check it's
+  at 75C" is a step and no title.
 - "200/180 fan" is 200. "Gas mark ½" and "lower it by 20 degrees" change the oven to a temperature
   that isn't known, so the dish's oven steps are flagged until it states one.
 - So does turning the oven up or down, or lowering, reducing, raising or increasing it, with no

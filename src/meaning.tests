@@ -1131,7 +1131,7 @@ test "no temperature of the food's changes a time or the oven" (
   (start, end) = each(
     ("Roast for 40 minutes, until", "."),
     ("Roast at 200 until", ", about 40 minutes."),
-    ("Roast for 40 minutes or until", ", roast for 10 minutes more."),
+    ("Roast for 40 minutes or until", " and roast for 10 minutes more."),
     ("Cook the beef for a further 5 minutes until", "."),
     ("Cook the custard for 5 minutes, checking that", "."),
     ("Whisk until", " and bake at 150 for an hour."),
@@ -1143,6 +1143,21 @@ test "no temperature of the food's changes a time or the oven" (
   words = "{lead}{doneness.map(part => part.words).join("")}"
   expect jobs_in("{words}{reading.before}{degrees}{reading.after}{end} Bake for 5 minutes.")
     == jobs_in("{words} done{end} Bake for 5 minutes.")
+}
+
+test "the food's temperature isn't cut off into the next step" (
+  reading: Reading,
+  degrees: Degrees,
+) {
+  food = each("it is", "brown and the thigh is at", "golden and cooked to")
+  temperature = "{reading.before}{degrees}{reading.after}"
+  expect jobs_in(
+    "Roast at 200 for 40 minutes until {food}{temperature}, roast for 10 minutes more."
+  ) == [Job { minutes: 40, needs: oven(200) }, Job { minutes: 10, needs: oven(200) }]
+
+  // Words that may be a job still begin the next step, so there they aren't after "until".
+  turn = "take the heat to {degrees}, roast for 10 minutes."
+  expect jobs_in("Roast at 200 for 40 minutes until brown, {turn}")[1].needs == oven(degrees)
 }
 
 test "words that come back to the oven set it, whatever the food's temperature" (degrees: Degrees) {
@@ -1157,6 +1172,7 @@ test "words that come back to the oven set it, whatever the food's temperature" 
     " and cook it at {degrees}",
     " and put in the oven for an hour at {degrees}",
     " and lower the heat to {degrees}",
+    ", bring it down to {degrees}",
     ", turning it up to {degrees} halfway",
   )
 

@@ -1,5 +1,6 @@
 // Reads the cook's page: a serving time and her oven's times at the top, and then each dish's title
 // and steps.
+import ./doneness { opens_doneness }
 import ./kitchen { Job, Minutes, Needs }
 import ./needs { NeedsReader }
 import ./own_oven { OwnOven }
@@ -177,7 +178,10 @@ fn title_in(text: Str, line: Span) -> Span? {
 fn is_title(written: Str) -> Bool {
   all = words.split(written)
   if all.any(word => word.text is "." | "!" | "?" | "until") { return false }
-  if words.has_any(all, ["at"]) and find_temperature(all) is not none { return false }
+
+  // Here the food's temperature does as well as the oven's, so "Check it's at 75C" starts no dish.
+  has_temperature = find_temperature(all.filter(word => not opens_doneness(word))) is not none
+  if words.has_any(all, ["at"]) and has_temperature { return false }
   time = (find_times(all).first() else find_phrases(all).first()) else return true
   words.text_at(all, time.first - 1) != "for"
     and verbs_up_to(all[..time.first], time.first).is_empty()

@@ -354,3 +354,8 @@ test "so is my oven's time, below a title or above the serving time" {
 
   expect read(text).oven == OwnOven {} and outline(text) == dishes
 }
+
+test "a line with the food's temperature starts no dish" {
+  expect read("Pie\nBake at 180.\n\nCheck it is at 75C\nSlice.").dishes.map(dish => dish.steps.size)
+    == [3]
+}

@@ -6,14 +6,19 @@ import ./words { Word, has_any, skip, text_at }
 pub type Place = burner | oven | grill(Temperature)
 
 pub fn mentions_oven(words: [Word]) -> Bool {
-  for at, word in words {
-    is_leaving = text_at(words, at - 1) == "from"
-      or text_at(words, at - 2) is "from" | "out"
-      or (text_at(words, at - 3) == "out" and text_at(words, at - 2) == "of")
-    if word.text == "oven" and not is_utensil_at(words, at) and not is_leaving { return true }
+  for at in 0..words.size {
+    if is_oven_named_at(words, at) { return true }
   }
 
   false
+}
+
+// The oven that a dish is taken out of doesn't count.
+pub fn is_oven_named_at(words: [Word], at: Size) -> Bool {
+  is_leaving = text_at(words, at - 1) == "from"
+    or text_at(words, at - 2) is "from" | "out"
+    or (text_at(words, at - 3) == "out" and text_at(words, at - 2) == "of")
+  text_at(words, at) == "oven" and not is_utensil_at(words, at) and not is_leaving
 }
 
 pub fn mentions_grill(words: [Word]) -> Bool { has_any(words, ["grill", "broiler"]) }

@@ -1,8 +1,9 @@
 // Splits a line into steps. A step is a sentence, or a part of one that has several jobs.
 import unicode
 import ./choices { only_names_case }
+import ./doneness { is_doneness }
 import ./limits { is_only_limit }
-import ./temperatures { find_temperature }
+import ./temperatures { find_temperature, temperature_at }
 import ./times { TimePhrase, Timing, find_phrases, find_times, find_timings, only_offers_limit }
 import ./turns { last_turn }
 import ./verbs { added_job_at, next_job_at, opening_verb }
@@ -201,7 +202,8 @@ fn next_step_at(all: [Word], from: Size, to: Size) -> Size {
     word = text_at(all, at)
     is_join = word == "and" and (job_at is none or job_at == at)
     is_aside = word.ends_with("ing") or word is "at" | "until" | "or" | "covered" | "uncovered"
-    if is_join or (text_at(all, at - 1) is "," | ";" and not is_aside) { return at }
+    is_start = is_join or (text_at(all, at - 1) is "," | ";" and not is_aside)
+    if is_start and not carries_on_doneness(all, at, to) { return at }
   }
 
   earliest = from + (inner_times.last()?.end else 0)
@@ -216,6 +218,22 @@ fn next_step_at(all: [Word], from: Size, to: Size) -> Size {
   }
 
   max(start, earliest)
+}
+
+// As in "until between 120°F and 130°F, roast" or "until brown and the thigh is at 75C, roast". A
+// step that began at `at` would take the food's temperature for the oven's.
+fn carries_on_doneness(all: [Word], at: Size, to: Size) -> Bool {
+  size = all[at..to].find_last_where(word => word.text is "," | "and") else return false
+  for later in at..at + size {
+    word = all[later].text
+    only_describes = word is "and" | "the" | "it" | "its" | "a" | "an" | "at" | "about"
+      or word.ends_with("ed")
+      or word[0].is_digit()
+    if all[later - 1].text is "," | ";" | "and" and not only_describes { return false }
+    if temperature_at(all, later) is not none and is_doneness(all, later) { return true }
+  }
+
+  false
 }
 
 // In "lowering to 180 for 30 minutes" and "lowering the heat for 30 minutes", the change goes with

@@ -1,5 +1,6 @@
 // Finds the oven temperature in a step.
 import ./amounts { fraction_at, spelled_at }
+import ./doneness { is_doneness }
 import ./kitchen { Temperature }
 import ./times { phrase_at }
 import ./words { Word, before_hedge, has_any, is_liquid, skip, text_at }
@@ -57,6 +58,8 @@ fn is_same_scale(a: Temperature, b: Temperature) -> Bool {
 // "Until the middle reads 75C", "heat the cream to 80C" and "rotate 180 degrees" are about the
 // food.
 fn is_of_food(words: [Word], at: Size) -> Bool {
+  if is_doneness(words, at) { return true }
+
   first = before_hedge(words, at)
   before = text_at(words, first - 1)
   if before == "at" or has_any(words[at..].first_items(4), ["oven"]) { return false }
@@ -79,7 +82,7 @@ fn is_of_food(words: [Word], at: Size) -> Bool {
   before is "until" | "is" and text_at(words, first - 2) != "oven"
 }
 
-fn temperature_at(words: [Word], at: Size) -> Temperature? {
+pub fn temperature_at(words: [Word], at: Size) -> Temperature? {
   if text_at(words, at) == "gas" { return gas_mark_at(words, at + 1) }
 
   lead = text_at(words, before_hedge(words, at) - 1)
@@ -90,6 +93,9 @@ fn temperature_at(words: [Word], at: Size) -> Temperature? {
 
   // "Lower it by 20 degrees" says that the oven changes, but not to what.
   if lead == "by" and has_scale { return :unstated }
+
+  // "A 90 degree turn" is an angle, where "at 180 degrees – turn once" is the oven's.
+  if unit == "turn" and lead is not "at" | "to" | "on" | "@" | "oven" { return none }
 
   // In "200/400F", the scale is the second number's.
   is_pair = words[at].text.has('/')
@@ -114,9 +120,9 @@ fn temperature_at(words: [Word], at: Size) -> Temperature? {
   if number >= lowest_bare_fahrenheit { :fahrenheit(number) } else { :celsius(number) }
 }
 
-fn is_celsius(word: Str) -> Bool { word is "c" | "℃" | "celsius" | "centigrade" }
+pub fn is_celsius(word: Str) -> Bool { word is "c" | "℃" | "celsius" | "centigrade" }
 
-fn is_fahrenheit(word: Str) -> Bool { word is "f" | "℉" | "fahrenheit" }
+pub fn is_fahrenheit(word: Str) -> Bool { word is "f" | "℉" | "fahrenheit" }
 
 // `at` is just after "gas". A mark that isn't a whole number is no temperature to share.
 fn gas_mark_at(words: [Word], at: Size) -> Temperature? {

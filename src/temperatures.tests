@@ -29,3 +29,19 @@ test "a thermometer's words reach its own reading, and no further" {
   text = each("core the apples & bake 180C", "roast with a thermometer in it for an hour (180C)")
   expect temperature_in(text) == :celsius(180)
 }
+
+test "after \"until\", \"at\" by itself doesn't come back to the oven" {
+  text = each(
+    "until cooked through at 165 degrees",
+    "until cooked through, at 75C",
+    "until done, turning once (75C inside)",
+    "until it has been 2 minutes at 70C",
+    "check after 30 minutes that it's at 75C",
+    "check it and remove from the oven at 75C",
+    "roast in the oven until 75C",
+  )
+
+  expect temperature_in(text) is none
+  expect temperature_in("until golden, at 180C") == :celsius(180)
+  expect temperature_in("until golden at gas mark 4") == :gas_mark(4)
+}

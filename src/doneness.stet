@@ -1,0 +1,86 @@
+// Tells a temperature that says when the food is done, as in "until it has reached 75C".
+import ./places { is_oven_named_at, oven_or_grill_in }
+import ./temperatures { is_celsius, is_fahrenheit }
+import ./times { find_phrases }
+import ./words { Word, before_hedge, has_any, skip, text_at }
+
+pub fn opens_doneness(word: Word) -> Bool { word.text is "until" | "check" | "checking" }
+
+// The temperature at `at` is the food's if it's after "until" or "check", and the words haven't
+// come back to the oven.
+pub fn is_doneness(words: [Word], at: Size) -> Bool {
+  opening = words[..at].find_last_where(word => opens_doneness(word)) else return false
+  var is_about_food = not only_heats_oven(words[..opening])
+  for later in opening + 1..at {
+    if comes_back_at(words, later) { is_about_food = false }
+    if words[later].text is "if" | "when" | "unless" { is_about_food = true }
+  }
+
+  is_about_food and not is_oven_setting(words[opening..], at - opening)
+}
+
+// After "heat the oven", it's the oven that's waited for.
+fn only_heats_oven(lead: [Word]) -> Bool {
+  last = text_at(lead, lead.size - 1)
+  last == "preheat"
+    or (last == "oven" and has_any(lead, ["heat", "preheat"]) and oven_or_grill_in(lead) is none)
+}
+
+// As in "and bake" or "until the oven is", but not "until the roast in the oven is".
+fn comes_back_at(words: [Word], at: Size) -> Bool {
+  before = text_at(words, at - 1)
+  if is_oven_named_at(words, at) {
+    return text_at(words, at - 2) != "in" or not is_linking(text_at(words, at + 1))
+  }
+
+  words[at].text is "bake" | "baking" | "roast" | "roasting" | "grill" | "broil" | "preheat"
+    and (is_joint(before)
+      or before.ends_with("ly")
+      or before is "to" | "continue" | "finish" | "keep" | "blind" | "slow")
+}
+
+// Returns whether the words around one temperature make it the oven's, as in "a 180 oven", "20
+// minutes at 180" or "and lower it to 160". `words` begin with the "until" or "check".
+fn is_oven_setting(words: [Word], at: Size) -> Bool {
+  scale_at = skip(words, at + 1, ["°", "º", "degrees", "degree", "deg"])
+  scale = text_at(words, scale_at)
+  end = if is_celsius(scale) or is_fahrenheit(scale) { scale_at + 1 } else { scale_at }
+  if words[at].text == "gas" or text_at(words, end) == "fan" or is_oven_named_at(words, end) {
+    return true
+  }
+
+  lead = before_hedge(words, at) - 1
+  joint = words[..lead].find_last_where(word => is_joint(word.text))
+  clause = words[(joint else 0)..lead]
+  if clause.any(word => is_linking(word.text)) { return false }
+
+  match words[lead].text {
+    "at" if words[lead - 1].text == "," => not is_below_boiling(words[at].text, scale)
+    "at" | "on" | "@" => find_phrases(words[..lead]).any(time => time.end > (joint else 0))
+      or (joint is not none and clause.any(word => cooks_at(word.text)))
+    "to" | "by" => joint is not none and clause.any(word => turns_to(word.text))
+    else => false
+  }
+}
+
+fn is_joint(word: Str) -> Bool { word is "and" | "&" | "," | "(" | "then" | "before" | "by" }
+
+fn is_linking(word: Str) -> Bool {
+  word is "is" | "are" | "s" | "has" | "have" | "reads" | "reaches" | "registers" | "shows" | "hits"
+}
+
+// "Until cooked through, at 75C" is still about the food.
+fn is_below_boiling(number: Str, scale: Str) -> Bool {
+  degrees = number.to_int() else return false
+  (is_celsius(scale) and degrees < 100) or (is_fahrenheit(scale) and degrees < 212)
+}
+
+fn cooks_at(word: Str) -> Bool {
+  word is "cook" | "cooking" | "braise" | "stew" | "toast" | "reheat" | "continue" | "leave"
+    or word is "put" | "place" | "pop" | "return" | "slide" | "transfer"
+}
+
+fn turns_to(word: Str) -> Bool {
+  word is "turn" | "turning" | "lower" | "lowering" | "reduce" | "reducing" | "drop" | "dropping"
+    or word is "raise" | "raising" | "increase" | "increasing" | "set" | "switch" | "down"
+}
