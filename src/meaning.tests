@@ -1186,3 +1186,27 @@ test "a turn by some degrees is no temperature, though one at them is" (degrees:
     == jobs_in("{after([])}Give it a turn. Bake.")
   expect oven_after_hot_start("Bake at {angle} – turn once.") == :celsius(degrees)
 }
+
+// What a job goes on until. None of it says what the next job needs.
+table Until | words: Str {
+  smooth    | "smooth"
+  brown     | "soft and brown"
+  set       | "thick and set"
+  saucepan  | "it leaves the sides of the saucepan"
+  hot_oven  | "ready and the oven is hot"
+  bubbling  | "it bubbles constantly"
+  thermal   | "it is at 80C"
+}
+
+test "a job after \"until\" needs what it would without the description" (
+  history: History,
+  until: Until,
+  task: Task,
+) {
+  first = each("Toss", "Fry", "Cook", "Simmer", "Leave", "Spatchcock")
+  joint = each(" and", ",", ", and", ", pour into the tin and", ", put in the oven at 160 and")
+  job = if task.can_follow_and { task.words } else { "chill" }
+  rest = "{joint} {job}{each(" for 30 minutes", "")}. Cook for a further 5 minutes. Bake."
+  start = "{after(history)}{first}"
+  expect jobs_in("{start} until {until.words}{rest}") == jobs_in("{start}{rest}")
+}
