@@ -95,6 +95,10 @@
   job that it clashes with.
 - The last cooking verb before the time says what a step needs. A step with none that's known is
   hands-on, unless it names the oven, grill or fridge, or only adds time to the step before.
+- After "until", an "and" or a comma that's followed by bake, roast, grill, broil, fry, boil, simmer,
+  chill or leave brings in a job. If that's before any time, the step needs what it would without
+  the "until" and its description. That ends at a comma, or at an "and" that "the" or "it" doesn't
+  follow. An oven's temperature there still counts.
 - "And warm water" or "and cool milk" is an ingredient, where "and warm the milk" is a job. An oven
   dish or an oven-proof pan isn't the oven, but such a dish, tray, tin or casserole counts as a
   baking tray. Heating or braising in one is in the oven, and so is putting one in for a time.

@@ -9,7 +9,7 @@ import ./preheating { has_no_other_job }
 import ./temperatures { find_temperature, gives_new_temperature }
 import ./times { TimePhrase }
 import ./turns { last_turn, only_turns }
-import ./verbs { Action, Verb, bare_verb, puttings, verbs_up_to }
+import ./verbs { Action, Verb, bare_verb, puttings, verbs_up_to, without_descriptions }
 import ./words { Word, has_any, is_content, skip, text_at }
 
 table action_at(place: Place) -> Action {
@@ -34,11 +34,20 @@ pub type NeedsReader {
 pub fn NeedsReader.new() -> NeedsReader { NeedsReader {} }
 
 // Returns none for a step that only heats the oven, which the plan sees to.
-pub fn NeedsReader.read(edit self, words: [Word], time: TimePhrase?) -> Needs? {
-  claim if result is none { time?.minutes is none }
+pub fn NeedsReader.read(edit self, written: [Word], written_time: TimePhrase?) -> Needs? {
+  claim if result is none { written_time?.minutes is none }
+
+  // A description says nothing of what's needed, but may have the oven's temperature.
+  var stated = find_temperature(written)
+  words = without_descriptions(written, written_time?.first else written.size)
+  cut = written.size - words.size
+  time = written_time.map(phrase => TimePhrase {
+    ..phrase,
+    first: phrase.first - cut,
+    end: phrase.end - cut,
+  })
 
   time_at = time?.first else words.size
-  var stated = find_temperature(words)
   found = verbs_up_to(words, time_at)
   is_cook = is_cook_step(words, found.last(), time_at)
   is_oven_turn = @follows_oven_step and only_turns(words)
@@ -57,7 +66,7 @@ pub fn NeedsReader.read(edit self, words: [Word], time: TimePhrase?) -> Needs? {
     action is :bake or uses_grill or mentions_oven(words) or found.any(verb => verb.action is :bake)
   uses_burner = action is :fry | :boil or (not uses_oven and mentions_burner(words))
 
-  if uses_oven and turns_oven_to_unknown(words, uses_burner) { stated = :unstated }
+  if uses_oven and turns_oven_to_unknown(written, uses_burner) { stated = :unstated }
   if uses_oven and stated is some(temperature) {
     @temperature = temperature
     if temperature is :unstated and @last_cooked is some(:grill(_)) {

@@ -9,7 +9,7 @@ import ./serving { ServingTime }
 import ./temperatures { find_temperature }
 import ./times { find_phrases, find_times }
 import ./turns { turns_off }
-import ./verbs { verbs_up_to }
+import ./verbs { verbs_up_to, without_descriptions }
 import ./words { Word }
 
 pub table Flag   | message: Str {
@@ -247,7 +247,7 @@ fn read_step(text: Str, span: Span, edit needs_reader: NeedsReader) -> Step {
     time_span: none,
     job: Job { minutes: 1, needs },
     says_serve_at_once,
-    only_turns_off: turns_off(all),
+    only_turns_off: turns_off(without_descriptions(all, all.size)),
   }
 }
 

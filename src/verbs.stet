@@ -73,6 +73,30 @@ pub fn verbs_up_to(words: [Word], time_at: Size) -> List<Verb> {
   found
 }
 
+// Leaves out each "until" and its description that a job follows, before the word at `time_at`. So
+// "toss until coated and roast" is read as "toss and roast".
+pub fn without_descriptions(words: [Word], time_at: Size) -> List<Word> {
+  var last_job = 0
+  for at in 1..time_at {
+    is_job = words[at].text is "bake" | "roast" | "grill" | "broil" | "fry" | "boil" | "simmer"
+      | "chill" | "leave"
+    if is_job and words[at - 1].text is "and" | "," { last_job = at }
+  }
+
+  var kept = List<Word>(), is_describing = false
+  for at, word in words {
+    // In "until soft and the pan is dry", the description goes on.
+    if word.text == "," or (word.text == "and" and text_at(words, at + 1) is not "the" | "it") {
+      is_describing = false
+    }
+
+    if word.text == "until" and at < last_job { is_describing = true }
+    if not is_describing { kept.push(word) }
+  }
+
+  kept
+}
+
 // Finds the "and" in "knead for ten minutes and leave to rise", but not in "until crisp and brown".
 pub fn added_job_at(words: [Word], from: Size, to: Size) -> Size? {
   for at in from..to {
