@@ -11,7 +11,17 @@ pub table Kind    | words: Str           | needs: Str       | takes_hands: Bool 
   bake_gas        | "Bake at gas mark 4" | "oven gas 4"     | false             | "gas 4"
   grill           | "Grill"              | "oven"           | false             | "unknown"
   serve_at_once   | "Serve at once"      | "hands"          | true              | ""
+  turn_off | "Turn the oven off" | "oven off" | false | ""
+  off_and_chop | "Switch oven off, chop" | "hands + oven off" | true | ""
+  bake_and_off | "Bake at 160, turn it off" | "oven 160°C" | false | "160°C"
+  leave_in | "Leave in the oven" | "oven off" | false | ""
 }
+
+pub fn Kind.leaves_oven_off(self) -> Bool {
+  self is :turn_off | :off_and_chop | :bake_and_off | :leave_in
+}
+
+pub fn Kind.holds_oven(self) -> Bool { @heat != "" or @leaves_oven_off() }
 
 pub type Count = Int where 1 <= it <= 30
 pub type Length = minutes(Count) | hours(Count) | vague | missing
@@ -72,8 +82,18 @@ pub fn Dinner.heat(self) -> Int { @own_heat else 15 }
 
 pub fn Dinner.change(self) -> Int { @own_change else 10 }
 
-// Returns the steps in the order that they have on the page.
-pub fn Dinner.steps(self) -> List<Written> { ([@first] + @others).sorted_by(step => step.dish) }
+// Returns the steps in the order that they have on the page. A dish is only left in an oven that it
+// has just turned off.
+pub fn Dinner.steps(self) -> List<Written> {
+  var steps = ([@first] + @others).sorted_by(step => step.dish)
+  for at in 0..steps.size {
+    is_off =
+      at > 0 and steps[at - 1].dish == steps[at].dish and steps[at - 1].kind.leaves_oven_off()
+    if steps[at].kind is :leave_in and not is_off { steps[at].kind = :turn_off }
+  }
+
+  steps
+}
 
 // Returns the time that's `before` minutes before the meal.
 pub fn Dinner.clock(self, before: Int) -> Text {

@@ -60,10 +60,12 @@ fn Row.setting(self) -> Text {
 
 // The model: looks back from each oven step at all of those before it.
 fn expected_oven_rows(dinner: Dinner, rows: [Row]) -> List<OvenRow> {
-  in_oven = rows.filter(row => row.is_in_oven())
+  in_oven = rows.filter(row => row.step.kind.holds_oven())
   var expected = List<OvenRow>()
   for at, row in in_oven {
-    recent = in_oven[..at].filter(earlier => earlier.end - row.start < 60)
+    if not row.is_in_oven() { continue }
+    last_off = in_oven[..at].find_last_where(earlier => earlier.step.kind.leaves_oven_off())
+    recent = in_oven[(last_off else -1) + 1..at].filter(earlier => earlier.end - row.start < 60)
     (verb, start, ready) = if recent.map(earlier => earlier.end).min() is some(last_end) {
       if in_oven[at - 1].setting() == row.setting() { continue }
       (if row.step.kind is :grill { "Set" } else { "Turn" }, last_end, last_end - dinner.change())
@@ -78,13 +80,30 @@ fn expected_oven_rows(dinner: Dinner, rows: [Row]) -> List<OvenRow> {
   expected
 }
 
-// Does just what the oven rows say, and expects the oven to be right for the whole of each step.
+// Does just what the rows say, and expects the oven to be right for the whole of each step.
 fn expect_oven_right(dinner: Dinner, rows: [Row], oven_rows: [OvenRow]) {
   for row in rows.filter(row => row.is_in_oven()) {
     last = oven_rows.last_where(task => task.start > row.end) else panic("the oven was never on")
     expect last.start >= row.start and last.words.contains(row.setting())
     heated = oven_rows.last_where(task => task.start > row.end and task.words.starts_with("Heat"))
     expect heated is some(task) and task.start - row.start >= dinner.heat()
+
+    // From then until this step is over, no other has the oven off.
+    for off in rows.filter(other => other != row and other.step.kind.leaves_oven_off()) {
+      expect off.start <= row.end or (heated is some(again) and off.end >= again.start)
+    }
+  }
+}
+
+// No oven row comes from when a dish turns the oven off until it's no longer left there. Two dishes
+// that are served at once can come between each other's steps.
+fn expect_oven_left_off(rows: [Row], oven_rows: [OvenRow]) {
+  served_count = [0, 1, 2, 3].count(dish => not rows_with_no_wait(rows, dish).is_empty())
+  for at, row in rows {
+    if row.is_in_oven() or not row.step.kind.leaves_oven_off() { continue }
+    before = rows[..at].last_where(other => other.step.dish == row.step.dish)
+    from = if row.step.kind is :leave_in and served_count < 2 { before?.end } else { none }
+    expect not oven_rows.any(task => (from else row.start) >= task.start > row.end)
   }
 }
 
@@ -95,12 +114,16 @@ fn Row.needs_cook_at(self, dinner: Dinner) -> Int {
 
 fn can_overlap(a: Written, b: Written) -> Bool {
   if a.dish == b.dish or (a.kind.takes_hands and b.kind.takes_hands) { return false }
+  if a.kind.leaves_oven_off() and b.kind.holds_oven() { return false }
+  if b.kind.leaves_oven_off() and a.kind.holds_oven() { return false }
   not a.needs_change_for(b)
 }
 
 // Returns the soonest that `later` can begin, if it has to wait for `row`.
 fn soonest_after(dinner: Dinner, row: Row, later: Written) -> Int {
-  row.end - if row.step.needs_change_for(later) { dinner.change() } else { 0 }
+  change = if row.step.needs_change_for(later) { dinner.change() } else { 0 }
+  heat = if row.step.kind.leaves_oven_off() and later.kind.heat != "" { dinner.heat() } else { 0 }
+  row.end - max(change, heat)
 }
 
 fn expect_rules_kept(dinner: Dinner, rows: [Row]) {
@@ -121,21 +144,31 @@ fn expect_rules_kept(dinner: Dinner, rows: [Row]) {
 fn rows_with_no_wait(rows: [Row], dish: Int) -> List<Row> {
   own = rows.filter(row => row.step.dish == dish)
   if own.last()?.step.kind is not some(:serve_at_once) { return [] }
-  cooked = own.find_last_where(row => row.is_in_oven() or row.step.kind is :fry | :boil)
-  copy own[(cooked else own.size - 1)..]
+  cooked = own.find_last_where(row => row.has_heat() and not row.only_turns_off())
+    else own.find_last_where(row => row.has_heat())
+  var first = cooked else own.size - 1
+  while first > 0 and own[first].stays_off_after(own[first - 1]) { first -= 1 }
+  copy own[first..]
 }
 
-// Such a dish waits only if another's last steps need the hands or the oven.
+fn Row.has_heat(self) -> Bool { @step.kind.holds_oven() or @step.kind is :fry | :boil }
+
+fn Row.only_turns_off(self) -> Bool {
+  @step.kind is :turn_off | :off_and_chop and @step.length is :vague | :missing
+}
+
+fn Row.stays_off_after(self, before: Row) -> Bool {
+  before.step.kind.leaves_oven_off() and @step.kind.leaves_oven_off() and not @is_in_oven()
+}
+
+// Such a dish waits only if another's last steps need the hands or the oven, or for an oven that it
+// turned off to heat again.
 fn expect_served_at_once(dinner: Dinner, rows: [Row]) {
   endings = [0, 1, 2, 3].map(dish => rows_with_no_wait(rows, dish))
   for ending in endings {
     for at, row in ending {
       if row.end == (ending.get(at + 1)?.start else 0) { continue }
-      expect endings.any(
-        others => others.any(
-          other => other.step.dish != row.step.dish and holds_up(dinner, row, other)
-        )
-      )
+      expect endings.any(others => others.any(other => holds_up(dinner, row, other)))
     }
   }
 }
@@ -169,6 +202,7 @@ fn expect_right_order(written: Dinner) {
   (rows, oven_rows) = read_rows(dinner, lines[blank + 1..])
   expect_rules_kept(dinner, rows)
   expect_oven_right(dinner, rows, oven_rows)
+  expect_oven_left_off(rows, oven_rows)
   expect_served_at_once(dinner, rows)
   expect oven_rows == expected_oven_rows(dinner, rows)
 
@@ -204,4 +238,30 @@ test "so does one with several dishes that are served at once" (
 ) {
   endings = List.filled_by(count + 1, dish => Written { dish, kind: :serve_at_once, length })
   expect_right_order(Dinner { ..dinner, others: dinner.others.first_items(8) + endings })
+}
+
+test "so does one with a dish that's left in the oven once it's off" (
+  dinner: Dinner,
+  lengths: (dinners.Length, dinners.Length),
+  is_served_at_once: Bool,
+) {
+  dish = dinner.first.dish
+  var ending: List<Written> = [
+    Written {
+      dish,
+      kind: each(dinners.Kind.turn_off, :off_and_chop, :bake_and_off),
+      length: lengths.0,
+    },
+    Written { dish, kind: :leave_in, length: lengths.1 },
+  ]
+
+  if is_served_at_once {
+    ending.push(Written {
+      dish: each(dish, (dish + 1) % 4),
+      kind: :serve_at_once,
+      length: lengths.1,
+    })
+  }
+
+  expect_right_order(Dinner { ..dinner, others: dinner.others.first_items(9) + ending })
 }
