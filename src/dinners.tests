@@ -1,20 +1,20 @@
 // Writes pages whose meaning is known, for tests of what the cook ends up reading.
 
-pub table Kind    | words: Str           | needs: Str       | takes_hands: Bool | heat: Str {
-  chop            | "Chop"               | "hands"          | true              | ""
-  fry             | "Fry"                | "hands + burner" | true              | ""
-  boil            | "Boil"               | "burner"         | false             | ""
-  rest            | "Rest"               | "waiting"        | false             | ""
-  bake            | "Bake at 160"        | "oven 160°C"     | false             | "160°C"
-  roast           | "Roast at 220"       | "oven 220°C"     | false             | "220°C"
-  bake_fahrenheit | "Bake at 350"        | "oven 350°F"     | false             | "350°F"
-  bake_gas        | "Bake at gas mark 4" | "oven gas 4"     | false             | "gas 4"
-  grill           | "Grill"              | "oven"           | false             | "unknown"
-  serve_at_once   | "Serve at once"      | "hands"          | true              | ""
-  turn_off | "Turn the oven off" | "oven off" | false | ""
-  off_and_chop | "Switch oven off, chop" | "hands + oven off" | true | ""
-  bake_and_off | "Bake at 160, turn it off" | "oven 160°C" | false | "160°C"
-  leave_in | "Leave in the oven" | "oven off" | false | ""
+pub table Kind    | words: Str                 | needs: Str         | takes_hands: Bool | heat: Str {
+  chop            | "Chop"                     | "hands"            | true              | ""
+  fry             | "Fry"                      | "hands + burner"   | true              | ""
+  boil            | "Boil"                     | "burner"           | false             | ""
+  rest            | "Rest"                     | "waiting"          | false             | ""
+  bake            | "Bake at 160"              | "oven 160°C"       | false             | "160°C"
+  roast           | "Roast at 220"             | "oven 220°C"       | false             | "220°C"
+  bake_fahrenheit | "Bake at 350"              | "oven 350°F"       | false             | "350°F"
+  bake_gas        | "Bake at gas mark 4"       | "oven gas 4"       | false             | "gas 4"
+  grill           | "Grill"                    | "oven"             | false             | "unknown"
+  serve_at_once   | "Serve at once"            | "hands"            | true              | ""
+  turn_off        | "Turn the oven off"        | "oven off"         | false             | ""
+  off_and_chop    | "Switch oven off, chop"    | "hands + oven off" | true              | ""
+  bake_and_off    | "Bake at 160, turn it off" | "oven 160°C"       | false             | "160°C"
+  leave_in        | "Leave in the oven"        | "oven off"         | false             | ""
 }
 
 pub fn Kind.leaves_oven_off(self) -> Bool {

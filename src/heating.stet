@@ -121,16 +121,20 @@ pub fn oven_rows(slots: [Slot], oven: OvenTimes) -> List<OvenRow> {
 
     invariant turn_when_a_step_ends(rows, slots)
 
-    if slot.job.needs.oven is none { continue }
-    if row_for(slots, at, last_out, oven) is some(row) { rows.push(row) }
-    prove holds_for(rows, rows.size - 1, slots, slot)
-    if last_out is not some(last) or slots[last].end < slot.end { last_out = at }
+    if slot.job.needs.oven is not none {
+      if row_for(slots, at, last_out, oven) is some(row) { rows.push(row) }
+      prove holds_for(rows, rows.size - 1, slots, slot)
+      if last_out is not some(last) or slots[last].end < slot.end { last_out = at }
+    }
+
+    if slot.job.needs.oven_off { last_out = none }
   }
 
   rows
 }
 
-// Returns the row that the step at `at` needs. Of the oven's earlier steps, `last_out` ends last.
+// Returns the row that the step at `at` needs. Of the oven's steps since it was last off,
+// `last_out` ends last.
 fn row_for(slots: [Slot], at: Size, last_out: Size?, oven: OvenTimes) -> OvenRow? {
   start = slots[at].start
   if last_out is some(last) and start - slots[last].end < minutes_to_go_cold {

@@ -1,4 +1,4 @@
-import ./jobs { hands, none_prompt, oven, unstated_oven, waiting }
+import ./jobs { hands, none_prompt, oven, oven_off, unstated_oven, waiting }
 import ./kitchen { Job }
 
 // Returns each row as "heat" or "turn", its dish, and its two times. Earlier dishes get the places
@@ -49,4 +49,10 @@ test "the oven is cold after an hour with no step" {
 test "the slowest oven is heated again just as the step before ends" {
   expect rows_for([[oven(10, 200)], [oven(10, 180)]], OvenTimes { heat: 60, change: 60 })
     == ["heat for 1: -140 to -80", "heat for 0: -70 to -10"]
+}
+
+test "no row is for turning the oven off, and after that it's cold" {
+  expect rows_for([[oven(10, 180), waiting(60), oven_off(1)]]) == ["heat for 0: -86 to -71"]
+  expect rows_for([[oven(10, 180), oven_off(1), oven(10, 180)]])
+    == ["heat for 0: -51 to -36", "heat for 0: -25 to -10"]
 }

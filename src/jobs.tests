@@ -13,5 +13,7 @@ pub fn oven(minutes: Minutes, degrees: Int) -> Job {
 
 pub fn unstated_oven(minutes: Minutes) -> Job { Job { minutes, needs: Needs { oven: :unstated } } }
 
+pub fn oven_off(minutes: Minutes) -> Job { Job { minutes, needs: Needs { oven_off: true } } }
+
 // Where the prompt steps begin, if no dish is served at once.
 pub fn none_prompt(dishes: [List<Job>]) -> List<Size> { dishes.map(jobs => jobs.size) }

@@ -5,8 +5,14 @@ pub type Minutes = Int where 1 <= it <= 1_000_000_000
 // Different scales count as different temperatures, since 350°F isn't exactly 180°C.
 pub type Temperature = celsius(Int) | fahrenheit(Int) | gas_mark(Int) | unstated
 
-// A step that needs none of these is just waiting, as when dough rises.
-pub data Needs { hands: Bool = false, burner: Bool = false, oven: Temperature? = none }
+// A step that needs none of these is just waiting, as when dough rises. With `oven_off`, the oven
+// is off by the step's end, and for all of it unless `oven` has a temperature too.
+pub data Needs {
+  hands: Bool = false,
+  burner: Bool = false,
+  oven: Temperature? = none,
+  oven_off: Bool = false,
+}
 
 pub data Job { minutes: Minutes, needs: Needs }
 
@@ -16,12 +22,25 @@ pub type Allowance = Int where 0 <= it <= 60
 pub data OvenTimes { heat: Allowance = 15, change: Allowance = 10 }
 
 // An unstated temperature could be anything, so it shares the oven with nothing.
-pub fn can_share_oven(a: Temperature, b: Temperature) -> Bool { a == b and a != :unstated }
+fn can_share_oven(a: Temperature, b: Temperature) -> Bool { a == b and a != :unstated }
+
+pub fn Needs.holds_oven(self) -> Bool { @oven is not none or @oven_off }
 
 pub fn Needs.clashes_with(self, other: Needs) -> Bool {
   (@hands and other.hands) or @clashes_in_oven_with(other)
 }
 
 pub fn Needs.clashes_in_oven_with(self, other: Needs) -> Bool {
+  (@oven_off and other.holds_oven()) or (other.oven_off and @holds_oven()) or @differs_from(other)
+}
+
+fn Needs.differs_from(self, other: Needs) -> Bool {
   @oven is some(mine) and other.oven is some(theirs) and not can_share_oven(mine, theirs)
+}
+
+// Returns the minutes that have to pass between two steps that take turns. A dish's recipe allows
+// for its own changes of temperature, but not for heating the oven again.
+pub fn OvenTimes.gap(self, earlier: Job, later: Job, is_same_dish: Bool) -> Int {
+  change = if not is_same_dish and earlier.needs.differs_from(later.needs) { @change } else { 0 }
+  if earlier.needs.oven_off and later.needs.oven is not none { max(change, @heat) } else { change }
 }

@@ -13,10 +13,9 @@ pub fn Slot.excludes(self, dish: Size, job: Job) -> Bool {
   @dish == dish or @job.needs.clashes_with(job.needs)
 }
 
-// Returns the minutes that have to pass between two steps that take turns. A dish's recipe allows
-// for its own changes of temperature.
+// Returns the minutes that have to pass before this step, if the other one goes first.
 pub fn Slot.gap(self, dish: Size, job: Job, oven: OvenTimes) -> Int {
-  if @dish != dish and @job.needs.clashes_in_oven_with(job.needs) { oven.change } else { 0 }
+  oven.gap(job, @job, is_same_dish: @dish == dish)
 }
 
 spec fn is_running(slot: Slot, minute: Int) -> Bool { slot.start <= minute < slot.end }
@@ -303,7 +302,8 @@ pub fn latest_end(placed: [Slot], dish: Size, job: Job, oven: OvenTimes, deadlin
 // was placed out of turn, so the time after it can still be used.
 fn Slot.is_in_way(self, dish: Size, job: Job, end: Int, oven: OvenTimes) -> Bool {
   if not @excludes(dish, job) { return false }
-  gap = @gap(dish, job, oven)
-  fits_after = @is_prompt and @dish != dish and @end + gap <= end - job.minutes
-  end + gap > @start and not fits_after
+  fits_after = @is_prompt
+    and @dish != dish
+    and @end + oven.gap(@job, job, is_same_dish: false) <= end - job.minutes
+  end + @gap(dish, job, oven) > @start and not fits_after
 }

@@ -1,4 +1,4 @@
-import ./jobs { burner, hands, none_prompt, oven, unstated_oven, waiting }
+import ./jobs { burner, hands, none_prompt, oven, oven_off, unstated_oven, waiting }
 
 // Returns each slot's dish, step and start, when earlier dishes get the places nearest to dinner.
 fn starts_with_prompt(
@@ -71,4 +71,11 @@ test "the oven's change has to fit after a prompt step too" {
 test "a step that makes way for one prompt step keeps clear of the others" {
   dishes: List<List<Job>> = [[hands(2), waiting(4)], [hands(2)], [hands(3)]]
   expect starts_with_prompt(dishes, [0, 0, 1]) == [(2, 0, -9), (0, 0, -6), (0, 1, -4), (1, 0, -2)]
+}
+
+test "the oven is turned off as soon as it's free, and then takes its time to heat" {
+  expect starts([[oven_off(1)], [oven(20, 180)]]) == [(1, 0, -21), (0, 0, -1)]
+  expect starts([[oven_off(1)], [oven_off(20)]]) == [(1, 0, -21), (0, 0, -1)]
+  expect starts([[oven(20, 180)], [oven_off(1)]]) == [(1, 0, -36), (0, 0, -20)]
+  expect starts([[oven_off(1), hands(5), oven(20, 180)]]) == [(0, 0, -36), (0, 1, -25), (0, 2, -20)]
 }

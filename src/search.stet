@@ -4,7 +4,7 @@
 //
 // This is a beam search that places one step at a time, backward from dinner. It only proposes an
 // order: schedule.stet sets the times, so a mistake here can make a plan slow but not wrong.
-import ./kitchen { Job, OvenTimes, Temperature, can_share_oven }
+import ./kitchen { Job, Needs, OvenTimes }
 import ./schedule { Slot, latest_end, running_order }
 
 // Roughly how many numbers one search may copy, which keeps it quicker than typing. On a longer
@@ -16,7 +16,7 @@ const default_effort = 400_000
 type Draft {
   steps_left: List<Size>,
   // When each dish's placed steps begin, when the hands' do, and then for each use of the oven,
-  // when it has to start changing for another dish.
+  // when it has to be over, so that the oven is ready for the placed steps.
   busy_from: List<Int>,
   hands_minutes_left: Int,
   // The least that the whole plan can take, from when the oven is put on, and the least that the
@@ -31,8 +31,13 @@ type Move { dish: Size, step: Size, previous: Size? }
 
 type Candidate { draft: Draft, move: Move, cost: (Int, Int, Int) }
 
-// A temperature that a dish wants.
-type OvenUse { dish: Size, temperature: Temperature }
+// What a dish wants of the oven. Its steps that differ in nothing else are one use.
+type OvenUse { dish: Size, job: Job }
+
+fn OvenUse.new(dish: Size, job: Job) -> OvenUse {
+  needs = Needs { ..job.needs, hands: false, burner: false }
+  OvenUse { dish, job: Job { ..job, minutes: 1, needs } }
+}
 
 // A dish's first steps, which are still to be placed.
 type Lead {
@@ -123,8 +128,8 @@ fn Problem.new(goal: Goal, dishes: [List<Job>], fixed: [Slot], oven: OvenTimes) 
 
       lead.minutes += job.minutes
       if job.needs.hands { lead.last_in_hands = lead.minutes }
-      if job.needs.oven is some(temperature) {
-        use = OvenUse { dish, temperature }
+      if job.needs.holds_oven() {
+        use = OvenUse.new(dish, job)
         problem.oven_uses.push_unique(use)
         lead.last_in_oven = (problem.oven_index(use), lead.minutes)
       }
@@ -179,8 +184,8 @@ fn Problem.extend(self, before: Draft, dish: Size) -> Candidate {
 
   var end = draft.busy_from[dish]
   if job.needs.hands { end = max(end, draft.busy_from[@hands_index()]) }
-  if job.needs.oven is some(temperature) {
-    end = max(end, draft.busy_from[@oven_index(OvenUse { dish, temperature })])
+  if job.needs.holds_oven() {
+    end = max(end, draft.busy_from[@oven_index(OvenUse.new(dish, job))])
   }
 
   end = -latest_end(@fixed, dish, job, @oven, deadline: -end)
@@ -195,14 +200,18 @@ fn Problem.extend(self, before: Draft, dish: Size) -> Candidate {
     draft.least_overall = max(draft.least_overall, start + draft.hands_minutes_left)
   }
 
-  if job.needs.oven is some(temperature) {
+  if job.needs.oven is not none {
     draft.least_overall = max(draft.least_overall, start + @oven.heat)
+  }
+
+  if job.needs.holds_oven() {
     for at, other in @oven_uses {
       edit busy_from = draft.busy_from[@hands_index() + 1 + at]
-      if busy_from < start + @oven.change
-          and other.dish != dish
-          and not can_share_oven(temperature, other.temperature) {
-        busy_from = start + @oven.change
+      over_by = start + @oven.gap(other.job, job, is_same_dish: other.dish == dish)
+      if busy_from < over_by
+          and (other.dish != dish or other.job.needs.oven_off)
+          and other.job.needs.clashes_in_oven_with(job.needs) {
+        busy_from = over_by
         @allow_for(edit draft, other.dish)
       }
     }

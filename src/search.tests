@@ -1,6 +1,6 @@
 import random
 import ./heating
-import ./jobs { burner, hands, none_prompt, oven, unstated_oven, waiting }
+import ./jobs { burner, hands, none_prompt, oven, oven_off, unstated_oven, waiting }
 import ./kitchen { Minutes, Needs }
 
 fn minutes_needed(
@@ -107,17 +107,27 @@ fn is_allowed(steps: [(Int, Job, Int?)], placed: [Int], start: Int, times: OvenT
         and placed[at] < start + job.minutes + times.change {
       return false
     }
+
+    is_before = start + job.minutes + reheating(job, other, times) <= placed[at]
+    is_after = other_end + reheating(other, job, times) <= start
+    if (job.needs.oven_off or other.needs.oven_off)
+        and [job, other].all(one => one.needs.oven_off or one.needs.oven is not none)
+        and not (is_before or is_after) {
+      return false
+    }
   }
 
   true
 }
 
+fn reheating(first: Job, second: Job, times: OvenTimes) -> Int {
+  if first.needs.oven_off and second.needs.oven is not none { times.heat } else { 0 }
+}
+
 // The oven's times are on the scale of the steps', so that the model can try every start.
 type Brief = Int where 0 <= it <= 3
 
-test "no plan for a small dinner starts later" (seed: u32, heat: Brief, change: Brief) {
-  times = OvenTimes { heat, change }
-  dishes = random_dishes(seed, 3, 3)
+fn expect_latest_start(dishes: [List<Job>], times: OvenTimes) {
   var steps = List<(Int, Job, Int?)>(), placed = List<Int>()
   for at, dish in dishes {
     for job in dish { steps.push((at, job, none)) }
@@ -126,6 +136,24 @@ test "no plan for a small dinner starts later" (seed: u32, heat: Brief, change: 
   needed = minutes_needed(dishes, times)
   expect not fits_in(needed - 1, steps, times, edit placed)
   expect fits_in(needed, steps, times, edit placed)
+}
+
+test "no plan for a small dinner starts later" (seed: u32, heat: Brief, change: Brief) {
+  expect_latest_start(random_dishes(seed, 3, 3), OvenTimes { heat, change })
+}
+
+test "nor does any that turns the oven off" (seed: u32, heat: Brief, change: Brief) {
+  var dishes = random_dishes(seed, 3, 2), rng = random.new(seed)
+  for edit jobs in dishes {
+    edit job = jobs[rng.below(jobs.size)]
+    match rng.below(3) {
+      0 => job = oven_off(job.minutes)
+      1 => job.needs.oven_off = true
+      else => {}
+    }
+  }
+
+  expect_latest_start(dishes, OvenTimes { heat, change })
 }
 
 // Where a dish's prompt steps begin, in the ticket's words.
