@@ -32,7 +32,8 @@
 15. Once it's cooked, a dish that I serve at once is never left waiting just so that I can start
     later.
 16. A temperature that these rules read as my food's never changes the plan's times or its oven.
-17. A page that a new rule doesn't touch keeps the plan that it had before the program knew that
+17. The oven is never off while a dish is cooking in it.
+18. A page that a new rule doesn't touch keeps the plan that it had before the program knew that
     rule.
 
 ## Other rules
@@ -168,8 +169,16 @@
   up to 200" heats it. Turning it down or off, or heating the grill, is never skipped.
 - A skipped step's brackets read `[no oven step follows]` if no later step of its own dish holds the
   oven. A grill step does, and another skipped step doesn't.
-- "Turn the oven off" is an oven step, so an hour or more after the baking, the plan heats the oven
-  for it.
+- A step that turns or switches the oven off has it to itself, needs no oven row and isn't flagged
+  for a temperature. Afterwards the oven is cold, even for the same dish. "With the oven turned off"
+  counts, and "don't turn the oven off" and the oven's light, fan or timer don't.
+- So does turning off "it" or "the heat", right after an oven step or after baking in the same step.
+  That's a burner's heat if the step uses or names one, or goes on to cook.
+- A step that cooks in the oven and turns it off, as "Bake for an hour and turn the oven off" does,
+  is heated for and reads "oven 180°C". It has the oven to itself, and leaves it cold.
+- Right after any of those, a step leaves the dish in the oven that's off if it names the oven, and
+  doesn't cook, put the dish in, heat the oven or give a temperature. Unless the dish was just taken
+  out, so does a bare "leave", a wait "inside", and a step about the door. Several can follow.
 - Below any serving time and above the first title, "The oven takes 20 minutes to heat" and "The
   oven takes 5 minutes to change" set those times, in any case, with or without a period. The number
   is in digits, from 0 to 60, and "minute" will do. They aren't steps, and of two alike the last

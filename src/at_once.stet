@@ -24,7 +24,9 @@ spec fn is_cooked(steps: [Step], step: Int) -> Bool {
     and every later in step + 1..steps.size { not cooks(steps[later]) }
 }
 
-spec fn holds_heat(step: Step) -> Bool { step.job.needs.oven is not none or step.job.needs.burner }
+spec fn holds_heat(step: Step) -> Bool {
+  step.job.needs.oven is not none or step.job.needs.oven_off or step.job.needs.burner
+}
 
 spec fn cooks(step: Step) -> Bool { holds_heat(step) and not step.only_turns_off }
 
@@ -39,4 +41,4 @@ pub fn prompt_from(dish: Dish) -> Size {
     else dish.steps.size - 1
 }
 
-fn uses_heat(step: Step) -> Bool { step.job.needs.burner or step.job.needs.oven is not none }
+fn uses_heat(step: Step) -> Bool { step.job.needs.burner or step.job.needs.holds_oven() }

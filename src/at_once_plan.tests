@@ -145,7 +145,7 @@ test "the soufflé isn't baked early because I turn the oven off after it" {
   dishes = "{souffle("Turn the oven off. Serve at once.")}\n\n{stew}"
   expect rows_for(dishes).last_items(3) == [
     "6:38pm  Soufflé: Bake at 200 for 20 minutes. [oven 200°C until 6:58pm]",
-    "6:58pm  Soufflé: Turn the oven off. [oven 200°C until 6:59pm] ? no time found",
+    "6:58pm  Soufflé: Turn the oven off. [oven off until 6:59pm] ? no time found",
     "6:59pm  Soufflé: Serve at once. [hands until 7:00pm] ? no time found",
   ]
 }

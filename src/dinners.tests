@@ -82,6 +82,12 @@ pub fn Dinner.heat(self) -> Int { @own_heat else 15 }
 
 pub fn Dinner.change(self) -> Int { @own_change else 10 }
 
+// Returns the minutes that the oven needs between two steps that take turns.
+pub fn Dinner.wait(self, first: Written, second: Written) -> Int {
+  change = if first.needs_change_for(second) { @change() } else { 0 }
+  max(change, if first.kind.leaves_oven_off() and second.kind.heat != "" { @heat() } else { 0 })
+}
+
 // Returns the steps in the order that they have on the page. A dish is only left in an oven that it
 // has just turned off.
 pub fn Dinner.steps(self) -> List<Written> {

@@ -84,8 +84,12 @@ spec fn needs_words(needs: Needs) -> [u8] {
     (false, false) => ""
   }
 
-  temperature = needs.oven else return if others == "" { "waiting" } else { others }
-  others + (if others == "" { "" } else { " + " }) + oven_words(temperature)
+  if needs.oven is none and not needs.oven_off {
+    return if others == "" { "waiting" } else { others }
+  }
+
+  lead = others + (if others == "" { "" } else { " + " })
+  if needs.oven is some(temperature) { lead + oven_words(temperature) } else { lead + "oven off" }
 }
 
 spec fn oven_words(temperature: Temperature) -> [u8] {

@@ -560,7 +560,7 @@ test "a step with a time, another job or another purpose isn't skipped" {
     "Turn the oven {each("off", "up", "down", "down to 160")}.",
   )
 
-  expect steps_in(step).map(read => (read.is_skipped, read.job.needs.oven is none))
+  expect steps_in(step).map(read => (read.is_skipped, not read.job.needs.holds_oven()))
     == [(false, false)]
 }
 
@@ -1209,4 +1209,79 @@ test "a job after \"until\" needs what it would without the description" (
   rest = "{joint} {job}{each(" for 30 minutes", "")}. Cook for a further 5 minutes. Bake."
   start = "{after(history)}{first}"
   expect jobs_in("{start} until {until.words}{rest}") == jobs_in("{start}{rest}")
+}
+
+const off = Needs { oven_off: true }
+
+table SwitchingOff | words: Str {
+  turn             | "turn the oven off"
+  off_first        | "switch off your fan oven"
+  no_article       | "turn oven off"
+  with_hob         | "turn off the hob and the oven"
+  ovens_heat       | "turn the oven's heat right off"
+}
+
+test "turning the oven off holds it, and so does leaving the dish there" (
+  history: History,
+  switch: SwitchingOff,
+  before: Break,
+) {
+  start = "{after(history)}Now {switch.words}"
+  stay = each(
+    "leave in the oven for 2 hours",
+    "let it cool in the oven with the door ajar",
+    "keep warm for 10 minutes in the oven",
+    "leave to cook in the oven's residual heat",
+    "leave for an hour",
+  )
+
+  expect_last_step("{start}.", off)
+  expect_last_step("{start} and {stay}.", off)
+  expect_last_step("{start}{before.words}{stay}{before.words}{stay}.", off)
+  expect_last_step("{start}. {stay}. Bake for 5 minutes.", oven(160))
+}
+
+test "any other step after that is read as it would be anyway" (switch: SwitchingOff) {
+  (step, needs) = each(
+    ("Cool for 30 minutes.", Needs {}),
+    ("Leave for an hour on a wire rack.", Needs {}),
+    ("Take it out. Leave for an hour.", Needs {}),
+    ("Return to the oven for 10 minutes.", oven(160)),
+    ("Leave in the oven at 100 for an hour.", oven(100)),
+    ("Turn the oven back on.", oven(160)),
+    ("Finish under the grill.", grill),
+  )
+
+  expect_last_step("{after([])}Now {switch.words}. {step}", needs)
+  expect_last_step("{after([])}Take it out and {switch.words}. Leave for an hour.", Needs {})
+}
+
+test "a step that cooks and then turns the oven off has its heat too" (switch: SwitchingOff) {
+  cooking =
+    each("Bake for 30 minutes", "Roast until golden", "Put in the oven", "Give it 5 minutes")
+  words = each(switch.words, "turn it off")
+  if cooking == "Give it 5 minutes" and words == "turn it off" { return }  // That names no oven.
+  expect_last_step("{after([])}{cooking}{each(" and", ",")} {words}.", Needs {
+    ..oven(160),
+    oven_off: true,
+  })
+}
+
+test "the oven is only turned off where the words mean that" {
+  (steps, is_off) = each(
+    ("Bake. Turn off the heat.", true),
+    ("Bake. Remove from the oven and switch it off.", true),
+    ("Bake. Cool for an hour with the oven turned off.", true),
+    ("Bake. Turn the oven off. Let it cool inside overnight.", true),
+    ("Bake. Do not turn the oven off.", false),
+    ("Bake. Turn off the oven timer.", false),
+    ("Bake. Turn it off the tray.", false),
+    ("Bake. Turn off the heat under the sauce.", false),
+    ("Bake. Simmer for 5 minutes and turn off the heat.", false),
+    ("Bake. Turn off the heat and return to the oven for 5 minutes.", false),
+    ("Simmer. Turn off the heat.", false),
+    ("Turn the oven on and take the pan off the heat.", false),
+  )
+
+  expect steps_in(steps).last()?.job.needs.oven_off == is_off
 }

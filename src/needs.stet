@@ -1,5 +1,6 @@
 // Works out whether a step needs hands, a burner or the oven.
 import ./kitchen { Needs, Temperature }
+import ./oven_off { find_switch, leaves_in_oven, takes_dish_out }
 import ./places {
   Place, is_oven_at, is_under_grill, mentions_burner, mentions_cookware, mentions_grill,
   mentions_oven, mentions_oven_dish, mentions_tray, names_burner, names_resting_place,
@@ -21,6 +22,9 @@ table action_at(place: Place) -> Action {
 // What a step with no time, or the words after a step's time, leave ready for the next one.
 type Preparation = put(Place) | tray_or_hot_oven
 
+// Where the dish is, just after a step that leaves the oven off.
+type Cooling = inside | taken_out
+
 // Reads one dish's steps in order, since "bake for ten minutes more" depends on what came before.
 pub type NeedsReader {
   temperature: Temperature = :unstated,
@@ -29,6 +33,7 @@ pub type NeedsReader {
   follows_oven_step: Bool = false,
   last_cooked: Place? = none,
   preparation: Preparation? = none,
+  cooling: Cooling? = none,
 }
 
 pub fn NeedsReader.new() -> NeedsReader { NeedsReader {} }
@@ -65,6 +70,8 @@ pub fn NeedsReader.read(edit self, written: [Word], written_time: TimePhrase?) -
   uses_oven =
     action is :bake or uses_grill or mentions_oven(words) or found.any(verb => verb.action is :bake)
   uses_burner = action is :fry | :boil or (not uses_oven and mentions_burner(words))
+
+  (uses_heat, oven_off) = @read_oven_off(words, time, action, uses_oven, uses_burner)
 
   if uses_oven and turns_oven_to_unknown(written, uses_burner) { stated = :unstated }
   if uses_oven and stated is some(temperature) {
@@ -113,8 +120,36 @@ pub fn NeedsReader.read(edit self, written: [Word], written_time: TimePhrase?) -
   Needs {
     hands: action is :work | :fry or needs_watching(words),
     burner: uses_burner,
-    oven: if uses_oven { temperature } else { none },
+    oven: if uses_heat { temperature } else { none },
+    oven_off,
   }
+}
+
+// Returns whether a step needs the oven's heat, and whether it leaves the oven off.
+fn NeedsReader.read_oven_off(
+  edit self,
+  words: [Word],
+  time: TimePhrase?,
+  action: Action,
+  uses_oven: Bool,
+  uses_burner: Bool,
+) -> (Bool, Bool) {
+  was_cooling = @cooling.take()
+  is_after_baking = @follows_oven_step and @last_cooked is not some(:burner)
+  uses_heat = if find_switch(words) is some(switch)
+      and (switch.names_oven or (not uses_burner and switch.is_ovens(words, is_after_baking))) {
+    uses_oven and switch.needs_heat(words, time, is_bake: action is :bake)
+  } else if was_cooling is not none
+      and action is not :grill
+      and not heats_oven(words, action)
+      and leaves_in_oven(words, is_inside: was_cooling is some(:inside)) {
+    false
+  } else {
+    return (uses_oven, false)
+  }
+
+  @cooling = if takes_dish_out(words) { :taken_out } else { was_cooling else :inside }
+  (uses_heat, true)
 }
 
 // Returns whether a step that's in the oven turns it up or down, and doesn't say to what. In "heat

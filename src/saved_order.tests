@@ -121,9 +121,7 @@ fn can_overlap(a: Written, b: Written) -> Bool {
 
 // Returns the soonest that `later` can begin, if it has to wait for `row`.
 fn soonest_after(dinner: Dinner, row: Row, later: Written) -> Int {
-  change = if row.step.needs_change_for(later) { dinner.change() } else { 0 }
-  heat = if row.step.kind.leaves_oven_off() and later.kind.heat != "" { dinner.heat() } else { 0 }
-  row.end - max(change, heat)
+  row.end - dinner.wait(row.step, later)
 }
 
 fn expect_rules_kept(dinner: Dinner, rows: [Row]) {

@@ -205,12 +205,7 @@ test "the marked steps and the oven's minutes run without a break from the start
       return
     }
 
-    wait = if step_in(dinner, row).needs_change_for(step_in(dinner, next)) {
-      dinner.change()
-    } else {
-      0
-    }
-
+    wait = dinner.wait(step_in(dinner, row), step_in(dinner, next))
     expect next.words().get(1) == dinner.clock(dinner.minutes_before(until, 0) - wait)
   }
 }

@@ -68,6 +68,7 @@ pub fn needs_text(needs: Needs) -> Text {
   if needs.hands { parts.push("hands") }
   if needs.burner { parts.push("burner") }
   if needs.oven is some(temperature) { parts.push(oven_text(temperature)) }
+  if needs.oven is none and needs.oven_off { parts.push("oven off") }
   if parts.is_empty() { "waiting" } else { parts.join(" + ") }
 }
 
