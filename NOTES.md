@@ -179,6 +179,9 @@
 - Right after any of those, a step leaves the dish in the oven that's off if it names the oven, and
   doesn't cook, put the dish in, heat the oven or give a temperature. Unless the dish was just taken
   out, so does a bare "leave", a wait "inside", and a step about the door. Several can follow.
+- No other dish gets the oven between those steps, and if one of them may not wait, nor may those
+  before it. If one before the last needs hands or heat, they take the oven before a dish that's
+  served at once does, and if they're that dish's own, no other has the oven after them.
 - Below any serving time and above the first title, "The oven takes 20 minutes to heat" and "The
   oven takes 5 minutes to change" set those times, in any case, with or without a period. The number
   is in digits, from 0 to 60, and "minute" will do. They aren't steps, and of two alike the last

@@ -3,12 +3,15 @@
 import ./page { Dish, Step }
 
 // The dish is served at once, and from this step on it's cooked, or has no more need of a burner or
-// the oven. Its last step is always prompt.
+// the oven. Its last step is always prompt, and so is one that has the oven off for a prompt step.
 pub spec fn is_prompt(dish: Dish, step: Int) -> Bool {
   steps = dish.steps
   0 <= step < steps.size
     and steps[steps.size - 1].says_serve_at_once
-    and (step == steps.size - 1 or is_done_with_heat(steps, step) or is_cooked(steps, step))
+    and any at in step..steps.size {
+      (at == steps.size - 1 or is_done_with_heat(steps, at) or is_cooked(steps, at))
+        and every later in step + 1..at + 1 { steps[later].job.off_before > 0 }
+    }
 }
 
 spec fn is_done_with_heat(steps: [Step], step: Int) -> Bool {
@@ -36,9 +39,11 @@ pub fn prompt_from(dish: Dish) -> Size {
   claim every step in 0..dish.steps.size { is_prompt(dish, step) == (step >= result) }
 
   if dish.steps.last()?.says_serve_at_once != true { return dish.steps.size }
-  dish.steps.find_last_where(step => uses_heat(step) and not step.only_turns_off)
+  var first = dish.steps.find_last_where(step => uses_heat(step) and not step.only_turns_off)
     else dish.steps.find_last_where(step => uses_heat(step))
     else dish.steps.size - 1
+  while first > 0 and dish.steps[first].job.off_before > 0 { first -= 1 }
+  first
 }
 
 fn uses_heat(step: Step) -> Bool { step.job.needs.burner or step.job.needs.holds_oven() }

@@ -149,3 +149,15 @@ test "the soufflé isn't baked early because I turn the oven off after it" {
     "6:59pm  Soufflé: Serve at once. [hands until 7:00pm] ? no time found",
   ]
 }
+
+test "buns are left in the oven while the beef rests, if turning it off fits there too" {
+  (off, minutes, time) = each(
+    ("Turn the oven off.", 29, "6:30pm"),
+    ("Turn the oven off.", 30, "5:04pm"),
+    ("Turn the oven off and cut a slit in each.", 10, "5:24pm"),
+  )
+
+  beef = "Beef\nRoast at 200 for 40 minutes. Whisk the gravy for 30 minutes and serve at once."
+  buns = "Buns\nBake at 200 for 20 minutes. {off} Leave in the oven for {minutes} minutes."
+  expect time_of(off, "{beef}\n\n{buns}") == time
+}

@@ -14,7 +14,17 @@ pub data Needs {
   oven_off: Bool = false,
 }
 
-pub data Job { minutes: Minutes, needs: Needs }
+// No other dish may use the oven between turning it off and leaving a dish in it. `off_before` has
+// the minutes of such steps just before this one. They're `loose` if one of them has to wait for
+// hands or heat too, so that those minutes may not be room enough.
+pub data Job { minutes: Minutes, needs: Needs, off_before: Size = 0, is_loose: Bool = false }
+
+// Ties a dish's next step to this one, if that leaves the dish in the oven that this one has off.
+pub fn Job.tie_to(edit self, edit next: Job) {
+  if not @needs.oven_off or not next.needs.oven_off or next.needs.oven is not none { return }
+  @is_loose = @is_loose or @needs.hands or @needs.oven is not none
+  (next.off_before, next.is_loose) = (@off_before + @minutes, @is_loose)
+}
 
 pub type Allowance = Int where 0 <= it <= 60
 
@@ -39,8 +49,14 @@ fn Needs.differs_from(self, other: Needs) -> Bool {
 }
 
 // Returns the minutes that have to pass between two steps that take turns. A dish's recipe allows
-// for its own changes of temperature, but not for heating the oven again.
+// for its own changes of temperature, but not for heating the oven again. Another dish leaves room
+// for the steps that turn the oven off.
 pub fn OvenTimes.gap(self, earlier: Job, later: Job, is_same_dish: Bool) -> Int {
+  if later.needs.oven is none {
+    is_rival = not is_same_dish and earlier.needs.holds_oven() and later.needs.oven_off
+    return if is_rival { later.off_before } else { 0 }
+  }
+
   change = if not is_same_dish and earlier.needs.differs_from(later.needs) { @change } else { 0 }
-  if earlier.needs.oven_off and later.needs.oven is not none { max(change, @heat) } else { change }
+  if earlier.needs.oven_off { max(change, @heat) } else { change }
 }

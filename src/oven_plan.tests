@@ -306,3 +306,13 @@ test "a dish that's left in the oven once it's off has it to itself" {
     "5:00pm  Pavlova: Leave in the oven for 2 hours. [oven off until 7:00pm]",
   ]
 }
+
+test "no dish gets the oven between turning it off and leaving the pavlova in it" {
+  pavlova = "Pavlova\nBake at 150 for an hour. Turn the oven off. Leave in the oven for 2 hours."
+  lamb = "Lamb\nMarinate for 5 hours. Roast at 150 for 30 minutes. Cool for 2 hours."
+  expect rows_for("{pavlova}\n\n{lamb}")[3..6] == [
+    " 2:14pm  Pavlova: Turn the oven off. [oven off until 2:15pm] ? no time found",
+    " 2:15pm  Pavlova: Leave in the oven for 2 hours. [oven off until 4:15pm]",
+    " 4:15pm  Heat the oven to 150°C. [ready at 4:30pm]",
+  ]
+}

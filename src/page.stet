@@ -116,7 +116,10 @@ fn read_lines(text: Str, reads_oven: Bool) -> Page {
     line = trimmed(text, line.start + bullets.read(line.of(text)), line.end) else continue
     for span in steps_in_line(text, line, label) {
       if reads_oven and page.has_no_title() and page.oven.read(text, span) { continue }
-      page.dishes[page.dishes.size - 1].steps.push(read_step(text, span, edit needs_reader))
+      var step = read_step(text, span, edit needs_reader)
+      edit steps = page.dishes[page.dishes.size - 1].steps
+      if edit steps.last() is some(before) { before.job.tie_to(edit step.job) }
+      steps.push(step)
     }
   }
 

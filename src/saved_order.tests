@@ -95,14 +95,12 @@ fn expect_oven_right(dinner: Dinner, rows: [Row], oven_rows: [OvenRow]) {
   }
 }
 
-// No oven row comes from when a dish turns the oven off until it's no longer left there. Two dishes
-// that are served at once can come between each other's steps.
+// No oven row comes from when a dish turns the oven off until it's no longer left there.
 fn expect_oven_left_off(rows: [Row], oven_rows: [OvenRow]) {
-  served_count = [0, 1, 2, 3].count(dish => not rows_with_no_wait(rows, dish).is_empty())
   for at, row in rows {
     if row.is_in_oven() or not row.step.kind.leaves_oven_off() { continue }
     before = rows[..at].last_where(other => other.step.dish == row.step.dish)
-    from = if row.step.kind is :leave_in and served_count < 2 { before?.end } else { none }
+    from = if row.step.kind is :leave_in { before?.end } else { none }
     expect not oven_rows.any(task => (from else row.start) >= task.start > row.end)
   }
 }

@@ -299,11 +299,13 @@ pub fn latest_end(placed: [Slot], dish: Size, job: Job, oven: OvenTimes, deadlin
 }
 
 // A new step goes ahead of the placed ones that it takes turns with. But another dish's prompt step
-// was placed out of turn, so the time after it can still be used.
+// was placed out of turn, so the time after it can still be used. That's not so for the oven if
+// either step is loose, since the one might come between the other and a step that it's tied to.
 fn Slot.is_in_way(self, dish: Size, job: Job, end: Int, oven: OvenTimes) -> Bool {
   if not @excludes(dish, job) { return false }
   fits_after = @is_prompt
     and @dish != dish
+    and not ((@job.is_loose or job.is_loose) and @job.needs.clashes_in_oven_with(job.needs))
     and @end + oven.gap(@job, job, is_same_dish: false) <= end - job.minutes
   end + @gap(dish, job, oven) > @start and not fits_after
 }

@@ -24,6 +24,8 @@ type Draft {
   least_overall: Int,
   least_together: Int,
   last_move: Size?,
+  // A dish that's left in the oven goes next, so that nothing comes after it turns the oven off.
+  next_dish: Size? = none,
 }
 
 // The moves of all drafts are kept in one list, where each points to the one before it.
@@ -98,7 +100,9 @@ fn Problem.search(self, effort: Size) -> List<List<Int>> {
     var candidates = List<Candidate>()
     for draft in drafts {
       for dish, left in draft.steps_left {
-        if left > 0 { candidates.push(@extend(draft, dish)) }
+        if left > 0 and (draft.next_dish else dish) == dish {
+          candidates.push(@extend(draft, dish))
+        }
       }
     }
 
@@ -181,6 +185,7 @@ fn Problem.extend(self, before: Draft, dish: Size) -> Candidate {
   draft.steps_left[dish] -= 1
   step = draft.steps_left[dish]
   job = @dishes[dish][step]
+  draft.next_dish = if job.off_before > 0 { dish } else { none }
 
   var end = draft.busy_from[dish]
   if job.needs.hands { end = max(end, draft.busy_from[@hands_index()]) }
