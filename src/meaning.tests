@@ -1285,3 +1285,60 @@ test "the oven is only turned off where the words mean that" {
 
   expect steps_in(steps).last()?.job.needs.oven_off == is_off
 }
+
+type Moment = Int where 1 <= it <= 200
+
+test "a time that only says when adds no step and no minutes, and sets no oven" (
+  task: Task,
+  minutes: FewMinutes,
+  moment: Moment,
+) {
+  time = each("{moment} minutes", "about {moment} secs", "{moment}-{moment + 5} min", "an hour")
+  aside = each(
+    ", checking at {time}",
+    " and turn at {time}",
+    " (look at {time})",
+    ", adding the tomatoes {time} before the end",
+    ", and {time} before the end of cooking add the peas",
+  )
+
+  step = "{task.words} for {minutes} minutes{aside}"
+  job = Job { minutes, needs: needs_of(task) }
+  expect steps_in("{step}.").map(read => (read.text, read.job)) == [("{step}.", job)]
+  expect jobs_in("{step}, and simmer for 5 minutes.") == [job, Job { minutes: 5, needs: burner }]
+}
+
+test "a time in brackets right after a step's own is a choice, with no \"if\"" (
+  task: Task,
+  minutes: FewMinutes,
+  other: FewMinutes,
+) {
+  lead = each("", "or about ", "for the large ones, ", "small ones take ")
+  case = each("", " in all", " for large ones", " from frozen, covered")
+  step = "{task.words} for {minutes} minutes ({lead}{other} minutes{case})"
+  job = Job { minutes: max(minutes, other), needs: needs_of(task) }
+  expect steps_in("{step}.").map(read => (read.text, read.job)) == [("{step}.", job)]
+  expect jobs_in("{step}, rest for 5 minutes.") == [job, Job { minutes: 5, needs: Needs {} }]
+}
+
+test "it isn't one if it's extra, has a job of its own, or comes later" (
+  first: FewMinutes,
+  second: FewMinutes,
+) {
+  later = each(
+    "({second} minutes more for large ones)",
+    "(plus {second} minutes)",
+    "(+{second} minutes for large ones)",
+    "(add on {second} minutes for large ones)",
+    "(rest for {second} minutes)",
+    "(and cool for {second} minutes)",
+    "(then {second} minutes uncovered)",
+    "(make the sauce for {second} minutes)",
+    "({second} minutes to cool)",
+    "({second} minutes resting)",
+    "({first} minutes in all, rest for {second} minutes)",
+    "and chill ({second} minutes)",
+  )
+
+  expect jobs_in("Bake for {first} minutes {later}.").map(job => job.minutes) == [first, second]
+}
