@@ -77,6 +77,8 @@
   final 5 minutes" is counted. "After about 5 minutes" and "at 5-minute intervals" aren't, and
   neither is "the first" time in an aside ("covered for the first 5 minutes"), or the age in "a
   day-old loaf".
+- Nor is a time right after "at" or "at about", or one that "before the end" follows. It begins no
+  step, and isn't a serving time or a temperature. "Bake at 100 120 minutes" is still 120 minutes.
 - In a step that already has a time, one right after "and up to" or "or up to" only says how long
   the food can be left. It isn't counted and begins no step. The same goes if the words since the
   time before include "up to", "preferably" or "ideally", and are otherwise only "and", "or", "for"
@@ -92,6 +94,7 @@
   choice. It begins no step, and the longer counts. It isn't a choice if it's extra ("5 minutes more
   if frozen"), or if another job comes first ("and chill (2 hours if you can)"). A rate with a
   choice still counts as no time. The step's own time is the one that's underlined.
+- Brackets that open right after the step's own time, or after a choice, need no "if". Their time isn't a choice if it's extra ("plus", "+", "add on"), or has a job: a cooking verb, "then" or words such as "make the" before it, or "to cool" or "resting" after it.
 - A step with no time stays in the plan as a one-minute job, so that it can't share a minute with a
   job that it clashes with.
 - The last cooking verb before the time says what a step needs. A step with none that's known is

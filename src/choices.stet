@@ -1,7 +1,7 @@
 // Finds the asides that give a step's time for another case, as in "(25 minutes if frozen)".
 import ./times { TimePhrase, only_offers_limit, phrase_at }
-import ./verbs { next_job_at }
-import ./words { Word, has_any, is_content, skip, text_at }
+import ./verbs { is_waiting, next_job_at, opening_verb, verbs_up_to }
+import ./words { Word, before_hedge, has_any, is_content, skip, text_at }
 
 // The words from `first` up to `end`.
 pub data Aside { first: Size, end: Size }
@@ -13,6 +13,39 @@ pub fn choice_around(words: [Word], from: Size, time: TimePhrase) -> Aside? {
     else after_or(words, from, time)
     else in_shared_brackets(words, from, time))
   if next_job_at(words, from, aside.first) is none { aside } else { none }
+}
+
+// Brackets that open at `from`, right after the time before, need no "if", as in "90 minutes (1½
+// hours)". The aside ends early if more work follows in them.
+pub fn choice_right_after(words: [Word], from: Size, time: TimePhrase) -> Aside? {
+  if words[from].text is not "(" | "[" { return none }
+  end = bracket_end(words, from + 1) else words.size
+  if end < time.end
+      or adds_work(words[from + 1..before_hedge(words, time.first)])
+      or names_job(words[time.end..end]) {
+    return none
+  }
+
+  job_at = next_job_at(words, time.end, end) else end
+  size = words[time.end..job_at].find_where(word => word.text == "plus") else job_at - time.end
+  Aside { first: from, end: time.end + size }
+}
+
+// As in "plus", "rest for" or "make the sauce for". "Allow 25 minutes" is no job.
+fn adds_work(lead: [Word]) -> Bool {
+  has_object = text_at(lead, 1) is "the" | "it" | "them"
+    and text_at(lead, 0) is not "for" | "in" | "on" | "with" | "or"
+  has_object
+    or has_any(lead.first_items(1), ["and", "+"])
+    or has_any(lead, ["plus", "add", "extra", "another", "further", "then", "meanwhile"])
+    or verbs_up_to(lead, lead.size)
+      .any(verb => verb.at < lead.size - 1 or lead[verb.at].text != "allow")
+}
+
+// As in the words after the time in "5 minutes to cool" or "5 minutes resting".
+fn names_job(rest: [Word]) -> Bool {
+  if text_at(rest, 0) == "to" { return opening_verb(rest[1..].first_items(1)) is not none }
+  is_waiting(text_at(rest, skip(rest, 0, ["of", "for"])))
 }
 
 // Returns whether the words before a time say no more than which case it's for.

@@ -359,3 +359,8 @@ test "a line with the food's temperature starts no dish" {
   expect read("Pie\nBake at 180.\n\nCheck it is at 75C\nSlice.").dishes.map(dish => dish.steps.size)
     == [3]
 }
+
+test "a time after \"at\" isn't taken for the serving time" {
+  page = read("{each("Check at 10 minutes", "Serve at 10 minutes past")}.")
+  expect page.serving is none and page.dishes[0].steps[0].flags() == [:no_time]
+}

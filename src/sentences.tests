@@ -52,8 +52,10 @@ test "no step begins in the middle of a time" {
     "Roast for 3 hours, uncovered for the final 1 hour and 15 minutes,|rest for 10 minutes",
     "Fry for 2 minutes, stirring every 5 minutes|for 20 minutes",
     "Roast for 20 minutes before|resting for between 30 minutes and an hour",
-    "overnight every 5 and half minutes Dinner at|7 minutes .",
-    "lowering 9 minutes Dinner at|7 minutes the first|overnight",
+    "overnight every 5 and half minutes Dinner at 7 minutes .",
+    "overnight every 5 and half minutes Dinner in|7 minutes .",
+    "lowering 9 minutes Dinner at 7 minutes the first|overnight",
+    "lowering 9 minutes Dinner in|7 minutes the first|overnight",
     "Roast for 10 minutes, turning every 2 to 3 minutes|at 180 for 20 minutes",
   )
 

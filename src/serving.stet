@@ -1,6 +1,6 @@
 // Reads the serving time, and tells the time of day some minutes before it.
 import ./amounts { amount_at }
-import ./times { find_times }
+import ./times { find_phrases }
 import ./verbs { opening_verb }
 import ./words { Word, has_any, is_content, skip, text_at }
 
@@ -15,7 +15,8 @@ pub data ServingTime { minute: MinuteOfDay, uses_am_pm: Bool }
 // be unfinished or wrong. Below a heading it has to be plain, since it could be a dish's first
 // step.
 pub fn is_about_serving(sentence: [Word], is_first_line: Bool = true) -> Bool {
-  if not find_times(sentence).is_empty() { return false }
+  // "Check at 10 minutes" has no time that counts, but it has no time of day either.
+  if find_phrases(sentence).any(time => not time.is_within_another(sentence)) { return false }
 
   has_clock = read(sentence) is not none
   names_meal = is_meal(text_at(sentence, 0))

@@ -9,7 +9,7 @@ import ./words { Word, before_hedge, has_any, is_liquid, skip, text_at }
 const lowest_bare_fahrenheit = 300
 
 // A smaller number with no scale is something else, as in "bake in 2 to 3 batches".
-const lowest_bare_celsius = 50
+pub const lowest_bare_celsius = 50
 
 // Returns the first temperature, since "200C (400F)" says one thing twice. If the step goes on to
 // change the oven, there's no one temperature that another dish could share, so it's `unstated`.
@@ -109,8 +109,10 @@ pub fn temperature_at(words: [Word], at: Size) -> Temperature? {
     else => {}
   }
 
-  // "Up to 50-60 minutes" and "48 to 72 hours" are times.
-  if lead == "to" and phrase_at(words, at) is not none { return none }
+  // "Up to 50-60 minutes", "48 to 72 hours" and "turning at 50-60 minutes" are times.
+  if phrase_at(words, at) is some(time) and (lead == "to" or time.only_says_when(words)) {
+    return none
+  }
 
   is_temperature = has_scale
     or lead is "at" | "to" | "@" | "oven"

@@ -1,8 +1,10 @@
 // Finds the phrases in a sentence that say how long something takes.
 import ./amounts { Amount, amount_at, fraction_at, spelled_at }
-import ./choices { Aside, choice_around }
+import ./choices { Aside, choice_around, choice_right_after }
 import ./kitchen { Minutes }
 import ./limits { is_distant_limit }
+import ./temperatures { lowest_bare_celsius }
+import ./verbs { verbs_up_to }
 import ./words { Word, before_hedge, has_any, is_punctuation, skip, text_at }
 
 // The words from `first` up to `end`. `minutes` is none if they speak of a time but don't give one
@@ -62,7 +64,7 @@ pub fn find_times(words: [Word]) -> List<TimePhrase> {
 pub fn find_timings(words: [Word]) -> List<Timing> {
   var found = List<Timing>()
   for phrase in find_phrases(words) {
-    if phrase.is_within_another(words) { continue }
+    if phrase.is_within_another(words) or phrase.only_says_when(words) { continue }
     (role, end): (Role, Size) = if found.last() is some(earlier) {
       (phrase.role_after(earlier, words), max(earlier.end, phrase.end))
     } else {
@@ -87,7 +89,12 @@ fn TimePhrase.role_after(self, earlier: Timing, words: [Word]) -> Role {
 
   if @is_extra(words) and not earlier.phrase.is_extra(words) { return :own }
   if choice_around(words, earlier.end, self) is some(aside) { return :choice(aside) }
-  if is_distant_limit(words, earlier.end, self) { :limit } else { :own }
+  if is_distant_limit(words, earlier.end, self) { return :limit }
+  if earlier.role is not :limit and choice_right_after(words, earlier.end, self) is some(aside) {
+    return :choice(aside)
+  }
+
+  :own
 }
 
 // As in "5 minutes more if frozen", which comes on top of the time before and doesn't replace it.
@@ -115,13 +122,30 @@ pub fn find_phrases(words: [Word]) -> List<TimePhrase> {
 
 // As in "stirring every 5 minutes" or "for the final 5 minutes". "A final 5 minutes" is more time,
 // and so is "bake for the first 5 minutes".
-fn TimePhrase.is_within_another(self, words: [Word]) -> Bool {
+pub fn TimePhrase.is_within_another(self, words: [Word]) -> Bool {
   lead = before_hedge(words, @first)
   match (text_at(words, lead - 2), text_at(words, lead - 1)) {
     (_, "every" | "after" | "last") | ("the", "final") => true
     ("the", "first") => ends_in_aside(words[..lead])
     else => text_at(words, @end) == "intervals"
   }
+}
+
+// As in "checking at 30 minutes" or "10 minutes before the end".
+pub fn TimePhrase.only_says_when(self, words: [Word]) -> Bool {
+  (text_at(words, @end), text_at(words, @end + 1), text_at(words, @end + 2))
+      is ("before", "the", "end")
+    or (text_at(words, before_hedge(words, @first) - 1) == "at" and not @has_temperature(words))
+}
+
+// "Bake at 100 120 minutes" only looks like a range.
+fn TimePhrase.has_temperature(self, words: [Word]) -> Bool {
+  lead = words[..@first]
+  words[@first].text.to_int() is some(number)
+    and number >= lowest_bare_celsius
+    and amount_at(words, @first + 1) is not none
+    and verbs_up_to(lead, lead.size).last()?.action is some(:bake | :heat)
+    and find_phrases(lead).is_empty()
 }
 
 // As in "bake for an hour, covering it for the first".

@@ -135,6 +135,9 @@ pub fn opening_verb(words: [Word]) -> Str? {
   if actions.has(word) { word } else { none }
 }
 
+// As "rest" and "resting" are.
+pub fn is_waiting(word: Str) -> Bool { action_of_stem(word.trim_suffix("ing")) is some(:wait) }
+
 // A bare step, such as "then leave it for an hour", names no food of its own. Returns its verb.
 pub fn bare_verb(words: [Word]) -> Str? {
   at = try words.find_where(word => is_content(word))
