@@ -161,3 +161,30 @@ test "buns are left in the oven while the beef rests, if turning it off fits the
   buns = "Buns\nBake at 200 for 20 minutes. {off} Leave in the oven for {minutes} minutes."
   expect time_of(off, "{beef}\n\n{buns}") == time
 }
+
+test "the soufflé doesn't wait because a later step mentions the oven or a pan" {
+  (ending, start, stew_in, souffle_in) = each(
+    ("Remove from the hot oven and serve immediately.", "4:59pm", "5:29pm", "6:39pm"),
+    ("Serve immediately, straight from the skillet.", "4:59pm", "5:29pm", "6:39pm"),
+    ("Open the oven and serve at once.", "4:59pm", "5:29pm", "6:39pm"),
+    ("Don't open the oven door. Serve immediately.", "4:58pm", "5:28pm", "6:38pm"),
+  )
+
+  dishes = "{souffle(ending)}\n\n{stew}"
+  expect order_of(dishes)[1].starts_with("Start at {start},")
+  expect (time_of("Stew: Bake", dishes), time_of("Soufflé: Bake", dishes)) == (stew_in, souffle_in)
+}
+
+test "serving with roast potatoes doesn't heat the oven" {
+  expect rows_for("Steak\nFry for 6 minutes. Serve at once with salad and roast potatoes.") == [
+    "6:53pm  Steak: Fry for 6 minutes. [hands + burner until 6:59pm]",
+    "6:59pm  Steak: Serve at once with salad and roast potatoes. [hands until 7:00pm] ? no time found",
+  ]
+}
+
+test "noodles don't wait because I take the wok off the heat" {
+  noodles = "Noodles\nStir-fry for 3 minutes. Remove the wok from the heat and serve immediately."
+  dishes = "{noodles}\n\nMash\nBoil for 25 minutes. Mash for 15 minutes."
+  expect ["Mash: Boil", "Mash: Mash", "Noodles: Stir-fry"].map(step => time_of(step, dishes))
+    == ["6:16pm", "6:41pm", "6:56pm"]
+}
