@@ -14,6 +14,14 @@ pub spec fn is_prompt(dish: Dish, step: Int) -> Bool {
     }
 }
 
+spec fn ends_timed_cooking(steps: [Step], step: Int) -> Bool {
+  0 <= step < steps.size
+    and any at in 0..step + 1 { is_timed_cooking(steps[at]) }
+    and every later in step + 1..steps.size { not is_timed_cooking(steps[later]) }
+}
+
+spec fn is_timed_cooking(step: Step) -> Bool { holds_heat(step) and step.time_span is not none }
+
 spec fn is_done_with_heat(steps: [Step], step: Int) -> Bool {
   0 <= step < steps.size
     and any at in 0..step + 1 { holds_heat(steps[at]) }
@@ -37,6 +45,13 @@ spec fn cooks(step: Step) -> Bool { holds_heat(step) and not step.only_turns_off
 pub fn prompt_from(dish: Dish) -> Size {
   claim result <= dish.steps.size
   claim every step in 0..dish.steps.size { is_prompt(dish, step) == (step >= result) }
+
+  // Once its timed cooking is over, such a dish doesn't wait, whatever its later steps mention.
+  claim every step in 0..dish.steps.size {
+    if dish.steps[dish.steps.size - 1].says_serve_at_once and ends_timed_cooking(dish.steps, step) {
+      result <= step
+    }
+  }
 
   if dish.steps.last()?.says_serve_at_once != true { return dish.steps.size }
   var first = dish.steps.find_last_where(step => uses_heat(step) and not step.only_turns_off)

@@ -1342,3 +1342,14 @@ test "it isn't one if it's extra, has a job of its own, or comes later" (
 
   expect jobs_in("Bake for {first} minutes {later}.").map(job => job.minutes) == [first, second]
 }
+
+test "with no time, a step that begins with \"serve\" needs only hands" (
+  history: History,
+  putting: Putting,
+  task: Task,
+) {
+  lead = each("Serve", "Then serve at once", "SERVE in a few minutes")
+  rest = each("straight from the skillet", "with salad, {task.words}", "hot – {putting.words}")
+  steps = steps_in("{after(history)}{lead} {rest}.")
+  expect steps.last()?.job == Job { minutes: 1, needs: Needs { hands: true } }
+}

@@ -140,7 +140,10 @@ fn expect_rules_kept(dinner: Dinner, rows: [Row]) {
 fn rows_with_no_wait(rows: [Row], dish: Int) -> List<Row> {
   own = rows.filter(row => row.step.dish == dish)
   if own.last()?.step.kind is not some(:serve_at_once) { return [] }
-  cooked = own.find_last_where(row => row.has_heat() and not row.only_turns_off())
+  cooked = own.find_last_where(row => row.has_heat() and row.step.length is :minutes(_) | :hours(_))
+    else own.find_last_where(
+      row => row.has_heat() and row.step.kind is not :turn_off | :off_and_chop
+    )
     else own.find_last_where(row => row.has_heat())
   var first = cooked else own.size - 1
   while first > 0 and own[first].stays_off_after(own[first - 1]) { first -= 1 }
@@ -148,10 +151,6 @@ fn rows_with_no_wait(rows: [Row], dish: Int) -> List<Row> {
 }
 
 fn Row.has_heat(self) -> Bool { @step.kind.holds_oven() or @step.kind is :fry | :boil }
-
-fn Row.only_turns_off(self) -> Bool {
-  @step.kind is :turn_off | :off_and_chop and @step.length is :vague | :missing
-}
 
 fn Row.stays_off_after(self, before: Row) -> Bool {
   before.step.kind.leaves_oven_off() and @step.kind.leaves_oven_off() and not @is_in_oven()
