@@ -193,11 +193,9 @@
 - I serve a dish at once if its last step has "serve at once", "serve immediately", "serve straight
   away" or "serve right away", in any case. They're whole words, with only spaces or dashes between
   them, so "reserve immediately" and "serve, at once" don't count. "Don't serve at once" does.
-- From such a dish's last step on a burner or in the oven, each step begins as the one before it
-  ends, and the last ends at dinner. With no such step, that's only asked of its last. Other steps
-  may use my hands or the oven in between, if they fit there whole, with the oven's time to change.
-- If that last step on a burner or in the oven has no time, turns or switches something off, and has
-  no verb that cooks or puts the dish anywhere, the one before it counts instead.
+- From such a dish's last step on a burner or in the oven that has a time, each step begins as the one before it ends, and the last ends at dinner. It still waits for an oven that it turned off to heat again. Other steps may use my hands or the oven in between, if they fit there whole, with the oven's time to change.
+- If none of those has a time, the last of them counts, and with none at all, only the dish's last step. One that turns or switches something off, and has no verb that cooks or puts the dish anywhere, is passed over if there's another.
+- A step with no time that begins with "serve", after any joining words, needs only my hands. If it turns the oven off, it has the oven too, by rule 17.
 - Those steps give way only to the same steps of another such dish. The dishes then wait as little
   as they can in total, and in a tie the one that's lower on the page waits. When I'd have to start
   plays no part in that.

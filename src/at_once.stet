@@ -9,7 +9,10 @@ pub spec fn is_prompt(dish: Dish, step: Int) -> Bool {
   0 <= step < steps.size
     and steps[steps.size - 1].says_serve_at_once
     and any at in step..steps.size {
-      (at == steps.size - 1 or is_done_with_heat(steps, at) or is_cooked(steps, at))
+      (ends_timed_cooking(steps, at)
+          or is_cooked(steps, at)
+          or is_done_with_heat(steps, at)
+          or at == steps.size - 1)
         and every later in step + 1..at + 1 { steps[later].job.off_before > 0 }
     }
 }
@@ -54,7 +57,8 @@ pub fn prompt_from(dish: Dish) -> Size {
   }
 
   if dish.steps.last()?.says_serve_at_once != true { return dish.steps.size }
-  var first = dish.steps.find_last_where(step => uses_heat(step) and not step.only_turns_off)
+  var first = dish.steps.find_last_where(step => uses_heat(step) and step.time_span is not none)
+    else dish.steps.find_last_where(step => uses_heat(step) and not step.only_turns_off)
     else dish.steps.find_last_where(step => uses_heat(step))
     else dish.steps.size - 1
   while first > 0 and dish.steps[first].job.off_before > 0 { first -= 1 }

@@ -33,9 +33,16 @@ test "nor does a phrase in an earlier step, or a title with no steps" {
   expect prompt_steps("").is_empty()
 }
 
-test "the prompt steps begin with the last on a burner or in the oven" {
-  cooking = each("Fry for 6 minutes.", "Simmer for 6 minutes.", "Bake at 200.", "Grill briefly.")
-  expect prompt_steps("Boil for 5 minutes. Chop. {cooking} Rest for 5 minutes. Serve at once.")
+test "the prompt steps begin with the last on a burner or in the oven that has a time" {
+  cooking = each("Fry for 6 minutes.", "Simmer for 6 minutes.", "Bake at 200 for 6 minutes.")
+  expect prompt_steps(
+    "Boil for 5 minutes. Chop. {cooking} Grill briefly. Rest for 5 minutes. Serve at once."
+  ) == [cooking, "Grill briefly.", "Rest for 5 minutes.", "Serve at once."]
+}
+
+test "if none has a time, they begin with the last there" {
+  cooking = each("Fry.", "Bake at 200.", "Grill briefly.")
+  expect prompt_steps("Boil. Chop. {cooking} Rest for 5 minutes. Serve at once.")
     == [cooking, "Rest for 5 minutes.", "Serve at once."]
 }
 
@@ -54,7 +61,7 @@ test "with no serving time, a first step that says so is still a step" {
 }
 
 test "turning the heat off doesn't let the cooking before it end early" {
-  cooking = each("Bake at 200 for 20 minutes.", "Fry for 6 minutes.")
+  cooking = each("Bake at 200 for 20 minutes.", "Fry for 6 minutes.", "Bake until golden.")
   off = each("Turn the oven off.", "Switch off the hob.", "Turn off the oven and slice.")
   expect prompt_steps("Chop. {cooking} {off} Serve at once.") == [cooking, off, "Serve at once."]
   expect prompt_steps("Chop. {off} Serve at once.") == [off, "Serve at once."]
@@ -68,6 +75,10 @@ test "a step that turns it off can still be the last that cooks" {
     "Turn off the oven and fry the sage until crisp.",
   )
 
-  expect prompt_steps("Bake at 200 for 20 minutes. {last} Serve at once.")
-    == [last, "Serve at once."]
+  expect prompt_steps("Bake at 200 until golden. {last} Serve at once.") == [last, "Serve at once."]
+}
+
+test "turning the oven off is prompt if leaving the dish in it is" {
+  ending: List<Text> = ["Turn the oven off.", "Leave in the oven for 10 minutes.", "Serve at once."]
+  expect prompt_steps("Bake at 200 for 20 minutes. {ending.join(" ")}") == ending
 }

@@ -1348,8 +1348,18 @@ test "with no time, a step that begins with \"serve\" needs only hands" (
   putting: Putting,
   task: Task,
 ) {
-  lead = each("Serve", "Then serve at once", "SERVE in a few minutes")
-  rest = each("straight from the skillet", "with salad, {task.words}", "hot – {putting.words}")
+  lead = each("Serve", "Then serve at once", "SERVE")
+  rest = each(
+    "straight from the skillet",
+    "from the hot oven in a few minutes",
+    "with salad, {task.words}",
+    "hot – {putting.words}",
+  )
   steps = steps_in("{after(history)}{lead} {rest}.")
   expect steps.last()?.job == Job { minutes: 1, needs: Needs { hands: true } }
+}
+
+test "serving doesn't hold an oven that's off, but can't turn it off on another dish" {
+  expect_last_step("Turn the oven off. Serve straight from the hot oven.", Needs { hands: true })
+  expect_last_step("Serve and turn the oven off.", Needs { hands: true, oven_off: true })
 }

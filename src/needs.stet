@@ -10,7 +10,9 @@ import ./preheating { has_no_other_job }
 import ./temperatures { find_temperature, gives_new_temperature }
 import ./times { TimePhrase }
 import ./turns { last_turn, only_turns }
-import ./verbs { Action, Verb, bare_verb, puttings, verbs_up_to, without_descriptions }
+import ./verbs {
+  Action, Verb, bare_verb, opening_verb, puttings, verbs_up_to, without_descriptions,
+}
 import ./words { Word, has_any, is_content, skip, text_at }
 
 table action_at(place: Place) -> Action {
@@ -71,6 +73,10 @@ pub fn NeedsReader.read(edit self, written: [Word], written_time: TimePhrase?) -
     action is :bake or uses_grill or mentions_oven(words) or found.any(verb => verb.action is :bake)
   uses_burner = action is :fry | :boil or (not uses_oven and mentions_burner(words))
 
+  // Serving needs only hands, whatever it mentions. But no dish may be in an oven that it turns
+  // off.
+  only_serves = time?.minutes is none and opening_verb(words) is some("serve")
+  if only_serves { @cooling = none }
   (uses_heat, oven_off) = @read_oven_off(words, time, action, uses_oven, uses_burner)
 
   if uses_oven and turns_oven_to_unknown(written, uses_burner) { stated = :unstated }
@@ -107,7 +113,7 @@ pub fn NeedsReader.read(edit self, written: [Word], written_time: TimePhrase?) -
     and has_no_other_job(words)
 
   @last_action = action
-  @follows_oven_step = uses_oven and not is_skipped
+  @follows_oven_step = uses_oven and not is_skipped and not only_serves
   @preparation = if time?.minutes is none {
     preparation_in(words, found.last(), action, stated)
   } else if is_cook and mentions_tray(words[afterwards_at(words, time)..]) {
@@ -117,6 +123,7 @@ pub fn NeedsReader.read(edit self, written: [Word], written_time: TimePhrase?) -
   }
 
   if is_skipped { return none }
+  if only_serves { return Needs { hands: true, oven_off } }
   Needs {
     hands: action is :work | :fry or needs_watching(words),
     burner: uses_burner,

@@ -33,6 +33,7 @@ pub type Step {
   claim @job.minutes == (minutes_in(@text) else 1)
   // The cook is never told to skip a step that has a time, or that holds anything.
   claim if @is_skipped { @time_span is none and @job.needs == Needs {} }
+  claim if @only_turns_off { @time_span is none }
 
 // The time that a step's words give, if they give one that a plan can use.
 pub fn minutes_in(text: Str) -> Minutes? { find_times(words.split(text)).first()?.minutes }
