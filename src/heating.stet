@@ -28,7 +28,7 @@ pub spec fn are_for_oven_steps(rows: [OvenRow], slots: [Slot], oven: OvenTimes) 
 }
 
 // A row has set the oven for each step by the time it begins, and every other row comes before that
-// one or after the step.
+// one or after the step. So does every other step that has the oven off.
 pub spec fn set_oven_for_every_step(rows: [OvenRow], slots: [Slot]) -> Bool {
   every slot in slots {
     if is_in_oven(slot) {
@@ -45,13 +45,25 @@ spec fn holds_for(rows: [OvenRow], at: Int, slots: [Slot], slot: Slot) -> Bool {
     and every other in 0..rows.size {
       other == at or rows[other].start < rows[at].start or rows[other].start >= slot.end
     }
+    and every off in slots {
+      if off.job.needs.oven_off and off != slot {
+        off.end <= rows[at].start or off.start >= slot.end
+      }
+    }
 }
 
-// No step has been in the oven in the hour before the one at this position.
+// No step has cooked in the oven in the hour before the one at this position, or it's been off
+// since.
 pub spec fn finds_oven_cold(slots: [Slot], at: Int) -> Bool {
   0 <= at < slots.size and is_in_oven(slots[at]) and every earlier in 0..at {
-    if is_in_oven(slots[earlier]) { slots[earlier].end + 60 <= slots[at].start }
+    if is_in_oven(slots[earlier]) {
+      slots[earlier].end + 60 <= slots[at].start or is_off_since(slots, earlier, at)
+    }
   }
+}
+
+spec fn is_off_since(slots: [Slot], from: Int, to: Int) -> Bool {
+  0 <= from and to <= slots.size and any at in from..to { slots[at].job.needs.oven_off }
 }
 
 // A step that would find the oven cold has a row that heats it just in time, and no other does.
@@ -68,12 +80,15 @@ pub spec fn heat_a_cold_oven(rows: [OvenRow], slots: [Slot]) -> Bool {
     }
 }
 
-// Any other row comes just as a step at another temperature ends.
+// Any other row comes just as a step at another temperature ends, and never finds the oven off.
 pub spec fn turn_when_a_step_ends(rows: [OvenRow], slots: [Slot]) -> Bool {
   every row in rows {
     if not row.is_from_cold {
       row.slot < slots.size and any slot in slots {
-        is_in_oven(slot) and slot.end == row.start and not is_set_for(slot, slots[row.slot])
+        is_in_oven(slot)
+          and not slot.job.needs.oven_off
+          and slot.end == row.start
+          and not is_set_for(slot, slots[row.slot])
       }
     }
   }
@@ -85,6 +100,7 @@ pub fn oven_rows(slots: [Slot], oven: OvenTimes) -> List<OvenRow> {
   proved require schedule.is_in_time_order(slots)
   proved require schedule.keeps_written_order(slots) and schedule.lists_steps_as_written(slots)
   proved require schedule.lets_oven_change(slots, oven)
+  proved require schedule.keeps_clear_of_oven_off(slots, oven)
 
   claim are_for_oven_steps(result, slots, oven)
   claim set_oven_for_every_step(result, slots)
@@ -97,7 +113,8 @@ pub fn oven_rows(slots: [Slot], oven: OvenTimes) -> List<OvenRow> {
     // it.
     invariant every earlier in 0..at {
       if is_in_oven(slots[earlier]) {
-        last_out is some(last) and last < at and slots[earlier].end <= slots[last].end
+        is_off_since(slots, earlier, at)
+          or (last_out is some(last) and last < at and slots[earlier].end <= slots[last].end)
       }
     }
 
@@ -107,9 +124,13 @@ pub fn oven_rows(slots: [Slot], oven: OvenTimes) -> List<OvenRow> {
         and rows.size > 0
         and is_set_for(slots[rows[rows.size - 1].slot], slots[last])
         and rows[rows.size - 1].start <= slots[last].start
-    } else {
-      rows.is_empty()
+        and not is_off_since(slots, last, at)
+        and every earlier in 0..at {
+          if slots[earlier].job.needs.oven_off { slots[earlier].end <= rows[rows.size - 1].start }
+        }
     }
+
+    invariant every row in rows { row.slot < at }
 
     invariant every k in 0..rows.size - 1 { rows[k].start < rows[rows.size - 1].start }
 

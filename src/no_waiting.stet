@@ -8,11 +8,20 @@ spec fn has_no_rival(slot: Slot, slots: [Slot]) -> Bool {
   }
 }
 
+// The step doesn't turn off an oven that its dish goes on to cook in.
+spec fn needs_no_reheating(slot: Slot, slots: [Slot]) -> Bool {
+  every other in slots {
+    if other.dish == slot.dish and other.step > slot.step {
+      not schedule.needs_heat_again(slot, other)
+    }
+  }
+}
+
 // Whatever else is on the page, such a step ends just as its dish's next one begins, or at dinner
 // if it's the last.
 pub proof fn cooked_dish_never_waits(plan: Plan, slot: Slot) {
   require plan.slots.has(slot), at_once.is_prompt(plan.page.dishes[slot.dish], slot.step)
-  require has_no_rival(slot, plan.slots)
+  require has_no_rival(slot, plan.slots), needs_no_reheating(slot, plan.slots)
 
   claim if slot.step == plan.page.dishes[slot.dish].steps.size - 1 { slot.end == 0 }
   claim every next in plan.slots {

@@ -35,6 +35,8 @@ pub type Plan {
   claim schedule.never_mixes_temperatures(@slots)
   claim schedule.lists_steps_as_written(@slots)
   claim schedule.lets_oven_change(@slots, @page.oven.times)
+  claim schedule.keeps_clear_of_oven_off(@slots, @page.oven.times)
+  claim schedule.leaves_room_to_turn_off(@slots)
   claim schedule.leaves_no_slack(@slots, @page.oven.times)
   claim every slot in @slots {
     slot.is_prompt == at_once.is_prompt(@page.dishes[slot.dish], slot.step)
@@ -92,6 +94,7 @@ fn find_chain(slots: [Slot], oven: OvenTimes) -> List<Size> {
   proved require schedule.is_in_time_order(slots)
   proved require schedule.keeps_written_order(slots) and schedule.lists_steps_as_written(slots)
   proved require schedule.leaves_no_slack(slots, oven)
+  proved require schedule.keeps_clear_of_oven_off(slots, oven)
 
   claim never panics
   claim terminates

@@ -106,16 +106,59 @@ pub spec fn lets_oven_change(slots: [Slot], oven: OvenTimes) -> Bool {
   }
 }
 
+spec fn has_oven(slot: Slot) -> Bool { slot.job.needs.oven is not none or slot.job.needs.oven_off }
+
+// A step that turns the oven off, or leaves a dish in it then, shares it with no other. Nothing
+// cooks after that until the oven has had its full time to heat, even in the same dish.
+pub spec fn keeps_clear_of_oven_off(slots: [Slot], oven: OvenTimes) -> Bool {
+  every off in slots {
+    every other in slots {
+      if off.job.needs.oven_off and has_oven(other) and not is_same_step(off, other) {
+        other.end <= off.start
+          or off.end + (if other.job.needs.oven is none { 0 } else { oven.heat }) <= other.start
+      }
+    }
+  }
+}
+
+pub spec fn needs_heat_again(a: Slot, b: Slot) -> Bool {
+  a.job.needs.oven_off and b.job.needs.oven is not none
+}
+
+// Two dishes want the oven, and one of them has it off.
+spec fn clash_over_off(a: Slot, b: Slot) -> Bool {
+  a.dish != b.dish
+    and has_oven(a)
+    and has_oven(b)
+    and (a.job.needs.oven_off or b.job.needs.oven_off)
+}
+
+// Another dish is out of the oven in time for the steps that have it off before a dish is left in
+// it.
+pub spec fn leaves_room_to_turn_off(slots: [Slot]) -> Bool {
+  every a in slots {
+    every b in slots {
+      if clash_over_off(a, b) and b.job.needs.oven is none and a.start <= b.start {
+        a.end + b.job.off_before <= b.start
+      }
+    }
+  }
+}
+
 // By the rules, `a` and `b` can't overlap, and `a` may go first. This doesn't call `excludes`, so
 // that a mistake there can't hide.
 pub spec fn must_take_turns(a: Slot, b: Slot) -> Bool {
   if a.dish == b.dish { return a.step < b.step }
-  (a.job.needs.hands and b.job.needs.hands) or need_a_change(a, b)
+  (a.job.needs.hands and b.job.needs.hands) or need_a_change(a, b) or clash_over_off(a, b)
 }
 
 // The minutes that `b` has to wait after `a`, if they take turns.
 pub spec fn wait_between(a: Slot, b: Slot, oven: OvenTimes) -> Int {
-  if need_a_change(a, b) { oven.change } else { 0 }
+  if clash_over_off(a, b) and b.job.needs.oven is none { return b.job.off_before }
+  max(
+    if need_a_change(a, b) { oven.change } else { 0 },
+    if needs_heat_again(a, b) { oven.heat } else { 0 },
+  )
 }
 
 // `a` can't be any later, since `b` has to take turns with it and begins as soon as it may.
@@ -131,12 +174,16 @@ pub spec fn leaves_no_slack(slots: [Slot], oven: OvenTimes) -> Bool {
 }
 
 // `slot` can't end at `end`, since `other` is a later step of its dish that would have begun, or
-// another dish's prompt step that needs the hands or the oven.
+// another dish's prompt step that needs the hands or the oven. If either is loose, the oven can't
+// be used after that step.
 pub spec fn rules_out(other: Slot, slot: Slot, end: Int, oven: OvenTimes) -> Bool {
   must_take_turns(slot, other)
     and other.start < end + wait_between(slot, other, oven)
     and (other.dish == slot.dish
-      or (other.is_prompt and end - slot.job.minutes < other.end + wait_between(slot, other, oven)))
+      or (other.is_prompt
+        and (end - slot.job.minutes < other.end + wait_between(other, slot, oven)
+          or ((slot.job.is_loose or other.job.is_loose)
+            and (clash_over_off(slot, other) or need_a_change(slot, other))))))
 }
 
 // No prompt step could be any later, even if all the steps that aren't prompt were left out.
@@ -176,6 +223,8 @@ pub fn running_order(
   claim never_double_books_hands(result)
   claim never_mixes_temperatures(result)
   claim lets_oven_change(result, oven)
+  claim keeps_clear_of_oven_off(result, oven)
+  claim leaves_room_to_turn_off(result)
   claim leaves_no_slack(result, oven)
 
   var slots = place_backward(dishes, prompt_from, ranks, oven)
@@ -219,6 +268,8 @@ fn place_backward(
     }
 
     invariant lets_oven_change(slots, oven)
+    invariant keeps_clear_of_oven_off(slots, oven)
+    invariant leaves_room_to_turn_off(slots)
 
     // Each step ends at dinner, or just in time for a placed one that it takes turns with.
     invariant leaves_no_slack(slots, oven)
