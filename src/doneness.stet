@@ -52,15 +52,21 @@ fn is_oven_setting(words: [Word], at: Size) -> Bool {
   lead = before_hedge(words, at) - 1
   joint = words[..lead].find_last_where(word => is_joint(word.text))
   clause = words[(joint else 0)..lead]
-  if clause.any(word => is_linking(word.text)) { return false }
-
+  is_job = joint is not none and not clause.any(word => is_linking(word.text))
   match words[lead].text {
     "at" if words[lead - 1].text == "," => not is_below_boiling(words[at].text, scale)
-    "at" | "on" | "@" => find_phrases(words[..lead]).any(time => time.end > (joint else 0))
-      or (joint is not none and clause.any(word => cooks_at(word.text)))
-    "to" | "by" => joint is not none and clause.any(word => turns_to(word.text))
+    "at" | "on" | "@" =>
+      ends_in_time(words[..lead]) or (is_job and clause.any(word => cooks_at(word.text)))
+    "to" | "by" => is_job and clause.any(word => turns_to(word.text))
     else => false
   }
+}
+
+// As in "20 minutes or so", but not "after 20 minutes that it is" or "it has been 2 minutes".
+fn ends_in_time(lead: [Word]) -> Bool {
+  time = find_phrases(lead).last() else return false
+  text_at(lead, time.first - 1) != "been"
+    and not lead[time.end..].any(word => is_joint(word.text) or is_linking(word.text))
 }
 
 fn is_joint(word: Str) -> Bool { word is "and" | "&" | "," | "(" | "then" | "before" | "by" }

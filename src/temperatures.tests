@@ -42,6 +42,7 @@ test "after \"until\", \"at\" by itself doesn't come back to the oven" {
   )
 
   expect temperature_in(text) is none
+  expect temperature_in("until the top is golden – 20 minutes at 180") == :celsius(180)
   expect temperature_in("until golden, at 180C") == :celsius(180)
   expect temperature_in("until golden at gas mark 4") == :gas_mark(4)
 }
