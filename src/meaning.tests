@@ -1232,6 +1232,7 @@ test "turning the oven off holds it, and so does leaving the dish there" (
     "let it cool in the oven with the door ajar",
     "keep warm for 10 minutes in the oven",
     "leave to cook in the oven's residual heat",
+    "leave it in the warm oven to finish cooking",
     "leave for an hour",
   )
 
@@ -1249,6 +1250,8 @@ test "any other step after that is read as it would be anyway" (switch: Switchin
     ("Return to the oven for 10 minutes.", oven(160)),
     ("Leave in the oven at 100 for an hour.", oven(100)),
     ("Turn the oven back on.", oven(160)),
+    ("Heat the oven again.", oven(160)),
+    ("Leave in the oven and bake for 10 minutes.", oven(160)),
     ("Finish under the grill.", grill),
   )
 

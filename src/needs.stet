@@ -148,7 +148,6 @@ fn NeedsReader.read_oven_off(
     uses_oven and switch.needs_heat(words, time, is_bake: action is :bake)
   } else if was_cooling is not none
       and action is not :grill
-      and not heats_oven(words, action)
       and leaves_in_oven(words, is_inside: was_cooling is some(:inside)) {
     false
   } else {

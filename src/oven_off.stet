@@ -1,8 +1,8 @@
 // Finds the steps that turn the oven off, and those that leave the dish in it afterwards.
-import ./places { mentions_oven, names_burner, names_resting_place, oven_or_grill_in }
+import ./places { is_oven_at, mentions_oven, names_burner, names_resting_place, oven_or_grill_in }
 import ./temperatures { find_temperature }
 import ./times { TimePhrase }
-import ./verbs { bare_verb, puttings, verbs_up_to }
+import ./verbs { Verb, bare_verb, puttings, verbs_up_to }
 import ./words { Word, has_any, skip, text_at }
 
 // `at` is the position of the verb. If the words don't name the oven, the heat may be a burner's.
@@ -92,15 +92,31 @@ pub fn takes_dish_out(words: [Word]) -> Bool {
 pub fn leaves_in_oven(words: [Word], is_inside: Bool) -> Bool {
   verbs = verbs_up_to(words, words.size)
   cooks = find_temperature(words) is not none
-    or verbs.any(
-      verb => verb.action is not :wait | :work and text_at(words, verb.at - 1) is not "to" | "keep"
-    )
+    or turns_oven_on(words)
+    or verbs.any(verb => verb.action is not :wait | :work and not is_left_to(words, verb))
 
   is_understood = bare_verb(words) is some("leave")
     or has_any(words, ["door"])
     or (verbs.first()?.action is some(:wait) and says_inside(words))
   not cooks
     and (mentions_oven(words) or (is_inside and is_understood and not names_resting_place(words)))
+}
+
+fn turns_oven_on(words: [Word]) -> Bool {
+  for at, word in words {
+    if word.text is "turn" | "switch" | "set" and is_oven_at(words, skip(words, at + 1, ["on"])) {
+      return true
+    }
+  }
+
+  false
+}
+
+// The heat that's left does the work in "keep warm", "leave to cook" and "let it finish baking".
+fn is_left_to(words: [Word], verb: Verb) -> Bool {
+  before = text_at(words, verb.at - 1)
+  (before, words[verb.at].text) is ("keep", "warm")
+    or (has_any(words[..verb.at], ["leave", "let", "allow"]) and before is not "and" | ",")
 }
 
 // As in "let it cool inside" or "leave it in for an hour".
