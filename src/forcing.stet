@@ -75,7 +75,7 @@ proof fn chain_begins_at_first_row(plan: Plan) {
 
   // Some row is that early: the step's own, or the one that first heats the oven.
   if plan.slots[plan.chain[0]].job.needs.oven is none {
-    prove any row in plan.rows { row.start == begins }
+    step_has_a_row(plan.rows, plan.slots, plan.oven_rows, plan.chain[0])
   } else if plan.slots.find_where(slot => slot.job.needs.oven is not none) is some(first) {
     prove heating.finds_oven_cold(plan.slots, first)
     prove any task in plan.oven_rows { task.start == begins }
@@ -84,6 +84,12 @@ proof fn chain_begins_at_first_row(plan: Plan) {
       prove any row in plan.rows { row.oven == heat }
     }
   }
+}
+
+proof fn step_has_a_row(rows: [Row], slots: [Slot], oven_rows: [OvenRow], index: Int) {
+  require listing.lists_everything_once(rows, slots, oven_rows), 0 <= index < slots.size
+
+  claim any row in rows { row.start == slots[index].start }
 }
 
 proof fn turn_is_taken(plan: Plan, a: Int, b: Int) {
