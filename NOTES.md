@@ -1,14 +1,12 @@
 # Notes
 
 ## Open questions
-1. If two dishes that I serve at once need my hands in the same minute, or the oven at two
-   temperatures, which should wait, and should the plan say so? Rules 3, 4 and 13 come first, so one
-   has to. For now they wait as little as they can in total, and nothing is flagged. Two that end
-   "Serve immediately." cost one of them a minute, but two bakes at different temperatures can cost
-   half an hour.
-2. Is "Turn the oven off" a dish's last step in the oven, for serving at once? It's an oven step,
-   but counting from it would let the soufflé bake early and wait for it, against rule 15. So for
-   now the dish doesn't wait from the bake on, even if I start earlier for that.
+1. What should "Bake for an hour and turn the oven off" read? It's one step, and as "oven off"
+   nothing would heat the oven for it, against rule 17. So for now it's heated for and reads "oven
+   180°C", has the oven to itself, and leaves it cold. Writing "then" lets the bake share the oven.
+2. If a dish that I serve at once is left in the oven for some minutes once it's off, is that its
+   last cooking? It's the last step in the oven that has a time, so for now it is, and the dish may
+   wait between its bake and turning the oven off.
 
 ## Rules that must always hold
 1. Each dish's steps stay in the order I wrote them, and one is over before the next begins.
@@ -94,15 +92,17 @@
   choice. It begins no step, and the longer counts. It isn't a choice if it's extra ("5 minutes more
   if frozen"), or if another job comes first ("and chill (2 hours if you can)"). A rate with a
   choice still counts as no time. The step's own time is the one that's underlined.
-- Brackets that open right after the step's own time, or after a choice, need no "if". Their time isn't a choice if it's extra ("plus", "+", "add on"), or has a job: a cooking verb, "then" or words such as "make the" before it, or "to cool" or "resting" after it.
+- Brackets that open right after the step's own time, or after a choice, need no "if". Their time
+  isn't a choice if it's extra ("plus", "+", "add on"), or has a job: a cooking verb, "then" or
+  words such as "make the" before it, or "to cool" or "resting" after it.
 - A step with no time stays in the plan as a one-minute job, so that it can't share a minute with a
   job that it clashes with.
 - The last cooking verb before the time says what a step needs. A step with none that's known is
   hands-on, unless it names the oven, grill or fridge, or only adds time to the step before.
-- After "until", an "and" or a comma that's followed by bake, roast, grill, broil, fry, boil, simmer,
-  chill or leave brings in a job. If that's before any time, the step needs what it would without
-  the "until" and its description. That ends at a comma, or at an "and" that "the" or "it" doesn't
-  follow. An oven's temperature there still counts.
+- After "until", an "and" or a comma that's followed by bake, roast, grill, broil, fry, boil,
+  simmer, chill or leave brings in a job. If that's before any time, the step needs what it would
+  without the "until" and its description. That ends at a comma, or at an "and" that "the" or "it"
+  doesn't follow. An oven's temperature there still counts.
 - "And warm water" or "and cool milk" is an ingredient, where "and warm the milk" is a job. An oven
   dish or an oven-proof pan isn't the oven, but such a dish, tray, tin or casserole counts as a
   baking tray. Heating or braising in one is in the oven, and so is putting one in for a time.
@@ -157,10 +157,12 @@
   then an oven step, even if it has a time.
 - An oven step with no temperature keeps its dish's last one. With none, or two in one step, or
   under the grill with none stated, it's flagged and has the oven to itself.
-- The oven takes 15 minutes to heat from cold. It's cold at first, and after 60 minutes or more with
-  no oven step. A "Heat the oven" row is timed to be ready just as a step needs a cold oven.
-- After an oven step ends, no other dish starts one at another temperature for 10 minutes. An
-  unknown temperature differs from every other. A dish never waits for a change from its own.
+- The oven takes 15 minutes to heat from cold. It's cold at first, once it's turned off, and after
+  60 minutes or more with no oven step. A "Heat the oven" row is timed to be ready just as a step
+  needs a cold oven.
+- After an oven step ends, no other dish starts one at another temperature for 10 minutes, though it
+  may turn the oven off at once. An unknown temperature differs from every other. A dish never waits
+  for a change from its own.
 - A "Turn the oven" row comes at each other change, even within one dish, when the last step at the
   old temperature ends. One dish's unknown steps in a row need none. It may be ready after dinner,
   which a countdown shows with no minus sign.
@@ -171,7 +173,7 @@
   and its "no time found", and still gives later steps their temperature and place. "Turn the oven
   up to 200" heats it. Turning it down or off, or heating the grill, is never skipped.
 - A skipped step's brackets read `[no oven step follows]` if no later step of its own dish holds the
-  oven. A grill step does, and another skipped step doesn't.
+  oven. A grill step does, and another skipped step doesn't, nor one that reads "oven off".
 - A step that turns or switches the oven off has it to itself, needs no oven row and isn't flagged
   for a temperature. Afterwards the oven is cold, even for the same dish. "With the oven turned off"
   counts, and "don't turn the oven off" and the oven's light, fan or timer don't.
@@ -193,12 +195,18 @@
 - I serve a dish at once if its last step has "serve at once", "serve immediately", "serve straight
   away" or "serve right away", in any case. They're whole words, with only spaces or dashes between
   them, so "reserve immediately" and "serve, at once" don't count. "Don't serve at once" does.
-- From such a dish's last step on a burner or in the oven that has a time, each step begins as the one before it ends, and the last ends at dinner. It still waits for an oven that it turned off to heat again. Other steps may use my hands or the oven in between, if they fit there whole, with the oven's time to change.
-- If none of those has a time, the last of them counts, and with none at all, only the dish's last step. One that turns or switches something off, and has no verb that cooks or puts the dish anywhere, is passed over if there's another.
-- A step with no time that begins with "serve", after any joining words, needs only my hands. If it turns the oven off, it has the oven too, by rule 17.
+- From such a dish's last step on a burner or in the oven that has a time, each step begins as the
+  one before it ends, and the last ends at dinner. It still waits for an oven that it turned off to
+  heat again. Other steps may use my hands or the oven in between, if they fit there whole, with the
+  oven's time to change.
+- If none of those has a time, the last of them counts, and with none at all, only the dish's last
+  step. One that turns or switches something off, and has no verb that cooks or puts the dish
+  anywhere, is passed over if there's another.
+- A step with no time that begins with "serve", after any joining words, needs only my hands. If it
+  turns the oven off, it has the oven too, by rule 17.
 - Those steps give way only to the same steps of another such dish. The dishes then wait as little
-  as they can in total, and in a tie the one that's lower on the page waits. When I'd have to start
-  plays no part in that.
+  as they can in total, with no flag, and in a tie the one that's lower on the page waits. When I'd
+  have to start plays no part in that.
 - Any other food may wait between steps. The plan first starts as late as it can, counting the
   oven's minutes, and then keeps the waiting short. Two oven temperatures can finish a dish early.
 - An unbroken chain of steps and the oven's minutes runs from the first row to dinner. If a step
