@@ -77,6 +77,18 @@ fn serve_at_once(folder: Path) {
   running.quit()
 }
 
+// The pie gets out of the way as the cake's oven is turned off.
+fn turn_the_oven_off(folder: Path) {
+  pie = "Pie\nBake at 180 for 60 minutes."
+  cake = "Cake\nBake at 180 for 30 minutes. Turn the oven"
+  io.save("{folder}/page.txt", "Dinner at 7\n\n{pie}\n\n{cake}")
+  var running = start(folder)
+  running.press("", "Start at 5:45pm")
+  running.press("\x1b[1;5F off. Cool for 30 minutes.", "Start at 5:14pm")
+  running.press("", "[oven off until")
+  running.quit()
+}
+
 // A hundred dishes of ten steps are far more than one cook makes. Every other one is served at
 // once.
 fn open_a_banquet(folder: Path) {
@@ -105,6 +117,7 @@ fn main() {
   io.with_temp_folder(folder => {
     type_a_dinner(folder)
     serve_at_once(folder)
+    turn_the_oven_off(folder)
     open_a_banquet(folder)
   })
 }
