@@ -109,8 +109,8 @@ pub fn oven_rows(slots: [Slot], oven: OvenTimes) -> List<OvenRow> {
 
   var rows = List<OvenRow>(), last_out: Size? = none
   for at, slot in slots {
-    // `last_out` is the oven step that ends last so far, and the latest row has set the oven for
-    // it.
+    // `last_out` is the oven step that ends last since the oven was off, and the latest row has set
+    // the oven for it.
     invariant every earlier in 0..at {
       if is_in_oven(slots[earlier]) {
         is_off_since(slots, earlier, at)
@@ -130,6 +130,8 @@ pub fn oven_rows(slots: [Slot], oven: OvenTimes) -> List<OvenRow> {
         }
     }
 
+    // The rows so far are for earlier steps, are in order of time, and keep their claims. Without
+    // these, the proof needs a much longer search.
     invariant every row in rows { row.slot < at }
 
     invariant every k in 0..rows.size - 1 { rows[k].start < rows[rows.size - 1].start }
