@@ -184,8 +184,11 @@ fn is_title(written: Str) -> Bool {
   if all.any(word => word.text is "." | "!" | "?" | "until") { return false }
 
   // Here the food's temperature does as well as the oven's, so "Check it's at 75C" starts no dish.
-  has_temperature = find_temperature(all.filter(word => not opens_doneness(word))) is not none
-  if words.has_any(all, ["at"]) and has_temperature { return false }
+  if words.has_any(all, ["at"])
+      and find_temperature(all.filter(word => not opens_doneness(word))) is not none {
+    return false
+  }
+
   time = (find_times(all).first() else find_phrases(all).first()) else return true
   words.text_at(all, time.first - 1) != "for"
     and verbs_up_to(all[..time.first], time.first).is_empty()

@@ -60,6 +60,7 @@ test "any text can be shown and typed into, on a screen of any size" (
   columns: u8,
   rows: u8,
 ) {
+  set_time_limit(120s)  // Each of some thousands of keys has the page read again.
   var cook = Cook.new(text, (columns, rows % 40))
   _ = cook.press(keys)
   (wrapped, _) = cook.app.editor.rows(20)
