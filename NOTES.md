@@ -1,38 +1,25 @@
 # Notes
 
-## Open questions
-1. What should "Bake for an hour and turn the oven off" read? It's one step, and as "oven off"
-   nothing would heat the oven for it, against rule 17. So for now it's heated for and reads "oven
-   180°C", has the oven to itself, and leaves it cold. Writing "then" lets the bake share the oven.
-2. If a dish that I serve at once is left in the oven for some minutes once it's off, is that its
-   last cooking? It's the last step in the oven that has a time, so for now it is, and the dish may
-   wait between its bake and turning the oven off.
-
 ## Rules that must always hold
-1. Each dish's steps stay in the order I wrote them, and one is over before the next begins.
-2. Every step I wrote is in the plan exactly once, with all of its time.
-3. I never have two hands-on jobs in the same minute.
-4. The oven is never at two temperatures at once.
+1. Each dish's steps stay in the order that I wrote them, and one is over before the next begins.
+   Only a new title lets a step run before those above it.
+2. Every step that I wrote is in the plan exactly once, with all of its time, and with all of its
+   words in their order.
+3. A job that I set apart with "then" or a semicolon is a step of its own.
+4. A step with no recognizable time is flagged, on the screen and in the saved running order.
 5. Everything is done by dinner.
-6. A step with no recognizable time is flagged, on the screen and in the saved running order.
-7. Saving and leaving never lose what I wrote, in either file, without telling me first.
-8. A job that I set apart with "then" or a semicolon is a step of its own, and is timed or flagged.
-9. Every word of my steps is in the plan exactly once, in the order that I wrote it.
-10. While a step has my food in the oven, as these rules read it, no other dish gets the oven at
-    another temperature.
-11. Nothing that I wrote under a dish runs before the steps above it, unless I started a new title.
-12. Once I've changed the oven to a temperature that I didn't give, that dish shares the oven with
-    no other until I give one.
-13. No dish goes into the oven before it has had its time to heat, or to change from another dish's
-    temperature.
-14. If I do just what the oven rows say, the oven is set to each step's temperature for all of that
-    step.
-15. Once it's cooked, a dish that I serve at once is never left waiting just so that I can start
+6. I never have two hands-on jobs in the same minute.
+7. The oven is never at two temperatures at once. While a step has my food in it, as the step is
+   read, no other dish gets it at another temperature. Once I've changed it to a temperature that I
+   didn't give, that dish shares it with no other until I give one.
+8. If I do just what the oven rows say, the oven is set to each step's temperature for all of that
+   step. No dish goes in before it has had its time to heat, or to change from another dish's
+   temperature.
+9. The oven is never off while a dish is cooking in it.
+10. A temperature that's read as my food's never changes the plan's times or its oven.
+11. Once it's cooked, a dish that I serve at once is never left waiting just so that I can start
     later.
-16. A temperature that these rules read as my food's never changes the plan's times or its oven.
-17. The oven is never off while a dish is cooking in it.
-18. A page that a new rule doesn't touch keeps the plan that it had before the program knew that
-    rule.
+12. Saving and leaving never lose what I wrote, in either file, without telling me first.
 
 ## Other rules
 - The serving time is the first sentence, or follows a heading. Without one, the plan counts down.
@@ -201,9 +188,10 @@
   oven's time to change.
 - If none of those has a time, the last of them counts, and with none at all, only the dish's last
   step. One that turns or switches something off, and has no verb that cooks or puts the dish
-  anywhere, is passed over if there's another.
+  anywhere, is passed over if there's another. Leaving the dish in the oven for a time once it's off
+  counts as its last cooking.
 - A step with no time that begins with "serve", after any joining words, needs only my hands. If it
-  turns the oven off, it has the oven too, by rule 17.
+  turns the oven off, it has the oven too, by rule 9.
 - Those steps give way only to the same steps of another such dish. The dishes then wait as little
   as they can in total, with no flag, and in a tie the one that's lower on the page waits. When I'd
   have to start plays no part in that.
