@@ -1,24 +1,5 @@
 // Pages whose running orders are known to the letter, for dishes that are served at once.
-import ./page
-import ./plan { Plan }
-import ./wording
-
-fn order_of(dishes: Str) -> List<Text> {
-  text = wording.running_order(Plan.new(page.read("Dinner at 7\n\n{dishes}")))
-  text.lines().map(line => "{line}")
-}
-
-// Returns all the rows above "Serve.".
-fn rows_for(dishes: Str) -> List<Text> {
-  lines = order_of(dishes)
-  lines[3..lines.size - 1]
-}
-
-// Returns the time of the first row that has these words.
-fn time_of(words: Str, dishes: Str) -> Text {
-  row = rows_for(dishes).first_where(row => row.contains(words)) else panic("no row has {words}")
-  row.cut(' ').0
-}
+import ./running_orders { lines_for, rows_for, start_line_for, time_of }
 
 const stew = "Stew\nChop for 30 minutes. Bake at 160 for an hour."
 
@@ -27,7 +8,7 @@ fn souffle(ending: Str) -> Text {
 }
 
 test "a soufflé comes out of the oven for dinner, though I have to start earlier" {
-  expect order_of("{souffle("Serve immediately.")}\n\n{stew}") == [
+  expect lines_for("Dinner at 7\n\n{souffle("Serve immediately.")}\n\n{stew}") == [
     "Running order",
     "Start at 4:59pm, forced by Stew: Bake at 160 for an hour.",
     "",
@@ -44,13 +25,13 @@ test "a soufflé comes out of the oven for dinner, though I have to start earlie
 
 test "with other words, or a step after them, the soufflé waits" {
   dishes = "{souffle(each("Serve hot.", "Serve immediately. Wash the dish."))}\n\n{stew}"
-  expect order_of(dishes)[1].starts_with("Start at 5:15pm,")
+  expect start_line_for(dishes).starts_with("Start at 5:15pm,")
   expect time_of("Soufflé: Bake", dishes) == "5:30pm"
 }
 
 test "a dish of one step can be served at once" {
   dishes = "Fish\nBake at 200 for 20 minutes and SERVE RIGHT AWAY.\n\n{stew}"
-  expect order_of(dishes)[1].starts_with("Start at 5:00pm,")
+  expect start_line_for(dishes).starts_with("Start at 5:00pm,")
   expect time_of("Stew: Bake", dishes) == "5:30pm"
   expect rows_for(dishes).filter(row => row.contains("Fish: "))
     == ["6:40pm  Fish: Bake at 200 for 20 minutes and SERVE RIGHT AWAY. [oven 200°C until 7:00pm]"]
@@ -85,7 +66,7 @@ test "another dish has the oven while the beef rests, if there's time to change 
   (minutes, start, tart) = each((21, "5:34pm", "6:39pm"), (22, "5:02pm", "5:17pm"))
   beef = "Beef\nRoast at 220 for 40 minutes. Rest for 30 minutes. Carve and serve at once."
   dishes = "{beef}\n\nTart\nBake at 180 for {minutes} minutes."
-  expect order_of(dishes)[1].starts_with("Start at {start},")
+  expect start_line_for(dishes).starts_with("Start at {start},")
   expect ["Beef: Roast", "Beef: Rest", "Beef: Carve", "Tart: Bake"].map(
     step => time_of(step, dishes)
   ) == ["5:49pm", "6:29pm", "6:59pm", tart]
@@ -171,7 +152,7 @@ test "the soufflé doesn't wait because a later step mentions the oven or a pan"
   )
 
   dishes = "{souffle(ending)}\n\n{stew}"
-  expect order_of(dishes)[1].starts_with("Start at {start},")
+  expect start_line_for(dishes).starts_with("Start at {start},")
   expect (time_of("Stew: Bake", dishes), time_of("Soufflé: Bake", dishes)) == (stew_in, souffle_in)
 }
 

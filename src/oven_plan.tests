@@ -1,29 +1,12 @@
 // Pages whose running orders are known to the letter, for how the plan heats the oven.
-import ./page
-import ./plan { Plan }
-import ./wording
-
-fn order_of(text: Str) -> List<Text> {
-  wording.running_order(Plan.new(page.read(text))).lines().map(line => "{line}")
-}
-
-fn reason_for(dishes: Str) -> Text { order_of("Dinner at 7\n\n{dishes}")[1] }
-
-// Returns all the rows above "Serve.", for a dinner at 7.
-fn rows_for(dishes: Str) -> List<Text> {
-  lines = order_of("Dinner at 7\n\n{dishes}")
-  lines[3..lines.size - 1]
-}
-
-fn oven_rows_for(dishes: Str) -> List<Text> {
-  rows_for(dishes).filter(row => row.contains("[ready at"))
-}
+import ./running_orders { lines_for, oven_rows_for, rows_for, start_line_for }
 
 const pie_and_greens =
   "Pie\nChop for five minutes. Bake for an hour at 180.\n\nGreens\nFry for 4 minutes."
 
 test "the oven is heated in time for the first dish" {
-  expect reason_for(pie_and_greens) == "Start at 5:45pm, forced by Pie: Bake for an hour at 180."
+  expect start_line_for(pie_and_greens)
+    == "Start at 5:45pm, forced by Pie: Bake for an hour at 180."
   expect rows_for(pie_and_greens) == [
     "5:45pm  Heat the oven to 180°C. [ready at 6:00pm]",
     "5:55pm  Pie: Chop for five minutes. [hands until 6:00pm]",
@@ -33,8 +16,8 @@ test "the oven is heated in time for the first dish" {
 }
 
 test "an oven row has countdown times and day headings" {
-  expect order_of(pie_and_greens)[4] == "-1:15  Heat the oven to 180°C. [ready at -1:00]"
-  expect order_of("Dinner at 1:05am\n\n{pie_and_greens}")[1..7] == [
+  expect lines_for(pie_and_greens)[4] == "-1:15  Heat the oven to 180°C. [ready at -1:00]"
+  expect lines_for("Dinner at 1:05am\n\n{pie_and_greens}")[1..7] == [
     "Start at 11:50pm (the day before), forced by Pie: Bake for an hour at 180.",
     "",
     "(the day before)",
@@ -47,7 +30,7 @@ test "an oven row has countdown times and day headings" {
 test "an oven that's turned just before dinner is ready after it" {
   tart = "Tart\nBake at 180 for 20 minutes. Grill for 3 minutes."
   expect oven_rows_for(tart)[1] == "6:57pm  Set the oven for Tart. [ready at 7:07pm]"
-  expect order_of(tart)[6] == "-0:03  Set the oven for Tart. [ready at 0:07]"
+  expect lines_for(tart)[6] == "-0:03  Set the oven for Tart. [ready at 0:07]"
 }
 
 test "dishes swap their turns if that lets the cook start later" {
@@ -78,7 +61,7 @@ test "a dish doesn't wait for its own change, but another dish does" {
 }
 
 test "the chain runs through the oven's change" {
-  expect reason_for(beef_and_carrots(55))
+  expect start_line_for(beef_and_carrots(55))
     == "Start at 5:20pm, forced by Carrots: Roast at 160 for 55 minutes."
   expect rows_for(beef_and_carrots(55)) == [
     "5:20pm  Heat the oven to 220°C. [ready at 5:35pm]",

@@ -1,8 +1,4 @@
-import ./page
-
-fn lines_for(text: Str) -> List<Text> {
-  running_order(Plan.new(page.read(text))).lines().map(line => "{line}")
-}
+import ./running_orders { last_step, lines_for, step_rows_for }
 
 test "the running order weaves the dishes' sentences together" {
   text = """
@@ -58,17 +54,9 @@ test "with no serving time, the plan counts down" {
   ]
 }
 
-// Returns the rows for the steps of a dinner at 7, without the oven's.
-fn rows_for(dishes: Str) -> List<Text> {
-  lines = lines_for("Dinner at 7\n\n{dishes}")
-  lines[3..lines.size - 1]
-    .filter(line => not line.contains("[ready at "))
-    .map(line => line.replace("First dish: ", ""))
-}
-
 test "baking with no time gets the oven and a flag, though it shares a sentence" {
   rolls = "Rolls\nKnead for 10 minutes, then bake at 220 until golden."
-  expect rows_for("Fish pie\nBake for an hour at 180.\n\n{rolls}") == [
+  expect step_rows_for("Fish pie\nBake for an hour at 180.\n\n{rolls}") == [
     "5:49pm  Fish pie: Bake for an hour at 180. [oven 180°C until 6:49pm]",
     "6:49pm  Rolls: Knead for 10 minutes, [hands until 6:59pm]",
     "6:59pm  Rolls: then bake at 220 until golden. [oven 220°C until 7:00pm] ? no time found",
@@ -77,7 +65,7 @@ test "baking with no time gets the oven and a flag, though it shares a sentence"
 
 test "frying with no time gets the hands and a flag, though it shares a sentence" {
   stew = "Stew\nFry the onions until soft, then simmer for 20 minutes."
-  expect rows_for("Salad\nChop for 30 minutes.\n\n{stew}") == [
+  expect step_rows_for("Salad\nChop for 30 minutes.\n\n{stew}") == [
     "6:29pm  Stew: Fry the onions until soft, [hands + burner until 6:30pm] ? no time found",
     "6:30pm  Salad: Chop for 30 minutes. [hands until 7:00pm]",
     "6:40pm  Stew: then simmer for 20 minutes. [burner until 7:00pm]",
@@ -85,19 +73,19 @@ test "frying with no time gets the hands and a flag, though it shares a sentence
 }
 
 test "a job after \"and\" or a semicolon is a step" {
-  expect rows_for("Knead for 10 minutes and leave to rise.") == [
+  expect step_rows_for("Knead for 10 minutes and leave to rise.") == [
     "6:49pm  Knead for 10 minutes [hands until 6:59pm]",
     "6:59pm  and leave to rise. [waiting until 7:00pm] ? no time found",
   ]
 
-  expect rows_for("Chop for 5 minutes; simmer until soft.") == [
+  expect step_rows_for("Chop for 5 minutes; simmer until soft.") == [
     "6:54pm  Chop for 5 minutes; [hands until 6:59pm]",
     "6:59pm  simmer until soft. [burner until 7:00pm] ? no time found",
   ]
 }
 
 test "turning the oven down is a step" {
-  expect rows_for("Bake at 220 for 20 minutes, then reduce to 180. Bake for 30 minutes.") == [
+  expect step_rows_for("Bake at 220 for 20 minutes, then reduce to 180. Bake for 30 minutes.") == [
     "6:09pm  Bake at 220 for 20 minutes, [oven 220°C until 6:29pm]",
     "6:29pm  then reduce to 180. [oven 180°C until 6:30pm] ? no time found",
     "6:30pm  Bake for 30 minutes. [oven 180°C until 7:00pm]",
@@ -112,7 +100,7 @@ test "not every \"then\" or \"and\" begins a step" {
     ("Bake at 180 for 20 minutes until crisp and brown.", "oven 180°C"),
   )
 
-  expect rows_for(step) == ["6:40pm  {step} [{needs} until 7:00pm]"]
+  expect step_rows_for(step) == ["6:40pm  {step} [{needs} until 7:00pm]"]
 }
 
 test "how long food can be left isn't more work" {
@@ -122,16 +110,16 @@ test "how long food can be left isn't more work" {
     ("Marinate for 30 minutes (or up to overnight).", "6:30pm"),
   )
 
-  expect rows_for(step) == ["{start}  {step} [waiting until 7:00pm]"]
+  expect step_rows_for(step) == ["{start}  {step} [waiting until 7:00pm]"]
 }
 
 test "the final minutes of a step aren't more work" {
   step = "Simmer for 20 minutes, adding the peas for the final 5 minutes."
-  expect rows_for(step) == ["6:40pm  {step} [burner until 7:00pm]"]
+  expect step_rows_for(step) == ["6:40pm  {step} [burner until 7:00pm]"]
 }
 
 test "any other \"up to\" time counts in full" {
-  expect rows_for("Fry for 2 minutes, then simmer for up to an hour.") == [
+  expect step_rows_for("Fry for 2 minutes, then simmer for up to an hour.") == [
     "5:58pm  Fry for 2 minutes, [hands + burner until 6:00pm]",
     "6:00pm  then simmer for up to an hour. [burner until 7:00pm]",
   ]
@@ -139,7 +127,7 @@ test "any other \"up to\" time counts in full" {
 
 test "a roast stays in the oven for its further cooking" {
   beef = "Beef\nRoast for 20 minutes at 220. Cook the beef for a further 30 minutes."
-  expect rows_for("{beef}\n\nPie\nBake for 30 minutes at 180.") == [
+  expect step_rows_for("{beef}\n\nPie\nBake for 30 minutes at 180.") == [
     "5:30pm  Beef: Roast for 20 minutes at 220. [oven 220°C until 5:50pm]",
     "5:50pm  Beef: Cook the beef for a further 30 minutes. [oven 220°C until 6:20pm]",
     "6:30pm  Pie: Bake for 30 minutes at 180. [oven 180°C until 7:00pm]",
@@ -147,7 +135,7 @@ test "a roast stays in the oven for its further cooking" {
 }
 
 test "cooking something else starts on a burner" {
-  expect rows_for("Roast for an hour at 200. Cook the pasta for 10 minutes.") == [
+  expect step_rows_for("Roast for an hour at 200. Cook the pasta for 10 minutes.") == [
     "5:50pm  Roast for an hour at 200. [oven 200°C until 6:50pm]",
     "6:50pm  Cook the pasta for 10 minutes. [burner until 7:00pm]",
   ]
@@ -155,17 +143,11 @@ test "cooking something else starts on a burner" {
 
 test "a stew that's put in the oven keeps it" {
   stew = "Stew\nPut in the oven at 160, then leave for 2 hours."
-  expect rows_for("{stew}\n\nPotatoes\nRoast at 220 for 40 minutes.") == [
+  expect step_rows_for("{stew}\n\nPotatoes\nRoast at 220 for 40 minutes.") == [
     "4:09pm  Stew: Put in the oven at 160, [oven 160°C until 4:10pm] ? no time found",
     "4:10pm  Stew: then leave for 2 hours. [oven 160°C until 6:10pm]",
     "6:20pm  Potatoes: Roast at 220 for 40 minutes. [oven 220°C until 7:00pm]",
   ]
-}
-
-// Returns when a dish's last step starts, and all that the plan says after its words.
-fn last_step(recipe: Str) -> Text {
-  row = rows_for(recipe).last() else panic("there are no steps")
-  "{row.cut(' ').0} [{row.cut('[').1 else panic("a row has its needs")}"
 }
 
 test "a bare step is where the step before put the dish" {
@@ -214,7 +196,7 @@ test "cooking on a tray, or right after heating the oven, is in the oven" {
 
 test "salmon on a tray keeps the oven" {
   salmon = "Salmon\nHeat the oven to 200. Put the salmon on a baking tray and cook for 12 minutes."
-  expect rows_for("{salmon}\n\nPie\nBake for 30 minutes at 160.") == [
+  expect step_rows_for("{salmon}\n\nPie\nBake for 30 minutes at 160.") == [
     "6:08pm  Pie: Bake for 30 minutes at 160. [oven 160°C until 6:38pm]",
     "6:47pm  Salmon: Heat the oven to 200. [skip: the plan heats the oven] ? no time found",
     "6:48pm  Salmon: Put the salmon on a baking tray and cook for 12 minutes. [oven 200°C until 7:00pm]",
@@ -241,16 +223,16 @@ test "a longer time that I could choose isn't more work" {
     "Chill for 2 hours or for up to 2 days.",
   )
 
-  expect rows_for(step) == ["5:00pm  {step} [waiting until 7:00pm]"]
+  expect step_rows_for(step) == ["5:00pm  {step} [waiting until 7:00pm]"]
 }
 
 test "another job's \"up to\" time still counts, and so does the end of a range" {
-  expect rows_for("Fry for 2 minutes, simmer for up to an hour.") == [
+  expect step_rows_for("Fry for 2 minutes, simmer for up to an hour.") == [
     "5:58pm  Fry for 2 minutes, [hands + burner until 6:00pm]",
     "6:00pm  simmer for up to an hour. [burner until 7:00pm]",
   ]
 
-  expect rows_for("Marinate for 2 hours or overnight.")
+  expect step_rows_for("Marinate for 2 hours or overnight.")
     == ["11:00am  Marinate for 2 hours or overnight. [waiting until 7:00pm]"]
 }
 
@@ -269,7 +251,8 @@ test "a first step isn't taken for the serving time" {
 
 test "a small number that's wrapped onto a new line stays in the plan" {
   (first, number) = each(("Bake for an hour at gas mark", "4."), ("Dry for 2 hours at", "90."))
-  expect rows_for("{first}\n{number} Cool for 5 minutes.").any(row => row.contains("  {number} ["))
+  expect step_rows_for("{first}\n{number} Cool for 5 minutes.")
+    .any(row => row.contains("  {number} ["))
 }
 
 test "dinner isn't planned for a time that I didn't mean" {
@@ -287,7 +270,7 @@ test "dinner isn't planned for a time that I didn't mean" {
 
 test "a number that isn't the oven's doesn't let a cooler dish in" {
   hen = "Hen\nHeat the oven to 220. Rotate the tray 180 degrees and roast for 30 minutes."
-  rows = rows_for("{hen}\n\nPie\nBake for 30 minutes at 180.")
+  rows = step_rows_for("{hen}\n\nPie\nBake for 30 minutes at 180.")
   expect rows.count(row => row.contains("[oven 180°C")) == 1 and rows[0].starts_with("5:50pm")
 }
 
@@ -323,12 +306,12 @@ test "a step that says it's in the oven or under the grill has the oven" {
     "Once risen bake the loaf for 10 minutes.",
   )
 
-  rows = rows_for("Dish\n{step}\n\nPotatoes\nRoast at 220 for 40 minutes.")
+  rows = step_rows_for("Dish\n{step}\n\nPotatoes\nRoast at 220 for 40 minutes.")
   expect rows[0].starts_with("6:00pm") and rows.all(row => row.contains("[oven"))
 }
 
 test "a roast keeps the oven when it's turned down in the same sentence" {
-  expect rows_for("Roast at 220 for 10 minutes, lowering to 180 for 30 minutes.") == [
+  expect step_rows_for("Roast at 220 for 10 minutes, lowering to 180 for 30 minutes.") == [
     "6:20pm  Roast at 220 for 10 minutes, [oven 220°C until 6:30pm]",
     "6:30pm  lowering to 180 for 30 minutes. [oven 180°C until 7:00pm]",
   ]
@@ -360,7 +343,7 @@ test "a time inside a step, or the age of the bread, isn't more work" {
     "Bake a day-old loaf at 180 for 40 minutes.",
   )
 
-  expect rows_for(step) == ["6:20pm  {step} [oven 180°C until 7:00pm]"]
+  expect step_rows_for(step) == ["6:20pm  {step} [oven 180°C until 7:00pm]"]
 }
 
 test "a hands-on job keeps the hands, whatever it's done with" {
@@ -371,13 +354,13 @@ test "a hands-on job keeps the hands, whatever it's done with" {
     "Set the table for 10 minutes.",
   )
 
-  rows = rows_for("Dish\n{step}\n\nSalad\nChop for 30 minutes.")
+  rows = step_rows_for("Dish\n{step}\n\nSalad\nChop for 30 minutes.")
   expect rows[0].starts_with("6:20pm") and rows.all(row => row.contains("[hands"))
 }
 
 test "finishing and serving a dish come after its other steps" {
   pie = "Pie\nBake at 180 for 40 minutes.\n\nTo finish:\nGlaze for 2 minutes."
-  expect rows_for("{pie}\n\nTo serve: slice for 3 minutes.") == [
+  expect step_rows_for("{pie}\n\nTo serve: slice for 3 minutes.") == [
     "6:15pm  Pie: Bake at 180 for 40 minutes. [oven 180°C until 6:55pm]",
     "6:55pm  Pie: Glaze for 2 minutes. [hands until 6:57pm]",
     "6:57pm  Pie: To serve: slice for 3 minutes. [hands until 7:00pm]",
@@ -407,7 +390,7 @@ test "a step with no period is planned, or else named as a title with no steps" 
 test "no other dish shares an oven that I've turned down" {
   turn = each("Turn the oven down", "Reduce the heat")
   beef = "Beef\nRoast at 220 for 20 minutes. {turn} and roast for 40 minutes."
-  expect rows_for("{beef}\n\nTart\nBake at 220 for 30 minutes.") == [
+  expect step_rows_for("{beef}\n\nTart\nBake at 220 for 30 minutes.") == [
     "5:40pm  Tart: Bake at 220 for 30 minutes. [oven 220°C until 6:10pm]",
     "6:00pm  Beef: Roast at 220 for 20 minutes. [oven 220°C until 6:20pm]",
     "6:20pm  Beef: {turn} and roast for 40 minutes. [oven until 7:00pm] ? no single oven temperature",
@@ -427,12 +410,12 @@ test "a choice of times takes the longer, and not both" {
     "Bake at 180 for 25 minutes (or 20 minutes if small).",
   )
 
-  expect rows_for("Pie\n{step}") == ["6:35pm  Pie: {step} [oven 180°C until 7:00pm]"]
+  expect step_rows_for("Pie\n{step}") == ["6:35pm  Pie: {step} [oven 180°C until 7:00pm]"]
 }
 
 test "a semicolon before a limit is like a comma, and before a job begins a step" {
   marinate = "Marinate for 2 hours; {each("preferably overnight", "or up to 2 days")}."
-  expect rows_for("Lamb\n{marinate} Fry for 10 minutes; rest for 5 minutes.") == [
+  expect step_rows_for("Lamb\n{marinate} Fry for 10 minutes; rest for 5 minutes.") == [
     "4:45pm  Lamb: {marinate} [waiting until 6:45pm]",
     "6:45pm  Lamb: Fry for 10 minutes; [hands + burner until 6:55pm]",
     "6:55pm  Lamb: rest for 5 minutes. [waiting until 7:00pm]",
@@ -441,7 +424,7 @@ test "a semicolon before a limit is like a comma, and before a job begins a step
 
 test "pasta that goes into a baking dish afterwards is cooked on a burner" {
   cook = "Cook the pasta for 10 minutes and tip into a baking dish."
-  expect rows_for("Pasta\n{cook} Bake at 180 for 20 minutes.") == [
+  expect step_rows_for("Pasta\n{cook} Bake at 180 for 20 minutes.") == [
     "6:30pm  Pasta: {cook} [burner until 6:40pm]",
     "6:40pm  Pasta: Bake at 180 for 20 minutes. [oven 180°C until 7:00pm]",
   ]
