@@ -317,3 +317,12 @@ test "extra minutes still count, and so does \"at least\"" {
   expect rows_for("Pie\nRest for at least 10 minutes.")
     == ["6:50pm  Pie: Rest for at least 10 minutes. [waiting until 7:00pm]"]
 }
+
+test "two dishes with one title still take turns at the grill" {
+  expect rows_for("Toast\nGrill for 5 minutes.\n\nToast\nGrill for 3 minutes.") == [
+    "6:27pm  Heat the oven for Toast. [ready at 6:42pm]",
+    "6:42pm  Toast: Grill for 5 minutes. [oven until 6:47pm] ? no single oven temperature",
+    "6:47pm  Set the oven for Toast. [ready at 6:57pm]",
+    "6:57pm  Toast: Grill for 3 minutes. [oven until 7:00pm] ? no single oven temperature",
+  ]
+}

@@ -1,3 +1,5 @@
+import ./running_orders { rows_for }
+
 fn minutes_in(text: Str) -> List<Minutes?> {
   find_times(words.split(text)).map(phrase => phrase.minutes)
 }
@@ -148,4 +150,10 @@ test "a time for each side is doubled, wherever the sides are named" (count: Cou
 test "a time for each weight or day is no time, however it's joined" (count: Count) {
   rate = each(" per ", " a ", " for each ", " for every ", "/", ", per ")
   expect minutes_in("{count} minutes{rate}{each("pound", "lb", "kilo", "kg", "day")}") == [none]
+}
+
+test "seconds are doubled for each side before they're rounded up" {
+  (seconds, start) = each((20, "6:59pm"), (40, "6:58pm"))
+  fry = "Fry for {seconds} seconds per side."
+  expect rows_for("Egg\n{fry}") == ["{start}  Egg: {fry} [hands + burner until 7:00pm]"]
 }

@@ -442,3 +442,20 @@ test "a limit stays with its step, though other words come between" {
     "7:00pm  Serve.",
   ]
 }
+
+const sample: [u8] = embed "../sample.txt"
+
+test "the sample page is planned around its roast chicken" {
+  lines = lines_for(sample.utf8() else panic("the sample is text"))
+  expect lines[1]
+    == "Start at 5:10pm, forced by Roast chicken: Roast for an hour and a quarter at 200."
+  expect lines.filter(line => line.contains("oven")) == [
+    "5:10pm  Heat the oven to 200°C. [ready at 5:25pm]",
+    "5:25pm  Roast chicken: Roast for an hour and a quarter at 200. [oven 200°C until 6:40pm]",
+    "6:40pm  Turn the oven to 180°C. [ready at 6:50pm]",
+    "6:50pm  Potato gratin: Bake for 40 minutes at 180. [oven 180°C until 7:30pm]",
+  ]
+
+  [flagged] = lines.filter(line => line.contains(" ? ")) else panic("one step is flagged")
+  expect flagged.contains("Green beans: Season to taste.")
+}
