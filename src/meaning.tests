@@ -1,33 +1,10 @@
 // Writes recipes from jobs whose meaning is known, in the ways that a cook might, and expects to
 // read the same jobs back.
 import ./kitchen { Job, Needs }
-import ./page { Step }
-import ./plan { Plan }
-
-type FewMinutes = Int where 1 <= it <= 40
-
-fn steps_in(recipe: Str) -> List<Step> { page.read("# Dish\n{recipe}").dishes[0].steps }
-
-table Task | words: Str                   | can_follow_and: Bool {
-  knead    | "knead the flour and butter" | false
-  rest     | "rest"                       | false
-  bake     | "bake at 220"                | true
-  roast    | "roast at 220"               | true
-  grill    | "grill at 220"               | true
-  broil    | "broil at 220"               | true
-  fry      | "fry the onions"             | true
-  boil     | "boil"                       | true
-  simmer   | "simmer"                     | true
-  leave    | "leave to rise"              | true
-  season   | "season and roast at 220"    | false
-}
-
-table needs_of(task: Task) -> Needs {
-  :knead           => Needs { hands: true }
-  :fry             => Needs { hands: true, burner: true }
-  :boil or :simmer => Needs { burner: true }
-  :rest or :leave  => Needs {}
-  else             => Needs { oven: :celsius(220) }
+import ./recipes {
+  Bare, BareVerb, Break, Cooking, Degrees, FewMinutes, Heating, HeatingVerb, History, Offer,
+  Putting, Remark, Task, Tray, after, burner, expect_last_step, grill, jobs_in, needs_of, oven,
+  oven_after_hot_start, steps_in,
 }
 
 // The words that end one step, and those that begin the next.
@@ -43,16 +20,6 @@ table Join       | ending: Str | opening: Str {
   bare_and       | ""          | "and "
   comma_and      | ","         | "and "
   comma          | ","         | ""
-}
-
-// Words after a job that add no work to it.
-table Aside    | words: Str {
-  nothing      | ""
-  until_brown  | " until crisp and brown"
-  now_and_then | ", turning now and then"
-  every_so     | ", turning every 5 minutes"
-  last_part    | ", turning for the last 5 minutes"
-  final_part   | ", turning for the final 2-3 minutes"
 }
 
 // How a job's time is led up to. The job takes all of that time.
@@ -79,7 +46,7 @@ type Time { lead: Lead, minutes: FewMinutes, limit: Limit }
 
 fn Time.words(self) -> Text { " {@lead.words} {@minutes} minutes{@limit.words}" }
 
-type Clause { join: Join, task: Task, time: Time?, aside: Aside }
+type Clause { join: Join, task: Task, time: Time?, remark: Remark }
 
 // "And" sets only some jobs apart, and only after a time. A comma has to be between two times,
 // with no "and" before it to begin the step instead.
@@ -87,7 +54,7 @@ fn join_between(earlier: Clause, later: Clause) -> Join {
   is_set_apart = match later.join {
     :bare_and | :comma_and => earlier.time is not none and later.task.can_follow_and
     :comma =>
-      earlier.time is not none and later.time is not none and earlier.aside is not :until_brown
+      earlier.time is not none and later.time is not none and earlier.remark is not :until_brown
     else => true
   }
 
@@ -104,7 +71,7 @@ test "each job that's set apart is one step, with its own needs, and its time or
     opening = if at == 0 { "" } else { join_between(clauses[at - 1], clause).opening }
     time = clause.time?.words() else ""
     ending = if clauses.get(at + 1) is some(next) { join_between(clause, next).ending } else { "." }
-    written.push("{opening}{clause.task.words}{time}{clause.aside.words}{ending}")
+    written.push("{opening}{clause.task.words}{time}{clause.remark.words}{ending}")
   }
 
   steps = steps_in(written.join(" "))
@@ -125,13 +92,6 @@ table Filler | words: Str {
   bracket    | " ("
   dash       | " –"
   colon      | ":"
-}
-
-table Offer  | words: Str {
-  up_to      | " up to"
-  preferably | " preferably"
-  ideally    | " IDEALLY"
-  both       | " ideally up to"
 }
 
 table Longer | words: Str {
@@ -251,25 +211,6 @@ test "a job after a semicolon is still a step, though a limit comes between" (
     == [(first, 120), (job, 1)]
 }
 
-const burner = Needs { burner: true }
-
-fn oven(degrees: Int) -> Needs { Needs { oven: :celsius(degrees) } }
-
-// Steps that cook the dish somewhere.
-table Cooking      | words: Str                                        | place: Needs {
-  roast            | "Roast for 20 minutes at 220."                    | oven(220)
-  put_in           | "Put in the oven at 160."                         | oven(160)
-  preheat_and_bake | "Preheat the oven to 200 and bake for an hour."   | oven(200)
-  turn_down        | "Reduce the heat to 150 and cook for 10 minutes." | oven(150)
-  grill_hot        | "Grill at 240 for 5 minutes."                     | oven(240)
-  grill            | "Grill for 5 minutes."                            | Needs { oven: :unstated }
-  fry              | "Fry for 5 minutes."                              | burner
-  simmer           | "Simmer until soft."                              | burner
-  further_at       | "Cook the beef for a further 5 minutes at 170."   | oven(170)
-  further_on       | "Cook the beef on the hob for another 5 minutes." | burner
-  further_in       | "Cook for 5 more minutes in a frying pan."        | burner
-}
-
 // Steps that cook nothing, even if they mention the oven.
 table Pause | words: Str {
   baste     | "Baste."
@@ -323,46 +264,6 @@ test "further cooking is wherever the dish last cooked" (first: Cooking, moves: 
   }
 }
 
-const grill = Needs { oven: :unstated }
-
-// Whatever a dish has been through, it starts again here with the oven at 160.
-fn after(history: [Cooking]) -> Text {
-  history.map(cooking => "{cooking.words} ").join("") + "Bake for 5 minutes at 160. Baste. "
-}
-
-type History = List<Cooking> where it.size <= 3
-
-// Expects the dish's last step to have these needs. If that's the oven, then a dish that wants it
-// hotter has to stay out of it.
-fn expect_last_step(recipe: Str, needs: Needs) {
-  dinner = Plan.new(page.read("# Dish\n{recipe}\n# Rival\nRoast at 250 for 40 minutes."))
-  last = dinner.slots.last_where(slot => slot.dish == 0) else panic("the dish has steps")
-  rival = dinner.slots.last_where(slot => slot.dish == 1) else panic("the rival has a step")
-  expect last.job.needs == needs
-  if needs.oven is not none { expect last.end <= rival.start or rival.end <= last.start }
-}
-
-// Steps with no time that put the dish in the oven or under the grill.
-table Putting   | words: Str                                     | place: Needs {
-  put           | "Put in the oven at 180"                       | oven(180)
-  transfer      | "Transfer to the oven"                         | oven(160)
-  with_object   | "Put the beef and carrots into a 350°F oven"   | Needs { oven: :fahrenheit(350) }
-  back          | "Cover and return to oven"                     | oven(160)
-  middle        | "Place in the middle of the preheated oven"    | oven(160)
-  shelf         | "Slide onto the top shelf of the oven"         | oven(160)
-  move          | "Just move it to the oven"                     | oven(160)
-  covered       | "Set the pot in the oven and cover"            | oven(160)
-  after_frying  | "Fry until golden and transfer to the oven"    | oven(160)
-  only_degrees  | "Pop it in at 180"                             | oven(180)
-  after_heating | "Heat the oven to 200 and put the chicken in"  | oven(200)
-  vague         | "Put in the oven for a few minutes"            | oven(160)
-  under         | "Place under the grill"                        | grill
-  two_words     | "Put in a hot, preheated oven"                 | oven(160)
-  second_move   | "Put in a tin, season and slide into the oven" | oven(160)
-  verb_as_food  | "Put the onions and brown rice in the oven"    | oven(160)
-  under_hot     | "Pop under a hot broiler at 240"               | oven(240)
-}
-
 // Steps after which the dish isn't waiting in the oven, however much they sound like it.
 table NotPutting | words: Str {
   baked          | "Bake in the oven until golden"
@@ -383,38 +284,6 @@ table NotPutting | words: Str {
   baked_in_oven  | "Put on a tray and bake in the oven until golden"
   browned        | "Place on a tray, brown it under the grill"
   grill_pan      | "Put in a grill pan"
-}
-
-// What comes between one step's last word and the next one's verb.
-table Break | words: Str {
-  period    | ". "
-  line      | "\n"
-  then      | ", then "
-  and_then  | " and then, "
-  semicolon | "; "
-  next      | ". Next, just "
-}
-
-type BareVerb = cook | leave | braise | stew | toast | brown
-
-table Pronoun | words: Str {
-  nothing     | ""
-  it_alone    | " it"
-  them        | " them"
-}
-
-table Span  | words: Str {
-  minutes   | " for 25 minutes"
-  hours     | " for 1 hour and 30 minutes, adding water to the pan now and then"
-  until     | " until tender"
-  and_out   | " for 25 minutes before taking out of the oven"
-  and_aside | " for 25 minutes and set aside"
-}
-
-type Bare { before: Break, pronoun: Pronoun, span: Span }
-
-fn Bare.words(self, verb: BareVerb) -> Text {
-  "{@before.words}{verb.name}{@pronoun.words}{@span.words}"
 }
 
 test "a bare step keeps the place where the dish was just put" (
@@ -457,42 +326,19 @@ test "a bare step is read by itself if the dish wasn't just put in" (
   expect_last_step("{after(history)}{step.words}{words}.", alone)
 }
 
-type TrayUse = baking | roasting
-type TrayShape = tray | tin | sheet | dish | pan
-type Tray { use: TrayUse, shape: TrayShape, is_plural: Bool }
-
-fn Tray.words(self) -> Text {
-  name = "{@use.name} {@shape.name}"
-  if not @is_plural { return "a large {name}" }
-  if @shape is :dish { "two {name}es" } else { "two {name}s" }
-}
-
 test "cooking on a tray is in the oven, at the dish's last temperature" (
   history: History,
   tray: Tray,
   bare: Bare,
 ) {
   recipe = each(
-    "Put the salmon on {tray.words()} and cook{bare.span.words}.",
-    "Cook the salmon in {tray.words()}{bare.span.words}.",
+    "Put the salmon on {tray.words()} and cook{bare.time.words}.",
+    "Cook the salmon in {tray.words()}{bare.time.words}.",
     "Arrange on {tray.words()}{bare.words(:cook)}.",
   )
 
   expect_last_step("{after(history)}Fry. {recipe}", oven(160))
   expect_last_step(recipe, Needs { oven: :unstated })
-}
-
-// Steps with no time that heat the oven to 200.
-table Heating  | words: Str {
-  heat         | "Heat the oven to 200"
-  preheat      | "Preheat oven to 200C"
-  hyphen       | "Pre-heat the fan oven to 200"
-  only_degrees | "Preheat to 200"
-  heat_up      | "Heat up the oven to 200"
-  turn_up      | "Turn the heat up to 200"
-  switch_on    | "Switch on the oven at 200"
-  set          | "Set the oven to 200"
-  among_jobs   | "Heat the oven to 200 and season the fish"
 }
 
 test "a bare \"cook\" is in the oven that was just heated" (
@@ -611,8 +457,6 @@ test "no number in a time changes where a step is, or how hot" (task: Task, coun
   expect_last_step("Put in the oven at 160, then leave for {time}.", oven(160))
 }
 
-type Degrees = Int where 50 <= it <= 290
-
 // Words around a number that says nothing about the oven.
 table Other | before: Str                                       | after: Str {
   internal  | "roast to an internal temperature of"             | "C"
@@ -662,10 +506,6 @@ test "the oven's number is read beside a thermometer or a turn" (degrees: Degree
 
 type GasMark = Int where 1 <= it <= 9
 
-fn oven_after_hot_start(steps: Str) -> kitchen.Temperature? {
-  steps_in("Bake at 295 for 10 minutes. {steps}").last()?.job.needs.oven
-}
-
 test "a new temperature replaces the old one, however it's written" (
   degrees: Degrees,
   mark: GasMark,
@@ -708,8 +548,6 @@ test "a count or a gas ring is no change of temperature" (count: Degrees) {
 
   expect oven_after_hot_start("{step} Bake for 20 minutes.") == :celsius(295)
 }
-
-type HeatingVerb = cook | heat | warm | reheat | braise | stew | toast | brown | melt | char
 
 table Food | words: Str {
   unnamed  | ""
@@ -1009,11 +847,11 @@ fn Alternative.words(self) -> Text { "{@case.before}{@minutes} minutes{@case.aft
 test "times for other cases add no step, and the longest counts" (
   task: Task,
   minutes: FewMinutes,
-  aside: Aside,
+  remark: Remark,
   others: Alternatives,
 ) {
   step =
-    "{task.words} for {minutes} minutes{aside.words}{others.map(other => other.words()).join("")}"
+    "{task.words} for {minutes} minutes{remark.words}{others.map(other => other.words()).join("")}"
   longest = max(minutes, others.map(other => other.minutes).max() else minutes)
   job = Job { minutes: longest, needs: needs_of(task) }
   expect steps_in("{step}.").map(read => (read.text, read.job)) == [("{step}.", job)]
@@ -1119,8 +957,6 @@ table Reading | before: Str           | after: Str {
   between     | " between 120°F and " | "°F"
   twice       | " 75C or "            | "F"
 }
-
-fn jobs_in(recipe: Str) -> List<Job> { steps_in(recipe).map(step => step.job) }
 
 test "no temperature of the food's changes a time or the oven" (
   history: History,
