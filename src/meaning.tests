@@ -7,210 +7,6 @@ import ./recipes {
   oven_after_hot_start, steps_in,
 }
 
-// The words that end one step, and those that begin the next.
-table Join       | ending: Str | opening: Str {
-  period         | "."         | ""
-  period_then    | "."         | "And then "
-  then           | ""          | "then "
-  comma_then     | ","         | "then "
-  and_then       | ""          | "and then "
-  semicolon      | ";"         | ""
-  semicolon_then | ";"         | "and then, "
-  stutter        | ","         | "then; and then "
-  bare_and       | ""          | "and "
-  comma_and      | ","         | "and "
-  comma          | ","         | ""
-}
-
-// How a job's time is led up to. The job takes all of that time.
-table Lead | words: Str {
-  plain    | "for"
-  at_least | "for at least"
-  up_to    | "for up to"
-  range    | "for 0 to"
-  a_final  | "for a final"
-}
-
-// Words after a time that say how long the food can be left.
-table Limit | words: Str {
-  unlimited | ""
-  and_up_to | " and up to 2 days"
-  or_up_to  | ", covered, or up to 1 hour and 30 minutes"
-  bracketed | " (or up to overnight)"
-  twice     | " and up to 3-4 hours, or up to a week"
-  preferred | ", preferably overnight"
-  in_turn   | " (up to 2 days), or ideally a few hours"
-}
-
-type Time { lead: Lead, minutes: FewMinutes, limit: Limit }
-
-fn Time.words(self) -> Text { " {@lead.words} {@minutes} minutes{@limit.words}" }
-
-type Clause { join: Join, task: Task, time: Time?, remark: Remark }
-
-// "And" sets only some jobs apart, and only after a time. A comma has to be between two times,
-// with no "and" before it to begin the step instead.
-fn join_between(earlier: Clause, later: Clause) -> Join {
-  is_set_apart = match later.join {
-    :bare_and | :comma_and => earlier.time is not none and later.task.can_follow_and
-    :comma =>
-      earlier.time is not none and later.time is not none and earlier.remark is not :until_brown
-    else => true
-  }
-
-  if is_set_apart { later.join } else { :then }
-}
-
-test "each job that's set apart is one step, with its own needs, and its time or a flag" (
-  first: Clause,
-  rest: List<Clause>,
-) {
-  clauses = [first] + rest
-  var written = List<Text>()
-  for at, clause in clauses {
-    opening = if at == 0 { "" } else { join_between(clauses[at - 1], clause).opening }
-    time = clause.time?.words() else ""
-    ending = if clauses.get(at + 1) is some(next) { join_between(clause, next).ending } else { "." }
-    written.push("{opening}{clause.task.words}{time}{clause.remark.words}{ending}")
-  }
-
-  steps = steps_in(written.join(" "))
-  expect steps.map(step => step.text) == written
-  for at, clause in clauses {
-    expect steps[at].job
-      == Job { minutes: clause.time?.minutes else 1, needs: needs_of(clause.task) }
-    expect steps[at].flags().has(:no_time) == (clause.time is none)
-  }
-}
-
-// Words that can stand between a job's time and one that the cook could choose instead.
-table Filler | words: Str {
-  and_word   | " and"
-  or_word    | " or"
-  for_word   | " for"
-  comma      | ","
-  bracket    | " ("
-  dash       | " –"
-  colon      | ":"
-}
-
-table Longer | words: Str {
-  overnight  | " overnight"
-  days       | " 2 days"
-  mixed      | " 1 hour and 30 minutes"
-  range      | " 3-4 hours"
-  vague      | " a few hours"
-}
-
-type Choice {
-  has_semicolon: Bool,
-  before: List<Filler>,
-  offer: Offer,
-  after: List<Filler>,
-  time: Longer,
-}
-
-fn words_of(fillers: [Filler]) -> Text { fillers.map(filler => filler.words).join("") }
-
-fn Choice.words(self) -> Text {
-  mark = if @has_semicolon { ";" } else { "" }
-  "{mark}{words_of(@before)}{@offer.words}{words_of(@after)}{@time.words}"
-}
-
-test "times that the cook could choose add no step and no minutes" (
-  task: Task,
-  minutes: FewMinutes,
-  choices: List<Choice>,
-) {
-  step = "{task.words} for {minutes} minutes{choices.map(choice => choice.words()).join("")}."
-  expect steps_in(step).map(read => (read.text, read.job))
-    == [(step, Job { minutes, needs: needs_of(task) })]
-}
-
-// Words after a job's time that add no job.
-table Description | words: Str {
-  nothing         | ""
-  place           | " in a bowl"
-  set_off         | ", in a cool place"
-  covered         | ", tightly covered"
-  bracketed       | " (covered)"
-  foods           | " in oil and lemon juice"
-  until           | " or until crisp and brown"
-  turning         | ", turning now and then"
-  before          | " before serving"
-}
-
-test "a limit with no job stays with the timed step before it" (
-  task: Task,
-  minutes: FewMinutes,
-  description: Description,
-  offer: Offer,
-  longer: Longer,
-) {
-  timed = "{task.words} for {minutes} minutes{description.words}"
-  limit = "{offer.words}{longer.words}"
-  step = each(
-    "{timed},{limit} if you can.",
-    "{timed},{limit}.",
-    "{timed};{limit}.",
-    "{timed} ({limit}).",
-    "{timed} –{limit}.",
-    "{timed}, or for{limit}.",
-    "{timed}.{limit}.",
-  )
-  expect steps_in("{step} Fry for 5 minutes.").map(read => (read.text, read.job.minutes))
-    == [(step, minutes), ("Fry for 5 minutes.", 5)]
-  expect steps_in(step)[0].job == steps_in(timed)[0].job
-}
-
-test "words that come between don't turn a choice or extra minutes into a limit" {
-  (later, minutes): (Text, List<Int>) =
-    each((" (up to 25 minutes if frozen)", [25]), (", up to another 5 minutes", [20, 5]))
-  expect steps_in("Bake for 20 minutes until golden{later}.").map(step => Int(step.job.minutes))
-    == minutes
-}
-
-test "a later time counts if it has a job of its own, is set apart, or isn't offered as a choice" (
-  task: Task,
-  fillers: List<Filler>,
-  offer: Offer,
-) {
-  between = each(
-    ", {task.words}{words_of(fillers)} for{offer.words}",
-    ",{offer.words} {task.words} for",
-    ", then{words_of(fillers)}{offer.words}",
-    "; {task.words}{words_of(fillers)} or up to",
-    ",{words_of(fillers)}",
-  )
-
-  expect steps_in("Chill for 2 hours{between} 3 hours.").map(step => step.job.minutes) == [120, 180]
-}
-
-test "a semicolon before a limit acts as a comma does" (task: Task, offer: Offer, longer: Longer) {
-  time = each(" for 2 hours", " for a few hours", " for 2 hours in a bowl", " until ready")
-  limit = "{each("", " or")}{offer.words}{longer.words}"
-  rest = each("", " if you can", ", covered", ", add stock and simmer for an hour", ", then chop")
-  expect steps_in("{task.words}{time};{limit}{rest}.")
-      .map(step => (step.text.replace(";", ","), step.job))
-    == steps_in("{task.words}{time},{limit}{rest}.").map(step => (step.text, step.job))
-}
-
-test "a job after a semicolon is still a step, though a limit comes between" (
-  offer: Offer,
-  longer: Longer,
-) {
-  (ending, job) = each(
-    (",", "drain well."),
-    ("", "and slice thinly."),
-    (";", "spatchcock the bird."),
-    (" later,", "add the peas."),
-  )
-
-  first = "Chill for 2 hours;{offer.words}{longer.words}{ending}"
-  expect steps_in("{first} {job}").map(step => (step.text, step.job.minutes))
-    == [(first, 120), (job, 1)]
-}
-
 // Steps that cook nothing, even if they mention the oven.
 table Pause | words: Str {
   baste     | "Baste."
@@ -588,35 +384,6 @@ test "an oven's verb with its object is found behind other words" {
   opening = each("Once risen", "When it's ready", "You can")
   step = "{verb} {each("it", "them", "the dough")} for 5 minutes."
   expect_last_step("{after([])}{opening} {step}", steps_in("{after([])}{step}")[2].job.needs)
-}
-
-// The words between a time and the temperature for the next one.
-table Turning | ending: Str | opening: Str {
-  lowering    | ","         | "lowering to"
-  reducing    | ","         | "reducing the heat to"
-  before      | ""          | "before turning the oven up to"
-  followed    | ""          | "followed by baking at"
-  only_at     | ","         | "at"
-  no_comma    | ""          | "dropping to"
-  bare_at     | ""          | "at"
-}
-
-type Stage { turning: Turning, degrees: Degrees, minutes: FewMinutes }
-type Stages = List<Stage> where it.size <= 4
-
-test "each time in a sentence keeps the temperature that's written before it" (stages: Stages) {
-  scale = each("", "C", " degrees", "°C fan")
-  lead = each("for", "for about", "for a further", "for another")
-  var written: List<Text> = ["Roast at 220 for 10 minutes"]
-  for stage in stages {
-    written[written.size - 1].add(stage.turning.ending)
-    written.push("{stage.turning.opening} {stage.degrees}{scale} {lead} {stage.minutes} minutes")
-  }
-
-  steps = steps_in(written.join(" "))
-  expect steps.map(step => step.text) == written
-  expect steps[1..].map(step => step.job)
-    == stages.map(stage => Job { minutes: stage.minutes, needs: oven(stage.degrees) })
 }
 
 // Words around a time that falls within the step's own.

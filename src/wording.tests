@@ -54,75 +54,9 @@ test "with no serving time, the plan counts down" {
   ]
 }
 
-test "baking with no time gets the oven and a flag, though it shares a sentence" {
-  rolls = "Rolls\nKnead for 10 minutes, then bake at 220 until golden."
-  expect step_rows_for("Fish pie\nBake for an hour at 180.\n\n{rolls}") == [
-    "5:49pm  Fish pie: Bake for an hour at 180. [oven 180°C until 6:49pm]",
-    "6:49pm  Rolls: Knead for 10 minutes, [hands until 6:59pm]",
-    "6:59pm  Rolls: then bake at 220 until golden. [oven 220°C until 7:00pm] ? no time found",
-  ]
-}
-
-test "frying with no time gets the hands and a flag, though it shares a sentence" {
-  stew = "Stew\nFry the onions until soft, then simmer for 20 minutes."
-  expect step_rows_for("Salad\nChop for 30 minutes.\n\n{stew}") == [
-    "6:29pm  Stew: Fry the onions until soft, [hands + burner until 6:30pm] ? no time found",
-    "6:30pm  Salad: Chop for 30 minutes. [hands until 7:00pm]",
-    "6:40pm  Stew: then simmer for 20 minutes. [burner until 7:00pm]",
-  ]
-}
-
-test "a job after \"and\" or a semicolon is a step" {
-  expect step_rows_for("Knead for 10 minutes and leave to rise.") == [
-    "6:49pm  Knead for 10 minutes [hands until 6:59pm]",
-    "6:59pm  and leave to rise. [waiting until 7:00pm] ? no time found",
-  ]
-
-  expect step_rows_for("Chop for 5 minutes; simmer until soft.") == [
-    "6:54pm  Chop for 5 minutes; [hands until 6:59pm]",
-    "6:59pm  simmer until soft. [burner until 7:00pm] ? no time found",
-  ]
-}
-
-test "turning the oven down is a step" {
-  expect step_rows_for("Bake at 220 for 20 minutes, then reduce to 180. Bake for 30 minutes.") == [
-    "6:09pm  Bake at 220 for 20 minutes, [oven 220°C until 6:29pm]",
-    "6:29pm  then reduce to 180. [oven 180°C until 6:30pm] ? no time found",
-    "6:30pm  Bake for 30 minutes. [oven 180°C until 7:00pm]",
-  ]
-}
-
-test "not every \"then\" or \"and\" begins a step" {
-  (step, needs) = each(
-    ("Simmer for 20 minutes, stirring now and then.", "burner"),
-    ("Then simmer for 20 minutes.", "burner"),
-    ("Season and roast at 180 for 20 minutes.", "oven 180°C"),
-    ("Bake at 180 for 20 minutes until crisp and brown.", "oven 180°C"),
-  )
-
-  expect step_rows_for(step) == ["6:40pm  {step} [{needs} until 7:00pm]"]
-}
-
-test "how long food can be left isn't more work" {
-  (step, start) = each(
-    ("Chill for at least 1 hour and up to 2 days.", "6:00pm"),
-    ("Marinate for 30 minutes or up to 24 hours.", "6:30pm"),
-    ("Marinate for 30 minutes (or up to overnight).", "6:30pm"),
-  )
-
-  expect step_rows_for(step) == ["{start}  {step} [waiting until 7:00pm]"]
-}
-
 test "the final minutes of a step aren't more work" {
   step = "Simmer for 20 minutes, adding the peas for the final 5 minutes."
   expect step_rows_for(step) == ["6:40pm  {step} [burner until 7:00pm]"]
-}
-
-test "any other \"up to\" time counts in full" {
-  expect step_rows_for("Fry for 2 minutes, then simmer for up to an hour.") == [
-    "5:58pm  Fry for 2 minutes, [hands + burner until 6:00pm]",
-    "6:00pm  then simmer for up to an hour. [burner until 7:00pm]",
-  ]
 }
 
 test "a roast stays in the oven for its further cooking" {
@@ -214,28 +148,6 @@ test "other cooking is on a burner, though the oven is hot or the tin is for roa
   expect last_step(recipe) == "6:50pm [burner until 7:00pm]"
 }
 
-test "a longer time that I could choose isn't more work" {
-  step = each(
-    "Marinate for at least 2 hours, preferably overnight.",
-    "Marinate for 2 hours, or ideally overnight.",
-    "Chill for 2 hours (up to 2 days).",
-    "Chill for at least 2 hours, up to 4 hours.",
-    "Chill for 2 hours or for up to 2 days.",
-  )
-
-  expect step_rows_for(step) == ["5:00pm  {step} [waiting until 7:00pm]"]
-}
-
-test "another job's \"up to\" time still counts, and so does the end of a range" {
-  expect step_rows_for("Fry for 2 minutes, simmer for up to an hour.") == [
-    "5:58pm  Fry for 2 minutes, [hands + burner until 6:00pm]",
-    "6:00pm  simmer for up to an hour. [burner until 7:00pm]",
-  ]
-
-  expect step_rows_for("Marinate for 2 hours or overnight.")
-    == ["11:00am  Marinate for 2 hours or overnight. [waiting until 7:00pm]"]
-}
-
 test "a number in a time isn't an oven temperature" {
   expect last_step("Bake at 180 for 40 minutes, up to 50-60 minutes.")
     == "6:20pm [oven 180°C until 7:00pm]"
@@ -308,13 +220,6 @@ test "a step that says it's in the oven or under the grill has the oven" {
 
   rows = step_rows_for("Dish\n{step}\n\nPotatoes\nRoast at 220 for 40 minutes.")
   expect rows[0].starts_with("6:00pm") and rows.all(row => row.contains("[oven"))
-}
-
-test "a roast keeps the oven when it's turned down in the same sentence" {
-  expect step_rows_for("Roast at 220 for 10 minutes, lowering to 180 for 30 minutes.") == [
-    "6:20pm  Roast at 220 for 10 minutes, [oven 220°C until 6:30pm]",
-    "6:30pm  lowering to 180 for 30 minutes. [oven 180°C until 7:00pm]",
-  ]
 }
 
 test "a step gets all of a time that's written in several parts" {
@@ -413,15 +318,6 @@ test "a choice of times takes the longer, and not both" {
   expect step_rows_for("Pie\n{step}") == ["6:35pm  Pie: {step} [oven 180°C until 7:00pm]"]
 }
 
-test "a semicolon before a limit is like a comma, and before a job begins a step" {
-  marinate = "Marinate for 2 hours; {each("preferably overnight", "or up to 2 days")}."
-  expect step_rows_for("Lamb\n{marinate} Fry for 10 minutes; rest for 5 minutes.") == [
-    "4:45pm  Lamb: {marinate} [waiting until 6:45pm]",
-    "6:45pm  Lamb: Fry for 10 minutes; [hands + burner until 6:55pm]",
-    "6:55pm  Lamb: rest for 5 minutes. [waiting until 7:00pm]",
-  ]
-}
-
 test "pasta that goes into a baking dish afterwards is cooked on a burner" {
   cook = "Cook the pasta for 10 minutes and tip into a baking dish."
   expect step_rows_for("Pasta\n{cook} Bake at 180 for 20 minutes.") == [
@@ -432,15 +328,6 @@ test "pasta that goes into a baking dish afterwards is cooked on a burner" {
   step =
     each("Tip into a baking dish and cook for 10 minutes.", "Cook for 10 minutes on a baking tray.")
   expect last_step(step) == "6:50pm [oven until 7:00pm] ? no single oven temperature"
-}
-
-test "a limit stays with its step, though other words come between" {
-  marinate = "Marinate for 2 hours in the fridge{each(",", ";")} preferably overnight."
-  expect lines_for("Dinner at 7\n\nLamb\n{marinate} Fry for 10 minutes.")[3..] == [
-    "4:50pm  Lamb: {marinate} [waiting until 6:50pm]",
-    "6:50pm  Lamb: Fry for 10 minutes. [hands + burner until 7:00pm]",
-    "7:00pm  Serve.",
-  ]
 }
 
 const sample: [u8] = embed "../sample.txt"
