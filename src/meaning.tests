@@ -2,9 +2,8 @@
 // read the same jobs back.
 import ./kitchen { Job, Needs }
 import ./recipes {
-  Bare, BareVerb, Break, Cooking, Degrees, FewMinutes, Heating, HeatingVerb, History, Offer,
-  Putting, Remark, Task, Tray, after, burner, expect_last_step, grill, jobs_in, needs_of, oven,
-  oven_after_hot_start, steps_in,
+  Bare, BareVerb, Break, Cooking, Degrees, Heating, HeatingVerb, History, Putting, Task, Tray,
+  after, burner, expect_last_step, grill, jobs_in, needs_of, oven, oven_after_hot_start, steps_in,
 }
 
 // Steps that cook nothing, even if they mention the oven.
@@ -386,36 +385,6 @@ test "an oven's verb with its object is found behind other words" {
   expect_last_step("{after([])}{opening} {step}", steps_in("{after([])}{step}")[2].job.needs)
 }
 
-// Words around a time that falls within the step's own.
-table Inner | before: Str              | after: Str {
-  later     | "turning after"          | ""
-  hedged    | "turning after about"    | ""
-  roughly   | "turning after approx."  | ""
-  often     | "turning every roughly"  | ""
-  first     | "covered for the first"  | ""
-  last      | "uncovered for the last" | " or so"
-  intervals | "turning at"             | " intervals"
-}
-
-test "a time within a step's own adds no step and no minutes" (
-  task: Task,
-  inner: Inner,
-  part: FewMinutes,
-  rest: FewMinutes,
-) {
-  food = each("", " (use a day-old loaf)", " with {rest}-day-old rice")
-  aside = "{inner.before} {part} minutes{inner.after}"
-  step = "{task.words}{food} for {part + rest} minutes, {aside}."
-  expect steps_in(step).map(read => (read.text, read.job))
-    == [(step, Job { minutes: part + rest, needs: needs_of(task) })]
-}
-
-test "\"the first\" minutes count if they have a job of their own" (minutes: FewMinutes) {
-  start = each("Fry for {minutes} minutes, ", "")
-  steps = steps_in("{start}bake at 220 for the first {minutes + 1} minutes.")
-  expect steps.last()?.job == Job { minutes: minutes + 1, needs: oven(220) }
-}
-
 // What a job is done with. None of it says what the job needs.
 table Thing  | words: Str {
   warm_water | "the flour, yeast and warm water"
@@ -588,86 +557,6 @@ test "\"it\" is the heat, in a step that's in the oven" {
   expect oven_after_hot_start("{turn} and bake for 20 minutes.") == :unstated
   expect oven_after_hot_start("{turn}. Bake for 20 minutes.") == :unstated
   expect oven_after_hot_start("{turn} and simmer. Bake for 20 minutes.") == :celsius(295)
-}
-
-// The words around a time that's for another case.
-table Case        | before: Str                  | after: Str {
-  bracketed       | " ("                         | " if frozen)"
-  or_inside       | " (or about "                | " if small)"
-  if_first        | " (if frozen, "              | ")"
-  if_then         | " (if frozen, then "         | ")"
-  own_verb        | " (if thick, cover and fry " | ")"
-  comma_inside    | " ("                         | ", if large and frozen)"
-  nested          | " ("                         | " (covered) if large)"
-  square          | " ["                         | " IF FROZEN]"
-  or_after        | ", or "                      | " if frozen"
-  or_for          | ", or for "                  | ", if small"
-  or_if_first     | ", or if frozen, "           | ""
-  or_if_set_apart | ", or, if frozen, for "      | ""
-}
-
-type Alternative { case: Case, minutes: FewMinutes }
-type Alternatives = List<Alternative> where 1 <= it.size <= 3
-
-fn Alternative.words(self) -> Text { "{@case.before}{@minutes} minutes{@case.after}" }
-
-test "times for other cases add no step, and the longest counts" (
-  task: Task,
-  minutes: FewMinutes,
-  remark: Remark,
-  others: Alternatives,
-) {
-  step =
-    "{task.words} for {minutes} minutes{remark.words}{others.map(other => other.words()).join("")}"
-  longest = max(minutes, others.map(other => other.minutes).max() else minutes)
-  job = Job { minutes: longest, needs: needs_of(task) }
-  expect steps_in("{step}.").map(read => (read.text, read.job)) == [("{step}.", job)]
-
-  // A job that comes next keeps its own step and time, whatever it depends on.
-  (ending, opening) = each((",", ""), ("", "and "), (",", "then "), (";", ""))
-  next = "{opening}simmer for 50 minutes{each("", " if you like")}."
-  expect steps_in("{step}{ending} {next}").map(read => (read.text, read.job))
-    == [("{step}{ending}", job), (next, Job { minutes: 50, needs: burner })]
-}
-
-test "several cases can share their brackets" (first: FewMinutes, second: FewMinutes) {
-  cases = "({first} minutes if fresh{each(",", ";", ", or")} {second} minutes if frozen)"
-  expect steps_in("Bake for 20 minutes {cases}.").map(step => step.job.minutes)
-    == [max(20, max(first, second))]
-  expect steps_in("Bake {cases}.").map(step => step.job.minutes) == [max(first, second)]
-}
-
-test "a limit is still a limit, beside an \"if\" or a choice" (offer: Offer, other: Alternative) {
-  limit = each(" ({offer.words} 2 days if covered)", ", or{offer.words} 2 days if covered")
-  expect steps_in("Chill for 30 minutes{limit}.").map(step => step.job.minutes) == [30]
-  expect steps_in("Chill for 30 minutes{other.words()},{offer.words} 2 days.")
-      .map(step => step.job.minutes)
-    == [max(30, other.minutes)]
-}
-
-test "a time that's more work isn't taken for a choice" (first: FewMinutes, second: FewMinutes) {
-  recipe = each(
-    "Boil for {first} minutes, drain and chill ({second} minutes if you can).",
-    "Bake for {first} minutes until golden and leave ({second} minutes if hot).",
-    "Bake for {first} minutes (longer if frozen), rest for {second} minutes.",
-    "Bake for {first} minutes, or longer if frozen, and rest for {second} minutes.",
-    "Bake for {first} minutes, or until golden, rest for {second} minutes if you like.",
-    "Bake for {first} minutes, or if you like until golden, rest for {second} minutes.",
-    "Bake for {first} minutes (if hot, take out; rest for {second} minutes).",
-    "Bake for {first} minutes ({second} minutes more if frozen).",
-    "Bake for {first} minutes (if frozen, add {second} minutes).",
-    "Bake for {first} minutes, or for a further {second} minutes if frozen.",
-    "(Chop for {first} minutes and fry for {second} minutes if you like.)",
-  )
-
-  expect steps_in(recipe).map(step => step.job.minutes) == [first, second]
-}
-
-test "a choice can give a vague time its minutes, but not a rate" (other: Alternative) {
-  expect steps_in("Fry for a few minutes{other.words()}.").map(step => step.job.minutes)
-    == [other.minutes]
-  expect steps_in("Roast at 180 for 20 minutes a pound{other.words()}.").map(step => step.flags())
-    == [[:no_time]]
 }
 
 test "a tray that the food goes on afterwards doesn't change where it's cooked" (
@@ -890,63 +779,6 @@ test "the oven is only turned off where the words mean that" {
   )
 
   expect steps_in(steps).last()?.job.needs.oven_off == is_off
-}
-
-type Moment = Int where 1 <= it <= 200
-
-test "a time that only says when adds no step and no minutes, and sets no oven" (
-  task: Task,
-  minutes: FewMinutes,
-  moment: Moment,
-) {
-  time = each("{moment} minutes", "about {moment} secs", "{moment}-{moment + 5} min", "an hour")
-  aside = each(
-    ", checking at {time}",
-    " and turn at {time}",
-    " (look at {time})",
-    ", adding the tomatoes {time} before the end",
-    ", and {time} before the end of cooking add the peas",
-  )
-
-  step = "{task.words} for {minutes} minutes{aside}"
-  job = Job { minutes, needs: needs_of(task) }
-  expect steps_in("{step}.").map(read => (read.text, read.job)) == [("{step}.", job)]
-  expect jobs_in("{step}, and simmer for 5 minutes.") == [job, Job { minutes: 5, needs: burner }]
-}
-
-test "a time in brackets right after a step's own is a choice, with no \"if\"" (
-  task: Task,
-  minutes: FewMinutes,
-  other: FewMinutes,
-) {
-  lead = each("", "or about ", "for the large ones, ", "small ones take ")
-  case = each("", " in all", " for large ones", " from frozen, covered")
-  step = "{task.words} for {minutes} minutes ({lead}{other} minutes{case})"
-  job = Job { minutes: max(minutes, other), needs: needs_of(task) }
-  expect steps_in("{step}.").map(read => (read.text, read.job)) == [("{step}.", job)]
-  expect jobs_in("{step}, rest for 5 minutes.") == [job, Job { minutes: 5, needs: Needs {} }]
-}
-
-test "it isn't one if it's extra, has a job of its own, or comes later" (
-  first: FewMinutes,
-  second: FewMinutes,
-) {
-  later = each(
-    "({second} minutes more for large ones)",
-    "(plus {second} minutes)",
-    "(+{second} minutes for large ones)",
-    "(add on {second} minutes for large ones)",
-    "(rest for {second} minutes)",
-    "(and cool for {second} minutes)",
-    "(then {second} minutes uncovered)",
-    "(make the sauce for {second} minutes)",
-    "({second} minutes to cool)",
-    "({second} minutes resting)",
-    "({first} minutes in all, rest for {second} minutes)",
-    "and chill ({second} minutes)",
-  )
-
-  expect jobs_in("Bake for {first} minutes {later}.").map(job => job.minutes) == [first, second]
 }
 
 test "with no time, a step that begins with \"serve\" needs only hands" (

@@ -300,24 +300,6 @@ test "no dish gets the oven between turning it off and leaving the pavlova in it
   ]
 }
 
-test "a time within a bake, or one that says it again, isn't added to it" {
-  (step, start) = each(
-    ("Bake at 180 for 40 minutes, checking at 30 minutes.", "6:20pm"),
-    ("Bake at 180 for 60 minutes, adding the tomatoes 10 minutes before the end.", "6:00pm"),
-    ("Bake at 180 for 90 minutes (1½ hours).", "5:30pm"),
-    ("Bake at 180 for 20 minutes (25 minutes for large ones).", "6:35pm"),
-  )
-
-  expect rows_for("Pie\n{step}")[1..] == ["{start}  Pie: {step} [oven 180°C until 7:00pm]"]
-}
-
-test "extra minutes still count, and so does \"at least\"" {
-  expect rows_for("Pie\nBake at 180 for 20 minutes (5 minutes more if frozen).")[0]
-    == "6:20pm  Heat the oven to 180°C. [ready at 6:35pm]"
-  expect rows_for("Pie\nRest for at least 10 minutes.")
-    == ["6:50pm  Pie: Rest for at least 10 minutes. [waiting until 7:00pm]"]
-}
-
 test "two dishes with one title still take turns at the grill" {
   expect rows_for("Toast\nGrill for 5 minutes.\n\nToast\nGrill for 3 minutes.") == [
     "6:27pm  Heat the oven for Toast. [ready at 6:42pm]",

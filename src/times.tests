@@ -1,4 +1,6 @@
-import ./running_orders { rows_for }
+import ./kitchen { Job, Needs }
+import ./recipes { FewMinutes, Task, burner, jobs_in, needs_of, oven, steps_in }
+import ./running_orders { last_step, rows_for, step_rows_for }
 
 fn minutes_in(text: Str) -> List<Minutes?> {
   find_times(words.split(text)).map(phrase => phrase.minutes)
@@ -156,4 +158,101 @@ test "seconds are doubled for each side before they're rounded up" {
   (seconds, start) = each((20, "6:59pm"), (40, "6:58pm"))
   fry = "Fry for {seconds} seconds per side."
   expect rows_for("Egg\n{fry}") == ["{start}  Egg: {fry} [hands + burner until 7:00pm]"]
+}
+
+test "a step gets all of a time that's written in several parts" {
+  (time, start) = each(
+    ("an hour or two", "5:00pm"),
+    ("an hour and three quarters", "5:15pm"),
+    ("one hour fifteen", "5:45pm"),
+    ("20/25 minutes", "6:35pm"),
+    ("forty\u{2011}five minutes", "6:15pm"),
+    ("10 minutes for each side", "6:40pm"),
+  )
+
+  expect last_step("Roast at 180 for {time}.") == "{start} [oven 180°C until 7:00pm]"
+}
+
+test "a time for each pound isn't the whole roast's" {
+  expect last_step("Roast at 180 for 20 minutes {each("a pound", "for every 500g")}.")
+    == "6:59pm [oven 180°C until 7:00pm] ? no time found"
+}
+
+test "the final minutes of a step aren't more work" {
+  step = "Simmer for 20 minutes, adding the peas for the final 5 minutes."
+  expect step_rows_for(step) == ["6:40pm  {step} [burner until 7:00pm]"]
+}
+
+test "a time inside a step, or the age of the bread, isn't more work" {
+  step = each(
+    "Bake at 180 for 40 minutes, turning after about 20 minutes.",
+    "Bake at 180 for 40 minutes, covering for the first 20 minutes.",
+    "Bake at 180 for 40 minutes, basting at 10-minute intervals.",
+    "Bake a day-old loaf at 180 for 40 minutes.",
+  )
+
+  expect step_rows_for(step) == ["6:20pm  {step} [oven 180°C until 7:00pm]"]
+}
+
+test "a time within a bake, or one that says it again, isn't added to it" {
+  (step, start) = each(
+    ("Bake at 180 for 40 minutes, checking at 30 minutes.", "6:20pm"),
+    ("Bake at 180 for 60 minutes, adding the tomatoes 10 minutes before the end.", "6:00pm"),
+    ("Bake at 180 for 90 minutes (1½ hours).", "5:30pm"),
+    ("Bake at 180 for 20 minutes (25 minutes for large ones).", "6:35pm"),
+  )
+
+  expect rows_for("Pie\n{step}")[1..] == ["{start}  Pie: {step} [oven 180°C until 7:00pm]"]
+}
+
+// Words around a time that falls within the step's own.
+table Inner | before: Str              | after: Str {
+  later     | "turning after"          | ""
+  hedged    | "turning after about"    | ""
+  roughly   | "turning after approx."  | ""
+  often     | "turning every roughly"  | ""
+  first     | "covered for the first"  | ""
+  last      | "uncovered for the last" | " or so"
+  intervals | "turning at"             | " intervals"
+}
+
+test "a time within a step's own adds no step and no minutes" (
+  task: Task,
+  inner: Inner,
+  part: FewMinutes,
+  rest: FewMinutes,
+) {
+  food = each("", " (use a day-old loaf)", " with {rest}-day-old rice")
+  aside = "{inner.before} {part} minutes{inner.after}"
+  step = "{task.words}{food} for {part + rest} minutes, {aside}."
+  expect steps_in(step).map(read => (read.text, read.job))
+    == [(step, Job { minutes: part + rest, needs: needs_of(task) })]
+}
+
+test "\"the first\" minutes count if they have a job of their own" (minutes: FewMinutes) {
+  start = each("Fry for {minutes} minutes, ", "")
+  steps = steps_in("{start}bake at 220 for the first {minutes + 1} minutes.")
+  expect steps.last()?.job == Job { minutes: minutes + 1, needs: oven(220) }
+}
+
+type Offset = Int where 1 <= it <= 200
+
+test "a time that only says when adds no step and no minutes, and sets no oven" (
+  task: Task,
+  minutes: FewMinutes,
+  moment: Offset,
+) {
+  time = each("{moment} minutes", "about {moment} secs", "{moment}-{moment + 5} min", "an hour")
+  aside = each(
+    ", checking at {time}",
+    " and turn at {time}",
+    " (look at {time})",
+    ", adding the tomatoes {time} before the end",
+    ", and {time} before the end of cooking add the peas",
+  )
+
+  step = "{task.words} for {minutes} minutes{aside}"
+  job = Job { minutes, needs: needs_of(task) }
+  expect steps_in("{step}.").map(read => (read.text, read.job)) == [("{step}.", job)]
+  expect jobs_in("{step}, and simmer for 5 minutes.") == [job, Job { minutes: 5, needs: burner }]
 }

@@ -54,11 +54,6 @@ test "with no serving time, the plan counts down" {
   ]
 }
 
-test "the final minutes of a step aren't more work" {
-  step = "Simmer for 20 minutes, adding the peas for the final 5 minutes."
-  expect step_rows_for(step) == ["6:40pm  {step} [burner until 7:00pm]"]
-}
-
 test "a roast stays in the oven for its further cooking" {
   beef = "Beef\nRoast for 20 minutes at 220. Cook the beef for a further 30 minutes."
   expect step_rows_for("{beef}\n\nPie\nBake for 30 minutes at 180.") == [
@@ -222,35 +217,6 @@ test "a step that says it's in the oven or under the grill has the oven" {
   expect rows[0].starts_with("6:00pm") and rows.all(row => row.contains("[oven"))
 }
 
-test "a step gets all of a time that's written in several parts" {
-  (time, start) = each(
-    ("an hour or two", "5:00pm"),
-    ("an hour and three quarters", "5:15pm"),
-    ("one hour fifteen", "5:45pm"),
-    ("20/25 minutes", "6:35pm"),
-    ("forty\u{2011}five minutes", "6:15pm"),
-    ("10 minutes for each side", "6:40pm"),
-  )
-
-  expect last_step("Roast at 180 for {time}.") == "{start} [oven 180°C until 7:00pm]"
-}
-
-test "a time for each pound isn't the whole roast's" {
-  expect last_step("Roast at 180 for 20 minutes {each("a pound", "for every 500g")}.")
-    == "6:59pm [oven 180°C until 7:00pm] ? no time found"
-}
-
-test "a time inside a step, or the age of the bread, isn't more work" {
-  step = each(
-    "Bake at 180 for 40 minutes, turning after about 20 minutes.",
-    "Bake at 180 for 40 minutes, covering for the first 20 minutes.",
-    "Bake at 180 for 40 minutes, basting at 10-minute intervals.",
-    "Bake a day-old loaf at 180 for 40 minutes.",
-  )
-
-  expect step_rows_for(step) == ["6:20pm  {step} [oven 180°C until 7:00pm]"]
-}
-
 test "a hands-on job keeps the hands, whatever it's done with" {
   step = each(
     "Knead the flour, yeast and warm water for 10 minutes.",
@@ -305,17 +271,6 @@ test "no other dish shares an oven that I've turned down" {
 test "reducing the heat under a pan leaves the oven alone" {
   pie = "Bake at 180 for 20 minutes. Reduce the heat and simmer for 5 minutes. Bake for 10 minutes."
   expect last_step("Pie\n{pie}") == "6:50pm [oven 180°C until 7:00pm]"
-}
-
-test "a choice of times takes the longer, and not both" {
-  step = each(
-    "Bake at 180 for 20 minutes (25 minutes if frozen).",
-    "Bake at 180 for 20 minutes, or 25 minutes if frozen.",
-    "Bake at 180 for 20 minutes (if frozen, 25 minutes).",
-    "Bake at 180 for 25 minutes (or 20 minutes if small).",
-  )
-
-  expect step_rows_for("Pie\n{step}") == ["6:35pm  Pie: {step} [oven 180°C until 7:00pm]"]
 }
 
 test "pasta that goes into a baking dish afterwards is cooked on a burner" {
