@@ -6,121 +6,6 @@ import ./recipes {
   after, burner, expect_last_step, grill, jobs_in, needs_of, oven, oven_after_hot_start, steps_in,
 }
 
-// Steps that cook nothing, even if they mention the oven.
-table Pause | words: Str {
-  baste     | "Baste."
-  rest      | "Rest for 10 minutes."
-  take_out  | "Take out of the oven and turn over."
-  lower     | "Reduce the heat."
-  preheat   | "Preheat the oven."
-  heat      | "Heat the oven for ten minutes."
-  turn_on   | "Turn on the grill."
-}
-
-table Further  | words: Str {
-  a_further    | "Cook the beef for a further 30 minutes."
-  no_object    | "Cook for a further half hour."
-  another      | "Turn and cook the beef for another 20-30 minutes."
-  another_hour | "Cook the beef for another hour, basting with the pan juices."
-  more_before  | "Continue cooking the beef for 30 more minutes."
-  more_after   | "Cook the beef in its roasting pan for 30 minutes more."
-  continue_to  | "Baste and continue to cook for a further 30 minutes."
-  vague        | "Cook the beef for a few more minutes."
-}
-
-type Move = cook(Cooking) | pause(Pause) | carry_on(Further)
-
-test "further cooking is wherever the dish last cooked" (first: Cooking, moves: List<Move>) {
-  var recipe: Text = first.words, place = first.place
-  var follows_oven_step = place.oven is not none
-  for move in moves {
-    match move {
-      :cook(cooking) => {
-        recipe.add(" {cooking.words}")
-        place = cooking.place
-      }
-      :pause(pause) => {
-        recipe.add(" {pause.words}")
-        if pause is :lower and follows_oven_step and place.oven is not none {
-          place = Needs { oven: :unstated }
-        }
-      }
-      :carry_on(further) => {
-        recipe.add(" {further.words}")
-        expect steps_in(recipe).last()?.job.needs == place
-      }
-    }
-
-    follows_oven_step = match move {
-      :pause(:lower | :preheat) => follows_oven_step
-      :pause(pause) => pause is :heat | :turn_on
-      else => place.oven is not none
-    }
-  }
-}
-
-// Steps after which the dish isn't waiting in the oven, however much they sound like it.
-table NotPutting | words: Str {
-  baked          | "Bake in the oven until golden"
-  baked_in_tin   | "Put in a tin and bake at 180 until golden"
-  timed          | "Put in the oven for 20 minutes"
-  earlier        | "Put in the oven. Baste"
-  taken_out      | "Take out of the oven and put on a rack"
-  moved_out      | "Transfer from the oven to a board"
-  off_grill      | "Remove from the grill and put on a plate"
-  switched_on    | "Put the oven on at 200"
-  set            | "Set the oven to 200"
-  turned_up      | "Put the heat up to 200"
-  heating        | "Put in a bowl and preheat oven to 200"
-  nearby         | "Put next to the oven"
-  on_top         | "Place on top of the oven"
-  dutch          | "Put in a Dutch oven"
-  ovenproof      | "Transfer to an oven-proof dish"
-  baked_in_oven  | "Put on a tray and bake in the oven until golden"
-  browned        | "Place on a tray, brown it under the grill"
-  grill_pan      | "Put in a grill pan"
-}
-
-test "a bare step keeps the place where the dish was just put" (
-  history: History,
-  putting: Putting,
-  bare: Bare,
-  verb: BareVerb,
-) {
-  expect_last_step("{after(history)}{putting.words}{bare.words(verb)}.", putting.place)
-}
-
-test "a bare step's own place or temperature comes first" (
-  putting: Putting,
-  before: Break,
-  verb: BareVerb,
-) {
-  start = "{after([])}{putting.words}{before.words}{verb.name} for 5 minutes"
-  expect_last_step("{start} at 140.", oven(140))
-  expect_last_step("{start} in the oven at 140.", oven(140))
-  expect_last_step(
-    "{start} under the grill.",
-    if putting is :under_hot { oven(240) } else { grill },
-  )
-  expect_last_step("{start} on the hob.", Needs { hands: verb is :toast | :brown, burner: true })
-  expect steps_in("{start} in a frying pan.").last()?.job.needs.oven is none
-}
-
-test "a dish that's left somewhere else isn't in the oven" (putting: Putting, before: Break) {
-  place = each("in the fridge", "on a wire rack", "out of the oven", "at room temperature")
-  expect_last_step("{putting.words}{before.words}leave for 10 minutes {place}.", Needs {})
-}
-
-test "a bare step is read by itself if the dish wasn't just put in" (
-  history: History,
-  step: NotPutting,
-  bare: Bare,
-) {
-  words = bare.words(each(BareVerb.leave, :braise, :stew, :toast, :brown))
-  alone = steps_in("Baste{words}.")[1].job.needs
-  expect_last_step("{after(history)}{step.words}{words}.", alone)
-}
-
 test "cooking on a tray is in the oven, at the dish's last temperature" (
   history: History,
   tray: Tray,

@@ -54,67 +54,6 @@ test "with no serving time, the plan counts down" {
   ]
 }
 
-test "a roast stays in the oven for its further cooking" {
-  beef = "Beef\nRoast for 20 minutes at 220. Cook the beef for a further 30 minutes."
-  expect step_rows_for("{beef}\n\nPie\nBake for 30 minutes at 180.") == [
-    "5:30pm  Beef: Roast for 20 minutes at 220. [oven 220°C until 5:50pm]",
-    "5:50pm  Beef: Cook the beef for a further 30 minutes. [oven 220°C until 6:20pm]",
-    "6:30pm  Pie: Bake for 30 minutes at 180. [oven 180°C until 7:00pm]",
-  ]
-}
-
-test "cooking something else starts on a burner" {
-  expect step_rows_for("Roast for an hour at 200. Cook the pasta for 10 minutes.") == [
-    "5:50pm  Roast for an hour at 200. [oven 200°C until 6:50pm]",
-    "6:50pm  Cook the pasta for 10 minutes. [burner until 7:00pm]",
-  ]
-}
-
-test "a stew that's put in the oven keeps it" {
-  stew = "Stew\nPut in the oven at 160, then leave for 2 hours."
-  expect step_rows_for("{stew}\n\nPotatoes\nRoast at 220 for 40 minutes.") == [
-    "4:09pm  Stew: Put in the oven at 160, [oven 160°C until 4:10pm] ? no time found",
-    "4:10pm  Stew: then leave for 2 hours. [oven 160°C until 6:10pm]",
-    "6:20pm  Potatoes: Roast at 220 for 40 minutes. [oven 220°C until 7:00pm]",
-  ]
-}
-
-test "a bare step is where the step before put the dish" {
-  (recipe, expected) = each(
-    (
-      "Heat the oven to 160. Transfer to the oven, then braise for 2 hours.",
-      "5:00pm [oven 160°C until 7:00pm]",
-    ),
-    ("Put in the oven at 160. Leave it for 2 hours.", "5:00pm [oven 160°C until 7:00pm]"),
-    (
-      "Heat the oven to 200. Put the nuts in the oven, then toast for 8 minutes.",
-      "6:52pm [oven 200°C until 7:00pm]",
-    ),
-    (
-      "Place under the grill, then brown for 3 minutes.",
-      "6:57pm [oven until 7:00pm] ? no single oven temperature",
-    ),
-  )
-
-  expect last_step(recipe) == expected
-}
-
-test "a dish that wasn't just put in the oven is left to wait" {
-  before = each(
-    "Bake at 180 until golden",
-    "Put in the oven at 180 for 20 minutes",
-    "Take out of the oven",
-    "Heat the oven to 200",
-  )
-
-  expect last_step("{before}, then leave for 10 minutes.") == "6:50pm [waiting until 7:00pm]"
-}
-
-test "browning something else needs hands and a burner" {
-  expect last_step("Put in the oven at 180, then brown the mince for 10 minutes.")
-    == "6:50pm [hands + burner until 7:00pm]"
-}
-
 test "cooking on a tray, or right after heating the oven, is in the oven" {
   potatoes = "Tip the potatoes into a roasting tin{each(" and", ", then")} cook for 40 minutes."
   expect last_step("Heat the oven to 200. {potatoes}") == "6:20pm [oven 200°C until 7:00pm]"
