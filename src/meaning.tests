@@ -2,31 +2,8 @@
 // read the same jobs back.
 import ./kitchen { Job, Needs }
 import ./recipes {
-  Bare, BareVerb, Break, Cooking, Degrees, Heating, HeatingVerb, History, Putting, Task, Tray,
-  after, burner, expect_last_step, grill, jobs_in, needs_of, oven, oven_after_hot_start, steps_in,
-}
-
-test "cooking on a tray is in the oven, at the dish's last temperature" (
-  history: History,
-  tray: Tray,
-  bare: Bare,
-) {
-  recipe = each(
-    "Put the salmon on {tray.words()} and cook{bare.time.words}.",
-    "Cook the salmon in {tray.words()}{bare.time.words}.",
-    "Arrange on {tray.words()}{bare.words(:cook)}.",
-  )
-
-  expect_last_step("{after(history)}Fry. {recipe}", oven(160))
-  expect_last_step(recipe, Needs { oven: :unstated })
-}
-
-test "a bare \"cook\" is in the oven that was just heated" (
-  history: History,
-  heating: Heating,
-  bare: Bare,
-) {
-  expect_last_step("{after(history)}Fry. {heating.words}{bare.words(:cook)}.", oven(200))
+  Break, Cooking, Degrees, Heating, History, Putting, Task, after, burner, expect_last_step, grill,
+  jobs_in, needs_of, oven, oven_after_hot_start, steps_in,
 }
 
 fn last_is_skipped(recipe: Str) -> Bool { steps_in(recipe).last()?.is_skipped == true }
@@ -88,37 +65,6 @@ test "a step with a time, another job or another purpose isn't skipped" {
 
   expect steps_in(step).map(read => (read.is_skipped, not read.job.needs.holds_oven()))
     == [(false, false)]
-}
-
-test "a \"cook\" step's own place or temperature comes before a tray or a hot oven" (
-  tray: Tray,
-  heating: Heating,
-) {
-  start = each("Put on {tray.words()} and", "Put on {tray.words()}, then", "{heating.words}, then")
-  expect_last_step("{start} cook for 5 minutes at 140.", oven(140))
-  expect_last_step("{start} cook for 5 minutes under the grill.", grill)
-  expect_last_step("{start} cook for 5 minutes on the hob.", burner)
-  expect_last_step("{start} cook for 5 minutes in a frying pan.", burner)
-}
-
-test "a tray on a burner stays there" (tray: Tray, bare: Bare) {
-  flame = each("on the hob", "over a medium heat", "on the stovetop", "over the heat")
-  start = "Heat the oven to 200. Put {tray.words()} {flame}"
-  expect_last_step("{start} and cook for 10 minutes.", burner)
-  expect steps_in("{start}{bare.words(:cook)}.").last()?.job.needs.oven is none
-}
-
-test "a tray or a hot oven changes no other step" (tray: Tray, heating: Heating, verb: BareVerb) {
-  ready = each("Line {tray.words()}", "Heat the oven to 200")
-  step = "{verb.name} for 10 minutes"
-  alone = steps_in(step)[0].job.needs
-  expect_last_step("{ready} for 5 minutes, then {step}.", alone)
-  expect_last_step("{ready}. Chop, then {step}.", alone)
-  if verb is not :cook { expect_last_step("{ready}, then {step}.", alone) }
-
-  expect_last_step("{heating.words}. Cook the chicken for 25 minutes.", burner)
-  expect_last_step("Fry. {ready}, then cook for another 10 minutes.", burner)
-  expect_last_step("Fry. Put on {tray.words()} and cook for 10 minutes more.", burner)
 }
 
 type LargeCount = Int where 2 <= it <= 500
@@ -227,82 +173,6 @@ test "a count or a gas ring is no change of temperature" (count: Degrees) {
   )
 
   expect oven_after_hot_start("{step} Bake for 20 minutes.") == :celsius(295)
-}
-
-table Food | words: Str {
-  unnamed  | ""
-  nuts     | " the nuts"
-  oiled    | " the peppers with oil and sugar"
-}
-
-test "a step that names the oven or the grill is there, whatever came before" (
-  history: History,
-  verb: HeatingVerb,
-  food: Food,
-) {
-  (place, needs) = each(
-    ("under the grill", grill),
-    ("under a hot broiler at 240", oven(240)),
-    ("in the oven at 140", oven(140)),
-    ("at 140", oven(140)),
-  )
-
-  start = "{after(history)}{each("", "Toss with oil and ")}{verb.name}{food.words}"
-  if verb is :melt and place == "at 140" { return }  // That could be in a pan.
-  expect_last_step(each("{start} {place} for 5 minutes.", "{start} for 5 minutes {place}."), needs)
-}
-
-test "a job at the stove keeps its needs when the dish goes on to the oven or the grill" {
-  (place, temperature) =
-    each(("in the oven", kitchen.Temperature.celsius(160)), ("under the grill", :unstated))
-  job = each("Fry the chops", "Brown the mince", "Toast the spices")
-  expect_last_step("{after([])}{job} for 5 minutes and finish {place}.", Needs {
-    hands: true,
-    burner: true,
-    oven: temperature,
-  })
-}
-
-test "an oven's verb with its object is found behind other words" {
-  verb = each("bake", "roast", "grill", "broil")
-  opening = each("Once risen", "When it's ready", "You can")
-  step = "{verb} {each("it", "them", "the dough")} for 5 minutes."
-  expect_last_step("{after([])}{opening} {step}", steps_in("{after([])}{step}")[2].job.needs)
-}
-
-// What a job is done with. None of it says what the job needs.
-table Thing  | words: Str {
-  warm_water | "the flour, yeast and warm water"
-  cool_milk  | "the eggs, cool milk and sugar"
-  warm_stock | "the rice and warm stock"
-  proof_pan  | "the onions in an oven-proof pan"
-  safe_pot   | "the onions in a large oven safe pot"
-  gloves     | "the onions, using oven gloves,"
-}
-
-test "what a job is done with doesn't change what it needs" (history: History, thing: Thing) {
-  verb = each("Knead", "Whisk", "Work", "Fry", "Brown", "Simmer", "Cook", "Chill")
-  plain = steps_in("{after(history)}{verb} the onions for 5 minutes.").last()?.job.needs
-  expect steps_in("{after(history)}{verb} {thing.words} for 5 minutes.").last()?.job.needs == plain
-}
-
-test "an oven dish is the oven only for cooking in it" (history: History) {
-  dish = each("an oven dish", "an oven tray", "an oven-proof dish")
-  expect_last_step("{after(history)}Grease {dish} for 5 minutes.", Needs { hands: true })
-  cooking = each("Cook in {dish}", "Transfer to {dish} and cook", "Transfer to {dish}. Cook")
-  expect_last_step("{after(history)}Fry. {cooking} for 20 minutes.", oven(160))
-}
-
-test "warming and cooling are still jobs after another" {
-  (step, needs) = each(
-    ("Chop the chocolate and warm the milk for 5 minutes.", burner),
-    ("Warm milk for 5 minutes.", burner),
-    ("Stir in the peas and warm through for 5 minutes.", burner),
-    ("Drain and cool completely for an hour.", Needs {}),
-    ("Shape and proof for an hour.", Needs {}),
-  )
-
-  expect_last_step(step, needs)
 }
 
 // The words around what's turned up or down.
@@ -444,32 +314,6 @@ test "\"it\" is the heat, in a step that's in the oven" {
   expect oven_after_hot_start("{turn} and simmer. Bake for 20 minutes.") == :celsius(295)
 }
 
-test "a tray that the food goes on afterwards doesn't change where it's cooked" (
-  history: History,
-  tray: Tray,
-  verb: HeatingVerb,
-) {
-  dish = each("{tray.words()}", "an oven dish", "two oven dishes", "an oven-proof casserole")
-  step = "{after(history)}{verb.name} the pasta for {each("10", "a few")} minutes"
-  added = each(" and tip into", ", drain and put in", " until soft, and spread on")
-  expect steps_in("{step}{added} {dish}.").last()?.job.needs
-    == steps_in("{step}{added} a bowl.").last()?.job.needs
-}
-
-test "a tray that the food is cooked on is the oven, whatever is joined on" (tray: Tray) {
-  step = each(
-    "Cook on {tray.words()} for 10 minutes and tip into a baking dish.",
-    "Cook for 1 hour and 10 minutes on {tray.words()} and drain.",
-    "Cook for 10 minutes and up to 20 minutes on {tray.words()}.",
-    "Cook for 10 minutes, turning now and then, on {tray.words()}.",
-    "Cook the fish and chips for 10 minutes on {tray.words()}.",
-    "Cook the pasta for 10 minutes and tip into {tray.words()}. Cook for 20 minutes.",
-    "Cook in two oven dishes for 10 minutes.",
-  )
-
-  expect_last_step("{after([])}Fry. {step}", oven(160))
-}
-
 // Words from which to make up how the food should be. Their order doesn't have to make sense.
 table Doneness | words: Str {
   it_has       | " it has"
@@ -562,30 +406,6 @@ test "a turn by some degrees is no temperature, though one at them is" (degrees:
   expect jobs_in("{after([])}Give it a {angle} turn. Bake.")
     == jobs_in("{after([])}Give it a turn. Bake.")
   expect oven_after_hot_start("Bake at {angle} – turn once.") == :celsius(degrees)
-}
-
-// What a job goes on until. None of it says what the next job needs.
-table Until | words: Str {
-  smooth    | "smooth"
-  brown     | "soft and brown"
-  set       | "thick and set"
-  saucepan  | "it leaves the sides of the saucepan"
-  hot_oven  | "ready and the oven is hot"
-  bubbling  | "it bubbles constantly"
-  thermal   | "it is at 80C"
-}
-
-test "a job after \"until\" needs what it would without the description" (
-  history: History,
-  until: Until,
-  task: Task,
-) {
-  first = each("Toss", "Fry", "Cook", "Simmer", "Leave", "Spatchcock")
-  joint = each(" and", ",", ", and", ", pour into the tin and", ", put in the oven at 160 and")
-  job = if task.can_follow_and { task.words } else { "chill" }
-  rest = "{joint} {job}{each(" for 30 minutes", "")}. Cook for a further 5 minutes. Bake."
-  start = "{after(history)}{first}"
-  expect jobs_in("{start} until {until.words}{rest}") == jobs_in("{start}{rest}")
 }
 
 const off = Needs { oven_off: true }

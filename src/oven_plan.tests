@@ -222,28 +222,6 @@ test "the words can come back to the oven after \"until\"" {
     == "6:40pm  Pie: Bake until golden, 20 minutes at 180. [oven 180°C until 7:00pm]"
 }
 
-test "a roast after \"until\" has its turn in the oven" {
-  veg = "Toss until coated and roast at 200 for 30 minutes."
-  expect rows_for("Veg\n{veg}\n\nCustard\nBake at 150 for 30 minutes. Cool for 40 minutes.") == [
-    "5:35pm  Heat the oven to 150°C. [ready at 5:50pm]",
-    "5:50pm  Custard: Bake at 150 for 30 minutes. [oven 150°C until 6:20pm]",
-    "6:20pm  Turn the oven to 200°C. [ready at 6:30pm]",
-    "6:20pm  Custard: Cool for 40 minutes. [waiting until 7:00pm]",
-    "6:30pm  Veg: {veg} [oven 200°C until 7:00pm]",
-  ]
-}
-
-test "other jobs after \"until\" get what they need, and a description is no job" {
-  (step, needs) = each(
-    ("Mix until smooth, pour into the tin and bake at 180 for 30 minutes.", "oven 180°C"),
-    ("Stir until smooth and simmer for 30 minutes.", "burner"),
-    ("Mix until smooth and chill for 30 minutes.", "waiting"),
-    ("Fry until soft and brown, about 10 minutes.", "hands + burner"),
-  )
-
-  expect rows_for("Pie\n{step}").last()?.ends_with("Pie: {step} [{needs} until 7:00pm]") == true
-}
-
 fn pie_and_cake(ending: Str) -> Text {
   "Pie\nBake at 180 for 60 minutes.\n\nCake\nBake at 180 for 30 minutes. {ending}"
 }

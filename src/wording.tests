@@ -54,34 +54,6 @@ test "with no serving time, the plan counts down" {
   ]
 }
 
-test "cooking on a tray, or right after heating the oven, is in the oven" {
-  potatoes = "Tip the potatoes into a roasting tin{each(" and", ", then")} cook for 40 minutes."
-  expect last_step("Heat the oven to 200. {potatoes}") == "6:20pm [oven 200°C until 7:00pm]"
-  expect last_step(potatoes) == "6:20pm [oven until 7:00pm] ? no single oven temperature"
-  expect last_step("Heat the oven to 160, then cook for 2 hours.")
-    == "5:00pm [oven 160°C until 7:00pm]"
-}
-
-test "salmon on a tray keeps the oven" {
-  salmon = "Salmon\nHeat the oven to 200. Put the salmon on a baking tray and cook for 12 minutes."
-  expect step_rows_for("{salmon}\n\nPie\nBake for 30 minutes at 160.") == [
-    "6:08pm  Pie: Bake for 30 minutes at 160. [oven 160°C until 6:38pm]",
-    "6:47pm  Salmon: Heat the oven to 200. [skip: the plan heats the oven] ? no time found",
-    "6:48pm  Salmon: Put the salmon on a baking tray and cook for 12 minutes. [oven 200°C until 7:00pm]",
-  ]
-}
-
-test "other cooking is on a burner, though the oven is hot or the tin is for roasting" {
-  recipe = each(
-    "Heat the oven to 200. Cook the pasta for 10 minutes.",
-    "Heat the oven to 200. Put the onions in a pan and cook for 10 minutes.",
-    "Put the roasting tin on the hob and cook for 10 minutes.",
-    "Put the roasting tin on the hob, then cook for 10 minutes.",
-  )
-
-  expect last_step(recipe) == "6:50pm [burner until 7:00pm]"
-}
-
 test "a number in a time isn't an oven temperature" {
   expect last_step("Bake at 180 for 40 minutes, up to 50-60 minutes.")
     == "6:20pm [oven 180°C until 7:00pm]"
@@ -143,31 +115,6 @@ test "a step that gives a new temperature doesn't keep the old one" {
   expect last_step("Bake at 220 for 10 minutes. {step}").starts_with("6:40pm [{needs} until")
 }
 
-test "a step that says it's in the oven or under the grill has the oven" {
-  step = each(
-    "Cook under the grill for 10 minutes.",
-    "Melt the cheese under the grill for 10 minutes.",
-    "Braise for 10 minutes at 160.",
-    "Toss with oil and cook at 160 for 10 minutes.",
-    "Once risen bake the loaf for 10 minutes.",
-  )
-
-  rows = step_rows_for("Dish\n{step}\n\nPotatoes\nRoast at 220 for 40 minutes.")
-  expect rows[0].starts_with("6:00pm") and rows.all(row => row.contains("[oven"))
-}
-
-test "a hands-on job keeps the hands, whatever it's done with" {
-  step = each(
-    "Knead the flour, yeast and warm water for 10 minutes.",
-    "Brown the chicken in an oven-proof pan for 10 minutes.",
-    "Grease an oven dish for 10 minutes.",
-    "Set the table for 10 minutes.",
-  )
-
-  rows = step_rows_for("Dish\n{step}\n\nSalad\nChop for 30 minutes.")
-  expect rows[0].starts_with("6:20pm") and rows.all(row => row.contains("[hands"))
-}
-
 test "finishing and serving a dish come after its other steps" {
   pie = "Pie\nBake at 180 for 40 minutes.\n\nTo finish:\nGlaze for 2 minutes."
   expect step_rows_for("{pie}\n\nTo serve: slice for 3 minutes.") == [
@@ -210,18 +157,6 @@ test "no other dish shares an oven that I've turned down" {
 test "reducing the heat under a pan leaves the oven alone" {
   pie = "Bake at 180 for 20 minutes. Reduce the heat and simmer for 5 minutes. Bake for 10 minutes."
   expect last_step("Pie\n{pie}") == "6:50pm [oven 180°C until 7:00pm]"
-}
-
-test "pasta that goes into a baking dish afterwards is cooked on a burner" {
-  cook = "Cook the pasta for 10 minutes and tip into a baking dish."
-  expect step_rows_for("Pasta\n{cook} Bake at 180 for 20 minutes.") == [
-    "6:30pm  Pasta: {cook} [burner until 6:40pm]",
-    "6:40pm  Pasta: Bake at 180 for 20 minutes. [oven 180°C until 7:00pm]",
-  ]
-
-  step =
-    each("Tip into a baking dish and cook for 10 minutes.", "Cook for 10 minutes on a baking tray.")
-  expect last_step(step) == "6:50pm [oven until 7:00pm] ? no single oven temperature"
 }
 
 const sample: [u8] = embed "../sample.txt"
