@@ -2,8 +2,8 @@
 // read the same jobs back.
 import ./kitchen { Job, Needs }
 import ./recipes {
-  Break, Cooking, Degrees, Heating, History, Putting, Task, after, burner, expect_last_step, grill,
-  jobs_in, needs_of, oven, oven_after_hot_start, steps_in,
+  Break, Cooking, Degrees, Heating, History, Putting, Task, after, expect_last_step, grill, oven,
+  oven_after_hot_start, steps_in,
 }
 
 fn last_is_skipped(recipe: Str) -> Bool { steps_in(recipe).last()?.is_skipped == true }
@@ -65,114 +65,6 @@ test "a step with a time, another job or another purpose isn't skipped" {
 
   expect steps_in(step).map(read => (read.is_skipped, not read.job.needs.holds_oven()))
     == [(false, false)]
-}
-
-type LargeCount = Int where 2 <= it <= 500
-
-test "no number in a time changes where a step is, or how hot" (task: Task, count: LargeCount) {
-  unit = each("secs", "minutes", "min", "hours", "h", "days")
-  time = each(
-    "1 to {count} {unit}",
-    "up to {count} {unit}",
-    "up to {count}-{count + 10} {unit}",
-    "1 minute, or up to {count} or {count + 10} {unit}",
-  )
-
-  expect_last_step("{task.words} for {time}.", needs_of(task))
-  expect_last_step("Cook for {time}.", burner)
-  expect_last_step("Put in the oven at 160, then leave for {time}.", oven(160))
-}
-
-// Words around a number that says nothing about the oven.
-table Other | before: Str                                       | after: Str {
-  internal  | "roast to an internal temperature of"             | "C"
-  core      | "check that the core temperature is about"        | "°C"
-  shows     | "roast until a thermometer shows"                 | " degrees"
-  thigh     | "roast until a probe in the thigh reads at least" | "F"
-  reaches   | "bake until it reaches around"                    | "C"
-  rotate    | "rotate the tray"                                 | " degrees"
-  turn      | "turn the dough by"                               | "°"
-  cream     | "heat the cream to"                               | "C"
-  custard   | "warm the custard to about"                       | ""
-  length    | "roll out to"                                     | " cm"
-  weight    | "add up to"                                       | " grams of cheese"
-  volume    | "reduce the stock to"                             | " millilitres"
-}
-
-test "only the oven's own number sets its temperature" (
-  other: Other,
-  number: Degrees,
-  degrees: Degrees,
-) {
-  words = "{other.before} {number}{other.after}"
-  recipe = each(
-    "Heat the oven to {degrees}. Now {words}. Bake for 5 minutes.",
-    "Heat the oven to {degrees}. Now {words} and bake for 5 minutes.",
-    "Now {words} and bake at {degrees} for 5 minutes.",
-    "Bake at {degrees} for 5 minutes, and {words}.",
-  )
-
-  expect steps_in(recipe).last()?.job.needs.oven == :celsius(degrees)
-}
-
-test "the oven's number is read beside a thermometer or a turn" (degrees: Degrees) {
-  step = each(
-    "Insert a thermometer and roast at {degrees}.",
-    "Roast with a probe in at {degrees}.",
-    "Bake until it reaches the rim, at {degrees}.",
-    "Wait until the oven reaches {degrees}C.",
-    "Turn the oven down to {degrees} degrees.",
-    "Turn the tray and bake at {degrees} degrees.",
-    "Turn the potatoes in a {degrees} degree oven.",
-    "Bake in milk at {degrees}.",
-  )
-
-  expect steps_in(step)[0].job.needs.oven == :celsius(degrees)
-}
-
-type GasMark = Int where 1 <= it <= 9
-
-test "a new temperature replaces the old one, however it's written" (
-  degrees: Degrees,
-  mark: GasMark,
-) {
-  spelled = ["one", "two", "three", "four", "five", "six", "seven", "eight", "nine"][mark - 1]
-  (words, temperature) = each(
-    ("{degrees}", kitchen.Temperature.celsius(degrees)),
-    ("{degrees}/{degrees - 20} fan", :celsius(degrees)),
-    ("{degrees}/{degrees * 2}F", :celsius(degrees)),
-    ("{degrees}/{degrees - 20} fan/gas {mark}", :celsius(degrees)),
-    ("one hundred and {spelled}", :celsius(100 + mark)),
-    ("gas mark {spelled}", :gas_mark(mark)),
-  )
-
-  lead = each("at", "on", "at about", "at roughly")
-  expect oven_after_hot_start("Bake {lead} {words} for 20 minutes.") == temperature
-}
-
-test "a change of temperature that can't be read is flagged" (degrees: Degrees) {
-  step = each(
-    "Set the oven to gas mark ½.",
-    "Set the oven to gas 1/4.",
-    "Set the oven to gas mark",
-    "Turn the oven down by {degrees / 5} degrees.",
-    "Raise the heat by about {degrees}C.",
-  )
-
-  expect oven_after_hot_start("{step}\nBake for 20 minutes.") == :unstated
-}
-
-test "a count or a gas ring is no change of temperature" (count: Degrees) {
-  step = each(
-    "Put on {count} grams of cheese.",
-    "Scatter on {count} almonds.",
-    "Warm on the gas.",
-    "Cut to about {count} mm.",
-    "Roll out 30 by {count}.",
-    "Bake for up to about {count} minutes.",
-  )
-
-  expect oven_after_hot_start("{step} Bake for 20 minutes.") == :celsius(295)
 }
 
 // The words around what's turned up or down.
@@ -312,100 +204,6 @@ test "\"it\" is the heat, in a step that's in the oven" {
   expect oven_after_hot_start("{turn} and bake for 20 minutes.") == :unstated
   expect oven_after_hot_start("{turn}. Bake for 20 minutes.") == :unstated
   expect oven_after_hot_start("{turn} and simmer. Bake for 20 minutes.") == :celsius(295)
-}
-
-// Words from which to make up how the food should be. Their order doesn't have to make sense.
-table Doneness | words: Str {
-  it_has       | " it has"
-  reached      | " reached"
-  thigh        | " the thigh is"
-  roast        | " the roast is"
-  inside       | " the meat in the oven is"
-  temperature  | " the temperature is"
-  probe        | " an oven-safe probe reads"
-  cooked       | " cooked through"
-  golden       | " golden and crisp"
-  thickest     | " done, at the thickest part"
-  at           | " at"
-  to           | " to"
-  about        | " about"
-  at_least     | " at least"
-}
-
-table Reading | before: Str           | after: Str {
-  celsius     | " "                   | "C"
-  fahrenheit  | " "                   | "°F"
-  degrees     | " "                   | " degrees"
-  bare        | " up to "             | ""
-  bracketed   | " ("                  | "°C)"
-  set_off     | ", "                  | "C"
-  between     | " between 120°F and " | "°F"
-  twice       | " 75C or "            | "F"
-}
-
-test "no temperature of the food's changes a time or the oven" (
-  history: History,
-  doneness: List<Doneness>,
-  reading: Reading,
-  degrees: Degrees,
-) {
-  (start, end) = each(
-    ("Roast for 40 minutes, until", "."),
-    ("Roast at 200 until", ", about 40 minutes."),
-    ("Roast for 40 minutes or until", " and roast for 10 minutes more."),
-    ("Cook the beef for a further 5 minutes until", "."),
-    ("Cook the custard for 5 minutes, checking that", "."),
-    ("Whisk until", " and bake at 150 for an hour."),
-    ("Check that", "."),
-    ("Check it and return to the oven for 5 minutes if", "."),
-  )
-
-  lead = "{history.map(cooking => "{cooking.words} ").join("")}{start} it is"
-  words = "{lead}{doneness.map(part => part.words).join("")}"
-  expect jobs_in("{words}{reading.before}{degrees}{reading.after}{end} Bake for 5 minutes.")
-    == jobs_in("{words} done{end} Bake for 5 minutes.")
-}
-
-test "the food's temperature isn't cut off into the next step" (
-  reading: Reading,
-  degrees: Degrees,
-) {
-  food = each("it is", "brown and the thigh is at", "golden and cooked to")
-  temperature = "{reading.before}{degrees}{reading.after}"
-  expect jobs_in(
-    "Roast at 200 for 40 minutes until {food}{temperature}, roast for 10 minutes more."
-  ) == [Job { minutes: 40, needs: oven(200) }, Job { minutes: 10, needs: oven(200) }]
-
-  // Words that may be a job still begin the next step, so there they aren't after "until".
-  turn = "take the heat to {degrees}, roast for 10 minutes."
-  expect jobs_in("Roast at 200 for 40 minutes until brown, {turn}")[1].needs == oven(degrees)
-}
-
-test "words that come back to the oven set it, whatever the food's temperature" (degrees: Degrees) {
-  food = each("golden", "it is at 75C", "cooked through (165°F)")
-  back = each(
-    " and bake at {degrees}",
-    ", roast {degrees}C",
-    ", 20 minutes at {degrees}",
-    " (about an hour at {degrees}°C)",
-    " in a {degrees} degree oven",
-    " in the oven at {degrees}",
-    " and cook it at {degrees}",
-    " and put in the oven for an hour at {degrees}",
-    " and lower the heat to {degrees}",
-    ", bring it down to {degrees}",
-    ", turning it up to {degrees} halfway",
-  )
-
-  expect oven_after_hot_start("Roast {each("until", "and check that it's")} {food}{back}. Bake.")
-    == :celsius(degrees)
-}
-
-test "a turn by some degrees is no temperature, though one at them is" (degrees: Degrees) {
-  angle = "{degrees}{each(" degree", "-degree", "°")}"
-  expect jobs_in("{after([])}Give it a {angle} turn. Bake.")
-    == jobs_in("{after([])}Give it a turn. Bake.")
-  expect oven_after_hot_start("Bake at {angle} – turn once.") == :celsius(degrees)
 }
 
 const off = Needs { oven_off: true }

@@ -175,53 +175,6 @@ test "only a later oven step of its own dish follows a skipped step" {
     .any(row => row.contains("Pie: Heat the oven to 200. {brackets}"))
 }
 
-const doneness: List<Text> = [
-  "until it has reached 75C",
-  "until the internal temperature is at 75C",
-  "until it has reached 165 degrees",
-  "until the chicken is cooked to 165°F",
-  "until a thermometer reads between 120°F and 130°F",
-]
-
-test "a chicken isn't roasted at its own temperature" {
-  roast = "Roast for 40 minutes, {each(doneness)}."
-  expect rows_for("Chicken\nPreheat the oven to 200C. {roast}") == [
-    "6:05pm  Heat the oven to 200°C. [ready at 6:20pm]",
-    "6:19pm  Chicken: Preheat the oven to 200C. [skip: the plan heats the oven] ? no time found",
-    "6:20pm  Chicken: {roast} [oven 200°C until 7:00pm]",
-  ]
-
-  expect rows_for("Chicken\n{roast}")[1].ends_with("7:00pm] ? no single oven temperature")
-  expect rows_for("Chicken\n{roast.replace("Roast", "Roast at 200")}")[1]
-    .ends_with("[oven 200°C until 7:00pm]")
-}
-
-test "checking the food's temperature leaves the oven as it was" {
-  check = "Check that the thigh is at 75C."
-  expect rows_for(
-    "Chicken\nRoast at 200 for 30 minutes. {check} Return to the oven for 10 minutes."
-  )
-    == [
-      "6:04pm  Heat the oven to 200°C. [ready at 6:19pm]",
-      "6:19pm  Chicken: Roast at 200 for 30 minutes. [oven 200°C until 6:49pm]",
-      "6:49pm  Chicken: {check} [hands until 6:50pm] ? no time found",
-      "6:50pm  Chicken: Return to the oven for 10 minutes. [oven 200°C until 7:00pm]",
-    ]
-}
-
-test "a turn of the dough doesn't set the oven" {
-  turn = "Give the dough a 90 degree turn."
-  expect rows_for("Bread\nPreheat the oven to 180. {turn} Bake for 30 minutes.")[2..] == [
-    "6:29pm  Bread: {turn} [hands until 6:30pm] ? no time found",
-    "6:30pm  Bread: Bake for 30 minutes. [oven 180°C until 7:00pm]",
-  ]
-}
-
-test "the words can come back to the oven after \"until\"" {
-  expect rows_for("Pie\nBake until golden, 20 minutes at 180.")[1]
-    == "6:40pm  Pie: Bake until golden, 20 minutes at 180. [oven 180°C until 7:00pm]"
-}
-
 fn pie_and_cake(ending: Str) -> Text {
   "Pie\nBake at 180 for 60 minutes.\n\nCake\nBake at 180 for 30 minutes. {ending}"
 }

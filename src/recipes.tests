@@ -1,8 +1,10 @@
 // Pieces of recipes whose meaning is known, which the tests of reading put together in the ways
 // that a cook might.
-import ./kitchen { Job, Needs }
+import ./kitchen { Job, Needs, Temperature }
 import ./page { Step }
 import ./plan { Plan }
+import ./temperatures { find_temperature }
+import ./words
 
 pub type FewMinutes = Int where 1 <= it <= 40
 
@@ -90,7 +92,7 @@ pub fn expect_last_step(recipe: Str, needs: Needs) {
   if needs.oven is not none { expect last.end <= rival.start or rival.end <= last.start }
 }
 
-pub fn oven_after_hot_start(steps: Str) -> kitchen.Temperature? {
+pub fn oven_after_hot_start(steps: Str) -> Temperature? {
   steps_in("Bake at 295 for 10 minutes. {steps}").last()?.job.needs.oven
 }
 
@@ -172,3 +174,5 @@ pub table Heating | words: Str {
 }
 
 pub type HeatingVerb = cook | heat | warm | reheat | braise | stew | toast | brown | melt | char
+
+pub fn temperature_in(text: Str) -> Temperature? { find_temperature(words.split(text)) }

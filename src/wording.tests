@@ -54,13 +54,6 @@ test "with no serving time, the plan counts down" {
   ]
 }
 
-test "a number in a time isn't an oven temperature" {
-  expect last_step("Bake at 180 for 40 minutes, up to 50-60 minutes.")
-    == "6:20pm [oven 180°C until 7:00pm]"
-  expect last_step("Put in the oven at 160, then leave for up to 50-60 minutes.")
-    == "6:00pm [oven 160°C until 7:00pm]"
-}
-
 test "a first step isn't taken for the serving time" {
   step = each("Boil 1.25 litres of water.", "Add 1.50 kg of potatoes.", "Put the oven on at 6.")
   lines = lines_for(step)
@@ -84,35 +77,6 @@ test "dinner isn't planned for a time that I didn't mean" {
   )
 
   expect lines_for("{line}\nEgg\nBoil for 6 minutes.").last()?.trim() == "{served}  Serve."
-}
-
-test "a number that isn't the oven's doesn't let a cooler dish in" {
-  hen = "Hen\nHeat the oven to 220. Rotate the tray 180 degrees and roast for 30 minutes."
-  rows = step_rows_for("{hen}\n\nPie\nBake for 30 minutes at 180.")
-  expect rows.count(row => row.contains("[oven 180°C")) == 1 and rows[0].starts_with("5:50pm")
-}
-
-test "the food's temperature isn't the oven's" {
-  step = each(
-    "Roast for 20 minutes to an internal temperature of 75C.",
-    "Roast for 20 minutes, until it reaches about 75C.",
-    "Heat the cream to 80C. Bake for 20 minutes.",
-    "Roll out to 50 cm and bake for 20 minutes.",
-  )
-
-  expect last_step("Heat the oven to 200. {step}") == "6:40pm [oven 200°C until 7:00pm]"
-}
-
-test "a step that gives a new temperature doesn't keep the old one" {
-  (step, needs) = each(
-    ("Bake at about 160 for 20 minutes.", "oven 160°C"),
-    ("Bake at 160/140 fan for 20 minutes.", "oven 160°C"),
-    ("Bake at gas mark four for 20 minutes.", "oven gas 4"),
-    ("Bake at gas mark ½ for 20 minutes.", "oven"),
-    ("Reduce the oven by 20 degrees. Bake for 20 minutes.", "oven"),
-  )
-
-  expect last_step("Bake at 220 for 10 minutes. {step}").starts_with("6:40pm [{needs} until")
 }
 
 test "finishing and serving a dish come after its other steps" {
