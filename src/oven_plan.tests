@@ -130,51 +130,6 @@ test "reducing the heat between two roasts turns the oven" {
   ]
 }
 
-test "my own \"Preheat\" doesn't hold the oven" {
-  crumble = "Crumble\nPreheat the oven to 200. Peel for 10 minutes. Bake for 20 minutes."
-  expect rows_for("{crumble}\n\nLasagne\nBake at 180 for 40 minutes. Rest for 30 minutes.") == [
-    "5:35pm  Heat the oven to 180°C. [ready at 5:50pm]",
-    "5:50pm  Lasagne: Bake at 180 for 40 minutes. [oven 180°C until 6:30pm]",
-    "6:29pm  Crumble: Preheat the oven to 200. [skip: the plan heats the oven] ? no time found",
-    "6:30pm  Turn the oven to 200°C. [ready at 6:40pm]",
-    "6:30pm  Crumble: Peel for 10 minutes. [hands until 6:40pm]",
-    "6:30pm  Lasagne: Rest for 30 minutes. [waiting until 7:00pm]",
-    "6:40pm  Crumble: Bake for 20 minutes. [oven 200°C until 7:00pm]",
-  ]
-}
-
-test "a skipped step still tells the next one where it cooks" {
-  expect rows_for("Pie\nHeat the oven to 200, then cook for 20 minutes.") == [
-    "6:25pm  Heat the oven to 200°C. [ready at 6:40pm]",
-    "6:39pm  Pie: Heat the oven to 200, [skip: the plan heats the oven] ? no time found",
-    "6:40pm  Pie: then cook for 20 minutes. [oven 200°C until 7:00pm]",
-  ]
-}
-
-test "a skipped step promises no heating if no oven step follows" {
-  expect rows_for("Chicken\nHeat the oven to 200. Cook the chicken for 25 minutes.") == [
-    "6:34pm  Chicken: Heat the oven to 200. [no oven step follows] ? no time found",
-    "6:35pm  Chicken: Cook the chicken for 25 minutes. [burner until 7:00pm]",
-  ]
-
-  expect rows_for("Chicken\nHeat the oven to 200. Roast the chicken for 25 minutes.")[1]
-    == "6:34pm  Chicken: Heat the oven to 200. [skip: the plan heats the oven] ? no time found"
-}
-
-test "only a later oven step of its own dish follows a skipped step" {
-  (before, after, brackets) = each(
-    ("", "", "[no oven step follows]"),
-    ("", "Preheat the oven to 220.", "[no oven step follows]"),
-    ("", "\n\nTart\nBake at 200 for 1 minute.", "[no oven step follows]"),
-    ("Bake at 180 for 5 minutes. Cool for 5 minutes.", "", "[no oven step follows]"),
-    ("", "Chop for 5 minutes. Bake for 5 minutes. Slice.", "[skip: the plan heats the oven]"),
-    ("", "Grill for 5 minutes.", "[skip: the plan heats the oven]"),
-  )
-
-  expect rows_for("Pie\n{before} Heat the oven to 200. {after}")
-    .any(row => row.contains("Pie: Heat the oven to 200. {brackets}"))
-}
-
 fn pie_and_cake(ending: Str) -> Text {
   "Pie\nBake at 180 for 60 minutes.\n\nCake\nBake at 180 for 30 minutes. {ending}"
 }

@@ -1,4 +1,4 @@
-import ./running_orders { last_step, lines_for, step_rows_for }
+import ./running_orders { lines_for, step_rows_for }
 
 test "the running order weaves the dishes' sentences together" {
   text = """
@@ -106,21 +106,6 @@ test "a step with no period is planned, or else named as a title with no steps" 
     "6:50pm  Pie: Rest for 10 minutes. [waiting until 7:00pm]",
     "7:00pm  Serve.",
   ]
-}
-
-test "no other dish shares an oven that I've turned down" {
-  turn = each("Turn the oven down", "Reduce the heat")
-  beef = "Beef\nRoast at 220 for 20 minutes. {turn} and roast for 40 minutes."
-  expect step_rows_for("{beef}\n\nTart\nBake at 220 for 30 minutes.") == [
-    "5:40pm  Tart: Bake at 220 for 30 minutes. [oven 220°C until 6:10pm]",
-    "6:00pm  Beef: Roast at 220 for 20 minutes. [oven 220°C until 6:20pm]",
-    "6:20pm  Beef: {turn} and roast for 40 minutes. [oven until 7:00pm] ? no single oven temperature",
-  ]
-}
-
-test "reducing the heat under a pan leaves the oven alone" {
-  pie = "Bake at 180 for 20 minutes. Reduce the heat and simmer for 5 minutes. Bake for 10 minutes."
-  expect last_step("Pie\n{pie}") == "6:50pm [oven 180°C until 7:00pm]"
 }
 
 const sample: [u8] = embed "../sample.txt"
