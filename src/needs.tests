@@ -1,10 +1,9 @@
+import ./kitchen { Job }
+import ./recipes { History, Putting, Task, after, burner, expect_last_step, oven, steps_in }
 import ./times { find_times }
 
 const hands = Needs { hands: true }
-const burner = Needs { burner: true }
 const watched_pan = Needs { hands: true, burner: true }
-
-fn oven(degrees: Int) -> Needs { Needs { oven: :celsius(degrees) } }
 
 // Returns what the last of a dish's steps needs. The steps are separated by "|".
 fn needs_of(steps: Str) -> Needs {
@@ -177,4 +176,25 @@ test "a dish that's put in or braised in an oven dish has the oven" {
   step =
     each("Put the oven dish in for 20 minutes", "Braise in an oven-proof casserole for 2 hours")
   expect needs_of("Heat the oven to 180|{step}") == oven(180)
+}
+
+test "with no time, a step that begins with \"serve\" needs only hands" (
+  history: History,
+  putting: Putting,
+  task: Task,
+) {
+  lead = each("Serve", "Then serve at once", "SERVE")
+  rest = each(
+    "straight from the skillet",
+    "from the hot oven in a few minutes",
+    "with salad, {task.words}",
+    "hot – {putting.words}",
+  )
+  steps = steps_in("{after(history)}{lead} {rest}.")
+  expect steps.last()?.job == Job { minutes: 1, needs: Needs { hands: true } }
+}
+
+test "serving doesn't hold an oven that's off, but can't turn it off on another dish" {
+  expect_last_step("Turn the oven off. Serve straight from the hot oven.", Needs { hands: true })
+  expect_last_step("Serve and turn the oven off.", Needs { hands: true, oven_off: true })
 }

@@ -130,62 +130,6 @@ test "reducing the heat between two roasts turns the oven" {
   ]
 }
 
-fn pie_and_cake(ending: Str) -> Text {
-  "Pie\nBake at 180 for 60 minutes.\n\nCake\nBake at 180 for 30 minutes. {ending}"
-}
-
-test "the oven is turned off only once the other dish is out" {
-  expect rows_for(pie_and_cake("Turn the oven off. Cool for 30 minutes.")) == [
-    "5:14pm  Heat the oven to 180°C. [ready at 5:29pm]",
-    "5:29pm  Pie: Bake at 180 for 60 minutes. [oven 180°C until 6:29pm]",
-    "5:59pm  Cake: Bake at 180 for 30 minutes. [oven 180°C until 6:29pm]",
-    "6:29pm  Cake: Turn the oven off. [oven off until 6:30pm] ? no time found",
-    "6:30pm  Cake: Cool for 30 minutes. [waiting until 7:00pm]",
-  ]
-}
-
-test "or else it's heated again for the other dish" {
-  expect rows_for(pie_and_cake("Switch off the oven. Cool for 50 minutes.")) == [
-    "4:59pm  Heat the oven to 180°C. [ready at 5:14pm]",
-    "5:14pm  Cake: Bake at 180 for 30 minutes. [oven 180°C until 5:44pm]",
-    "5:44pm  Cake: Switch off the oven. [oven off until 5:45pm] ? no time found",
-    "5:45pm  Heat the oven to 180°C. [ready at 6:00pm]",
-    "6:00pm  Pie: Bake at 180 for 60 minutes. [oven 180°C until 7:00pm]",
-    "6:10pm  Cake: Cool for 50 minutes. [waiting until 7:00pm]",
-  ]
-}
-
-fn pavlova_and_lamb(ending: Str) -> Text {
-  "Pavlova\nBake at 150 for an hour. {ending}\n\nLamb\nRoast at 150 for 2 hours."
-}
-
-test "a dish that's left in the oven once it's off has it to itself" {
-  expect rows_for(pavlova_and_lamb("Turn the oven off and leave in the oven for 2 hours.")) == [
-    "2:45pm  Heat the oven to 150°C. [ready at 3:00pm]",
-    "3:00pm  Lamb: Roast at 150 for 2 hours. [oven 150°C until 5:00pm]",
-    "4:00pm  Pavlova: Bake at 150 for an hour. [oven 150°C until 5:00pm]",
-    "5:00pm  Pavlova: Turn the oven off and leave in the oven for 2 hours. [oven off until 7:00pm]",
-  ]
-
-  expect rows_for(pavlova_and_lamb("Turn the oven off. Leave in the oven for 2 hours.")) == [
-    "2:44pm  Heat the oven to 150°C. [ready at 2:59pm]",
-    "2:59pm  Lamb: Roast at 150 for 2 hours. [oven 150°C until 4:59pm]",
-    "3:59pm  Pavlova: Bake at 150 for an hour. [oven 150°C until 4:59pm]",
-    "4:59pm  Pavlova: Turn the oven off. [oven off until 5:00pm] ? no time found",
-    "5:00pm  Pavlova: Leave in the oven for 2 hours. [oven off until 7:00pm]",
-  ]
-}
-
-test "no dish gets the oven between turning it off and leaving the pavlova in it" {
-  pavlova = "Pavlova\nBake at 150 for an hour. Turn the oven off. Leave in the oven for 2 hours."
-  lamb = "Lamb\nMarinate for 5 hours. Roast at 150 for 30 minutes. Cool for 2 hours."
-  expect rows_for("{pavlova}\n\n{lamb}")[3..6] == [
-    " 2:14pm  Pavlova: Turn the oven off. [oven off until 2:15pm] ? no time found",
-    " 2:15pm  Pavlova: Leave in the oven for 2 hours. [oven off until 4:15pm]",
-    " 4:15pm  Heat the oven to 150°C. [ready at 4:30pm]",
-  ]
-}
-
 test "two dishes with one title still take turns at the grill" {
   expect rows_for("Toast\nGrill for 5 minutes.\n\nToast\nGrill for 3 minutes.") == [
     "6:27pm  Heat the oven for Toast. [ready at 6:42pm]",

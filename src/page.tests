@@ -1,6 +1,7 @@
 import unicode
 import ./jobs { burner, hands, oven, unstated_oven }
 import ./kitchen { OvenTimes }
+import ./running_orders { lines_for, step_rows_for }
 
 // Returns the dishes as "Name=step|step".
 fn outline(text: Str) -> List<Text> {
@@ -363,4 +364,34 @@ test "a line with the food's temperature starts no dish" {
 test "a time after \"at\" isn't taken for the serving time" {
   page = read("{each("Check at 10 minutes", "Serve at 10 minutes past")}.")
   expect page.serving is none and page.dishes[0].steps[0].flags() == [:no_time]
+}
+
+test "a small number that's wrapped onto a new line stays in the plan" {
+  (first, number) = each(("Bake for an hour at gas mark", "4."), ("Dry for 2 hours at", "90."))
+  expect step_rows_for("{first}\n{number} Cool for 5 minutes.")
+    .any(row => row.contains("  {number} ["))
+}
+
+test "finishing and serving a dish come after its other steps" {
+  pie = "Pie\nBake at 180 for 40 minutes.\n\nTo finish:\nGlaze for 2 minutes."
+  expect step_rows_for("{pie}\n\nTo serve: slice for 3 minutes.") == [
+    "6:15pm  Pie: Bake at 180 for 40 minutes. [oven 180°C until 6:55pm]",
+    "6:55pm  Pie: Glaze for 2 minutes. [hands until 6:57pm]",
+    "6:57pm  Pie: To serve: slice for 3 minutes. [hands until 7:00pm]",
+  ]
+}
+
+test "a step with no period is planned, or else named as a title with no steps" {
+  pie = "Pie\nChop for 5 minutes.\n\nBake at 180 until golden\nRest for 10 minutes."
+  expect lines_for("Dinner at 7\n\n{pie}\n\nSeason well") == [
+    "Running order",
+    "Start at 6:34pm, forced by Pie: Rest for 10 minutes.",
+    "\"Season well\" is a title with no steps.",
+    "",
+    "6:34pm  Heat the oven to 180°C. [ready at 6:49pm]",
+    "6:44pm  Pie: Chop for 5 minutes. [hands until 6:49pm]",
+    "6:49pm  Pie: Bake at 180 until golden [oven 180°C until 6:50pm] ? no time found",
+    "6:50pm  Pie: Rest for 10 minutes. [waiting until 7:00pm]",
+    "7:00pm  Serve.",
+  ]
 }

@@ -1,3 +1,6 @@
+import ./running_orders { lines_for }
+import ./wording { no_serving_time }
+
 fn clock_in(text: Str) -> Text? { read(words.split(text)).map(time => time.clock(0)) }
 
 test "the usual ways to write a serving time" {
@@ -106,4 +109,23 @@ test "no other time or number on the line is taken for the meal's" (hour: Hour, 
   )
 
   expect clock_in(line) == "{hour}:00pm"
+}
+
+test "a first step isn't taken for the serving time" {
+  step = each("Boil 1.25 litres of water.", "Add 1.50 kg of potatoes.", "Put the oven on at 6.")
+  lines = lines_for(step)
+  expect lines[1] == no_serving_time and lines[lines.size - 2].contains("First dish: {step} [")
+}
+
+test "dinner isn't planned for a time that I didn't mean" {
+  (line, served) = each(
+    ("Dinner at 10 to 7", "0:00"),
+    ("Dinner at quarter to 7pm", "0:00"),
+    ("Dinner at 7 15pm", "0:00"),
+    ("Serve at 10 tonight", "10:00pm"),
+    ("Guests at 6, dinner at 7:30", "7:30pm"),
+    ("Dinner 14.02 at 7pm", "7:00pm"),
+  )
+
+  expect lines_for("{line}\nEgg\nBoil for 6 minutes.").last()?.trim() == "{served}  Serve."
 }

@@ -1,4 +1,4 @@
-import ./running_orders { lines_for, step_rows_for }
+import ./running_orders { lines_for }
 
 test "the running order weaves the dishes' sentences together" {
   text = """
@@ -54,58 +54,9 @@ test "with no serving time, the plan counts down" {
   ]
 }
 
-test "a first step isn't taken for the serving time" {
-  step = each("Boil 1.25 litres of water.", "Add 1.50 kg of potatoes.", "Put the oven on at 6.")
-  lines = lines_for(step)
-  expect lines[1] == no_serving_time and lines[lines.size - 2].contains("First dish: {step} [")
-}
-
-test "a small number that's wrapped onto a new line stays in the plan" {
-  (first, number) = each(("Bake for an hour at gas mark", "4."), ("Dry for 2 hours at", "90."))
-  expect step_rows_for("{first}\n{number} Cool for 5 minutes.")
-    .any(row => row.contains("  {number} ["))
-}
-
-test "dinner isn't planned for a time that I didn't mean" {
-  (line, served) = each(
-    ("Dinner at 10 to 7", "0:00"),
-    ("Dinner at quarter to 7pm", "0:00"),
-    ("Dinner at 7 15pm", "0:00"),
-    ("Serve at 10 tonight", "10:00pm"),
-    ("Guests at 6, dinner at 7:30", "7:30pm"),
-    ("Dinner 14.02 at 7pm", "7:00pm"),
-  )
-
-  expect lines_for("{line}\nEgg\nBoil for 6 minutes.").last()?.trim() == "{served}  Serve."
-}
-
-test "finishing and serving a dish come after its other steps" {
-  pie = "Pie\nBake at 180 for 40 minutes.\n\nTo finish:\nGlaze for 2 minutes."
-  expect step_rows_for("{pie}\n\nTo serve: slice for 3 minutes.") == [
-    "6:15pm  Pie: Bake at 180 for 40 minutes. [oven 180°C until 6:55pm]",
-    "6:55pm  Pie: Glaze for 2 minutes. [hands until 6:57pm]",
-    "6:57pm  Pie: To serve: slice for 3 minutes. [hands until 7:00pm]",
-  ]
-}
-
 test "each title with no steps is named" {
   expect lines_for("7pm\nSoup\n\nPie\nChop.\n\n# Tart")[2..5]
     == ["\"Soup\" is a title with no steps.", "\"Tart\" is a title with no steps.", ""]
-}
-
-test "a step with no period is planned, or else named as a title with no steps" {
-  pie = "Pie\nChop for 5 minutes.\n\nBake at 180 until golden\nRest for 10 minutes."
-  expect lines_for("Dinner at 7\n\n{pie}\n\nSeason well") == [
-    "Running order",
-    "Start at 6:34pm, forced by Pie: Rest for 10 minutes.",
-    "\"Season well\" is a title with no steps.",
-    "",
-    "6:34pm  Heat the oven to 180°C. [ready at 6:49pm]",
-    "6:44pm  Pie: Chop for 5 minutes. [hands until 6:49pm]",
-    "6:49pm  Pie: Bake at 180 until golden [oven 180°C until 6:50pm] ? no time found",
-    "6:50pm  Pie: Rest for 10 minutes. [waiting until 7:00pm]",
-    "7:00pm  Serve.",
-  ]
 }
 
 const sample: [u8] = embed "../sample.txt"

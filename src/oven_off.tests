@@ -1,7 +1,6 @@
-// Writes recipes from jobs whose meaning is known, in the ways that a cook might, and expects to
-// read the same jobs back.
-import ./kitchen { Job, Needs }
-import ./recipes { Break, History, Putting, Task, after, expect_last_step, grill, oven, steps_in }
+// Which steps turn the oven off, or leave the dish in it. src/oven_off_plan.tests has their plans.
+import ./kitchen { Needs }
+import ./recipes { Break, History, after, expect_last_step, grill, oven, steps_in }
 
 const off = Needs { oven_off: true }
 
@@ -79,25 +78,4 @@ test "the oven is only turned off where the words mean that" {
   )
 
   expect steps_in(steps).last()?.job.needs.oven_off == is_off
-}
-
-test "with no time, a step that begins with \"serve\" needs only hands" (
-  history: History,
-  putting: Putting,
-  task: Task,
-) {
-  lead = each("Serve", "Then serve at once", "SERVE")
-  rest = each(
-    "straight from the skillet",
-    "from the hot oven in a few minutes",
-    "with salad, {task.words}",
-    "hot – {putting.words}",
-  )
-  steps = steps_in("{after(history)}{lead} {rest}.")
-  expect steps.last()?.job == Job { minutes: 1, needs: Needs { hands: true } }
-}
-
-test "serving doesn't hold an oven that's off, but can't turn it off on another dish" {
-  expect_last_step("Turn the oven off. Serve straight from the hot oven.", Needs { hands: true })
-  expect_last_step("Serve and turn the oven off.", Needs { hands: true, oven_off: true })
 }
