@@ -3,13 +3,13 @@ fn prompt_steps(recipe: Str) -> List<Text> {
   dish.steps[prompt_from(dish)..].map(step => step.text)
 }
 
-test "the four phrases count in any case, anywhere in the last step" {
+test "the four phrases for serving at once count in any case, anywhere in the last step" {
   phrase = each("serve at once", "Serve Immediately", "SERVE STRAIGHT AWAY", "serve  right-away")
   last = "{each("", "Slice and ", "Slice (")}{phrase}{each("", ".", "!", " with cream.")}"
   expect prompt_steps("Chop for 5 minutes. {last}") == [last]
 }
 
-test "other wording changes nothing" {
+test "a dish isn't served at once for words that only sound like it" {
   last = each(
     "Serve.",
     "Serve hot.",
@@ -27,26 +27,26 @@ test "other wording changes nothing" {
   expect prompt_steps("Fry for 5 minutes. {last}").is_empty()
 }
 
-test "nor does a phrase in an earlier step, or a title with no steps" {
+test "a dish isn't served at once for a phrase in an earlier step, or if it has no steps" {
   expect prompt_steps("Fry for 5 minutes. Serve immediately. Wash the dish.").is_empty()
   expect prompt_steps("Serve at once, then fry for 5 minutes.").is_empty()
   expect prompt_steps("").is_empty()
 }
 
-test "the prompt steps begin with the last on a burner or in the oven that has a time" {
+test "a dish may not wait from its last step on a burner or in the oven that has a time" {
   cooking = each("Fry for 6 minutes.", "Simmer for 6 minutes.", "Bake at 200 for 6 minutes.")
   expect prompt_steps(
     "Boil for 5 minutes. Chop. {cooking} Grill briefly. Rest for 5 minutes. Serve at once."
   ) == [cooking, "Grill briefly.", "Rest for 5 minutes.", "Serve at once."]
 }
 
-test "if none has a time, they begin with the last there" {
+test "if none of its cooking has a time, a dish may not wait from the last of it" {
   cooking = each("Fry.", "Bake at 200.", "Grill briefly.")
   expect prompt_steps("Boil. Chop. {cooking} Rest for 5 minutes. Serve at once.")
     == [cooking, "Rest for 5 minutes.", "Serve at once."]
 }
 
-test "the last step may be the one that cooks" {
+test "the step that serves at once may be the one that cooks" {
   expect prompt_steps("Fry for 2 minutes. Bake at 200 for 20 minutes and serve at once.")
     == ["Bake at 200 for 20 minutes and serve at once."]
 }
@@ -55,7 +55,7 @@ test "a skipped \"Preheat\" doesn't cook" {
   expect prompt_steps("Preheat the oven to 200. Slice. Serve at once.") == ["Serve at once."]
 }
 
-test "with no serving time, a first step that says so is still a step" {
+test "with no serving time, a first step that says to serve at once is still a step" {
   dish = page.read("Sorbet\nServe at once.").dishes[0]
   expect dish.steps.size == 1 and prompt_from(dish) == 0
 }
@@ -68,7 +68,7 @@ test "turning the heat off doesn't let the cooking before it end early" {
   expect prompt_steps("{cooking} Turn the oven off and serve at once.")[0] == cooking
 }
 
-test "a step that turns it off can still be the last that cooks" {
+test "a step that turns the heat off can still be the last that cooks" {
   last = each(
     "Turn the oven off and leave in the oven for 10 minutes.",
     "Fry until golden and turn off the heat.",

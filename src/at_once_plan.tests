@@ -23,7 +23,7 @@ test "a soufflé comes out of the oven for dinner, though I have to start earlie
   ]
 }
 
-test "with other words, or a step after them, the soufflé waits" {
+test "a soufflé waits if it's only served hot, or has a step after serving" {
   dishes = "{souffle(each("Serve hot.", "Serve immediately. Wash the dish."))}\n\n{stew}"
   expect start_line_for(dishes).starts_with("Start at 5:15pm,")
   expect time_of("Soufflé: Bake", dishes) == "5:30pm"
@@ -52,7 +52,7 @@ test "another dish has my hands while the steak rests" {
   ]
 }
 
-test "a job that's longer than the rest goes before the frying" {
+test "a job that's longer than the steak's rest goes before its frying" {
   expect rows_for(steak_and_sauce(6)) == [
     "6:12pm  Sauce: Simmer for 30 minutes. [burner until 6:42pm]",
     "6:42pm  Sauce: Whisk for 6 minutes. [hands until 6:48pm]",
@@ -98,7 +98,7 @@ test "of two dishes that need my hands in the last minute, the lower one waits" 
   expect time_of("Salad: Serve", "{steak}\n\n{salad}") == "6:59pm"
 }
 
-test "many such dishes are served in turn, the first on the page last" {
+test "many dishes that are served at once take turns, the first on the page last" {
   dishes =
     List.filled_by(12, dish => "Dish {dish}\nBoil for {1 + dish * 7 % 12} minutes. Serve at once.")
   expect rows_for(dishes.join("\n\n"))
@@ -107,14 +107,14 @@ test "many such dishes are served in turn, the first on the page last" {
     == List.filled_by(12, at => "6:{48 + at}pm  Dish {11 - at}")
 }
 
-test "of two that need the oven at different temperatures, the one that waits less goes first" {
+test "of two dishes served at once from different temperatures, the one that waits less goes first" {
   fish = "Fish\nBake at 180 for 10 minutes and serve at once."
   lamb = "Lamb\nRoast at 160 for 3 hours and serve at once."
   dishes = each("{fish}\n\n{lamb}", "{lamb}\n\n{fish}")
   expect (time_of("Lamb: ", dishes), time_of("Fish: ", dishes)) == ("3:40pm", "6:50pm")
 }
 
-test "neither waits if they don't get in each other's way" {
+test "two dishes that are served at once don't wait if they aren't in each other's way" {
   steak = "Steak\nFry for 6 minutes. Rest for 5 minutes and serve at once."
   dishes = "{steak}\n\n{souffle("Serve immediately.")}"
   expect ["Steak: Fry", "Steak: Rest", "Soufflé: Bake", "Soufflé: Serve"].map(

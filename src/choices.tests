@@ -115,7 +115,7 @@ test "a time in brackets right after a step's own is a choice, with no \"if\"" (
   expect jobs_in("{step}, rest for 5 minutes.") == [job, Job { minutes: 5, needs: Needs {} }]
 }
 
-test "it isn't one if it's extra, has a job of its own, or comes later" (
+test "a time in brackets is no choice if it's extra, has a job of its own, or follows another job" (
   first: FewMinutes,
   second: FewMinutes,
 ) {

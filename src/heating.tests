@@ -25,7 +25,7 @@ test "the oven is turned when the last step at the old temperature ends" {
     == ["heat for 2: -75 to -60", "turn for 0: -30 to -20"]
 }
 
-test "it's turned within a dish too, though that doesn't wait" {
+test "the oven is turned within a dish too, though the dish doesn't wait for it" {
   expect rows_for([[oven(20, 220), oven(2, 160), oven(3, 220)]])
     == ["heat for 0: -40 to -25", "turn for 0: -5 to 5", "turn for 0: -3 to 7"]
 }

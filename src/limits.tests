@@ -25,7 +25,7 @@ test "a longer time that I could choose isn't more work" {
   expect step_rows_for(step) == ["5:00pm  {step} [waiting until 7:00pm]"]
 }
 
-test "any other \"up to\" time counts in full" {
+test "a step's only time counts in full, though it says \"up to\"" {
   expect step_rows_for("Fry for 2 minutes, then simmer for up to an hour.") == [
     "5:58pm  Fry for 2 minutes, [hands + burner until 6:00pm]",
     "6:00pm  then simmer for up to an hour. [burner until 7:00pm]",

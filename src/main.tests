@@ -166,7 +166,7 @@ test "a file that isn't text isn't opened" with scenarios {
   })
 }
 
-test "it says so if there's no terminal" with scenarios {
+test "the program says so if there's no terminal" with scenarios {
   scenarios.run(main, autostart: false, () => {
     outcome = scenarios.run_command("")
     expect outcome.exit_code == 1 and outcome.stderr.contains("can't use the terminal")
@@ -383,7 +383,8 @@ test "after any events, what I wrote in either file is replaced only once I'm to
   scenarios.run(main, autostart: false, () => expect_writing_kept(events))
 }
 
-test "so it is, whatever comes just before and after Ctrl-S" with scenarios {
+test "whatever comes just before and after Ctrl-S, what I wrote is replaced only once I'm told"
+    with scenarios {
   conflict: List<OrderEvent> = each([], [:change_page, :type_step])
   around: List<OrderEvent> = [each(OrderEvent.all), :save, each(OrderEvent.all)]
   events = conflict + around + [:overwrite, :overwrite, :save]

@@ -16,7 +16,7 @@ fn needs_of(steps: Str) -> Needs {
   needs
 }
 
-test "hands" {
+test "a job with no heat, or one that isn't known, needs hands" {
   step = each(
     "chop for five minutes",
     "Carve the roast for 5 minutes",
@@ -32,7 +32,7 @@ test "hands" {
   expect needs_of(step) == hands
 }
 
-test "a burner" {
+test "boiling and simmering need only a burner" {
   step = each(
     "Boil potatoes and carrots for 10 minutes",
     "Stir in the stock and simmer for 20 minutes, stirring occasionally",
@@ -48,7 +48,7 @@ test "a burner" {
   expect needs_of(step) == burner
 }
 
-test "hands and a burner" {
+test "frying, or stirring over the heat, needs hands and a burner" {
   step = each(
     "Stir-fry for 3 minutes",
     "Gently sauté for 3 minutes",
@@ -61,7 +61,7 @@ test "hands and a burner" {
   expect needs_of(step) == watched_pan
 }
 
-test "the oven" {
+test "baking and roasting need only the oven" {
   step = each(
     "bake for an hour at 180",
     "Season and roast at 180C for 20 minutes",
@@ -133,7 +133,7 @@ test "a temperature isn't guessed" {
   expect needs_of(steps) == Needs { oven: :unstated }
 }
 
-test "waiting" {
+test "resting and chilling need nothing" {
   step = each(
     "Let the roast rest for 10 minutes",
     "Remove from the oven and leave to cool for an hour",

@@ -43,7 +43,7 @@ fn random_page(edit rng: random.Rng, dish_count: Int) -> Text {
 }
 
 // On the longer pages the search is cut short, so its every choice shows in the times.
-test "pages with none of the phrases keep their times" {
+test "pages with no dish that's served at once keep their times" {
   (dish_count, page_count, digest) = each(
     (2, 100, "6efbc740d918c6fd"),
     (3, 50, "b8dcedd24f0256e9"),

@@ -33,7 +33,9 @@ test "turning the oven off holds it, and so does leaving the dish there" (
   expect_last_step("{start}. {stay}. Bake for 5 minutes.", oven(160))
 }
 
-test "any other step after that is read as it would be anyway" (switch: SwitchingOff) {
+test "once the oven is off, a step that doesn't leave the dish in it is read as usual" (
+  switch: SwitchingOff,
+) {
   (step, needs) = each(
     ("Cool for 30 minutes.", Needs {}),
     ("Leave for an hour on a wire rack.", Needs {}),

@@ -15,7 +15,7 @@ test "the oven is turned off only once the other dish is out" {
   ]
 }
 
-test "or else it's heated again for the other dish" {
+test "an oven that's turned off early is heated again for the other dish" {
   expect rows_for(pie_and_cake("Switch off the oven. Cool for 50 minutes.")) == [
     "4:59pm  Heat the oven to 180°C. [ready at 5:14pm]",
     "5:14pm  Cake: Bake at 180 for 30 minutes. [oven 180°C until 5:44pm]",

@@ -319,7 +319,7 @@ test "my oven's times are read in any case, and aren't steps" (times: OvenTimes)
   expect read(text).oven.times == times and outline(text) == ["Pie=Chop."]
 }
 
-test "of two times alike the last counts, and the other stays as it was" {
+test "if I give my oven's time to heat twice, the last counts, and its time to change stays" {
   text = "The oven takes 20 minutes to heat.\nThe oven takes 5 minutes to heat."
   expect read(text).oven.times == OvenTimes { heat: 5, change: 10 } and outline(text).is_empty()
 }
@@ -331,7 +331,7 @@ test "my oven's time can be among steps that have no title" {
     and outline(text) == ["First dish=Chop.|Fry.", "Pie=Stir."]
 }
 
-test "any other number or wording about my oven is a step" {
+test "a sentence about my oven is a step if its number or wording is off" {
   line = each(
     "The oven takes {each("61", "-5", "+5", "2.5", "5-10", "five", "99999999999999999999")} minutes to heat.",
     "The oven takes 20 {each("mins", "seconds")} to heat.",
@@ -343,7 +343,7 @@ test "any other number or wording about my oven is a step" {
   expect read(text).oven == OwnOven {} and outline(text) == ["First dish={line}"]
 }
 
-test "so is my oven's time, below a title or above the serving time" {
+test "my oven's time is a step if it's below a title or above the serving time" {
   line = "The oven takes 20 minutes to heat."
   (text, dishes): (Text, List<Text>) = each(
     ("Dinner at 7\nPie\n{line}", ["Pie={line}"]),

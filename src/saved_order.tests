@@ -214,7 +214,7 @@ test "the saved running order has what was written, and keeps the rules" (dinner
   expect_right_order(dinner)
 }
 
-test "so does one that's served around midnight or noon, on any clock" {
+test "the running order is right around midnight or noon, on any clock" {
   expect_right_order(Dinner {
     dial: each(dinners.Dial.all),
     served_at: each(0, 1, 59, 60, 719, 720, 721, 780, 1439),
@@ -226,7 +226,7 @@ test "so does one that's served around midnight or noon, on any clock" {
   })
 }
 
-test "so does one with several dishes that are served at once" (
+test "the running order is right for several dishes that are served at once" (
   dinner: Dinner,
   count: dinners.DishNumber,
   length: dinners.Length,
@@ -235,7 +235,7 @@ test "so does one with several dishes that are served at once" (
   expect_right_order(Dinner { ..dinner, others: dinner.others.first_items(8) + endings })
 }
 
-test "so does one with a dish that's left in the oven once it's off" (
+test "the running order is right for a dish that's left in the oven once it's off" (
   dinner: Dinner,
   lengths: (dinners.Length, dinners.Length),
   is_served_at_once: Bool,

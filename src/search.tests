@@ -142,7 +142,11 @@ test "no plan for a small dinner starts later" (seed: u32, heat: Brief, change: 
   expect_latest_start(random_dishes(seed, 3, 3), OvenTimes { heat, change })
 }
 
-test "nor does any that turns the oven off" (seed: u32, heat: Brief, change: Brief) {
+test "no plan for a small dinner that turns the oven off starts later" (
+  seed: u32,
+  heat: Brief,
+  change: Brief,
+) {
   var dishes = random_dishes(seed, 3, 2), rng = random.new(seed)
   for edit jobs in dishes {
     edit job = jobs[rng.below(jobs.size)]
@@ -161,7 +165,11 @@ fn last_cooking(jobs: [Job]) -> Size {
   jobs.find_last_where(job => job.needs.burner or job.needs.oven is not none) else jobs.size - 1
 }
 
-test "nor does any that serves one of its dishes at once" (seed: u32, heat: Brief, change: Brief) {
+test "no plan for a small dinner that serves one dish at once starts later" (
+  seed: u32,
+  heat: Brief,
+  change: Brief,
+) {
   times = OvenTimes { heat, change }
   dishes = random_dishes(seed, 3, 3)
   served = Int(seed % 3)
@@ -237,7 +245,9 @@ test "dishes that are all served at once wait as little as they can" (seed: u32,
   expect waits_at_most(waited, steps, times, edit placed)
 }
 
-test "their earlier steps and the other dishes have no say in which of them waits" (seed: u32) {
+test "earlier steps and other dishes have no say in which dish that's served at once waits" (
+  seed: u32,
+) {
   dishes = random_dishes(seed, 6, 40)
   prompt_from: List<Size> = [dishes[0].size, last_cooking(dishes[1]), last_cooking(dishes[2])]
   endings = [1, 2].map(dish => copy dishes[dish][prompt_from[dish]..])
@@ -247,7 +257,7 @@ test "their earlier steps and the other dishes have no say in which of them wait
     == plan_for(endings, [0, 0]).map(slot => (slot.dish, slot.start))
 }
 
-test "for six such dishes, more effort finds no less waiting" {
+test "for six dishes that are served at once, more effort finds no less waiting" {
   seed = u32(each(0..20))
   dishes = random_dishes(seed, 4, 20) + random_dishes(seed + 100, 4, 20)
   prompt_from = dishes.map(jobs => last_cooking(jobs))
@@ -261,7 +271,7 @@ test "for three dishes of ten steps, more effort finds nothing better" {
   expect minutes_needed(dishes) == minutes_needed(dishes, effort: 1_000_000_000)
 }
 
-test "nor does it if some of them are served at once" {
+test "for three dishes of ten steps, some served at once, more effort finds nothing better" {
   seed = each(0..21)
   dishes = random_dishes(u32(seed), 10, 40)
   var prompt_from = none_prompt(dishes)

@@ -116,7 +116,7 @@ test "a dash sets a limit off, even after a bracket" {
   expect split(line) == line
 }
 
-test "other jobs that share a sentence stay one step" {
+test "jobs that share a sentence stay one step unless they're set apart" {
   line = each(
     "Season and roast for 20 minutes",
     "Boil for 5 minutes and drain",

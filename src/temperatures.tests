@@ -9,13 +9,13 @@ test "the usual ways to write 180 Celsius" {
   expect temperature_in(text) == :celsius(180)
 }
 
-test "other scales" {
+test "a temperature can be in Fahrenheit, or a gas mark" {
   expect temperature_in("at 350") == :fahrenheit(350)
   expect temperature_in("at 250°F") == :fahrenheit(250)
   expect temperature_in("at gas mark 4") == :gas_mark(4)
 }
 
-test "other numbers aren't the oven's" {
+test "a time, a count or a measure isn't the oven's temperature" {
   text = each("60 to 90 minutes", "2 to 3 trays", "200 g flour", "2 c milk", "until it reads 75C")
   expect temperature_in(text) is none
 }

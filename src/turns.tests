@@ -136,7 +136,9 @@ test "a turn by itself is the oven's, right after an oven step" (
   expect_last_step("{start} Bake at 150 for 5 minutes. Bake for 5 minutes.", oven(150))
 }
 
-test "after any other step, or with another job, that heat isn't the oven's" (turn: Adjustment) {
+test "turning the heat isn't the oven's after a step outside it, or with another job" (
+  turn: Adjustment,
+) {
   heat = turn.of(each(Control.heat, :temperature)).trim_suffix(" from 220C")
   steps = each(
     "Baste. Now {heat}.",
