@@ -160,7 +160,8 @@ test "no plan for a small dinner that turns the oven off starts later" (
   expect_latest_start(dishes, OvenTimes { heat, change })
 }
 
-// Where a dish's prompt steps begin, in the ticket's words.
+// A dish that's served at once may not wait from this step on: its last on a burner or in the oven,
+// or else its last of all.
 fn last_cooking(jobs: [Job]) -> Size {
   jobs.find_last_where(job => job.needs.burner or job.needs.oven is not none) else jobs.size - 1
 }

@@ -1,5 +1,12 @@
-// A page keeps the plan that it had before the program knew a rule, unless that rule touches it.
-// The digests here came from the earlier programs.
+// Notices any change to the plans for a few hundred generated pages, by their digests.
+//
+// If a digest changes, first find out which plans did. `trace` the text that's hashed, here and on
+// the commit before yours, and compare the two.
+// - If you didn't mean to change one of those plans, mend the code and leave the digest.
+// - If each is a change that you meant, paste in the digest that the failure prints, and say in the
+//   commit which pages changed and why.
+//
+// Editing the lists below changes the pages, so do that in a commit that changes nothing else.
 import codec
 import random
 import sha256
