@@ -69,7 +69,7 @@ test "a time that a plan can't use isn't guessed" {
   expect minutes_in(text) == [none]
 }
 
-test "a number with no unit of time isn't a time" {
+test "a count, a temperature or a second egg isn't a time" {
   text = each("", "until golden", "add 2 eggs at 180", "add a second egg", "make an S shape")
   expect minutes_in(text).is_empty()
 }
