@@ -39,7 +39,7 @@ spec fn is_cooked(steps: [Step], step: Int) -> Bool {
 }
 
 spec fn holds_heat(step: Step) -> Bool {
-  step.job.needs.oven is not none or step.job.needs.oven_off or step.job.needs.burner
+  step.job.needs.oven is not :unused or step.job.needs.burner
 }
 
 spec fn cooks(step: Step) -> Bool { holds_heat(step) and not step.only_turns_off }
@@ -65,4 +65,4 @@ pub fn prompt_from(dish: Dish) -> Size {
   first
 }
 
-fn uses_heat(step: Step) -> Bool { step.job.needs.burner or step.job.needs.holds_oven() }
+fn uses_heat(step: Step) -> Bool { step.job.needs.burner or step.job.needs.oven.is_used() }

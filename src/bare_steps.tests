@@ -94,7 +94,7 @@ test "a bare step's own place or temperature comes first" (
     if putting is :under_hot { oven(240) } else { grill },
   )
   expect_last_step("{start} on the hob.", Needs { hands: verb is :toast | :brown, burner: true })
-  expect steps_in("{start} in a frying pan.").last()?.job.needs.oven is none
+  expect steps_in("{start} in a frying pan.").last()?.job.needs.oven is some(:unused)
 }
 
 test "a dish that's left somewhere else isn't in the oven" (putting: Putting, before: Break) {

@@ -22,7 +22,7 @@ spec fn overrun(other: Slot, slot: Slot) -> Int { other.end - other.start - slot
 // The cook is there from `start` for each step, and in time to heat the oven for it.
 spec fn starts_in_time(start: Int, other: [Slot], slots: [Slot], oven: OvenTimes) -> Bool {
   other.size == slots.size and every index in 0..slots.size {
-    start + (if slots[index].job.needs.oven is none { 0 } else { oven.heat }) <= other[index].start
+    start + (if cooks_in_oven(slots[index]) { oven.heat } else { 0 }) <= other[index].start
   }
 }
 
@@ -74,9 +74,9 @@ proof fn chain_begins_at_first_row(plan: Plan) {
   prove every row in plan.rows { begins <= row.start }
 
   // Some row is that early: the step's own, or the one that first heats the oven.
-  if plan.slots[plan.chain[0]].job.needs.oven is none {
+  if not cooks_in_oven(plan.slots[plan.chain[0]]) {
     step_has_a_row(plan.rows, plan.slots, plan.oven_rows, plan.chain[0])
-  } else if plan.slots.find_where(slot => slot.job.needs.oven is not none) is some(first) {
+  } else if plan.slots.find_where(slot => cooks_in_oven(slot)) is some(first) {
     prove heating.finds_oven_cold(plan.slots, first)
     prove any task in plan.oven_rows { task.start == begins }
     if plan.oven_rows.first_where(task => task.start == begins) is some(heat) {

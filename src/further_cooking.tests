@@ -45,7 +45,7 @@ type Move = cook(Cooking) | pause(Pause) | carry_on(Further)
 
 test "further cooking is wherever the dish last cooked" (first: Cooking, moves: List<Move>) {
   var recipe: Text = first.words, place = first.place
-  var follows_oven_step = place.oven is not none
+  var follows_oven_step = place.oven is :on(_)
   for move in moves {
     match move {
       :cook(cooking) => {
@@ -54,8 +54,8 @@ test "further cooking is wherever the dish last cooked" (first: Cooking, moves: 
       }
       :pause(pause) => {
         recipe.add(" {pause.words}")
-        if pause is :lower and follows_oven_step and place.oven is not none {
-          place = Needs { oven: :unstated }
+        if pause is :lower and follows_oven_step and place.oven is :on(_) {
+          place = Needs { oven: :on(:unstated) }
         }
       }
       :carry_on(further) => {
@@ -67,7 +67,7 @@ test "further cooking is wherever the dish last cooked" (first: Cooking, moves: 
     follows_oven_step = match move {
       :pause(:lower | :preheat) => follows_oven_step
       :pause(pause) => pause is :heat | :turn_on
-      else => place.oven is not none
+      else => place.oven is :on(_)
     }
   }
 }

@@ -1,27 +1,26 @@
 // Works out when the cook has to heat the oven or turn it, once the steps have their times.
 import ./kitchen { OvenTimes }
-import ./schedule { Slot }
+import ./schedule { Slot, cooks_in_oven, leaves_oven_off, oven_temperature }
 
 const minutes_to_go_cold = 60
 
 // `slot` is the position of the first step that the row is for.
 pub data OvenRow { is_from_cold: Bool, slot: Size, start: Int, ready: Int }
 
-spec fn is_in_oven(slot: Slot) -> Bool { slot.job.needs.oven is not none }
-
 // An oven that's set for `a` is right for `b`. An unknown temperature is right only for its own
 // dish.
 spec fn is_set_for(a: Slot, b: Slot) -> Bool {
-  a.job.needs.oven is some(temperature)
-    and b.job.needs.oven == a.job.needs.oven
+  oven_temperature(a) is some(temperature)
+    and oven_temperature(b) == oven_temperature(a)
     and (temperature != :unstated or a.dish == b.dish)
 }
 
-// Each row is for a step in the oven, comes no later than that step, and is given the oven's time.
+// Each row is for a step that cooks in the oven, comes no later than that step, and is given the
+// oven's time.
 pub spec fn are_for_oven_steps(rows: [OvenRow], slots: [Slot], oven: OvenTimes) -> Bool {
   every row in rows {
     row.slot < slots.size
-      and is_in_oven(slots[row.slot])
+      and cooks_in_oven(slots[row.slot])
       and row.start <= slots[row.slot].start
       and row.ready == row.start + if row.is_from_cold { oven.heat } else { oven.change }
   }
@@ -31,7 +30,7 @@ pub spec fn are_for_oven_steps(rows: [OvenRow], slots: [Slot], oven: OvenTimes) 
 // one or after the step. So does every other step that has the oven off.
 pub spec fn set_oven_for_every_step(rows: [OvenRow], slots: [Slot]) -> Bool {
   every slot in slots {
-    if is_in_oven(slot) {
+    if cooks_in_oven(slot) {
       any at in 0..rows.size { holds_for(rows, at, slots, slot) }
     }
   }
@@ -46,24 +45,22 @@ spec fn holds_for(rows: [OvenRow], at: Int, slots: [Slot], slot: Slot) -> Bool {
       other == at or rows[other].start < rows[at].start or rows[other].start >= slot.end
     }
     and every off in slots {
-      if off.job.needs.oven_off and off != slot {
-        off.end <= rows[at].start or off.start >= slot.end
-      }
+      if leaves_oven_off(off) and off != slot { off.end <= rows[at].start or off.start >= slot.end }
     }
 }
 
 // No step has cooked in the oven in the hour before the one at this position, or it's been off
 // since.
 pub spec fn finds_oven_cold(slots: [Slot], at: Int) -> Bool {
-  0 <= at < slots.size and is_in_oven(slots[at]) and every earlier in 0..at {
-    if is_in_oven(slots[earlier]) {
+  0 <= at < slots.size and cooks_in_oven(slots[at]) and every earlier in 0..at {
+    if cooks_in_oven(slots[earlier]) {
       slots[earlier].end + 60 <= slots[at].start or is_off_since(slots, earlier, at)
     }
   }
 }
 
 spec fn is_off_since(slots: [Slot], from: Int, to: Int) -> Bool {
-  0 <= from and to <= slots.size and any at in from..to { slots[at].job.needs.oven_off }
+  0 <= from and to <= slots.size and any at in from..to { leaves_oven_off(slots[at]) }
 }
 
 // A step that would find the oven cold has a row that heats it just in time, and no other does.
@@ -85,8 +82,8 @@ pub spec fn turn_when_a_step_ends(rows: [OvenRow], slots: [Slot]) -> Bool {
   every row in rows {
     if not row.is_from_cold {
       row.slot < slots.size and any slot in slots {
-        is_in_oven(slot)
-          and not slot.job.needs.oven_off
+        cooks_in_oven(slot)
+          and not leaves_oven_off(slot)
           and slot.end == row.start
           and not is_set_for(slot, slots[row.slot])
       }
@@ -112,7 +109,7 @@ pub fn oven_rows(slots: [Slot], oven: OvenTimes) -> List<OvenRow> {
     // `last_out` is the oven step that ends last since the oven was off, and the latest row has set
     // the oven for it.
     invariant every earlier in 0..at {
-      if is_in_oven(slots[earlier]) {
+      if cooks_in_oven(slots[earlier]) {
         is_off_since(slots, earlier, at)
           or (last_out is some(last) and last < at and slots[earlier].end <= slots[last].end)
       }
@@ -120,13 +117,13 @@ pub fn oven_rows(slots: [Slot], oven: OvenTimes) -> List<OvenRow> {
 
     invariant if last_out is some(last) {
       last < at
-        and is_in_oven(slots[last])
+        and cooks_in_oven(slots[last])
         and rows.size > 0
         and is_set_for(slots[rows[rows.size - 1].slot], slots[last])
         and rows[rows.size - 1].start <= slots[last].start
         and not is_off_since(slots, last, at)
         and every earlier in 0..at {
-          if slots[earlier].job.needs.oven_off { slots[earlier].end <= rows[rows.size - 1].start }
+          if leaves_oven_off(slots[earlier]) { slots[earlier].end <= rows[rows.size - 1].start }
         }
     }
 
@@ -144,13 +141,13 @@ pub fn oven_rows(slots: [Slot], oven: OvenTimes) -> List<OvenRow> {
 
     invariant turn_when_a_step_ends(rows, slots)
 
-    if slot.job.needs.oven is not none {
+    if slot.job.needs.oven.cooks() {
       if row_for(slots, at, last_out, oven) is some(row) { rows.push(row) }
       prove holds_for(rows, rows.size - 1, slots, slot)
       if last_out is not some(last) or slots[last].end < slot.end { last_out = at }
     }
 
-    if slot.job.needs.oven_off { last_out = none }
+    if slot.job.needs.oven.ends_off() { last_out = none }
   }
 
   rows
@@ -170,5 +167,6 @@ fn row_for(slots: [Slot], at: Size, last_out: Size?, oven: OvenTimes) -> OvenRow
 }
 
 fn has_same_setting(a: Slot, b: Slot) -> Bool {
-  a.job.needs.oven == b.job.needs.oven and (a.dish == b.dish or a.job.needs.oven != :unstated)
+  setting = a.job.needs.oven.temperature()
+  setting == b.job.needs.oven.temperature() and (a.dish == b.dish or setting != :unstated)
 }

@@ -8,12 +8,14 @@ pub fn burner(minutes: Minutes) -> Job { Job { minutes, needs: Needs { burner: t
 pub fn waiting(minutes: Minutes) -> Job { Job { minutes, needs: Needs {} } }
 
 pub fn oven(minutes: Minutes, degrees: Int) -> Job {
-  Job { minutes, needs: Needs { oven: :celsius(degrees) } }
+  Job { minutes, needs: Needs { oven: :on(:celsius(degrees)) } }
 }
 
-pub fn unstated_oven(minutes: Minutes) -> Job { Job { minutes, needs: Needs { oven: :unstated } } }
+pub fn unstated_oven(minutes: Minutes) -> Job {
+  Job { minutes, needs: Needs { oven: :on(:unstated) } }
+}
 
-pub fn oven_off(minutes: Minutes) -> Job { Job { minutes, needs: Needs { oven_off: true } } }
+pub fn oven_off(minutes: Minutes) -> Job { Job { minutes, needs: Needs { oven: :off } } }
 
 // Where the prompt steps begin, if no dish is served at once.
 pub fn none_prompt(dishes: [List<Job>]) -> List<Size> { dishes.map(jobs => jobs.size) }

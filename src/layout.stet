@@ -51,7 +51,7 @@ pub spec fn entry(plan: Plan, row: Row) -> [u8] {
 spec fn oven_instruction(plan: Plan, task: OvenRow) -> [u8] {
   slot = plan.slots.get(task.slot) else return []
   opening = if task.is_from_cold { "Heat the oven to " } else { "Turn the oven to " }
-  match slot.job.needs.oven {
+  match schedule.oven_temperature(slot) {
     some(:celsius(degrees)) => opening + signed_decimal(degrees) + "°C."
     some(:fahrenheit(degrees)) => opening + signed_decimal(degrees) + "°F."
     some(:gas_mark(mark)) => opening + "gas " + signed_decimal(mark) + "."
@@ -69,7 +69,10 @@ spec fn ready_brackets(plan: Plan, task: OvenRow) -> [u8] {
 spec fn brackets(plan: Plan, slot: Slot) -> [u8] {
   steps = plan.page.dishes[slot.dish].steps
   if steps[slot.step].is_skipped {
-    is_heated = any later in slot.step + 1..steps.size { steps[later].job.needs.oven is not none }
+    is_heated = any later in slot.step + 1..steps.size {
+      steps[later].job.needs.oven is :on(_) | :on_then_off(_)
+    }
+
     return if is_heated { "[skip: the plan heats the oven]" } else { "[no oven step follows]" }
   }
 
@@ -84,12 +87,12 @@ spec fn needs_words(needs: Needs) -> [u8] {
     (false, false) => ""
   }
 
-  if needs.oven is none and not needs.oven_off {
-    return if others == "" { "waiting" } else { others }
-  }
-
   lead = others + (if others == "" { "" } else { " + " })
-  if needs.oven is some(temperature) { lead + oven_words(temperature) } else { lead + "oven off" }
+  match needs.oven {
+    :on(temperature) | :on_then_off(temperature) => lead + oven_words(temperature)
+    :off => lead + "oven off"
+    :unused => if others == "" { "waiting" } else { others }
+  }
 }
 
 spec fn oven_words(temperature: Temperature) -> [u8] {
@@ -102,8 +105,9 @@ spec fn oven_words(temperature: Temperature) -> [u8] {
 }
 
 spec fn flags_on(step: Step) -> [u8] {
+  is_unstated = step.job.needs.oven is :on(:unstated) | :on_then_off(:unstated)
   (if minutes_in(step.text) is none { " ? no time found" } else { "" })
-    + (if step.job.needs.oven is some(:unstated) { " ? no single oven temperature" } else { "" })
+    + (if is_unstated { " ? no single oven temperature" } else { "" })
 }
 
 // Gives the first row's time, and names the step at `index`.

@@ -123,12 +123,19 @@ pub fn NeedsReader.read(edit self, written: [Word], written_time: TimePhrase?) -
   }
 
   if is_skipped { return none }
-  if only_serves { return Needs { hands: true, oven_off } }
+  if only_serves {
+    return Needs { hands: true, oven: if oven_off { :off } else { :unused } }
+  }
+
   Needs {
     hands: action is :work | :fry or needs_watching(words),
     burner: uses_burner,
-    oven: if uses_heat { temperature } else { none },
-    oven_off,
+    oven: match (uses_heat, oven_off) {
+      (true, true) => :on_then_off(temperature)
+      (true, false) => :on(temperature)
+      (false, true) => :off
+      (false, false) => :unused
+    },
   }
 }
 

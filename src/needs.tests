@@ -93,7 +93,7 @@ test "the oven stays at the dish's last temperature" {
 test "a dish stays in the oven after a step that only turns it" {
   turn = each("Reduce the heat", "Keep the oven's heat turned down")
   expect needs_of("Roast for 20 minutes at 220|{turn}|Cook for 40 minutes")
-    == Needs { oven: :unstated }
+    == Needs { oven: :on(:unstated) }
 }
 
 test "cooking carries on only if its time says so" {
@@ -112,7 +112,10 @@ test "cooking carries on only if its time says so" {
 
 test "further cooking goes where the step says, or else where the dish was" {
   (steps, needs) = each(
-    ("Roast at 200|Cook the beef under the grill for 2 more minutes", Needs { oven: :unstated }),
+    (
+      "Roast at 200|Cook the beef under the grill for 2 more minutes",
+      Needs { oven: :on(:unstated) },
+    ),
     ("Roast at 200|Cook the beef on the barbecue for 2 more minutes", burner),
     ("Roast at 200|Fry|Cook the beef in the oven for another hour", oven(200)),
     ("Roast at 200|Turn the oven down to 160|Cook the beef for another hour", oven(160)),
@@ -130,7 +133,7 @@ test "a temperature isn't guessed" {
     "Bake for an hour at 180|Grill for 3 minutes",
     "Pop it under the grill for 2 minutes",
   )
-  expect needs_of(steps) == Needs { oven: :unstated }
+  expect needs_of(steps) == Needs { oven: :on(:unstated) }
 }
 
 test "resting and chilling need nothing" {
@@ -161,7 +164,7 @@ test "a dish that was just put in stays there, however its time is given" {
     ("braise for another hour", oven(160)),
     ("leave for 1 hour and 30 minutes", oven(160)),
     ("cook for an hour in the pot", oven(160)),
-    ("toast for 5 minutes, stirring constantly", Needs { hands: true, oven: :celsius(160) }),
+    ("toast for 5 minutes, stirring constantly", Needs { hands: true, oven: :on(:celsius(160)) }),
   )
 
   expect needs_of("Put in the oven at 160|{step}") == needs
@@ -196,5 +199,5 @@ test "with no time, a step that begins with \"serve\" needs only hands" (
 
 test "serving doesn't hold an oven that's off, but can't turn it off on another dish" {
   expect_last_step("Turn the oven off. Serve straight from the hot oven.", Needs { hands: true })
-  expect_last_step("Serve and turn the oven off.", Needs { hands: true, oven_off: true })
+  expect_last_step("Serve and turn the oven off.", Needs { hands: true, oven: :off })
 }

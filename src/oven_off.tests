@@ -2,7 +2,7 @@
 import ./kitchen { Needs }
 import ./recipes { Break, History, after, expect_last_step, grill, oven, steps_in }
 
-const off = Needs { oven_off: true }
+const off = Needs { oven: :off }
 
 table SwitchingOff | words: Str {
   turn             | "turn the oven off"
@@ -58,8 +58,7 @@ test "a step that cooks and then turns the oven off has its heat too" (switch: S
   words = each(switch.words, "turn it off")
   if cooking == "Give it 5 minutes" and words == "turn it off" { return }  // That names no oven.
   expect_last_step("{after([])}{cooking}{each(" and", ",")} {words}.", Needs {
-    ..oven(160),
-    oven_off: true,
+    oven: :on_then_off(:celsius(160)),
   })
 }
 
@@ -79,5 +78,5 @@ test "the oven is only turned off where the words mean that" {
     ("Turn the oven on and take the pan off the heat.", false),
   )
 
-  expect steps_in(steps).last()?.job.needs.oven_off == is_off
+  expect steps_in(steps).last()?.job.needs.oven.ends_off() == is_off
 }

@@ -50,11 +50,11 @@ pub data Page {
 pub fn Step.flags(self) -> List<Flag> {
   claim result.has(:no_time) == (@time_span is none)
   claim result.has(:no_time) == (minutes_in(@text) is none)
-  claim result.has(:no_temperature) == (@job.needs.oven is some(:unstated))
+  claim result.has(:no_temperature) == (@job.needs.oven is :on(:unstated) | :on_then_off(:unstated))
 
   var flags = List<Flag>()
   if @time_span is none { flags.push(:no_time) }
-  if @job.needs.oven is some(:unstated) { flags.push(:no_temperature) }
+  if @job.needs.oven.temperature() is some(:unstated) { flags.push(:no_temperature) }
   flags
 }
 

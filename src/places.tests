@@ -50,7 +50,7 @@ test "a job at the stove keeps its needs when the dish goes on to the oven or th
   expect_last_step("{after([])}{job} for 5 minutes and finish {place}.", Needs {
     hands: true,
     burner: true,
-    oven: temperature,
+    oven: :on(temperature),
   })
 }
 
@@ -106,7 +106,7 @@ test "cooking on a tray is in the oven, at the dish's last temperature" (
   )
 
   expect_last_step("{after(history)}Fry. {recipe}", oven(160))
-  expect_last_step(recipe, Needs { oven: :unstated })
+  expect_last_step(recipe, Needs { oven: :on(:unstated) })
 }
 
 test "a bare \"cook\" is in the oven that was just heated" (
@@ -132,7 +132,7 @@ test "a tray on a burner stays there" (tray: Tray, bare: Bare) {
   flame = each("on the hob", "over a medium heat", "on the stovetop", "over the heat")
   start = "Heat the oven to 200. Put {tray.words()} {flame}"
   expect_last_step("{start} and cook for 10 minutes.", burner)
-  expect steps_in("{start}{bare.words(:cook)}.").last()?.job.needs.oven is none
+  expect steps_in("{start}{bare.words(:cook)}.").last()?.job.needs.oven is some(:unused)
 }
 
 test "a tray or a hot oven changes no other step" (tray: Tray, heating: Heating, verb: BareVerb) {

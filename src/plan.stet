@@ -6,7 +6,9 @@ import ./heating { OvenRow }
 import ./kitchen { OvenTimes }
 import ./listing { Row }
 import ./page { Dish, Flag, Page, Step }
-import ./schedule { Slot, must_take_turns, running_order, runs_into, times_listed, wait_between }
+import ./schedule {
+  Slot, cooks_in_oven, must_take_turns, running_order, runs_into, times_listed, wait_between,
+}
 import ./search { choose_ranks }
 
 // An index is a position in `slots`. `chain` has the steps that lead from the first row to dinner
@@ -52,7 +54,7 @@ pub type Plan {
 
 // The latest that the cook could start, for the sake of this step alone.
 spec fn needs_cook_by(slot: Slot, oven: OvenTimes) -> Int {
-  if slot.job.needs.oven is none { slot.start } else { slot.start - oven.heat }
+  if cooks_in_oven(slot) { slot.start - oven.heat } else { slot.start }
 }
 
 spec fn needs_cook_first(index: Int, slots: [Slot], oven: OvenTimes) -> Bool {
@@ -101,7 +103,7 @@ fn find_chain(slots: [Slot], oven: OvenTimes) -> List<Size> {
   claim is_unbroken(result, slots, oven)
 
   first = slots.find_min_by(
-    slot => i128(slot.start) - if slot.job.needs.oven is none { 0 } else { oven.heat }
+    slot => i128(slot.start) - if slot.job.needs.oven.cooks() { oven.heat } else { 0 }
   ) else return []
   var chain = List<Size>(), index = first
   while slots.get(index) is some(slot) {

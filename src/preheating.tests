@@ -106,6 +106,6 @@ test "a step with a time, another job or another purpose isn't skipped" {
     "Turn the oven {each("off", "up", "down", "down to 160")}.",
   )
 
-  expect steps_in(step).map(read => (read.is_skipped, not read.job.needs.holds_oven()))
+  expect steps_in(step).map(read => (read.is_skipped, not read.job.needs.oven.is_used()))
     == [(false, false)]
 }

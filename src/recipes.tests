@@ -16,9 +16,9 @@ pub fn jobs_in(recipe: Str) -> List<Job> { steps_in(recipe).map(step => step.job
 
 pub const burner = Needs { burner: true }
 
-pub fn oven(degrees: Int) -> Needs { Needs { oven: :celsius(degrees) } }
+pub fn oven(degrees: Int) -> Needs { Needs { oven: :on(:celsius(degrees)) } }
 
-pub const grill = Needs { oven: :unstated }
+pub const grill = Needs { oven: :on(:unstated) }
 
 pub table Task | words: Str                   | can_follow_and: Bool {
   knead        | "knead the flour and butter" | false
@@ -39,7 +39,7 @@ pub table needs_of(task: Task) -> Needs {
   :fry             => Needs { hands: true, burner: true }
   :boil or :simmer => Needs { burner: true }
   :rest or :leave  => Needs {}
-  else             => Needs { oven: :celsius(220) }
+  else             => Needs { oven: :on(:celsius(220)) }
 }
 
 // Words after a job that add no work to it.
@@ -67,7 +67,7 @@ pub table Cooking  | words: Str                                        | place: 
   preheat_and_bake | "Preheat the oven to 200 and bake for an hour."   | oven(200)
   turn_down        | "Reduce the heat to 150 and cook for 10 minutes." | oven(150)
   grill_hot        | "Grill at 240 for 5 minutes."                     | oven(240)
-  grill            | "Grill for 5 minutes."                            | Needs { oven: :unstated }
+  grill            | "Grill for 5 minutes."                            | Needs { oven: :on(:unstated) }
   fry              | "Fry for 5 minutes."                              | burner
   simmer           | "Simmer until soft."                              | burner
   further_at       | "Cook the beef for a further 5 minutes at 170."   | oven(170)
@@ -89,18 +89,18 @@ pub fn expect_last_step(recipe: Str, needs: Needs) {
   last = dinner.slots.last_where(slot => slot.dish == 0) else panic("the dish has steps")
   rival = dinner.slots.last_where(slot => slot.dish == 1) else panic("the rival has a step")
   expect last.job.needs == needs
-  if needs.oven is not none { expect last.end <= rival.start or rival.end <= last.start }
+  if needs.oven is not :unused { expect last.end <= rival.start or rival.end <= last.start }
 }
 
 pub fn oven_after_hot_start(steps: Str) -> Temperature? {
-  steps_in("Bake at 295 for 10 minutes. {steps}").last()?.job.needs.oven
+  steps_in("Bake at 295 for 10 minutes. {steps}").last()?.job.needs.oven.temperature()
 }
 
 // Steps with no time that put the dish in the oven or under the grill.
 pub table Putting | words: Str                                     | place: Needs {
   put             | "Put in the oven at 180"                       | oven(180)
   transfer        | "Transfer to the oven"                         | oven(160)
-  with_object     | "Put the beef and carrots into a 350°F oven"   | Needs { oven: :fahrenheit(350) }
+  with_object     | "Put the beef and carrots into a 350°F oven"   | Needs { oven: :on(:fahrenheit(350)) }
   back            | "Cover and return to oven"                     | oven(160)
   middle          | "Place in the middle of the preheated oven"    | oven(160)
   shelf           | "Slide onto the top shelf of the oven"         | oven(160)

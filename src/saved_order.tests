@@ -51,7 +51,7 @@ fn read_rows(dinner: Dinner, lines: [Str]) -> (List<Row>, List<OvenRow>) {
   (rows, oven_rows)
 }
 
-fn Row.is_in_oven(self) -> Bool { @step.kind.heat != "" }
+fn Row.cooks_in_oven(self) -> Bool { @step.kind.heat != "" }
 
 // The words with which an oven row names this step's temperature.
 fn Row.setting(self) -> Text {
@@ -63,7 +63,7 @@ fn expected_oven_rows(dinner: Dinner, rows: [Row]) -> List<OvenRow> {
   in_oven = rows.filter(row => row.step.kind.holds_oven())
   var expected = List<OvenRow>()
   for at, row in in_oven {
-    if not row.is_in_oven() { continue }
+    if not row.cooks_in_oven() { continue }
     last_off = in_oven[..at].find_last_where(earlier => earlier.step.kind.leaves_oven_off())
     recent = in_oven[(last_off else -1) + 1..at].filter(earlier => earlier.end - row.start < 60)
     (verb, start, ready) = if recent.map(earlier => earlier.end).min() is some(last_end) {
@@ -82,7 +82,7 @@ fn expected_oven_rows(dinner: Dinner, rows: [Row]) -> List<OvenRow> {
 
 // Does just what the rows say, and expects the oven to be right for the whole of each step.
 fn expect_oven_right(dinner: Dinner, rows: [Row], oven_rows: [OvenRow]) {
-  for row in rows.filter(row => row.is_in_oven()) {
+  for row in rows.filter(row => row.cooks_in_oven()) {
     last = oven_rows.last_where(task => task.start > row.end) else panic("the oven was never on")
     expect last.start >= row.start and last.words.contains(row.setting())
     heated = oven_rows.last_where(task => task.start > row.end and task.words.starts_with("Heat"))
@@ -98,7 +98,7 @@ fn expect_oven_right(dinner: Dinner, rows: [Row], oven_rows: [OvenRow]) {
 // No oven row comes from when a dish turns the oven off until it's no longer left there.
 fn expect_oven_left_off(rows: [Row], oven_rows: [OvenRow]) {
   for at, row in rows {
-    if row.is_in_oven() or not row.step.kind.leaves_oven_off() { continue }
+    if row.cooks_in_oven() or not row.step.kind.leaves_oven_off() { continue }
     before = rows[..at].last_where(other => other.step.dish == row.step.dish)
     from = if row.step.kind is :leave_in { before?.end } else { none }
     expect not oven_rows.any(task => (from else row.start) >= task.start > row.end)
@@ -107,7 +107,7 @@ fn expect_oven_left_off(rows: [Row], oven_rows: [OvenRow]) {
 
 // The first row's time may be the one at which the oven is heated for this step.
 fn Row.needs_cook_at(self, dinner: Dinner) -> Int {
-  if @is_in_oven() { @start + dinner.heat() } else { @start }
+  if @cooks_in_oven() { @start + dinner.heat() } else { @start }
 }
 
 fn can_overlap(a: Written, b: Written) -> Bool {
@@ -153,7 +153,7 @@ fn rows_with_no_wait(rows: [Row], dish: Int) -> List<Row> {
 fn Row.has_heat(self) -> Bool { @step.kind.holds_oven() or @step.kind is :fry | :boil }
 
 fn Row.stays_off_after(self, before: Row) -> Bool {
-  before.step.kind.leaves_oven_off() and @step.kind.leaves_oven_off() and not @is_in_oven()
+  before.step.kind.leaves_oven_off() and @step.kind.leaves_oven_off() and not @cooks_in_oven()
 }
 
 // Such a dish waits only if another's last steps need the hands or the oven, or for an oven that it

@@ -2,7 +2,7 @@
 // so -30 is half an hour before it.
 //
 // The rules of the plan are proved here, whatever order of preference the caller passes.
-import ./kitchen { Job, OvenTimes }
+import ./kitchen { Job, OvenTimes, Temperature }
 
 // A step's place in the plan. It takes the minutes from `start` up to, but not including, `end`.
 // After a prompt step, its dish shouldn't wait.
@@ -16,6 +16,21 @@ pub fn Slot.excludes(self, dish: Size, job: Job) -> Bool {
 // Returns the minutes that have to pass before this step, if the other one goes first.
 pub fn Slot.gap(self, dish: Size, job: Job, oven: OvenTimes) -> Int {
   oven.gap(job, @job, is_same_dish: @dish == dish)
+}
+
+// The claims read a step's use of the oven through these four, and not through OvenNeed's methods,
+// so that a mistake in those can't hide.
+spec fn has_oven(slot: Slot) -> Bool { slot.job.needs.oven is not :unused }
+
+pub spec fn cooks_in_oven(slot: Slot) -> Bool { slot.job.needs.oven is :on(_) | :on_then_off(_) }
+
+pub spec fn leaves_oven_off(slot: Slot) -> Bool { slot.job.needs.oven is :on_then_off(_) | :off }
+
+pub spec fn oven_temperature(slot: Slot) -> Temperature? {
+  match slot.job.needs.oven {
+    :on(temperature) | :on_then_off(temperature) => temperature
+    :off | :unused => none
+  }
 }
 
 spec fn is_running(slot: Slot, minute: Int) -> Bool { slot.start <= minute < slot.end }
@@ -80,8 +95,8 @@ pub spec fn never_mixes_temperatures(slots: [Slot]) -> Bool {
     every a in slots {
       every b in slots {
         if share_minute(a, b, minute)
-            and a.job.needs.oven is some(one)
-            and b.job.needs.oven is some(other) {
+            and oven_temperature(a) is some(one)
+            and oven_temperature(b) is some(other) {
           one == other and one != :unstated
         }
       }
@@ -92,8 +107,8 @@ pub spec fn never_mixes_temperatures(slots: [Slot]) -> Bool {
 // Two dishes want the oven at temperatures that differ, as an unknown one does from every other.
 spec fn need_a_change(a: Slot, b: Slot) -> Bool {
   a.dish != b.dish
-    and a.job.needs.oven is some(one)
-    and b.job.needs.oven is some(other)
+    and oven_temperature(a) is some(one)
+    and oven_temperature(b) is some(other)
     and (one != other or one == :unstated)
 }
 
@@ -106,31 +121,24 @@ pub spec fn lets_oven_change(slots: [Slot], oven: OvenTimes) -> Bool {
   }
 }
 
-spec fn has_oven(slot: Slot) -> Bool { slot.job.needs.oven is not none or slot.job.needs.oven_off }
-
 // A step that turns the oven off, or leaves a dish in it then, shares it with no other. Nothing
 // cooks after that until the oven has had its full time to heat, even in the same dish.
 pub spec fn keeps_clear_of_oven_off(slots: [Slot], oven: OvenTimes) -> Bool {
   every off in slots {
     every other in slots {
-      if off.job.needs.oven_off and has_oven(other) and not is_same_step(off, other) {
+      if leaves_oven_off(off) and has_oven(other) and not is_same_step(off, other) {
         other.end <= off.start
-          or off.end + (if other.job.needs.oven is none { 0 } else { oven.heat }) <= other.start
+          or off.end + (if cooks_in_oven(other) { oven.heat } else { 0 }) <= other.start
       }
     }
   }
 }
 
-pub spec fn needs_heat_again(a: Slot, b: Slot) -> Bool {
-  a.job.needs.oven_off and b.job.needs.oven is not none
-}
+pub spec fn needs_heat_again(a: Slot, b: Slot) -> Bool { leaves_oven_off(a) and cooks_in_oven(b) }
 
 // Two dishes want the oven, and one of them has it off.
 spec fn clash_over_off(a: Slot, b: Slot) -> Bool {
-  a.dish != b.dish
-    and has_oven(a)
-    and has_oven(b)
-    and (a.job.needs.oven_off or b.job.needs.oven_off)
+  a.dish != b.dish and has_oven(a) and has_oven(b) and (leaves_oven_off(a) or leaves_oven_off(b))
 }
 
 // Another dish is out of the oven in time for the steps that have it off before a dish is left in
@@ -138,7 +146,7 @@ spec fn clash_over_off(a: Slot, b: Slot) -> Bool {
 pub spec fn leaves_room_to_turn_off(slots: [Slot]) -> Bool {
   every a in slots {
     every b in slots {
-      if clash_over_off(a, b) and b.job.needs.oven is none and a.start <= b.start {
+      if clash_over_off(a, b) and b.job.needs.oven is :off and a.start <= b.start {
         a.end + b.job.off_before <= b.start
       }
     }
@@ -154,7 +162,7 @@ pub spec fn must_take_turns(a: Slot, b: Slot) -> Bool {
 
 // The minutes that `b` has to wait after `a`, if they take turns.
 pub spec fn wait_between(a: Slot, b: Slot, oven: OvenTimes) -> Int {
-  if clash_over_off(a, b) and b.job.needs.oven is none { return b.job.off_before }
+  if clash_over_off(a, b) and b.job.needs.oven is :off { return b.job.off_before }
   max(
     if need_a_change(a, b) { oven.change } else { 0 },
     if needs_heat_again(a, b) { oven.heat } else { 0 },
@@ -356,7 +364,7 @@ fn Slot.is_in_way(self, dish: Size, job: Job, end: Int, oven: OvenTimes) -> Bool
   if not @excludes(dish, job) { return false }
   fits_after = @is_prompt
     and @dish != dish
-    and not ((@job.is_loose or job.is_loose) and @job.needs.clashes_in_oven_with(job.needs))
+    and not ((@job.is_loose or job.is_loose) and @job.needs.oven.clashes_with(job.needs.oven))
     and @end + oven.gap(@job, job, is_same_dish: false) <= end - job.minutes
   end + @gap(dish, job, oven) > @start and not fits_after
 }

@@ -126,13 +126,13 @@ fn Problem.new(goal: Goal, dishes: [List<Job>], fixed: [Slot], oven: OvenTimes) 
   for dish, jobs in dishes {
     var lead = Lead {}, leads: List<Lead> = [lead]
     for job in jobs {
-      if job.needs.oven is not none {
+      if job.needs.oven.cooks() {
         lead.head_start = max(lead.head_start, oven.heat - lead.minutes)
       }
 
       lead.minutes += job.minutes
       if job.needs.hands { lead.last_in_hands = lead.minutes }
-      if job.needs.holds_oven() {
+      if job.needs.oven.is_used() {
         use = OvenUse.new(dish, job)
         problem.oven_uses.push_unique(use)
         lead.last_in_oven = (problem.oven_index(use), lead.minutes)
@@ -170,7 +170,7 @@ fn Problem.empty_draft(self) -> Draft {
   draft.least_overall = draft.hands_minutes_left
   for slot in @fixed {
     draft.busy_from[slot.dish] = max(draft.busy_from[slot.dish], -slot.start)
-    if slot.job.needs.oven is not none {
+    if slot.job.needs.oven.cooks() {
       draft.least_overall = max(draft.least_overall, @oven.heat - slot.start)
     }
   }
@@ -189,7 +189,7 @@ fn Problem.extend(self, before: Draft, dish: Size) -> Candidate {
 
   var end = draft.busy_from[dish]
   if job.needs.hands { end = max(end, draft.busy_from[@hands_index()]) }
-  if job.needs.holds_oven() {
+  if job.needs.oven.is_used() {
     end = max(end, draft.busy_from[@oven_index(OvenUse.new(dish, job))])
   }
 
@@ -205,17 +205,17 @@ fn Problem.extend(self, before: Draft, dish: Size) -> Candidate {
     draft.least_overall = max(draft.least_overall, start + draft.hands_minutes_left)
   }
 
-  if job.needs.oven is not none {
+  if job.needs.oven.cooks() {
     draft.least_overall = max(draft.least_overall, start + @oven.heat)
   }
 
-  if job.needs.holds_oven() {
+  if job.needs.oven.is_used() {
     for at, other in @oven_uses {
       edit busy_from = draft.busy_from[@hands_index() + 1 + at]
       over_by = start + @oven.gap(other.job, job, is_same_dish: other.dish == dish)
       if busy_from < over_by
-          and (other.dish != dish or other.job.needs.oven_off)
-          and other.job.needs.clashes_in_oven_with(job.needs) {
+          and (other.dish != dish or other.job.needs.oven.ends_off())
+          and other.job.needs.oven.clashes_with(job.needs.oven) {
         busy_from = over_by
         @allow_for(edit draft, other.dish)
       }

@@ -1,7 +1,7 @@
 import random
 import ./heating
 import ./jobs { burner, hands, none_prompt, oven, oven_off, unstated_oven, waiting }
-import ./kitchen { Minutes, Needs }
+import ./kitchen { Minutes, Needs, Temperature }
 
 fn minutes_needed(
   dishes: [List<Job>],
@@ -55,7 +55,7 @@ fn random_dishes(seed: u32, max_steps: Int, max_minutes: Int) -> List<List<Job>>
         2 => unstated_oven(minutes)
         3 => burner(minutes)
         4 => waiting(minutes)
-        5 => Job { minutes, needs: Needs { hands: true, oven: :celsius(180) } }
+        5 => Job { minutes, needs: Needs { hands: true, oven: :on(:celsius(180)) } }
         else => hands(minutes)
       })
     }
@@ -65,6 +65,16 @@ fn random_dishes(seed: u32, max_steps: Int, max_minutes: Int) -> List<List<Job>>
 
   dishes
 }
+
+// The models read a job's use of the oven for themselves.
+fn heat_for(job: Job) -> Temperature? {
+  match job.needs.oven {
+    :on(temperature) | :on_then_off(temperature) => temperature
+    :off | :unused => none
+  }
+}
+
+fn turns_oven_off(job: Job) -> Bool { job.needs.oven is :on_then_off(_) | :off }
 
 // The model: tries every start for every step, forward from minute 0, by the spec's words alone.
 // `placed` has the start of each of the first steps. A step may have to begin so many minutes
@@ -76,7 +86,7 @@ fn fits_in(
   edit placed: List<Int>,
 ) -> Bool {
   (_, job, before_dinner) = steps.get(placed.size) else return true
-  for start in (if job.needs.oven is none { 0 } else { times.heat })..=limit - job.minutes {
+  for start in (if heat_for(job) is none { 0 } else { times.heat })..=limit - job.minutes {
     if before_dinner is some(minutes) and start != limit - minutes { continue }
     if is_allowed(steps, placed, start, times) {
       placed.push(start)
@@ -100,8 +110,8 @@ fn is_allowed(steps: [(Int, Job, Int?)], placed: [Int], start: Int, times: OvenT
     }
 
     if other_dish != dish
-        and job.needs.oven is some(a)
-        and other.needs.oven is some(b)
+        and heat_for(job) is some(a)
+        and heat_for(other) is some(b)
         and (a != b or a is :unstated)
         and start < other_end + times.change
         and placed[at] < start + job.minutes + times.change {
@@ -110,8 +120,8 @@ fn is_allowed(steps: [(Int, Job, Int?)], placed: [Int], start: Int, times: OvenT
 
     is_before = start + job.minutes + reheating(job, other, times) <= placed[at]
     is_after = other_end + reheating(other, job, times) <= start
-    if (job.needs.oven_off or other.needs.oven_off)
-        and [job, other].all(one => one.needs.oven_off or one.needs.oven is not none)
+    if (turns_oven_off(job) or turns_oven_off(other))
+        and [job, other].all(one => one.needs.oven is not :unused)
         and not (is_before or is_after) {
       return false
     }
@@ -121,7 +131,7 @@ fn is_allowed(steps: [(Int, Job, Int?)], placed: [Int], start: Int, times: OvenT
 }
 
 fn reheating(first: Job, second: Job, times: OvenTimes) -> Int {
-  if first.needs.oven_off and second.needs.oven is not none { times.heat } else { 0 }
+  if turns_oven_off(first) and heat_for(second) is not none { times.heat } else { 0 }
 }
 
 // The oven's times are on the scale of the steps', so that the model can try every start.
@@ -152,7 +162,7 @@ test "no plan for a small dinner that turns the oven off starts later" (
     edit job = jobs[rng.below(jobs.size)]
     match rng.below(3) {
       0 => job = oven_off(job.minutes)
-      1 => job.needs.oven_off = true
+      1 => job.needs.oven = if heat_for(job) is some(set) { :on_then_off(set) } else { :off }
       else => {}
     }
   }
@@ -163,7 +173,7 @@ test "no plan for a small dinner that turns the oven off starts later" (
 // A dish that's served at once may not wait from this step on: its last on a burner or in the oven,
 // or else its last of all.
 fn last_cooking(jobs: [Job]) -> Size {
-  jobs.find_last_where(job => job.needs.burner or job.needs.oven is not none) else jobs.size - 1
+  jobs.find_last_where(job => job.needs.burner or heat_for(job) is not none) else jobs.size - 1
 }
 
 test "no plan for a small dinner that serves one dish at once starts later" (

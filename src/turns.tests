@@ -69,12 +69,13 @@ test "once the oven is turned up or down, the dish has it alone until I give a t
   )
 
   start = "{after(history)}{last.words} {step}"
-  is_skipped =
-    step == "Now {words}." and turn is :to_low | :to_high | :to_lowest and last.place.oven is none
-  expect steps_in(start).last()?.job.needs.oven == if is_skipped { none } else { :unstated }
-  expect_last_step("{start} Rest. Bake for 5 minutes.", Needs { oven: :unstated })
-  expect steps_in("{start} Cook for 5 more minutes.").last()?.job.needs.oven is none
-    | some(:unstated)
+  is_skipped = step == "Now {words}."
+    and turn is :to_low | :to_high | :to_lowest
+    and last.place.oven is :unused
+  expect steps_in(start).last()?.job.needs.oven == if is_skipped { :unused } else { :on(:unstated) }
+  expect_last_step("{start} Rest. Bake for 5 minutes.", Needs { oven: :on(:unstated) })
+  expect steps_in("{start} Cook for 5 more minutes.").last()?.job.needs.oven
+    is some(:unused | :on(:unstated))
   expect_last_step("{start} Bake at 150 for 5 minutes. Bake for 5 minutes.", oven(150))
 }
 
@@ -130,7 +131,7 @@ test "a turn by itself is the oven's, right after an oven step" (
     each(words, "after 5 minutes, {words}", "{words} for 10 minutes", "{words} if it's browning")
   start =
     "{after(history)}{each("Roast at 220", "Grill at 240")} for 20 minutes{before.words}{step}."
-  unknown = Needs { oven: :unstated }
+  unknown = Needs { oven: :on(:unstated) }
   expect_last_step(start, unknown)
   expect_last_step("{start} {each("Roast", "Cook")} for 40 minutes.", unknown)
   expect_last_step("{start} Bake at 150 for 5 minutes. Bake for 5 minutes.", oven(150))

@@ -67,8 +67,8 @@ pub fn needs_text(needs: Needs) -> Text {
   var parts = List<Text>()
   if needs.hands { parts.push("hands") }
   if needs.burner { parts.push("burner") }
-  if needs.oven is some(temperature) { parts.push(oven_text(temperature)) }
-  if needs.oven is none and needs.oven_off { parts.push("oven off") }
+  if needs.oven.temperature() is some(temperature) { parts.push(oven_text(temperature)) }
+  if needs.oven is :off { parts.push("oven off") }
   if parts.is_empty() { "waiting" } else { parts.join(" + ") }
 }
 
@@ -79,7 +79,7 @@ pub fn details(plan: Plan, index: Size) -> Text {
   slot = plan.slots[index]
   if plan.step(index).is_skipped {
     later = plan.dish(index).steps[slot.step + 1..]
-    if later.all(step => step.job.needs.oven is none) { return "[no oven step follows]" }
+    if later.all(step => not step.job.needs.oven.cooks()) { return "[no oven step follows]" }
     return "[skip: the plan heats the oven]"
   }
 
@@ -97,7 +97,8 @@ pub fn warnings(step: Step) -> Text {
 pub fn instruction(plan: Plan, task: OvenRow) -> Text {
   claim result == oven_instruction(plan, task)
 
-  temperature = plan.slots[task.slot].job.needs.oven else panic("an oven row is for an oven step")
+  temperature =
+    plan.slots[task.slot].job.needs.oven.temperature() else panic("an oven row is for an oven step")
   if setting_text(temperature) is some(setting) {
     "{if task.is_from_cold { "Heat" } else { "Turn" }} the oven to {setting}."
   } else {
