@@ -1,5 +1,6 @@
 // Tells which steps a dish may not wait after, because it's served at once. Those are called its
 // prompt steps.
+import ./off_spells { continues_off_spell, is_left_in_oven }
 import ./page { Dish, Step }
 
 // The dish is served at once, and from this step on it's cooked, or has no more need of a burner or
@@ -13,7 +14,7 @@ pub spec fn is_prompt(dish: Dish, step: Int) -> Bool {
           or is_cooked(steps, at)
           or is_done_with_heat(steps, at)
           or at == steps.size - 1)
-        and every later in step + 1..at + 1 { steps[later].job.off_before > 0 }
+        and every later in step + 1..at + 1 { is_left_in_oven(steps, later) }
     }
 }
 
@@ -38,9 +39,7 @@ spec fn is_cooked(steps: [Step], step: Int) -> Bool {
     and every later in step + 1..steps.size { not cooks(steps[later]) }
 }
 
-spec fn holds_heat(step: Step) -> Bool {
-  step.job.needs.oven is not :unused or step.job.needs.burner
-}
+spec fn holds_heat(step: Step) -> Bool { step.needs.oven is not :unused or step.needs.burner }
 
 spec fn cooks(step: Step) -> Bool { holds_heat(step) and not step.only_turns_off }
 
@@ -61,8 +60,8 @@ pub fn prompt_from(dish: Dish) -> Size {
     else dish.steps.find_last_where(step => uses_heat(step) and not step.only_turns_off)
     else dish.steps.find_last_where(step => uses_heat(step))
     else dish.steps.size - 1
-  while first > 0 and dish.steps[first].job.off_before > 0 { first -= 1 }
+  while continues_off_spell(dish.steps, first) { first -= 1 }
   first
 }
 
-fn uses_heat(step: Step) -> Bool { step.job.needs.burner or step.job.needs.oven.is_used() }
+fn uses_heat(step: Step) -> Bool { step.needs.burner or step.needs.oven.is_used() }

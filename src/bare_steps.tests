@@ -94,7 +94,7 @@ test "a bare step's own place or temperature comes first" (
     if putting is :under_hot { oven(240) } else { grill },
   )
   expect_last_step("{start} on the hob.", Needs { hands: verb is :toast | :brown, burner: true })
-  expect steps_in("{start} in a frying pan.").last()?.job.needs.oven is some(:unused)
+  expect steps_in("{start} in a frying pan.").last()?.needs.oven is some(:unused)
 }
 
 test "a dish that's left somewhere else isn't in the oven" (putting: Putting, before: Break) {
@@ -108,6 +108,6 @@ test "a bare step is read by itself if the dish wasn't just put in" (
   bare: Bare,
 ) {
   words = bare.words(each(BareVerb.leave, :braise, :stew, :toast, :brown))
-  alone = steps_in("Baste{words}.")[1].job.needs
+  alone = steps_in("Baste{words}.")[1].needs
   expect_last_step("{after(history)}{step.words}{words}.", alone)
 }

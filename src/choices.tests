@@ -1,7 +1,9 @@
 // A choice gives a step's time for another case, as in "bake for 20 minutes (25 minutes if
 // frozen)".
 import ./kitchen { Job, Needs }
-import ./recipes { FewMinutes, Offer, Remark, Task, burner, jobs_in, needs_of, steps_in }
+import ./recipes {
+  FewMinutes, Offer, Remark, Task, burner, jobs_in, needs_of, steps_in, texts_and_jobs_in,
+}
 import ./running_orders { rows_for, step_rows_for }
 
 test "a choice of times takes the longer, and not both" {
@@ -53,27 +55,27 @@ test "times for other cases add no step, and the longest counts" (
     "{task.words} for {minutes} minutes{remark.words}{others.map(other => other.words()).join("")}"
   longest = max(minutes, others.map(other => other.minutes).max() else minutes)
   job = Job { minutes: longest, needs: needs_of(task) }
-  expect steps_in("{step}.").map(read => (read.text, read.job)) == [("{step}.", job)]
+  expect texts_and_jobs_in("{step}.") == [("{step}.", job)]
 
   // A job that comes next keeps its own step and time, whatever it depends on.
   (ending, opening) = each((",", ""), ("", "and "), (",", "then "), (";", ""))
   next = "{opening}simmer for 50 minutes{each("", " if you like")}."
-  expect steps_in("{step}{ending} {next}").map(read => (read.text, read.job))
+  expect texts_and_jobs_in("{step}{ending} {next}")
     == [("{step}{ending}", job), (next, Job { minutes: 50, needs: burner })]
 }
 
 test "several cases can share their brackets" (first: FewMinutes, second: FewMinutes) {
   cases = "({first} minutes if fresh{each(",", ";", ", or")} {second} minutes if frozen)"
-  expect steps_in("Bake for 20 minutes {cases}.").map(step => step.job.minutes)
+  expect steps_in("Bake for 20 minutes {cases}.").map(step => step.minutes)
     == [max(20, max(first, second))]
-  expect steps_in("Bake {cases}.").map(step => step.job.minutes) == [max(first, second)]
+  expect steps_in("Bake {cases}.").map(step => step.minutes) == [max(first, second)]
 }
 
 test "a limit is still a limit, beside an \"if\" or a choice" (offer: Offer, other: Alternative) {
   limit = each(" ({offer.words} 2 days if covered)", ", or{offer.words} 2 days if covered")
-  expect steps_in("Chill for 30 minutes{limit}.").map(step => step.job.minutes) == [30]
+  expect steps_in("Chill for 30 minutes{limit}.").map(step => step.minutes) == [30]
   expect steps_in("Chill for 30 minutes{other.words()},{offer.words} 2 days.")
-      .map(step => step.job.minutes)
+      .map(step => step.minutes)
     == [max(30, other.minutes)]
 }
 
@@ -92,11 +94,11 @@ test "a time that's more work isn't taken for a choice" (first: FewMinutes, seco
     "(Chop for {first} minutes and fry for {second} minutes if you like.)",
   )
 
-  expect steps_in(recipe).map(step => step.job.minutes) == [first, second]
+  expect steps_in(recipe).map(step => step.minutes) == [first, second]
 }
 
 test "a choice can give a vague time its minutes, but not a rate" (other: Alternative) {
-  expect steps_in("Fry for a few minutes{other.words()}.").map(step => step.job.minutes)
+  expect steps_in("Fry for a few minutes{other.words()}.").map(step => step.minutes)
     == [other.minutes]
   expect steps_in("Roast at 180 for 20 minutes a pound{other.words()}.").map(step => step.flags())
     == [[:no_time]]
@@ -111,7 +113,7 @@ test "a time in brackets right after a step's own is a choice, with no \"if\"" (
   case = each("", " in all", " for large ones", " from frozen, covered")
   step = "{task.words} for {minutes} minutes ({lead}{other} minutes{case})"
   job = Job { minutes: max(minutes, other), needs: needs_of(task) }
-  expect steps_in("{step}.").map(read => (read.text, read.job)) == [("{step}.", job)]
+  expect texts_and_jobs_in("{step}.") == [("{step}.", job)]
   expect jobs_in("{step}, rest for 5 minutes.") == [job, Job { minutes: 5, needs: Needs {} }]
 }
 

@@ -115,7 +115,7 @@ test "only the oven's own number sets its temperature" (
     "Bake at {degrees} for 5 minutes, and {words}.",
   )
 
-  expect steps_in(recipe).last()?.job.needs.oven == :on(:celsius(degrees))
+  expect steps_in(recipe).last()?.needs.oven == :on(:celsius(degrees))
 }
 
 test "the oven's number is read beside a thermometer or a turn" (degrees: Degrees) {
@@ -130,7 +130,7 @@ test "the oven's number is read beside a thermometer or a turn" (degrees: Degree
     "Bake in milk at {degrees}.",
   )
 
-  expect steps_in(step)[0].job.needs.oven == :on(:celsius(degrees))
+  expect steps_in(step)[0].needs.oven == :on(:celsius(degrees))
 }
 
 // Words from which to make up how the food should be. Their order doesn't have to make sense.

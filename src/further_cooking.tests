@@ -60,7 +60,7 @@ test "further cooking is wherever the dish last cooked" (first: Cooking, moves: 
       }
       :carry_on(further) => {
         recipe.add(" {further.words}")
-        expect steps_in(recipe).last()?.job.needs == place
+        expect steps_in(recipe).last()?.needs == place
       }
     }
 

@@ -27,17 +27,18 @@ pub fn OvenNeed.temperature(self) -> Temperature? {
 // A step that needs none of these is just waiting, as when dough rises.
 pub data Needs { hands: Bool = false, burner: Bool = false, oven: OvenNeed = :unused }
 
-// No other dish may use the oven between turning it off and leaving a dish in it. `off_before` has
-// the minutes of such steps just before this one. They're `loose` if one of them has to wait for
-// hands or heat too, so that those minutes may not be room enough.
-pub data Job { minutes: Minutes, needs: Needs, off_before: Size = 0, is_loose: Bool = false }
-
-// Ties a dish's next step to this one, if that leaves the dish in the oven that this one has off.
-pub fn Job.tie_to(edit self, edit next: Job) {
-  if not @needs.oven.ends_off() or next.needs.oven is not :off { return }
-  @is_loose = @is_loose or @needs.hands or @needs.oven.cooks()
-  (next.off_before, next.is_loose) = (@off_before + @minutes, @is_loose)
+// An off spell is a step that turns the oven off, and the steps right after it that leave the dish
+// there. No other dish may use the oven until it's over. This says where a job stands in its spell.
+pub data OffSpell {
+  // The minutes of the spell's earlier steps, for which other dishes have to leave room.
+  minutes_before: Size = 0,
+  // This step or an earlier one needs hands or heat as well, and the spell goes on after it. If it
+  // has to take turns for those, it won't end just as the next begins, and that room is too little.
+  may_have_gaps: Bool = false,
 }
+
+// A step as the schedule sees it.
+pub data Job { minutes: Minutes, needs: Needs, off_spell: OffSpell = OffSpell {} }
 
 pub type Allowance = Int where 0 <= it <= 60
 
@@ -67,7 +68,7 @@ pub fn OvenTimes.gap(self, earlier: Job, later: Job, is_same_dish: Bool) -> Int 
   (before, after) = (earlier.needs.oven, later.needs.oven)
   wanted = after.temperature() else {
     is_rival = not is_same_dish and before.is_used() and after is :off
-    return if is_rival { later.off_before } else { 0 }
+    return if is_rival { later.off_spell.minutes_before } else { 0 }
   }
 
   needs_change =

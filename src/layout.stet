@@ -70,7 +70,7 @@ spec fn brackets(plan: Plan, slot: Slot) -> [u8] {
   steps = plan.page.dishes[slot.dish].steps
   if steps[slot.step].is_skipped {
     is_heated = any later in slot.step + 1..steps.size {
-      steps[later].job.needs.oven is :on(_) | :on_then_off(_)
+      steps[later].needs.oven is :on(_) | :on_then_off(_)
     }
 
     return if is_heated { "[skip: the plan heats the oven]" } else { "[no oven step follows]" }
@@ -105,7 +105,7 @@ spec fn oven_words(temperature: Temperature) -> [u8] {
 }
 
 spec fn flags_on(step: Step) -> [u8] {
-  is_unstated = step.job.needs.oven is :on(:unstated) | :on_then_off(:unstated)
+  is_unstated = step.needs.oven is :on(:unstated) | :on_then_off(:unstated)
   (if minutes_in(step.text) is none { " ? no time found" } else { "" })
     + (if is_unstated { " ? no single oven temperature" } else { "" })
 }

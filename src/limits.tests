@@ -1,6 +1,6 @@
 // A limit says how long the food can be left, as in "chill for an hour, or up to 2 days".
 import ./kitchen { Job }
-import ./recipes { FewMinutes, Offer, Task, after, needs_of, steps_in }
+import ./recipes { FewMinutes, Offer, Task, after, jobs_in, needs_of, steps_in, texts_and_jobs_in }
 import ./running_orders { lines_for, step_rows_for }
 
 test "how long food can be left isn't more work" {
@@ -100,8 +100,7 @@ test "times that the cook could choose add no step and no minutes" (
   choices: List<Choice>,
 ) {
   step = "{task.words} for {minutes} minutes{choices.map(choice => choice.words()).join("")}."
-  expect steps_in(step).map(read => (read.text, read.job))
-    == [(step, Job { minutes, needs: needs_of(task) })]
+  expect texts_and_jobs_in(step) == [(step, Job { minutes, needs: needs_of(task) })]
 }
 
 // Words after a job's time that add no job.
@@ -135,15 +134,15 @@ test "a limit with no job stays with the timed step before it" (
     "{timed}, or for{limit}.",
     "{timed}.{limit}.",
   )
-  expect steps_in("{step} Fry for 5 minutes.").map(read => (read.text, read.job.minutes))
+  expect steps_in("{step} Fry for 5 minutes.").map(read => (read.text, read.minutes))
     == [(step, minutes), ("Fry for 5 minutes.", 5)]
-  expect steps_in(step)[0].job == steps_in(timed)[0].job
+  expect jobs_in(step)[0] == jobs_in(timed)[0]
 }
 
 test "words that come between don't turn a choice or extra minutes into a limit" {
   (later, minutes): (Text, List<Int>) =
     each((" (up to 25 minutes if frozen)", [25]), (", up to another 5 minutes", [20, 5]))
-  expect steps_in("Bake for 20 minutes until golden{later}.").map(step => Int(step.job.minutes))
+  expect steps_in("Bake for 20 minutes until golden{later}.").map(step => Int(step.minutes))
     == minutes
 }
 
@@ -160,16 +159,16 @@ test "a later time counts if it has a job of its own, is set apart, or isn't off
     ",{words_of(fillers)}",
   )
 
-  expect steps_in("Chill for 2 hours{between} 3 hours.").map(step => step.job.minutes) == [120, 180]
+  expect steps_in("Chill for 2 hours{between} 3 hours.").map(step => step.minutes) == [120, 180]
 }
 
 test "a semicolon before a limit acts as a comma does" (task: Task, offer: Offer, longer: Longer) {
   time = each(" for 2 hours", " for a few hours", " for 2 hours in a bowl", " until ready")
   limit = "{each("", " or")}{offer.words}{longer.words}"
   rest = each("", " if you can", ", covered", ", add stock and simmer for an hour", ", then chop")
-  expect steps_in("{task.words}{time};{limit}{rest}.")
-      .map(step => (step.text.replace(";", ","), step.job))
-    == steps_in("{task.words}{time},{limit}{rest}.").map(step => (step.text, step.job))
+  expect texts_and_jobs_in("{task.words}{time};{limit}{rest}.")
+      .map(((text, job)) => (text.replace(";", ","), job))
+    == texts_and_jobs_in("{task.words}{time},{limit}{rest}.")
 }
 
 test "a job after a semicolon is still a step, though a limit comes between" (
@@ -184,6 +183,6 @@ test "a job after a semicolon is still a step, though a limit comes between" (
   )
 
   first = "Chill for 2 hours;{offer.words}{longer.words}{ending}"
-  expect steps_in("{first} {job}").map(step => (step.text, step.job.minutes))
+  expect steps_in("{first} {job}").map(step => (step.text, step.minutes))
     == [(first, 120), (job, 1)]
 }

@@ -1,5 +1,5 @@
 import ./kitchen { Job }
-import ./recipes { History, Putting, Task, after, burner, expect_last_step, oven, steps_in }
+import ./recipes { History, Putting, Task, after, burner, expect_last_step, jobs_in, oven }
 import ./times { find_times }
 
 const hands = Needs { hands: true }
@@ -193,8 +193,8 @@ test "with no time, a step that begins with \"serve\" needs only hands" (
     "with salad, {task.words}",
     "hot – {putting.words}",
   )
-  steps = steps_in("{after(history)}{lead} {rest}.")
-  expect steps.last()?.job == Job { minutes: 1, needs: Needs { hands: true } }
+  jobs = jobs_in("{after(history)}{lead} {rest}.")
+  expect jobs.last() == Job { minutes: 1, needs: Needs { hands: true } }
 }
 
 test "serving doesn't hold an oven that's off, but can't turn it off on another dish" {

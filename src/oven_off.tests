@@ -78,5 +78,5 @@ test "the oven is only turned off where the words mean that" {
     ("Turn the oven on and take the pan off the heat.", false),
   )
 
-  expect steps_in(steps).last()?.job.needs.oven.ends_off() == is_off
+  expect steps_in(steps).last()?.needs.oven.ends_off() == is_off
 }

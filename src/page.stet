@@ -1,7 +1,7 @@
 // Reads the cook's page: a serving time and her oven's times at the top, and then each dish's title
 // and steps.
 import ./doneness { opens_doneness }
-import ./kitchen { Job, Minutes, Needs }
+import ./kitchen { Minutes, Needs }
 import ./needs { NeedsReader }
 import ./own_oven { OwnOven }
 import ./sentences { Span, trimmed }
@@ -23,16 +23,17 @@ pub type Step {
   pub readonly text: Text,
   pub readonly span: Span,
   pub readonly time_span: Span?,
-  pub readonly job: Job,
+  pub readonly minutes: Minutes,
+  pub readonly needs: Needs,
   pub readonly says_serve_at_once: Bool,
   pub readonly is_skipped: Bool = false,
   pub readonly only_turns_off: Bool = false,
 }
   // A step gets the minutes that are read in its own words, or one if there are none.
   claim (@time_span is none) == (minutes_in(@text) is none)
-  claim @job.minutes == (minutes_in(@text) else 1)
+  claim @minutes == (minutes_in(@text) else 1)
   // The cook is never told to skip a step that has a time, or that holds anything.
-  claim if @is_skipped { @time_span is none and @job.needs == Needs {} }
+  claim if @is_skipped { @time_span is none and @needs == Needs {} }
   claim if @only_turns_off { @time_span is none }
 
 // The time that a step's words give, if they give one that a plan can use.
@@ -50,11 +51,11 @@ pub data Page {
 pub fn Step.flags(self) -> List<Flag> {
   claim result.has(:no_time) == (@time_span is none)
   claim result.has(:no_time) == (minutes_in(@text) is none)
-  claim result.has(:no_temperature) == (@job.needs.oven is :on(:unstated) | :on_then_off(:unstated))
+  claim result.has(:no_temperature) == (@needs.oven is :on(:unstated) | :on_then_off(:unstated))
 
   var flags = List<Flag>()
   if @time_span is none { flags.push(:no_time) }
-  if @job.needs.oven.temperature() is some(:unstated) { flags.push(:no_temperature) }
+  if @needs.oven.temperature() is some(:unstated) { flags.push(:no_temperature) }
   flags
 }
 
@@ -117,10 +118,7 @@ fn read_lines(text: Str, reads_oven: Bool) -> Page {
     line = trimmed(text, line.start + bullets.read(line.of(text)), line.end) else continue
     for span in steps_in_line(text, line, label) {
       if reads_oven and page.has_no_title() and page.oven.read(text, span) { continue }
-      var step = read_step(text, span, edit needs_reader)
-      edit steps = page.dishes[page.dishes.size - 1].steps
-      if edit steps.last() is some(before) { before.job.tie_to(edit step.job) }
-      steps.push(step)
+      page.dishes[page.dishes.size - 1].steps.push(read_step(text, span, edit needs_reader))
     }
   }
 
@@ -234,9 +232,14 @@ fn read_step(text: Str, span: Span, edit needs_reader: NeedsReader) -> Step {
   all = words.split(written)
   phrase = find_times(all).first()
   says_serve_at_once = has_at_once_phrase(all)
-  needs = needs_reader.read(all, phrase) else {
-    job = Job { minutes: 1, needs: Needs {} }
-    return Step { text: written, span, time_span: none, job, says_serve_at_once, is_skipped: true }
+  needs = needs_reader.read(all, phrase) else return Step {
+    text: written,
+    span,
+    time_span: none,
+    minutes: 1,
+    needs: Needs {},
+    says_serve_at_once,
+    is_skipped: true,
   }
 
   if phrase is some(time) and time.minutes is some(minutes) {
@@ -245,14 +248,15 @@ fn read_step(text: Str, span: Span, edit needs_reader: NeedsReader) -> Step {
       end: span.start + all[time.end - 1].end,
     }
 
-    return Step { text: written, span, time_span, job: Job { minutes, needs }, says_serve_at_once }
+    return Step { text: written, span, time_span, minutes, needs, says_serve_at_once }
   }
 
   Step {
     text: written,
     span,
     time_span: none,
-    job: Job { minutes: 1, needs },
+    minutes: 1,
+    needs,
     says_serve_at_once,
     only_turns_off: turns_off(without_descriptions(all, all.size)),
   }

@@ -1,6 +1,7 @@
 import unicode
 import ./jobs { burner, hands, oven, unstated_oven }
 import ./kitchen { OvenTimes }
+import ./off_spells { jobs_for }
 import ./running_orders { lines_for, step_rows_for }
 
 // Returns the dishes as "Name=step|step".
@@ -13,8 +14,8 @@ test "a page has a serving time, dishes and steps" {
   page = read(text)
   expect page.serving?.minute == 19 * 60
   expect page.dishes.map(dish => dish.name) == ["Pie", "Peas"]
-  expect page.dishes[0].steps.map(step => step.job) == [hands(5), oven(60, 180)]
-  expect page.dishes[1].steps.map(step => step.job) == [burner(3)]
+  expect jobs_for(page.dishes[0].steps) == [hands(5), oven(60, 180)]
+  expect jobs_for(page.dishes[1].steps) == [burner(3)]
   expect page.dishes[0].steps[1].time_span?.of(text) == "an hour"
 }
 
@@ -68,12 +69,12 @@ test "steps before any title are a dish too" {
 test "a step with no time is flagged, and gets one minute" {
   steps = read("Season. Boil for a few minutes. Chop for a minute.").dishes[0].steps
   expect steps.map(step => step.flags()) == [[:no_time], [:no_time], []]
-  expect steps.map(step => step.job) == [hands(1), burner(1), hands(1)]
+  expect jobs_for(steps) == [hands(1), burner(1), hands(1)]
 }
 
 test "one dish's temperature isn't another's" {
-  step = read("A\nBake for 5 minutes at 180.\n\nB\nBake for 5 minutes.").dishes[1].steps[0]
-  expect step.job == unstated_oven(5) and step.flags() == [:no_temperature]
+  steps = read("A\nBake for 5 minutes at 180.\n\nB\nBake for 5 minutes.").dishes[1].steps
+  expect jobs_for(steps) == [unstated_oven(5)] and steps[0].flags() == [:no_temperature]
 }
 
 // Every word on the page has to be in the serving time, an oven's time, a title or a step, once and

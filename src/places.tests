@@ -132,13 +132,13 @@ test "a tray on a burner stays there" (tray: Tray, bare: Bare) {
   flame = each("on the hob", "over a medium heat", "on the stovetop", "over the heat")
   start = "Heat the oven to 200. Put {tray.words()} {flame}"
   expect_last_step("{start} and cook for 10 minutes.", burner)
-  expect steps_in("{start}{bare.words(:cook)}.").last()?.job.needs.oven is some(:unused)
+  expect steps_in("{start}{bare.words(:cook)}.").last()?.needs.oven is some(:unused)
 }
 
 test "a tray or a hot oven changes no other step" (tray: Tray, heating: Heating, verb: BareVerb) {
   ready = each("Line {tray.words()}", "Heat the oven to 200")
   step = "{verb.name} for 10 minutes"
-  alone = steps_in(step)[0].job.needs
+  alone = steps_in(step)[0].needs
   expect_last_step("{ready} for 5 minutes, then {step}.", alone)
   expect_last_step("{ready}. Chop, then {step}.", alone)
   if verb is not :cook { expect_last_step("{ready}, then {step}.", alone) }
@@ -163,8 +163,8 @@ test "a tray that the food goes on afterwards doesn't change where it's cooked" 
   dish = each("{tray.words()}", "an oven dish", "two oven dishes", "an oven-proof casserole")
   step = "{after(history)}{verb.name} the pasta for {each("10", "a few")} minutes"
   added = each(" and tip into", ", drain and put in", " until soft, and spread on")
-  expect steps_in("{step}{added} {dish}.").last()?.job.needs
-    == steps_in("{step}{added} a bowl.").last()?.job.needs
+  expect steps_in("{step}{added} {dish}.").last()?.needs
+    == steps_in("{step}{added} a bowl.").last()?.needs
 }
 
 test "a tray that the food is cooked on is the oven, whatever is joined on" (tray: Tray) {

@@ -5,6 +5,7 @@ import ./at_once
 import ./heating { OvenRow }
 import ./kitchen { OvenTimes }
 import ./listing { Row }
+import ./off_spells { jobs_for }
 import ./page { Dish, Flag, Page, Step }
 import ./schedule {
   Slot, cooks_in_oven, must_take_turns, running_order, runs_into, times_listed, wait_between,
@@ -24,7 +25,9 @@ pub type Plan {
   claim every slot in @slots {
     slot.dish < @page.dishes.size
       and slot.step < @page.dishes[slot.dish].steps.size
-      and slot.job == @page.dishes[slot.dish].steps[slot.step].job
+      and slot.job.minutes == @page.dishes[slot.dish].steps[slot.step].minutes
+      and slot.job.needs == @page.dishes[slot.dish].steps[slot.step].needs
+      and slot.job == jobs_for(@page.dishes[slot.dish].steps)[slot.step]
   }
   claim every dish in 0..@page.dishes.size {
     every step in 0..@page.dishes[dish].steps.size { times_listed(@slots, dish, step) == 1 }
@@ -80,7 +83,7 @@ spec fn is_linked(chain: [Size], slots: [Slot], oven: OvenTimes) -> Bool {
 pub fn Plan.new(take page: Page) -> Plan {
   claim result.page == old page
 
-  jobs = page.dishes.map(dish => dish.steps.map(step => step.job))
+  jobs = page.dishes.map(dish => jobs_for(dish.steps))
   oven = page.oven.times
   prompt_from = page.dishes.map(dish => at_once.prompt_from(dish))
   slots = running_order(jobs, prompt_from, choose_ranks(jobs, prompt_from, oven), oven)

@@ -88,7 +88,7 @@ test "a skipped step keeps its minute, and is flagged only for having no time" {
   )
 
   expect steps_in(step)
-    .all(read => read.is_skipped and read.flags() == [:no_time] and read.job.minutes == 1)
+    .all(read => read.is_skipped and read.flags() == [:no_time] and read.minutes == 1)
 }
 
 test "a step with a time, another job or another purpose isn't skipped" {
@@ -106,6 +106,6 @@ test "a step with a time, another job or another purpose isn't skipped" {
     "Turn the oven {each("off", "up", "down", "down to 160")}.",
   )
 
-  expect steps_in(step).map(read => (read.is_skipped, not read.job.needs.oven.is_used()))
+  expect steps_in(step).map(read => (read.is_skipped, not read.needs.oven.is_used()))
     == [(false, false)]
 }

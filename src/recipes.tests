@@ -1,6 +1,7 @@
 // Pieces of recipes whose meaning is known, which the tests of reading put together in the ways
 // that a cook might.
 import ./kitchen { Job, Needs, Temperature }
+import ./off_spells { jobs_for }
 import ./page { Step }
 import ./plan { Plan }
 import ./temperatures { find_temperature }
@@ -12,7 +13,13 @@ pub type Degrees = Int where 50 <= it <= 290
 
 pub fn steps_in(recipe: Str) -> List<Step> { page.read("# Dish\n{recipe}").dishes[0].steps }
 
-pub fn jobs_in(recipe: Str) -> List<Job> { steps_in(recipe).map(step => step.job) }
+pub fn jobs_in(recipe: Str) -> List<Job> { jobs_for(steps_in(recipe)) }
+
+pub fn texts_and_jobs_in(recipe: Str) -> List<(Text, Job)> {
+  steps = steps_in(recipe)
+  jobs = jobs_for(steps)
+  List.filled_by(steps.size, at => (steps[at].text, jobs[at]))
+}
 
 pub const burner = Needs { burner: true }
 
@@ -93,7 +100,7 @@ pub fn expect_last_step(recipe: Str, needs: Needs) {
 }
 
 pub fn oven_after_hot_start(steps: Str) -> Temperature? {
-  steps_in("Bake at 295 for 10 minutes. {steps}").last()?.job.needs.oven.temperature()
+  steps_in("Bake at 295 for 10 minutes. {steps}").last()?.needs.oven.temperature()
 }
 
 // Steps with no time that put the dish in the oven or under the grill.

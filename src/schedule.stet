@@ -147,7 +147,7 @@ pub spec fn leaves_room_to_turn_off(slots: [Slot]) -> Bool {
   every a in slots {
     every b in slots {
       if clash_over_off(a, b) and b.job.needs.oven is :off and a.start <= b.start {
-        a.end + b.job.off_before <= b.start
+        a.end + b.job.off_spell.minutes_before <= b.start
       }
     }
   }
@@ -162,7 +162,7 @@ pub spec fn must_take_turns(a: Slot, b: Slot) -> Bool {
 
 // The minutes that `b` has to wait after `a`, if they take turns.
 pub spec fn wait_between(a: Slot, b: Slot, oven: OvenTimes) -> Int {
-  if clash_over_off(a, b) and b.job.needs.oven is :off { return b.job.off_before }
+  if clash_over_off(a, b) and b.job.needs.oven is :off { return b.job.off_spell.minutes_before }
   max(
     if need_a_change(a, b) { oven.change } else { 0 },
     if needs_heat_again(a, b) { oven.heat } else { 0 },
@@ -182,15 +182,15 @@ pub spec fn leaves_no_slack(slots: [Slot], oven: OvenTimes) -> Bool {
 }
 
 // `slot` can't end at `end`, since `other` is a later step of its dish that would have begun, or
-// another dish's prompt step that needs the hands or the oven. If either is loose, the oven can't
-// be used after that step.
+// another dish's prompt step that needs the hands or the oven. If either is in an off spell that
+// may have gaps, the oven can't be used after that step.
 pub spec fn rules_out(other: Slot, slot: Slot, end: Int, oven: OvenTimes) -> Bool {
   must_take_turns(slot, other)
     and other.start < end + wait_between(slot, other, oven)
     and (other.dish == slot.dish
       or (other.is_prompt
         and (end - slot.job.minutes < other.end + wait_between(other, slot, oven)
-          or ((slot.job.is_loose or other.job.is_loose)
+          or ((slot.job.off_spell.may_have_gaps or other.job.off_spell.may_have_gaps)
             and (clash_over_off(slot, other) or need_a_change(slot, other))))))
 }
 
@@ -358,13 +358,20 @@ pub fn latest_end(placed: [Slot], dish: Size, job: Job, oven: OvenTimes, deadlin
 }
 
 // A new step goes ahead of the placed ones that it takes turns with. But another dish's prompt step
-// was placed out of turn, so the time after it can still be used. That's not so for the oven if
-// either step is loose, since the one might come between the other and a step that it's tied to.
+// was placed out of turn, so the time after it can still be used.
 fn Slot.is_in_way(self, dish: Size, job: Job, end: Int, oven: OvenTimes) -> Bool {
   if not @excludes(dish, job) { return false }
   fits_after = @is_prompt
     and @dish != dish
-    and not ((@job.is_loose or job.is_loose) and @job.needs.oven.clashes_with(job.needs.oven))
+    and not might_split_off_spell(@job, job)
     and @end + oven.gap(@job, job, is_same_dish: false) <= end - job.minutes
   end + @gap(dish, job, oven) > @start and not fits_after
+}
+
+// If a new step had the oven after another dish's placed one, an off spell with gaps could be split
+// in two ways. The new step could land in a gap of the placed step's spell. Or an earlier step of
+// its own spell, which is still to be placed, could be pushed back to before the placed one.
+fn might_split_off_spell(placed: Job, new: Job) -> Bool {
+  (placed.off_spell.may_have_gaps or new.off_spell.may_have_gaps)
+    and placed.needs.oven.clashes_with(new.needs.oven)
 }

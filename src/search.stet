@@ -185,7 +185,7 @@ fn Problem.extend(self, before: Draft, dish: Size) -> Candidate {
   draft.steps_left[dish] -= 1
   step = draft.steps_left[dish]
   job = @dishes[dish][step]
-  draft.next_dish = if job.off_before > 0 { dish } else { none }
+  draft.next_dish = if job.off_spell.minutes_before > 0 { dish } else { none }
 
   var end = draft.busy_from[dish]
   if job.needs.hands { end = max(end, draft.busy_from[@hands_index()]) }

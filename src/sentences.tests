@@ -1,4 +1,5 @@
 import ./kitchen { Job, Needs }
+import ./off_spells { jobs_for }
 import ./recipes { Degrees, FewMinutes, Remark, Task, needs_of, oven, steps_in }
 import ./running_orders { step_rows_for }
 
@@ -271,9 +272,9 @@ test "each job that's set apart is one step, with its own needs, and its time or
 
   steps = steps_in(written.join(" "))
   expect steps.map(step => step.text) == written
+  jobs = jobs_for(steps)
   for at, clause in clauses {
-    expect steps[at].job
-      == Job { minutes: clause.time?.minutes else 1, needs: needs_of(clause.task) }
+    expect jobs[at] == Job { minutes: clause.time?.minutes else 1, needs: needs_of(clause.task) }
     expect steps[at].flags().has(:no_time) == (clause.time is none)
   }
 }
@@ -303,6 +304,6 @@ test "each time in a sentence keeps the temperature that's written before it" (s
 
   steps = steps_in(written.join(" "))
   expect steps.map(step => step.text) == written
-  expect steps[1..].map(step => step.job)
+  expect jobs_for(steps)[1..]
     == stages.map(stage => Job { minutes: stage.minutes, needs: oven(stage.degrees) })
 }

@@ -1,5 +1,5 @@
 import ./kitchen { Job, Needs }
-import ./recipes { FewMinutes, Task, burner, jobs_in, needs_of, oven, steps_in }
+import ./recipes { FewMinutes, Task, burner, jobs_in, needs_of, oven, texts_and_jobs_in }
 import ./running_orders { last_step, rows_for, step_rows_for }
 
 fn minutes_in(text: Str) -> List<Minutes?> {
@@ -225,14 +225,13 @@ test "a time within a step's own adds no step and no minutes" (
   food = each("", " (use a day-old loaf)", " with {rest}-day-old rice")
   aside = "{inner.before} {part} minutes{inner.after}"
   step = "{task.words}{food} for {part + rest} minutes, {aside}."
-  expect steps_in(step).map(read => (read.text, read.job))
-    == [(step, Job { minutes: part + rest, needs: needs_of(task) })]
+  expect texts_and_jobs_in(step) == [(step, Job { minutes: part + rest, needs: needs_of(task) })]
 }
 
 test "\"the first\" minutes count if they have a job of their own" (minutes: FewMinutes) {
   start = each("Fry for {minutes} minutes, ", "")
-  steps = steps_in("{start}bake at 220 for the first {minutes + 1} minutes.")
-  expect steps.last()?.job == Job { minutes: minutes + 1, needs: oven(220) }
+  jobs = jobs_in("{start}bake at 220 for the first {minutes + 1} minutes.")
+  expect jobs.last() == Job { minutes: minutes + 1, needs: oven(220) }
 }
 
 type Offset = Int where 1 <= it <= 200
@@ -253,6 +252,6 @@ test "a time that only says when adds no step and no minutes, and sets no oven" 
 
   step = "{task.words} for {minutes} minutes{aside}"
   job = Job { minutes, needs: needs_of(task) }
-  expect steps_in("{step}.").map(read => (read.text, read.job)) == [("{step}.", job)]
+  expect texts_and_jobs_in("{step}.") == [("{step}.", job)]
   expect jobs_in("{step}, and simmer for 5 minutes.") == [job, Job { minutes: 5, needs: burner }]
 }

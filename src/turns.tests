@@ -1,7 +1,8 @@
 // Turning the oven up or down, and not saying to what, leaves its temperature unknown.
 import ./kitchen { Needs }
 import ./recipes {
-  Break, Cooking, Degrees, History, after, expect_last_step, oven, oven_after_hot_start, steps_in,
+  Break, Cooking, Degrees, History, after, expect_last_step, jobs_in, oven, oven_after_hot_start,
+  steps_in,
 }
 import ./running_orders { last_step, step_rows_for }
 
@@ -72,9 +73,9 @@ test "once the oven is turned up or down, the dish has it alone until I give a t
   is_skipped = step == "Now {words}."
     and turn is :to_low | :to_high | :to_lowest
     and last.place.oven is :unused
-  expect steps_in(start).last()?.job.needs.oven == if is_skipped { :unused } else { :on(:unstated) }
+  expect steps_in(start).last()?.needs.oven == if is_skipped { :unused } else { :on(:unstated) }
   expect_last_step("{start} Rest. Bake for 5 minutes.", Needs { oven: :on(:unstated) })
-  expect steps_in("{start} Cook for 5 more minutes.").last()?.job.needs.oven
+  expect steps_in("{start} Cook for 5 more minutes.").last()?.needs.oven
     is some(:unused | :on(:unstated))
   expect_last_step("{start} Bake at 150 for 5 minutes. Bake for 5 minutes.", oven(150))
 }
@@ -84,8 +85,7 @@ test "a turn of the oven is where a turn by some degrees would be" (control: Con
   start = "Roast at 220 for 20 minutes{before}{turn} {control.words}"
   lowered = if turn == "turning" { "{start} down" } else { start }
   time = each("for 30 minutes", "for a further 30 minutes")
-  expect steps_in("{lowered} {time}.").map(step => step.job)
-    == steps_in("{lowered} by 20 degrees {time}.").map(step => step.job)
+  expect jobs_in("{lowered} {time}.") == jobs_in("{lowered} by 20 degrees {time}.")
 }
 
 test "a turn that gives its temperature sets that" (

@@ -28,8 +28,8 @@ table Thing  | words: Str {
 
 test "what a job is done with doesn't change what it needs" (history: History, thing: Thing) {
   verb = each("Knead", "Whisk", "Work", "Fry", "Brown", "Simmer", "Cook", "Chill")
-  plain = steps_in("{after(history)}{verb} the onions for 5 minutes.").last()?.job.needs
-  expect steps_in("{after(history)}{verb} {thing.words} for 5 minutes.").last()?.job.needs == plain
+  plain = steps_in("{after(history)}{verb} the onions for 5 minutes.").last()?.needs
+  expect steps_in("{after(history)}{verb} {thing.words} for 5 minutes.").last()?.needs == plain
 }
 
 test "warming and cooling are still jobs after another" {
@@ -48,7 +48,7 @@ test "an oven's verb with its object is found behind other words" {
   verb = each("bake", "roast", "grill", "broil")
   opening = each("Once risen", "When it's ready", "You can")
   step = "{verb} {each("it", "them", "the dough")} for 5 minutes."
-  expect_last_step("{after([])}{opening} {step}", steps_in("{after([])}{step}")[2].job.needs)
+  expect_last_step("{after([])}{opening} {step}", steps_in("{after([])}{step}")[2].needs)
 }
 
 test "a roast after \"until\" has its turn in the oven" {

@@ -79,7 +79,7 @@ pub fn details(plan: Plan, index: Size) -> Text {
   slot = plan.slots[index]
   if plan.step(index).is_skipped {
     later = plan.dish(index).steps[slot.step + 1..]
-    if later.all(step => not step.job.needs.oven.cooks()) { return "[no oven step follows]" }
+    if later.all(step => not step.needs.oven.cooks()) { return "[no oven step follows]" }
     return "[skip: the plan heats the oven]"
   }
 
