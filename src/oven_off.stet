@@ -1,8 +1,13 @@
 // Finds the steps that turn the oven off, and those that leave the dish in it afterwards.
+//
+// Turning off is read twice, for two questions. `find_switch` asks whether it's the oven that's
+// turned off, which changes the plan for every dish, so it looks hard at the words.
+// `only_turns_off` asks whether a step cooks nothing, for a dish that's served at once. There a
+// burner counts as much as the oven, so it doesn't look at what's turned off.
 import ./places { is_oven_at, mentions_oven, names_burner, names_resting_place, oven_or_grill_in }
 import ./temperatures { find_temperature }
 import ./times { TimePhrase }
-import ./verbs { Verb, bare_verb, puttings, verbs_up_to }
+import ./verbs { Verb, bare_verb, puttings, verbs_up_to, without_descriptions }
 import ./words { Word, has_any, skip, text_at }
 
 // `at` is the position of the verb. If the words don't name the oven, the heat may be a burner's.
@@ -81,6 +86,15 @@ pub fn Switch.needs_heat(self, words: [Word], time: TimePhrase?, is_bake: Bool) 
       verb => verb.action is :grill
         or (verb.action is :bake | :heat and (verb.at < @at or find_temperature(words) is not none))
     )
+}
+
+// Returns whether a step turns anything off and cooks nothing, as "switch off the hob and serve"
+// does.
+pub fn only_turns_off(written: [Word]) -> Bool {
+  words = without_descriptions(written, written.size)
+  at = words.find_where(word => word.text is "turn" | "switch") else return false
+  has_any(words[at..].first_items(4), ["off"])
+    and verbs_up_to(words, words.size).all(verb => verb.action is :work | :wait)
 }
 
 pub fn takes_dish_out(words: [Word]) -> Bool {

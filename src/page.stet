@@ -3,13 +3,13 @@
 import ./doneness { opens_doneness }
 import ./kitchen { Minutes, Needs }
 import ./needs { NeedsReader }
+import ./oven_off
 import ./own_oven { OwnOven }
 import ./sentences { Span, trimmed }
 import ./serving { ServingTime }
 import ./temperatures { find_temperature }
 import ./times { find_phrases, find_times }
-import ./turns { turns_off }
-import ./verbs { verbs_up_to, without_descriptions }
+import ./verbs { verbs_up_to }
 import ./words { Word }
 
 pub table Flag   | message: Str {
@@ -258,7 +258,7 @@ fn read_step(text: Str, span: Span, edit needs_reader: NeedsReader) -> Step {
     minutes: 1,
     needs,
     says_serve_at_once,
-    only_turns_off: turns_off(without_descriptions(all, all.size)),
+    only_turns_off: oven_off.only_turns_off(all),
   }
 }
 

@@ -1,6 +1,5 @@
 // Finds where a step turns the oven or the heat up or down, or to a level such as "low".
 import ./times { find_phrases }
-import ./verbs { verbs_up_to }
 import ./words { Word, has_any, is_content, is_punctuation, text_at }
 
 // The words from `first` up to `end`. If they don't name the oven, the heat may be a burner's.
@@ -31,14 +30,6 @@ pub fn only_turns(words: [Word]) -> Bool {
   }
 
   true
-}
-
-// Returns whether a step turns something off and cooks nothing, as "switch off the hob and serve"
-// does.
-pub fn turns_off(words: [Word]) -> Bool {
-  at = words.find_where(word => word.text is "turn" | "switch") else return false
-  has_any(words[at..].first_items(4), ["off"])
-    and verbs_up_to(words, words.size).all(verb => verb.action is :work | :wait)
 }
 
 // Reads "turn the oven down", "reducing the heat", "oven turned up" or "set the oven to low", whose
