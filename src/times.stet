@@ -11,6 +11,11 @@ import ./words { Word, before_hedge, has_any, is_punctuation, skip, text_at }
 // that a plan can use, as in "a few minutes" or "20 minutes per pound".
 pub data TimePhrase { first: Size, end: Size, minutes: Minutes? }
 
+// Returns the same phrase, once this many words before it are left out.
+pub fn TimePhrase.moved_back(self, count: Int) -> TimePhrase {
+  TimePhrase { ..self, first: @first - count, end: @end - count }
+}
+
 // A time is a job's own, or it goes with the time before: as a limit on how long the food can be
 // left, or as a choice for another case.
 pub type Role = own | limit | choice(Aside)
