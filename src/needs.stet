@@ -1,20 +1,17 @@
 // Works out whether a step needs hands, a burner or the oven.
-import ./kitchen { Needs, Temperature }
-import ./oven_off { find_switch, leaves_in_oven, takes_dish_out }
+import ./kitchen { Needs, OvenNeed, Temperature }
+import ./oven_off { Switch, find_switch, leaves_in_oven, takes_dish_out }
 import ./places {
-  Place, is_oven_at, is_under_grill, mentions_burner, mentions_cookware, mentions_grill,
-  mentions_oven, mentions_oven_dish, mentions_tray, names_burner, names_resting_place,
-  oven_or_grill_in,
+  Place, is_under_grill, mentions_burner, mentions_cookware, mentions_grill, mentions_oven,
+  mentions_oven_dish, mentions_tray, names_burner, names_resting_place, oven_or_grill_in,
 }
 import ./preheating { has_no_other_job }
 import ./step_words { StepWords }
 import ./temperatures { find_temperature }
 import ./times { TimePhrase }
-import ./turns { last_turn, only_turns }
-import ./verbs {
-  Action, Verb, bare_verb, opening_verb, puttings, verbs_up_to, without_descriptions,
-}
-import ./words { Word, has_any, is_content, skip, text_at }
+import ./turns { only_turns }
+import ./verbs { Action, bare_verb, puttings }
+import ./words { Word, has_any, is_content, text_at }
 
 table action_at(place: Place) -> Action {
   :burner   => :boil
@@ -28,133 +25,171 @@ type Preparation = put(Place) | tray_or_hot_oven
 // Where the dish is, just after a step that leaves the oven off.
 type Cooling = inside | taken_out
 
-// Reads one dish's steps in order, since "bake for ten minutes more" depends on what came before.
-pub type NeedsReader {
-  temperature: Temperature = :unstated,
-  last_action: Action = :work,
-  is_in_oven: Bool = false,
-  follows_oven_step: Bool = false,
-  last_cooked: Place? = none,
+// What matters of a step only to the one right after it.
+type PreviousStep {
+  action: Action = :work,
+  // It named the oven or cooked there, and wasn't skipped or only serving. After that, "reduce the
+  // heat" and "turn it off" are about the oven.
+  was_oven_step: Bool = false,
   preparation: Preparation? = none,
   cooling: Cooling? = none,
 }
 
+// Reads one dish's steps in order, since "bake for ten minutes more" depends on what came before.
+// Apart from `previous`, what it remembers outlasts steps that use no heat, such as "Baste".
+pub type NeedsReader {
+  previous: PreviousStep = PreviousStep {},
+  oven_temperature: Temperature = :unstated,
+  // Where "cook the beef for a further 10 minutes" goes, which is where the dish last cooked.
+  // Heating or turning the oven cooks nothing, and so leaves this as it was.
+  further_cooking_place: Place? = none,
+  // Whether "cook for 10 minutes", with no food named, stays in the oven. That goes by the last
+  // step to use any heat, so here turning the oven down says yes, and preheating it says no.
+  plain_cooking_is_in_oven: Bool = false,
+}
+
+// What a step does and where, before the rules for serving, skipping and turning the oven off.
+type Work {
+  action: Action,
+  uses_burner: Bool,
+  // The grill counts as the oven too.
+  uses_oven: Bool,
+  uses_grill: Bool,
+  only_turns_oven: Bool,
+  // The temperature that the step gives, if any, and the one that it's at if it uses the oven.
+  new_temperature: Temperature?,
+  temperature: Temperature,
+}
+
+// What a step comes to after those rules. `needs` is none if it's skipped.
+type Reading { needs: Needs?, is_oven_step: Bool, cooling: Cooling? }
+
 pub fn NeedsReader.new() -> NeedsReader { NeedsReader {} }
 
 // Returns none for a step that only heats the oven, which the plan sees to.
-pub fn NeedsReader.read(edit self, written: [Word], written_time: TimePhrase?) -> Needs? {
-  claim if result is none { written_time?.minutes is none }
+pub fn NeedsReader.read(edit self, written: [Word], time: TimePhrase?) -> Needs? {
+  claim if result is none { time?.minutes is none }
 
-  step = StepWords.new(written, written_time)
-  words = step.words
-  var stated = step.temperature
-  is_oven_turn = @follows_oven_step and only_turns(words)
-  implied_place: Place? = if is_oven_turn {
-    :oven
-  } else if step.is_further_cooking() {
-    if stated is none { @place_to_carry_on(words) } else { none }
-  } else {
-    @place_made_ready(step)
+  step = StepWords.new(written, time)
+  work = @work_in(step)
+  reading = if step.only_serves() { @read_serving(step, work) } else { @read_job(step, work) }
+
+  @remember_heat(step, work)
+  @previous = PreviousStep {
+    action: work.action,
+    was_oven_step: reading.is_oven_step,
+    preparation: preparation_in(step, work),
+    cooling: reading.cooling,
   }
 
-  action = implied_place.map(place => action_at(place)) else @action(step)
-  uses_grill = action is :grill or is_under_grill(words)
-  uses_oven = action is :bake
-    or uses_grill
-    or mentions_oven(words)
-    or step.verbs.any(verb => verb.action is :bake)
-  uses_burner = action is :fry | :boil or (not uses_oven and mentions_burner(words))
+  reading.needs
+}
 
-  // Serving needs only hands, whatever it mentions. But no dish may be in an oven that it turns
-  // off.
-  only_serves = step.only_serves()
-  if only_serves { @cooling = none }
-  (uses_heat, oven_off) = @read_oven_off(words, step.time, action, uses_oven, uses_burner)
-
-  if uses_oven and step.turns_oven_to_unknown(uses_burner) { stated = :unstated }
-  if uses_oven and stated is some(temperature) {
-    @temperature = temperature
-    if temperature is :unstated and @last_cooked is some(:grill(_)) {
-      @last_cooked = :grill(:unstated)
-    }
-  }
-
-  temperature = match implied_place {
-    some(:grill(as_before)) => stated else as_before
-    _ if uses_grill => stated else :unstated
-    else => @temperature
-  }
-
-  // Preheating the oven doesn't put the dish in it.
-  if uses_oven or uses_burner {
-    @is_in_oven = is_oven_turn or (uses_oven and not has_any(words, ["preheat", "heat"]))
-    if not is_oven_turn and not step.only_sets_heat() {
-      @last_cooked = if uses_burner {
-        :burner
-      } else if uses_grill {
-        :grill(temperature)
-      } else {
-        :oven
-      }
-    }
-  }
-
-  is_skipped = not step.has_minutes()
-    and not @follows_oven_step
-    and step.heats_oven(action)
-    and has_no_other_job(words)
-
-  @last_action = action
-  @follows_oven_step = uses_oven and not is_skipped and not only_serves
-  @preparation = if not step.has_minutes() {
-    preparation_in(step, action, stated)
-  } else if step.goes_on_tray_afterwards() {
-    :tray_or_hot_oven
-  } else {
-    none
-  }
-
-  if is_skipped { return none }
-  if only_serves {
-    return Needs { hands: true, oven: if oven_off { :off } else { :unused } }
-  }
-
-  Needs {
-    hands: action is :work | :fry or step.needs_watching(),
-    burner: uses_burner,
-    oven: match (uses_heat, oven_off) {
-      (true, true) => :on_then_off(temperature)
-      (true, false) => :on(temperature)
-      (false, true) => :off
-      (false, false) => :unused
-    },
+// Serving needs only hands, whatever it mentions. But no dish may be in an oven that it turns off.
+fn NeedsReader.read_serving(self, step: StepWords, work: Work) -> Reading {
+  turns_off = @oven_switch(step, work) is not none
+  Reading {
+    needs: Needs { hands: true, oven: if turns_off { :off } else { :unused } },
+    is_oven_step: false,
+    cooling: if turns_off { cooling_after(step, before: none) } else { none },
   }
 }
 
-// Returns whether a step needs the oven's heat, and whether it leaves the oven off.
-fn NeedsReader.read_oven_off(
-  edit self,
-  words: [Word],
-  time: TimePhrase?,
-  action: Action,
-  uses_oven: Bool,
-  uses_burner: Bool,
-) -> (Bool, Bool) {
-  was_cooling = @cooling.take()
-  is_after_baking = @follows_oven_step and @last_cooked is not some(:burner)
-  uses_heat = if find_switch(words) is some(switch)
-      and (switch.names_oven or (not uses_burner and switch.is_ovens(words, is_after_baking))) {
-    uses_oven and switch.needs_heat(words, time, is_bake: action is :bake)
-  } else if was_cooling is not none
-      and action is not :grill
-      and leaves_in_oven(words, is_inside: was_cooling is some(:inside)) {
-    false
-  } else {
-    return (uses_oven, false)
+fn NeedsReader.read_job(self, step: StepWords, work: Work) -> Reading {
+  oven = @oven_need(step, work)
+  cooling: Cooling? = if oven.ends_off() { cooling_after(step, @previous.cooling) } else { none }
+  if @is_skipped(step, work) { return Reading { needs: none, is_oven_step: false, cooling } }
+
+  hands = work.action is :work | :fry or step.needs_watching()
+  needs = Needs { hands, burner: work.uses_burner, oven }
+  Reading { needs, is_oven_step: work.uses_oven, cooling }
+}
+
+fn NeedsReader.is_skipped(self, step: StepWords, work: Work) -> Bool {
+  not step.has_minutes()
+    and not @previous.was_oven_step
+    and step.heats_oven(work.action)
+    and has_no_other_job(step.words)
+}
+
+fn NeedsReader.oven_need(self, step: StepWords, work: Work) -> OvenNeed {
+  if @oven_switch(step, work) is some(switch) {
+    cooks_first =
+      work.uses_oven and switch.needs_heat(step.words, step.time, is_bake: work.action is :bake)
+    return if cooks_first { :on_then_off(work.temperature) } else { :off }
   }
 
-  @cooling = if takes_dish_out(words) { :taken_out } else { was_cooling else :inside }
-  (uses_heat, true)
+  is_left_in = @previous.cooling is some(cooling)
+    and work.action is not :grill
+    and leaves_in_oven(step.words, is_inside: cooling is :inside)
+  if is_left_in { return :off }
+  if work.uses_oven { :on(work.temperature) } else { :unused }
+}
+
+// Finds the words that turn the oven off, and not a burner.
+fn NeedsReader.oven_switch(self, step: StepWords, work: Work) -> Switch? {
+  switch = try find_switch(step.words)
+  is_after_baking = @previous.was_oven_step and @further_cooking_place is not some(:burner)
+  is_ovens =
+    switch.names_oven or (not work.uses_burner and switch.is_ovens(step.words, is_after_baking))
+  if is_ovens { switch } else { none }
+}
+
+fn cooling_after(step: StepWords, before: Cooling?) -> Cooling {
+  if takes_dish_out(step.words) { :taken_out } else { before else :inside }
+}
+
+fn NeedsReader.remember_heat(edit self, step: StepWords, work: Work) {
+  if not work.uses_oven and not work.uses_burner { return }
+
+  if work.uses_oven and work.new_temperature is some(temperature) {
+    @oven_temperature = temperature
+    if temperature is :unstated and @further_cooking_place is some(:grill(_)) {
+      @further_cooking_place = :grill(:unstated)
+    }
+  }
+
+  if not work.only_turns_oven and not step.only_sets_heat() {
+    @further_cooking_place = work.place()
+  }
+
+  @plain_cooking_is_in_oven =
+    work.only_turns_oven or (work.uses_oven and not has_any(step.words, ["preheat", "heat"]))
+}
+
+// Where a step that uses some heat cooks the dish.
+fn Work.place(self) -> Place {
+  if @uses_burner { :burner } else if @uses_grill { :grill(@temperature) } else { :oven }
+}
+
+fn NeedsReader.work_in(self, step: StepWords) -> Work {
+  only_turns_oven = @previous.was_oven_step and only_turns(step.words)
+  implied: Place? = if only_turns_oven { :oven } else { @implied_place(step) }
+  action = implied.map(place => action_at(place)) else @action(step)
+
+  uses_grill = action is :grill or is_under_grill(step.words)
+  uses_oven = action is :bake
+    or uses_grill
+    or mentions_oven(step.words)
+    or step.verbs.any(verb => verb.action is :bake)
+  uses_burner = action is :fry | :boil or (not uses_oven and mentions_burner(step.words))
+
+  is_unknown = uses_oven and step.turns_oven_to_unknown(uses_burner)
+  new_temperature: Temperature? = if is_unknown { :unstated } else { step.temperature }
+  temperature = new_temperature else @temperature_as_before(implied, uses_grill)
+  Work { action, uses_burner, uses_oven, uses_grill, only_turns_oven, new_temperature, temperature }
+}
+
+// The grill isn't at the oven's temperature, but keeps its own if the dish is still under it.
+fn NeedsReader.temperature_as_before(self, implied: Place?, uses_grill: Bool) -> Temperature {
+  if implied is some(:grill(temperature)) { return temperature }
+  if uses_grill { :unstated } else { @oven_temperature }
+}
+
+// Returns none if the step is to be read by its verb.
+fn NeedsReader.implied_place(self, step: StepWords) -> Place? {
+  if not step.is_further_cooking() { return @place_made_ready(step) }
+  if step.temperature is none { @place_to_carry_on(step.words) } else { none }
 }
 
 // A step that isn't understood is taken to be hands-on, so that the cook is never double-booked.
@@ -166,7 +201,7 @@ fn NeedsReader.action(self, step: StepWords) -> Action {
 
   verb = step.main_verb() else {
     if action_of_place(words, is_oven_named) is some(action) { return action }
-    return if step.continues_last_step() { @last_action } else { :work }
+    return if step.continues_last_step() { @previous.action } else { :work }
   }
 
   // Browning and braising can be done on a burner or in the oven, so the job's own words decide.
@@ -183,7 +218,8 @@ fn NeedsReader.action(self, step: StepWords) -> Action {
     }
   }
 
-  stays_in_oven = @is_in_oven and not step.has_object(verb) and not mentions_burner(words)
+  stays_in_oven =
+    @plain_cooking_is_in_oven and not step.has_object(verb) and not mentions_burner(words)
   match verb.action {
     :place => action_of_place(
       words,
@@ -196,12 +232,13 @@ fn NeedsReader.action(self, step: StepWords) -> Action {
 
 // Further cooking is where the step says, or else where the dish last cooked.
 fn NeedsReader.place_to_carry_on(self, words: [Word]) -> Place? {
+  last_cooked = @further_cooking_place
   if mentions_grill(words) {
-    return if @last_cooked is some(:grill(_)) { @last_cooked } else { :grill(:unstated) }
+    return if last_cooked is some(:grill(_)) { last_cooked } else { :grill(:unstated) }
   }
 
   if mentions_oven(words) { return :oven }
-  if mentions_burner(words) or mentions_cookware(words) { :burner } else { @last_cooked }
+  if mentions_burner(words) or mentions_cookware(words) { :burner } else { last_cooked }
 }
 
 // A bare step is where the dish was just put, and "cook" is in the oven if there's a tray or the
@@ -210,7 +247,7 @@ fn NeedsReader.place_to_carry_on(self, words: [Word]) -> Place? {
 fn NeedsReader.place_made_ready(self, step: StepWords) -> Place? {
   words = step.words
   bare = bare_verb(words)
-  ready: Place = match (@preparation, bare) {
+  ready: Place = match (@previous.preparation, bare) {
     (some(:put(place)), some(_)) => place
     (some(:tray_or_hot_oven), some("cook")) => :oven
     _ if step.cooks_on_tray() => :oven
@@ -235,24 +272,33 @@ fn NeedsReader.place_made_ready(self, step: StepWords) -> Place? {
   }
 }
 
-fn preparation_in(step: StepWords, action: Action, stated: Temperature?) -> Preparation? {
+fn preparation_in(step: StepWords, work: Work) -> Preparation? {
+  if step.has_minutes() {
+    return if step.goes_on_tray_afterwards() { :tray_or_hot_oven } else { none }
+  }
+
   words = step.words
-  if place_put(step, action, stated) is some(place) { return :put(place) }
-  is_ready = if mentions_tray(words) { not names_burner(words) } else { step.heats_oven(action) }
+  if place_put(step, work) is some(place) { return :put(place) }
+  is_ready = if mentions_tray(words) {
+    not names_burner(words)
+  } else {
+    step.heats_oven(work.action)
+  }
+
   if is_ready { :tray_or_hot_oven } else { none }
 }
 
 // Returns the oven or the grill if the step puts the dish there.
-fn place_put(step: StepWords, action: Action, stated: Temperature?) -> Place? {
+fn place_put(step: StepWords, work: Work) -> Place? {
   words = step.words
   for putting in puttings(words) {
     place = oven_or_grill_in(putting) else continue
-    is_grill = place is :grill(_) or action is :grill
-    return if is_grill { :grill(stated else :unstated) } else { :oven }
+    is_grill = place is :grill(_) or work.action is :grill
+    return if is_grill { :grill(work.new_temperature else :unstated) } else { :oven }
   }
 
   // The oven goes without saying in "heat the oven and put the pie in", or "put it in at 180".
-  if step.main_verb()?.action is not some(:place) or action is not :bake { return none }
+  if step.main_verb()?.action is not some(:place) or work.action is not :bake { return none }
   is_understood = if has_any(words, ["oven"]) {
     words.last_where(word => is_content(word))?.text == "in"
   } else {
