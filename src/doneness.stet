@@ -1,8 +1,9 @@
 // Tells a temperature that says when the food is done, as in "until it has reached 75C".
 import ./places { is_oven_named_at, oven_or_grill_in }
-import ./temperatures { is_celsius, is_fahrenheit }
+import ./temperatures { after_degrees, is_celsius, is_fahrenheit }
 import ./times { find_phrases }
-import ./words { Word, before_hedge, has_any, skip, text_at }
+import ./turns { leads_to_new_setting }
+import ./words { Word, before_hedge, has_any, text_at }
 
 pub fn opens_doneness(word: Word) -> Bool { word.text is "until" | "check" | "checking" }
 
@@ -42,7 +43,7 @@ fn comes_back_at(words: [Word], at: Size) -> Bool {
 // Returns whether the words around one temperature make it the oven's, as in "a 180 oven", "20
 // minutes at 180" or "and lower it to 160". `words` begin with the "until" or "check".
 fn is_oven_setting(words: [Word], at: Size) -> Bool {
-  scale_at = skip(words, at + 1, ["°", "º", "degrees", "degree", "deg"])
+  scale_at = after_degrees(words, at + 1)
   scale = text_at(words, scale_at)
   end = if is_celsius(scale) or is_fahrenheit(scale) { scale_at + 1 } else { scale_at }
   if words[at].text == "gas" or text_at(words, end) == "fan" or is_oven_named_at(words, end) {
@@ -57,7 +58,7 @@ fn is_oven_setting(words: [Word], at: Size) -> Bool {
     "at" if words[lead - 1].text == "," => not is_below_boiling(words[at].text, scale)
     "at" | "on" | "@" =>
       ends_in_time(words[..lead]) or (is_job and clause.any(word => cooks_at(word.text)))
-    "to" | "by" => is_job and clause.any(word => turns_to(word.text))
+    "to" | "by" => is_job and clause.any(word => leads_to_new_setting(word.text))
     else => false
   }
 }
@@ -84,9 +85,4 @@ fn is_below_boiling(number: Str, scale: Str) -> Bool {
 fn cooks_at(word: Str) -> Bool {
   word is "cook" | "cooking" | "braise" | "stew" | "toast" | "reheat" | "continue" | "leave"
     or word is "put" | "place" | "pop" | "return" | "slide" | "transfer"
-}
-
-fn turns_to(word: Str) -> Bool {
-  word is "turn" | "turning" | "lower" | "lowering" | "reduce" | "reducing" | "drop" | "dropping"
-    or word is "raise" | "raising" | "increase" | "increasing" | "set" | "switch" | "down"
 }

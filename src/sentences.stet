@@ -3,7 +3,7 @@ import unicode
 import ./choices { only_names_case }
 import ./doneness { is_doneness }
 import ./limits { is_only_limit }
-import ./temperatures { find_temperature, temperature_at }
+import ./temperatures { ends_temperature, find_temperature, temperature_at }
 import ./times { TimePhrase, Timing, find_phrases, find_times, find_timings, only_offers_limit }
 import ./turns { last_turn }
 import ./verbs { added_job_at, next_job_at, opening_verb }
@@ -246,8 +246,7 @@ fn new_temperature_at(all: [Word], from: Size, to: Size) -> Size? {
 
   lead = all[from..end - 1]
   last = try lead.last()
-  ends_in_temperature = find_temperature(lead) is not none
-    and (last.text[0].is_digit() or last.text is "c" | "f" | "°" | "º" | "degrees" | "fan")
+  ends_in_temperature = find_temperature(lead) is not none and ends_temperature(last.text)
   turn_at = if last_turn(lead) is some(turn) and turn.end == lead.size { turn.first } else { none }
   if not ends_in_temperature and turn_at is none { return none }
 

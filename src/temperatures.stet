@@ -3,6 +3,7 @@ import ./amounts { fraction_at, spelled_at }
 import ./doneness { is_doneness }
 import ./kitchen { Temperature }
 import ./times { phrase_at }
+import ./turns { hints_at_change }
 import ./words { Word, before_hedge, has_any, is_liquid, skip, text_at }
 
 // No home oven reaches 300°C, so from there up a number with no scale is in Fahrenheit.
@@ -17,11 +18,7 @@ pub fn find_temperature(words: [Word]) -> Temperature? {
   var first: Temperature? = none, is_changing = false
   mentions_fan = words.any(word => word.text is "fan" | "convection")
   for at, word in words {
-    if first is not none
-        and word.text is "then" | "reduce" | "reducing" | "lower" | "lowering" | "raise" | "raising"
-          | "increase" | "increasing" | "down" | "up" {
-      is_changing = true
-    }
+    if first is not none and hints_at_change(word.text) { is_changing = true }
 
     if temperature_at(words, at) is some(found) and not is_of_food(words, at) {
       if first is some(earlier) and earlier != found {
@@ -87,7 +84,7 @@ pub fn temperature_at(words: [Word], at: Size) -> Temperature? {
 
   lead = text_at(words, before_hedge(words, at) - 1)
   (number, end) = try number_at(words, at, may_be_spelled: lead is "at" | "to" | "on" | "by")
-  scale_at = skip(words, end, ["°", "º", "degrees", "degree", "deg"])
+  scale_at = after_degrees(words, end)
   unit = text_at(words, skip(words, scale_at, ["more", "further"]))
   has_scale = scale_at > end or is_celsius(unit) or is_fahrenheit(unit)
 
@@ -120,6 +117,21 @@ pub fn temperature_at(words: [Word], at: Size) -> Temperature? {
     or (lead == "on" and unit is "" | "." | "," | "for" | "until" | "and")
   if not is_temperature or number < lowest_bare_celsius { return none }
   if number >= lowest_bare_fahrenheit { :fahrenheit(number) } else { :celsius(number) }
+}
+
+fn is_degrees(word: Str) -> Bool { word is "°" | "º" | "degrees" | "degree" | "deg" }
+
+// Returns the position after a word for degrees if there's one at `at`, and otherwise `at`.
+pub fn after_degrees(words: [Word], at: Size) -> Size {
+  if is_degrees(text_at(words, at)) { at + 1 } else { at }
+}
+
+// Returns whether a word is one that a temperature commonly ends with. It knows fewer than
+// `temperature_at` does: not "degree" or "deg", and a scale only by its letter.
+pub fn ends_temperature(word: Str) -> Bool {
+  word[0].is_digit()
+    or word is "c" | "f" | "fan"
+    or (is_degrees(word) and word is not "degree" | "deg")
 }
 
 pub fn is_celsius(word: Str) -> Bool { word is "c" | "℃" | "celsius" | "centigrade" }

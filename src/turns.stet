@@ -32,14 +32,34 @@ pub fn only_turns(words: [Word]) -> Bool {
   true
 }
 
+// The verbs that say which way the oven goes. Each of the three readers below adds words of its
+// own.
+fn raises_or_lowers(word: Str) -> Bool {
+  word is "lower" | "lowering" | "reduce" | "reducing"
+    or word is "raise" | "raising" | "increase" | "increasing"
+}
+
+// Between two temperatures, this makes the second a change, and not the first said another way.
+// "Turn" alone doesn't, since it may be the food that's turned.
+pub fn hints_at_change(word: Str) -> Bool {
+  raises_or_lowers(word) or word is "then" | "up" | "down"
+}
+
+// Before "to 160" or "by 20 degrees", this makes the number the oven's. "Up" alone doesn't, since
+// the food may come "up to 75C".
+pub fn leads_to_new_setting(word: Str) -> Bool {
+  raises_or_lowers(word)
+    or word is "turn" | "turning" | "drop" | "dropping" | "set" | "switch" | "down"
+}
+
 // Reads "turn the oven down", "reducing the heat", "oven turned up" or "set the oven to low", whose
 // verb is at `at`.
 fn turn_at(words: [Word], at: Size) -> Turn? {
   verb = words[at].text
   has_direction = match verb {
     "turn" | "turning" | "turned" => false
-    "lower" | "lowering" | "lowered" | "reduce" | "reducing" | "reduced" => true
-    "raise" | "raising" | "raised" | "increase" | "increasing" | "increased" => true
+    _ if raises_or_lowers(verb) => true
+    "lowered" | "reduced" | "raised" | "increased" => true
     "set" | "switch" | "put" | "heat" | "preheat" => return setting_at(words, at)
     else => return none
   }

@@ -73,14 +73,21 @@ pub fn verbs_up_to(words: [Word], time_at: Size) -> List<Verb> {
   found
 }
 
+// After an "and", these verbs bring in a job, where others may only describe the food, as "brown"
+// does in "until crisp and brown".
+fn is_always_job(word: Str) -> Bool {
+  word is "bake" | "roast" | "grill" | "broil" | "fry" | "boil" | "simmer" | "leave"
+}
+
+// "And chill" ends a description too, but unlike the others it begins no step of its own.
+fn ends_description(word: Str) -> Bool { is_always_job(word) or word == "chill" }
+
 // Leaves out each "until" and its description that a job follows, before the word at `time_at`. So
 // "toss until coated and roast" is read as "toss and roast".
 pub fn without_descriptions(words: [Word], time_at: Size) -> List<Word> {
   var last_job = 0
   for at in 1..time_at {
-    is_job = words[at].text is "bake" | "roast" | "grill" | "broil" | "fry" | "boil" | "simmer"
-      | "chill" | "leave"
-    if is_job and words[at - 1].text is "and" | "," { last_job = at }
+    if words[at - 1].text is "and" | "," and ends_description(words[at].text) { last_job = at }
   }
 
   var kept = List<Word>(), is_describing = false
@@ -100,11 +107,7 @@ pub fn without_descriptions(words: [Word], time_at: Size) -> List<Word> {
 // Finds the "and" in "knead for ten minutes and leave to rise", but not in "until crisp and brown".
 pub fn added_job_at(words: [Word], from: Size, to: Size) -> Size? {
   for at in from..to {
-    if text_at(words, at) == "and"
-        and text_at(words, at + 1) is "bake" | "roast" | "grill" | "broil" | "fry" | "boil"
-          | "simmer" | "leave" {
-      return at
-    }
+    if text_at(words, at) == "and" and is_always_job(text_at(words, at + 1)) { return at }
   }
 
   none
