@@ -2,8 +2,8 @@
 import ./kitchen { Needs, OvenNeed, Temperature }
 import ./oven_off { Switch, find_switch, leaves_in_oven, takes_dish_out }
 import ./places {
-  Place, is_under_grill, mentions_burner, mentions_cookware, mentions_grill, mentions_oven,
-  mentions_oven_dish, mentions_tray, names_burner, names_resting_place, oven_or_grill_in,
+  Place, is_under_grill, is_surely_on_burner, mentions_cookware, mentions_grill, mentions_oven,
+  mentions_oven_dish, mentions_tray, may_be_on_burner, names_resting_place, oven_or_grill_in,
 }
 import ./preheating { has_no_other_job }
 import ./step_words { StepWords }
@@ -172,7 +172,7 @@ fn NeedsReader.work_in(self, step: StepWords) -> Work {
     or uses_grill
     or mentions_oven(step.words)
     or step.verbs.any(verb => verb.action is :bake)
-  uses_burner = action is :fry | :boil or (not uses_oven and mentions_burner(step.words))
+  uses_burner = action is :fry | :boil or (not uses_oven and is_surely_on_burner(step.words))
 
   is_unknown = uses_oven and step.turns_oven_to_unknown(uses_burner)
   new_temperature: Temperature? = if is_unknown { :unstated } else { step.temperature }
@@ -213,13 +213,13 @@ fn NeedsReader.action(self, step: StepWords) -> Action {
         or (is_oven_heat
           and word != "melt"
           and find_temperature(job) is not none
-          and not names_burner(job)) {
+          and not may_be_on_burner(job)) {
       return :bake
     }
   }
 
   stays_in_oven =
-    @plain_cooking_is_in_oven and not step.has_object(verb) and not mentions_burner(words)
+    @plain_cooking_is_in_oven and not step.has_object(verb) and not is_surely_on_burner(words)
   match verb.action {
     :place => action_of_place(
       words,
@@ -238,7 +238,7 @@ fn NeedsReader.place_to_carry_on(self, words: [Word]) -> Place? {
   }
 
   if mentions_oven(words) { return :oven }
-  if mentions_burner(words) or mentions_cookware(words) { :burner } else { last_cooked }
+  if is_surely_on_burner(words) or mentions_cookware(words) { :burner } else { last_cooked }
 }
 
 // A bare step is where the dish was just put, and "cook" is in the oven if there's a tray or the
@@ -260,7 +260,7 @@ fn NeedsReader.place_made_ready(self, step: StepWords) -> Place? {
     none => {}
   }
 
-  if names_burner(words) {
+  if may_be_on_burner(words) {
     is_plain = step.is_cook and step.temperature is none and not mentions_oven(words)
     return if is_plain { :burner } else { none }
   }
@@ -280,7 +280,7 @@ fn preparation_in(step: StepWords, work: Work) -> Preparation? {
   words = step.words
   if place_put(step, work) is some(place) { return :put(place) }
   is_ready = if mentions_tray(words) {
-    not names_burner(words)
+    not may_be_on_burner(words)
   } else {
     step.heats_oven(work.action)
   }

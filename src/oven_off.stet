@@ -4,7 +4,9 @@
 // turned off, which changes the plan for every dish, so it looks hard at the words.
 // `only_turns_off` asks whether a step cooks nothing, for a dish that's served at once. There a
 // burner counts as much as the oven, so it doesn't look at what's turned off.
-import ./places { is_oven_at, mentions_oven, names_burner, names_resting_place, oven_or_grill_in }
+import ./places {
+  is_oven_at, mentions_oven, may_be_on_burner, names_resting_place, oven_or_grill_in,
+}
 import ./temperatures { find_temperature }
 import ./times { TimePhrase }
 import ./verbs { Verb, bare_verb, puttings, verbs_up_to, without_descriptions }
@@ -68,7 +70,7 @@ pub fn Switch.is_ovens(self, words: [Word], follows_oven_step: Bool) -> Bool {
     or has_any(words[..@at], ["oven"])
     or verbs.any(verb => verb.at < @at and verb.action is :bake)
   is_after_oven
-    and not names_burner(words)
+    and not may_be_on_burner(words)
     and verbs.all(verb => verb.action is not :fry | :boil)
     and not verbs.any(verb => verb.at > @at and verb.action is :bake | :grill | :heat | :place)
 }

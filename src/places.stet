@@ -65,7 +65,8 @@ fn is_cookware_at(words: [Word], at: Size) -> Bool {
     and text_at(words, at + 1) != "juices"
 }
 
-pub fn mentions_burner(words: [Word]) -> Bool {
+// These words are enough to put a step on a burner, whatever its verb.
+pub fn is_surely_on_burner(words: [Word]) -> Bool {
   for at, word in words {
     is_flame = word.text is "heat" | "flame"
       and text_at(words, at - 1) is "low" | "medium" | "high" | "gentle"
@@ -77,9 +78,9 @@ pub fn mentions_burner(words: [Word]) -> Bool {
   false
 }
 
-// Returns whether a step that would be in the oven asks for a burner instead. "A pan" does, but
-// "the pan" is the one that the dish is already in.
-pub fn names_burner(words: [Word]) -> Bool {
+// These words are only enough to stop a step from being taken for the oven's, so there are more of
+// them. "A pan" counts, but "the pan" is the one that the dish is already in.
+pub fn may_be_on_burner(words: [Word]) -> Bool {
   for at, word in words {
     is_own_pan = word.text is "pan" | "pot" and text_at(words, at - 1) is "the" | "its" | "same"
     if not is_own_pan and is_cookware_at(words, at) { return true }
@@ -89,7 +90,7 @@ pub fn names_burner(words: [Word]) -> Bool {
     }
   }
 
-  mentions_burner(words)
+  is_surely_on_burner(words)
 }
 
 // As in "in the fridge" or "on a wire rack", but not in what follows, such as "and set aside".

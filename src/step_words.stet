@@ -1,6 +1,6 @@
 // What one step's words say by themselves, whatever came before in the dish.
 import ./kitchen { Temperature }
-import ./places { is_oven_at, mentions_burner, mentions_grill, mentions_tray }
+import ./places { is_oven_at, is_surely_on_burner, mentions_grill, mentions_tray }
 import ./temperatures { find_temperature, gives_new_temperature }
 import ./times { TimePhrase }
 import ./turns { last_turn }
@@ -136,7 +136,7 @@ pub fn StepWords.heats_liquid(self) -> Bool {
 
 // As in "heat up the oven" or "switch on the oven", and "preheat to 200", where it goes unsaid.
 pub fn StepWords.heats_oven(self, action: Action) -> Bool {
-  is_understood = action is :bake and not mentions_grill(@words) and not mentions_burner(@words)
+  is_understood = action is :bake and not mentions_grill(@words) and not is_surely_on_burner(@words)
   for at, word in @words {
     if word.text is not "heat" | "preheat" | "warm" | "set" | "put" | "turn" | "switch" { continue }
     next = skip(@words, at + 1, ["on", "up", "down"])
