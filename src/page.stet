@@ -1,13 +1,12 @@
 // Reads the cook's page: a serving time and her oven's times at the top, and then each dish's title
 // and steps.
-import ./doneness { opens_doneness }
+import ./food_temperature { has_oven_or_checked_temperature }
 import ./kitchen { Minutes, Needs }
 import ./needs { NeedsReader }
 import ./oven_off
 import ./own_oven { OwnOven }
 import ./sentences { Span, trimmed }
 import ./serving { ServingTime }
-import ./temperatures { find_temperature }
 import ./times { find_phrases, find_times }
 import ./verbs { verbs_up_to }
 import ./words { Word }
@@ -176,16 +175,12 @@ fn title_in(text: Str, line: Span) -> Span? {
 }
 
 // "Roast chicken" and "Ten-minute noodles" are titles. "Roast it.", "Roast until brown", "Roast at
-// 200" and "Roast for an hour" aren't.
+// 200", "Check it's at 75C" and "Roast for an hour" aren't.
 fn is_title(written: Str) -> Bool {
   all = words.split(written)
   if all.any(word => word.text is "." | "!" | "?" | "until") { return false }
 
-  // Here the food's temperature does as well as the oven's, so "Check it's at 75C" starts no dish.
-  if words.has_any(all, ["at"])
-      and find_temperature(all.filter(word => not opens_doneness(word))) is not none {
-    return false
-  }
+  if words.has_any(all, ["at"]) and has_oven_or_checked_temperature(all) { return false }
 
   time = (find_times(all).first() else find_phrases(all).first()) else return true
   words.text_at(all, time.first - 1) != "for"

@@ -362,6 +362,11 @@ test "a line with the food's temperature starts no dish" {
     == [3]
 }
 
+test "a line with a temperature just after \"check\" starts no dish" {
+  expect outline("Pie\nBake.\n\nLook at the oven – check 180")
+    == ["Pie=Bake.|Look at the oven – check 180"]
+}
+
 test "a time after \"at\" isn't taken for the serving time" {
   page = read("{each("Check at 10 minutes", "Serve at 10 minutes past")}.")
   expect page.serving is none and page.dishes[0].steps[0].flags() == [:no_time]

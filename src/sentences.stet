@@ -1,7 +1,7 @@
 // Splits a line into steps. A step is a sentence, or a part of one that has several jobs.
 import unicode
 import ./choices { only_names_case }
-import ./doneness { is_doneness }
+import ./food_temperature { is_doneness }
 import ./limits { is_only_limit }
 import ./temperatures { ends_temperature, find_temperature, temperature_at }
 import ./times { TimePhrase, Timing, find_phrases, find_times, find_timings, only_offers_limit }

@@ -1,10 +1,10 @@
 // Finds the oven temperature in a step.
 import ./amounts { fraction_at, spelled_at }
-import ./doneness { is_doneness }
+import ./food_temperature { is_of_food }
 import ./kitchen { Temperature }
 import ./times { phrase_at }
 import ./turns { hints_at_change }
-import ./words { Word, before_hedge, has_any, is_liquid, skip, text_at }
+import ./words { Word, before_hedge, skip, text_at }
 
 // No home oven reaches 300°C, so from there up a number with no scale is in Fahrenheit.
 const lowest_bare_fahrenheit = 300
@@ -50,33 +50,6 @@ fn is_same_scale(a: Temperature, b: Temperature) -> Bool {
   (a, b) is (:celsius(_), :celsius(_))
     | (:fahrenheit(_), :fahrenheit(_))
     | (:gas_mark(_), :gas_mark(_))
-}
-
-// "Until the middle reads 75C", "heat the cream to 80C" and "rotate 180 degrees" are about the
-// food.
-fn is_of_food(words: [Word], at: Size) -> Bool {
-  if is_doneness(words, at) { return true }
-
-  first = before_hedge(words, at)
-  before = text_at(words, first - 1)
-  if before == "at" or has_any(words[at..].first_items(4), ["oven"]) { return false }
-  if before == "to" and is_liquid(text_at(words, first - 2)) { return true }
-
-  for back in reverse 0..first {
-    match words[back].text {
-      "," | "and" | "&" | "for" | "oven" | "bake" | "roast" => break
-      "reads" | "reaches" | "registers" | "shows" | "hits" => {
-        return text_at(words, back - 1) != "oven"
-      }
-      "internal" | "core" | "thermometer" | "probe" => return true
-      "rotate" | "rotating" | "turn" | "turning" if before != "to" => {
-        return not has_any(words[back..first], ["heat", "temperature", "up", "down", "on"])
-      }
-      else => {}
-    }
-  }
-
-  before is "until" | "is" and text_at(words, first - 2) != "oven"
 }
 
 pub fn temperature_at(words: [Word], at: Size) -> Temperature? {

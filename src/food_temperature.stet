@@ -1,14 +1,51 @@
-// Tells a temperature that says when the food is done, as in "until it has reached 75C".
+// Tells the food's temperature from the oven's.
 import ./places { is_oven_named_at, oven_or_grill_in }
-import ./temperatures { after_degrees, is_celsius, is_fahrenheit }
+import ./temperatures { after_degrees, find_temperature, is_celsius, is_fahrenheit }
 import ./times { find_phrases }
 import ./turns { leads_to_new_setting }
-import ./words { Word, before_hedge, has_any, text_at }
+import ./words { Word, before_hedge, has_any, is_liquid, text_at }
 
-pub fn opens_doneness(word: Word) -> Bool { word.text is "until" | "check" | "checking" }
+// The food's temperature is known in two ways: by an "until" or "check" earlier in its step, or by
+// the words right before it.
+pub fn is_of_food(words: [Word], at: Size) -> Bool {
+  is_doneness(words, at) or is_called_the_foods(words, at)
+}
 
-// The temperature at `at` is the food's if it's after "until" or "check", and the words haven't
-// come back to the oven.
+// Returns whether the words have the oven's temperature, or one that the food is checked for, as
+// "Check it's at 75C" does. The words on either side of a "check" are read as neighbors, so "the
+// oven – check 180" has one too.
+pub fn has_oven_or_checked_temperature(words: [Word]) -> Bool {
+  find_temperature(words.filter(word => not opens_doneness(word))) is not none
+}
+
+// As in "the middle reads 75C", "heat the cream to 80C" and "rotate 180 degrees".
+fn is_called_the_foods(words: [Word], at: Size) -> Bool {
+  first = before_hedge(words, at)
+  before = text_at(words, first - 1)
+  if before == "at" or has_any(words[at..].first_items(4), ["oven"]) { return false }
+  if before == "to" and is_liquid(text_at(words, first - 2)) { return true }
+
+  for back in reverse 0..first {
+    match words[back].text {
+      "," | "and" | "&" | "for" | "oven" | "bake" | "roast" => break
+      "reads" | "reaches" | "registers" | "shows" | "hits" => {
+        return text_at(words, back - 1) != "oven"
+      }
+      "internal" | "core" | "thermometer" | "probe" => return true
+      "rotate" | "rotating" | "turn" | "turning" if before != "to" => {
+        return not has_any(words[back..first], ["heat", "temperature", "up", "down", "on"])
+      }
+      else => {}
+    }
+  }
+
+  before is "until" | "is" and text_at(words, first - 2) != "oven"
+}
+
+fn opens_doneness(word: Word) -> Bool { word.text is "until" | "check" | "checking" }
+
+// The temperature at `at` says when the food is done, as in "until it has reached 75C", if it's
+// after "until" or "check", and the words haven't come back to the oven.
 pub fn is_doneness(words: [Word], at: Size) -> Bool {
   opening = words[..at].find_last_where(word => opens_doneness(word)) else return false
   var is_about_food = not only_heats_oven(words[..opening])
