@@ -17,7 +17,8 @@ pub table Flag   | message: Str {
 }
 
 // `span` is where the step is on the page, and `time_span` is where its time is. A step is
-// skipped if it only heats the oven.
+// skipped if it only heats the oven. One that only turns something off has no time, and cooks
+// nothing.
 pub type Step {
   pub readonly text: Text,
   pub readonly span: Span,
@@ -25,8 +26,8 @@ pub type Step {
   pub readonly minutes: Minutes,
   pub readonly needs: Needs,
   pub readonly says_serve_at_once: Bool,
-  pub readonly is_skipped: Bool = false,
-  pub readonly only_turns_off: Bool = false,
+  pub readonly is_skipped: Bool,
+  pub readonly only_turns_off: Bool,
 }
   // A step gets the minutes that are read in its own words, or one if there are none.
   claim (@time_span is none) == (minutes_in(@text) is none)
@@ -226,34 +227,22 @@ fn read_step(text: Str, span: Span, edit needs_reader: NeedsReader) -> Step {
   written = span.of(text)
   all = words.split(written)
   phrase = find_times(all).first()
-  says_serve_at_once = has_at_once_phrase(all)
-  needs = needs_reader.read(all, phrase) else return Step {
-    text: written,
-    span,
-    time_span: none,
-    minutes: 1,
-    needs: Needs {},
-    says_serve_at_once,
-    is_skipped: true,
-  }
-
-  if phrase is some(time) and time.minutes is some(minutes) {
-    time_span = Span {
-      start: span.start + all[time.first].start,
-      end: span.start + all[time.end - 1].end,
-    }
-
-    return Step { text: written, span, time_span, minutes, needs, says_serve_at_once }
+  needs = needs_reader.read(all, phrase)
+  time_span = if phrase is some(time) and time.minutes is not none {
+    Span { start: span.start + all[time.first].start, end: span.start + all[time.end - 1].end }
+  } else {
+    none
   }
 
   Step {
     text: written,
     span,
-    time_span: none,
-    minutes: 1,
-    needs,
-    says_serve_at_once,
-    only_turns_off: oven_off.only_turns_off(all),
+    time_span,
+    minutes: phrase?.minutes else 1,
+    needs: needs else Needs {},
+    says_serve_at_once: has_at_once_phrase(all),
+    is_skipped: needs is none,
+    only_turns_off: time_span is none and needs is not none and oven_off.only_turns_off(all),
   }
 }
 
