@@ -357,6 +357,13 @@ test "my oven's time is a step if it's below a title or above the serving time" 
   expect read(text).oven == OwnOven {} and outline(text) == dishes
 }
 
+test "with an oven's time above the serving time, those below it don't count either" {
+  change = "The oven takes 5 minutes to change."
+  text = "The oven takes 20 minutes to heat\nDinner at 7\n{change}"
+  expect read(text).serving?.minute == 19 * 60 and read(text).oven == OwnOven {}
+  expect outline(text) == ["First dish={change}"]
+}
+
 test "a line with the food's temperature starts no dish" {
   expect read("Pie\nBake at 180.\n\nCheck it is at 75C\nSlice.").dishes.map(dish => dish.steps.size)
     == [3]
