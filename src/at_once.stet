@@ -1,11 +1,11 @@
-// Tells which steps a dish may not wait after, because it's served at once. Those are called its
-// prompt steps.
+// Tells which steps a dish may not wait after, because it's served at once. Those are its no-wait
+// steps.
 import ./off_spells { continues_off_spell, is_left_in_oven }
 import ./page { Dish, Step }
 
 // A dish that's served at once doesn't wait from its last cooking on. If that leaves it in an oven
 // that's off, nor does it wait from turning the oven off.
-pub spec fn is_prompt(dish: Dish, step: Int) -> Bool {
+pub spec fn may_not_wait(dish: Dish, step: Int) -> Bool {
   steps = dish.steps
   0 <= step < steps.size and steps[steps.size - 1].says_serve_at_once and any at in 0..steps.size {
     is_last_cooking(steps, at)
@@ -27,10 +27,10 @@ spec fn cooking_rank(step: Step) -> Int {
   if step.time_span is not none { 3 } else if not step.only_turns_off { 2 } else { 1 }
 }
 
-// Returns the position of the dish's first prompt step, or its count of steps if none is prompt.
-pub fn prompt_from(dish: Dish) -> Size {
+// Returns the position of the dish's first no-wait step, or its count of steps if it has none.
+pub fn no_wait_from(dish: Dish) -> Size {
   claim result <= dish.steps.size
-  claim every step in 0..dish.steps.size { is_prompt(dish, step) == (step >= result) }
+  claim every step in 0..dish.steps.size { may_not_wait(dish, step) == (step >= result) }
 
   if dish.steps.last()?.says_serve_at_once != true { return dish.steps.size }
   var first = last_cooking(dish.steps)

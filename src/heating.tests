@@ -1,11 +1,11 @@
-import ./jobs { hands, none_prompt, oven, oven_off, unstated_oven, waiting }
+import ./jobs { hands, all_may_wait, oven, oven_off, unstated_oven, waiting }
 import ./kitchen { Job }
 
 // Returns each row as "heat" or "turn", its dish, and its two times. Earlier dishes get the places
 // nearest to dinner.
 fn rows_for(dishes: [List<Job>], times: OvenTimes = OvenTimes {}) -> List<Text> {
   ranks = dishes.map(dish => List.filled(dish.size, 0))
-  slots = schedule.running_order(dishes, none_prompt(dishes), ranks, times)
+  slots = schedule.running_order(dishes, all_may_wait(dishes), ranks, times)
   oven_rows(slots, times).map(row => {
     task = if row.is_from_cold { "heat" } else { "turn" }
     "{task} for {slots[row.slot].dish}: {row.start} to {row.ready}"

@@ -17,5 +17,5 @@ pub fn unstated_oven(minutes: Minutes) -> Job {
 
 pub fn oven_off(minutes: Minutes) -> Job { Job { minutes, needs: Needs { oven: :off } } }
 
-// Where the prompt steps begin, if no dish is served at once.
-pub fn none_prompt(dishes: [List<Job>]) -> List<Size> { dishes.map(jobs => jobs.size) }
+// Where the no-wait steps begin, if no dish is served at once.
+pub fn all_may_wait(dishes: [List<Job>]) -> List<Size> { dishes.map(jobs => jobs.size) }

@@ -4,7 +4,7 @@ part of plan
 // No other dish that's served at once competes with this step for the hands or the oven.
 spec fn has_no_rival(slot: Slot, slots: [Slot]) -> Bool {
   every other in slots {
-    if other.is_prompt and other.dish != slot.dish { not must_take_turns(slot, other) }
+    if other.may_not_wait and other.dish != slot.dish { not must_take_turns(slot, other) }
   }
 }
 
@@ -20,7 +20,7 @@ spec fn needs_no_reheating(slot: Slot, slots: [Slot]) -> Bool {
 // Whatever else is on the page, such a step ends just as its dish's next one begins, or at dinner
 // if it's the last.
 pub proof fn cooked_dish_never_waits(plan: Plan, slot: Slot) {
-  require plan.slots.has(slot), at_once.is_prompt(plan.page.dishes[slot.dish], slot.step)
+  require plan.slots.has(slot), at_once.may_not_wait(plan.page.dishes[slot.dish], slot.step)
   require has_no_rival(slot, plan.slots), needs_no_reheating(slot, plan.slots)
 
   claim if slot.step == plan.page.dishes[slot.dish].steps.size - 1 { slot.end == 0 }

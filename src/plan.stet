@@ -44,9 +44,9 @@ pub type Plan {
   claim schedule.leaves_room_to_turn_off(@slots)
   claim schedule.leaves_no_slack(@slots, @page.oven.times)
   claim every slot in @slots {
-    slot.is_prompt == at_once.is_prompt(@page.dishes[slot.dish], slot.step)
+    slot.may_not_wait == at_once.may_not_wait(@page.dishes[slot.dish], slot.step)
   }
-  claim schedule.keeps_prompt_steps_late(@slots, @page.oven.times)
+  claim schedule.keeps_no_wait_steps_late(@slots, @page.oven.times)
   claim heating.are_for_oven_steps(@oven_rows, @slots, @page.oven.times)
   claim heating.set_oven_for_every_step(@oven_rows, @slots)
   claim heating.heat_a_cold_oven(@oven_rows, @slots)
@@ -85,8 +85,8 @@ pub fn Plan.new(take page: Page) -> Plan {
 
   jobs = page.dishes.map(dish => jobs_for(dish.steps))
   oven = page.oven.times
-  prompt_from = page.dishes.map(dish => at_once.prompt_from(dish))
-  slots = running_order(jobs, prompt_from, choose_ranks(jobs, prompt_from, oven), oven)
+  no_wait_from = page.dishes.map(dish => at_once.no_wait_from(dish))
+  slots = running_order(jobs, no_wait_from, choose_ranks(jobs, no_wait_from, oven), oven)
   oven_rows = heating.oven_rows(slots, oven)
   rows = listing.list_rows(slots, oven_rows)
   Plan { chain: find_chain(slots, oven), page, slots, rows, oven_rows }

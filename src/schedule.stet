@@ -5,8 +5,8 @@
 import ./kitchen { Job, OvenTimes, Temperature }
 
 // A step's place in the plan. It takes the minutes from `start` up to, but not including, `end`.
-// After a prompt step, its dish shouldn't wait.
-pub data Slot { dish: Size, step: Size, job: Job, is_prompt: Bool, start: Int, end: Int }
+// After a no-wait step, its dish may not wait, because it's served at once.
+pub data Slot { dish: Size, step: Size, job: Job, may_not_wait: Bool, start: Int, end: Int }
 
 // Returns whether two steps have to take turns.
 pub fn Slot.excludes(self, dish: Size, job: Job) -> Bool {
@@ -182,39 +182,39 @@ pub spec fn leaves_no_slack(slots: [Slot], oven: OvenTimes) -> Bool {
 }
 
 // `slot` can't end at `end`, since `other` is a later step of its dish that would have begun, or
-// another dish's prompt step that needs the hands or the oven. If either is in an off spell that
+// another dish's no-wait step that needs the hands or the oven. If either is in an off spell that
 // may have gaps, the oven can't be used after that step.
 pub spec fn rules_out(other: Slot, slot: Slot, end: Int, oven: OvenTimes) -> Bool {
   must_take_turns(slot, other)
     and other.start < end + wait_between(slot, other, oven)
     and (other.dish == slot.dish
-      or (other.is_prompt
+      or (other.may_not_wait
         and (end - slot.job.minutes < other.end + wait_between(other, slot, oven)
           or ((slot.job.off_spell.may_have_gaps or other.job.off_spell.may_have_gaps)
             and (clash_over_off(slot, other) or need_a_change(slot, other))))))
 }
 
-// No prompt step could be any later, even if all the steps that aren't prompt were left out.
-pub spec fn keeps_prompt_steps_late(slots: [Slot], oven: OvenTimes) -> Bool {
+// None of the no-wait steps could be any later, even if all the other steps were left out.
+pub spec fn keeps_no_wait_steps_late(slots: [Slot], oven: OvenTimes) -> Bool {
   every slot in slots {
     every end: Int {
-      if slot.is_prompt and slot.end < end <= 0 {
+      if slot.may_not_wait and slot.end < end <= 0 {
         any other in slots { rules_out(other, slot, end, oven) }
       }
     }
   }
 }
 
-// Returns the steps in the order that they start. Each dish's steps are prompt from its position in
-// `prompt_from`. Of the steps that compete for a place near dinner, a prompt one gets it, and after
-// that the one with the lowest number in `ranks`.
+// Returns the steps in the order that they start. A dish's no-wait steps begin at its position in
+// `no_wait_from`. Of the steps that compete for a place near dinner, a no-wait one gets it, and
+// after that the one with the lowest number in `ranks`.
 pub fn running_order(
   dishes: [List<Job>],
-  prompt_from: [Size],
+  no_wait_from: [Size],
   ranks: [List<Int>],
   oven: OvenTimes,
 ) -> List<Slot> {
-  require prompt_from.size == dishes.size
+  require no_wait_from.size == dishes.size
 
   // Every step appears exactly once, and nothing else does.
   claim every slot in result { is_faithful(slot, dishes) }
@@ -222,8 +222,8 @@ pub fn running_order(
     every step in 0..dishes[dish].size { times_listed(result, dish, step) == 1 }
   }
 
-  claim every slot in result { slot.is_prompt == (slot.step >= prompt_from[slot.dish]) }
-  claim keeps_prompt_steps_late(result, oven)
+  claim every slot in result { slot.may_not_wait == (slot.step >= no_wait_from[slot.dish]) }
+  claim keeps_no_wait_steps_late(result, oven)
 
   claim is_in_time_order(result)
   claim keeps_written_order(result)
@@ -235,7 +235,7 @@ pub fn running_order(
   claim leaves_room_to_turn_off(result)
   claim leaves_no_slack(result, oven)
 
-  var slots = place_backward(dishes, prompt_from, ranks, oven)
+  var slots = place_backward(dishes, no_wait_from, ranks, oven)
   slots.sort_by(slot => (slot.start, slot.dish))
 
   // A step that's listed once can't be in two rows.
@@ -248,14 +248,14 @@ pub fn running_order(
 
 fn place_backward(
   dishes: [List<Job>],
-  prompt_from: [Size],
+  no_wait_from: [Size],
   ranks: [List<Int>],
   oven: OvenTimes,
 ) -> List<Slot> {
-  require prompt_from.size == dishes.size
+  require no_wait_from.size == dishes.size
 
   var slots = List<Slot>(), steps_left: List<Size> = dishes.map(jobs => jobs.size)
-  while next_dish(steps_left, prompt_from, ranks) is some(dish) {
+  while next_dish(steps_left, no_wait_from, ranks) is some(dish) {
     invariant every slot in slots {
       is_faithful(slot, dishes) and slot.step >= steps_left[slot.dish]
     }
@@ -282,19 +282,19 @@ fn place_backward(
     // Each step ends at dinner, or just in time for a placed one that it takes turns with.
     invariant leaves_no_slack(slots, oven)
 
-    // The prompt steps are all placed before any other.
+    // The no-wait steps are all placed before any other.
     invariant every slot in slots {
-      slot.is_prompt == (slot.step >= prompt_from[slot.dish])
-        and (slot.is_prompt or every d in 0..dishes.size { steps_left[d] <= prompt_from[d] })
+      slot.may_not_wait == (slot.step >= no_wait_from[slot.dish])
+        and (slot.may_not_wait or every d in 0..dishes.size { steps_left[d] <= no_wait_from[d] })
     }
 
-    invariant keeps_prompt_steps_late(slots, oven)
+    invariant keeps_no_wait_steps_late(slots, oven)
 
     step = steps_left[dish] - 1
     job = dishes[dish][step]
     end = latest_end(slots, dish, job, oven)
-    is_prompt = step >= prompt_from[dish]
-    slots.push(Slot { dish, step, job, is_prompt, start: end - job.minutes, end })
+    may_not_wait = step >= no_wait_from[dish]
+    slots.push(Slot { dish, step, job, may_not_wait, start: end - job.minutes, end })
     steps_left[dish] = step
   }
 
@@ -302,8 +302,8 @@ fn place_backward(
 }
 
 // Returns the dish whose last unplaced step is to be placed next, or none once all are placed.
-fn next_dish(steps_left: [Size], prompt_from: [Size], ranks: [List<Int>]) -> Size? {
-  require prompt_from.size == steps_left.size
+fn next_dish(steps_left: [Size], no_wait_from: [Size], ranks: [List<Int>]) -> Size? {
+  require no_wait_from.size == steps_left.size
 
   claim if result is some(dish) {
     dish < steps_left.size and steps_left[dish] > 0
@@ -311,18 +311,20 @@ fn next_dish(steps_left: [Size], prompt_from: [Size], ranks: [List<Int>]) -> Siz
     every left in steps_left { left == 0 }
   }
 
-  claim if result is some(dish) and steps_left[dish] <= prompt_from[dish] {
-    every other in 0..steps_left.size { steps_left[other] <= prompt_from[other] }
+  claim if result is some(dish) and steps_left[dish] <= no_wait_from[dish] {
+    every other in 0..steps_left.size { steps_left[other] <= no_wait_from[other] }
   }
 
-  var best: Size? = none, lowest = 0, is_best_prompt = false
+  var best: Size? = none, lowest = 0, best_may_not_wait = false
   for dish, left in steps_left {
-    invariant is_best_prompt == (best is some(chosen) and steps_left[chosen] > prompt_from[chosen])
+    invariant best_may_not_wait
+      == (best is some(chosen) and steps_left[chosen] > no_wait_from[chosen])
 
     if left == 0 { continue }
-    (rank, is_prompt) = (ranks[dish][left - 1], left > prompt_from[dish])
-    if best is none or (if is_prompt == is_best_prompt { rank < lowest } else { is_prompt }) {
-      (best, lowest, is_best_prompt) = (dish, rank, is_prompt)
+    (rank, may_not_wait) = (ranks[dish][left - 1], left > no_wait_from[dish])
+    if best is none
+        or (if may_not_wait == best_may_not_wait { rank < lowest } else { may_not_wait }) {
+      (best, lowest, best_may_not_wait) = (dish, rank, may_not_wait)
     }
   }
 
@@ -357,11 +359,11 @@ pub fn latest_end(placed: [Slot], dish: Size, job: Job, oven: OvenTimes, deadlin
   end
 }
 
-// A new step goes ahead of the placed ones that it takes turns with. But another dish's prompt step
-// was placed out of turn, so the time after it can still be used.
+// A new step goes ahead of the placed ones that it takes turns with. But another dish's no-wait
+// step was placed out of turn, so the time after it can still be used.
 fn Slot.is_in_way(self, dish: Size, job: Job, end: Int, oven: OvenTimes) -> Bool {
   if not @excludes(dish, job) { return false }
-  fits_after = @is_prompt
+  fits_after = @may_not_wait
     and @dish != dish
     and not might_split_off_spell(@job, job)
     and @end + oven.gap(@job, job, is_same_dish: false) <= end - job.minutes

@@ -1,17 +1,17 @@
-import ./jobs { burner, hands, none_prompt, oven, oven_off, unstated_oven, waiting }
+import ./jobs { burner, hands, all_may_wait, oven, oven_off, unstated_oven, waiting }
 
 // Returns each slot's dish, step and start, when earlier dishes get the places nearest to dinner.
-fn starts_with_prompt(
+fn starts_with_no_wait(
   dishes: [List<Job>],
-  prompt_from: [Size],
+  no_wait_from: [Size],
   times: OvenTimes = OvenTimes {},
 ) -> List<(Int, Int, Int)> {
   ranks = dishes.map(dish => List.filled(dish.size, 0))
-  running_order(dishes, prompt_from, ranks, times).map(slot => (slot.dish, slot.step, slot.start))
+  running_order(dishes, no_wait_from, ranks, times).map(slot => (slot.dish, slot.step, slot.start))
 }
 
 fn starts(dishes: [List<Job>], times: OvenTimes = OvenTimes {}) -> List<(Int, Int, Int)> {
-  starts_with_prompt(dishes, none_prompt(dishes), times)
+  starts_with_no_wait(dishes, all_may_wait(dishes), times)
 }
 
 test "one dish runs straight up to dinner" {
@@ -50,27 +50,27 @@ test "there may be no dishes, or no steps" {
   expect starts([]).is_empty() and starts([[], [hands(1)]]) == [(1, 0, -1)]
 }
 
-test "a prompt step is nearest to dinner whatever its rank, and its dish's earlier steps aren't" {
-  expect starts_with_prompt([[hands(5)], [hands(2), hands(3)]], [1, 1])
+test "a no-wait step is nearest to dinner whatever its rank, and its dish's earlier steps aren't" {
+  expect starts_with_no_wait([[hands(5)], [hands(2), hands(3)]], [1, 1])
     == [(1, 0, -10), (0, 0, -8), (1, 1, -3)]
 }
 
-test "a step goes between two prompt ones only if it fits there whole" {
+test "a step goes between two no-wait ones only if it fits there whole" {
   steak: List<Job> = [hands(6), waiting(5), hands(1)]
-  expect starts_with_prompt([[hands(5)], steak], [1, 0]).has((0, 0, -6))
-  expect starts_with_prompt([[hands(6)], steak], [1, 0]).has((0, 0, -18))
+  expect starts_with_no_wait([[hands(5)], steak], [1, 0]).has((0, 0, -6))
+  expect starts_with_no_wait([[hands(6)], steak], [1, 0]).has((0, 0, -18))
 }
 
-test "the oven's change has to fit after a prompt step too" {
+test "the oven's change has to fit after a no-wait step too" {
   beef: List<Job> = [oven(40, 220), waiting(30)]
-  expect starts_with_prompt([[oven(20, 180)], beef], [1, 0]).has((0, 0, -20))
-  expect starts_with_prompt([[oven(21, 180)], beef], [1, 0]).has((0, 0, -101))
-  expect starts_with_prompt([[oven(50, 220)], beef], [1, 0]).has((0, 0, -50))
+  expect starts_with_no_wait([[oven(20, 180)], beef], [1, 0]).has((0, 0, -20))
+  expect starts_with_no_wait([[oven(21, 180)], beef], [1, 0]).has((0, 0, -101))
+  expect starts_with_no_wait([[oven(50, 220)], beef], [1, 0]).has((0, 0, -50))
 }
 
-test "a step that makes way for one prompt step keeps clear of the others" {
+test "a step that makes way for one no-wait step keeps clear of the others" {
   dishes: List<List<Job>> = [[hands(2), waiting(4)], [hands(2)], [hands(3)]]
-  expect starts_with_prompt(dishes, [0, 0, 1]) == [(2, 0, -9), (0, 0, -6), (0, 1, -4), (1, 0, -2)]
+  expect starts_with_no_wait(dishes, [0, 0, 1]) == [(2, 0, -9), (0, 0, -6), (0, 1, -4), (1, 0, -2)]
 }
 
 test "the oven is turned off as soon as it's free, and then takes its time to heat" {

@@ -1,6 +1,6 @@
 // Chooses which step goes nearest to dinner when several compete, so that the cook starts as late
-// as she can, and after that so that dishes sit waiting as little as they can. Among prompt steps,
-// only the waiting counts.
+// as she can, and after that so that dishes sit waiting as little as they can. Among the steps
+// that may not wait, because their dish is served at once, only the waiting counts.
 //
 // This is a beam search that places one step at a time, backward from dinner. It only proposes an
 // order: schedule.stet sets the times, so a mistake here can make a plan slow but not wrong.
@@ -68,26 +68,26 @@ type Problem {
 // Returns a rank for each step, for `schedule.running_order`.
 pub fn choose_ranks(
   dishes: [List<Job>],
-  prompt_from: [Size],
+  no_wait_from: [Size],
   oven: OvenTimes,
   effort: Size = default_effort,
 ) -> List<List<Int>> {
-  var beginnings = List<List<Job>>(), endings = List<List<Job>>(), prompt_dishes = List<Size>()
+  var beginnings = List<List<Job>>(), endings = List<List<Job>>(), at_once_dishes = List<Size>()
   for dish, jobs in dishes {
-    beginnings.push(copy jobs[..prompt_from[dish]])
-    if prompt_from[dish] < jobs.size {
-      endings.push(copy jobs[prompt_from[dish]..])
-      prompt_dishes.push(dish)
+    beginnings.push(copy jobs[..no_wait_from[dish]])
+    if no_wait_from[dish] < jobs.size {
+      endings.push(copy jobs[no_wait_from[dish]..])
+      at_once_dishes.push(dish)
     }
   }
 
-  // The prompt steps are settled by themselves, so that they never give way for a later start.
+  // The no-wait steps are settled by themselves, so that they never give way for a later start.
   ending_ranks = Problem.new(:least_waiting, endings, [], oven).search(effort)
   fixed = running_order(endings, List.filled(endings.size, 0), ending_ranks, oven)
-    .map(slot => Slot { ..slot, dish: prompt_dishes[slot.dish] })
+    .map(slot => Slot { ..slot, dish: at_once_dishes[slot.dish] })
 
   var ranks = Problem.new(:latest_start, beginnings, fixed.reversed(), oven).search(effort)
-  for at, dish in prompt_dishes { ranks[dish].extend(ending_ranks[at]) }
+  for at, dish in at_once_dishes { ranks[dish].extend(ending_ranks[at]) }
   ranks
 }
 

@@ -1,6 +1,6 @@
 import random
 import ./heating
-import ./jobs { burner, hands, none_prompt, oven, oven_off, unstated_oven, waiting }
+import ./jobs { burner, hands, all_may_wait, oven, oven_off, unstated_oven, waiting }
 import ./kitchen { Minutes, Needs, Temperature }
 
 fn minutes_needed(
@@ -8,16 +8,16 @@ fn minutes_needed(
   times: OvenTimes = OvenTimes {},
   effort: Size = default_effort,
 ) -> Int {
-  minutes_taken(plan_for(dishes, none_prompt(dishes), times, effort), times)
+  minutes_taken(plan_for(dishes, all_may_wait(dishes), times, effort), times)
 }
 
 fn plan_for(
   dishes: [List<Job>],
-  prompt_from: [Size],
+  no_wait_from: [Size],
   times: OvenTimes = OvenTimes {},
   effort: Size = default_effort,
 ) -> List<Slot> {
-  running_order(dishes, prompt_from, choose_ranks(dishes, prompt_from, times, effort), times)
+  running_order(dishes, no_wait_from, choose_ranks(dishes, no_wait_from, times, effort), times)
 }
 
 fn minutes_taken(slots: [Slot], times: OvenTimes = OvenTimes {}) -> Int {
@@ -39,7 +39,7 @@ test "the oven's heating counts toward the start" {
 
 test "between plans of one length, dishes wait as little as they can" {
   dishes: List<List<Job>> = [[hands(20)], [hands(2)], [waiting(90)]]
-  slots = plan_for(dishes, none_prompt(dishes))
+  slots = plan_for(dishes, all_may_wait(dishes))
   expect slots.map(slot => (slot.dish, slot.end)) == [(2, 0), (0, -2), (1, 0)]
 }
 
@@ -184,17 +184,17 @@ test "no plan for a small dinner that serves one dish at once starts later" (
   times = OvenTimes { heat, change }
   dishes = random_dishes(seed, 3, 3)
   served = Int(seed % 3)
-  var prompt_from = none_prompt(dishes), steps = List<(Int, Job, Int?)>(), placed = List<Int>()
-  prompt_from[served] = last_cooking(dishes[served])
+  var no_wait_from = all_may_wait(dishes), steps = List<(Int, Job, Int?)>(), placed = List<Int>()
+  no_wait_from[served] = last_cooking(dishes[served])
 
   // The model gives up on a dead end sooner if that dish comes first.
-  slots = plan_for(dishes, prompt_from, times)
+  slots = plan_for(dishes, no_wait_from, times)
   for dish in [served, (served + 1) % 3, (served + 2) % 3] {
     for step, job in dishes[dish] {
       minutes_left = dishes[dish][step..].sum(later => later.minutes)
-      is_prompt = step >= prompt_from[dish]
-      steps.push((dish, job, if is_prompt { minutes_left } else { none }))
-      if is_prompt {
+      may_not_wait = step >= no_wait_from[dish]
+      steps.push((dish, job, if may_not_wait { minutes_left } else { none }))
+      if may_not_wait {
         expect slots.any(slot => (slot.dish, slot.step, slot.start) == (dish, step, -minutes_left))
       }
     }
@@ -206,7 +206,7 @@ test "no plan for a small dinner that serves one dish at once starts later" (
 }
 
 // The model for dishes that are all served at once: tries every way to share out `spare` minutes of
-// waiting among their prompt steps, each of which has its start in a dish that never waits.
+// waiting among their no-wait steps, each of which has its start in a dish that never waits.
 fn waits_at_most(
   spare: Int,
   steps: [(Int, Job, Int?)],
@@ -233,7 +233,7 @@ fn waits_at_most(
 fn minutes_waited(dishes: [List<Job>], slots: [Slot]) -> Int {
   var total = 0
   for dish, jobs in dishes {
-    first = slots.first_where(slot => slot.dish == dish and slot.is_prompt) else continue
+    first = slots.first_where(slot => slot.dish == dish and slot.may_not_wait) else continue
     total += -first.start - jobs[first.step..].sum(job => job.minutes)
   }
 
@@ -243,15 +243,15 @@ fn minutes_waited(dishes: [List<Job>], slots: [Slot]) -> Int {
 test "dishes that are all served at once wait as little as they can" (seed: u32, change: Brief) {
   times = OvenTimes { change }
   dishes = random_dishes(seed, 4, 3)
-  prompt_from = dishes.map(jobs => last_cooking(jobs))
+  no_wait_from = dishes.map(jobs => last_cooking(jobs))
   var steps = List<(Int, Job, Int?)>(), placed = List<Int>()
   for dish, jobs in dishes {
-    for step in prompt_from[dish]..jobs.size {
+    for step in no_wait_from[dish]..jobs.size {
       steps.push((dish, jobs[step], jobs[step..].sum(later => later.minutes)))
     }
   }
 
-  waited = minutes_waited(dishes, plan_for(dishes, prompt_from, times))
+  waited = minutes_waited(dishes, plan_for(dishes, no_wait_from, times))
   expect not waits_at_most(waited - 1, steps, times, edit placed)
   expect waits_at_most(waited, steps, times, edit placed)
 }
@@ -260,10 +260,10 @@ test "earlier steps and other dishes have no say in which dish that's served at 
   seed: u32,
 ) {
   dishes = random_dishes(seed, 6, 40)
-  prompt_from: List<Size> = [dishes[0].size, last_cooking(dishes[1]), last_cooking(dishes[2])]
-  endings = [1, 2].map(dish => copy dishes[dish][prompt_from[dish]..])
-  expect plan_for(dishes, prompt_from)
-      .filter(slot => slot.is_prompt)
+  no_wait_from: List<Size> = [dishes[0].size, last_cooking(dishes[1]), last_cooking(dishes[2])]
+  endings = [1, 2].map(dish => copy dishes[dish][no_wait_from[dish]..])
+  expect plan_for(dishes, no_wait_from)
+      .filter(slot => slot.may_not_wait)
       .map(slot => (Size(slot.dish - 1), slot.start))
     == plan_for(endings, [0, 0]).map(slot => (slot.dish, slot.start))
 }
@@ -271,9 +271,9 @@ test "earlier steps and other dishes have no say in which dish that's served at 
 test "for six dishes that are served at once, more effort finds no less waiting" {
   seed = u32(each(0..20))
   dishes = random_dishes(seed, 4, 20) + random_dishes(seed + 100, 4, 20)
-  prompt_from = dishes.map(jobs => last_cooking(jobs))
+  no_wait_from = dishes.map(jobs => last_cooking(jobs))
   endings = dishes.map(jobs => copy jobs[last_cooking(jobs)..])
-  expect minutes_waited(dishes, plan_for(dishes, prompt_from))
+  expect minutes_waited(dishes, plan_for(dishes, no_wait_from))
     == minutes_waited(endings, plan_for(endings, List.filled(6, 0), effort: 10 * default_effort))
 }
 
@@ -285,10 +285,10 @@ test "for three dishes of ten steps, more effort finds nothing better" {
 test "for three dishes of ten steps, some served at once, more effort finds nothing better" {
   seed = each(0..21)
   dishes = random_dishes(u32(seed), 10, 40)
-  var prompt_from = none_prompt(dishes)
-  for dish in 0..=seed % 3 { prompt_from[dish] = last_cooking(dishes[dish]) }
-  expect minutes_taken(plan_for(dishes, prompt_from))
-    == minutes_taken(plan_for(dishes, prompt_from, effort: 1_000_000_000))
+  var no_wait_from = all_may_wait(dishes)
+  for dish in 0..=seed % 3 { no_wait_from[dish] = last_cooking(dishes[dish]) }
+  expect minutes_taken(plan_for(dishes, no_wait_from))
+    == minutes_taken(plan_for(dishes, no_wait_from, effort: 1_000_000_000))
 }
 
 test "with no effort to spend, there's still a plan" {

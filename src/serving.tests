@@ -18,7 +18,7 @@ test "the usual ways to write a serving time" {
     ("Dinner at 10:00", "10:00pm"),
     ("12am", "12:00am"),
     ("Eat at noon", "12:00pm"),
-    ("Dinner 7.30 prompt", "7:30pm"),
+    ("Dinner 7.30 no-wait", "7:30pm"),
     ("7.30 Saturday", "7:30pm"),
     ("Pizza night at 12:30", "12:30pm"),
     ("Serve at 12 tonight", "12:00am"),
