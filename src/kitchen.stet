@@ -65,14 +65,16 @@ pub fn OvenNeed.clashes_with(self, other: OvenNeed) -> Bool {
 // for its own changes of temperature, but not for heating the oven again. Another dish leaves room
 // for the steps that turn the oven off.
 pub fn OvenTimes.gap(self, earlier: Job, later: Job, is_same_dish: Bool) -> Int {
-  (before, after) = (earlier.needs.oven, later.needs.oven)
-  wanted = after.temperature() else {
-    is_rival = not is_same_dish and before.is_used() and after is :off
-    return if is_rival { later.off_spell.minutes_before } else { 0 }
+  match (earlier.needs.oven, later.needs.oven) {
+    (:unused, _) | (_, :unused) => 0
+    (_, :off) => if is_same_dish { 0 } else { later.off_spell.minutes_before }
+    (:off, _) => @heat
+    (:on(from), :on(to) | :on_then_off(to)) => @change_time(from, to, is_same_dish)
+    (:on_then_off(from), :on(to) | :on_then_off(to)) =>
+      max(@heat, @change_time(from, to, is_same_dish))
   }
+}
 
-  needs_change =
-    not is_same_dish and before.temperature() is some(set) and not can_share_oven(set, wanted)
-  change = if needs_change { @change } else { 0 }
-  if before.ends_off() { max(change, @heat) } else { change }
+fn OvenTimes.change_time(self, from: Temperature, to: Temperature, is_same_dish: Bool) -> Int {
+  if is_same_dish or can_share_oven(from, to) { 0 } else { @change }
 }

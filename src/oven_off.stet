@@ -93,6 +93,7 @@ pub fn Switch.needs_heat(self, words: [Word], time: TimePhrase?, is_bake: Bool) 
 // Returns whether a step turns anything off and cooks nothing, as "switch off the hob and serve"
 // does.
 pub fn only_turns_off(written: [Word]) -> Bool {
+  if not has_any(written, ["off"]) { return false }
   words = without_descriptions(written, written.size)
   at = words.find_where(word => word.text is "turn" | "switch") else return false
   has_any(words[at..].first_items(4), ["off"])

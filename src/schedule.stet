@@ -362,12 +362,12 @@ pub fn latest_end(placed: [Slot], dish: Size, job: Job, oven: OvenTimes, deadlin
 // A new step goes ahead of the placed ones that it takes turns with. But another dish's no-wait
 // step was placed out of turn, so the time after it can still be used.
 fn Slot.is_in_way(self, dish: Size, job: Job, end: Int, oven: OvenTimes) -> Bool {
-  if not @excludes(dish, job) { return false }
+  if not @excludes(dish, job) or end + @gap(dish, job, oven) <= @start { return false }
   fits_after = @may_not_wait
     and @dish != dish
     and not might_split_off_spell(@job, job)
     and @end + oven.gap(@job, job, is_same_dish: false) <= end - job.minutes
-  end + @gap(dish, job, oven) > @start and not fits_after
+  not fits_after
 }
 
 // If a new step had the oven after another dish's placed one, an off spell with gaps could be split
