@@ -1,6 +1,6 @@
 // A limit says how long the food can be left, as in "chill for an hour, or up to 2 days".
 import ./kitchen { Job }
-import ./recipes { FewMinutes, Offer, Task, after, jobs_in, needs_of, steps_in, texts_and_jobs_in }
+import ./recipes { FewMinutes, Offer, Task, jobs_in, needs_of, steps_in, texts_and_jobs_in }
 import ./running_orders { lines_for, step_rows_for }
 
 test "how long food can be left isn't more work" {

@@ -1,4 +1,4 @@
-import ./kitchen { Job, Needs }
+import ./kitchen { Job }
 import ./off_spells { jobs_for }
 import ./recipes { Degrees, FewMinutes, Remark, Task, needs_of, oven, steps_in }
 import ./running_orders { step_rows_for }

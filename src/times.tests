@@ -1,4 +1,4 @@
-import ./kitchen { Job, Needs }
+import ./kitchen { Job }
 import ./recipes { FewMinutes, Task, burner, jobs_in, needs_of, oven, texts_and_jobs_in }
 import ./running_orders { last_step, rows_for, step_rows_for }
 
